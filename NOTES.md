@@ -1,0 +1,39 @@
+# Notes
+
+## Open questions
+The brief leaves these open. Each says what the app does until the owner decides otherwise.
+
+- **Does the margin cover reserves?** Yes. Reserves count as below every starter, in their order, so a strong athlete can't be hidden on the bench.
+- **Which reserve is "eligible"?** One who is present, hasn't taken a higher spot, and fits this spot: they're within the margin of everyone who dueled above it and of every starter listed below it. So a weak reserve can't stand in at the top, and that duel is forfeited.
+- **What if a captain never seals?** Once the start time has passed, the referee can award a walkover to the crew that did. Until the referee does, a late lineup is still accepted.
+- **What is a newcomer rated?** 1000, whoever they are, since a captain who could choose a rating could hide anyone. So the margin only bites once there are results. The app can't tell that a "new" athlete is an old one under another name, and athletes can't move between crews.
+
+## Rules that must always hold
+
+### Who may see and do what
+- A visitor who isn't signed in sees nothing of the league.
+- Anyone who is signed in sees the crews, rosters, matches, standings and ratings, and every lineup that has been revealed.
+- A **captain** keeps their own crew's roster and seals its lineups. Nobody captains two crews.
+- A match's **referee** records its absences and winners, and declares its result. Nobody else does.
+- An **organizer** adds crews, appoints captains and referees, schedules matches and calls them off, and can mend a roster or reopen a result. Only an **admin** makes someone an organizer.
+- Nobody referees, calls off or reopens a match that they have a stake in, as the captain of either crew or as the one who sealed a lineup for it.
+
+### Lineups
+- Until both lineups are sealed, nobody sees a lineup but the person who sealed it: not the other captain, the referee, an organizer or an admin.
+- Both lineups appear to everyone at the moment that the second is sealed.
+- A sealed lineup is never changed or withdrawn.
+- One person never seals both lineups of a match.
+- No lineup puts an athlete below a teammate who is rated weaker by more than the match's margin.
+- No lineup uses anyone twice.
+- A lineup has only the crew's own active athletes, at the ratings that they had when it was sealed.
+- A match's crews, number of duels and margin never change.
+
+### Results
+- Nothing is recorded until both lineups are revealed, and duels are decided from the top spot down.
+- An absent athlete's spot goes to the first eligible reserve. If there's none, the duel is forfeited.
+- Nobody duels twice in a match, or below a teammate who is weaker by more than the margin, whoever steps in.
+- A declared result doesn't change unless an organizer reopens it.
+- Standings and ratings come from declared results alone. Nobody can type one in.
+- The winner of a duel gains just what the loser loses. A forfeit or a walkover moves no rating.
+
+## Other rules that a user would notice
