@@ -1,0 +1,76 @@
+// The league's crews. Organizers add them and appoint their captains.
+import calls { Edit }
+import unicode
+import server/backend { Staff, Tx, User }
+import ../share/colors { Color }
+import ./access
+import ./account
+import ./people
+import ./state { Crew, Name, Place, State }
+
+// Enough to name a crew and link to it.
+pub data CrewTag { key id: Text, name: Text, color: Color }
+
+// What an organizer fills in.
+pub data Details { name: Name, park: Place, color: Color = :red, captain_id: Text? }
+
+pub data ListedCrew { tag: CrewTag, details: Details, captain: Text? }
+
+pub fn tag(db: State, id: Str) -> CrewTag {
+  crew = db.crews.get(id) else panic("a crew is never removed")
+  CrewTag { id, name: crew.name, color: crew.color }
+}
+
+fn details_of(crew: Crew) -> Details {
+  Details { name: crew.name, park: crew.park, color: crew.color, captain_id: crew.captain_id }
+}
+
+pub fn listed(db: State, id: Str) -> ListedCrew {
+  crew = access.crew(db, id)
+  captain = crew.captain_id.map(captain_id => account.name_of(db, captain_id))
+  ListedCrew { tag: tag(db, id), details: details_of(crew), captain }
+}
+
+export query list(_user: User, db: State) -> List<ListedCrew> {
+  db.crews.all_by(it => it.name).keys().map(id => listed(db, id))
+}
+
+export mutation add(_staff: Staff, edit db: State, edit tx: Tx, details: Details) -> Text {
+  id = tx.new_id()
+  if details.captain_id is some(captain_id) { people.check_active(tx, captain_id, "captain_id") }
+  save(edit db, id, details)
+  id
+}
+
+export mutation update(
+  _staff: Staff,
+  edit db: State,
+  edit tx: Tx,
+  id: Text,
+  change: Edit<Details>,
+) -> Details {
+  saved = access.crew(db, id)
+  details = change.over(details_of(saved))
+  if details.captain_id is some(captain_id) and saved.captain_id != captain_id {
+    people.check_active(tx, captain_id, "captain_id")
+  }
+
+  save(edit db, id, details)
+  details
+}
+
+fn save(edit db: State, id: Str, details: Details) {
+  Details { name, park, color, captain_id } = details
+  if db.crews.find(it => it.name, unicode.name_key(name)) is some((other_id, _))
+      and other_id != id {
+    fail calls.invalid("Another crew has that name.", field: "name")
+  }
+
+  if captain_id is some(user_id)
+      and db.crews.find(it => it.captain, user_id) is some((other_id, other))
+      and other_id != id {
+    fail calls.invalid("They already captain {other.name}.", field: "captain_id")
+  }
+
+  db.crews.put(id, Crew { name, park, color, captain_id })
+}
