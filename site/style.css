@@ -53,3 +53,8 @@ fieldset[name=code] { display: contents }
 @media (max-width: 48rem) {
   .welcome { grid-template-columns: 1fr; align-content: start }
 }
+
+.crew-heading { display: flex; align-items: center; gap: 1rem }
+.crew-heading > .crest { font-size: 1.5rem }
+.name-link { font-weight: 600; color: inherit; text-decoration: none }
+.name-link:hover { text-decoration: underline }

@@ -2,8 +2,10 @@ import server/access_test { Customer }
 import server/scenarios { anonymous }
 import server/two_worlds
 import ./account { joined, signed_in }
+import ./crews { crew_named }
 import ./main { play }
 import ./people { invited }
+import ./rosters
 
 // This fails if a user can see or change what's another's, or use what's only for organizers. It
 // finds each export by itself, so what the league shares with everyone is listed here.
@@ -13,6 +15,7 @@ test "each route keeps users apart" with scenarios {
     :shared("/_calls/account/join"),
     :shared("/_calls/reset/*"),
     :shared("/_calls/crews/list"),
+    :shared("/_calls/rosters/of_crew"),
   ])
 }
 
@@ -40,10 +43,12 @@ const only_for_admins = """
 // This is called for each of two users, on one server. If the test can't make an export work, it
 // prints a line to add here, and a release waits for that.
 fn set_up_users(name: Str) -> Customer {
-  (user, signed_out, admin) = (joined(name), joined("old-{name}"), signed_in("admin"))
+  ((user, user_id), signed_out, admin) = (invited(name), joined("old-{name}"), signed_in("admin"))
   expect signed_out.post("/_calls/sign_out", "").status() == 204
   ((clerk, _), (leaver, leaver_id)) =
     (invited("clerk-{name}", :organizer), invited("left-{name}", :organizer))
+  crew_id = admin.send(Server.crews.add(crew_named(name, user_id)))
+  _ = user.send(Server.rosters.add(crew_id, "{name}'s athlete"))
   Customer {
     people: [user],
     staff: [copy admin, copy clerk],  // They may see every user's data.

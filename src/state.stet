@@ -1,5 +1,7 @@
 // What the server saves. Rows are held in memory, and each change is synced to a log on disk before
-// the reply is sent.
+// the reply is sent. rules.stet spells out what every change has to obey.
+part rules
+
 import unicode
 import server/members
 import server/saved_state
@@ -27,10 +29,22 @@ pub CrewIndexes is store.Indexes<Text, Crew> {
   }
 }
 
+// An athlete needs no account. One who leaves is retired, and keeps their results and rating.
+pub data Athlete { crew_id: Text, name: Name, added_at: Moment, is_retired: Bool = false }
+pub data AthleteIndexes { crew: store.Index<Text>, name: store.Index<(Text, Text)> }
+
+pub AthleteIndexes is store.Indexes<Text, Athlete> {
+  fn add_keys(edit self, _id: Text, athlete: Athlete) {
+    @crew.add(athlete.crew_id)
+    @name.add_unique((athlete.crew_id, unicode.name_key(athlete.name)))
+  }
+}
+
 pub type State {
   // By user id. Show these to others, and not email addresses.
   pub names: store.Table<Text, UserName> = store.Table(),
   pub crews: store.Table<Text, Crew, store.InMemory, CrewIndexes> = store.Table(),
+  pub athletes: store.Table<Text, Athlete, store.InMemory, AthleteIndexes> = store.Table(),
 }
 
 pub State is store.Tables
@@ -56,16 +70,20 @@ pub State is saved_state.Stored {
   // This runs after every change. If a rule is broken, nothing is saved.
   fn rules(before: State, after: State, edit tx: saved_state.Tx) {
     // A new table won't compile until it's listed here.
-    State { names, crews } = after
-    is_organizer = tx.role >= Role.organizer.rank()
+    State { names: _, crews: _, athletes: _ } = after
 
-    only_own_name = names.all_changes(before.names, (member_id, _, _) => member_id == tx.user_id)
-    tx.guard_rule("only an organizer can set someone else's name", only_own_name or is_organizer)
+    tx.guard_rule("only an organizer can set someone else's name", names_kept(before, after, tx))
 
-    by_organizer =
-      crews.all_changes(before.crews, (_, _, crew) => is_organizer and crew is not none)
-    kept_crews =
-      tx.keeps_rule("only an organizer changes a crew, and none is removed", by_organizer)
+    kept_crews = tx.keeps_rule(
+      "only an organizer changes a crew, and none is removed",
+      crews_kept(before, after, tx),
+    )
     proved require kept_crews
+
+    kept_rosters = tx.keeps_rule(
+      "only its captain or an organizer changes a roster, and no athlete leaves one",
+      rosters_kept(before, after, tx),
+    )
+    proved require kept_rosters
   }
 }

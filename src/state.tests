@@ -6,7 +6,12 @@ fn sample_state() -> State {
   var sample = State {}
   sample.crews.insert("ravens", crew_of("Ravens", "ann"))
   sample.crews.insert("wolves", crew_of("Wolves", "bo"))
+  sample.athletes.insert("ada", athlete_of("ravens", "Ada"))
   sample
+}
+
+fn athlete_of(crew_id: Str, name: Name) -> Athlete {
+  Athlete { crew_id, name, added_at: Moment.epoch() }
 }
 
 fn crew_of(name: Name, captain_id: Str) -> Crew {
@@ -35,4 +40,12 @@ test "only an organizer changes a crew, and none is removed" {
   expect is_allowed("olga", db => db.crews.put("ravens", crew_of("Ravens", "cy")))
   expect not is_allowed(each("ann", "cy"), db => db.crews.put("ravens", crew_of("Ravens", "cy")))
   expect not is_allowed("olga", db => db.crews.remove("ravens"))
+}
+
+test "only its captain or an organizer changes a roster, and no athlete leaves one" {
+  id = each("ada", "new")
+  expect is_allowed(each("ann", "olga"), db => db.athletes.put(id, athlete_of("ravens", "Abe")))
+  expect not is_allowed("bo", db => db.athletes.put(id, athlete_of("ravens", "Abe")))
+  expect not is_allowed("olga", db => db.athletes.put("ada", athlete_of("wolves", "Ada")))
+  expect not is_allowed("olga", db => db.athletes.remove("ada"))
 }

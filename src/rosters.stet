@@ -1,0 +1,56 @@
+// Each crew's athletes, whom its captain adds, renames and retires.
+import calls { Edit }
+import fields
+import unicode
+import server/backend { Tx, User }
+import ./access
+import ./crews
+import ./crews { ListedCrew }
+import ./state { Athlete, Name, State }
+
+pub data Member { key id: Text, name: Name, is_retired: Bool }
+pub Member is fields.Fields
+
+pub data Roster { crew: ListedCrew, athletes: List<Member>, may_edit: Bool }
+
+export query of_crew(user: User, db: State, crew_id: Text) -> Roster {
+  crew = crews.listed(db, crew_id)
+  athletes = db.athletes.all_with_key(it => it.crew, crew_id).map(row => {
+    Member { id: row.key(), name: row.value().name, is_retired: row.value().is_retired }
+  })
+
+  Roster { crew, athletes, may_edit: access.may_keep_roster(db, user, crew_id) }
+}
+
+export mutation add(user: User, edit db: State, edit tx: Tx, crew_id: Text, name: Name) -> Text {
+  access.check_keeps_roster(db, user, crew_id)
+  id = tx.new_id()
+  check_name_is_free(db, crew_id, id, name)
+  db.athletes.insert(id, Athlete { crew_id, name, added_at: tx.now })
+  id
+}
+
+export mutation rename(user: User, edit db: State, id: Text, change: Edit<Name>) -> Name {
+  saved = access.athlete_to_edit(db, user, id)
+  name = change.over(saved.name)
+  check_name_is_free(db, saved.crew_id, id, name)
+  db.athletes.put(id, Athlete { ..saved, name })
+  name
+}
+
+export mutation set_retired(user: User, edit db: State, id: Text, is_retired: Bool) {
+  saved = access.athlete_to_edit(db, user, id)
+  db.athletes.put(id, Athlete { ..saved, is_retired })
+}
+
+// A retired athlete keeps their name, so adding them again doesn't reset their rating.
+fn check_name_is_free(db: State, crew_id: Str, id: Str, name: Str) {
+  key = (Text(crew_id), unicode.name_key(name))
+  (other_id, other) = db.athletes.find(it => it.name, key) else return
+  if other_id == id { return }
+  if other.is_retired {
+    fail calls.invalid("{other.name} is retired from this crew. Bring them back instead.")
+  }
+
+  fail calls.invalid("{other.name} is already on this roster.")
+}

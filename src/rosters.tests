@@ -1,0 +1,54 @@
+import test_tabs { css }
+import server/scenarios
+import ./helpers { add_crew, refusal }
+import ./main { play }
+
+with scenarios
+
+test "a captain adds, renames, retires and brings back an athlete" with test_tabs {
+  play(() => {
+    ravens = add_crew("Ravens", "ann", [])
+    tab = ravens.captain.open_tab("/crews/{ravens.id}")
+    expect tab.is_visible("No athletes yet.") and not tab.is_visible("Edit crew")
+    for name in ["Ada", "Abbe"] {
+      tab.type("New athlete", name)
+      tab.click("Add")
+    }
+
+    tab.click("Rename Abbe")
+    tab.type("Name", "Abe")
+    tab.click("Save")
+    tab.click("Retire Ada")
+    expect tab.texts(css("tbody td:first-child")) == ["Abe"]
+    expect tab.texts(css(".retired li div")) == ["Ada"]
+    tab.click("Bring back Ada")
+    expect tab.texts(css("tbody td:first-child")) == ["Ada", "Abe"]
+  })
+}
+
+test "a name is on a roster once, even after its athlete retires" {
+  play(() => {
+    ravens = add_crew("Ravens", "ann", ["Ada", "Abe"])
+    ann = ravens.captain
+    expect refusal(ann, Server.rosters.add(ravens.id, "ada ")) == "Ada is already on this roster."
+    expect refusal(ann, Server.rosters.rename(ravens.ids[1], Edit.of("Abe", "Ada")))
+      == "Ada is already on this roster."
+    ann.send(Server.rosters.set_retired(ravens.ids[0], true))
+    expect refusal(ann, Server.rosters.add(ravens.id, "Ada"))
+      == "Ada is retired from this crew. Bring them back instead."
+    _ = add_crew("Wolves", "bo", ["Ada"])
+  })
+}
+
+test "a rival captain can read a roster, but not change it" with test_tabs {
+  play(() => {
+    (ravens, bo) = (add_crew("Ravens", "ann", ["Ada"]), add_crew("Wolves", "bo", []).captain)
+    tab = bo.open_tab("/crews/{ravens.id}")
+    expect tab.is_visible("Ada") and not tab.is_visible("Add") and not tab.is_visible("Retire Ada")
+
+    reason = "Only this crew's captain can change its roster."
+    expect refusal(bo, Server.rosters.add(ravens.id, "Mole")) == reason
+    expect refusal(bo, Server.rosters.rename(ravens.ids[0], Edit.of("Ada", "Mole"))) == reason
+    expect refusal(bo, Server.rosters.set_retired(ravens.ids[0], true)) == reason
+  })
+}

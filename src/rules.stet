@@ -1,0 +1,25 @@
+// The rules about how saved rows may change. `State.rules` tests each of them after every change.
+// They don't call access.stet, so that a slip there can't loosen them too.
+part of state
+
+fn by_organizer(tx: saved_state.Tx) -> Bool { tx.role >= Role.organizer.rank() }
+
+fn State.is_captain(self, user_id: Str, crew_id: Str) -> Bool {
+  @crews.get(crew_id) is some(crew) and crew.captain_id == user_id
+}
+
+fn names_kept(before: State, after: State, tx: saved_state.Tx) -> Bool {
+  after.names.all_changes(before.names, (id, _, _) => id == tx.user_id or by_organizer(tx))
+}
+
+fn crews_kept(before: State, after: State, tx: saved_state.Tx) -> Bool {
+  after.crews.all_changes(before.crews, (_, _, crew) => by_organizer(tx) and crew is not none)
+}
+
+fn rosters_kept(before: State, after: State, tx: saved_state.Tx) -> Bool {
+  after.athletes.all_changes(before.athletes, (_, old_athlete, new_athlete) => {
+    athlete = new_athlete else return false
+    (old_athlete is none or old_athlete?.crew_id == athlete.crew_id)
+      and (before.is_captain(tx.user_id, athlete.crew_id) or by_organizer(tx))
+  })
+}
