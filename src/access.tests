@@ -15,6 +15,7 @@ test "each route keeps users apart" with scenarios {
     :shared("/_calls/account/join"),
     :shared("/_calls/reset/*"),
     :shared("/_calls/crews/list"),
+    :shared("/_calls/fixtures/*"),
     :shared("/_calls/rosters/of_crew"),
   ])
 }
@@ -52,7 +53,9 @@ fn set_up_users(name: Str) -> Customer {
   Customer {
     people: [user],
     staff: [copy admin, copy clerk],  // They may see every user's data.
-    staff_only: ["/_calls/people/*", "/_calls/crews/add", "/_calls/crews/update"],
+    staff_only: [
+      "/_calls/people/*", "/_calls/crews/add", "/_calls/crews/update", "/_calls/scheduling/*",
+    ],
     refused: [(signed_out, "/_calls/account/my_name"), (clerk, only_for_admins)],
     leavers: [(leaver, admin.new_call(Server.people.set_disabled(leaver_id, true)))],
   }

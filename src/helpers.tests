@@ -1,10 +1,13 @@
 // The people and the set-up that the scenes share.
 import calls { ExportCall }
 import server/scenarios { TestClient }
+import ../share/lineup { Terms }
 import ./account { signed_in }
 import ./crews { crew_named }
 import ./people { invited }
 import ./rosters
+import ./scheduling { NewFixture }
+import ./state { Plan }
 
 // A crew and its captain. `ids` has its athletes, in the order that they were named.
 pub data TestCrew { id: Text, captain: TestClient, captain_id: Text, ids: List<Text> }
@@ -14,6 +17,27 @@ pub fn add_crew(name: Str, captain_name: Str, athletes: [Str]) -> TestCrew {
   id = signed_in("admin").send(Server.crews.add(crew_named(name, captain_id)))
   ids = athletes.map(athlete => captain.send(Server.rosters.add(id, athlete)))
   TestCrew { id, captain, captain_id, ids }
+}
+
+// The Ravens, captained by Ann, are at home to Bo's Wolves in a day's time. It's over three duels,
+// with a margin of 30, and Rex is the referee.
+pub data Derby { id: Text, ravens: TestCrew, wolves: TestCrew, rex: TestClient, rex_id: Text }
+
+pub fn set_up_derby() -> Derby {
+  ravens = add_crew("Ravens", "ann", ["Ada", "Abe", "Ali", "Amy", "Art"])
+  wolves = add_crew("Wolves", "bo", ["Bea", "Ben", "Bix", "Bud"])
+  (rex, rex_id) = invited("rex")
+  id = signed_in("admin").send(Server.scheduling.add(new_fixture(ravens, wolves, rex_id)))
+  Derby { id, ravens, wolves, rex, rex_id }
+}
+
+pub fn new_fixture(home: TestCrew, away: TestCrew, referee_id: Text?) -> NewFixture {
+  NewFixture {
+    home_id: home.id,
+    away_id: away.id,
+    terms: Terms { spots: 3, margin: 30 },
+    plan: Plan { starts_at: Clock.now() + 24h, venue: "The Meadows", referee_id },
+  }
 }
 
 // Returns the words that a call is refused with.

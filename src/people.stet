@@ -50,10 +50,10 @@ export query list(staff: Staff) -> List<Person> {
   })
 }
 
-// Refuses to appoint someone who couldn't sign in. `field` is where the form shows why.
-pub fn check_active(tx: Tx, id: Str, field: Str) {
+// Refuses to appoint someone who couldn't sign in.
+pub fn check_active(tx: Tx, id: Str) {
   if tx.members.get(id)?.disabled != false {
-    fail calls.invalid("Choose someone who has an active account.", field: field)
+    fail calls.invalid("Choose someone who has an active account.")
   }
 }
 

@@ -4,9 +4,11 @@ import server/http
 import ./account
 import ./account_mail
 import ./crews
+import ./fixtures
 import ./people
 import ./reset
 import ./rosters
+import ./scheduling
 import ./state { database }
 
 // To keep one user from filling the server, add `calls_per_tenant` (`stet doc OVERLOAD`).
@@ -20,9 +22,11 @@ pub fn config() -> http.Config {
 pub fn add(edit router: backend.Router) {
   account.add_routes(edit router)
   crews.add_routes(edit router)
+  fixtures.add_routes(edit router)
   people.add_routes(edit router)
   reset.add_routes(edit router)
   rosters.add_routes(edit router)
+  scheduling.add_routes(edit router)
   backend.add_sign_out(edit router, database)
   router.background(() => account_mail.send_codes(database))
   router.background(() => account_mail.send_links(database))

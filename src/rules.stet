@@ -23,3 +23,15 @@ fn rosters_kept(before: State, after: State, tx: saved_state.Tx) -> Bool {
       and (before.is_captain(tx.user_id, athlete.crew_id) or by_organizer(tx))
   })
 }
+
+fn schedule_kept(before: State, after: State, tx: saved_state.Tx) -> Bool {
+  after.fixtures.all_changes(before.fixtures, (_, old_fixture, new_fixture) => {
+    fixture = new_fixture else return false
+    was = old_fixture
+      else return by_organizer(tx) and fixture.status == :open and fixture.card == Scorecard {}
+
+    fixture.crew_ids == was.crew_ids
+      and fixture.terms == was.terms
+      and (fixture.plan == was.plan or (by_organizer(tx) and was.status == :open))
+  })
+}

@@ -7,7 +7,10 @@ import server/members
 import server/saved_state
 import server/store
 import ../share/colors { Color }
+import ../share/lineup { Terms }
+import ../share/sides { Side, Sides }
 import ./roles { Role }
+import ./scorecard { Scorecard }
 
 // A form shows the message that follows each `where`.
 pub type UserName = Text
@@ -40,11 +43,37 @@ pub AthleteIndexes is store.Indexes<Text, Athlete> {
   }
 }
 
+// The part of a match that an organizer can still change once it's scheduled.
+pub data Plan { starts_at: Moment, venue: Place, referee_id: Text? }
+
+// A walkover has the side that it was awarded to.
+pub type Status = open | declared | walkover(Side) | called_off
+
+// People say "match", but that's a keyword, so the code says "fixture".
+pub data Fixture {
+  crew_ids: Sides<Text>,
+  terms: Terms,
+  plan: Plan,
+  status: Status = :open,
+  card: Scorecard = Scorecard {},
+} where crew_ids.home != crew_ids.away
+
+pub data FixtureIndexes { start: store.Index<Moment>, crew: store.Index<Text> }
+
+pub FixtureIndexes is store.Indexes<Text, Fixture> {
+  fn add_keys(edit self, _id: Text, fixture: Fixture) {
+    @start.add(fixture.plan.starts_at)
+    @crew.add(fixture.crew_ids.home)
+    @crew.add(fixture.crew_ids.away)
+  }
+}
+
 pub type State {
   // By user id. Show these to others, and not email addresses.
   pub names: store.Table<Text, UserName> = store.Table(),
   pub crews: store.Table<Text, Crew, store.InMemory, CrewIndexes> = store.Table(),
   pub athletes: store.Table<Text, Athlete, store.InMemory, AthleteIndexes> = store.Table(),
+  pub fixtures: store.Table<Text, Fixture, store.InMemory, FixtureIndexes> = store.Table(),
 }
 
 pub State is store.Tables
@@ -70,7 +99,7 @@ pub State is saved_state.Stored {
   // This runs after every change. If a rule is broken, nothing is saved.
   fn rules(before: State, after: State, edit tx: saved_state.Tx) {
     // A new table won't compile until it's listed here.
-    State { names: _, crews: _, athletes: _ } = after
+    State { names: _, crews: _, athletes: _, fixtures: _ } = after
 
     tx.guard_rule("only an organizer can set someone else's name", names_kept(before, after, tx))
 
@@ -85,5 +114,11 @@ pub State is saved_state.Stored {
       rosters_kept(before, after, tx),
     )
     proved require kept_rosters
+
+    kept_schedule = tx.keeps_rule(
+      "only an organizer schedules a match, and its crews and terms never change",
+      schedule_kept(before, after, tx),
+    )
+    proved require kept_schedule
   }
 }

@@ -7,8 +7,20 @@ fn sample_state() -> State {
   sample.crews.insert("ravens", crew_of("Ravens", "ann"))
   sample.crews.insert("wolves", crew_of("Wolves", "bo"))
   sample.athletes.insert("ada", athlete_of("ravens", "Ada"))
+  sample.fixtures.insert("derby", derby())
   sample
 }
+
+// The Ravens are at home to the Wolves, over three duels, and Rex is the referee.
+fn derby() -> Fixture {
+  Fixture {
+    crew_ids: Sides { home: "ravens", away: "wolves" },
+    terms: Terms { spots: 3 },
+    plan: Plan { starts_at: Moment.epoch(), venue: "The park", referee_id: "rex" },
+  }
+}
+
+fn edit_derby(edit db: State, change: fn(edit Fixture)) { _ = db.fixtures.update("derby", change) }
 
 fn athlete_of(crew_id: Str, name: Name) -> Athlete {
   Athlete { crew_id, name, added_at: Moment.epoch() }
@@ -48,4 +60,18 @@ test "only its captain or an organizer changes a roster, and no athlete leaves o
   expect not is_allowed("bo", db => db.athletes.put(id, athlete_of("ravens", "Abe")))
   expect not is_allowed("olga", db => db.athletes.put("ada", athlete_of("wolves", "Ada")))
   expect not is_allowed("olga", db => db.athletes.remove("ada"))
+}
+
+test "only an organizer schedules a match, and its crews and terms never change" {
+  expect is_allowed("olga", db => db.fixtures.put("rematch", derby()))
+  expect not is_allowed("ann", db => db.fixtures.put("rematch", derby()))
+  won = Fixture { ..derby(), status: :walkover(:home) }
+  expect not is_allowed("olga", db => db.fixtures.put("rematch", won))
+
+  expect is_allowed("olga", db => edit_derby(edit db, it => { it.plan.referee_id = "cy" }))
+  expect not is_allowed("rex", db => edit_derby(edit db, it => { it.plan.referee_id = "cy" }))
+  expect not is_allowed("olga", db => edit_derby(edit db, it => { it.terms.margin = 500 }))
+  swapped = Fixture { ..derby(), crew_ids: Sides { home: "wolves", away: "ravens" } }
+  expect not is_allowed("olga", db => db.fixtures.put("derby", swapped))
+  expect not is_allowed("olga", db => db.fixtures.remove("derby"))
 }

@@ -1,0 +1,86 @@
+// The lists of matches, and the outline of each. Everyone gets the same ones.
+import server/backend { User }
+import ../share/sides { both, leader, Side, Sides }
+import ./crews
+import ./crews { CrewTag }
+import ./state { Fixture, State }
+
+pub type Stage = sealing | revealed | declared | walkover | called_off
+
+// A match has a score once its lineups are revealed, and a winner once its result is declared.
+pub data Summary {
+  key id: Text,
+  crews: Sides<CrewTag>,
+  starts_at: Moment,
+  venue: Text,
+  stage: Stage,
+  score: Sides<Int>?,
+  winner: Side?,
+}
+
+// `next` is what to pass as `before` for older results, if there are any.
+pub data ResultsPage { items: List<Summary>, next: Text? }
+
+const page_size = 30
+
+pub fn summary(db: State, id: Str, fixture: Fixture) -> Summary {
+  stage = stage_of(fixture)
+  result = final_score(fixture)
+  Summary {
+    id,
+    crews: both(side => crews.tag(db, fixture.crew_ids.on(side))),
+    starts_at: fixture.plan.starts_at,
+    venue: fixture.plan.venue,
+    stage,
+    score: if stage == :revealed { fixture.card.score() } else { result },
+    winner: if result is some(score) { leader(score) } else { none },
+  }
+}
+
+fn stage_of(fixture: Fixture) -> Stage {
+  match fixture.status {
+    :open => :sealing
+    :declared => :declared
+    :walkover(_) => :walkover
+    :called_off => :called_off
+  }
+}
+
+// The score that counts in the standings, or none if the match doesn't count.
+pub fn final_score(fixture: Fixture) -> Sides<Int>? {
+  match fixture.status {
+    :declared => fixture.card.score()
+    :walkover(winner) => both(side => if side == winner { Int(fixture.terms.spots) } else { 0 })
+    :open | :called_off => none
+  }
+}
+
+// The matches that aren't over, soonest first.
+export query upcoming(_user: User, db: State) -> List<Summary> {
+  var found = List<Summary>()
+  for row in db.fixtures.all_by(it => it.start) {
+    fixture = row.value()
+    if fixture.status == :open { found.push(summary(db, row.key(), fixture)) }
+  }
+
+  found
+}
+
+// The matches that are over, latest first.
+export query results(_user: User, db: State, before: Text?) -> ResultsPage {
+  latest_first = db.fixtures.all_by(it => it.start).reversed()
+  page = latest_first.page(before else "", page_size, (id, fixture) => {
+    if fixture.status == :open { none } else { some(summary(db, id, fixture)) }
+  })
+
+  ResultsPage { items: page.items, next: page.next }
+}
+
+// All of one crew's matches, latest first.
+export query of_crew(_user: User, db: State, crew_id: Text) -> List<Summary> {
+  db.fixtures
+    .all_with_key(it => it.crew, crew_id)
+    .map(row => summary(db, row.key(), row.value()))
+    .sorted_by(found => found.starts_at)
+    .reversed()
+}

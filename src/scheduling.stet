@@ -1,0 +1,56 @@
+// What organizers do to matches.
+import calls { Edit }
+import server/backend { Staff, Tx }
+import ../share/lineup { Terms }
+import ../share/sides { Sides }
+import ./access
+import ./people
+import ./state { Fixture, Plan, State }
+
+pub data NewFixture { home_id: Text, away_id: Text, terms: Terms, plan: Plan }
+
+export mutation add(_staff: Staff, edit db: State, edit tx: Tx, wanted: NewFixture) -> Text {
+  NewFixture { home_id, away_id, terms, plan } = wanted
+  if not db.crews.has(home_id) { fail calls.invalid("Choose a crew.", field: "home_id") }
+  if not db.crews.has(away_id) { fail calls.invalid("Choose a crew.", field: "away_id") }
+  if home_id == away_id {
+    fail calls.invalid("A crew can't play itself.", field: "away_id")
+  }
+
+  fixture = Fixture { crew_ids: Sides { home: home_id, away: away_id }, terms, plan }
+  check_start(tx, plan.starts_at)
+  check_referee(db, tx, fixture)
+  id = tx.new_id()
+  db.fixtures.insert(id, fixture)
+  id
+}
+
+// Only what's changed is checked, so a match that has started can still get another referee.
+export mutation replan(
+  _staff: Staff,
+  edit db: State,
+  edit tx: Tx,
+  id: Text,
+  change: Edit<Plan>,
+) -> Plan {
+  saved = access.open_fixture(db, id)
+  plan = change.over(saved.plan)
+  fixture = Fixture { ..saved, plan }
+  if plan.starts_at != saved.plan.starts_at { check_start(tx, plan.starts_at) }
+  if plan.referee_id != saved.plan.referee_id { check_referee(db, tx, fixture) }
+  db.fixtures.put(id, fixture)
+  plan
+}
+
+// A start in the past would allow a walkover before the captains had had their chance.
+fn check_start(tx: Tx, starts_at: Moment) {
+  if starts_at <= tx.now { fail calls.invalid("That time has already passed.") }
+}
+
+fn check_referee(db: State, tx: Tx, fixture: Fixture) {
+  referee_id = fixture.plan.referee_id else return
+  people.check_active(tx, referee_id)
+  if access.has_stake(db, referee_id, fixture) {
+    fail calls.invalid("A captain can't referee their own crew's match.")
+  }
+}

@@ -1,0 +1,54 @@
+import server/scenarios { wait }
+import ./account { signed_in }
+import ./helpers { new_fixture, refusal, set_up_derby }
+import ./main { play }
+import ./fixtures
+
+with scenarios
+
+test "a match needs two crews, a time to come and a neutral referee" {
+  play(() => {
+    (derby, admin) = (set_up_derby(), signed_in("admin"))
+    good = new_fixture(derby.ravens, derby.wolves, none)
+    expect refusal(admin, Server.scheduling.add(NewFixture { ..good, away_id: good.home_id }))
+      == "A crew can't play itself."
+    expect refusal(admin, Server.scheduling.add(NewFixture { ..good, away_id: "" }))
+      == "Choose a crew."
+
+    for captain_id in [derby.ravens.captain_id, derby.wolves.captain_id] {
+      biased = new_fixture(derby.ravens, derby.wolves, captain_id)
+      expect refusal(admin, Server.scheduling.add(biased))
+        == "A captain can't referee their own crew's match."
+    }
+
+    expect derby.ravens.captain.send(Server.scheduling.add(good)) fails e and e.kind is :forbidden
+    wait(25h)
+    expect refusal(admin, Server.scheduling.add(good)) == "That time has already passed."
+    expect admin.send(Server.fixtures.upcoming()).size == 1
+  })
+}
+
+test "a match that has started can get another referee, but not an earlier start" {
+  play(() => {
+    (derby, admin) = (set_up_derby(), signed_in("admin"))
+    wanted = new_fixture(derby.wolves, derby.ravens, none)
+    (id, plan) = (admin.send(Server.scheduling.add(wanted)), wanted.plan)
+    wait(25h)
+    earlier = Edit.of(plan, Plan { ..plan, starts_at: plan.starts_at - 1h })
+    expect refusal(admin, Server.scheduling.replan(id, earlier)) == "That time has already passed."
+
+    refereed = Edit.of(plan, Plan { ..plan, referee_id: derby.rex_id })
+    expect derby.rex.send(Server.scheduling.replan(id, refereed)) fails e and e.kind is :forbidden
+    expect admin.send(Server.scheduling.replan(id, refereed)).referee_id == derby.rex_id
+  })
+}
+
+test "upcoming matches are listed soonest first" {
+  play(() => {
+    (derby, admin) = (set_up_derby(), signed_in("admin"))
+    var sooner = new_fixture(derby.wolves, derby.ravens, none)
+    sooner.plan.starts_at = Clock.now() + 1h
+    id = admin.send(Server.scheduling.add(sooner))
+    expect derby.rex.send(Server.fixtures.upcoming()).map(found => found.id) == [id, derby.id]
+  })
+}
