@@ -1,5 +1,6 @@
+import test_tabs { css, open_blank_tab }
 import server/scenarios { wait }
-import ./account { signed_in }
+import ./account { sign_in_by_form, signed_in }
 import ./helpers { new_fixture, refusal, set_up_derby }
 import ./main { play }
 import ./fixtures
@@ -50,5 +51,30 @@ test "upcoming matches are listed soonest first" {
     sooner.plan.starts_at = Clock.now() + 1h
     id = admin.send(Server.scheduling.add(sooner))
     expect derby.rex.send(Server.fixtures.upcoming()).map(found => found.id) == [id, derby.id]
+  })
+}
+
+test "an organizer schedules a match in their own time zone" with test_tabs {
+  play(() => {
+    (derby, admin) = (set_up_derby(), signed_in("admin"))
+    tab = open_blank_tab()
+    tab.set_time_zone("Europe/Berlin")
+    tab.visit("/matches")
+    sign_in_by_form(tab, "admin", "a-password")
+    tab.click("Schedule a match")
+    expect tab.value("Duels") == "5" and tab.value("Margin") == "50"
+    tab.type("Home crew", "Wolves")
+    tab.type("Away crew", "Ravens")
+    tab.type("Where", "Beach bars")
+    tab.type("Starts", "2027-02-27T18:30")
+    tab.click("Schedule")
+    expect tab.is_visible("That time has already passed.")
+    tab.type("Starts", "2027-03-06T18:30")
+    tab.click("Schedule")
+
+    expect tab.texts(css("#upcoming .side strong")) == ["Ravens", "Wolves", "Wolves", "Ravens"]
+    expect tab.has_text(css("#upcoming li:last-child"), "6:30")
+    expect "{admin.send(Server.fixtures.upcoming())[1].starts_at}".starts_with("2027-03-06T17:30")
+    expect not derby.rex.open_tab("/matches", browser: "rex").is_visible("Schedule a match")
   })
 }

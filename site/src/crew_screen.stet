@@ -1,13 +1,16 @@
-// One crew, with its roster.
+// One crew, with its roster and its matches.
 import ../../src/account
+import ../../src/fixtures
 import ../../src/rosters
 import ./crew_forms { EditCrewDialog }
 import ./crew_mark { Crest }
 import ./layout { Shell }
+import ./match_list { MatchList }
 import ./roster { RosterSection }
 
 view CrewScreen(id: Text) at "/crews/{id}" in Shell {
   live roster = await Server.rosters.of_crew(id)
+  live matches = await Server.fixtures.of_crew(id)
   live is_organizer = await Server.account.is_organizer()
   live crew = @roster.crew
   var is_editing = false
@@ -26,7 +29,13 @@ view CrewScreen(id: Text) at "/crews/{id}" in Shell {
     </div>
     if @is_organizer { <button on.click={@is_editing = true}>"Edit crew"</button> }
   </header>
-  <RosterSection roster={@roster}/>
+  <div class="columns">
+    <RosterSection roster={@roster}/>
+    <section>
+      <h2>"Matches"</h2>
+      <MatchList matches={@matches} empty="This crew has no matches yet."/>
+    </section>
+  </div>
   if @is_editing {
     <EditCrewDialog crew={@crew} on.close={@is_editing = false}/>
   }

@@ -40,6 +40,9 @@ pub view Shell(children: view()) in Layout {
         <a href="/" aria-current={if @section == "" { "page" }}>
           <Icon name={icons.trophy}/>"Crews"
         </a>
+        <a href="/matches" aria-current={if @section == "matches" { "page" }}>
+          <Icon name={icons.swords}/>"Matches"
+        </a>
         if @is_organizer {
           <a href="/people" aria-current={if @section == "people" { "page" }}>
             <Icon name={icons.users}/>"People"

@@ -1,0 +1,46 @@
+// Matches as cards, each of which opens its match.
+import icons { Icon }
+import locale
+import ../../share/sides { Side }
+import ../../src/fixtures { Stage, Summary }
+import ./crew_mark { Crest }
+
+pub view MatchList(matches: List<Summary>, empty: Str) {
+  if matches.is_empty() {
+    <p class="empty">{empty}</p>
+  } else {
+    <ul class="matches">
+      for summary in matches { <li><MatchCard summary={summary}/></li> }
+    </ul>
+  }
+}
+
+view MatchCard(summary: Summary) {
+  <a class="card match" href="/matches/{summary.id}">
+    <div class="about">
+      <span>{when(summary.starts_at)}</span>
+      <StageBadge stage={summary.stage}/>
+    </div>
+    for side in Side.all key side {
+      crew = summary.crews.on(side)
+      <div class="side" class.beaten={summary.winner == side.other()}>
+        <Crest crew={crew}/>
+        <strong>{crew.name}</strong>
+        if summary.score is some(score) { <b class="score">"{score.on(side)}"</b> }
+      </div>
+    }
+    <div class="about"><span><Icon name={icons.map_pin}/>{summary.venue}</span></div>
+  </a>
+}
+
+pub view StageBadge(stage: Stage) {
+  match stage {
+    :sealing => <span class="badge">"Lineups due"</span>
+    :revealed => <span class="badge primary">"Revealed"</span>
+    :declared => <span class="badge success">"Final"</span>
+    :walkover => <span class="badge warning">"Walkover"</span>
+    :called_off => <span class="badge danger">"Called off"</span>
+  }
+}
+
+pub fn when(moment: Moment) -> Text { locale.date_time(moment) }
