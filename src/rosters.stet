@@ -1,25 +1,21 @@
 // Each crew's athletes, whom its captain adds, renames and retires.
 import calls { Edit }
-import fields
 import unicode
 import server/backend { Tx, User }
 import ./access
+import ./athletes
+import ./athletes { RatedAthlete }
 import ./crews
 import ./crews { ListedCrew }
 import ./state { Athlete, Name, State }
 
-pub data Member { key id: Text, name: Name, is_retired: Bool }
-pub Member is fields.Fields
-
-pub data Roster { crew: ListedCrew, athletes: List<Member>, may_edit: Bool }
+// The athletes are strongest first.
+pub data Roster { crew: ListedCrew, athletes: List<RatedAthlete>, may_edit: Bool }
 
 export query of_crew(user: User, db: State, crew_id: Text) -> Roster {
   crew = crews.listed(db, crew_id)
-  athletes = db.athletes.all_with_key(it => it.crew, crew_id).map(row => {
-    Member { id: row.key(), name: row.value().name, is_retired: row.value().is_retired }
-  })
-
-  Roster { crew, athletes, may_edit: access.may_keep_roster(db, user, crew_id) }
+  may_edit = access.may_keep_roster(db, user, crew_id)
+  Roster { crew, athletes: athletes.of_crew(db, db.ratings(), crew_id), may_edit }
 }
 
 export mutation add(user: User, edit db: State, edit tx: Tx, crew_id: Text, name: Name) -> Text {

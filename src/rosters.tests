@@ -22,7 +22,8 @@ test "a captain adds, renames, retires and brings back an athlete" with test_tab
     expect tab.texts(css("tbody td:first-child")) == ["Abe"]
     expect tab.texts(css(".retired li div")) == ["Ada"]
     tab.click("Bring back Ada")
-    expect tab.texts(css("tbody td:first-child")) == ["Ada", "Abe"]
+    expect tab.texts(css("tbody td:first-child")) == ["Abe", "Ada"]
+    expect tab.texts(css("tbody strong")) == ["1000", "1000"]
   })
 }
 

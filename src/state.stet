@@ -9,6 +9,7 @@ import server/store
 import ../share/colors { Color }
 import ../share/lineup { Terms }
 import ../share/sides { Side, Sides }
+import ./ratings { Ratings }
 import ./roles { Role }
 import ./scorecard { Scorecard }
 
@@ -77,6 +78,17 @@ pub type State {
 }
 
 pub State is store.Tables
+
+// Results count in the order that their matches were played, whenever they were declared.
+pub fn State.ratings(self) -> Ratings {
+  var ratings = Ratings()
+  for row in @fixtures.all_by(it => it.start) {
+    fixture = row.value()
+    if fixture.status == :declared { ratings.add_result(row.key(), fixture.card) }
+  }
+
+  ratings
+}
 
 pub const database = saved_state.Database<State>.new()
 

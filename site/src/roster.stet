@@ -3,7 +3,8 @@ import editing { Draft }
 import icons { Icon }
 import extra/data_table
 import widgets/dialog
-import ../../src/rosters { Member, Roster }
+import ../../src/athletes { RatedAthlete }
+import ../../src/rosters { Roster }
 import ./layout { Field }
 
 pub view RosterSection(roster: Roster) {
@@ -12,6 +13,9 @@ pub view RosterSection(roster: Roster) {
   live retired = roster.athletes.filter(athlete => athlete.is_retired)
   live columns = [
     data_table.column("name", "Athlete"),
+    data_table.column("rating", "Rating"),
+    data_table.column("wins", "Won"),
+    data_table.column("losses", "Lost"),
     data_table.actions_column("Actions", width: 96),
   ].filter(column => roster.may_edit or not column.is_actions)
   live table = data_table.table(@active, athlete => athlete.id, @columns)
@@ -23,6 +27,7 @@ pub view RosterSection(roster: Roster) {
       view cell(athlete, field) {
         match field {
           "actions" => <AthleteButtons athlete={athlete} on.rename={@renaming_id = athlete.id}/>
+          "rating" => <strong>"{athlete.rating}"</strong>
           else => "{@table.cell_text(athlete, field)}"
         }
       }
@@ -58,7 +63,7 @@ view NewAthleteForm(crew_id: Str) {
   </form>
 }
 
-view AthleteButtons(athlete: Member, on.rename) {
+view AthleteButtons(athlete: RatedAthlete, on.rename) {
   <button
     class="ghost icon small"
     title="Rename"
@@ -77,7 +82,7 @@ view AthleteButtons(athlete: Member, on.rename) {
   </button>
 }
 
-view Retired(athletes: List<Member>, may_edit: Bool) {
+view Retired(athletes: List<RatedAthlete>, may_edit: Bool) {
   <h3>"Retired"</h3>
   <ul class="list retired">
     for athlete in athletes {
@@ -97,7 +102,7 @@ view Retired(athletes: List<Member>, may_edit: Bool) {
   </ul>
 }
 
-view RenameDialog(athlete: Member, on.close) {
+view RenameDialog(athlete: RatedAthlete, on.close) {
   var draft = Draft.of(athlete.name)
 
   <dialog.Dialog aria-label="Correct a name" on.close={on.close()}>
