@@ -2,6 +2,9 @@
 // test the user themselves.
 import calls
 import server/backend { User }
+import server/private_rows
+import ../share/lineup { Lineup }
+import ../share/sides { Side }
 import ./roles { Role }
 import ./state { Athlete, Crew, Fixture, State }
 
@@ -52,10 +55,56 @@ pub fn open_fixture(db: State, id: Str) -> Fixture {
 }
 
 // Whether someone is on either side of a match, and so can't be trusted to judge it.
-pub fn has_stake(db: State, user_id: Str, saved: Fixture) -> Bool {
-  captains(db, user_id, saved.crew_ids.home) or captains(db, user_id, saved.crew_ids.away)
+pub fn has_stake(db: State, user_id: Str, id: Str, saved: Fixture) -> Bool {
+  Side.all.any(side => {
+    captains(db, user_id, saved.crew_ids.on(side)) or has_sealed(db, user_id, id, saved, side)
+  })
 }
 
 fn captains(db: State, user_id: Str, crew_id: Str) -> Bool {
   db.crews.get(crew_id) is some(saved) and saved.captain_id == user_id
+}
+
+fn has_sealed(db: State, user_id: Str, id: Str, saved: Fixture, side: Side) -> Bool {
+  db.envelope(id, saved, side)?.lineup.owner == user_id
+}
+
+// ## Lineups
+
+// Returns a side's lineup, or none if it isn't sealed or the user may not see it yet. Until the
+// reveal it belongs to whoever sealed it, and not to the crew. Otherwise an organizer could read it
+// by making a friend the captain for a minute.
+pub fn lineup(db: State, user: User, fixture_id: Str, side: Side) -> Lineup? {
+  claim (result is not none)
+    == (db.fixtures.row(fixture_id) is some(found)
+      and db.envelopes.row((found.crew_ids.on(side), fixture_id)) is some(envelope)
+      and (envelope.lineup.owner == user.id
+        or db.envelopes.row((found.crew_ids.on(side.other()), fixture_id)) is not none))
+
+  saved = try db.fixtures.get(fixture_id)
+  sealed = (try db.envelope(fixture_id, saved, side)).lineup
+  reader_id = if db.is_revealed(fixture_id, saved) { sealed.owner } else { user.id }
+  copy try sealed.read(private_rows.read_as(reader_id))
+}
+
+pub fn captained_side(db: State, user: User, saved: Fixture) -> Side? {
+  Side.all.first_where(side => captains(db, user.id, saved.crew_ids.on(side)))
+}
+
+// Returns the side whose lineup the user may seal now, or fails with the reason that they may not.
+pub fn side_to_seal(db: State, user: User, id: Str) -> Side {
+  saved = open_fixture(db, id)
+  side = captained_side(db, user, saved)
+    else fail calls.forbidden("Only the two crews' captains can seal a lineup.")
+  if db.envelope(id, saved, side) is not none {
+    fail calls.invalid("Your crew's lineup is already sealed, and can't be changed.")
+  }
+
+  if has_sealed(db, user.id, id, saved, side.other()) {
+    fail calls.forbidden(
+      "You sealed the other crew's lineup, so someone else has to seal this one."
+    )
+  }
+
+  side
 }

@@ -39,3 +39,7 @@ pub fn of_crew(db: State, ratings: Ratings, crew_id: Str) -> List<RatedAthlete> 
   rows = db.athletes.all_with_key(it => it.crew, crew_id)
   strongest_first(rows.map(row => rated(db, ratings, row.key(), row.value())))
 }
+
+pub fn active_in(db: State, ratings: Ratings, crew_id: Str) -> List<RatedAthlete> {
+  of_crew(db, ratings, crew_id).filter(athlete => not athlete.is_retired)
+}

@@ -24,7 +24,7 @@ pub data ResultsPage { items: List<Summary>, next: Text? }
 const page_size = 30
 
 pub fn summary(db: State, id: Str, fixture: Fixture) -> Summary {
-  stage = stage_of(fixture)
+  stage = stage_of(db, id, fixture)
   result = final_score(fixture)
   Summary {
     id,
@@ -37,9 +37,9 @@ pub fn summary(db: State, id: Str, fixture: Fixture) -> Summary {
   }
 }
 
-fn stage_of(fixture: Fixture) -> Stage {
+fn stage_of(db: State, id: Str, fixture: Fixture) -> Stage {
   match fixture.status {
-    :open => :sealing
+    :open => if db.is_revealed(id, fixture) { :revealed } else { :sealing }
     :declared => :declared
     :walkover(_) => :walkover
     :called_off => :called_off

@@ -4,6 +4,7 @@ import server/scenarios { TestClient }
 import ../share/lineup { Terms }
 import ./account { signed_in }
 import ./crews { crew_named }
+import ./lineups
 import ./people { invited }
 import ./rosters
 import ./scheduling { NewFixture }
@@ -38,6 +39,15 @@ pub fn new_fixture(home: TestCrew, away: TestCrew, referee_id: Text?) -> NewFixt
     terms: Terms { spots: 3, margin: 30 },
     plan: Plan { starts_at: Clock.now() + 24h, venue: "The Meadows", referee_id },
   }
+}
+
+// The call that seals the crew's athletes who are at these positions in `ids`.
+pub fn TestCrew.sealing(self, fixture_id: Str, order: [Int]) -> ExportCall<()> {
+  Server.lineups.seal(fixture_id, order.map(at => @ids[at]))
+}
+
+pub fn TestCrew.seal(self, fixture_id: Str, order: [Int]) {
+  @captain.send(@sealing(fixture_id, order))
 }
 
 // Returns the words that a call is refused with.

@@ -5,6 +5,7 @@ import ./account
 import ./account_mail
 import ./crews
 import ./fixtures
+import ./lineups
 import ./people
 import ./reset
 import ./rosters
@@ -23,6 +24,7 @@ pub fn add(edit router: backend.Router) {
   account.add_routes(edit router)
   crews.add_routes(edit router)
   fixtures.add_routes(edit router)
+  lineups.add_routes(edit router)
   people.add_routes(edit router)
   reset.add_routes(edit router)
   rosters.add_routes(edit router)

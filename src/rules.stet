@@ -35,3 +35,36 @@ fn schedule_kept(before: State, after: State, tx: saved_state.Tx) -> Bool {
       and (fixture.plan == was.plan or (by_organizer(tx) and was.status == :open))
   })
 }
+
+fn sealers_kept(before: State, after: State, tx: saved_state.Tx) -> Bool {
+  after.envelopes.all_changes(before.envelopes, (key, _, envelope) => {
+    (crew_id, fixture_id) = key
+    fixture = before.fixtures.get(fixture_id) else return false
+    side = if crew_id == fixture.crew_ids.home { Side.home } else { Side.away }
+    fixture.status == :open
+      and crew_id == fixture.crew_ids.on(side)
+      and before.is_captain(tx.user_id, crew_id)
+      and envelope?.lineup.owner == tx.user_id
+      and after.envelope(fixture_id, fixture, side.other())?.lineup.owner != tx.user_id
+  })
+}
+
+// Lineup's own type sees to the order, but it has to take the margin and the ratings on trust.
+fn picks_kept(before: State, after: State) -> Bool {
+  after.envelopes.all_changes(before.envelopes, (key, _, envelope) => {
+    (crew_id, fixture_id) = key
+    lineup = contents(envelope) else return false
+    ratings = before.ratings()
+    before.fixtures.get(fixture_id)?.terms == lineup.terms and lineup.picks.all(pick => {
+      athlete = before.athletes.get(pick.athlete_id) else return false
+      athlete.crew_id == crew_id
+        and not athlete.is_retired
+        and pick.rating == ratings.rating(pick.athlete_id)
+    })
+  })
+}
+
+fn contents(envelope: Envelope?) -> Lineup? {
+  sealed = (try envelope).lineup
+  copy try sealed.read(private_rows.read_as(sealed.owner))
+}

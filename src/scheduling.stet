@@ -19,8 +19,8 @@ export mutation add(_staff: Staff, edit db: State, edit tx: Tx, wanted: NewFixtu
 
   fixture = Fixture { crew_ids: Sides { home: home_id, away: away_id }, terms, plan }
   check_start(tx, plan.starts_at)
-  check_referee(db, tx, fixture)
   id = tx.new_id()
+  check_referee(db, tx, id, fixture)
   db.fixtures.insert(id, fixture)
   id
 }
@@ -37,7 +37,7 @@ export mutation replan(
   plan = change.over(saved.plan)
   fixture = Fixture { ..saved, plan }
   if plan.starts_at != saved.plan.starts_at { check_start(tx, plan.starts_at) }
-  if plan.referee_id != saved.plan.referee_id { check_referee(db, tx, fixture) }
+  if plan.referee_id != saved.plan.referee_id { check_referee(db, tx, id, fixture) }
   db.fixtures.put(id, fixture)
   plan
 }
@@ -47,10 +47,10 @@ fn check_start(tx: Tx, starts_at: Moment) {
   if starts_at <= tx.now { fail calls.invalid("That time has already passed.") }
 }
 
-fn check_referee(db: State, tx: Tx, fixture: Fixture) {
+fn check_referee(db: State, tx: Tx, id: Str, fixture: Fixture) {
   referee_id = fixture.plan.referee_id else return
   people.check_active(tx, referee_id)
-  if access.has_stake(db, referee_id, fixture) {
+  if access.has_stake(db, referee_id, id, fixture) {
     fail calls.invalid("A captain can't referee their own crew's match.")
   }
 }

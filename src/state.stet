@@ -4,10 +4,12 @@ part rules
 
 import unicode
 import server/members
+import server/private_rows
+import server/private_rows { Private }
 import server/saved_state
 import server/store
 import ../share/colors { Color }
-import ../share/lineup { Terms }
+import ../share/lineup { Lineup, Terms }
 import ../share/sides { Side, Sides }
 import ./ratings { Ratings }
 import ./roles { Role }
@@ -69,15 +71,34 @@ pub FixtureIndexes is store.Indexes<Text, Fixture> {
   }
 }
 
+// Anyone may know that a lineup was sealed, when, and by whom, who is its owner. Only
+// `access.lineup` can show what's in it.
+pub data Envelope { sealed_at: Moment, lineup: Private<Lineup> }
+
 pub type State {
   // By user id. Show these to others, and not email addresses.
   pub names: store.Table<Text, UserName> = store.Table(),
   pub crews: store.Table<Text, Crew, store.InMemory, CrewIndexes> = store.Table(),
   pub athletes: store.Table<Text, Athlete, store.InMemory, AthleteIndexes> = store.Table(),
   pub fixtures: store.Table<Text, Fixture, store.InMemory, FixtureIndexes> = store.Table(),
+  pub envelopes: store.Table<(Text, Text), Envelope> = store.Table(),  // by crew and fixture
 }
 
 pub State is store.Tables
+
+pub fn State.envelope(self, fixture_id: Str, fixture: Fixture, side: Side) -> Envelope? {
+  @envelopes.get((fixture.crew_ids.on(side), Text(fixture_id)))
+}
+
+// Revealing isn't a step that anyone takes. It's just what it means for both lineups to be sealed.
+pub fn State.is_revealed(self, fixture_id: Str, fixture: Fixture) -> Bool {
+  claim result
+    == (@envelopes.row((fixture.crew_ids.home, fixture_id)) is not none
+      and @envelopes.row((fixture.crew_ids.away, fixture_id)) is not none)
+
+  @envelope(fixture_id, fixture, :home) is not none
+    and @envelope(fixture_id, fixture, :away) is not none
+}
 
 // Results count in the order that their matches were played, whenever they were declared.
 pub fn State.ratings(self) -> Ratings {
@@ -111,7 +132,7 @@ pub State is saved_state.Stored {
   // This runs after every change. If a rule is broken, nothing is saved.
   fn rules(before: State, after: State, edit tx: saved_state.Tx) {
     // A new table won't compile until it's listed here.
-    State { names: _, crews: _, athletes: _, fixtures: _ } = after
+    State { names: _, crews: _, athletes: _, fixtures: _, envelopes } = after
 
     tx.guard_rule("only an organizer can set someone else's name", names_kept(before, after, tx))
 
@@ -132,5 +153,20 @@ pub State is saved_state.Stored {
       schedule_kept(before, after, tx),
     )
     proved require kept_schedule
+
+    is_untouched = envelopes.all_old_rows(before.envelopes, _ => false)
+    kept_seals = tx.keeps_rule("a sealed lineup is never changed or withdrawn", is_untouched)
+    proved require kept_seals
+
+    kept_sealers = tx.keeps_rule(
+      "only its captain seals a crew's lineup, and nobody seals both",
+      sealers_kept(before, after, tx),
+    )
+    proved require kept_sealers
+
+    tx.guard_rule(
+      "a lineup has its match's terms, and its crew's active athletes at their real ratings",
+      picks_kept(before, after),
+    )
   }
 }

@@ -1,12 +1,15 @@
 // These tests break each rule in `State.rules` on purpose. The mutations never do, so nothing else
 // would notice if a rule were weakened or removed.
 
+import ../share/lineup { Margin, Pick }
+
 // Ann captains the Ravens, and Bo the Wolves. Olga is an organizer.
 fn sample_state() -> State {
   var sample = State {}
   sample.crews.insert("ravens", crew_of("Ravens", "ann"))
   sample.crews.insert("wolves", crew_of("Wolves", "bo"))
   sample.athletes.insert("ada", athlete_of("ravens", "Ada"))
+  sample.athletes.insert("bea", athlete_of("wolves", "Bea"))
   sample.fixtures.insert("derby", derby())
   sample
 }
@@ -28,6 +31,26 @@ fn athlete_of(crew_id: Str, name: Name) -> Athlete {
 
 fn crew_of(name: Name, captain_id: Str) -> Crew {
   Crew { name, park: "The park", color: :red, captain_id: Text(captain_id) }
+}
+
+// Puts one athlete in a crew's envelope for the derby, with none of the mutation's checks.
+fn force_seal(
+  edit db: State,
+  owner: Str,
+  crew_id: Str,
+  id: Str,
+  rating: Int = 1000,
+  margin: Margin = 50,
+) {
+  lineup = Lineup { terms: Terms { spots: 3, margin }, picks: [Pick { athlete_id: id, rating }] }
+  envelope = Envelope { sealed_at: Moment.epoch(), lineup: Private(owner, lineup) }
+  db.envelopes.put((Text(crew_id), "derby"), envelope)
+}
+
+fn half_sealed() -> State {
+  var sample = sample_state()
+  force_seal(edit sample, "ann", "ravens", "ada")
+  sample
 }
 
 // Whether the rules let `user_id` make this edit to `before`.
@@ -74,4 +97,34 @@ test "only an organizer schedules a match, and its crews and terms never change"
   swapped = Fixture { ..derby(), crew_ids: Sides { home: "wolves", away: "ravens" } }
   expect not is_allowed("olga", db => db.fixtures.put("derby", swapped))
   expect not is_allowed("olga", db => db.fixtures.remove("derby"))
+}
+
+test "a sealed lineup is never changed or withdrawn" {
+  var before = half_sealed()
+  before.athletes.insert("abe", athlete_of("ravens", "Abe"))
+  expect not may_edit(before, "ann", db => force_seal(edit db, "ann", "ravens", "abe"))
+  expect not may_edit(before, each("ann", "olga"), db => db.envelopes.remove(("ravens", "derby")))
+}
+
+test "only its captain seals a crew's lineup, and nobody seals both" {
+  expect is_allowed("ann", db => force_seal(edit db, "ann", "ravens", "ada"))
+  expect not is_allowed("ann", db => force_seal(edit db, "bo", "ravens", "ada"))
+  other = each("bo", "olga", "rex")
+  expect not is_allowed(other, db => force_seal(edit db, other, "ravens", "ada"))
+
+  var before = half_sealed()
+  expect may_edit(before, "bo", db => force_seal(edit db, "bo", "wolves", "bea"))
+  before.crews.put("ravens", crew_of("Ravens", "cy"))
+  before.crews.put("wolves", crew_of("Wolves", "ann"))
+  expect not may_edit(before, "ann", db => force_seal(edit db, "ann", "wolves", "bea"))
+}
+
+test "a lineup has its match's terms, and its crew's active athletes at their real ratings" {
+  expect not is_allowed("ann", db => force_seal(edit db, "ann", "ravens", each("bea", "nobody")))
+  expect not is_allowed("ann", db => force_seal(edit db, "ann", "ravens", "ada", rating: 999))
+  expect not is_allowed("ann", db => force_seal(edit db, "ann", "ravens", "ada", margin: 500))
+
+  var before = sample_state()
+  before.athletes.put("ada", Athlete { ..athlete_of("ravens", "Ada"), is_retired: true })
+  expect not may_edit(before, "ann", db => force_seal(edit db, "ann", "ravens", "ada"))
 }
