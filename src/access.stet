@@ -4,7 +4,7 @@ import calls
 import server/backend { User }
 import server/private_rows
 import ../share/lineup { Lineup }
-import ../share/sides { Side }
+import ../share/sides { Side, Sides }
 import ./roles { Role }
 import ./state { Athlete, Crew, Fixture, State }
 
@@ -85,6 +85,14 @@ pub fn lineup(db: State, user: User, fixture_id: Str, side: Side) -> Lineup? {
   sealed = (try db.envelope(fixture_id, saved, side)).lineup
   reader_id = if db.is_revealed(fixture_id, saved) { sealed.owner } else { user.id }
   copy try sealed.read(private_rows.read_as(reader_id))
+}
+
+// Returns both lineups, once they're revealed.
+pub fn lineups(db: State, user: User, fixture_id: Str) -> Sides<Lineup>? {
+  Sides {
+    home: try lineup(db, user, fixture_id, :home),
+    away: try lineup(db, user, fixture_id, :away),
+  }
 }
 
 pub fn captained_side(db: State, user: User, saved: Fixture) -> Side? {

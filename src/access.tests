@@ -1,10 +1,11 @@
 import server/access_test { Customer }
-import server/scenarios { anonymous }
+import server/scenarios { anonymous, TestClient }
 import server/two_worlds
 import ./account { joined, signed_in }
-import ./crews { crew_named }
+import ./helpers { add_crew, new_fixture, set_up_derby, TestCrew }
 import ./main { play }
 import ./people { invited }
+import ./scheduling
 import ./rosters
 
 // This fails if a user can see or change what's another's, or use what's only for organizers. It
@@ -14,6 +15,7 @@ test "each route keeps users apart" with scenarios {
   access_test.run(play, set_up_users, [
     :shared("/_calls/account/join"),
     :shared("/_calls/reset/*"),
+    :shared("/_calls/boards/show"),
     :shared("/_calls/crews/list"),
     :shared("/_calls/fixtures/*"),
     :shared("/_calls/rosters/of_crew"),
@@ -35,6 +37,26 @@ test "only organizers can tell what a member's email address is" with scenarios 
   })
 }
 
+test "nobody else can tell what's in a sealed lineup, even by becoming its captain" with scenarios {
+  set_time_limit(5m)
+  two_worlds.run(
+    play,
+    worlds => {
+      (derby, admin, (cy, cy_id)) = (set_up_derby(), signed_in("admin"), invited("cy"))
+      (ravens, ann) = (derby.ravens, derby.ravens.captain)
+      _ = worlds.secretly_either(
+        owner: ann,
+        outsiders: [derby.rex, copy admin, cy, anonymous(), derby.wolves.captain],
+        () => ann.post_call(ravens.sealing(derby.id, [0, 1, 2, 3])),
+        () => ann.post_call(ravens.sealing(derby.id, [4, 2])),
+      )
+      admin.send(Server.rosters.set_retired(ravens.ids[0], true))
+      ravens.appoint(cy_id)
+    },
+    except: ["POST /_calls/lineups/seal"],
+  )  // The other captain's seal is meant to reveal it.
+}
+
 // List what a lower role may use after `except`, so that a route that's added later is refused too.
 const only_for_admins = """
   /_calls/people/* except /_calls/people/list /_calls/people/invite /_calls/people/withdraw
@@ -44,14 +66,13 @@ const only_for_admins = """
 // This is called for each of two users, on one server. If the test can't make an export work, it
 // prints a line to add here, and a release waits for that.
 fn set_up_users(name: Str) -> Customer {
-  ((user, user_id), signed_out, admin) = (invited(name), joined("old-{name}"), signed_in("admin"))
+  (signed_out, admin) = (joined("old-{name}"), signed_in("admin"))
   expect signed_out.post("/_calls/sign_out", "").status() == 204
   ((clerk, _), (leaver, leaver_id)) =
     (invited("clerk-{name}", :organizer), invited("left-{name}", :organizer))
-  crew_id = admin.send(Server.crews.add(crew_named(name, user_id)))
-  _ = user.send(Server.rosters.add(crew_id, "{name}'s athlete"))
+  crew = set_up_crew(name, admin)
   Customer {
-    people: [user],
+    people: [crew.captain],
     staff: [copy admin, copy clerk],  // They may see every user's data.
     staff_only: [
       "/_calls/people/*", "/_calls/crews/add", "/_calls/crews/update", "/_calls/scheduling/*",
@@ -59,4 +80,14 @@ fn set_up_users(name: Str) -> Customer {
     refused: [(signed_out, "/_calls/account/my_name"), (clerk, only_for_admins)],
     leavers: [(leaver, admin.new_call(Server.people.set_disabled(leaver_id, true)))],
   }
+}
+
+// Returns a crew that has sealed its lineup for one match, and has yet to for another.
+fn set_up_crew(name: Str, admin: TestClient) -> TestCrew {
+  crew = add_crew(name, name, ["{name}'s athlete"])
+  rival = add_crew("{name}'s rival", "rival-{name}", ["{name}'s opponent"])
+  schedule = Server.scheduling.add(new_fixture(crew, rival, none))
+  crew.seal(admin.send(schedule), [0])
+  _ = admin.send(schedule)
+  crew
 }

@@ -1,9 +1,9 @@
 // The people and the set-up that the scenes share.
-import calls { ExportCall }
+import calls { Edit, ExportCall }
 import server/scenarios { TestClient }
 import ../share/lineup { Terms }
 import ./account { signed_in }
-import ./crews { crew_named }
+import ./crews { crew_named, Details }
 import ./lineups
 import ./people { invited }
 import ./rosters
@@ -18,6 +18,13 @@ pub fn add_crew(name: Str, captain_name: Str, athletes: [Str]) -> TestCrew {
   id = signed_in("admin").send(Server.crews.add(crew_named(name, captain_id)))
   ids = athletes.map(athlete => captain.send(Server.rosters.add(id, athlete)))
   TestCrew { id, captain, captain_id, ids }
+}
+
+// Has the admin hand the crew to another captain.
+pub fn TestCrew.appoint(self, captain_id: Text?) {
+  admin = signed_in("admin")
+  was = admin.send(Server.rosters.of_crew(@id)).crew.details
+  _ = admin.send(Server.crews.update(@id, Edit.of(was, Details { ..was, captain_id })))
 }
 
 // The Ravens, captained by Ann, are at home to Bo's Wolves in a day's time. It's over three duels,

@@ -65,7 +65,10 @@ fn checked_lineup(db: State, crew_id: Str, terms: Terms, athlete_ids: [Text]) ->
 
 fn name_on_roster(db: State, crew_id: Str, id: Str) -> Text {
   athlete = access.athlete(db, id)
-  if athlete.crew_id != crew_id { fail calls.invalid("{athlete.name} isn't on your roster.") }
+  if athlete.crew_id != crew_id {
+    fail calls.invalid("You can only pick from your own roster.")
+  }
+
   if athlete.is_retired {
     fail calls.invalid("{athlete.name} has retired, and can't be picked.")
   }

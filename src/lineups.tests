@@ -33,7 +33,8 @@ test "a lineup has only the crew's active athletes, once each, and a refusal doe
     expect refusal(ann, ravens.sealing(derby.id, [])) == "Pick at least one athlete."
     expect refusal(ann, ravens.sealing(derby.id, [0, 1, 0])) == "Ada is in the lineup twice."
     expect refusal(ann, ravens.sealing(derby.id, [0, 1, 2, 3, 1])) == "Abe is in the lineup twice."
-    expect refusal(ann, derby.wolves.sealing(derby.id, [0])) == "Bea isn't on your roster."
+    expect refusal(ann, derby.wolves.sealing(derby.id, [0]))
+      == "You can only pick from your own roster."
     expect refusal(ann, Server.lineups.seal(derby.id, ["nobody"])) == "There's no such athlete."
     ann.send(Server.rosters.set_retired(ravens.ids[4], true))
     expect refusal(ann, ravens.sealing(derby.id, [4])) == "Art has retired, and can't be picked."

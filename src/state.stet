@@ -86,6 +86,10 @@ pub type State {
 
 pub State is store.Tables
 
+pub fn State.athlete_name(self, id: Str) -> Text {
+  @athletes.get(id)?.name else panic("an athlete is never removed")
+}
+
 pub fn State.envelope(self, fixture_id: Str, fixture: Fixture, side: Side) -> Envelope? {
   @envelopes.get((fixture.crew_ids.on(side), Text(fixture_id)))
 }

@@ -1,0 +1,106 @@
+// One match in full. A lineup only gets here through `access.lineup`.
+import server/backend { User }
+import ../share/lineup { Lineup, Pick, Terms }
+import ../share/sides { both, Side, Sides }
+import ./access
+import ./account
+import ./fixtures
+import ./fixtures { Summary }
+import ./reserves
+import ./scorecard { Pairing, Scorecard }
+import ./state { Fixture, Plan, State }
+
+// An athlete in a lineup, at the rating that they were sealed with.
+pub data Entry { key id: Text, name: Text, rating: Int, is_absent: Bool, has_dueled: Bool }
+
+pub data Seal { by: Text, at: Moment }
+
+// One crew's part. It has a `seal` but no `lineup` while that's a secret from the viewer.
+pub data Corner { seal: Seal?, lineup: List<Entry>? }
+
+// Who takes a spot, or none for a forfeit. If that isn't its starter, `replaces` names them.
+pub data Slot { entry: Entry?, replaces: Text? }
+
+// `points` is what the duel moved, once the result has been declared.
+pub data DuelRow {
+  key spot: Int,
+  slots: Sides<Slot>,
+  is_decided: Bool,
+  winner: Side?,
+  points: Int?,
+}
+
+// `duels` is empty until the reveal. `side_to_seal` is the one that's waiting for the viewer.
+pub data Board {
+  summary: Summary,
+  terms: Terms,
+  plan: Plan,
+  referee: Text?,
+  corners: Sides<Corner>,
+  duels: List<DuelRow>,
+  side_to_seal: Side?,
+}
+
+export query show(user: User, db: State, id: Text) -> Board {
+  fixture = access.fixture(db, id)
+  Board {
+    summary: fixtures.summary(db, id, fixture),
+    terms: fixture.terms,
+    plan: fixture.plan,
+    referee: fixture.plan.referee_id.map(referee_id => account.name_of(db, referee_id)),
+    corners: both(side => corner(db, user, id, fixture, side)),
+    duels: if access.lineups(db, user, id) is some(lineups) {
+      duel_rows(db, id, fixture.card, lineups)
+    } else {
+      []
+    },
+    side_to_seal: some(access.side_to_seal(db, user, id)) catch _ { none },
+  }
+}
+
+fn corner(db: State, user: User, id: Str, fixture: Fixture, side: Side) -> Corner {
+  seal = db.envelope(id, fixture, side).map(envelope => {
+    Seal { by: account.name_of(db, envelope.lineup.owner), at: envelope.sealed_at }
+  })
+
+  visible = access.lineup(db, user, id, side)
+  Corner { seal, lineup: visible.map(it => it.picks.map(pick => entry(db, fixture.card, pick))) }
+}
+
+fn entry(db: State, card: Scorecard, pick: Pick) -> Entry {
+  id = pick.athlete_id
+  Entry {
+    id,
+    name: db.athlete_name(id),
+    rating: pick.rating,
+    is_absent: card.absent.has(id),
+    has_dueled: card.has_dueled(id),
+  }
+}
+
+fn duel_rows(db: State, id: Str, card: Scorecard, lineups: Sides<Lineup>) -> List<DuelRow> {
+  bouts = db.ratings().bouts.filter(bout => bout.fixture_id == id)
+  var rows = List<DuelRow>()
+  for index, pairing in card.duels.map(duel => duel.pairing) + card.pairings_to_come(lineups) {
+    spot = index + 1
+    rows.push(DuelRow {
+      spot,
+      slots: both(
+        side => slot(db, card, reserves.starters(lineups.on(side)).get(index), pairing.on(side))
+      ),
+      is_decided: index < card.duels.size,
+      winner: card.duels.get(index)?.winner,
+      points: bouts.first_where(bout => bout.spot == spot)?.points,
+    })
+  }
+
+  rows
+}
+
+fn slot(db: State, card: Scorecard, starter: Pick?, taken_by: Pick?) -> Slot {
+  replaced = if taken_by == starter { none } else { starter }
+  Slot {
+    entry: taken_by.map(pick => entry(db, card, pick)),
+    replaces: replaced.map(pick => db.athlete_name(pick.athlete_id)),
+  }
+}

@@ -1,0 +1,46 @@
+import server/scenarios { TestClient, kill, start }
+import ./account { signed_in }
+import ./helpers { refusal, set_up_derby }
+import ./main { play }
+
+with scenarios
+
+// The names in each lineup that the client is sent, or "?" if they aren't sent it.
+fn lineups_seen(client: TestClient, id: Str) -> List<Text> {
+  corners = client.send(Server.boards.show(id)).corners
+  Side.all.map(
+    side => corners.on(side).lineup.map(all => all.map(it => it.name).join(" ")) else "?"
+  )
+}
+
+test "a lineup is its captain's secret until both are sealed, through a restart too" {
+  play(() => {
+    derby = set_up_derby()
+    others = [derby.ravens.captain, derby.rex, signed_in("admin")]
+    derby.wolves.seal(derby.id, [2, 0, 1, 3])
+    kill()
+    start([])
+    expect lineups_seen(derby.wolves.captain, derby.id) == ["?", "Bix Bea Ben Bud"]
+    for other in others { expect lineups_seen(other, derby.id) == ["?", "?"] }
+
+    derby.ravens.seal(derby.id, [4, 3])
+    for other in others {
+      expect lineups_seen(other, derby.id) == ["Art Amy", "Bix Bea Ben Bud"]
+    }
+  })
+}
+
+test "a captain who changes crews can't seal against the lineup that they wrote" {
+  play(() => {
+    derby = set_up_derby()
+    (ravens, wolves) = (derby.ravens, derby.wolves)
+    ravens.seal(derby.id, [0, 1, 2])
+    ravens.appoint(none)
+    wolves.appoint(ravens.captain_id)
+    ravens.appoint(wolves.captain_id)
+    expect refusal(ravens.captain, wolves.sealing(derby.id, [0]))
+      == "You sealed the other crew's lineup, so someone else has to seal this one."
+    expect ravens.captain.send(Server.boards.show(derby.id)).side_to_seal is none
+    expect lineups_seen(wolves.captain, derby.id) == ["?", "?"]
+  })
+}
