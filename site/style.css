@@ -20,6 +20,7 @@ h2 { letter-spacing: .02em }
 .logo { width: 1.6em; height: 1.6em }
 .account-link { --gap: .5rem; flex-wrap: nowrap; color: inherit; text-decoration: none }
 .short-form { max-width: 28rem }
+.two-sides { display: grid; grid-template-columns: repeat(auto-fit, minmax(min(100%, 18rem), 1fr)); gap: 1rem }
 .field-pair { display: grid; grid-template-columns: repeat(auto-fit, minmax(12rem, 1fr)); gap: 1rem }
 
 /* A crew's shield takes its size from the text around it. */

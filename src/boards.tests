@@ -1,4 +1,5 @@
-import server/scenarios { TestClient, kill, start }
+import test_tabs { css }
+import server/scenarios { TestClient, becomes_true, kill, start }
 import ./account { signed_in }
 import ./helpers { refusal, set_up_derby }
 import ./main { play }
@@ -42,5 +43,30 @@ test "a captain who changes crews can't seal against the lineup that they wrote"
       == "You sealed the other crew's lineup, so someone else has to seal this one."
     expect ravens.captain.send(Server.boards.show(derby.id)).side_to_seal is none
     expect lineups_seen(wolves.captain, derby.id) == ["?", "?"]
+  })
+}
+
+test "a captain who is watching sees both lineups appear when the other seals" with test_tabs {
+  play(() => {
+    derby = set_up_derby()
+    derby.ravens.seal(derby.id, [2, 0, 1, 4])
+    address = "/matches/{derby.id}"
+    ann = derby.ravens.captain.open_tab(address, browser: "ann")
+    expect ann.texts(css("#envelope-home .name")) == ["Ali", "Ada", "Abe", "Art"]
+    expect ann.texts(css("#envelope-home .place")) == ["1", "2", "3", "R1"]
+    expect ann.has_text(css("#envelope-away"), "Waiting for their captain")
+    expect ann.is_visible("3 duels, margin 30") and ann.is_visible("Refereed by rex")
+
+    bo = derby.wolves.captain.open_tab(address, browser: "bo")
+    expect bo.has_text(css("#envelope-home"), "Sealed by ann") and bo.is_visible("Pick your lineup")
+    expect not bo.received_text().contains("Ali")
+
+    derby.wolves.seal(derby.id, [3, 1])
+    for tab in [ann, bo] {
+      expect becomes_true(15s, () => tab.is_visible("Revealed"))
+      expect tab.texts(css(".duel .home strong")) == ["Ali", "Ada", "Abe"]
+      expect tab.texts(css(".duel .away .who > :first-child")) == ["Bud", "Ben", "Nobody"]
+      expect tab.texts(css("#lineup-home .name")) == ["Ali", "Ada", "Abe", "Art"]
+    }
   })
 }
