@@ -10,6 +10,13 @@ import ./state { Athlete, Crew, Fixture, State }
 
 pub fn is_organizer(user: User) -> Bool { user.role >= Role.organizer.rank() }
 
+// Returns the words that one of the checks below refuses with, or none if it passes. A query asks
+// this, so that the page offers just what the server would allow.
+pub fn refusal(check: fn() fails calls.CallError) -> Text? {
+  check() catch error { return error.message }
+  none
+}
+
 // ## Crews and rosters
 
 // Everyone who is signed in may see every crew and every athlete.

@@ -19,6 +19,7 @@ pub data Choices {
   own: List<RatedAthlete>,
   rivals: List<RatedAthlete>,
   is_rival_sealed: Bool,
+  refusal: Text?,  // why the captain can't seal a lineup now
 }
 
 export query choices(user: User, db: State, fixture_id: Text) -> Choices {
@@ -33,6 +34,7 @@ export query choices(user: User, db: State, fixture_id: Text) -> Choices {
     own: athletes.active_in(db, ratings, fixture.crew_ids.on(side)),
     rivals: athletes.active_in(db, ratings, fixture.crew_ids.on(side.other())),
     is_rival_sealed: db.envelope(fixture_id, fixture, side.other()) is not none,
+    refusal: access.refusal(() => { _ = access.side_to_seal(db, user, fixture_id) }),
   }
 }
 

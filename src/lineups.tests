@@ -1,5 +1,6 @@
 import tasks
-import server/scenarios
+import test_tabs { css }
+import server/scenarios { becomes_true, wait }
 import ./account { signed_in }
 import ./fixtures { Stage }
 import ./helpers { Derby, refusal, set_up_derby }
@@ -65,5 +66,46 @@ test "when both captains seal from two devices at once, one lineup of each is ke
     is_kept = replies.map(reply => reply.status() == 200)
     expect is_kept[0] != is_kept[2] and is_kept[1] != is_kept[3]
     expect stage(derby) == :revealed
+  })
+}
+
+// ## Through the page
+
+test "a captain reorders the suggestion, swaps a reserve, and seals what they see" with test_tabs {
+  play(() => {
+    derby = set_up_derby()
+    tab = derby.ravens.captain.open_tab("/matches/{derby.id}")
+    tab.click("Pick your lineup")
+    expect tab.texts(css(".pick strong")) == ["Abe", "Ada", "Ali", "Amy", "Art"]
+    expect tab.texts(css("#rivals li div")) == ["Bea", "Ben", "Bix", "Bud"]
+    for name in ["Abe", "Amy", "Art"] { tab.click("Leave out {name}") }
+    expect tab.is_visible("You'll forfeit 1 duel at the bottom of the order.")
+    for name in ["Art", "Abe"] { tab.click("Pick {name}") }
+    expect tab.texts(css("#left-out li div")) == ["Amy"]
+
+    tab.press_in("Move Ada", "space")
+    for key in ["arrowdown", "space"] { tab.press(key) }
+    tab.click("Back to the match")
+    tab.click("Pick your lineup")
+    expect tab.texts(css(".pick strong")) == ["Ali", "Ada", "Art", "Abe"]
+    expect tab.texts(css(".pick .place")) == ["1", "2", "3", "R1"]
+
+    tab.click("Seal lineup")
+    tab.click("Seal it")
+    expect tab.texts(css("#envelope-home .name")) == ["Ali", "Ada", "Art", "Abe"]
+    tab.visit("/matches/{derby.id}/lineup")
+    expect tab.is_visible(already_sealed) and not tab.is_visible("Seal lineup")
+  })
+}
+
+test "a seal whose reply is lost isn't reported as a failure" with test_tabs {
+  play(() => {
+    derby = set_up_derby()
+    tab = derby.ravens.captain.open_tab("/matches/{derby.id}/lineup")
+    tab.click("Seal lineup")
+    tab.set_network(each(:lost_request(1), :lost_reply(1)))
+    tab.click("Seal it")
+    expect becomes_true(40s, () => tab.is_visible("Only you can see this"))
+    expect not tab.has_text(css("body"), already_sealed)
   })
 }

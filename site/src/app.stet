@@ -5,6 +5,7 @@ import ./layout { Layout }
 import ./account_screen
 import ./crew_screen
 import ./crews_screen
+import ./lineup_screen
 import ./match_screen
 import ./matches_screen
 import ./people_screen

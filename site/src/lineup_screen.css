@@ -1,0 +1,8 @@
+.pick { display: flex; align-items: center; gap: .75rem; flex: 1; min-width: 0; min-height: 2.25rem }
+.who { display: grid; flex: 1; min-width: 0; overflow-wrap: anywhere }
+.picked :global(li:has(.reserve)) { border-style: dashed; background: var(--muted) }
+.picked :global(li:has(small.danger)) { border-color: var(--destructive); background: var(--destructive-soft) }
+.seal-bar { display: flex; flex-wrap: wrap; align-items: center; justify-content: end; gap: .75rem }
+.seal-bar > div { flex: 1 1 16rem }
+.aside { --gap: 2rem; align-content: start }
+.aside > section { display: grid; gap: .5rem }
