@@ -61,6 +61,23 @@ pub fn open_fixture(db: State, id: Str) -> Fixture {
   }
 }
 
+pub fn is_referee(user: User, saved: Fixture) -> Bool { saved.plan.referee_id == user.id }
+
+// The stake is checked each time, since a referee may have been made a captain since they were
+// appointed.
+pub fn fixture_to_referee(db: State, user: User, id: Str) -> Fixture {
+  if not is_referee(user, fixture(db, id)) {
+    fail calls.forbidden("Only this match's referee can do that.")
+  }
+
+  saved = open_fixture(db, id)
+  if has_stake(db, user.id, id, saved) {
+    fail calls.forbidden("You have a stake in this match. Ask an organizer for another referee.")
+  }
+
+  saved
+}
+
 // Whether someone is on either side of a match, and so can't be trusted to judge it.
 pub fn has_stake(db: State, user_id: Str, id: Str, saved: Fixture) -> Bool {
   Side.all.any(side => {

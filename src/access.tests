@@ -1,11 +1,12 @@
 import server/access_test { Customer }
-import server/scenarios { anonymous, TestClient }
+import server/scenarios { anonymous, TestClient, wait }
 import server/two_worlds
 import ./account { joined, signed_in }
-import ./helpers { add_crew, new_fixture, set_up_derby, TestCrew }
+import ./helpers { add_crew, new_fixture, seen_by, set_up_derby }
 import ./main { play }
 import ./people { invited }
 import ./scheduling
+import ./refereeing
 import ./rosters
 
 // This fails if a user can see or change what's another's, or use what's only for organizers. It
@@ -70,9 +71,9 @@ fn set_up_users(name: Str) -> Customer {
   expect signed_out.post("/_calls/sign_out", "").status() == 204
   ((clerk, _), (leaver, leaver_id)) =
     (invited("clerk-{name}", :organizer), invited("left-{name}", :organizer))
-  crew = set_up_crew(name, admin)
+  people = set_up_matches(name, admin)
   Customer {
-    people: [crew.captain],
+    people,
     staff: [copy admin, copy clerk],  // They may see every user's data.
     staff_only: [
       "/_calls/people/*", "/_calls/crews/add", "/_calls/crews/update", "/_calls/scheduling/*",
@@ -82,12 +83,18 @@ fn set_up_users(name: Str) -> Customer {
   }
 }
 
-// Returns a crew that has sealed its lineup for one match, and has yet to for another.
-fn set_up_crew(name: Str, admin: TestClient) -> TestCrew {
-  crew = add_crew(name, name, ["{name}'s athlete"])
+// Returns two captains and a referee, who have a match at each stage between them.
+fn set_up_matches(name: Str, admin: TestClient) -> List<TestClient> {
+  crew = add_crew(name, name, ["{name}'s starter", "{name}'s reserve"])
   rival = add_crew("{name}'s rival", "rival-{name}", ["{name}'s opponent"])
-  schedule = Server.scheduling.add(new_fixture(crew, rival, none))
-  crew.seal(admin.send(schedule), [0])
-  _ = admin.send(schedule)
-  crew
+  (referee, referee_id) = invited("referee-{name}")
+  var wanted = new_fixture(crew, rival, referee_id)
+  wanted.terms.spots = 1
+  wanted.plan.starts_at = Clock.now() + 10s
+  ids = List.filled_by(4, _ => admin.send(Server.scheduling.add(wanted)))
+  for id in ids[1..] { crew.seal(id, [0, 1]) }
+  for id in ids[2..] { rival.seal(id, [0]) }
+  referee.send(Server.refereeing.record(seen_by(referee, ids[3]), :home))
+  wait(10s)
+  [crew.captain, rival.captain, referee]
 }

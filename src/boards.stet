@@ -6,8 +6,10 @@ import ./access
 import ./account
 import ./fixtures
 import ./fixtures { Summary }
+import ./refereeing
+import ./refereeing { Progress }
 import ./reserves
-import ./scorecard { Pairing, Scorecard }
+import ./scorecard { Scorecard }
 import ./state { Fixture, Plan, State }
 
 // An athlete in a lineup, at the rating that they were sealed with.
@@ -30,6 +32,9 @@ pub data DuelRow {
   points: Int?,
 }
 
+// What the viewer can do now, if they're the referee. A walkover also has to wait for the start.
+pub type RefereeJob = wait | walkover(Side) | score(Progress) | refused(Text)
+
 // `duels` is empty until the reveal. `side_to_seal` is the one that's waiting for the viewer.
 pub data Board {
   summary: Summary,
@@ -39,6 +44,7 @@ pub data Board {
   corners: Sides<Corner>,
   duels: List<DuelRow>,
   side_to_seal: Side?,
+  referee_job: RefereeJob?,
 }
 
 export query show(user: User, db: State, id: Text) -> Board {
@@ -55,7 +61,21 @@ export query show(user: User, db: State, id: Text) -> Board {
       []
     },
     side_to_seal: some(access.side_to_seal(db, user, id)) catch _ { none },
+    referee_job: referee_job(db, user, id, fixture),
   }
+}
+
+fn referee_job(db: State, user: User, id: Str, fixture: Fixture) -> RefereeJob? {
+  if not access.is_referee(user, fixture) or fixture.status != :open { return none }
+  if access.refusal(() => { _ = access.fixture_to_referee(db, user, id) }) is some(reason) {
+    return :refused(reason)
+  }
+
+  if access.lineups(db, user, id) is some(lineups) {
+    return :score(refereeing.progress(id, fixture.card, lineups))
+  }
+
+  if refereeing.only_side_sealed(db, id, fixture) is some(side) { :walkover(side) } else { :wait }
 }
 
 fn corner(db: State, user: User, id: Str, fixture: Fixture, side: Side) -> Corner {

@@ -1,11 +1,14 @@
 // The people and the set-up that the scenes share.
-import calls { Edit, ExportCall }
+import calls { Edit, ExportCall, Seen }
 import server/scenarios { TestClient }
 import ../share/lineup { Terms }
+import ../share/sides { Side }
 import ./account { signed_in }
+import ./boards
 import ./crews { crew_named, Details }
 import ./lineups
 import ./people { invited }
+import ./refereeing { Progress }
 import ./rosters
 import ./scheduling { NewFixture }
 import ./state { Plan }
@@ -55,6 +58,30 @@ pub fn TestCrew.sealing(self, fixture_id: Str, order: [Int]) -> ExportCall<()> {
 
 pub fn TestCrew.seal(self, fixture_id: Str, order: [Int]) {
   @captain.send(@sealing(fixture_id, order))
+}
+
+// The lineups are Ada, Abe and Ali, with Amy and Art in reserve, and Bea, Ben and Bix, with Bud.
+pub fn set_up_revealed_derby() -> Derby {
+  derby = set_up_derby()
+  derby.ravens.seal(derby.id, [0, 1, 2, 3, 4])
+  derby.wolves.seal(derby.id, [0, 1, 2, 3])
+  derby
+}
+
+// What the referee's screen would show now.
+pub fn seen_by(referee: TestClient, fixture_id: Str) -> Seen<Progress> {
+  some(:score(progress)) = referee.send(Server.boards.show(fixture_id)).referee_job
+    else panic("they aren't scoring that match")
+  Seen.of(progress)
+}
+
+// Records the duels that are left, and declares the result.
+pub fn play_out(referee: TestClient, fixture_id: Str, winners: [Side]) {
+  for winner in winners {
+    referee.send(Server.refereeing.record(seen_by(referee, fixture_id), winner))
+  }
+
+  referee.send(Server.refereeing.declare(seen_by(referee, fixture_id)))
 }
 
 // Returns the words that a call is refused with.

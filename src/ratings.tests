@@ -1,6 +1,6 @@
+import ../share/duel { Duel }
 import ../share/lineup { Pick }
 import ../share/sides { Side, Sides }
-import ./scorecard { Duel }
 
 // An empty id is a spot that was left empty. The rating on a pick is deliberately far out, since
 // a duel has to be weighed by the ratings as they are by then.

@@ -8,6 +8,7 @@ import ./crews
 import ./fixtures
 import ./lineups
 import ./people
+import ./refereeing
 import ./reset
 import ./rosters
 import ./scheduling
@@ -28,6 +29,7 @@ pub fn add(edit router: backend.Router) {
   fixtures.add_routes(edit router)
   lineups.add_routes(edit router)
   people.add_routes(edit router)
+  refereeing.add_routes(edit router)
   reset.add_routes(edit router)
   rosters.add_routes(edit router)
   scheduling.add_routes(edit router)

@@ -68,3 +68,56 @@ fn contents(envelope: Envelope?) -> Lineup? {
   sealed = (try envelope).lineup
   copy try sealed.read(private_rows.read_as(sealed.owner))
 }
+
+fn State.is_neutral(self, user_id: Str, id: Str, fixture: Fixture) -> Bool {
+  not @is_captain(user_id, fixture.crew_ids.home)
+    and not @is_captain(user_id, fixture.crew_ids.away)
+    and @envelope(id, fixture, :home)?.lineup.owner != user_id
+    and @envelope(id, fixture, :away)?.lineup.owner != user_id
+}
+
+fn State.is_refereeing(self, user_id: Str, id: Str, fixture: Fixture) -> Bool {
+  fixture.status == :open
+    and fixture.plan.referee_id == user_id
+    and @is_neutral(user_id, id, fixture)
+}
+
+fn cards_kept(before: State, after: State, tx: saved_state.Tx) -> Bool {
+  after.fixtures.all_changes(before.fixtures, (id, old_fixture, new_fixture) => {
+    (some(was), some(fixture)) = (old_fixture, new_fixture) else return true
+    fixture.card == was.card
+      or (before.is_refereeing(tx.user_id, id, was) and before.is_revealed(id, was))
+  })
+}
+
+// A change may take back the latest duels, or add the next one.
+fn duels_kept(before: State, after: State) -> Bool {
+  after.fixtures.all_changes(before.fixtures, (id, old_fixture, new_fixture) => {
+    (some(was), some(fixture)) = (old_fixture, new_fixture) else return true
+    (old_duels, duels) = (was.card.duels, fixture.card.duels)
+    if duels.size <= old_duels.size { return duels == old_duels[..duels.size] }
+
+    home = contents(before.envelope(id, was, :home)) else return false
+    away = contents(before.envelope(id, was, :away)) else return false
+    duels[..duels.size - 1] == old_duels
+      and was.card.next_pairing(Sides { home, away }) == duels[duels.size - 1].pairing
+  })
+}
+
+fn outcomes_kept(before: State, after: State, tx: saved_state.Tx) -> Bool {
+  after.fixtures.all_changes(before.fixtures, (id, old_fixture, new_fixture) => {
+    (some(was), some(fixture)) = (old_fixture, new_fixture) else return true
+    is_neutral = before.is_neutral(tx.user_id, id, was)
+    fixture.status == was.status or match fixture.status {
+      :declared =>
+        before.is_refereeing(tx.user_id, id, was) and fixture.card.duels.size == was.terms.spots
+      :walkover(winner) => before.is_refereeing(tx.user_id, id, was)
+        and tx.now >= was.plan.starts_at
+        and before.envelope(id, was, winner) is not none
+        and before.envelope(id, was, winner.other()) is none
+      :called_off =>
+        by_organizer(tx) and was.status == :open and (is_neutral or not before.is_revealed(id, was))
+      :open => by_organizer(tx) and is_neutral
+    }
+  })
+}

@@ -1,35 +1,8 @@
 // What a referee has recorded of a match, and what follows from it.
+import ../share/duel { Duel, Pairing, possible_winners }
 import ../share/lineup { Lineup, Pick }
 import ../share/sides { both, Side, Sides }
 import ./reserves
-
-// Who meets at a spot. A crew that has nobody for it has none.
-pub type Pairing = Sides<Pick?>
-
-// A duel that has been decided. It has no winner if neither crew had anyone for it.
-pub data Duel { pairing: Pairing, winner: Side? } where possible_winners(pairing).has(winner)
-
-pub fn possible_winners(pairing: Pairing) -> List<Side?> {
-  // A crew never wins a spot that it leaves empty, or fails to win one that only it fills.
-  claim every winner in result {
-    if winner is some(side) {
-      pairing.on(side) is not none
-    } else {
-      pairing.home is none and pairing.away is none
-    }
-  }
-
-  claim every side: Side {
-    if pairing.on(side) is not none { result.has(side) }
-  }
-
-  match (pairing.home, pairing.away) {
-    (some(_), some(_)) => [:home, :away]
-    (some(_), none) => [:home]
-    (none, some(_)) => [:away]
-    (none, none) => [none]
-  }
-}
 
 // `absent` has athletes' ids, and `duels` goes from the top spot down.
 pub data Scorecard { absent: List<Text> = [], duels: List<Duel> = [] }

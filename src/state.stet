@@ -172,5 +172,22 @@ pub State is saved_state.Stored {
       "a lineup has its match's terms, and its crew's active athletes at their real ratings",
       picks_kept(before, after),
     )
+
+    kept_cards = tx.keeps_rule(
+      "only a neutral referee marks the card, between the reveal and the result",
+      cards_kept(before, after, tx),
+    )
+    proved require kept_cards
+
+    tx.guard_rule(
+      "duels are decided from the top down, between the athletes whose turn it is",
+      duels_kept(before, after),
+    )
+
+    kept_outcomes = tx.keeps_rule(
+      "a match only ends or reopens by the word of someone neutral whose job that is",
+      outcomes_kept(before, after, tx),
+    )
+    proved require kept_outcomes
   }
 }

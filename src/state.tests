@@ -1,6 +1,7 @@
 // These tests break each rule in `State.rules` on purpose. The mutations never do, so nothing else
 // would notice if a rule were weakened or removed.
 
+import ../share/duel { Duel }
 import ../share/lineup { Margin, Pick }
 
 // Ann captains the Ravens, and Bo the Wolves. Olga is an organizer.
@@ -51,6 +52,29 @@ fn half_sealed() -> State {
   var sample = sample_state()
   force_seal(edit sample, "ann", "ravens", "ada")
   sample
+}
+
+fn revealed() -> State {
+  var sample = half_sealed()
+  force_seal(edit sample, "bo", "wolves", "bea")
+  sample
+}
+
+fn won_by_ada(opponent_id: Str) -> Duel {
+  home = Pick { athlete_id: "ada", rating: 1000 }
+  Duel {
+    pairing: Sides { home, away: Pick { athlete_id: opponent_id, rating: 1000 } },
+    winner: :home,
+  }
+}
+
+fn with_derby(take db: State, change: fn(edit Fixture)) -> State {
+  edit_derby(edit db, change)
+  db
+}
+
+fn may_edit_derby(before: State, user_id: Str, change: fn(edit Fixture)) -> Bool {
+  may_edit(before, user_id, db => edit_derby(edit db, change))
 }
 
 // Whether the rules let `user_id` make this edit to `before`.
@@ -127,4 +151,46 @@ test "a lineup has its match's terms, and its crew's active athletes at their re
   var before = sample_state()
   before.athletes.put("ada", Athlete { ..athlete_of("ravens", "Ada"), is_retired: true })
   expect not may_edit(before, "ann", db => force_seal(edit db, "ann", "ravens", "ada"))
+}
+
+test "only a neutral referee marks the card, between the reveal and the result" {
+  expect may_edit_derby(revealed(), "rex", it => it.card.absent.push("ada"))
+  expect not may_edit_derby(revealed(), each("ann", "olga"), it => it.card.absent.push("ada"))
+  expect not may_edit_derby(half_sealed(), "rex", it => it.card.absent.push("ada"))
+  declared = with_derby(revealed(), it => { it.status = :declared })
+  expect not may_edit_derby(declared, "rex", it => it.card.absent.push("ada"))
+
+  // Rex now captains the Wolves, and Bo, who no longer does, sealed their lineup.
+  var biased = revealed()
+  biased.crews.put("wolves", crew_of("Wolves", "rex"))
+  expect not may_edit_derby(biased, "rex", it => it.card.absent.push("ada"))
+  edit_derby(edit biased, it => { it.plan.referee_id = "bo" })
+  expect not may_edit_derby(biased, "bo", it => it.card.absent.push("ada"))
+}
+
+test "duels are decided from the top down, between the athletes whose turn it is" {
+  expect may_edit_derby(revealed(), "rex", it => it.card.duels.push(won_by_ada("bea")))
+  expect not may_edit_derby(revealed(), "rex", it => it.card.duels.push(won_by_ada("ringer")))
+
+  begun = with_derby(revealed(), it => it.card.duels.push(won_by_ada("bea")))
+  expect may_edit_derby(begun, "rex", it => it.card.duels.clear())
+  expect not may_edit_derby(begun, "rex", it => it.card.duels.push(won_by_ada("bea")))
+  expect not may_edit_derby(begun, "rex", it => { it.card.duels = [won_by_ada("ringer")] })
+}
+
+test "only the referee declares a result, once every duel is decided" {
+  played = with_derby(revealed(), it => { it.card.duels = List.filled(3, won_by_ada("bea")) })
+  expect may_edit_derby(played, "rex", it => { it.status = :declared })
+  expect not may_edit_derby(played, each("ann", "olga"), it => { it.status = :declared })
+  expect not may_edit_derby(revealed(), "rex", it => { it.status = :declared })
+}
+
+test "a walkover goes to the only crew that sealed, and not before the start" {
+  expect may_edit_derby(half_sealed(), "rex", it => { it.status = :walkover(:home) })
+  expect not may_edit_derby(half_sealed(), "olga", it => { it.status = :walkover(:home) })
+  expect not may_edit_derby(half_sealed(), "rex", it => { it.status = :walkover(:away) })
+  early = with_derby(half_sealed(), it => { it.plan.starts_at = Moment.epoch() + 1ms })
+  for before in [early, sample_state(), revealed()] {
+    expect not may_edit_derby(before, "rex", it => { it.status = :walkover(:home) })
+  }
 }

@@ -1,0 +1,102 @@
+// What a referee does at a match.
+import calls { Seen }
+import server/backend { Tx, User }
+import ../share/duel { Duel, Pairing, possible_winners }
+import ../share/lineup { Lineup }
+import ../share/sides { Side, Sides }
+import ./access
+import ./scorecard { Scorecard }
+import ./state { Fixture, State }
+
+// How far a match had got on the referee's screen. Each decision brings it back, so that a tap on
+// a screen that's behind can't give the win to another athlete, or undo the wrong duel.
+pub data Progress { fixture_id: Text, duels: List<Duel>, next: Pairing? }
+
+pub fn progress(fixture_id: Str, card: Scorecard, lineups: Sides<Lineup>) -> Progress {
+  Progress { fixture_id, duels: card.duels, next: card.next_pairing(lineups) }
+}
+
+export mutation set_absent(
+  user: User,
+  edit db: State,
+  fixture_id: Text,
+  athlete_id: Text,
+  is_absent: Bool,
+) {
+  var fixture = access.fixture_to_referee(db, user, fixture_id)
+  lineups = revealed_lineups(db, user, fixture_id)
+  if not (lineups.home.picks + lineups.away.picks).any(pick => pick.athlete_id == athlete_id) {
+    fail calls.invalid("That athlete isn't in either lineup.")
+  }
+
+  if is_absent and fixture.card.has_dueled(athlete_id) {
+    fail calls.invalid("{db.athlete_name(athlete_id)} has already taken their spot.")
+  }
+
+  fixture.card.absent.retain(id => id != athlete_id)
+  if is_absent { fixture.card.absent.push(athlete_id) }
+  db.fixtures.put(fixture_id, fixture)
+}
+
+// Decides the next duel. The winner is none only if neither crew has anyone for it.
+export mutation record(user: User, edit db: State, seen: Seen<Progress>, winner: Side?) {
+  var fixture = fixture_as_seen(db, user, seen)
+  pairing = seen.value.next else fail calls.invalid("Every duel has been decided.")
+  if not possible_winners(pairing).has(winner) {
+    fail calls.invalid("The winner has to be one of the athletes at this spot.")
+  }
+
+  fixture.card.duels.push(Duel { pairing, winner })
+  db.fixtures.put(seen.value.fixture_id, fixture)
+}
+
+export mutation undo(user: User, edit db: State, seen: Seen<Progress>) {
+  var fixture = fixture_as_seen(db, user, seen)
+  if fixture.card.duels.pop() is none { fail calls.invalid("There's no duel to undo.") }
+  db.fixtures.put(seen.value.fixture_id, fixture)
+}
+
+export mutation declare(user: User, edit db: State, seen: Seen<Progress>) {
+  fixture = fixture_as_seen(db, user, seen)
+  if fixture.card.duels.size != fixture.terms.spots {
+    fail calls.invalid("Record every duel before you declare the result.")
+  }
+
+  db.fixtures.put(seen.value.fixture_id, Fixture { ..fixture, status: :declared })
+}
+
+export mutation award_walkover(user: User, edit db: State, edit tx: Tx, fixture_id: Text) {
+  fixture = access.fixture_to_referee(db, user, fixture_id)
+  winner = only_side_sealed(db, fixture_id, fixture)
+    else fail calls.invalid("A walkover is only for when one crew has sealed and the other hasn't.")
+  if tx.now < fixture.plan.starts_at {
+    fail calls.invalid("The other captain has until the start to seal their lineup.")
+  }
+
+  db.fixtures.put(fixture_id, Fixture { ..fixture, status: :walkover(winner) })
+}
+
+pub fn only_side_sealed(db: State, id: Str, fixture: Fixture) -> Side? {
+  match (db.envelope(id, fixture, :home), db.envelope(id, fixture, :away)) {
+    (some(_), none) => :home
+    (none, some(_)) => :away
+    else => none
+  }
+}
+
+fn revealed_lineups(db: State, user: User, id: Str) -> Sides<Lineup> {
+  access.lineups(db, user, id)
+    else fail calls.invalid("Nothing can be recorded until both lineups are sealed.")
+}
+
+// Returns the match if the user referees it, and it's still just as they saw it.
+fn fixture_as_seen(db: State, user: User, seen: Seen<Progress>) -> Fixture {
+  id = seen.value.fixture_id
+  fixture = access.fixture_to_referee(db, user, id)
+  seen.check_unchanged(
+    progress(id, fixture.card, revealed_lineups(db, user, id)),
+    message: "The scorecard has changed since you saw it. Check it, and try again.",
+  )
+
+  fixture
+}

@@ -1,0 +1,144 @@
+import tasks
+import server/scenarios { wait }
+import ./account { signed_in }
+import ./boards
+import ./helpers { Derby, play_out, refusal, seen_by, set_up_derby, set_up_revealed_derby }
+import ./main { play }
+
+with scenarios
+
+const is_behind = "The scorecard has changed since you saw it. Check it, and try again."
+const is_declared = "This match's result has been declared."
+
+fn score(derby: Derby) -> (Int, Int)? {
+  derby.rex.send(Server.boards.show(derby.id)).summary.score.map(it => (it.home, it.away))
+}
+
+test "only the referee records anything, and a declared result is closed to them too" {
+  play(() => {
+    derby = set_up_revealed_derby()
+    seen = seen_by(derby.rex, derby.id)
+    every_call = [
+      Server.refereeing.set_absent(derby.id, derby.wolves.ids[3], true),
+      Server.refereeing.record(seen, :home),
+      Server.refereeing.undo(seen),
+      Server.refereeing.declare(seen),
+      Server.refereeing.award_walkover(derby.id),
+    ]
+
+    for other in [derby.ravens.captain, signed_in("admin")] {
+      expect other.send(Server.boards.show(derby.id)).referee_job is none
+      for call in every_call {
+        expect refusal(other, call) == "Only this match's referee can do that."
+      }
+    }
+
+    play_out(derby.rex, derby.id, [:away, :home, :away])
+    for call in every_call { expect refusal(derby.rex, call) == is_declared }
+    expect score(derby) == (1, 2)
+  })
+}
+
+test "a referee's mistakes are explained" {
+  play(() => {
+    derby = set_up_revealed_derby()
+    (rex, id) = (derby.rex, derby.id)
+    expect refusal(rex, Server.refereeing.undo(seen_by(rex, id))) == "There's no duel to undo."
+    expect refusal(rex, Server.refereeing.set_absent(id, "nobody", true))
+      == "That athlete isn't in either lineup."
+    expect refusal(rex, Server.refereeing.record(seen_by(rex, id), none))
+      == "The winner has to be one of the athletes at this spot."
+
+    rex.send(Server.refereeing.record(seen_by(rex, id), :home))
+    expect refusal(rex, Server.refereeing.set_absent(id, derby.wolves.ids[0], true))
+      == "Bea has already taken their spot."
+    expect refusal(rex, Server.refereeing.declare(seen_by(rex, id)))
+      == "Record every duel before you declare the result."
+    for _ in 0..2 { rex.send(Server.refereeing.record(seen_by(rex, id), :home)) }
+    expect refusal(rex, Server.refereeing.record(seen_by(rex, id), :home))
+      == "Every duel has been decided."
+  })
+}
+
+test "a referee can't find out who is in a sealed lineup by marking them absent" {
+  play(() => {
+    derby = set_up_derby()
+    derby.ravens.seal(derby.id, [0])
+    for id in derby.ravens.ids {
+      expect refusal(derby.rex, Server.refereeing.set_absent(derby.id, id, true))
+        == "Nothing can be recorded until both lineups are sealed."
+    }
+  })
+}
+
+test "a win isn't given to a reserve whom the screen didn't show" {
+  play(() => {
+    derby = set_up_revealed_derby()
+    with_ada = seen_by(derby.rex, derby.id)
+    derby.rex.send(Server.refereeing.set_absent(derby.id, derby.ravens.ids[0], true))
+    expect refusal(derby.rex, Server.refereeing.record(with_ada, :home)) == is_behind
+  })
+}
+
+test "three devices that record a duel at once decide one duel" {
+  play(() => {
+    derby = set_up_revealed_derby()
+    call = Server.refereeing.record(seen_by(derby.rex, derby.id), :home)
+    replies = simulate(only: [], () => tasks.map_index(3, _ => derby.rex.post_call(call)))
+    expect replies.count(reply => reply.status() == 200) == 1
+    expect score(derby) == (1, 0)
+  })
+}
+
+test "a duel is recorded once, even if the server crashes or its disk fails" {
+  play(() => {
+    derby = set_up_revealed_derby()
+    call = Server.refereeing.record(seen_by(derby.rex, derby.id), :away)
+    same_call = derby.rex.with_header("idempotency-key", "first-duel")
+    _ = simulate(() => same_call.post_call(call))
+    same_call.send(call)
+    expect score(derby) == (0, 1)
+  })
+}
+
+test "a referee who is made a captain can't go on" {
+  play(() => {
+    derby = set_up_revealed_derby()
+    seen = seen_by(derby.rex, derby.id)
+    derby.wolves.appoint(derby.rex_id)
+    expect refusal(derby.rex, Server.refereeing.record(seen, :away))
+      == "You have a stake in this match. Ask an organizer for another referee."
+  })
+}
+
+test "a walkover waits for the start, and then shuts out the late captain" {
+  play(() => {
+    derby = set_up_derby()
+    awarding = Server.refereeing.award_walkover(derby.id)
+    derby.wolves.seal(derby.id, [0, 1, 2])
+    wait(23h)
+    expect refusal(derby.rex, awarding)
+      == "The other captain has until the start to seal their lineup."
+    wait(1h)
+    derby.rex.send(awarding)
+    expect score(derby) == (0, 3)
+    expect refusal(derby.ravens.captain, derby.ravens.sealing(derby.id, [0])) == is_declared
+    expect derby.rex.send(Server.boards.show(derby.id)).corners.away.lineup is none
+  })
+}
+
+test "when a late lineup races a walkover, just one of them counts" {
+  play(() => {
+    derby = set_up_derby()
+    derby.wolves.seal(derby.id, [0, 1, 2])
+    wait(25h)
+    racers = [
+      (derby.ravens.captain, derby.ravens.sealing(derby.id, [0])),
+      (derby.rex, Server.refereeing.award_walkover(derby.id)),
+    ]
+
+    replies = simulate(only: [], () => tasks.map(racers, ((who, call)) => who.post_call(call)))
+    expect replies.count(reply => reply.status() == 200) == 1
+    expect score(derby) == if replies[0].status() == 200 { (0, 0) } else { (0, 3) }
+  })
+}
