@@ -16,7 +16,7 @@ The brief leaves these open. Each says what the app does until the owner decides
 - A **captain** keeps their own crew's roster and seals its lineups. Nobody captains two crews.
 - A match's **referee** records its absences and winners, and declares its result. Nobody else does.
 - An **organizer** adds crews, appoints captains and referees, schedules matches and calls them off, and can mend a roster or reopen a result. Only an **admin** makes someone an organizer.
-- Nobody referees, calls off or reopens a match that they have a stake in, as the captain of either crew or as the one who sealed a lineup for it.
+- Nobody referees or reopens a match that they have a stake in, or calls it off after the reveal. The captain of either crew has a stake, and so has whoever sealed a lineup for it.
 
 ### Lineups
 - Until both lineups are sealed, nobody sees a lineup but the person who sealed it: not the other captain, the referee, an organizer or an admin.
@@ -37,3 +37,10 @@ The brief leaves these open. Each says what the app does until the owner decides
 - The winner of a duel gains just what the loser loses. A forfeit or a walkover moves no rating.
 
 ## Other rules that a user would notice
+- A sealed lineup belongs to the person who sealed it. If the crew changes captain, the new one can't read it until the reveal. If the match ends in a walkover or is called off first, it stays secret.
+- A captain can correct an athlete's name only until the crew next seals a lineup. After that it takes an organizer who isn't that crew's captain.
+- Two crews can't share a name, and nor can two athletes of one crew, retired or not. Case is ignored.
+- Retiring an athlete doesn't take them out of a lineup that's already sealed. The referee marks them absent.
+- A match can't be scheduled for, or moved to, a time that has passed.
+- The referee can record as soon as the lineups are revealed, even before the start time.
+- An absent athlete who turns up can be marked present again, and gets their spot back unless it has been decided.

@@ -10,10 +10,14 @@ import ./state { Athlete, Crew, Fixture, State }
 
 pub fn is_organizer(user: User) -> Bool { user.role >= Role.organizer.rank() }
 
+fn check_organizer(user: User) {
+  if not is_organizer(user) { fail calls.forbidden("Only an organizer can do that.") }
+}
+
 // Returns the words that one of the checks below refuses with, or none if it passes. A query asks
 // this, so that the page offers just what the server would allow.
-pub fn refusal(check: fn() fails calls.CallError) -> Text? {
-  check() catch error { return error.message }
+pub fn refusal<T: Owned>(check: fn() -> T fails calls.CallError) -> Text? {
+  _ = check() catch error { return error.message }
   none
 }
 
@@ -41,6 +45,22 @@ pub fn check_keeps_roster(db: State, user: User, crew_id: Str) {
 pub fn athlete_to_edit(db: State, user: User, id: Str) -> Athlete {
   saved = athlete(db, id)
   check_keeps_roster(db, user, saved.crew_id)
+  saved
+}
+
+// Once an athlete could be in a lineup, swapping two names would be a way to change that lineup, or
+// to pass a strong athlete off under a weak one's rating. This goes by when the crew has sealed,
+// and not by whom it picked, so it gives nothing away.
+pub fn athlete_to_rename(db: State, user: User, id: Str) -> Athlete {
+  saved = athlete_to_edit(db, user, id)
+  sealed = db.envelopes.all().under(saved.crew_id).values()
+  is_fixed = sealed.any(envelope => envelope.sealed_at >= saved.added_at)
+  if is_fixed and (not is_organizer(user) or captains(db, user.id, saved.crew_id)) {
+    fail calls.forbidden(
+      "Your crew has sealed a lineup since {saved.name} joined, so ask a neutral organizer to correct the name."
+    )
+  }
+
   saved
 }
 
@@ -76,6 +96,28 @@ pub fn fixture_to_referee(db: State, user: User, id: Str) -> Fixture {
   }
 
   saved
+}
+
+// Before the reveal, an organizer who is also a captain learns nothing that would tempt them.
+pub fn fixture_to_call_off(db: State, user: User, id: Str) -> Fixture {
+  check_organizer(user)
+  saved = open_fixture(db, id)
+  if db.is_revealed(id, saved) { check_neutral_organizer(db, user, id, saved) }
+  saved
+}
+
+pub fn fixture_to_reopen(db: State, user: User, id: Str) -> Fixture {
+  check_organizer(user)
+  saved = fixture(db, id)
+  if saved.status == :open { fail calls.invalid("This match is already open.") }
+  check_neutral_organizer(db, user, id, saved)
+  saved
+}
+
+fn check_neutral_organizer(db: State, user: User, id: Str, saved: Fixture) {
+  if has_stake(db, user.id, id, saved) {
+    fail calls.forbidden("You have a stake in this match, so another organizer has to do that.")
+  }
 }
 
 // Whether someone is on either side of a match, and so can't be trusted to judge it.

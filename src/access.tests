@@ -96,5 +96,6 @@ fn set_up_matches(name: Str, admin: TestClient) -> List<TestClient> {
   for id in ids[2..] { rival.seal(id, [0]) }
   referee.send(Server.refereeing.record(seen_by(referee, ids[3]), :home))
   wait(10s)
+  _ = crew.captain.send(Server.rosters.add(crew.id, "{name}'s newcomer"))
   [crew.captain, rival.captain, referee]
 }

@@ -45,6 +45,9 @@ pub data Board {
   duels: List<DuelRow>,
   side_to_seal: Side?,
   referee_job: RefereeJob?,
+  may_replan: Bool,
+  may_call_off: Bool,
+  may_reopen: Bool,
 }
 
 export query show(user: User, db: State, id: Text) -> Board {
@@ -62,12 +65,15 @@ export query show(user: User, db: State, id: Text) -> Board {
     },
     side_to_seal: some(access.side_to_seal(db, user, id)) catch _ { none },
     referee_job: referee_job(db, user, id, fixture),
+    may_replan: access.is_organizer(user) and fixture.status == :open,
+    may_call_off: access.refusal(() => access.fixture_to_call_off(db, user, id)) is none,
+    may_reopen: access.refusal(() => access.fixture_to_reopen(db, user, id)) is none,
   }
 }
 
 fn referee_job(db: State, user: User, id: Str, fixture: Fixture) -> RefereeJob? {
   if not access.is_referee(user, fixture) or fixture.status != :open { return none }
-  if access.refusal(() => { _ = access.fixture_to_referee(db, user, id) }) is some(reason) {
+  if access.refusal(() => access.fixture_to_referee(db, user, id)) is some(reason) {
     return :refused(reason)
   }
 

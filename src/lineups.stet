@@ -34,7 +34,7 @@ export query choices(user: User, db: State, fixture_id: Text) -> Choices {
     own: athletes.active_in(db, ratings, fixture.crew_ids.on(side)),
     rivals: athletes.active_in(db, ratings, fixture.crew_ids.on(side.other())),
     is_rival_sealed: db.envelope(fixture_id, fixture, side.other()) is not none,
-    refusal: access.refusal(() => { _ = access.side_to_seal(db, user, fixture_id) }),
+    refusal: access.refusal(() => access.side_to_seal(db, user, fixture_id)),
   }
 }
 

@@ -10,12 +10,24 @@ import ./crews { ListedCrew }
 import ./state { Athlete, Name, State }
 
 // The athletes are strongest first.
-pub data Roster { crew: ListedCrew, athletes: List<RatedAthlete>, may_edit: Bool }
+pub data Roster {
+  crew: ListedCrew,
+  athletes: List<RatedAthlete>,
+  may_edit: Bool,
+  renamable_ids: List<Text>,
+}
 
 export query of_crew(user: User, db: State, crew_id: Text) -> Roster {
   crew = crews.listed(db, crew_id)
-  may_edit = access.may_keep_roster(db, user, crew_id)
-  Roster { crew, athletes: athletes.of_crew(db, db.ratings(), crew_id), may_edit }
+  everyone = athletes.of_crew(db, db.ratings(), crew_id)
+  Roster {
+    crew,
+    athletes: everyone,
+    may_edit: access.may_keep_roster(db, user, crew_id),
+    renamable_ids: everyone
+      .map(athlete => athlete.id)
+      .filter(id => access.refusal(() => access.athlete_to_rename(db, user, id)) is none),
+  }
 }
 
 export mutation add(user: User, edit db: State, edit tx: Tx, crew_id: Text, name: Name) -> Text {
@@ -27,7 +39,7 @@ export mutation add(user: User, edit db: State, edit tx: Tx, crew_id: Text, name
 }
 
 export mutation rename(user: User, edit db: State, id: Text, change: Edit<Name>) -> Name {
-  saved = access.athlete_to_edit(db, user, id)
+  saved = access.athlete_to_rename(db, user, id)
   name = change.over(saved.name)
   check_name_is_free(db, saved.crew_id, id, name)
   db.athletes.put(id, Athlete { ..saved, name })

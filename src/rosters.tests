@@ -1,7 +1,9 @@
 import test_tabs { css }
-import server/scenarios
-import ./helpers { add_crew, refusal }
+import server/scenarios { wait }
+import ./account { signed_in }
+import ./helpers { add_crew, refusal, set_up_derby }
 import ./main { play }
+import ./people
 
 with scenarios
 
@@ -51,5 +53,24 @@ test "a rival captain can read a roster, but not change it" with test_tabs {
     expect refusal(bo, Server.rosters.add(ravens.id, "Mole")) == reason
     expect refusal(bo, Server.rosters.rename(ravens.ids[0], Edit.of("Ada", "Mole"))) == reason
     expect refusal(bo, Server.rosters.set_retired(ravens.ids[0], true)) == reason
+  })
+}
+
+test "a captain can't change a sealed lineup by renaming its athletes" {
+  play(() => {
+    derby = set_up_derby()
+    (ravens, admin) = (derby.ravens, signed_in("admin"))
+    ravens.seal(derby.id, [0])
+    wait(1m)
+    newcomer_id = ravens.captain.send(Server.rosters.add(ravens.id, "Axl"))
+    _ = ravens.captain.send(Server.rosters.rename(newcomer_id, Edit.of("Axl", "Axel")))
+
+    // Abe wasn't picked, and the refusal mustn't show that.
+    renaming = Server.rosters.rename(ravens.ids[1], Edit.of("Abe", "Abraham"))
+    reason = "Your crew has sealed a lineup since Abe joined, so ask a neutral organizer to correct the name."
+    expect refusal(ravens.captain, renaming) == reason
+    admin.send(Server.people.set_role(ravens.captain_id, :organizer))
+    expect refusal(ravens.captain, renaming) == reason
+    expect admin.send(renaming) == "Abraham"
   })
 }

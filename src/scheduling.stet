@@ -1,9 +1,11 @@
 // What organizers do to matches.
-import calls { Edit }
-import server/backend { Staff, Tx }
+import calls { Edit, Seen }
+import server/backend { Staff, Tx, User }
 import ../share/lineup { Terms }
 import ../share/sides { Sides }
 import ./access
+import ./fixtures
+import ./fixtures { Summary }
 import ./people
 import ./state { Fixture, Plan, State }
 
@@ -40,6 +42,22 @@ export mutation replan(
   if plan.referee_id != saved.plan.referee_id { check_referee(db, tx, id, fixture) }
   db.fixtures.put(id, fixture)
   plan
+}
+
+// The match stays on the record, along with any lineups that were revealed, but doesn't count.
+export mutation call_off(user: User, edit db: State, seen: Seen<Summary>) {
+  id = seen.value.id
+  saved = access.fixture_to_call_off(db, user, id)
+  seen.check_unchanged(fixtures.summary(db, id, saved))
+  db.fixtures.put(id, Fixture { ..saved, status: :called_off })
+}
+
+// The match goes back to its referee, with the same lineups and scorecard.
+export mutation reopen(user: User, edit db: State, seen: Seen<Summary>) {
+  id = seen.value.id
+  saved = access.fixture_to_reopen(db, user, id)
+  seen.check_unchanged(fixtures.summary(db, id, saved))
+  db.fixtures.put(id, Fixture { ..saved, status: :open })
 }
 
 // A start in the past would allow a walkover before the captains had had their chance.

@@ -1,8 +1,9 @@
 import test_tabs { css, open_blank_tab }
 import server/scenarios { wait }
 import ./account { sign_in_by_form, signed_in }
-import ./helpers { new_fixture, refusal, set_up_derby }
+import ./helpers { new_fixture, play_out, refusal, set_up_derby, set_up_revealed_derby }
 import ./main { play }
+import ./boards
 import ./fixtures
 
 with scenarios
@@ -76,5 +77,58 @@ test "an organizer schedules a match in their own time zone" with test_tabs {
     expect tab.has_text(css("#upcoming li:last-child"), "6:30")
     expect "{admin.send(Server.fixtures.upcoming())[1].starts_at}".starts_with("2027-03-06T17:30")
     expect not derby.rex.open_tab("/matches", browser: "rex").is_visible("Schedule a match")
+  })
+}
+
+test "an organizer moves a match, calls it off and reopens it, and its secret keeps"
+    with test_tabs {
+  play(() => {
+    derby = set_up_derby()
+    derby.ravens.seal(derby.id, [0, 1, 2])
+    tab = signed_in("admin").open_tab("/matches/{derby.id}")
+    tab.click("Edit match")
+    tab.type("Where", "Under the bridge")
+    tab.click("Save")
+    expect tab.is_visible("Under the bridge") and tab.is_visible("Refereed by rex")
+
+    tab.click("Call off")
+    tab.click("Call it off")
+    expect tab.is_visible("Called off") and not tab.is_visible("Edit match")
+    expect not tab.received_text().contains("Ada")
+    expect refusal(derby.wolves.captain, derby.wolves.sealing(derby.id, [0]))
+      == "This match has been called off."
+
+    tab.click("Reopen")
+    tab.click("Reopen it")
+    derby.wolves.seal(derby.id, [0])
+  })
+}
+
+test "a captain can't get out of a match once they've seen the lineups, even as an organizer" {
+  play(() => {
+    (derby, admin) = (set_up_revealed_derby(), signed_in("admin"))
+    ann = derby.ravens.captain
+    seen = Seen.of(ann.send(Server.boards.show(derby.id)).summary)
+    expect refusal(ann, Server.scheduling.call_off(seen)) == "Only an organizer can do that."
+    expect refusal(ann, Server.scheduling.reopen(seen)) == "Only an organizer can do that."
+
+    // Standing down as captain doesn't help, since she sealed the lineup.
+    admin.send(Server.people.set_role(derby.ravens.captain_id, :organizer))
+    derby.ravens.appoint(none)
+    has_stake = "You have a stake in this match, so another organizer has to do that."
+    expect not ann.send(Server.boards.show(derby.id)).may_call_off
+    expect refusal(ann, Server.scheduling.call_off(seen)) == has_stake
+    play_out(derby.rex, derby.id, [:away, :away, :away])
+    expect not ann.send(Server.boards.show(derby.id)).may_reopen
+    expect refusal(ann, Server.scheduling.reopen(seen)) == has_stake
+  })
+}
+
+test "a match isn't called off from a screen that missed the reveal" {
+  play(() => {
+    (derby, admin) = (set_up_derby(), signed_in("admin"))
+    seen = Seen.of(admin.send(Server.boards.show(derby.id)).summary)
+    for crew in [derby.ravens, derby.wolves] { crew.seal(derby.id, [0]) }
+    expect admin.send(Server.scheduling.call_off(seen)) fails e and e.code == "changed_elsewhere"
   })
 }

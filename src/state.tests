@@ -194,3 +194,19 @@ test "a walkover goes to the only crew that sealed, and not before the start" {
     expect not may_edit_derby(before, "rex", it => { it.status = :walkover(:home) })
   }
 }
+
+test "only a neutral organizer calls off a revealed match, or reopens one" {
+  declared = with_derby(revealed(), it => { it.status = :declared })
+  expect may_edit_derby(revealed(), "olga", it => { it.status = :called_off })
+  expect may_edit_derby(declared, "olga", it => { it.status = :open })
+  expect not may_edit_derby(revealed(), "rex", it => { it.status = :called_off })
+  expect not may_edit_derby(declared, "rex", it => { it.status = :open })
+  expect not may_edit_derby(declared, "olga", it => { it.status = :called_off })
+  expect not may_edit_derby(declared, "olga", it => { it.plan.venue = "Elsewhere" })
+
+  var biased = revealed()
+  biased.crews.put("wolves", crew_of("Wolves", "olga"))
+  expect not may_edit_derby(biased, "olga", it => { it.status = :called_off })
+  edit_derby(edit biased, it => { it.status = :declared })
+  expect not may_edit_derby(biased, "olga", it => { it.status = :open })
+}

@@ -42,6 +42,28 @@ pub view NewMatchDialog(on.close) {
   </dialog.Dialog>
 }
 
+pub view ReplanDialog(id: Text, plan: Plan, on.close) {
+  var draft = Draft.of(plan)
+
+  <dialog.Dialog aria-label="Edit match" on.close={on.close()}>
+    <h2>"Edit match"</h2>
+    <form
+      edits={edit @draft}
+      key={id}
+      on.submit={
+        await Server.scheduling.replan(id, form)
+        await on.close()
+      }
+    >
+      <PlanFields plan={edit @draft}/>
+      <footer>
+        <button type="button" on.click={on.close()}>"Cancel"</button>
+        <button class="primary">"Save"</button>
+      </footer>
+    </form>
+  </dialog.Dialog>
+}
+
 view CrewField(label: Str, choices: List<ListedCrew>, edit id: Draft<Text>) {
   <div>
     <label>

@@ -4,6 +4,7 @@ import ./envelopes { Envelopes }
 import ./ladder { Ladder }
 import ./layout { Shell }
 import ./lineup_list { Lineups }
+import ./organizer_bar { OrganizerBar }
 import ./scoreboard { Scoreboard }
 
 view MatchScreen(id: Text) at "/matches/{id}" in Shell {
@@ -18,4 +19,5 @@ view MatchScreen(id: Text) at "/matches/{id}" in Shell {
     <Ladder board={@board}/>
     <Lineups board={@board}/>
   }
+  <OrganizerBar board={@board}/>
 }

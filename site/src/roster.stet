@@ -26,7 +26,11 @@ pub view RosterSection(roster: Roster) {
     <data_table.Table table={@table} label="Roster" empty="No athletes yet." cards={false}>
       view cell(athlete, field) {
         match field {
-          "actions" => <AthleteButtons athlete={athlete} on.rename={@renaming_id = athlete.id}/>
+          "actions" => <AthleteButtons
+            athlete={athlete}
+            may_rename={roster.renamable_ids.has(athlete.id)}
+            on.rename={@renaming_id = athlete.id}
+          />
           "rating" => <strong>"{athlete.rating}"</strong>
           else => "{@table.cell_text(athlete, field)}"
         }
@@ -63,15 +67,17 @@ view NewAthleteForm(crew_id: Str) {
   </form>
 }
 
-view AthleteButtons(athlete: RatedAthlete, on.rename) {
-  <button
-    class="ghost icon small"
-    title="Rename"
-    aria-label="Rename {athlete.name}"
-    on.click={on.rename()}
-  >
-    <Icon name={icons.pencil}/>
-  </button>
+view AthleteButtons(athlete: RatedAthlete, may_rename: Bool, on.rename) {
+  if may_rename {
+    <button
+      class="ghost icon small"
+      title="Rename"
+      aria-label="Rename {athlete.name}"
+      on.click={on.rename()}
+    >
+      <Icon name={icons.pencil}/>
+    </button>
+  }
   <button
     class="ghost icon small"
     title="Retire"
