@@ -1,5 +1,6 @@
 import tasks
-import server/scenarios { wait }
+import test_tabs { BrowserTab, css }
+import server/scenarios { becomes_true, wait }
 import ./account { signed_in }
 import ./boards
 import ./helpers { Derby, play_out, refusal, seen_by, set_up_derby, set_up_revealed_derby }
@@ -140,5 +141,88 @@ test "when a late lineup races a walkover, just one of them counts" {
     replies = simulate(only: [], () => tasks.map(racers, ((who, call)) => who.post_call(call)))
     expect replies.count(reply => reply.status() == 200) == 1
     expect score(derby) == if replies[0].status() == 200 { (0, 0) } else { (0, 3) }
+  })
+}
+
+// ## Through the page
+
+fn ladder(tab: BrowserTab, side: Side) -> List<Text> {
+  tab.texts(css(".duel .{side.name} .who > :first-child"))
+}
+
+test "a referee runs a match with absences and a slip, while a captain watches" with test_tabs {
+  play(() => {
+    derby = set_up_revealed_derby()
+    tab = derby.rex.open_tab("/matches/{derby.id}", browser: "rex")
+    ann = derby.ravens.captain.open_tab("/matches/{derby.id}", browser: "ann")
+    expect not ann.is_visible("Ada wins") and not ann.is_visible("Mark Ada absent")
+
+    for name in ["Bix", "Ben", "Amy"] { tab.click("Mark {name} absent") }
+    tab.click("Ada is absent")
+    expect ladder(tab, :home) == ["Art", "Abe", "Ali"]
+    expect ladder(tab, :away) == ["Bea", "Bud", "Nobody"]
+    tab.click("Mark Amy present")
+    expect tab.texts(css(".duel .home .who small")) == ["1000 · in for Ada", "1000", "1000"]
+
+    tab.click("Bea wins")
+    tab.click("Undo duel 1")
+    tab.click("Amy wins")
+    expect not tab.is_visible("Mark Amy absent") and tab.is_visible("Duel 2 of 3")
+    tab.click("Bud wins")
+    expect tab.is_visible("1 – 1") and tab.is_visible("No eligible reserve for Bix")
+    tab.click("Ali wins by forfeit")
+    tab.click("Declare the result")
+    tab.click("Declare it")
+
+    expect becomes_true(15s, () => ann.is_visible("Won by Ravens")) and ann.is_visible("2 – 1")
+    expect ladder(ann, :away) == ["Bea", "Bud", "Forfeited"]
+    expect ann.texts(css(".won strong")) == ["Amy", "Bud", "Ali"]
+    expect ann.texts(css(".outcome small")) == ["+20", "−20", "−20", "+20"]
+    expect ann.texts(css(".absent .name")) == ["Ada", "Ben", "Bix"]
+    expect tab.count(css("#desk")) == 0
+  })
+}
+
+test "a spot that both crews leave empty can make a draw" with test_tabs {
+  play(() => {
+    derby = set_up_derby()
+    for crew in [derby.ravens, derby.wolves] { crew.seal(derby.id, [0, 1]) }
+    tab = derby.rex.open_tab("/matches/{derby.id}")
+    for label in [
+      "Ada wins",
+      "Ben wins",
+      "Record a double forfeit",
+      "Declare the result",
+      "Declare it",
+    ] {
+      tab.click(label)
+    }
+
+    expect tab.is_visible("1 – 1") and tab.is_visible("A draw")
+  })
+}
+
+test "a win whose reply is lost decides one duel" with test_tabs {
+  play(() => {
+    derby = set_up_revealed_derby()
+    tab = derby.rex.open_tab("/matches/{derby.id}")
+    tab.set_network(each(:lost_request(1), :lost_reply(1), :repeat(5s)))
+    tab.click("Ada wins")
+    wait(45s)
+    expect score(derby) == (1, 0) and tab.is_visible("Duel 2 of 3")
+  })
+}
+
+test "the walkover button comes on at the start time" with test_tabs {
+  play(() => {
+    derby = set_up_derby()
+    derby.ravens.seal(derby.id, [0])
+    wait(24h - 1m)
+    tab = derby.rex.open_tab("/matches/{derby.id}")
+    expect tab.is_disabled("Award walkover")
+    wait(70s)
+    tab.click("Award walkover")
+    tab.click("Award it")
+    expect tab.is_visible("Awarded to Ravens") and tab.is_visible("3 – 0")
   })
 }

@@ -8,3 +8,4 @@ li { display: flex; align-items: center; gap: .6rem; min-height: 2.6rem; margin:
   background: var(--foreground); color: var(--background); font-size: .8rem; font-weight: 700;
 }
 .reserve { border: 1px dashed var(--input); background: none; color: var(--muted-foreground); font-size: .7rem }
+.rating { min-width: 2.4em; text-align: end }

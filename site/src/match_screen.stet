@@ -5,6 +5,7 @@ import ./ladder { Ladder }
 import ./layout { Shell }
 import ./lineup_list { Lineups }
 import ./organizer_bar { OrganizerBar }
+import ./referee_desk { RefereeDesk }
 import ./scoreboard { Scoreboard }
 
 view MatchScreen(id: Text) at "/matches/{id}" in Shell {
@@ -13,6 +14,7 @@ view MatchScreen(id: Text) at "/matches/{id}" in Shell {
 
   <title>"{@crews.home.name} v {@crews.away.name}"</title>
   <Scoreboard board={@board}/>
+  if @board.referee_job is some(job) { <RefereeDesk board={@board} job={job}/> }
   if @board.duels.is_empty() {
     <Envelopes board={@board}/>
   } else {
