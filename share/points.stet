@@ -1,5 +1,12 @@
 // What a result is worth. The page that explains the league reads its numbers from here.
 
+// How a match went for one crew, and the points that earns in the standings.
+pub table Outcome | points: Int | letter: Str {
+  won             | 3           | "W"
+  drawn           | 1           | "D"
+  lost            | 0           | "L"
+}
+
 pub const starting_rating = 1000
 
 // A duel between equals moves this many rating points.

@@ -20,6 +20,7 @@ test "each route keeps users apart" with scenarios {
     :shared("/_calls/crews/list"),
     :shared("/_calls/fixtures/*"),
     :shared("/_calls/rosters/of_crew"),
+    :shared("/_calls/standings/all"),
   ])
 }
 

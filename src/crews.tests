@@ -10,7 +10,7 @@ pub fn crew_named(name: Str, captain_id: Text? = none) -> Details {
   Details { name, park: "{name} Park", captain_id }
 }
 
-test "an organizer adds a crew and appoints its captain" with test_tabs {
+test "an organizer adds a crew with a captain, and edits it" with test_tabs {
   play(() => {
     (_, tab) = (joined("ann"), signed_in("admin").open_tab("/"))
     tab.click("New crew")
@@ -19,7 +19,14 @@ test "an organizer adds a crew and appoints its captain" with test_tabs {
     tab.type("Captain", "an")
     tab.click("ann (ann@example.com)")
     tab.click("Add crew")
-    expect tab.texts(css("main li > *")) == ["Ravens", "ann"]
+    expect tab.is_visible("Leith Links · Captained by ann")
+
+    tab.click("Edit crew")
+    tab.type("Name", "Iron Ravens")
+    tab.type("Captain", "")
+    tab.click("Save")
+    expect tab.texts(css("h1")) == ["Iron Ravens"]
+      and tab.is_visible("Leith Links · No captain yet")
   })
 }
 

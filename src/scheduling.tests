@@ -72,7 +72,9 @@ test "an organizer schedules a match in their own time zone" with test_tabs {
     expect tab.is_visible("That time has already passed.")
     tab.type("Starts", "2027-03-06T18:30")
     tab.click("Schedule")
+    expect tab.is_visible("5 duels, margin 50") and tab.is_visible("No referee yet")
 
+    tab.click("Matches")
     expect tab.texts(css("#upcoming .side strong")) == ["Ravens", "Wolves", "Wolves", "Ravens"]
     expect tab.has_text(css("#upcoming li:last-child"), "6:30")
     expect "{admin.send(Server.fixtures.upcoming())[1].starts_at}".starts_with("2027-03-06T17:30")

@@ -4,12 +4,12 @@ import site
 import ./layout { Layout }
 import ./account_screen
 import ./crew_screen
-import ./crews_screen
 import ./lineup_screen
 import ./match_screen
 import ./matches_screen
 import ./people_screen
 import ./reset_screens
+import ./standings_screen
 import ./sign_in { Welcome }
 
 // The page's settings, which an ordinary app leaves as they are.

@@ -1,5 +1,6 @@
 // The dialogs in which an organizer adds a crew or edits one.
 import editing { Draft }
+import router
 import widgets/dialog
 import ../../share/colors { Color }
 import ../../src/crews { Details, ListedCrew }
@@ -15,8 +16,8 @@ pub view NewCrewDialog(on.close) {
       edits={edit @draft}
       key={1}
       on.submit={
-        _ = await Server.crews.add(form)
-        await on.close()
+        id = await Server.crews.add(form)
+        router.push("/crews/{id}")
       }
     >
       <CrewFields crew={edit @draft}/>

@@ -38,7 +38,7 @@ pub view Shell(children: view()) in Layout {
       <a class="brand wordmark" href="/"><Logo/>"Top Spot"</a>
       <nav>
         <a href="/" aria-current={if @section == "" { "page" }}>
-          <Icon name={icons.trophy}/>"Crews"
+          <Icon name={icons.trophy}/>"Standings"
         </a>
         <a href="/matches" aria-current={if @section == "matches" { "page" }}>
           <Icon name={icons.swords}/>"Matches"

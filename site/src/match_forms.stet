@@ -1,5 +1,6 @@
 // The dialogs in which an organizer schedules a match or moves one.
 import editing { Draft }
+import router
 import widgets/dialog
 import ../../share/lineup { Terms }
 import ../../src/crews { ListedCrew }
@@ -18,8 +19,8 @@ pub view NewMatchDialog(on.close) {
       edits={edit @draft}
       key={1}
       on.submit={
-        _ = await Server.scheduling.add(form)
-        await on.close()
+        id = await Server.scheduling.add(form)
+        router.push("/matches/{id}")
       }
     >
       <div class="field-pair">

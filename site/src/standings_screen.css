@@ -1,0 +1,12 @@
+.form { display: inline-flex; gap: .2rem }
+abbr {
+  display: grid; place-items: center; width: 1.4rem; height: 1.4rem; border-radius: 4px;
+  background: var(--secondary); font-size: .7rem; font-weight: 700; text-decoration: none;
+}
+.outcome-won { background: var(--success-soft); color: var(--success) }
+.outcome-lost { background: var(--destructive-soft); color: var(--destructive) }
+
+/* A phone keeps the rank, the crew, the matches played and the points. */
+@media (max-width: 44rem) {
+  .standings :global(tr > :is(:nth-child(n + 4):nth-child(-n + 7), :nth-child(9))) { display: none }
+}

@@ -1,0 +1,71 @@
+// The league table, which is also the list of crews.
+import extra/data_table
+import ../../share/points { Outcome }
+import ../../src/account
+import ../../src/standings { Standing }
+import ./crew_forms { NewCrewDialog }
+import ./crew_mark { CrewLink }
+import ./layout { Shell }
+
+view StandingsScreen() at "/" in Shell {
+  live lines = await Server.standings.all()
+  live is_organizer = await Server.account.is_organizer()
+  var is_adding = false
+
+  <title>"Standings"</title>
+  <header>
+    <hgroup>
+      <h1>"Standings"</h1>
+      <p>
+        "A win is worth {Outcome.won.points} points, and a draw {Outcome.drawn.points}. Ties go by duel difference, and then by duels won."
+      </p>
+    </hgroup>
+    if @is_organizer {
+      <button class="primary" on.click={@is_adding = true}>"New crew"</button>
+    }
+  </header>
+  <StandingsTable lines={@lines}/>
+  if @is_adding { <NewCrewDialog on.close={@is_adding = false}/> }
+}
+
+view StandingsTable(lines: List<Standing>) {
+  live columns = [
+    data_table.column("rank", "#", width: 56),
+    data_table.column("crew.name", "Crew", cell_class: "wrap"),
+    data_table.column("played", "Played"),
+    data_table.column("won", "Won"),
+    data_table.column("drawn", "Drawn"),
+    data_table.column("lost", "Lost"),
+    data_table.column("duel_difference", "Duels"),
+    data_table.column("points", "Points"),
+    data_table.column("recent", "Last five", has_data: false),
+  ]
+  live table = data_table.table(lines, line => line.crew.id, @columns)
+
+  <data_table.Table
+    table={@table}
+    label="Standings"
+    empty="No crews yet."
+    cards={false}
+    class="standings"
+  >
+    view cell(line, field) {
+      match field {
+        "crew.name" => <CrewLink crew={line.crew}/>
+        "duel_difference" => "{line.duels_won}–{line.duels_lost}"
+        "points" => <strong>"{line.points}"</strong>
+        "recent" => <Form outcomes={line.form}/>
+        else => "{@table.cell_text(line, field)}"
+      }
+    }
+  </data_table.Table>
+  if @table.page_count > 1 { <data_table.Footer table={@table}/> }
+}
+
+view Form(outcomes: List<Outcome>) {
+  <span class="form">
+    for i, outcome in outcomes key i {
+      <abbr class="outcome-{outcome.name}" title={outcome.name}>{outcome.letter}</abbr>
+    }
+  </span>
+}

@@ -1,0 +1,79 @@
+import calls { Seen }
+import test_tabs { css }
+import server/scenarios { wait }
+import ./account { signed_in }
+import ./boards
+import ./helpers { add_crew, new_fixture, play_out, seen_by, set_up_revealed_derby }
+import ./main { play }
+import ./refereeing
+import ./scheduling
+
+// Each result is a home crew, its score, the away score and the away crew.
+fn table_of(names: [Str], scores: [(Str, Int, Int, Str)]) -> List<Standing> {
+  results = scores.map(((home, scored, conceded, away)) => Result {
+    crew_ids: Sides { home: Text(home), away: Text(away) },
+    score: Sides { home: scored, away: conceded },
+  })
+
+  ranked(names.map(name => standing_of(CrewTag { id: name, name, color: :red }, results)))
+}
+
+fn order(lines: [Standing]) -> Text { lines.map(it => "{it.rank}{it.crew.name}").join(" ") }
+
+test "points come first, then duel difference, then duels won" {
+  // A has two narrow wins, and B one that's huge.
+  expect order(table_of(["B", "A"], [("A", 3, 2, "X"), ("X", 2, 3, "A"), ("B", 9, 0, "X")]))
+    == "1A 2B"
+  expect order(table_of(["B", "A"], [("A", 3, 0, "X"), ("B", 5, 4, "X")])) == "1A 2B"
+  expect order(table_of(["B", "A"], [("A", 3, 2, "X"), ("B", 2, 1, "X")])) == "1A 2B"
+}
+
+test "crews that are level share a rank, and the next rank is skipped" {
+  expect order(table_of(["A", "B", "C"], [("C", 2, 2, "B")])) == "1B 1C 3A"
+}
+
+test "form is the last five outcomes" {
+  scores = [(0, 1), (1, 0), (1, 1), (0, 1), (1, 0), (1, 0)].map(
+    ((own, other)) => ("A"[..], own, other, "X"[..])
+  )
+  line = table_of(["A"], scores)[0]
+  expect line.form.map(outcome => outcome.letter).join("") == "WDLWW"
+  expect (line.played, line.won, line.drawn, line.lost, line.points) == (6, 3, 1, 2, 10)
+}
+
+test "the table counts results and walkovers, and no other match" with scenarios, test_tabs {
+  play(() => {
+    (derby, admin) = (set_up_revealed_derby(), signed_in("admin"))
+    (rex, ravens, wolves) = (derby.rex, derby.ravens, derby.wolves)
+    apes = add_crew("Apes", "cy", ["Cat"])
+    play_out(rex, derby.id, [:home, :away, :home])
+
+    walkover_id = admin.send(Server.scheduling.add(new_fixture(apes, wolves, derby.rex_id)))
+    wolves.seal(walkover_id, [0])
+    wait(25h)
+    rex.send(Server.refereeing.award_walkover(walkover_id))
+
+    // One match is under way, and another was called off partway through.
+    ids = List.filled_by(
+      2,
+      _ => admin.send(Server.scheduling.add(new_fixture(apes, ravens, derby.rex_id))),
+    )
+    for id in ids {
+      for crew in [apes, ravens] { crew.seal(id, [0]) }
+      rex.send(Server.refereeing.record(seen_by(rex, id), :home))
+    }
+
+    admin.send(Server.scheduling.call_off(Seen.of(admin.send(Server.boards.show(ids[0])).summary)))
+
+    tab = rex.open_tab("/")
+    rows = tab.texts(css("tbody td")).chunks(9).map(cells => cells[..8].join(" "))
+    expect rows == ["1 Wolves 2 1 0 1 4–2 3", "2 Ravens 1 1 0 0 2–1 3", "3 Apes 1 0 0 1 0–3 0"]
+    expect tab.texts(css("abbr")) == ["L", "W", "W", "L"]
+
+    tab.click("Matches")
+    expect tab.texts(css("#upcoming .score")) == ["1", "0"]
+    expect tab.texts(css("#results .badge")) == ["Called off", "Walkover", "Final"]
+    expect tab.texts(css("#results .score")) == ["0", "3", "2", "1"]
+    expect tab.texts(css("#results .beaten strong")) == ["Apes", "Wolves"]
+  })
+}
