@@ -3,7 +3,7 @@ import ../../src/account
 import ../../src/fixtures
 import ../../src/rosters
 import ./crew_forms { EditCrewDialog }
-import ./crew_mark { Crest }
+import ./names { Crest }
 import ./layout { Shell }
 import ./match_list { MatchList }
 import ./roster { RosterSection }

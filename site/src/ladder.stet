@@ -2,6 +2,7 @@
 import icons { Icon }
 import ../../share/sides { Side }
 import ../../src/boards { Board, DuelRow }
+import ./names { AthleteLink }
 
 pub view Ladder(board: Board) {
   live next_spot = board.duels.first_where(duel => not duel.is_decided)?.spot
@@ -32,7 +33,7 @@ view Contender(board: Board, duel: DuelRow, side: Side) {
   >
     <div class="who">
       if @slot.entry is some(entry) {
-        <strong>{entry.name}</strong>
+        <strong><AthleteLink id={entry.id} name={entry.name}/></strong>
         <small>
           "{entry.rating}"
           if @slot.replaces is some(starter) { " · in for {starter}" }

@@ -43,6 +43,9 @@ pub view Shell(children: view()) in Layout {
         <a href="/matches" aria-current={if @section == "matches" { "page" }}>
           <Icon name={icons.swords}/>"Matches"
         </a>
+        <a href="/athletes" aria-current={if @section == "athletes" { "page" }}>
+          <Icon name={icons.biceps_flexed}/>"Ratings"
+        </a>
         if @is_organizer {
           <a href="/people" aria-current={if @section == "people" { "page" }}>
             <Icon name={icons.users}/>"People"

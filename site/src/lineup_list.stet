@@ -2,7 +2,7 @@
 import ../../share/sides { Side }
 import ../../src/boards { Board, Entry }
 import ../../src/refereeing
-import ./crew_mark { CrewLink }
+import ./names { CrewLink }
 
 // For the referee, these double as the roll call.
 pub view Lineups(board: Board) {

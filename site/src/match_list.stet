@@ -3,7 +3,7 @@ import icons { Icon }
 import locale
 import ../../share/sides { Side }
 import ../../src/fixtures { Stage, Summary }
-import ./crew_mark { Crest }
+import ./names { Crest }
 
 pub view MatchList(matches: List<Summary>, empty: Str) {
   if matches.is_empty() {

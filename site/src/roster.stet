@@ -5,6 +5,7 @@ import extra/data_table
 import widgets/dialog
 import ../../src/athletes { RatedAthlete }
 import ../../src/rosters { Roster }
+import ./names { AthleteLink }
 import ./layout { Field }
 
 pub view RosterSection(roster: Roster) {
@@ -31,6 +32,7 @@ pub view RosterSection(roster: Roster) {
             may_rename={roster.renamable_ids.has(athlete.id)}
             on.rename={@renaming_id = athlete.id}
           />
+          "name" => <AthleteLink id={athlete.id} name={athlete.name}/>
           "rating" => <strong>"{athlete.rating}"</strong>
           else => "{@table.cell_text(athlete, field)}"
         }
@@ -93,7 +95,7 @@ view Retired(athletes: List<RatedAthlete>, may_edit: Bool) {
   <ul class="list retired">
     for athlete in athletes {
       <li>
-        <div>{athlete.name}</div>
+        <div><AthleteLink id={athlete.id} name={athlete.name}/></div>
         if may_edit {
           <button
             class="small"

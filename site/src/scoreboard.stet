@@ -1,7 +1,7 @@
 // The top of a match's screen: who, where, when and the score.
 import icons { Icon }
 import ../../src/boards { Board }
-import ./crew_mark { CrewLink }
+import ./names { CrewLink }
 import ./match_list { StageBadge, when }
 
 pub view Scoreboard(board: Board) {

@@ -4,7 +4,7 @@ import ../../share/points { Outcome }
 import ../../src/account
 import ../../src/standings { Standing }
 import ./crew_forms { NewCrewDialog }
-import ./crew_mark { CrewLink }
+import ./names { CrewLink }
 import ./layout { Shell }
 
 view StandingsScreen() at "/" in Shell {

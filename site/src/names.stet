@@ -1,4 +1,4 @@
-// How a crew is shown wherever it's named.
+// How crews and athletes are shown wherever they're named.
 import ../../src/crews { CrewTag }
 
 // A shield in the crew's color. Its initials are drawn by the style sheet, so that a screen reader
@@ -14,6 +14,8 @@ pub view Crest(crew: CrewTag) {
 pub view CrewLink(crew: CrewTag) {
   <a class="crew-link" href="/crews/{crew.id}"><Crest crew={crew}/>{crew.name}</a>
 }
+
+pub view AthleteLink(id: Str, name: Str) { <a class="name-link" href="/athletes/{id}">{name}</a> }
 
 fn initials(name: Str) -> Text {
   var letters = ""
