@@ -32,6 +32,10 @@ pub fn athlete(db: State, id: Str) -> Athlete {
   db.athletes.get(id) else fail calls.not_found("There's no such athlete.")
 }
 
+pub fn captained_crew_id(db: State, user: User) -> Text? {
+  db.crews.find(it => it.captain, user.id).map(((id, _)) => id)
+}
+
 pub fn may_keep_roster(db: State, user: User, crew_id: Str) -> Bool {
   crew(db, crew_id).captain_id == user.id or is_organizer(user)
 }

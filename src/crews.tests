@@ -12,7 +12,7 @@ pub fn crew_named(name: Str, captain_id: Text? = none) -> Details {
 
 test "an organizer adds a crew with a captain, and edits it" with test_tabs {
   play(() => {
-    (_, tab) = (joined("ann"), signed_in("admin").open_tab("/"))
+    (_, tab) = (joined("ann"), signed_in("admin").open_tab("/crews"))
     tab.click("New crew")
     tab.type("Name", "Ravens")
     tab.type("Home park", "Leith Links")

@@ -3,6 +3,7 @@ import server/backend
 import server/http
 import ./account
 import ./account_mail
+import ./agenda
 import ./athletes
 import ./boards
 import ./crews
@@ -26,6 +27,7 @@ pub fn config() -> http.Config {
 // A file's add_routes serves its queries and mutations.
 pub fn add(edit router: backend.Router) {
   account.add_routes(edit router)
+  agenda.add_routes(edit router)
   athletes.add_routes(edit router)
   boards.add_routes(edit router)
   crews.add_routes(edit router)

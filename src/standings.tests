@@ -65,7 +65,7 @@ test "the table counts results and walkovers, and no other match" with scenarios
 
     admin.send(Server.scheduling.call_off(Seen.of(admin.send(Server.boards.show(ids[0])).summary)))
 
-    tab = rex.open_tab("/")
+    tab = rex.open_tab("/crews")
     rows = tab.texts(css("tbody td")).chunks(9).map(cells => cells[..8].join(" "))
     expect rows == ["1 Wolves 2 1 0 1 4–2 3", "2 Ravens 1 1 0 0 2–1 3", "3 Apes 1 0 0 1 0–3 0"]
     expect tab.texts(css("abbr")) == ["L", "W", "W", "L"]

@@ -5,12 +5,14 @@ import ./layout { Layout }
 import ./account_screen
 import ./athlete_screen
 import ./crew_screen
+import ./home_screen
 import ./lineup_screen
 import ./match_screen
 import ./matches_screen
 import ./people_screen
 import ./ratings_screen
 import ./reset_screens
+import ./rules_screen
 import ./standings_screen
 import ./sign_in { Welcome }
 

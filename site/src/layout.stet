@@ -28,7 +28,6 @@ pub view Plain(children: view()) in Layout { <main class="flow narrow">children(
 pub view Shell(children: view()) in Layout {
   live name = await Server.account.my_name()
   live is_organizer = await Server.account.is_organizer()
-  live section = router.segments().first() else ""
 
   // This is what makes a reveal or a result appear on everyone's screen at once.
   task live { await Server.follow_changes() }
@@ -37,19 +36,13 @@ pub view Shell(children: view()) in Layout {
     <header>
       <a class="brand wordmark" href="/"><Logo/>"Top Spot"</a>
       <nav>
-        <a href="/" aria-current={if @section == "" { "page" }}>
-          <Icon name={icons.trophy}/>"Standings"
-        </a>
-        <a href="/matches" aria-current={if @section == "matches" { "page" }}>
-          <Icon name={icons.swords}/>"Matches"
-        </a>
-        <a href="/athletes" aria-current={if @section == "athletes" { "page" }}>
-          <Icon name={icons.biceps_flexed}/>"Ratings"
-        </a>
+        <NavLink section="" label="Home"><Icon name={icons.house}/></NavLink>
+        <NavLink section="matches" label="Matches"><Icon name={icons.swords}/></NavLink>
+        <NavLink section="crews" label="Standings"><Icon name={icons.trophy}/></NavLink>
+        <NavLink section="athletes" label="Ratings"><Icon name={icons.biceps_flexed}/></NavLink>
+        <NavLink section="rules" label="Rules"><Icon name={icons.book_open}/></NavLink>
         if @is_organizer {
-          <a href="/people" aria-current={if @section == "people" { "page" }}>
-            <Icon name={icons.users}/>"People"
-          </a>
+          <NavLink section="people" label="People"><Icon name={icons.users}/></NavLink>
         }
       </nav>
       <div class="row">
@@ -61,6 +54,15 @@ pub view Shell(children: view()) in Layout {
     </header>
     <main class="flow">children()</main>
   </div>
+}
+
+// `section` is the first part of the address, which the screens under it share.
+view NavLink(section: Str, label: Str, children: view()) {
+  live is_current = (router.segments().first() else "") == section
+
+  <a href="/{section}" aria-current={if @is_current { "page" }}>
+    children(){label}
+  </a>
 }
 
 pub view Logo() { <img class="logo" src="/icon.svg" alt=""/> }

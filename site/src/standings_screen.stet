@@ -7,7 +7,7 @@ import ./crew_forms { NewCrewDialog }
 import ./names { CrewLink }
 import ./layout { Shell }
 
-view StandingsScreen() at "/" in Shell {
+view StandingsScreen() at "/crews" in Shell {
   live lines = await Server.standings.all()
   live is_organizer = await Server.account.is_organizer()
   var is_adding = false

@@ -1,0 +1,39 @@
+// What the league is waiting for from one person.
+import server/backend { User }
+import ./access
+import ./crews
+import ./crews { CrewTag }
+import ./fixtures
+import ./fixtures { Summary }
+import ./state { Fixture, State }
+
+pub type Job = seal | referee | appoint_referee
+pub data Duty { job: Job, summary: Summary }
+
+// `crew` is the one that they captain. The duties are soonest first.
+pub data Agenda { crew: CrewTag?, duties: List<Duty> }
+
+export query mine(user: User, db: State) -> Agenda {
+  var duties = List<Duty>()
+  for row in db.fixtures.all_by(it => it.start) {
+    (id, fixture) = (row.key(), row.value())
+    if fixture.status != :open { continue }
+    if job_for(db, user, id, fixture) is some(job) {
+      duties.push(Duty { job, summary: fixtures.summary(db, id, fixture) })
+    }
+  }
+
+  Agenda { crew: access.captained_crew_id(db, user).map(id => crews.tag(db, id)), duties }
+}
+
+fn job_for(db: State, user: User, id: Str, fixture: Fixture) -> Job? {
+  if access.refusal(() => access.side_to_seal(db, user, id)) is none { return :seal }
+  if access.refusal(() => access.fixture_to_referee(db, user, id)) is none { return :referee }
+  if access.is_organizer(user) and needs_referee(db, id, fixture) { return :appoint_referee }
+  none
+}
+
+fn needs_referee(db: State, id: Str, fixture: Fixture) -> Bool {
+  referee_id = fixture.plan.referee_id else return true
+  access.has_stake(db, referee_id, id, fixture)
+}

@@ -1,0 +1,70 @@
+import test_tabs { css }
+import server/scenarios { TestClient }
+import ./account { joined, signed_in }
+import ./helpers { new_fixture, play_out, set_up_derby, set_up_revealed_derby }
+import ./main { play }
+import ./scheduling
+
+with scenarios
+
+fn jobs(client: TestClient) -> List<Job> {
+  client.send(Server.agenda.mine()).duties.map(it => it.job)
+}
+
+test "each person is shown what's waiting for them, until they've done it" {
+  play(() => {
+    (derby, admin) = (set_up_derby(), signed_in("admin"))
+    derby.ravens.seal(derby.id, [0, 1, 2])
+    expect jobs(derby.ravens.captain) == [] and jobs(derby.wolves.captain) == [:seal]
+    expect jobs(derby.rex) == [:referee] and jobs(admin) == []
+
+    derby.wolves.seal(derby.id, [0, 1, 2])
+    play_out(derby.rex, derby.id, [:home, :home, :home])
+    _ = admin.send(Server.scheduling.add(new_fixture(derby.wolves, derby.ravens, none)))
+    expect jobs(derby.rex) == [] and jobs(admin) == [:appoint_referee]
+  })
+}
+
+test "a match needs another referee if its own is made a captain" {
+  play(() => {
+    derby = set_up_derby()
+    derby.wolves.appoint(derby.rex_id)
+    expect jobs(derby.rex) == [:seal] and jobs(signed_in("admin")) == [:appoint_referee]
+  })
+}
+
+test "the first screen has the leaders, and takes a captain to their lineup" with test_tabs {
+  play(() => {
+    derby = set_up_revealed_derby()
+    play_out(derby.rex, derby.id, [:away, :home, :away])
+    id = signed_in("admin")
+      .send(Server.scheduling.add(new_fixture(derby.wolves, derby.ravens, none)))
+    tab = derby.ravens.captain.open_tab("/")
+    expect tab.texts(css(".leaders a")) == ["Wolves", "Ravens", "Abe", "Bea", "Bix", "Amy", "Art"]
+    expect tab.texts(css(".leaders .number"))
+      == ["3 pts", "0 pts", "1020", "1020", "1020", "1000", "1000"]
+    expect tab.texts(css(".match .badge")) == ["Lineups due", "Final"]
+    tab.click("Pick your lineup")
+    expect tab.address() == "/matches/{id}/lineup"
+  })
+}
+
+test "a new league says what to do, and each of its screens has something to show" with test_tabs {
+  play(() => {
+    expect signed_in("admin").open_tab("/", browser: "admin").is_visible("Add the crews")
+    tab = joined("fan").open_tab("/")
+    expect tab.is_visible("The bars are empty") and not tab.is_visible("Add the crews")
+    for (link, words) in [
+      ("Matches", "Nothing is scheduled."),
+      ("Standings", "No crews yet."),
+      ("Ratings", "No athletes yet."),
+      ("Rules", "a 1000 who beats an 1100 takes 25."),
+    ] {
+      tab.click(link)
+      expect tab.has_text(css("main"), words)
+    }
+
+    tab.visit("/matches/none")
+    expect tab.is_visible("There's no such match.")
+  })
+}
