@@ -5,7 +5,7 @@
 
 :root {
   --radius: 8px;
-  --font-heading: "Avenir Next Condensed", "Roboto Condensed", "Arial Narrow", var(--font-sans);
+  --font-heading: "Avenir Next Condensed", "Roboto Condensed", "Arial Narrow", "Liberation Sans Narrow", var(--font-sans);
   --asphalt: #1c1917;
   --chalk: #faf7f2;
   --chalk-dust: #b8b0a7;
@@ -13,8 +13,8 @@
 }
 
 h1, h2, .wordmark { font-family: var(--font-heading); font-weight: 800; text-transform: uppercase }
-h1 { font-size: 2rem; line-height: 1.1; letter-spacing: 0; overflow-wrap: anywhere }
-h2 { letter-spacing: .02em }
+h1 { font-size: 2.25rem; line-height: 1.1; letter-spacing: 0; overflow-wrap: anywhere }
+h2 { font-size: 1.25rem; letter-spacing: .02em }
 
 .wordmark { display: flex; align-items: center; gap: .4rem; font-size: 1.2rem; font-style: italic }
 .logo { width: 1.6em; height: 1.6em }
@@ -22,6 +22,8 @@ h2 { letter-spacing: .02em }
 .short-form { max-width: 28rem }
 .two-sides { display: grid; grid-template-columns: repeat(auto-fit, minmax(min(100%, 18rem), 1fr)); gap: 1rem }
 .field-pair { display: grid; grid-template-columns: repeat(auto-fit, minmax(12rem, 1fr)); gap: 1rem }
+dialog:has(.field-pair) { width: 34rem }
+input[role=combobox] { width: 100% }
 
 /* A crew's shield takes its size from the text around it. */
 .crest {
@@ -32,13 +34,19 @@ h2 { letter-spacing: .02em }
   print-color-adjust: exact;
 }
 .crest::before { content: attr(data-initials) / "" }
-.crew-link { display: inline-flex; align-items: center; gap: .5em; font-weight: 600; color: inherit; text-decoration: none }
+.crew-link { display: inline-flex; vertical-align: middle; align-items: center; gap: .5em; font-weight: 600; color: inherit; text-decoration: none }
 .crew-link:hover { text-decoration: underline }
+
+/* A table that stays a table on a phone. Its own sheet says which columns it then leaves out. */
+@media (max-width: 44rem) {
+  .tight :is(th, td) { padding-inline: .3rem; min-width: 0 }
+  .tight td.wrap { width: 100% }
+}
 
 /* Signing in */
 .welcome { display: grid; grid-template-columns: 1.2fr 1fr; align-items: center; min-height: 100dvh; padding: 0 }
 .pitch {
-  display: grid; align-content: center; gap: 1.5rem; align-self: stretch;
+  display: grid; align-content: center; gap: .5rem; align-self: stretch;
   padding: clamp(1.5rem, 6vw, 5rem); background: var(--asphalt); color: var(--chalk);
 }
 .pitch h1 { font-size: clamp(2rem, 4.5vw, 3.75rem); line-height: 1.02 }

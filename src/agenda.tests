@@ -39,11 +39,13 @@ test "the first screen has the leaders, and takes a captain to their lineup" wit
     play_out(derby.rex, derby.id, [:away, :home, :away])
     id = signed_in("admin")
       .send(Server.scheduling.add(new_fixture(derby.wolves, derby.ravens, none)))
+    derby.wolves.seal(id, [0])
     tab = derby.ravens.captain.open_tab("/")
     expect tab.texts(css(".leaders a")) == ["Wolves", "Ravens", "Abe", "Bea", "Bix", "Amy", "Art"]
     expect tab.texts(css(".leaders .number"))
       == ["3 pts", "0 pts", "1020", "1020", "1020", "1000", "1000"]
     expect tab.texts(css(".match .badge")) == ["Lineups due", "Final"]
+    expect tab.texts(css(".side:has(.seal) strong")) == ["Wolves"]
     tab.click("Pick your lineup")
     expect tab.address() == "/matches/{id}/lineup"
   })

@@ -14,6 +14,7 @@ pub data Summary {
   starts_at: Moment,
   venue: Text,
   stage: Stage,
+  is_sealed: Sides<Bool>,
   score: Sides<Int>?,
   winner: Side?,
 }
@@ -32,6 +33,7 @@ pub fn summary(db: State, id: Str, fixture: Fixture) -> Summary {
     starts_at: fixture.plan.starts_at,
     venue: fixture.plan.venue,
     stage,
+    is_sealed: both(side => db.envelope(id, fixture, side) is not none),
     score: if stage == :revealed { fixture.card.score() } else { result },
     winner: if result is some(score) { leader(score) } else { none },
   }

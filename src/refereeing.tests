@@ -158,7 +158,7 @@ test "a referee runs a match with absences and a slip, while a captain watches" 
     expect not ann.is_visible("Ada wins") and not ann.is_visible("Mark Ada absent")
 
     for name in ["Bix", "Ben", "Amy"] { tab.click("Mark {name} absent") }
-    tab.click("Ada is absent")
+    tab.click("Not here: Ada")
     expect ladder(tab, :home) == ["Art", "Abe", "Ali"]
     expect ladder(tab, :away) == ["Bea", "Bud", "Nobody"]
     tab.click("Mark Amy present")

@@ -29,13 +29,11 @@ view CrewScreen(id: Text) at "/crews/{id}" in Shell {
     </div>
     if @is_organizer { <button on.click={@is_editing = true}>"Edit crew"</button> }
   </header>
-  <div class="columns">
-    <RosterSection roster={@roster}/>
-    <section>
-      <h2>"Matches"</h2>
-      <MatchList matches={@matches} empty="This crew has no matches yet."/>
-    </section>
-  </div>
+  <RosterSection roster={@roster}/>
+  <section>
+    <h2>"Matches"</h2>
+    <MatchList matches={@matches} empty="This crew has no matches yet."/>
+  </section>
   if @is_editing {
     <EditCrewDialog crew={@crew} on.close={@is_editing = false}/>
   }

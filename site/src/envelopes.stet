@@ -26,6 +26,7 @@ view Envelope(board: Board, side: Side) {
     id="envelope-{side.name}"
     class="envelope"
     class.sealed={@corner.seal is not none}
+    class.due={board.side_to_seal == side}
     style.--crew={@crew.color.shade}
   >
     <span class="wax">

@@ -2,7 +2,8 @@
 .who { display: grid; flex: 1; min-width: 0; overflow-wrap: anywhere }
 .picked :global(li:has(.reserve)) { border-style: dashed; background: var(--muted) }
 .picked :global(li:has(small.danger)) { border-color: var(--destructive); background: var(--destructive-soft) }
-.seal-bar { display: flex; flex-wrap: wrap; align-items: center; justify-content: end; gap: .75rem }
+.seal-bar { display: flex; flex-wrap: wrap; align-items: center; justify-content: end; gap: .75rem; margin-top: 1rem }
+.alert, .hint { max-width: none }
 .seal-bar > div { flex: 1 1 16rem }
 .aside { --gap: 2rem; align-content: start }
-.aside > section { display: grid; gap: .5rem }
+.aside > section { display: grid; padding-top: 1rem; border-top: 2px solid var(--foreground) }

@@ -73,7 +73,7 @@ view Builder(choices: Choices) {
           <Icon name={icons.arrow_down_wide_narrow}/>"Strongest first"
         </button>
       </header>
-      <p class="muted">
+      <p class="muted hint">
         "Drag to reorder. Nobody, reserves included, may go below a teammate who is rated more than {choices.terms.margin} lower."
       </p>
       <Sortable

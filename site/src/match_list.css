@@ -10,3 +10,4 @@
 .side strong { flex: 1; min-width: 0; overflow-wrap: anywhere }
 .score { font-size: 1.35rem; font-weight: 800; line-height: 1; font-variant-numeric: tabular-nums }
 .beaten, .beaten strong { color: var(--muted-foreground); font-weight: 500 }
+.seal { display: inline-flex; align-items: center; gap: .3em; color: var(--muted-foreground) }

@@ -26,7 +26,11 @@ view MatchCard(summary: Summary) {
       <div class="side" class.beaten={summary.winner == side.other()}>
         <Crest crew={crew}/>
         <strong>{crew.name}</strong>
-        if summary.score is some(score) { <b class="score">"{score.on(side)}"</b> }
+        if summary.score is some(score) {
+          <b class="score">"{score.on(side)}"</b>
+        } else if summary.is_sealed.on(side) {
+          <small class="seal"><Icon name={icons.lock}/>"Sealed"</small>
+        }
       </div>
     }
     <div class="about"><span><Icon name={icons.map_pin}/>{summary.venue}</span></div>

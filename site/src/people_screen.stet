@@ -1,5 +1,6 @@
 // The organizers' list of accounts. For anyone else the query is refused, and they get the error
 // page.
+import avatar { Avatar }
 import ../../src/account
 import ../../src/people { Person }
 import ../../src/roles { Role }
@@ -10,7 +11,12 @@ view PeopleScreen() at "/people" in Shell {
   live is_admin = await Server.account.is_admin()
 
   <title>"People"</title>
-  <h1>"People"</h1>
+  <hgroup>
+    <h1>"People"</h1>
+    <p>
+      "Any member can be made a crew's captain or a match's referee. Organizers run the league."
+    </p>
+  </hgroup>
   <ul class="list">
     for person in @everyone { <PersonRow person={person} is_admin={@is_admin}/> }
   </ul>
@@ -41,16 +47,18 @@ view PeopleScreen() at "/people" in Shell {
 
 view PersonRow(person: Person, is_admin: Bool) {
   <li tabindex="-1">
-    <div>
-      "{person.name} ({person.email})"
+    <Avatar name={person.name}/>
+    <div class="person">
+      <strong>{person.name}</strong>
       <small>
-        {person.role.name}
+        "{person.email} · {person.role.name}"
         if person.is_invited { ", invited" }
       </small>
     </div>
     if person.may_change {
       for role in Role.all.filter(it => is_admin and it != person.role) key role {
         <button
+          class="small"
           aria-label="Make {person.email} {role.name}"
           on.click={await Server.people.set_role(person.id, role)}
         >
@@ -59,6 +67,7 @@ view PersonRow(person: Person, is_admin: Bool) {
       }
       verb = if person.is_disabled { "Enable" } else { "Disable" }
       <button
+        class="small"
         aria-label="{verb} {person.email}"
         on.click={await Server.people.set_disabled(person.id, not person.is_disabled)}
       >
@@ -66,6 +75,7 @@ view PersonRow(person: Person, is_admin: Bool) {
       </button>
       if person.is_invited {
         <button
+          class="small"
           aria-label="Delete {person.email}"
           on.click={await Server.people.withdraw(person.id)}
         >

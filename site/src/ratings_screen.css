@@ -1,4 +1,7 @@
-/* A phone leaves out the duels won and lost. */
+.phone-crest { display: none }
+
+/* A phone has just the rank, the name with its crew's crest, and the rating. */
 @media (max-width: 44rem) {
-  .ratings :global(tr > :is(:nth-child(4), :nth-child(5))) { display: none }
+  .ratings :global(tr > :nth-child(n + 3):nth-child(-n + 5)) { display: none }
+  .phone-crest { display: flex }
 }

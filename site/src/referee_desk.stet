@@ -105,10 +105,10 @@ view NextDuel(board: Board, duel: DuelRow, on.decide: Side?) {
               if @present.size == 1 { " by forfeit" }
             </button>
             <button
-              class="ghost small"
+              aria-label="Not here: {entry.name}"
               on.click={await Server.refereeing.set_absent(board.summary.id, entry.id, true)}
             >
-              "{entry.name} is absent"
+              <Icon name={icons.user_x}/>"Not here"
             </button>
           </div>
         } else {

@@ -13,18 +13,24 @@ pub view RosterSection(roster: Roster) {
   live active = roster.athletes.filter(athlete => not athlete.is_retired)
   live retired = roster.athletes.filter(athlete => athlete.is_retired)
   live columns = [
-    data_table.column("name", "Athlete"),
+    data_table.column("name", "Athlete", cell_class: "wrap"),
     data_table.column("rating", "Rating"),
     data_table.column("wins", "Won"),
     data_table.column("losses", "Lost"),
-    data_table.actions_column("Actions", width: 96),
+    data_table.actions_column("Actions", width: 120),
   ].filter(column => roster.may_edit or not column.is_actions)
   live table = data_table.table(@active, athlete => athlete.id, @columns)
 
-  <section class="wide">
+  <section>
     <h2>"Roster"</h2>
     if roster.may_edit { <NewAthleteForm crew_id={roster.crew.tag.id}/> }
-    <data_table.Table table={@table} label="Roster" empty="No athletes yet." cards={false}>
+    <data_table.Table
+      table={@table}
+      label="Roster"
+      empty="No athletes yet."
+      cards={false}
+      class="roster tight"
+    >
       view cell(athlete, field) {
         match field {
           "actions" => <AthleteButtons
@@ -50,7 +56,7 @@ pub view RosterSection(roster: Roster) {
 
 view NewAthleteForm(crew_id: Str) {
   <form
-    class="row"
+    class="row short-form"
     on.submit={
       _ = await Server.rosters.add(crew_id, form)
       form.reset()
@@ -81,12 +87,11 @@ view AthleteButtons(athlete: RatedAthlete, may_rename: Bool, on.rename) {
     </button>
   }
   <button
-    class="ghost icon small"
-    title="Retire"
+    class="ghost small"
     aria-label="Retire {athlete.name}"
     on.click={await Server.rosters.set_retired(athlete.id, true)}
   >
-    <Icon name={icons.user_minus}/>
+    "Retire"
   </button>
 }
 
@@ -114,7 +119,10 @@ view RenameDialog(athlete: RatedAthlete, on.close) {
   var draft = Draft.of(athlete.name)
 
   <dialog.Dialog aria-label="Correct a name" on.close={on.close()}>
-    <h2>"Correct a name"</h2>
+    <hgroup>
+      <h2>"Correct a name"</h2>
+      <p>"A captain can do this until the crew next seals a lineup."</p>
+    </hgroup>
     <form
       edits={edit @draft}
       key={athlete.id}

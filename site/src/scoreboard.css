@@ -6,12 +6,12 @@
     linear-gradient(105deg, color-mix(in srgb, var(--home) 55%, transparent), transparent 42% 58%, color-mix(in srgb, var(--away) 55%, transparent)),
     var(--asphalt);
 }
-.crew { font-family: var(--font-heading); font-size: clamp(1rem, 2.6vw, 1.7rem); line-height: 1.1; text-transform: uppercase; overflow-wrap: anywhere }
+.crew { align-self: start; font-family: var(--font-heading); font-size: clamp(1rem, 2.6vw, 1.7rem); line-height: 1.1; text-transform: uppercase; overflow-wrap: anywhere }
 .crew :global(.crew-link) { flex-direction: column; font-weight: 800 }
 .crew :global(.crest) { font-size: 1.1em }
-.middle { display: grid; justify-items: center; gap: .5rem; max-width: 30vw }
+.middle { display: grid; justify-items: center; gap: .5rem }
 .score { font-size: clamp(2rem, 7vw, 4.25rem); font-weight: 800; line-height: 1; white-space: nowrap; font-variant-numeric: tabular-nums }
-.verdict { font-weight: 600 }
+.verdict { grid-column: 1 / -1; max-width: none; margin: -.5rem 0; font-size: 1.1rem; font-weight: 600 }
 .facts {
   grid-column: 1 / -1; display: flex; flex-wrap: wrap; justify-content: center; gap: .35rem 1.5rem;
   margin: 0; padding: .9rem 0 0; border-top: 1px solid #fff2; list-style: none; font-size: .9em;

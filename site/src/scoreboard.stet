@@ -20,9 +20,9 @@ pub view Scoreboard(board: Board) {
       <p class="score" role="status">
         if @summary.score is some(score) { "{score.home} – {score.away}" } else { "vs" }
       </p>
-      if verdict(board) is some(words) { <p class="verdict">{words}</p> }
     </div>
     <div class="crew"><CrewLink crew={@crews.away}/></div>
+    if verdict(board) is some(words) { <p class="verdict">{words}</p> }
     <ul class="facts">
       <li><Icon name={icons.calendar}/>{when(@summary.starts_at)}</li>
       <li><Icon name={icons.map_pin}/>{@summary.venue}</li>

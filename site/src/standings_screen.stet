@@ -30,7 +30,7 @@ view StandingsScreen() at "/crews" in Shell {
 
 view StandingsTable(lines: List<Standing>) {
   live columns = [
-    data_table.column("rank", "#", width: 56),
+    data_table.column("rank", "#"),
     data_table.column("crew.name", "Crew", cell_class: "wrap"),
     data_table.column("played", "Played"),
     data_table.column("won", "Won"),
@@ -47,7 +47,7 @@ view StandingsTable(lines: List<Standing>) {
     label="Standings"
     empty="No crews yet."
     cards={false}
-    class="standings"
+    class="standings tight"
   >
     view cell(line, field) {
       match field {
