@@ -44,3 +44,4 @@ The brief leaves these open. Each says what the app does until the owner decides
 - A match can't be scheduled for, or moved to, a time that has passed.
 - The referee can record as soon as the lineups are revealed, even before the start time.
 - An absent athlete who turns up can be marked present again, and gets their spot back unless it has been decided.
+- An invitation can't be withdrawn while a crew or a match names that person. They can be disabled instead.

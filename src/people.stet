@@ -78,8 +78,19 @@ Invitation is backend.Change {
 
 // Removes someone who hasn't accepted, which ends their link and frees their address.
 export mutation withdraw(staff: Staff, edit db: State, edit tx: Tx, id: Text) {
+  if is_appointed(db, id) {
+    fail calls.invalid(
+      "They're named as a captain or a referee. Replace them there, or disable them."
+    )
+  }
+
   members.withdraw_invitation(edit tx, id, members.as_staff(staff), database)
   db.names.remove(id)
+}
+
+fn is_appointed(db: State, id: Str) -> Bool {
+  db.crews.count_by(it => it.captain, id) > 0
+    or db.fixtures.all().values().any(fixture => fixture.plan.referee_id == id)
 }
 
 export mutation set_role(staff: Staff, edit _db: State, edit tx: Tx, id: Text, role: Role) {

@@ -1,10 +1,13 @@
 import test_tabs { open_tab }
 import server/scenarios { TestClient, anonymous, checkpoint }
 import ./account { mailed_code, signed_in }
+import ./crews { crew_named }
+import ./helpers { add_crew, new_fixture, refusal }
 import ./main { play }
 import ./people
 import ./reset
 import ./roles { Role }
+import ./scheduling
 
 // Returns someone whom the admin has invited, and their account's id.
 pub fn invited(name: Str, role: Role = :member) -> (TestClient, Text) {
@@ -56,5 +59,25 @@ test "an admin can disable another, even the first, but not themselves" with sce
     ann.send(Server.people.set_disabled(id_of(ann, "admin"), true))
     expect first.send(Server.people.list()) fails e and e.kind is :signed_out
     expect ann.send(Server.people.set_disabled(ann_id, true)) fails e and e.kind is :forbidden
+  })
+}
+
+test "an invitation isn't withdrawn while a crew or a match names its person" with scenarios {
+  play(() => {
+    admin = signed_in("admin")
+    ids = ["cy", "di", "ed"].map(name => {
+      admin.send(Server.people.invite(name, "{name}@example.com", :member))
+      id_of(admin, name)
+    })
+
+    _ = admin.send(Server.crews.add(crew_named("Apes", ids[0])))
+    derby = new_fixture(add_crew("Ravens", "ann", []), add_crew("Wolves", "bo", []), ids[1])
+    _ = admin.send(Server.scheduling.add(derby))
+    for id in ids[..2] {
+      expect refusal(admin, Server.people.withdraw(id))
+        == "They're named as a captain or a referee. Replace them there, or disable them."
+    }
+
+    admin.send(Server.people.withdraw(ids[2]))
   })
 }
