@@ -16,7 +16,7 @@ The brief leaves these open. Each says what the app does until the owner decides
 - A **captain** keeps their own crew's roster and seals its lineups. Nobody captains two crews.
 - A match's **referee** records its absences and winners, and declares its result. Nobody else does.
 - An **organizer** adds crews, appoints captains and referees, schedules matches and calls them off, and can mend a roster or reopen a result. Only an **admin** makes someone an organizer.
-- Nobody referees or reopens a match that they have a stake in, or calls it off after the reveal. The captain of either crew has a stake, and so has whoever sealed a lineup for it.
+- Nobody referees or reopens a match that they have a stake in, or after the reveal moves it, changes its referee or calls it off. The captain of either crew has a stake, and so has whoever sealed a lineup for it.
 
 ### Lineups
 - Until both lineups are sealed, nobody sees a lineup but the person who sealed it: not the other captain, the referee, an organizer or an admin.

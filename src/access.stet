@@ -76,7 +76,7 @@ pub fn fixture(db: State, id: Str) -> Fixture {
 }
 
 // Returns the match if it can still be changed.
-pub fn open_fixture(db: State, id: Str) -> Fixture {
+fn open_fixture(db: State, id: Str) -> Fixture {
   saved = fixture(db, id)
   match saved.status {
     :open => saved
@@ -102,8 +102,9 @@ pub fn fixture_to_referee(db: State, user: User, id: Str) -> Fixture {
   saved
 }
 
-// Before the reveal, an organizer who is also a captain learns nothing that would tempt them.
-pub fn fixture_to_call_off(db: State, user: User, id: Str) -> Fixture {
+// Returns the match if the user may move it, change its referee or call it off. An organizer who is
+// also a captain may do that until the reveal, but not once they've seen what they're up against.
+pub fn fixture_to_rearrange(db: State, user: User, id: Str) -> Fixture {
   check_organizer(user)
   saved = open_fixture(db, id)
   if db.is_revealed(id, saved) { check_neutral_organizer(db, user, id, saved) }

@@ -29,8 +29,8 @@ export query mine(user: User, db: State) -> Agenda {
 fn job_for(db: State, user: User, id: Str, fixture: Fixture) -> Job? {
   if access.refusal(() => access.side_to_seal(db, user, id)) is none { return :seal }
   if access.refusal(() => access.fixture_to_referee(db, user, id)) is none { return :referee }
-  if access.is_organizer(user) and needs_referee(db, id, fixture) { return :appoint_referee }
-  none
+  may_appoint = access.refusal(() => access.fixture_to_rearrange(db, user, id)) is none
+  if may_appoint and needs_referee(db, id, fixture) { :appoint_referee } else { none }
 }
 
 fn needs_referee(db: State, id: Str, fixture: Fixture) -> Bool {

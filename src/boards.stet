@@ -45,8 +45,7 @@ pub data Board {
   duels: List<DuelRow>,
   side_to_seal: Side?,
   referee_job: RefereeJob?,
-  may_replan: Bool,
-  may_call_off: Bool,
+  may_rearrange: Bool,
   may_reopen: Bool,
 }
 
@@ -65,8 +64,7 @@ export query show(user: User, db: State, id: Text) -> Board {
     },
     side_to_seal: some(access.side_to_seal(db, user, id)) catch _ { none },
     referee_job: referee_job(db, user, id, fixture),
-    may_replan: access.is_organizer(user) and fixture.status == :open,
-    may_call_off: access.refusal(() => access.fixture_to_call_off(db, user, id)) is none,
+    may_rearrange: access.refusal(() => access.fixture_to_rearrange(db, user, id)) is none,
     may_reopen: access.refusal(() => access.fixture_to_reopen(db, user, id)) is none,
   }
 }

@@ -24,15 +24,25 @@ fn rosters_kept(before: State, after: State, tx: saved_state.Tx) -> Bool {
   })
 }
 
+fn athlete_names_kept(before: State, after: State, tx: saved_state.Tx) -> Bool {
+  after.athletes.all_changes(before.athletes, (_, old_athlete, new_athlete) => {
+    (some(was), some(athlete)) = (old_athlete, new_athlete) else return true
+    if athlete.added_at != was.added_at { return false }
+    athlete.name == was.name
+      or not before.is_captain(tx.user_id, was.crew_id)
+      or before.envelopes.all().under(was.crew_id).values().all(it => it.sealed_at < was.added_at)
+  })
+}
+
 fn schedule_kept(before: State, after: State, tx: saved_state.Tx) -> Bool {
-  after.fixtures.all_changes(before.fixtures, (_, old_fixture, new_fixture) => {
+  after.fixtures.all_changes(before.fixtures, (id, old_fixture, new_fixture) => {
     fixture = new_fixture else return false
     was = old_fixture
       else return by_organizer(tx) and fixture.status == :open and fixture.card == Scorecard {}
 
     fixture.crew_ids == was.crew_ids
       and fixture.terms == was.terms
-      and (fixture.plan == was.plan or (by_organizer(tx) and was.status == :open))
+      and (fixture.plan == was.plan or before.may_rearrange(tx, id, was))
   })
 }
 
@@ -82,6 +92,12 @@ fn State.is_refereeing(self, user_id: Str, id: Str, fixture: Fixture) -> Bool {
     and @is_neutral(user_id, id, fixture)
 }
 
+fn State.may_rearrange(self, tx: saved_state.Tx, id: Str, fixture: Fixture) -> Bool {
+  by_organizer(tx)
+    and fixture.status == :open
+    and (not @is_revealed(id, fixture) or @is_neutral(tx.user_id, id, fixture))
+}
+
 fn cards_kept(before: State, after: State, tx: saved_state.Tx) -> Bool {
   after.fixtures.all_changes(before.fixtures, (id, old_fixture, new_fixture) => {
     (some(was), some(fixture)) = (old_fixture, new_fixture) else return true
@@ -107,7 +123,6 @@ fn duels_kept(before: State, after: State) -> Bool {
 fn outcomes_kept(before: State, after: State, tx: saved_state.Tx) -> Bool {
   after.fixtures.all_changes(before.fixtures, (id, old_fixture, new_fixture) => {
     (some(was), some(fixture)) = (old_fixture, new_fixture) else return true
-    is_neutral = before.is_neutral(tx.user_id, id, was)
     fixture.status == was.status or match fixture.status {
       :declared =>
         before.is_refereeing(tx.user_id, id, was) and fixture.card.duels.size == was.terms.spots
@@ -115,9 +130,8 @@ fn outcomes_kept(before: State, after: State, tx: saved_state.Tx) -> Bool {
         and tx.now >= was.plan.starts_at
         and before.envelope(id, was, winner) is not none
         and before.envelope(id, was, winner.other()) is none
-      :called_off =>
-        by_organizer(tx) and was.status == :open and (is_neutral or not before.is_revealed(id, was))
-      :open => by_organizer(tx) and is_neutral
+      :called_off => before.may_rearrange(tx, id, was)
+      :open => by_organizer(tx) and before.is_neutral(tx.user_id, id, was)
     }
   })
 }

@@ -29,13 +29,13 @@ export mutation add(_staff: Staff, edit db: State, edit tx: Tx, wanted: NewFixtu
 
 // Only what's changed is checked, so a match that has started can still get another referee.
 export mutation replan(
-  _staff: Staff,
+  user: User,
   edit db: State,
   edit tx: Tx,
   id: Text,
   change: Edit<Plan>,
 ) -> Plan {
-  saved = access.open_fixture(db, id)
+  saved = access.fixture_to_rearrange(db, user, id)
   plan = change.over(saved.plan)
   fixture = Fixture { ..saved, plan }
   if plan.starts_at != saved.plan.starts_at { check_start(tx, plan.starts_at) }
@@ -47,7 +47,7 @@ export mutation replan(
 // The match stays on the record, along with any lineups that were revealed, but doesn't count.
 export mutation call_off(user: User, edit db: State, seen: Seen<Summary>) {
   id = seen.value.id
-  saved = access.fixture_to_call_off(db, user, id)
+  saved = access.fixture_to_rearrange(db, user, id)
   seen.check_unchanged(fixtures.summary(db, id, saved))
   db.fixtures.put(id, Fixture { ..saved, status: :called_off })
 }

@@ -118,8 +118,11 @@ test "a captain can't get out of a match once they've seen the lineups, even as 
     admin.send(Server.people.set_role(derby.ravens.captain_id, :organizer))
     derby.ravens.appoint(none)
     has_stake = "You have a stake in this match, so another organizer has to do that."
-    expect not ann.send(Server.boards.show(derby.id)).may_call_off
+    expect not ann.send(Server.boards.show(derby.id)).may_rearrange
     expect refusal(ann, Server.scheduling.call_off(seen)) == has_stake
+    plan = ann.send(Server.boards.show(derby.id)).plan
+    sacking = Server.scheduling.replan(derby.id, Edit.of(plan, Plan { ..plan, referee_id: none }))
+    expect refusal(ann, sacking) == has_stake
     play_out(derby.rex, derby.id, [:away, :away, :away])
     expect not ann.send(Server.boards.show(derby.id)).may_reopen
     expect refusal(ann, Server.scheduling.reopen(seen)) == has_stake

@@ -152,6 +152,11 @@ pub State is saved_state.Stored {
     )
     proved require kept_rosters
 
+    tx.guard_rule(
+      "a captain doesn't rename an athlete who could be in a sealed lineup",
+      athlete_names_kept(before, after, tx),
+    )
+
     kept_schedule = tx.keeps_rule(
       "only an organizer schedules a match, and its crews and terms never change",
       schedule_kept(before, after, tx),

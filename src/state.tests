@@ -109,6 +109,14 @@ test "only its captain or an organizer changes a roster, and no athlete leaves o
   expect not is_allowed("olga", db => db.athletes.remove("ada"))
 }
 
+test "a captain doesn't rename an athlete who could be in a sealed lineup" {
+  renamed = athlete_of("ravens", "Ringer")
+  expect may_edit(half_sealed(), "olga", db => db.athletes.put("ada", renamed))
+  expect not may_edit(half_sealed(), "ann", db => db.athletes.put("ada", renamed))
+  as_new = Athlete { ..athlete_of("ravens", "Ada"), added_at: Moment.epoch() + 1h }
+  expect not may_edit(half_sealed(), "ann", db => db.athletes.put("ada", as_new))
+}
+
 test "only an organizer schedules a match, and its crews and terms never change" {
   expect is_allowed("olga", db => db.fixtures.put("rematch", derby()))
   expect not is_allowed("ann", db => db.fixtures.put("rematch", derby()))
@@ -195,7 +203,7 @@ test "a walkover goes to the only crew that sealed, and not before the start" {
   }
 }
 
-test "only a neutral organizer calls off a revealed match, or reopens one" {
+test "only a neutral organizer rearranges a revealed match, or reopens one" {
   declared = with_derby(revealed(), it => { it.status = :declared })
   expect may_edit_derby(revealed(), "olga", it => { it.status = :called_off })
   expect may_edit_derby(declared, "olga", it => { it.status = :open })
@@ -207,6 +215,7 @@ test "only a neutral organizer calls off a revealed match, or reopens one" {
   var biased = revealed()
   biased.crews.put("wolves", crew_of("Wolves", "olga"))
   expect not may_edit_derby(biased, "olga", it => { it.status = :called_off })
+  expect not may_edit_derby(biased, "olga", it => { it.plan.referee_id = "cy" })
   edit_derby(edit biased, it => { it.status = :declared })
   expect not may_edit_derby(biased, "olga", it => { it.status = :open })
 }

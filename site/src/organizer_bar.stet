@@ -29,15 +29,15 @@ pub view OrganizerBar(board: Board) {
     }
   }
 
-  if board.may_replan or board.may_reopen {
+  if board.may_rearrange or board.may_reopen {
     <section>
       <header>
         <h2>"For organizers"</h2>
         <div class="row">
-          if board.may_replan {
+          if board.may_rearrange {
             <button on.click={@is_editing = true}>"Edit match"</button>
+            <button on.click={await call_off()}>"Call off"</button>
           }
-          if board.may_call_off { <button on.click={await call_off()}>"Call off"</button> }
           if board.may_reopen { <button on.click={await reopen()}>"Reopen"</button> }
         </div>
       </header>
