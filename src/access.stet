@@ -3,6 +3,7 @@
 import calls
 import server/backend { User }
 import server/private_rows
+import server/private_rows { Private }
 import ../share/lineup { Lineup }
 import ../share/sides { Side, Sides }
 import ./roles { Role }
@@ -151,6 +152,13 @@ pub fn lineup(db: State, user: User, fixture_id: Str, side: Side) -> Lineup? {
       and db.envelopes.row((found.crew_ids.on(side), fixture_id)) is some(envelope)
       and (envelope.lineup.owner == user.id
         or db.envelopes.row((found.crew_ids.on(side.other()), fixture_id)) is not none))
+
+  // What's shown is just what that side sealed for that match.
+  claim if result is some(shown) {
+    db.fixtures.row(fixture_id) is some(found)
+      and db.envelopes.row((found.crew_ids.on(side), fixture_id)) is some(envelope)
+      and envelope.lineup == Private(envelope.lineup.owner, shown)
+  }
 
   saved = try db.fixtures.get(fixture_id)
   sealed = (try db.envelope(fixture_id, saved, side)).lineup

@@ -3,6 +3,7 @@ import server/scenarios { TestClient, becomes_true, kill, start }
 import ./account { signed_in }
 import ./helpers { refusal, set_up_derby }
 import ./main { play }
+import ./rosters
 
 with scenarios
 
@@ -24,6 +25,8 @@ test "a lineup is its captain's secret until both are sealed, through a restart 
     expect lineups_seen(derby.wolves.captain, derby.id) == ["?", "Bix Bea Ben Bud"]
     for other in others { expect lineups_seen(other, derby.id) == ["?", "?"] }
 
+    // Retiring an athlete is no way to change the lineup.
+    derby.wolves.captain.send(Server.rosters.set_retired(derby.wolves.ids[2], true))
     derby.ravens.seal(derby.id, [4, 3])
     for other in others {
       expect lineups_seen(other, derby.id) == ["Art Amy", "Bix Bea Ben Bud"]

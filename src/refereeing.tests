@@ -226,3 +226,15 @@ test "the walkover button comes on at the start time" with test_tabs {
     expect tab.is_visible("Awarded to Ravens") and tab.is_visible("3 – 0")
   })
 }
+
+test "a tap on a screen that's behind is refused, and the screen catches up" with test_tabs {
+  play(() => {
+    derby = set_up_revealed_derby()
+    tab = derby.rex.open_tab("/matches/{derby.id}")
+    tab.set_network(:late_request(2s))
+    tab.click("Ada wins")
+    derby.rex.send(Server.refereeing.record(seen_by(derby.rex, derby.id), :away))
+    expect becomes_true(15s, () => tab.has_text(css("body"), is_behind))
+    expect becomes_true(15s, () => tab.is_visible("Duel 2 of 3")) and score(derby) == (0, 1)
+  })
+}

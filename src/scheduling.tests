@@ -137,3 +137,21 @@ test "a match isn't called off from a screen that missed the reveal" {
     expect admin.send(Server.scheduling.call_off(seen)) fails e and e.code == "changed_elsewhere"
   })
 }
+
+test "older results go on from where the latest end" with test_tabs {
+  play(() => {
+    (derby, admin) = (set_up_derby(), signed_in("admin"))
+    for number in 1..=32 {
+      var wanted = new_fixture(derby.ravens, derby.wolves, none)
+      wanted.plan.venue = "Park {number}"
+      id = admin.send(Server.scheduling.add(wanted))
+      admin.send(Server.scheduling.call_off(Seen.of(admin.send(Server.boards.show(id)).summary)))
+    }
+
+    tab = derby.rex.open_tab("/matches")
+    venues = css("#results .about:last-child")
+    expect tab.texts(venues) == List.filled_by(30, i => "Park {32 - i}")
+    tab.click("Older results")
+    expect tab.texts(venues) == ["Park 2", "Park 1"] and not tab.is_visible("Older results")
+  })
+}
