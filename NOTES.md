@@ -45,3 +45,9 @@ The brief leaves these open. Each says what the app does until the owner decides
 - The referee can record as soon as the lineups are revealed, even before the start time.
 - An absent athlete who turns up can be marked present again, and gets their spot back unless it has been decided.
 - An invitation can't be withdrawn while a crew or a match names that person. They can be disabled instead.
+- A match has 1 to 9 duels and a margin of 0 to 1,000 points, which are 5 and 50 unless its organizer says otherwise.
+- A lineup can have any number of reserves. One with too few starters forfeits the lowest duels, and a spot that both crews leave empty scores for neither.
+- A captain's unsealed draft stays in that browser tab, and is gone after a reload.
+- A won match earns 3 points and a draw 1. Ties go by duel difference and then by duels won, and crews that are still level share a rank. A walkover counts as winning every duel.
+- A duel moves 20 rating points between equals, and one more or fewer for each full 20 that the loser was above or below the winner, from 1 to 39.
+- Results count toward ratings in the order of their matches' start times. Correcting one changes the ratings after it, but not a lineup that's already sealed.
