@@ -24,7 +24,7 @@ Anyone can join and follow the league, unless share/joining.stet says otherwise.
 The server checks three more on every change, though they aren't proved: a lineup has its match's margin and its crew's active athletes at their real ratings, each duel is between the athletes whose turn it is, and a captain doesn't rename an athlete who could be in a sealed lineup.
 
 ## What's only tested
-Everything else, including the standings, which duels count toward ratings and in what order, that a scorecard gives the reserve rule the right athletes, that an allowed call succeeds, and all of the page. `stet test --thorough --scripts` plays each person's part in a browser, with races, stale screens, lost replies and crashes. One test seals two different lineups and checks that nobody else is sent anything different.
+Everything else, including the standings, which results feed the ratings, with which winners and in what order, that a scorecard gives the reserve rule the right athletes, that an allowed call succeeds, and all of the page. `stet test --thorough --scripts` plays each person's part in a browser, with races, stale screens, lost replies and crashes. One test seals two different lineups and checks that nobody else is sent anything different.
 
 ## Finding your way
 - share/ has what the page and the server both use, such as the lineup check.

@@ -98,6 +98,21 @@ test "a captain reorders the suggestion, swaps a reserve, and seals what they se
   })
 }
 
+test "an open lineup screen follows a retirement and the other captain's seal" with test_tabs {
+  play(() => {
+    derby = set_up_derby()
+    tab = derby.ravens.captain.open_tab("/matches/{derby.id}/lineup")
+    tab.click("Leave out Art")
+    expect tab.has_text(css("#rivals"), "They haven't sealed yet.")
+    derby.ravens.captain.send(Server.rosters.set_retired(derby.ravens.ids[0], true))
+    derby.wolves.seal(derby.id, [0])
+    expect becomes_true(15s, () => tab.has_text(css("#rivals"), "Their lineup is sealed."))
+    expect tab.texts(css(".pick strong")) == ["Abe", "Ali", "Amy"]
+    expect tab.texts(css("#left-out li div")) == ["Art"]
+    expect tab.texts(css("#rivals li div")) == ["Bea", "Ben", "Bix", "Bud"]
+  })
+}
+
 test "a seal whose reply is lost isn't reported as a failure" with test_tabs {
   play(() => {
     derby = set_up_derby()

@@ -168,6 +168,7 @@ test "a referee runs a match with absences and a slip, while a captain watches" 
     tab.click("Undo duel 1")
     tab.click("Amy wins")
     expect not tab.is_visible("Mark Amy absent") and tab.is_visible("Duel 2 of 3")
+    expect tab.texts(css(".duel[aria-current] strong")) == ["Abe", "Bud"]
     tab.click("Bud wins")
     expect tab.is_visible("1 – 1") and tab.is_visible("No eligible reserve for Bix")
     tab.click("Ali wins by forfeit")

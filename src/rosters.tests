@@ -63,6 +63,7 @@ test "a captain can't change a sealed lineup by renaming its athletes" {
     ravens.seal(derby.id, [0])
     wait(1m)
     newcomer_id = ravens.captain.send(Server.rosters.add(ravens.id, "Axl"))
+    expect ravens.captain.send(Server.rosters.of_crew(ravens.id)).renamable_ids == [newcomer_id]
     _ = ravens.captain.send(Server.rosters.rename(newcomer_id, Edit.of("Axl", "Axel")))
 
     // Abe wasn't picked, and the refusal mustn't show that.

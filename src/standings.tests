@@ -2,6 +2,7 @@ import calls { Seen }
 import test_tabs { css }
 import server/scenarios { wait }
 import ./account { signed_in }
+import ./athletes
 import ./boards
 import ./helpers { add_crew, new_fixture, play_out, seen_by, set_up_revealed_derby }
 import ./main { play }
@@ -69,6 +70,9 @@ test "the table counts results and walkovers, and no other match" with scenarios
     rows = tab.texts(css("tbody td")).chunks(9).map(cells => cells[..8].join(" "))
     expect rows == ["1 Wolves 2 1 0 1 4–2 3", "2 Ravens 1 1 0 0 2–1 3", "3 Apes 1 0 0 1 0–3 0"]
     expect tab.texts(css("abbr")) == ["L", "W", "W", "L"]
+
+    // Cat beat Ada in both of the matches that don't count.
+    expect rex.send(Server.athletes.profile(apes.ids[0])).athlete.rating == 1000
 
     tab.click("Matches")
     expect tab.texts(css("#upcoming .score")) == ["1", "0"]
