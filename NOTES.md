@@ -21,7 +21,7 @@ The brief leaves these open. Each says what the app does until the owner decides
 ### Lineups
 - Until both lineups are sealed, nobody sees a lineup but the person who sealed it: not the other captain, the referee, an organizer or an admin.
 - Both lineups appear to everyone at the moment that the second is sealed.
-- A sealed lineup is never changed or withdrawn.
+- A sealed lineup is never changed or withdrawn, and nor are the names in it. A match shows each athlete under the name that they had when their crew sealed.
 - One person never seals both lineups of a match.
 - No lineup puts an athlete below a teammate who is rated weaker by more than the match's margin.
 - No lineup uses anyone twice.

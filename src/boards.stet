@@ -88,14 +88,17 @@ fn corner(db: State, user: User, id: Str, fixture: Fixture, side: Side) -> Corne
   })
 
   visible = access.lineup(db, user, id, side)
-  Corner { seal, lineup: visible.map(it => it.picks.map(pick => entry(db, fixture.card, pick))) }
+  Corner {
+    seal,
+    lineup: visible.map(it => it.picks.map(pick => entry(db, id, fixture.card, pick))),
+  }
 }
 
-fn entry(db: State, card: Scorecard, pick: Pick) -> Entry {
+fn entry(db: State, fixture_id: Str, card: Scorecard, pick: Pick) -> Entry {
   id = pick.athlete_id
   Entry {
     id,
-    name: db.athlete_name(id),
+    name: db.athlete_name(id, fixture_id),
     rating: pick.rating,
     is_absent: card.absent.has(id),
     has_dueled: card.has_dueled(id),
@@ -109,9 +112,9 @@ fn duel_rows(db: State, id: Str, card: Scorecard, lineups: Sides<Lineup>) -> Lis
     spot = index + 1
     rows.push(DuelRow {
       spot,
-      slots: both(
-        side => slot(db, card, reserves.starters(lineups.on(side)).get(index), pairing.on(side))
-      ),
+      slots: both(side => {
+        slot(db, id, card, reserves.starters(lineups.on(side)).get(index), pairing.on(side))
+      }),
       is_decided: index < card.duels.size,
       winner: card.duels.get(index)?.winner,
       points: bouts.first_where(bout => bout.spot == spot)?.points,
@@ -121,10 +124,10 @@ fn duel_rows(db: State, id: Str, card: Scorecard, lineups: Sides<Lineup>) -> Lis
   rows
 }
 
-fn slot(db: State, card: Scorecard, starter: Pick?, taken_by: Pick?) -> Slot {
+fn slot(db: State, fixture_id: Str, card: Scorecard, starter: Pick?, taken_by: Pick?) -> Slot {
   replaced = if taken_by == starter { none } else { starter }
   Slot {
-    entry: taken_by.map(pick => entry(db, card, pick)),
-    replaces: replaced.map(pick => db.athlete_name(pick.athlete_id)),
+    entry: taken_by.map(pick => entry(db, fixture_id, card, pick)),
+    replaces: replaced.map(pick => db.athlete_name(pick.athlete_id, fixture_id)),
   }
 }

@@ -1,9 +1,12 @@
+import calls { Edit }
 import test_tabs { css }
 import server/scenarios { TestClient, becomes_true, kill, start }
 import ./account { signed_in }
-import ./helpers { refusal, set_up_derby }
+import ./helpers { new_fixture, refusal, set_up_derby, TestCrew }
 import ./main { play }
+import ./refereeing
 import ./rosters
+import ./scheduling
 
 with scenarios
 
@@ -31,6 +34,36 @@ test "a lineup is its captain's secret until both are sealed, through a restart 
     for other in others {
       expect lineups_seen(other, derby.id) == ["Art Amy", "Bix Bea Ben Bud"]
     }
+  })
+}
+
+// Swaps the names of the crew's first two athletes, by way of a third name.
+fn swap_names(client: TestClient, crew: TestCrew, first: Str, second: Str) {
+  _ = client.send(Server.rosters.rename(crew.ids[0], Edit.of(first, "Spare")))
+  _ = client.send(Server.rosters.rename(crew.ids[1], Edit.of(second, first)))
+  _ = client.send(Server.rosters.rename(crew.ids[0], Edit.of("Spare", second)))
+}
+
+test "a match keeps the names that were sealed, and only a later lineup has the new ones" {
+  play(() => {
+    (derby, admin) = (set_up_derby(), signed_in("admin"))
+    (ravens, wolves, rex) = (derby.ravens, derby.wolves, derby.rex)
+    later_id = admin.send(Server.scheduling.add(new_fixture(ravens, wolves, derby.rex_id)))
+
+    // One swap comes before the reveal, and one after it.
+    ravens.seal(derby.id, [0, 1])
+    swap_names(admin, ravens, "Ada", "Abe")
+    wolves.seal(derby.id, [0, 1])
+    swap_names(admin, wolves, "Bea", "Ben")
+    for crew in [ravens, wolves] { crew.seal(later_id, [0, 1]) }
+    kill()
+    start([])
+    expect lineups_seen(rex, derby.id) == ["Ada Abe", "Bea Ben"]
+    expect lineups_seen(rex, later_id) == ["Abe Ada", "Ben Bea"]
+
+    rex.send(Server.refereeing.set_absent(derby.id, ravens.ids[0], true))
+    top = rex.send(Server.boards.show(derby.id)).duels[0].slots
+    expect top.home.replaces == "Ada" and top.away.entry?.name == "Bea"
   })
 }
 

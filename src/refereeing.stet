@@ -30,7 +30,7 @@ export mutation set_absent(
   }
 
   if is_absent and fixture.card.has_dueled(athlete_id) {
-    fail calls.invalid("{db.athlete_name(athlete_id)} has already taken their spot.")
+    fail calls.invalid("{db.athlete_name(athlete_id, fixture_id)} has already taken their spot.")
   }
 
   fixture.card.absent.retain(id => id != athlete_id)

@@ -42,8 +42,18 @@ export mutation rename(user: User, edit db: State, id: Text, change: Edit<Name>)
   saved = access.athlete_to_rename(db, user, id)
   name = change.over(saved.name)
   check_name_is_free(db, saved.crew_id, id, name)
-  db.athletes.put(id, Athlete { ..saved, name })
+  db.athletes.put(id, renamed(saved, name, db.sealed_fixture_ids(saved.crew_id)))
   name
+}
+
+// The matches that are already sealed go on showing the name that they had.
+fn renamed(athlete: Athlete, name: Name, sealed_ids: [Text]) -> Athlete {
+  claim every id in sealed_ids { result.name_in(id) == athlete.name_in(id) }
+  claim result == Athlete { ..athlete, name, sealed_names: result.sealed_names }
+
+  var sealed_names = Map<Text, Name>()
+  for id in sealed_ids { sealed_names[id] = athlete.name_in(id) }
+  Athlete { ..athlete, name, sealed_names }
 }
 
 export mutation set_retired(user: User, edit db: State, id: Text, is_retired: Bool) {

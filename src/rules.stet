@@ -34,6 +34,13 @@ fn athlete_names_kept(before: State, after: State, tx: saved_state.Tx) -> Bool {
   })
 }
 
+fn sealed_names_kept(before: State, after: State) -> Bool {
+  after.athletes.all_changes(before.athletes, (_, old_athlete, new_athlete) => {
+    (some(was), some(athlete)) = (old_athlete, new_athlete) else return true
+    before.sealed_fixture_ids(was.crew_id).all(id => athlete.name_in(id) == was.name_in(id))
+  })
+}
+
 fn schedule_kept(before: State, after: State, tx: saved_state.Tx) -> Bool {
   after.fixtures.all_changes(before.fixtures, (id, old_fixture, new_fixture) => {
     fixture = new_fixture else return false

@@ -36,7 +36,20 @@ pub CrewIndexes is store.Indexes<Text, Crew> {
 }
 
 // An athlete needs no account. One who leaves is retired, and keeps their results and rating.
-pub data Athlete { crew_id: Text, name: Name, added_at: Moment, is_retired: Bool = false }
+pub data Athlete {
+  crew_id: Text,
+  name: Name,
+  added_at: Moment,
+  is_retired: Bool = false,
+
+  // By fixture: their name when the crew sealed its lineup, if they've been renamed since. It's
+  // kept whether or not they were picked, so it gives nothing away.
+  sealed_names: Map<Text, Name> = Map(),
+}
+
+// The name that a match knows them by. If that could change, so could the lineup that people see.
+pub fn Athlete.name_in(self, fixture_id: Str) -> Name { @sealed_names.get(fixture_id) else @name }
+
 pub data AthleteIndexes { crew: store.Index<Text>, name: store.Index<(Text, Text)> }
 
 pub AthleteIndexes is store.Indexes<Text, Athlete> {
@@ -86,8 +99,18 @@ pub type State {
 
 pub State is store.Tables
 
-pub fn State.athlete_name(self, id: Str) -> Text {
-  @athletes.get(id)?.name else panic("an athlete is never removed")
+pub fn State.athlete_name(self, id: Str, fixture_id: Str) -> Text {
+  athlete = @athletes.get(id) else panic("an athlete is never removed")
+  athlete.name_in(fixture_id)
+}
+
+// The matches that a crew has sealed a lineup for.
+pub fn State.sealed_fixture_ids(self, crew_id: Str) -> List<Text> {
+  claim every id: Text {
+    result.has(id) == (@envelopes.row((crew_id, id)) is not none)
+  }
+
+  @envelopes.all().under(crew_id).keys().map(((_, fixture_id)) => fixture_id)
 }
 
 pub fn State.envelope(self, fixture_id: Str, fixture: Fixture, side: Side) -> Envelope? {
@@ -156,6 +179,12 @@ pub State is saved_state.Stored {
       "a captain doesn't rename an athlete who could be in a sealed lineup",
       athlete_names_kept(before, after, tx),
     )
+
+    kept_sealed_names = tx.keeps_rule(
+      "a match keeps the names that its athletes had when their crew sealed",
+      sealed_names_kept(before, after),
+    )
+    proved require kept_sealed_names
 
     kept_schedule = tx.keeps_rule(
       "only an organizer schedules a match, and its crews and terms never change",

@@ -109,8 +109,23 @@ test "only its captain or an organizer changes a roster, and no athlete leaves o
   expect not is_allowed("olga", db => db.athletes.remove("ada"))
 }
 
+fn ada_renamed() -> Athlete {
+  var athlete = athlete_of("ravens", "Ringer")
+  athlete.sealed_names["derby"] = "Ada"
+  athlete
+}
+
+test "a match keeps the names that its athletes had when their crew sealed" {
+  var before = half_sealed()
+  expect not may_edit(before, "olga", db => db.athletes.put("ada", athlete_of("ravens", "Ringer")))
+  expect may_edit(before, "olga", db => db.athletes.put("bea", athlete_of("wolves", "Ringer")))
+
+  before.athletes.put("ada", ada_renamed())
+  expect not may_edit(before, "olga", db => db.athletes.put("ada", athlete_of("ravens", "Ringer")))
+}
+
 test "a captain doesn't rename an athlete who could be in a sealed lineup" {
-  renamed = athlete_of("ravens", "Ringer")
+  renamed = ada_renamed()
   expect may_edit(half_sealed(), "olga", db => db.athletes.put("ada", renamed))
   expect not may_edit(half_sealed(), "ann", db => db.athletes.put("ada", renamed))
   as_new = Athlete { ..athlete_of("ravens", "Ada"), added_at: Moment.epoch() + 1h }

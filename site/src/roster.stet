@@ -121,7 +121,9 @@ view RenameDialog(athlete: RatedAthlete, on.close) {
   <dialog.Dialog aria-label="Correct a name" on.close={on.close()}>
     <hgroup>
       <h2>"Correct a name"</h2>
-      <p>"A captain can do this until the crew next seals a lineup."</p>
+      <p>
+        "A captain can do this until the crew next seals a lineup. Matches that are already sealed keep the old name."
+      </p>
     </hgroup>
     <form
       edits={edit @draft}
