@@ -3,7 +3,6 @@
 import calls
 import server/backend { User }
 import server/private_rows
-import server/private_rows { Private }
 import ../share/lineup { Lineup }
 import ../share/sides { Side, Sides }
 import ./roles { Role }
@@ -58,8 +57,8 @@ pub fn athlete_to_edit(db: State, user: User, id: Str) -> Athlete {
 // and not by whom it picked, so it gives nothing away.
 pub fn athlete_to_rename(db: State, user: User, id: Str) -> Athlete {
   saved = athlete_to_edit(db, user, id)
-  sealed = db.envelopes.all().under(saved.crew_id).values()
-  is_fixed = sealed.any(envelope => envelope.sealed_at >= saved.added_at)
+  seals = db.sealed_fixture_ids(saved.crew_id).filter_map(it => db.seal(saved.crew_id, it))
+  is_fixed = seals.any(seal => seal.sealed_at >= saved.added_at)
   if is_fixed and (not is_organizer(user) or captains(db, user.id, saved.crew_id)) {
     fail calls.forbidden(
       "Your crew has sealed a lineup since {saved.name} joined, so ask a neutral organizer to correct the name."
@@ -138,7 +137,7 @@ fn captains(db: State, user_id: Str, crew_id: Str) -> Bool {
 }
 
 fn has_sealed(db: State, user_id: Str, id: Str, saved: Fixture, side: Side) -> Bool {
-  db.envelope(id, saved, side)?.lineup.owner == user_id
+  db.seal_on(id, saved, side)?.sealer_id == user_id
 }
 
 // ## Lineups
@@ -149,21 +148,20 @@ fn has_sealed(db: State, user_id: Str, id: Str, saved: Fixture, side: Side) -> B
 pub fn lineup(db: State, user: User, fixture_id: Str, side: Side) -> Lineup? {
   claim (result is not none)
     == (db.fixtures.row(fixture_id) is some(found)
-      and db.envelopes.row((found.crew_ids.on(side), fixture_id)) is some(envelope)
-      and (envelope.lineup.owner == user.id
-        or db.envelopes.row((found.crew_ids.on(side.other()), fixture_id)) is not none))
+      and db.seal(found.crew_ids.on(side), fixture_id) is some(own)
+      and (own.sealer_id == user.id
+        or db.sealed_lineup(found.crew_ids.on(side.other()), fixture_id) is not none))
 
   // What's shown is just what that side sealed for that match.
-  claim if result is some(shown) {
+  claim if result is not none {
     db.fixtures.row(fixture_id) is some(found)
-      and db.envelopes.row((found.crew_ids.on(side), fixture_id)) is some(envelope)
-      and envelope.lineup == Private(envelope.lineup.owner, shown)
+      and result == db.sealed_lineup(found.crew_ids.on(side), fixture_id)
   }
 
   saved = try db.fixtures.get(fixture_id)
-  sealed = (try db.envelope(fixture_id, saved, side)).lineup
-  reader_id = if db.is_revealed(fixture_id, saved) { sealed.owner } else { user.id }
-  copy try sealed.read(private_rows.read_as(reader_id))
+  seal = try db.seal_on(fixture_id, saved, side)
+  reader_id = if db.is_revealed(fixture_id, saved) { seal.sealer_id } else { user.id }
+  db.open_envelope(saved.crew_ids.on(side), fixture_id, private_rows.read_as(reader_id))
 }
 
 // Returns both lineups, once they're revealed.
@@ -183,7 +181,7 @@ pub fn side_to_seal(db: State, user: User, id: Str) -> Side {
   saved = open_fixture(db, id)
   side = captained_side(db, user, saved)
     else fail calls.forbidden("Only the two crews' captains can seal a lineup.")
-  if db.envelope(id, saved, side) is not none {
+  if db.seal_on(id, saved, side) is not none {
     fail calls.invalid("Your crew's lineup is already sealed, and can't be changed.")
   }
 

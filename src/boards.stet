@@ -83,8 +83,8 @@ fn referee_job(db: State, user: User, id: Str, fixture: Fixture) -> RefereeJob? 
 }
 
 fn corner(db: State, user: User, id: Str, fixture: Fixture, side: Side) -> Corner {
-  seal = db.envelope(id, fixture, side).map(envelope => {
-    Seal { by: account.name_of(db, envelope.lineup.owner), at: envelope.sealed_at }
+  seal = db.seal_on(id, fixture, side).map(it => {
+    Seal { by: account.name_of(db, it.sealer_id), at: it.sealed_at }
   })
 
   visible = access.lineup(db, user, id, side)

@@ -33,7 +33,7 @@ pub fn summary(db: State, id: Str, fixture: Fixture) -> Summary {
     starts_at: fixture.plan.starts_at,
     venue: fixture.plan.venue,
     stage,
-    is_sealed: both(side => db.envelope(id, fixture, side) is not none),
+    is_sealed: both(side => db.seal_on(id, fixture, side) is not none),
     score: if stage == :revealed { fixture.card.score() } else { result },
     winner: if result is some(score) { leader(score) } else { none },
   }

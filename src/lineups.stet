@@ -1,7 +1,6 @@
 // Picking a lineup and sealing it.
 import calls
 import server/backend { Tx, User }
-import server/private_rows { Private }
 import ../share/lineup { find_fault, Lineup, Pick, Terms }
 import ../share/sides { Side }
 import ./access
@@ -9,7 +8,7 @@ import ./athletes
 import ./athletes { RatedAthlete }
 import ./fixtures
 import ./fixtures { Summary }
-import ./state { Envelope, State }
+import ./state { Seal, State }
 
 // What a captain chooses from. `rivals` is the other crew's whole roster, and not its lineup.
 pub data Choices {
@@ -33,7 +32,7 @@ export query choices(user: User, db: State, fixture_id: Text) -> Choices {
     side,
     own: athletes.active_in(db, ratings, fixture.crew_ids.on(side)),
     rivals: athletes.active_in(db, ratings, fixture.crew_ids.on(side.other())),
-    is_rival_sealed: db.envelope(fixture_id, fixture, side.other()) is not none,
+    is_rival_sealed: db.seal_on(fixture_id, fixture, side.other()) is not none,
     refusal: access.refusal(() => access.side_to_seal(db, user, fixture_id)),
   }
 }
@@ -50,8 +49,7 @@ export mutation seal(
   fixture = access.fixture(db, fixture_id)
   crew_id = fixture.crew_ids.on(side)
   lineup = checked_lineup(db, crew_id, fixture.terms, athlete_ids)
-  envelope = Envelope { sealed_at: tx.now, lineup: Private(user.id, lineup) }
-  db.envelopes.insert((crew_id, fixture_id), envelope)
+  db.add_envelope(crew_id, fixture_id, Seal { sealer_id: user.id, sealed_at: tx.now }, lineup)
 }
 
 fn checked_lineup(db: State, crew_id: Str, terms: Terms, athlete_ids: [Text]) -> Lineup {

@@ -13,12 +13,23 @@ import server/http
 import server/private_rows
 import server/saved_state
 import ./access
+import ./boards
 import ./people
+import ./refereeing
 import ./routes
 import ./state { database }
 
 // Nothing but these can look inside an envelope. The rules can't send anything to anyone.
 claim never uses private_rows.read_as except [access.lineup, state.State.rules]
+
+// Nothing but these is handed a lineup.
+claim never uses access.lineup except [
+  boards.show,
+  refereeing.set_absent,
+  refereeing.record,
+  refereeing.undo,
+  refereeing.declare,
+]
 
 fn main() {
   system.private_file_modes()  // so that this machine's other users can't read what it saves

@@ -77,7 +77,7 @@ export mutation award_walkover(user: User, edit db: State, edit tx: Tx, fixture_
 }
 
 pub fn only_side_sealed(db: State, id: Str, fixture: Fixture) -> Side? {
-  match (db.envelope(id, fixture, :home), db.envelope(id, fixture, :away)) {
+  match (db.seal_on(id, fixture, :home), db.seal_on(id, fixture, :away)) {
     (some(_), none) => :home
     (none, some(_)) => :away
     else => none

@@ -8,6 +8,10 @@ fn State.is_captain(self, user_id: Str, crew_id: Str) -> Bool {
   @crews.get(crew_id) is some(crew) and crew.captain_id == user_id
 }
 
+fn State.envelope(self, fixture_id: Str, fixture: Fixture, side: Side) -> Envelope? {
+  @envelopes.get((fixture.crew_ids.on(side), Text(fixture_id)))
+}
+
 fn names_kept(before: State, after: State, tx: saved_state.Tx) -> Bool {
   after.names.all_changes(before.names, (id, _, _) => id == tx.user_id or by_organizer(tx))
 }

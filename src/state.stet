@@ -1,11 +1,13 @@
 // What the server saves. Rows are held in memory, and each change is synced to a log on disk before
-// the reply is sent. rules.stet spells out what every change has to obey.
+// the reply is sent. rules.stet spells out what every change has to obey, and envelopes.stet keeps
+// the sealed lineups.
+part envelopes
 part rules
 
 import unicode
 import server/members
 import server/private_rows
-import server/private_rows { Private }
+import server/private_rows { Private, Reader }
 import server/saved_state
 import server/store
 import ../share/colors { Color }
@@ -84,17 +86,15 @@ pub FixtureIndexes is store.Indexes<Text, Fixture> {
   }
 }
 
-// Anyone may know that a lineup was sealed, when, and by whom, who is its owner. Only
-// `access.lineup` can show what's in it.
-pub data Envelope { sealed_at: Moment, lineup: Private<Lineup> }
-
 pub type State {
   // By user id. Show these to others, and not email addresses.
   pub names: store.Table<Text, UserName> = store.Table(),
   pub crews: store.Table<Text, Crew, store.InMemory, CrewIndexes> = store.Table(),
   pub athletes: store.Table<Text, Athlete, store.InMemory, AthleteIndexes> = store.Table(),
   pub fixtures: store.Table<Text, Fixture, store.InMemory, FixtureIndexes> = store.Table(),
-  pub envelopes: store.Table<(Text, Text), Envelope> = store.Table(),  // by crew and fixture
+
+  // By crew and fixture. Keep this private, since `==` on a row would confirm a guess at a lineup.
+  envelopes: store.Table<(Text, Text), Envelope> = store.Table(),
 }
 
 pub State is store.Tables
@@ -102,29 +102,6 @@ pub State is store.Tables
 pub fn State.athlete_name(self, id: Str, fixture_id: Str) -> Text {
   athlete = @athletes.get(id) else panic("an athlete is never removed")
   athlete.name_in(fixture_id)
-}
-
-// The matches that a crew has sealed a lineup for.
-pub fn State.sealed_fixture_ids(self, crew_id: Str) -> List<Text> {
-  claim every id: Text {
-    result.has(id) == (@envelopes.row((crew_id, id)) is not none)
-  }
-
-  @envelopes.all().under(crew_id).keys().map(((_, fixture_id)) => fixture_id)
-}
-
-pub fn State.envelope(self, fixture_id: Str, fixture: Fixture, side: Side) -> Envelope? {
-  @envelopes.get((fixture.crew_ids.on(side), Text(fixture_id)))
-}
-
-// Revealing isn't a step that anyone takes. It's just what it means for both lineups to be sealed.
-pub fn State.is_revealed(self, fixture_id: Str, fixture: Fixture) -> Bool {
-  claim result
-    == (@envelopes.row((fixture.crew_ids.home, fixture_id)) is not none
-      and @envelopes.row((fixture.crew_ids.away, fixture_id)) is not none)
-
-  @envelope(fixture_id, fixture, :home) is not none
-    and @envelope(fixture_id, fixture, :away) is not none
 }
 
 // Results count in the order that their matches were played, whenever they were declared.
