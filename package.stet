@@ -9,7 +9,7 @@ limits src/main.stet
   may edit ($DATA or data) including $MORE_DATA
 
   // Sealing the other side in a copy of the data would reveal a lineup.
-  only src/lineups may use src/state.State.add_envelope
+  only src/lineups, src/secrecy may use src/state.State.add_envelope
 
   // The first would be a way into an envelope, and the second a way round the rules' proofs.
   nobody may use private_rows.Private.read_for_index

@@ -166,6 +166,13 @@ pub fn lineup(db: State, user: User, fixture_id: Str, side: Side) -> Lineup? {
 
 // Returns both lineups, once they're revealed.
 pub fn lineups(db: State, user: User, fixture_id: Str) -> Sides<Lineup>? {
+  claim result
+    == if db.fixtures.row(fixture_id) is some(found) {
+      db.revealed_lineups(fixture_id, found)
+    } else {
+      none
+    }
+
   Sides {
     home: try lineup(db, user, fixture_id, :home),
     away: try lineup(db, user, fixture_id, :away),

@@ -14,6 +14,13 @@ pub spec fn State.sealed_lineup(self, crew_id: Str, fixture_id: Str) -> Lineup? 
   try sealed.read(private_rows.read_as(sealed.owner))
 }
 
+pub spec fn State.revealed_lineups(self, fixture_id: Str, fixture: Fixture) -> Sides<Lineup>? {
+  Sides {
+    home: try @sealed_lineup(fixture.crew_ids.home, fixture_id),
+    away: try @sealed_lineup(fixture.crew_ids.away, fixture_id),
+  }
+}
+
 pub fn State.seal(self, crew_id: Str, fixture_id: Str) -> Seal? {
   claim (result is none) == (@sealed_lineup(crew_id, fixture_id) is none)
 

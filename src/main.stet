@@ -17,6 +17,7 @@ import ./boards
 import ./people
 import ./refereeing
 import ./routes
+import ./secrecy
 import ./state { database }
 
 // Nothing but these can look inside an envelope. The rules can't send anything to anyone.

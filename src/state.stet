@@ -86,12 +86,14 @@ pub FixtureIndexes is store.Indexes<Text, Fixture> {
   }
 }
 
+pub type Fixtures = store.Table<Text, Fixture, store.InMemory, FixtureIndexes>
+
 pub type State {
   // By user id. Show these to others, and not email addresses.
   pub names: store.Table<Text, UserName> = store.Table(),
   pub crews: store.Table<Text, Crew, store.InMemory, CrewIndexes> = store.Table(),
   pub athletes: store.Table<Text, Athlete, store.InMemory, AthleteIndexes> = store.Table(),
-  pub fixtures: store.Table<Text, Fixture, store.InMemory, FixtureIndexes> = store.Table(),
+  pub fixtures: Fixtures = store.Table(),
 
   // By crew and fixture. Keep this private, since `==` on a row would confirm a guess at a lineup.
   envelopes: store.Table<(Text, Text), Envelope> = store.Table(),
