@@ -38,7 +38,7 @@ The brief leaves these open. Each says what the app does until the owner decides
 
 ## Other rules that a user would notice
 - A sealed lineup belongs to the person who sealed it. If the crew changes captain, the new one can't read it until the reveal. If the match ends in a walkover or is called off first, it stays secret.
-- A captain can correct an athlete's name only until the crew next seals a lineup. After that it takes an organizer who isn't that crew's captain.
+- A captain can correct an athlete's name only until the crew next seals a lineup. After that it takes an organizer with no stake in any match that the crew has sealed for since the athlete joined.
 - Two crews can't share a name, and nor can two athletes of one crew, retired or not. Case is ignored.
 - Retiring an athlete doesn't take them out of a lineup that's already sealed. The referee marks them absent.
 - A match can't be scheduled for, or moved to, a time that has passed.

@@ -6,7 +6,7 @@ import server/private_rows
 import ../share/lineup { Lineup }
 import ../share/sides { Side, Sides }
 import ./roles { Role }
-import ./state { Athlete, Crew, Fixture, State }
+import ./state { Athlete, Crew, Fixture, Seal, State }
 
 pub fn is_organizer(user: User) -> Bool { user.role >= Role.organizer.rank() }
 
@@ -52,20 +52,57 @@ pub fn athlete_to_edit(db: State, user: User, id: Str) -> Athlete {
   saved
 }
 
-// Once an athlete could be in a lineup, swapping two names would be a way to change that lineup, or
-// to pass a strong athlete off under a weak one's rating. This goes by when the crew has sealed,
-// and not by whom it picked, so it gives nothing away.
+// Once an athlete could be in a lineup, swapping two names would pass a strong athlete off under a
+// weak one's rating. So it takes an organizer who has no stake in that match, on either side. This
+// goes by when the crew has sealed, and not by whom it picked, so it gives nothing away.
 pub fn athlete_to_rename(db: State, user: User, id: Str) -> Athlete {
-  saved = athlete_to_edit(db, user, id)
-  seals = db.sealed_fixture_ids(saved.crew_id).filter_map(it => db.seal(saved.crew_id, it))
-  is_fixed = seals.any(seal => seal.sealed_at >= saved.added_at)
-  if is_fixed and (not is_organizer(user) or captains(db, user.id, saved.crew_id)) {
-    fail calls.forbidden(
-      "Your crew has sealed a lineup since {saved.name} joined, so ask a neutral organizer to correct the name."
-    )
+  claim if succeeds {
+    every fixture_id: Text {
+      if db.seal(result.crew_id, fixture_id) is some(seal) and seal.sealed_at >= result.added_at {
+        not is_bound(db, user.id, result.crew_id, fixture_id)
+      }
+    }
   }
 
-  saved
+  saved = athlete_to_edit(db, user, id)
+  if is_renamable(saved, binding_seals(db, user, saved.crew_id)) { return saved }
+  whose = if captains(db, user.id, saved.crew_id) {
+    "Your crew has sealed a lineup"
+  } else {
+    "You have a stake in a match that this crew has sealed for"
+  }
+
+  fail calls.forbidden(
+    "{whose} since {saved.name} joined, so ask a neutral organizer to correct the name."
+  )
+}
+
+pub fn renamable_ids(db: State, user: User, crew_id: Str) -> List<Text> {
+  if not may_keep_roster(db, user, crew_id) { return [] }
+  seals = binding_seals(db, user, crew_id)
+  roster = db.athletes.all_with_key(it => it.crew, crew_id).to_list()
+  roster.filter(((_, athlete)) => is_renamable(athlete, seals)).map(((id, _)) => id)
+}
+
+fn is_renamable(saved: Athlete, seals: [Seal]) -> Bool {
+  seals.all(seal => seal.sealed_at < saved.added_at)
+}
+
+// The crew's seals that stop this user from renaming whoever had joined by then.
+fn binding_seals(db: State, user: User, crew_id: Str) -> List<Seal> {
+  claim every id: Text {
+    if db.seal(crew_id, id) is some(seal) and is_bound(db, user.id, crew_id, id) {
+      result.has(seal)
+    }
+  }
+
+  bound_ids = db.sealed_fixture_ids(crew_id).filter(id => is_bound(db, user.id, crew_id, id))
+  bound_ids.map(id => db.seal(crew_id, id) else panic("the crew has sealed for it"))
+}
+
+fn is_bound(db: State, user_id: Str, crew_id: Str, fixture_id: Str) -> Bool {
+  saved = db.fixtures.get(fixture_id) else return true
+  captains(db, user_id, crew_id) or has_stake(db, user_id, fixture_id, saved)
 }
 
 // ## Matches
@@ -127,6 +164,12 @@ fn check_neutral_organizer(db: State, user: User, id: Str, saved: Fixture) {
 
 // Whether someone is on either side of a match, and so can't be trusted to judge it.
 pub fn has_stake(db: State, user_id: Str, id: Str, saved: Fixture) -> Bool {
+  claim result
+    == (captains(db, user_id, saved.crew_ids.home)
+      or captains(db, user_id, saved.crew_ids.away)
+      or db.seal(saved.crew_ids.home, id)?.sealer_id == user_id
+      or db.seal(saved.crew_ids.away, id)?.sealer_id == user_id)
+
   Side.all.any(side => {
     captains(db, user_id, saved.crew_ids.on(side)) or has_sealed(db, user_id, id, saved, side)
   })

@@ -19,14 +19,11 @@ pub data Roster {
 
 export query of_crew(user: User, db: State, crew_id: Text) -> Roster {
   crew = crews.listed(db, crew_id)
-  everyone = athletes.of_crew(db, db.ratings(), crew_id)
   Roster {
     crew,
-    athletes: everyone,
+    athletes: athletes.of_crew(db, db.ratings(), crew_id),
     may_edit: access.may_keep_roster(db, user, crew_id),
-    renamable_ids: everyone
-      .map(athlete => athlete.id)
-      .filter(id => access.refusal(() => access.athlete_to_rename(db, user, id)) is none),
+    renamable_ids: access.renamable_ids(db, user, crew_id),
   }
 }
 

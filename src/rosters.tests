@@ -1,9 +1,10 @@
 import test_tabs { css }
 import server/scenarios { wait }
 import ./account { signed_in }
-import ./helpers { add_crew, refusal, set_up_derby }
+import ./helpers { add_crew, new_fixture, refusal, set_up_derby, set_up_revealed_derby }
 import ./main { play }
 import ./people
+import ./scheduling
 
 with scenarios
 
@@ -73,5 +74,32 @@ test "a captain can't change a sealed lineup by renaming its athletes" {
     admin.send(Server.people.set_role(ravens.captain_id, :organizer))
     expect refusal(ravens.captain, renaming) == reason
     expect admin.send(renaming) == "Abraham"
+  })
+}
+
+test "an organizer with a stake renames nobody in either crew, even after standing down" {
+  play(() => {
+    (derby, admin) = (set_up_revealed_derby(), signed_in("admin"))
+    (ravens, wolves, ann) = (derby.ravens, derby.wolves, derby.ravens.captain)
+    admin.send(Server.people.set_role(ravens.captain_id, :organizer))
+    has_stake = "You have a stake in a match that this crew has sealed for since"
+    ask = "joined, so ask a neutral organizer to correct the name."
+    renaming_bea = Server.rosters.rename(wolves.ids[0], Edit.of("Bea", "Spare"))
+    expect refusal(ann, renaming_bea) == "{has_stake} Bea {ask}"
+
+    ravens.appoint(none)
+    expect refusal(ann, renaming_bea) == "{has_stake} Bea {ask}"
+    expect refusal(ann, Server.rosters.rename(ravens.ids[0], Edit.of("Ada", "Spare")))
+      == "{has_stake} Ada {ask}"
+    for crew in [ravens, wolves] {
+      expect ann.send(Server.rosters.of_crew(crew.id)).renamable_ids.is_empty()
+      expect admin.send(Server.rosters.of_crew(crew.id)).renamable_ids.sorted() == crew.ids.sorted()
+      expect derby.rex.send(Server.rosters.of_crew(crew.id)).renamable_ids.is_empty()
+    }
+
+    // She has no stake in what the Apes have sealed.
+    apes = add_crew("Apes", "cy", ["Cat"])
+    apes.seal(admin.send(Server.scheduling.add(new_fixture(apes, wolves, none))), [0])
+    expect ann.send(Server.rosters.rename(apes.ids[0], Edit.of("Cat", "Kat"))) == "Kat"
   })
 }

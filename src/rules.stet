@@ -32,9 +32,13 @@ fn athlete_names_kept(before: State, after: State, tx: saved_state.Tx) -> Bool {
   after.athletes.all_changes(before.athletes, (_, old_athlete, new_athlete) => {
     (some(was), some(athlete)) = (old_athlete, new_athlete) else return true
     if athlete.added_at != was.added_at { return false }
-    athlete.name == was.name
-      or not before.is_captain(tx.user_id, was.crew_id)
-      or before.envelopes.all().under(was.crew_id).values().all(it => it.sealed_at < was.added_at)
+    athlete.name == was.name or before.sealed_fixture_ids(was.crew_id).all(id => {
+      seal = before.seal(was.crew_id, id) else return true
+      seal.sealed_at < was.added_at
+        or (not before.is_captain(tx.user_id, was.crew_id)
+          and before.fixtures.get(id) is some(fixture)
+          and before.is_neutral(tx.user_id, id, fixture))
+    })
   })
 }
 

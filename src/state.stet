@@ -154,10 +154,11 @@ pub State is saved_state.Stored {
     )
     proved require kept_rosters
 
-    tx.guard_rule(
-      "a captain doesn't rename an athlete who could be in a sealed lineup",
+    kept_athlete_names = tx.keeps_rule(
+      "nobody with a stake renames an athlete who could be in a sealed lineup",
       athlete_names_kept(before, after, tx),
     )
+    proved require kept_athlete_names
 
     kept_sealed_names = tx.keeps_rule(
       "a match keeps the names that its athletes had when their crew sealed",

@@ -124,10 +124,18 @@ test "a match keeps the names that its athletes had when their crew sealed" {
   expect not may_edit(before, "olga", db => db.athletes.put("ada", athlete_of("ravens", "Ringer")))
 }
 
-test "a captain doesn't rename an athlete who could be in a sealed lineup" {
+test "nobody with a stake renames an athlete who could be in a sealed lineup" {
   renamed = ada_renamed()
   expect may_edit(half_sealed(), "olga", db => db.athletes.put("ada", renamed))
   expect not may_edit(half_sealed(), "ann", db => db.athletes.put("ada", renamed))
+
+  // Olga captains the other crew, or has stood down since she sealed this one's lineup.
+  var as_rival = half_sealed(), as_sealer = sample_state()
+  as_rival.crews.put("wolves", crew_of("Wolves", "olga"))
+  force_seal(edit as_sealer, "olga", "ravens", "ada")
+  expect not may_edit(as_rival, "olga", db => db.athletes.put("ada", renamed))
+  expect not may_edit(as_sealer, "olga", db => db.athletes.put("ada", renamed))
+
   as_new = Athlete { ..athlete_of("ravens", "Ada"), added_at: Moment.epoch() + 1h }
   expect not may_edit(half_sealed(), "ann", db => db.athletes.put("ada", as_new))
 }
