@@ -50,4 +50,4 @@ The brief leaves these open. Each says what the app does until the owner decides
 - A captain's unsealed draft stays in that browser tab, and is gone after a reload.
 - A won match earns 3 points and a draw 1. Ties go by duel difference and then by duels won, and crews that are still level share a rank. A walkover counts as winning every duel.
 - A duel moves 20 rating points between equals, and one more or fewer for each full 20 that the loser was above or below the winner, from 1 to 39.
-- Results count toward ratings in the order of their matches' start times. Correcting one changes the ratings after it, but not a lineup that's already sealed.
+- Results count toward ratings in the order of their matches' start times, and then of when they were scheduled. Correcting one changes the ratings after it, but not a lineup that's already sealed.

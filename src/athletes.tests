@@ -96,6 +96,20 @@ test "the ratings, a roster and an athlete's history follow the results" with te
   })
 }
 
+test "results count in the order of their starts, and not of their scheduling or declaring" {
+  play(() => {
+    derby = set_up_revealed_derby()
+    var wanted = new_fixture(derby.ravens, derby.wolves, derby.rex_id)
+    wanted.plan.starts_at = Clock.now() + 1h
+    sooner_id = signed_in("admin").send(Server.scheduling.add(wanted))
+    for crew in [derby.ravens, derby.wolves] { crew.seal(sooner_id, [0, 1, 2]) }
+    play_out(derby.rex, derby.id, [:home, :home, :home])
+    play_out(derby.rex, sooner_id, [:away, :home, :home])
+    ada = derby.rex.send(Server.athletes.profile(derby.ravens.ids[0]))
+    expect ada.duels.map(duel => duel.rating) == [980, 1002]
+  })
+}
+
 test "correcting an old result corrects the ratings that came after it" {
   play(() => {
     (derby, id) = set_up_rematch()

@@ -13,7 +13,7 @@ import server/store
 import ../share/colors { Color }
 import ../share/lineup { Lineup, Terms }
 import ../share/sides { Side, Sides }
-import ./ratings { Ratings }
+import ./ratings { Ratings, Win, wins_of, wins_on }
 import ./roles { Role }
 import ./scorecard { Scorecard }
 
@@ -106,15 +106,38 @@ pub fn State.athlete_name(self, id: Str, fixture_id: Str) -> Text {
   athlete.name_in(fixture_id)
 }
 
+// Every match once, with its id, soonest first. Those that start together go by id.
+pub fn by_start(fixtures: Fixtures) -> List<(Text, Fixture)> {
+  claim is_permutation(result, fixtures.entries())
+  claim every i in 1..result.size { result[i - 1].1.plan.starts_at <= result[i].1.plan.starts_at }
+
+  // A proof can't tell that the index `start` has each row just once.
+  var rows = fixtures.all().to_list()
+  rows.sort_by(row => row.1.plan.starts_at)
+  rows
+}
+
 // Results count in the order that their matches were played, whenever they were declared.
 pub fn State.ratings(self) -> Ratings {
+  claim wins_of(result.bouts) == declared_wins(by_start(@fixtures))
+
   var ratings = Ratings()
-  for row in @fixtures.all_by(it => it.start) {
-    fixture = row.value()
-    if fixture.status == :declared { ratings.add_result(row.key(), fixture.card) }
+  played = by_start(@fixtures)
+  for at, (id, fixture) in played {
+    invariant wins_of(ratings.bouts) == declared_wins(played[..at])
+
+    if fixture.status == :declared { ratings.add_result(id, fixture.card) }
   }
 
   ratings
+}
+
+spec fn declared_wins(fixtures: [(Text, Fixture)]) -> [Win] {
+  fixtures.flat_map(((id, it)) => if it.status is :declared {
+    wins_on(id, it.card.duels)
+  } else {
+    []
+  })
 }
 
 pub const database = saved_state.Database<State>.new()
