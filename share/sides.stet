@@ -25,5 +25,9 @@ pub fn both<T: Owned>(make: fn(Side) -> T) -> Sides<T> {
 
 // The side with the higher score, or none if they're level.
 pub fn leader(score: Sides<Int>) -> Side? {
+  claim every side: Side {
+    (result == side) == (score.on(side) > score.on(side.other()))
+  }
+
   if score.home > score.away { :home } else if score.away > score.home { :away } else { none }
 }

@@ -50,6 +50,16 @@ fn stage_of(db: State, id: Str, fixture: Fixture) -> Stage {
 
 // The score that counts in the standings, or none if the match doesn't count.
 pub fn final_score(fixture: Fixture) -> Sides<Int>? {
+  claim (result is not none) == (fixture.status is :declared | :walkover(_))
+  claim every side: Side {
+    (if fixture.status is :declared {
+      result?.on(side) == fixture.card.duels.count(duel => duel.winner == side)
+    })
+      and (if fixture.status is :walkover(winner) {
+        result?.on(side) == if side == winner { Int(fixture.terms.spots) } else { 0 }
+      })
+  }
+
   match fixture.status {
     :declared => fixture.card.score()
     :walkover(winner) => both(side => if side == winner { Int(fixture.terms.spots) } else { 0 })

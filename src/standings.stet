@@ -1,12 +1,13 @@
 // The league table, worked out from the matches that count.
 import fields
+import unicode
 import server/backend { User }
 import ../share/points { Outcome }
 import ../share/sides { Side, Sides }
 import ./crews
 import ./crews { CrewTag }
 import ./fixtures
-import ./state { State }
+import ./state { by_start, State }
 
 // `form` has the crew's latest outcomes, oldest first.
 pub data Standing {
@@ -29,24 +30,56 @@ data Result { crew_ids: Sides<Text>, score: Sides<Int> }
 
 const form_length = 5
 
-export query all(_user: User, db: State) -> List<Standing> {
-  var results = List<Result>()
-  for fixture in db.fixtures.all_by(it => it.start).values() {
+export query all(_user: User, db: State) -> List<Standing> { league_table(db) }
+
+fn league_table(db: State) -> List<Standing> {
+  // Each crew has one line, which adds up the matches that count.
+  claim is_permutation(result.map(line => line.crew.id), db.crews.entries().map(row => row.0))
+  claim every line in result { adds_up(line, scores_of(line.crew.id, results(db))) }
+  claim is_ranked(result)
+
+  counted = results(db)
+  tags = db.crews.all().to_list().map(((id, _)) => crews.tag(db, id))
+  spec ids = tags.map(tag => tag.id)
+  prove ids == db.crews.entries().map(row => row.0)
+  by_name = tags.sorted_by(tag => unicode.name_key(tag.name))
+  lines = by_name.map(tag => standing_of(tag, counted))
+  prove is_permutation(by_name.map(tag => tag.id), ids)
+  prove lines.map(line => line.crew.id) == by_name.map(tag => tag.id)
+  prove every line in lines { adds_up(line, scores_of(line.crew.id, counted)) }
+  ranked(lines)
+}
+
+// The matches that count, oldest first.
+fn results(db: State) -> List<Result> {
+  claim result == by_start(db.fixtures).flat_map(row => {
+    if fixtures.final_score(row.1) is some(score) {
+      [Result { crew_ids: row.1.crew_ids, score }]
+    } else {
+      []
+    }
+  })
+
+  var found = List<Result>()
+  for (_, fixture) in by_start(db.fixtures) {
     if fixtures.final_score(fixture) is some(score) {
-      results.push(Result { crew_ids: fixture.crew_ids, score })
+      found.push(Result { crew_ids: fixture.crew_ids, score })
     }
   }
 
-  by_name = db.crews.all_by(it => it.name).keys()
-  ranked(by_name.map(id => standing_of(crews.tag(db, id), results)))
+  found
 }
 
 // The results are oldest first.
-fn standing_of(crew: CrewTag, results: [Result]) -> Standing {
+fn standing_of(crew: CrewTag, counted: [Result]) -> Standing {
+  claim result.crew == crew and adds_up(result, scores_of(crew.id, counted))
+
   var standing = Standing { crew }
-  for result in results {
-    side = Side.all.first_where(it => result.crew_ids.on(it) == crew.id) else continue
-    standing.add(result.score.on(side), result.score.on(side.other()))
+  for at, played in counted {
+    invariant standing.crew == crew and adds_up(standing, scores_of(crew.id, counted[..at]))
+
+    side = Side.all.first_where(it => played.crew_ids.on(it) == crew.id) else continue
+    standing.add(played.score.on(side), played.score.on(side.other()))
   }
 
   standing
@@ -78,6 +111,12 @@ fn Standing.add(edit self, duels_won: Int, duels_lost: Int) {
 
 // Crews that are level on everything share a rank, and stay in the order that they were given.
 fn ranked(standings: [Standing]) -> List<Standing> {
+  claim is_ranked(result)
+  claim is_permutation(result.map(line => line.crew.id), standings.map(line => line.crew.id))
+  claim every line in result {
+    any given in standings { line == Standing { ..given, rank: line.rank } }
+  }
+
   standings
     .map(it => Standing { ..it, rank: 1 + standings.count(other => merit(other) > merit(it)) })
     .sorted_by(it => it.rank)
@@ -85,4 +124,44 @@ fn ranked(standings: [Standing]) -> List<Standing> {
 
 fn merit(standing: Standing) -> (Int, Int, Int) {
   (standing.points, standing.duel_difference, standing.duels_won)
+}
+
+// ## What the table has to say, in the words of NOTES.md
+
+// The duels that a crew won and lost in each of its matches.
+spec fn scores_of(crew_id: Str, counted: [Result]) -> [(Int, Int)] {
+  counted.flat_map(it => {
+    if it.crew_ids.home == crew_id {
+      [(it.score.home, it.score.away)]
+    } else if it.crew_ids.away == crew_id {
+      [(it.score.away, it.score.home)]
+    } else {
+      []
+    }
+  })
+}
+
+spec fn adds_up(line: Standing, scores: [(Int, Int)]) -> Bool {
+  line.played == scores.size
+    and line.won == scores.count(score => score.0 > score.1)
+    and line.drawn == scores.count(score => score.0 == score.1)
+    and line.lost == scores.count(score => score.0 < score.1)
+    and line.points == 3 * line.won + line.drawn
+    and line.duels_won == scores.sum(score => score.0)
+    and line.duels_lost == scores.sum(score => score.1)
+    and line.duel_difference == line.duels_won - line.duels_lost
+}
+
+spec fn is_ahead(line: Standing, other: Standing) -> Bool {
+  if line.points != other.points { return line.points > other.points }
+  if line.duel_difference != other.duel_difference {
+    return line.duel_difference > other.duel_difference
+  }
+
+  line.duels_won > other.duels_won
+}
+
+spec fn is_ranked(lines: [Standing]) -> Bool {
+  (every line in lines { line.rank == 1 + lines.count(other => is_ahead(other, line)) })
+    and every i in 1..lines.size { lines[i - 1].rank <= lines[i].rank }
 }
