@@ -70,13 +70,13 @@ spec fn can_follow(lower: Pick, upper: Pick?, margin: Int) -> Bool {
 }
 
 // Nobody duels twice, or below a teammate who is weaker by more than the margin. That also holds
-// for the starters who are still to come.
-spec fn is_fair(lineup: Lineup, order: [Pick?]) -> Bool {
+// for every starter who is listed lower, so an order stays fair if its last spots are undone.
+pub spec fn is_fair(lineup: Lineup, order: [Pick?]) -> Bool {
   every upper in 0..order.size {
     (every lower in upper + 1..order.size {
       if order[lower] is some(pick) { can_follow(pick, order[upper], lineup.terms.margin) }
     })
-      and every later in order.size..min(lineup.terms.spots, lineup.picks.size) {
+      and every later in upper + 1..min(lineup.terms.spots, lineup.picks.size) {
         can_follow(lineup.picks[later], order[upper], lineup.terms.margin)
       }
   }

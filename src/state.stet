@@ -216,10 +216,11 @@ pub State is saved_state.Stored {
     )
     proved require kept_cards
 
-    tx.guard_rule(
+    kept_duels = tx.keeps_rule(
       "duels are decided from the top down, between the athletes whose turn it is",
       duels_kept(before, after),
     )
+    proved require kept_duels
 
     kept_outcomes = tx.keeps_rule(
       "a match only ends or reopens by the word of someone neutral whose job that is",
