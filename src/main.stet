@@ -21,7 +21,11 @@ import ./secrecy
 import ./state { database }
 
 // Nothing but these can look inside an envelope. The rules can't send anything to anyone.
-claim never uses private_rows.read_as except [access.lineup, state.State.rules]
+claim never uses private_rows.read_as except [
+  access.lineup,
+  state.State.rules,
+  state.State.invariants,
+]
 
 // Nothing but these is handed a lineup.
 claim never uses access.lineup except [

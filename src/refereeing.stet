@@ -5,7 +5,7 @@ import ../share/duel { Duel, Pairing, possible_winners }
 import ../share/lineup { Lineup }
 import ../share/sides { Side, Sides }
 import ./access
-import ./scorecard { Scorecard }
+import ./scorecard { next_duel_is_fair, Scorecard }
 import ./state { Fixture, State }
 
 // How far a match had got on the referee's screen. Each decision brings it back, so that a tap on
@@ -44,6 +44,10 @@ export mutation record(user: User, edit db: State, seen: Seen<Progress>, winner:
   pairing = seen.value.next else fail calls.invalid("Every duel has been decided.")
   if not possible_winners(pairing).has(winner) {
     fail calls.invalid("The winner has to be one of the athletes at this spot.")
+  }
+
+  proof if access.lineups(db, user, seen.value.fixture_id) is some(lineups) {
+    next_duel_is_fair(fixture.card, lineups, Duel { pairing, winner })
   }
 
   fixture.card.duels.push(Duel { pairing, winner })

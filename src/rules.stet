@@ -150,3 +150,31 @@ fn outcomes_kept(before: State, after: State, tx: saved_state.Tx) -> Bool {
     }
   })
 }
+
+// ## What's true of every saved match
+
+spec fn State.has_fair_cards(self) -> Bool {
+  every id: Text {
+    if @fixtures.row(id) is some(fixture) { @is_fairly_played(id, fixture) }
+  }
+}
+
+spec fn State.is_fairly_played(self, id: Str, fixture: Fixture) -> Bool {
+  fixture.card.duels.is_empty()
+    or (@revealed_lineups(id, fixture) is some(lineups) and are_fair(fixture.card.duels, lineups))
+}
+
+fn State.audit_cards(self) -> Bool {
+  claim result == @has_fair_cards()
+
+  @fixtures.all().to_list().all(((id, fixture)) => @has_fair_card(id, fixture))
+}
+
+fn State.has_fair_card(self, id: Str, fixture: Fixture) -> Bool {
+  claim result == @is_fairly_played(id, fixture)
+
+  if fixture.card.duels.is_empty() { return true }
+  home = contents(@envelope(id, fixture, :home)) else return false
+  away = contents(@envelope(id, fixture, :away)) else return false
+  fixture.card.is_fair(Sides { home, away })
+}

@@ -15,7 +15,7 @@ import ../share/lineup { Lineup, Terms }
 import ../share/sides { Side, Sides }
 import ./ratings { Ratings, Win, wins_of, wins_on }
 import ./roles { Role }
-import ./scorecard { Scorecard }
+import ./scorecard { are_fair, Scorecard }
 
 // A form shows the message that follows each `where`.
 pub type UserName = Text
@@ -228,4 +228,16 @@ pub State is saved_state.Stored {
     )
     proved require kept_outcomes
   }
+
+  // A start tests every row that another release saved, when `before` is empty. From there on, it's
+  // proved that no change can make a card unfair.
+  fn invariants(before: State, after: State, edit checks: saved_state.Checks) {
+    is_audited = before.fixtures.size() > 0 or after.audit_cards()
+    checks.guard_rule("every scorecard is fair", is_audited)
+    proved require if before.has_fair_cards() and is_audited and checks.have_passed() {
+      after.has_fair_cards()
+    }
+  }
 }
+
+pub proof fn new_state_has_fair_cards() { claim State {}.has_fair_cards() }

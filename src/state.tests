@@ -209,6 +209,18 @@ test "duels are decided from the top down, between the athletes whose turn it is
   expect not may_edit_derby(begun, "rex", it => { it.card.duels = [won_by_ada("ringer")] })
 }
 
+// Whether a server would start on these rows, which some other release saved.
+fn may_start_on(saved: State) -> Bool { saved.audit_cards() }
+
+test "every scorecard is fair" {
+  expect may_start_on(revealed())
+  expect may_start_on(with_derby(revealed(), it => it.card.duels.push(won_by_ada("bea"))))
+  expect not may_start_on(with_derby(half_sealed(), it => it.card.duels.push(won_by_ada("bea"))))
+  expect not may_start_on(with_derby(revealed(), it => it.card.duels.push(won_by_ada("ringer"))))
+  twice = with_derby(revealed(), it => { it.card.duels = List.filled(2, won_by_ada("bea")) })
+  expect not may_start_on(twice)
+}
+
 test "only the referee declares a result, once every duel is decided" {
   played = with_derby(revealed(), it => { it.card.duels = List.filled(3, won_by_ada("bea")) })
   expect may_edit_derby(played, "rex", it => { it.status = :declared })
