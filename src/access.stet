@@ -228,6 +228,19 @@ pub fn captained_side(db: State, user: User, saved: Fixture) -> Side? {
 
 // Returns the side whose lineup the user may seal now, or fails with the reason that they may not.
 pub fn side_to_seal(db: State, user: User, id: Str) -> Side {
+  claim if succeeds {
+    db.fixtures.row(id) is some(found) and may_seal(db, user.id, id, found, result)
+  }
+
+  // A captain of just one side is never turned away from an open match.
+  claim every side: Side {
+    if db.fixtures.row(id) is some(found)
+        and may_seal(db, user.id, id, found, side)
+        and not captains(db, user.id, found.crew_ids.on(side.other())) {
+      succeeds and result == side
+    }
+  }
+
   saved = open_fixture(db, id)
   side = captained_side(db, user, saved)
     else fail calls.forbidden("Only the two crews' captains can seal a lineup.")
@@ -242,4 +255,12 @@ pub fn side_to_seal(db: State, user: User, id: Str) -> Side {
   }
 
   side
+}
+
+spec fn may_seal(db: State, user_id: Str, id: Str, saved: Fixture, side: Side) -> Bool {
+  (own_id, rival_id) = (saved.crew_ids.on(side), saved.crew_ids.on(side.other()))
+  saved.status is :open
+    and db.crews.row(own_id)?.captain_id == user_id
+    and db.seal(own_id, id) is none
+    and db.seal(rival_id, id)?.sealer_id != user_id
 }

@@ -8,6 +8,7 @@ import ./athletes
 import ./athletes { RatedAthlete }
 import ./fixtures
 import ./fixtures { Summary }
+import ./ratings { rating_after }
 import ./state { Seal, State }
 
 // What a captain chooses from. `rivals` is the other crew's whole roster, and not its lineup.
@@ -45,6 +46,18 @@ export mutation seal(
   fixture_id: Text,
   athlete_ids: List<Text>,
 ) {
+  // A captain who may seal is refused just when the brief says so, and otherwise seals what they
+  // sent.
+  claim if access.side_to_seal(old db, user, fixture_id) returns own_side
+      and (old db).fixtures.row(fixture_id) is some(found) {
+    own_id = found.crew_ids.on(own_side)
+    succeeds == is_acceptable(old db, own_id, found.terms.margin, athlete_ids)
+      and if succeeds {
+        db.sealed_lineup(own_id, fixture_id) is some(sealed)
+          and sealed.picks.map(pick => pick.athlete_id) == athlete_ids
+      }
+  }
+
   side = access.side_to_seal(db, user, fixture_id)
   fixture = access.fixture(db, fixture_id)
   crew_id = fixture.crew_ids.on(side)
@@ -53,6 +66,16 @@ export mutation seal(
 }
 
 fn checked_lineup(db: State, crew_id: Str, terms: Terms, athlete_ids: [Text]) -> Lineup {
+  claim succeeds == is_acceptable(db, crew_id, terms.margin, athlete_ids)
+  claim if succeeds {
+    result.terms == terms
+      and result.picks.map(pick => pick.athlete_id) == athlete_ids
+      and every pick in result.picks {
+        is_active_in(db, crew_id, pick.athlete_id)
+          and pick.rating == real_rating(db, pick.athlete_id)
+      }
+  }
+
   names = athlete_ids.map(id => name_on_roster(db, crew_id, id))
   ratings = db.ratings()
   picks = athlete_ids.map(id => Pick { athlete_id: id, rating: ratings.rating(id) })
@@ -64,6 +87,8 @@ fn checked_lineup(db: State, crew_id: Str, terms: Terms, athlete_ids: [Text]) ->
 }
 
 fn name_on_roster(db: State, crew_id: Str, id: Str) -> Text {
+  claim succeeds == is_active_in(db, crew_id, id)
+
   athlete = access.athlete(db, id)
   if athlete.crew_id != crew_id {
     fail calls.invalid("You can only pick from your own roster.")
@@ -75,3 +100,22 @@ fn name_on_roster(db: State, crew_id: Str, id: Str) -> Text {
 
   athlete.name
 }
+
+// ## Which lineups the brief allows
+
+spec fn is_acceptable(db: State, crew_id: Str, margin: Int, ids: [Text]) -> Bool {
+  ids.size > 0
+    and (every id in ids { is_active_in(db, crew_id, id) })
+    and every lower in 0..ids.size {
+      every upper in 0..lower {
+        ids[lower] != ids[upper]
+          and real_rating(db, ids[lower]) - real_rating(db, ids[upper]) <= margin
+      }
+    }
+}
+
+spec fn is_active_in(db: State, crew_id: Str, id: Str) -> Bool {
+  db.athletes.row(id) is some(athlete) and athlete.crew_id == crew_id and not athlete.is_retired
+}
+
+spec fn real_rating(db: State, id: Str) -> Int { rating_after(db.ratings().bouts, id) }

@@ -205,10 +205,11 @@ pub State is saved_state.Stored {
     )
     proved require kept_sealers
 
-    tx.guard_rule(
+    kept_picks = tx.keeps_rule(
       "a lineup has its match's terms, and its crew's active athletes at their real ratings",
       picks_kept(before, after),
     )
+    proved require kept_picks
 
     kept_cards = tx.keeps_rule(
       "only a neutral referee marks the card, between the reveal and the result",
