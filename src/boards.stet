@@ -50,6 +50,11 @@ pub data Board {
 }
 
 export query show(user: User, db: State, id: Text) -> Board {
+  claim if succeeds {
+    db.fixtures.row(id) is some(found)
+      and every side: Side { result.corners.on(side) == corner(db, user, id, found, side) }
+  }
+
   fixture = access.fixture(db, id)
   Board {
     summary: fixtures.summary(db, id, fixture),
@@ -83,6 +88,17 @@ fn referee_job(db: State, user: User, id: Str, fixture: Fixture) -> RefereeJob? 
 }
 
 fn corner(db: State, user: User, id: Str, fixture: Fixture, side: Side) -> Corner {
+  // A lineup is sent in the order, at the ratings and under the names that it was sealed with.
+  claim (result.lineup is none) == (access.lineup(db, user, id, side) is none)
+  claim if result.lineup is some(entries) and access.lineup(db, user, id, side) is some(sealed) {
+    entries.size == sealed.picks.size and every i in 0..entries.size {
+      entries[i].id == sealed.picks[i].athlete_id
+        and entries[i].rating == sealed.picks[i].rating
+        and db.athletes.row(entries[i].id) is some(athlete)
+        and entries[i].name == athlete.name_in(id)
+    }
+  }
+
   seal = db.seal_on(id, fixture, side).map(it => {
     Seal { by: account.name_of(db, it.sealer_id), at: it.sealed_at }
   })

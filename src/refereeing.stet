@@ -23,6 +23,16 @@ export mutation set_absent(
   athlete_id: Text,
   is_absent: Bool,
 ) {
+  // Only that athlete comes or goes.
+  claim if succeeds {
+    card_of(db, fixture_id) is some(card)
+      and card_of(old db, fixture_id) is some(was)
+      and card.duels == was.duels
+      and every id: Text {
+        card.absent.has(id) == if id == athlete_id { is_absent } else { was.absent.has(id) }
+      }
+  }
+
   var fixture = access.fixture_to_referee(db, user, fixture_id)
   lineups = revealed_lineups(db, user, fixture_id)
   if not (lineups.home.picks + lineups.away.picks).any(pick => pick.athlete_id == athlete_id) {
@@ -40,6 +50,17 @@ export mutation set_absent(
 
 // Decides the next duel. The winner is none only if neither crew has anyone for it.
 export mutation record(user: User, edit db: State, seen: Seen<Progress>, winner: Side?) {
+  // The card gains one duel, between the athletes whom the referee saw, won by the one they named.
+  claim if succeeds {
+    card_of(db, seen.value.fixture_id) is some(card)
+      and card_of(old db, seen.value.fixture_id) is some(was)
+      and card.duels.last() is some(duel)
+      and card.duels == was.duels + [duel]
+      and duel.pairing == seen.value.next
+      and duel.winner == winner
+      and card.absent == was.absent
+  }
+
   var fixture = fixture_as_seen(db, user, seen)
   pairing = seen.value.next else fail calls.invalid("Every duel has been decided.")
   if not possible_winners(pairing).has(winner) {
@@ -55,12 +76,25 @@ export mutation record(user: User, edit db: State, seen: Seen<Progress>, winner:
 }
 
 export mutation undo(user: User, edit db: State, seen: Seen<Progress>) {
+  claim if succeeds {
+    card_of(db, seen.value.fixture_id) is some(card)
+      and seen.value.duels.last() is some(undone)
+      and card.duels + [undone] == seen.value.duels
+  }
+
   var fixture = fixture_as_seen(db, user, seen)
   if fixture.card.duels.pop() is none { fail calls.invalid("There's no duel to undo.") }
   db.fixtures.put(seen.value.fixture_id, fixture)
 }
 
 export mutation declare(user: User, edit db: State, seen: Seen<Progress>) {
+  // The result is the one that the referee saw.
+  claim if succeeds {
+    db.fixtures.row(seen.value.fixture_id) is some(saved)
+      and saved.status is :declared
+      and saved.card.duels == seen.value.duels
+  }
+
   fixture = fixture_as_seen(db, user, seen)
   if fixture.card.duels.size != fixture.terms.spots {
     fail calls.invalid("Record every duel before you declare the result.")
@@ -87,6 +121,8 @@ pub fn only_side_sealed(db: State, id: Str, fixture: Fixture) -> Side? {
     else => none
   }
 }
+
+spec fn card_of(db: State, id: Str) -> Scorecard? { db.fixtures.row(id)?.card }
 
 fn revealed_lineups(db: State, user: User, id: Str) -> Sides<Lineup> {
   access.lineups(db, user, id)

@@ -89,6 +89,12 @@ pub fn refereeing_keeps_secret(
 
   first = outcome(() => call.make(user, copy one))
   second = outcome(() => call.make(user, copy other))
+  prove if call is :set_absent(_, _, _) and access.lineups(one, user, id) is none {
+    identical(first, second)
+  }
+
+  prove if call is :set_absent(_, _, _) { (first is :replied(_)) == (second is :replied(_)) }
+  prove if call is :set_absent(_, _, _) and first is :refused(_) { identical(first, second) }
   prove if call is :declare(_) { identical(first, second) }
   prove if call is :undo(_) { identical(first, second) }
   prove if call is :record(_, _) { identical(first, second) }

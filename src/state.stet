@@ -163,7 +163,9 @@ pub State is saved_state.Stored {
     // A new table won't compile until it's listed here.
     State { names: _, crews: _, athletes: _, fixtures: _, envelopes } = after
 
-    tx.guard_rule("only an organizer can set someone else's name", names_kept(before, after, tx))
+    kept_names =
+      tx.keeps_rule("only an organizer can set someone else's name", names_kept(before, after, tx))
+    proved require kept_names
 
     kept_crews = tx.keeps_rule(
       "only an organizer changes a crew, and none is removed",
