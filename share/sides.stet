@@ -7,6 +7,8 @@ pub table Side.other(self) -> Side {
   :away => :home
 }
 
+claim every side: Side { side.other() != side }
+
 // One of something for each side, such as the crews, the lineups or the score.
 pub data Sides<T> { home: T, away: T }
 

@@ -23,6 +23,8 @@ pub spec fn State.revealed_lineups(self, fixture_id: Str, fixture: Fixture) -> S
 
 pub fn State.seal(self, crew_id: Str, fixture_id: Str) -> Seal? {
   claim (result is none) == (@sealed_lineup(crew_id, fixture_id) is none)
+  claim result?.sealer_id == @envelopes.row((crew_id, fixture_id))?.lineup.owner
+  claim result?.sealed_at == @envelopes.row((crew_id, fixture_id))?.sealed_at
 
   envelope = try @envelopes.get((Text(crew_id), Text(fixture_id)))
   Seal { sealer_id: envelope.lineup.owner, sealed_at: envelope.sealed_at }

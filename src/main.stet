@@ -27,7 +27,8 @@ claim never uses private_rows.read_as except [
   state.State.invariants,
 ]
 
-// Nothing but these is handed a lineup.
+// Nothing but these is handed a lineup. secrecy.stet proves that each of them keeps it secret, so
+// if you add one here, add it there.
 claim never uses access.lineup except [
   boards.show,
   refereeing.set_absent,

@@ -93,6 +93,7 @@ fn may_follow(lower: Pick, upper: Pick, margin: Margin) -> Bool {
   lower.athlete_id != upper.athlete_id and may_go_below(lower, upper, margin)
 }
 
+// Recording and undoing are all that a referee can do to the duels, and neither makes them unfair.
 pub proof fn next_duel_is_fair(card: Scorecard, lineups: Sides<Lineup>, duel: Duel) {
   claim if are_fair(card.duels, lineups)
       and card.next_pairing(lineups) returns some(pairing)

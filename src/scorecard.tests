@@ -46,7 +46,7 @@ type Strength = Int where 0 <= it <= 6
 type Position = Int where 0 <= it <= 7
 type Call = absent(Position) | present(Position) | decide | undo
 
-// reserves.stet proves this of one crew's order. This tests that a scorecard builds its orders so.
+// It's proved that the decided duels are fair. This also covers the forecast of those to come.
 test "whatever the referee calls, nobody duels twice or far below their strength" (
   strengths: [Strength; 8],
   calls: List<Call>,

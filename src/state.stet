@@ -237,6 +237,8 @@ pub State is saved_state.Stored {
   fn invariants(before: State, after: State, edit checks: saved_state.Checks) {
     is_audited = before.fixtures.size() > 0 or after.audit_cards()
     checks.guard_rule("every scorecard is fair", is_audited)
+
+    // The prover doesn't get `is_audited` from `have_passed` at a start, so this names both.
     proved require if before.has_fair_cards() and is_audited and checks.have_passed() {
       after.has_fair_cards()
     }
