@@ -9,26 +9,33 @@ Open http://127.0.0.1:8081 and sign in as that admin. Invite two captains and a 
 Anyone can join and follow the league, unless share/joining.stet says otherwise. Admins make people organizers, and can demote or disable each other. Organizers are trusted with every roster and appointment, but can't read a sealed lineup. Whoever can read the server's disk can.
 
 ## What's proved
-`stet prove` shows these for every input, taking Stet's store on trust.
+`stet prove` shows these for every input, taking Stet's store and sign-in on trust. They say nothing of a call that panics, and they end at what the server sends, so none covers the page. "No mutation" includes any that's added later.
 
-| Rule | Where |
-|-|-|
-| A lineup is handed out only to the person who sealed it until both are sealed, and then to everyone, just as it was sealed. No other query code can look inside one. | `access.lineup`, main.stet |
-| No mutation changes or withdraws a sealed lineup. Only its captain seals one, and nobody seals both of a match. | rules.stet, state.stet |
-| The lineup check refuses a list of picks exactly when it's empty, uses someone twice, or has anyone below a teammate who is weaker by more than the margin. No lineup that fails it can be saved. | share/lineup.stet |
-| A starter who is there keeps their spot. Otherwise it goes to the first eligible reserve, and is forfeited only if there's none. Filling spots that way never uses anyone twice or breaks the margin. | reserves.stet |
-| No mutation lets anyone but a match's neutral referee mark its card, and only between the reveal and the result. A walkover goes only to the one crew that sealed, and not before the start. | rules.stet |
-| No mutation lets anyone but an organizer change a crew, or schedule, move, call off or reopen a match, or anyone but its captain or an organizer change a roster. A match's crews, duels and margin never change. | rules.stet |
-| A duel moves 1 to 39 rating points from its loser to its winner, and none from anyone else. | ratings.stet, share/points.stet |
+| Rule | Where | Where the proof stops |
+|-|-|-|
+| A lineup is handed out only to the person who sealed it until both are sealed, and then to everyone, just as it was sealed. | `access.lineup` | |
+| Only the match page and the referee's four calls are handed a lineup. Other code can't reach an envelope, even to compare it with a guess. | main.stet, package.stet, envelopes.stet | The compiler checks this. state.stet and its two parts hold the envelopes, so a function that's added there could still compare one. |
+| Until the reveal, what those five send to anyone else, refusals included, is the same whatever was sealed. | secrecy.stet | It doesn't cover how long a reply takes. |
+| No mutation changes or withdraws a sealed lineup, or changes the name that its match shows for an athlete. Only its captain seals one, and nobody seals both of a match. | state.stet, rules.stet, `boards.corner` | That a newly sealed lineup shows the latest names, and the names in the rows of duels, are only tested. |
+| A captain who may seal is refused exactly when their list is empty, has someone who isn't active on their roster, uses someone twice, or has anyone below a teammate who is weaker by more than the margin. Otherwise it's sealed as they sent it. | lineups.stet, `access.side_to_seal`, share/lineup.stet | |
+| No mutation saves an illegal lineup, or one that doesn't have its match's margin and its athletes' real ratings at that moment. | share/lineup.stet, rules.stet | |
+| A starter who is there keeps their spot. Otherwise it goes to the first eligible reserve, and is forfeited only if there's none. No mutation records a duel between anyone else, or out of turn. | reserves.stet, scorecard.stet, rules.stet | The forecast of duels to come is only tested. |
+| No saved scorecard has anyone twice, from outside their crew's lineup, or below a teammate who is weaker by more than the margin. | `State.invariants` | Rows that another release saved are checked when the server starts. |
+| No mutation lets anyone but a match's neutral referee mark its card, and only between the reveal and the result. A walkover goes only to the one crew that sealed, and not before the start. | rules.stet | |
+| A duel is saved between the athletes whom the referee saw, with the winner that they named. An absence changes only that athlete, and the result that's declared is the one that they saw. | refereeing.stet | That their calls are accepted is only tested. |
+| No mutation lets anyone but an organizer change a crew, or schedule, move, call off or reopen a match, or anyone but its captain or an organizer change a roster. A match's crews, duels and margin never change. | rules.stet | That an allowed call is accepted is only tested. |
+| No mutation lets someone with a stake in a match reopen it, move it or call it off after the reveal, or rename an athlete who could be in one of its sealed lineups. | rules.stet | "Could be" goes by the saved times of joining and sealing. That those are right is only tested. |
+| Ratings come from the declared matches alone, each counted once, in the order of their starts. Each duel that was fought moves the points that NOTES.md gives from its loser to the winner on the card, and none from anyone else. | `State.ratings`, ratings.stet, share/points.stet | The ranking, an athlete's history and the points beside a duel are made from these by code that's only tested. |
+| Each crew has one line in the standings, which adds up its declared results and walkovers and no other match. The lines are ranked by points, duel difference and duels won. | standings.stet, `fixtures.final_score` | The form column, and the order of crews that are level, are only tested. |
 
-The server checks three more on every change, though they aren't proved: a lineup has its match's margin and its crew's active athletes at their real ratings, each duel is between the athletes whose turn it is, and a captain doesn't rename an athlete who could be in a sealed lineup.
+The server also checks the rules in rules.stet on every change. Apart from the scorecards, nothing checks rows that an earlier release saved.
 
 ## What's only tested
-Everything else, including the standings, which results feed the ratings, with which winners and in what order, that a scorecard gives the reserve rule the right athletes, that an allowed call succeeds, and all of the page. `stet test --thorough --scripts` plays each person's part in a browser, with races, stale screens, lost replies and crashes. One test seals two different lineups and checks that nobody else is sent anything different.
+Whatever the last column leaves out, that a visitor sees nothing, that only an admin gives roles, that nobody captains two crews, accounts, the lists of matches and duties, and all of the page. `stet test --thorough --scripts` plays each person's part in a browser, with races, stale screens, lost replies and crashes. One test seals two different lineups and checks that no route sends anybody else anything different. Another plays generated seasons on the server and on a plain model, and compares the duels, ratings and standings.
 
 ## Finding your way
 - share/ has what the page and the server both use, such as the lineup check.
-- src/ is the server. Start at state.stet for the data, rules.stet for how it may change, and access.stet for who may do what. `match` is a keyword, so the code calls a match a *fixture*.
+- src/ is the server. Start at state.stet for the data, envelopes.stet for the sealed lineups, rules.stet for how it may change, and access.stet for who may do what. `match` is a keyword, so the code calls a match a *fixture*.
 - site/src/ is the page, with a file for each screen. It uses Stet's look, data tables, sortable list, combobox, dialogs, toasts and icons. It leaves out tabs and menus, since no screen has enough to hide, tooltips, since a referee is on a phone, and relative times, since people need a match's exact time. Stet has no chart, so the one for ratings is plain SVG.
 
 Ratings and standings are worked out afresh for each query. With 1,000 matches played, the slowest query took about 11 ms.
