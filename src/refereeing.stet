@@ -35,7 +35,7 @@ export mutation set_absent(
 
   var fixture = access.fixture_to_referee(db, user, fixture_id)
   lineups = revealed_lineups(db, user, fixture_id)
-  if not (lineups.home.picks + lineups.away.picks).any(pick => pick.athlete_id == athlete_id) {
+  if not is_picked(lineups, athlete_id) {
     fail calls.invalid("That athlete isn't in either lineup.")
   }
 
@@ -43,9 +43,22 @@ export mutation set_absent(
     fail calls.invalid("{db.athlete_name(athlete_id, fixture_id)} has already taken their spot.")
   }
 
-  fixture.card.absent.retain(id => id != athlete_id)
-  if is_absent { fixture.card.absent.push(athlete_id) }
+  fixture.card.absent = marked(fixture.card.absent, athlete_id, is_absent)
   db.fixtures.put(fixture_id, fixture)
+}
+
+fn is_picked(lineups: Sides<Lineup>, athlete_id: Str) -> Bool {
+  (lineups.home.picks + lineups.away.picks).any(pick => pick.athlete_id == athlete_id)
+}
+
+fn marked(absent: [Text], athlete_id: Str, is_absent: Bool) -> List<Text> {
+  claim every id: Text {
+    result.has(id) == if id == athlete_id { is_absent } else { absent.has(id) }
+  }
+
+  var ids = absent.filter(id => id != athlete_id)
+  if is_absent { ids.push(athlete_id) }
+  ids
 }
 
 // Decides the next duel. The winner is none only if neither crew has anyone for it.

@@ -2,7 +2,7 @@
 // this code. Each function seals two different lineups in two copies of any data at all, and
 // compares the replies, refusals included. They cover each export that main.stet lets use
 // `access.lineup`, so if you add one there, add it here.
-import calls { Seen }
+import calls { CallError, Seen }
 import server/backend { User }
 import ../share/lineup { Lineup }
 import ../share/sides { Side }
@@ -10,7 +10,7 @@ import ./access
 import ./boards
 import ./refereeing
 import ./refereeing { Progress }
-import ./state { Fixtures, Seal, State }
+import ./state { Fixture, Fixtures, Seal, State }
 
 // An envelope, and two lineups that could be in it.
 pub data Secret { crew_id: Text, fixture_id: Text, seal: Seal, one: Lineup, other: Lineup }
@@ -48,63 +48,109 @@ pub fn match_page_keeps_secret(db: State, secret: Secret, user: User, id: Text) 
   proof_only(identical(first, second))
 }
 
-pub type RefereeCall =
-  | set_absent(fixture_id: Text, athlete_id: Text, is_absent: Bool)
-  | record(seen: Seen<Progress>, winner: Side?)
-  | undo(seen: Seen<Progress>)
-  | declare(seen: Seen<Progress>)
+// ## The referee's calls
+// These also compare the matches afterward, since anyone could read a secret that got into a card.
 
-// Returns the matches as the call leaves them.
-fn RefereeCall.make(self, user: User, take db: State) -> Fixtures {
-  match self {
-    :set_absent(fixture_id, athlete_id, is_absent) =>
-      refereeing.set_absent(user, edit db, fixture_id, athlete_id, is_absent)
-    :record(seen, winner) => refereeing.record(user, edit db, seen, winner)
-    :undo(seen) => refereeing.undo(user, edit db, seen)
-    :declare(seen) => refereeing.declare(user, edit db, seen)
-  }
+// The two copies, which agree on all that a referee's call asks about the envelopes.
+fn Secret.worlds_for(self, user: User, db: State, id: Str) -> (State, State) {
+  proved require @is_kept_from(user, db)
+  claim identical(access.lineups(result.0, user, id), access.lineups(result.1, user, id))
+  claim identical(refereed(result.0, user, id), refereed(result.1, user, id))
+  claim identical(result.0.fixtures, result.1.fixtures)
+  claim identical(result.0.athletes, result.1.athletes)
 
-  db.fixtures
+  (@sealed_in(db, @one), @sealed_in(db, @other))
 }
 
-// Nor does the secret get into a scorecard, where anyone could read it.
-pub fn refereeing_keeps_secret(
+fn refereed(db: State, user: User, id: Str) -> Outcome<Fixture, CallError> {
+  outcome(() => access.fixture_to_referee(db, user, id))
+}
+
+pub fn set_absent_keeps_secret(
   db: State,
   secret: Secret,
   user: User,
-  call: RefereeCall,
+  id: Text,
+  athlete_id: Text,
+  is_absent: Bool,
 ) -> ProofOnly<Bool> fails nothing {
   claim result
 
   if not secret.is_kept_from(user, db) { return proof_only(true) }
-  (one, other) = (secret.sealed_in(db, secret.one), secret.sealed_in(db, secret.other))
-
-  // A referee's call only learns of the envelopes through these two functions.
-  id = call.fixture_id()
-  prove identical(access.lineups(one, user, id), access.lineups(other, user, id))
-  prove identical(one.fixtures, other.fixtures) and identical(one.athletes, other.athletes)
-  may_one = outcome(() => access.fixture_to_referee(one, user, id))
-  may_other = outcome(() => access.fixture_to_referee(other, user, id))
-  prove identical(may_one, may_other)
-
-  first = outcome(() => call.make(user, copy one))
-  second = outcome(() => call.make(user, copy other))
-  prove if call is :set_absent(_, _, _) and access.lineups(one, user, id) is none {
-    identical(first, second)
-  }
-
-  prove if call is :set_absent(_, _, _) { (first is :replied(_)) == (second is :replied(_)) }
-  prove if call is :set_absent(_, _, _) and first is :refused(_) { identical(first, second) }
-  prove if call is :declare(_) { identical(first, second) }
-  prove if call is :undo(_) { identical(first, second) }
-  prove if call is :record(_, _) { identical(first, second) }
-  prove if call is :set_absent(_, _, _) { identical(first, second) }
+  (one, other) = secret.worlds_for(user, db, id)
+  first = outcome(() => after_set_absent(user, copy one, id, athlete_id, is_absent))
+  second = outcome(() => after_set_absent(user, copy other, id, athlete_id, is_absent))
   proof_only(identical(first, second))
 }
 
-fn RefereeCall.fixture_id(self) -> Text {
-  match self {
-    :set_absent(fixture_id, _, _) => fixture_id
-    :record(seen, _) | :undo(seen) | :declare(seen) => seen.value.fixture_id
-  }
+fn after_set_absent(
+  user: User,
+  take db: State,
+  id: Text,
+  athlete_id: Text,
+  is_absent: Bool,
+) -> Fixtures {
+  refereeing.set_absent(user, edit db, id, athlete_id, is_absent)
+  db.fixtures
+}
+
+pub fn record_keeps_secret(
+  db: State,
+  secret: Secret,
+  user: User,
+  seen: Seen<Progress>,
+  winner: Side?,
+) -> ProofOnly<Bool> fails nothing {
+  claim result
+
+  if not secret.is_kept_from(user, db) { return proof_only(true) }
+  (one, other) = secret.worlds_for(user, db, seen.value.fixture_id)
+  first = outcome(() => after_record(user, copy one, seen, winner))
+  second = outcome(() => after_record(user, copy other, seen, winner))
+  proof_only(identical(first, second))
+}
+
+fn after_record(user: User, take db: State, seen: Seen<Progress>, winner: Side?) -> Fixtures {
+  refereeing.record(user, edit db, seen, winner)
+  db.fixtures
+}
+
+pub fn undo_keeps_secret(
+  db: State,
+  secret: Secret,
+  user: User,
+  seen: Seen<Progress>,
+) -> ProofOnly<Bool> fails nothing {
+  claim result
+
+  if not secret.is_kept_from(user, db) { return proof_only(true) }
+  (one, other) = secret.worlds_for(user, db, seen.value.fixture_id)
+  first = outcome(() => after_undo(user, copy one, seen))
+  second = outcome(() => after_undo(user, copy other, seen))
+  proof_only(identical(first, second))
+}
+
+fn after_undo(user: User, take db: State, seen: Seen<Progress>) -> Fixtures {
+  refereeing.undo(user, edit db, seen)
+  db.fixtures
+}
+
+pub fn declare_keeps_secret(
+  db: State,
+  secret: Secret,
+  user: User,
+  seen: Seen<Progress>,
+) -> ProofOnly<Bool> fails nothing {
+  claim result
+
+  if not secret.is_kept_from(user, db) { return proof_only(true) }
+  (one, other) = secret.worlds_for(user, db, seen.value.fixture_id)
+  first = outcome(() => after_declare(user, copy one, seen))
+  second = outcome(() => after_declare(user, copy other, seen))
+  proof_only(identical(first, second))
+}
+
+fn after_declare(user: User, take db: State, seen: Seen<Progress>) -> Fixtures {
+  refereeing.declare(user, edit db, seen)
+  db.fixtures
 }
