@@ -24,10 +24,11 @@ pub fn add_crew(name: Str, captain_name: Str, athletes: [Str]) -> TestCrew {
 }
 
 // Has the admin hand the crew to another captain.
-pub fn TestCrew.appoint(self, captain_id: Text?) {
-  admin = signed_in("admin")
-  was = admin.send(Server.rosters.of_crew(@id)).crew.details
-  _ = admin.send(Server.crews.update(@id, Edit.of(was, Details { ..was, captain_id })))
+pub fn TestCrew.appoint(self, captain_id: Text?) { @appoint_as(signed_in("admin"), captain_id) }
+
+pub fn TestCrew.appoint_as(self, organizer: TestClient, captain_id: Text?) {
+  was = organizer.send(Server.rosters.of_crew(@id)).crew.details
+  _ = organizer.send(Server.crews.update(@id, Edit.of(was, Details { ..was, captain_id })))
 }
 
 // The Ravens, captained by Ann, are at home to Bo's Wolves in a day's time. It's over three duels,

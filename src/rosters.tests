@@ -3,7 +3,7 @@ import server/scenarios { wait }
 import ./account { signed_in }
 import ./helpers { add_crew, new_fixture, refusal, set_up_derby, set_up_revealed_derby }
 import ./main { play }
-import ./people
+import ./people { invited }
 import ./scheduling
 
 with scenarios
@@ -101,5 +101,15 @@ test "an organizer with a stake renames nobody in either crew, even after standi
     apes = add_crew("Apes", "cy", ["Cat"])
     apes.seal(admin.send(Server.scheduling.add(new_fixture(apes, wolves, none))), [0])
     expect ann.send(Server.rosters.rename(apes.ids[0], Edit.of("Cat", "Kat"))) == "Kat"
+  })
+}
+
+test "a captain can't stand down to swap the names in a lineup that an earlier captain sealed" {
+  play(() => {
+    (derby, (olga, olga_id)) = (set_up_revealed_derby(), invited("olga", :organizer))
+    derby.ravens.appoint(olga_id)
+    derby.ravens.appoint_as(olga, none)
+    expect refusal(olga, Server.rosters.rename(derby.ravens.ids[0], Edit.of("Ada", "Spare")))
+      .starts_with("You have a stake in a match that this crew has sealed for")
   })
 }

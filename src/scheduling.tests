@@ -5,6 +5,8 @@ import ./helpers { new_fixture, play_out, refusal, set_up_derby, set_up_revealed
 import ./main { play }
 import ./boards
 import ./fixtures
+import ./people { invited }
+import ./refereeing
 
 with scenarios
 
@@ -126,6 +128,42 @@ test "a captain can't get out of a match once they've seen the lineups, even as 
     play_out(derby.rex, derby.id, [:away, :away, :away])
     expect not ann.send(Server.boards.show(derby.id)).may_reopen
     expect refusal(ann, Server.scheduling.reopen(seen)) == has_stake
+  })
+}
+
+const needs_another = "You have a stake in this match, so another organizer has to do that."
+
+test "an organizer who lost by walkover can't stand down as captain to reopen the match" {
+  play(() => {
+    (derby, admin) = (set_up_derby(), signed_in("admin"))
+    ann = derby.ravens.captain
+    admin.send(Server.people.set_role(derby.ravens.captain_id, :organizer))
+    derby.wolves.seal(derby.id, [0])
+    wait(25h)
+    derby.rex.send(Server.refereeing.award_walkover(derby.id))
+    derby.ravens.appoint_as(ann, none)
+    reopening = Server.scheduling.reopen(Seen.of(ann.send(Server.boards.show(derby.id)).summary))
+    expect refusal(ann, reopening) == needs_another
+    admin.send(reopening)
+  })
+}
+
+test "a captain who has a friend seal for them can't then referee, until the crew's next match" {
+  play(() => {
+    (derby, admin, (cy, cy_id)) = (set_up_derby(), signed_in("admin"), invited("cy"))
+    (ravens, ann, ann_id) = (derby.ravens, derby.ravens.captain, derby.ravens.captain_id)
+    admin.send(Server.people.set_role(ann_id, :organizer))
+    ravens.appoint_as(ann, cy_id)
+    cy.send(ravens.sealing(derby.id, [0]))
+    derby.wolves.seal(derby.id, [0])
+    plan = ann.send(Server.boards.show(derby.id)).plan
+    takeover =
+      Server.scheduling.replan(derby.id, Edit.of(plan, Plan { ..plan, referee_id: ann_id }))
+    expect refusal(ann, takeover) == needs_another
+    expect refusal(admin, takeover) == "A captain can't referee their own crew's match."
+
+    next_id = admin.send(Server.scheduling.add(new_fixture(derby.wolves, ravens, ann_id)))
+    expect ann.send(Server.boards.show(next_id)).referee_job is some(:wait)
   })
 }
 
