@@ -101,6 +101,17 @@ fn State.is_neutral(self, user_id: Str, id: Str, fixture: Fixture) -> Bool {
     and @envelope(id, fixture, :away)?.lineup.owner != user_id
 }
 
+// Whoever has a stake in a match has it for good.
+spec fn stakes_kept(before: State, after: State) -> Bool {
+  every id: Text {
+    every user_id: Text {
+      if before.fixtures.row(id) is some(was) and not before.is_neutral(user_id, id, was) {
+        after.fixtures.row(id) is some(fixture) and not after.is_neutral(user_id, id, fixture)
+      }
+    }
+  }
+}
+
 fn State.is_refereeing(self, user_id: Str, id: Str, fixture: Fixture) -> Bool {
   fixture.status == :open
     and fixture.plan.referee_id == user_id

@@ -230,6 +230,11 @@ pub State is saved_state.Stored {
       outcomes_kept(before, after, tx),
     )
     proved require kept_outcomes
+
+    // The rules above would be worth little if someone could make themselves neutral first.
+    if not tx.skips_proof {
+      proved require stakes_kept(before, after)
+    }
   }
 
   // A start tests every row that another release saved, when `before` is empty. From there on, it's
