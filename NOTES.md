@@ -8,7 +8,7 @@ The brief leaves these open. Each says what the app does until the owner decides
 - **What if a captain never seals?** Once the start time has passed, the referee can award a walkover to the crew that did. Until the referee does, a late lineup is still accepted.
 - **What is a newcomer rated?** 1000, whoever they are, since a captain who could choose a rating could hide anyone. So the margin only bites once there are results. The app can't tell that a "new" athlete is an old one under another name, and athletes can't move between crews.
 - **Should a corrected name show in a match that's already sealed?** No, since swapping two names would change its lineup. So a misspelling stays on those matches, while the roster and the ratings have the new name.
-- **Does a captain who stands down before sealing still have a stake?** No, since the app doesn't remember past captains. So an organizer who lost by walkover as a captain could stand down, reopen that match and call it off.
+- **Does a captain who stands down still have a stake?** Yes, for good, in every match that the crew had by then, or an organizer could stand down for a minute and undo their own defeat. That goes for someone who was appointed by mistake too. If no organizer is left neutral, an admin has to make another.
 
 ## Rules that must always hold
 
@@ -18,7 +18,7 @@ The brief leaves these open. Each says what the app does until the owner decides
 - A **captain** keeps their own crew's roster and seals its lineups. Nobody captains two crews.
 - A match's **referee** records its absences and winners, and declares its result. Nobody else does.
 - An **organizer** adds crews, appoints captains and referees, schedules matches and calls them off, and can mend a roster or reopen a result. Only an **admin** makes someone an organizer.
-- Nobody referees or reopens a match that they have a stake in, or after the reveal moves it, changes its referee or calls it off. Nor do they rename an athlete who could be in one of its sealed lineups. The captain of either crew has a stake, and so has whoever sealed a lineup for it.
+- Nobody referees or reopens a match that they have a stake in, or after the reveal moves it, changes its referee or calls it off. Nor do they rename an athlete who could be in one of its sealed lineups. Whoever has captained either crew since the match was scheduled has a stake, and never loses it.
 
 ### Lineups
 - Until both lineups are sealed, nobody sees a lineup but the person who sealed it: not the other captain, the referee, an organizer or an admin.

@@ -162,15 +162,16 @@ fn check_neutral_organizer(db: State, user: User, id: Str, saved: Fixture) {
   }
 }
 
-// Whether someone is on either side of a match, and so can't be trusted to judge it.
+// Whether someone is or has been on either side of a match, and so can't be trusted to judge it.
 pub fn has_stake(db: State, user_id: Str, id: Str, saved: Fixture) -> Bool {
   claim result
     == (captains(db, user_id, saved.crew_ids.home)
       or captains(db, user_id, saved.crew_ids.away)
+      or saved.past_captain_ids.has(user_id)
       or db.seal(saved.crew_ids.home, id)?.sealer_id == user_id
       or db.seal(saved.crew_ids.away, id)?.sealer_id == user_id)
 
-  Side.all.any(side => {
+  saved.past_captain_ids.has(user_id) or Side.all.any(side => {
     captains(db, user_id, saved.crew_ids.on(side)) or has_sealed(db, user_id, id, saved, side)
   })
 }

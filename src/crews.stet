@@ -6,7 +6,7 @@ import ../share/colors { Color }
 import ./access
 import ./account
 import ./people
-import ./state { Crew, Name, Place, State }
+import ./state { Crew, Fixtures, Name, Place, State }
 
 // Enough to name a crew and link to it.
 pub data CrewTag { key id: Text, name: Text, color: Color }
@@ -38,7 +38,7 @@ export query list(_user: User, db: State) -> List<ListedCrew> {
 export mutation add(_staff: Staff, edit db: State, edit tx: Tx, details: Details) -> Text {
   id = tx.new_id()
   if details.captain_id is some(captain_id) { people.check_active(tx, captain_id) }
-  save(edit db, id, details)
+  db.crews.insert(id, checked_crew(db, id, details))
   id
 }
 
@@ -55,11 +55,24 @@ export mutation update(
     people.check_active(tx, captain_id)
   }
 
-  save(edit db, id, details)
+  db.crews.put(id, checked_crew(db, id, details))
+  if saved.captain_id is some(leaver_id) and details.captain_id != leaver_id {
+    remember_captain(edit db.fixtures, id, leaver_id)
+  }
+
   details
 }
 
-fn save(edit db: State, id: Str, details: Details) {
+// Otherwise an organizer could stand down for a minute, and judge their own crew's matches.
+fn remember_captain(edit fixtures: Fixtures, crew_id: Str, captain_id: Str) {
+  for id in fixtures.all_with_key(it => it.crew, crew_id).keys() {
+    _ = fixtures.update(id, fixture => {
+      if not fixture.past_captain_ids.has(captain_id) { fixture.past_captain_ids.push(captain_id) }
+    })
+  }
+}
+
+fn checked_crew(db: State, id: Str, details: Details) -> Crew {
   Details { name, park, color, captain_id } = details
   if db.crews.find(it => it.name, unicode.name_key(name)) is some((other_id, _))
       and other_id != id {
@@ -72,5 +85,5 @@ fn save(edit db: State, id: Str, details: Details) {
     fail calls.invalid("They already captain {other.name}.", field: "captain_id")
   }
 
-  db.crews.put(id, Crew { name, park, color, captain_id })
+  Crew { name, park, color, captain_id }
 }

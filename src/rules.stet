@@ -57,6 +57,7 @@ fn schedule_kept(before: State, after: State, tx: saved_state.Tx) -> Bool {
 
     fixture.crew_ids == was.crew_ids
       and fixture.terms == was.terms
+      and (fixture.past_captain_ids == was.past_captain_ids or by_organizer(tx))
       and (fixture.plan == was.plan or before.may_rearrange(tx, id, was))
   })
 }
@@ -97,6 +98,7 @@ fn contents(envelope: Envelope?) -> Lineup? {
 fn State.is_neutral(self, user_id: Str, id: Str, fixture: Fixture) -> Bool {
   not @is_captain(user_id, fixture.crew_ids.home)
     and not @is_captain(user_id, fixture.crew_ids.away)
+    and not fixture.past_captain_ids.has(user_id)
     and @envelope(id, fixture, :home)?.lineup.owner != user_id
     and @envelope(id, fixture, :away)?.lineup.owner != user_id
 }

@@ -74,6 +74,9 @@ pub data Fixture {
   plan: Plan,
   status: Status = :open,
   card: Scorecard = Scorecard {},
+
+  // Whoever has stopped captaining either crew since it was scheduled. They keep their stake in it.
+  past_captain_ids: List<Text> = [],
 } where crew_ids.home != crew_ids.away
 
 pub data FixtureIndexes { start: store.Index<Moment>, crew: store.Index<Text> }

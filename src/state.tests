@@ -149,6 +149,7 @@ test "only an organizer schedules a match, and its crews and terms never change"
   expect is_allowed("olga", db => edit_derby(edit db, it => { it.plan.referee_id = "cy" }))
   expect not is_allowed("rex", db => edit_derby(edit db, it => { it.plan.referee_id = "cy" }))
   expect not is_allowed("olga", db => edit_derby(edit db, it => { it.terms.margin = 500 }))
+  expect not may_edit_derby(sample_state(), "ann", it => it.past_captain_ids.push("rex"))
   swapped = Fixture { ..derby(), crew_ids: Sides { home: "wolves", away: "ravens" } }
   expect not is_allowed("olga", db => db.fixtures.put("derby", swapped))
   expect not is_allowed("olga", db => db.fixtures.remove("derby"))
@@ -253,4 +254,6 @@ test "only a neutral organizer rearranges a revealed match, or reopens one" {
   expect not may_edit_derby(biased, "olga", it => { it.plan.referee_id = "cy" })
   edit_derby(edit biased, it => { it.status = :declared })
   expect not may_edit_derby(biased, "olga", it => { it.status = :open })
+  stood_down = with_derby(declared, it => it.past_captain_ids.push("olga"))
+  expect not may_edit_derby(stood_down, "olga", it => { it.status = :open })
 }
