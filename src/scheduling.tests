@@ -148,6 +148,29 @@ test "an organizer who lost by walkover can't stand down as captain to reopen th
   })
 }
 
+test "an organizer can't dodge a walkover against their crew, or hurry one for it" {
+  play(() => {
+    (derby, admin) = (set_up_derby(), signed_in("admin"))
+    ann = derby.ravens.captain
+    admin.send(Server.people.set_role(derby.ravens.captain_id, :organizer))
+    expect ann.send(Server.boards.show(derby.id)).may_rearrange
+
+    // Either she misses the start, or she seals first and wants the Wolves to miss it.
+    (sealer, delay) = each((derby.wolves, 25h), (derby.ravens, 1m))
+    sealer.seal(derby.id, [0])
+    wait(delay)
+    board = ann.send(Server.boards.show(derby.id))
+    calling_off = Server.scheduling.call_off(Seen.of(board.summary))
+    expect refusal(ann, calling_off) == needs_another and not board.may_rearrange
+    was = board.plan
+    for plan in [Plan { ..was, starts_at: Clock.now() + 5s }, Plan { ..was, referee_id: none }] {
+      expect refusal(ann, Server.scheduling.replan(derby.id, Edit.of(was, plan))) == needs_another
+    }
+
+    admin.send(calling_off)
+  })
+}
+
 test "a captain who has a friend seal for them can't then referee, until the crew's next match" {
   play(() => {
     (derby, admin, (cy, cy_id)) = (set_up_derby(), signed_in("admin"), invited("cy"))
