@@ -103,17 +103,6 @@ fn State.is_neutral(self, user_id: Str, id: Str, fixture: Fixture) -> Bool {
     and @envelope(id, fixture, :away)?.lineup.owner != user_id
 }
 
-// Whoever has a stake in a match has it for good.
-spec fn stakes_kept(before: State, after: State) -> Bool {
-  every id: Text {
-    every user_id: Text {
-      if before.fixtures.row(id) is some(was) and not before.is_neutral(user_id, id, was) {
-        after.fixtures.row(id) is some(fixture) and not after.is_neutral(user_id, id, fixture)
-      }
-    }
-  }
-}
-
 fn State.is_refereeing(self, user_id: Str, id: Str, fixture: Fixture) -> Bool {
   fixture.status == :open
     and fixture.plan.referee_id == user_id
@@ -162,6 +151,35 @@ fn outcomes_kept(before: State, after: State, tx: saved_state.Tx) -> Bool {
       :open => by_organizer(tx) and before.is_neutral(tx.user_id, id, was)
     }
   })
+}
+
+// ## The harm that someone with a stake mustn't do
+
+// From its first seal, a match can be won or lost. Nobody with a stake then changes its time, its
+// place, its referee, its card or how it ends.
+spec fn contests_untouched_by(user_id: Str, before: State, after: State) -> Bool {
+  every id: Text {
+    if before.fixtures.row(id) is some(was)
+        and not before.is_neutral(user_id, id, was)
+        and (before.seal(was.crew_ids.home, id) is not none
+          or before.seal(was.crew_ids.away, id) is not none) {
+      after.fixtures.row(id) is some(fixture)
+        and fixture.plan == was.plan
+        and fixture.card == was.card
+        and fixture.status == was.status
+    }
+  }
+}
+
+// Whoever has a stake in a match has it for good.
+spec fn stakes_kept(before: State, after: State) -> Bool {
+  every id: Text {
+    every user_id: Text {
+      if before.fixtures.row(id) is some(was) and not before.is_neutral(user_id, id, was) {
+        after.fixtures.row(id) is some(fixture) and not after.is_neutral(user_id, id, fixture)
+      }
+    }
+  }
 }
 
 // ## What's true of every saved match

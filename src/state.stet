@@ -234,8 +234,9 @@ pub State is saved_state.Stored {
     )
     proved require kept_outcomes
 
-    // The rules above would be worth little if someone could make themselves neutral first.
+    // The harm that those rules are there to prevent, and the way round them.
     if not tx.skips_proof {
+      proved require contests_untouched_by(tx.user_id, before, after)
       proved require stakes_kept(before, after)
     }
   }
