@@ -8,6 +8,7 @@ The brief leaves these open. Each says what the app does until the owner decides
 - **What if a captain never seals?** Once the start time has passed, the referee can award a walkover to the crew that did. Until the referee does, a late lineup is still accepted.
 - **What is a newcomer rated?** 1000, whoever they are, since a captain who could choose a rating could hide anyone. So the margin only bites once there are results. The app can't tell that a "new" athlete is an old one under another name, and athletes can't move between crews.
 - **Should a corrected name show in a match that's already sealed?** No, since swapping two names would change its lineup. So a misspelling stays on those matches, while the roster and the ratings have the new name.
+- **Until when may an organizer rearrange their own crew's match?** Until either crew seals, since after that they could dodge a walkover. So a league whose only organizer is a captain needs a second one, even to move a match for rain or to appoint a late referee. The alternative is to trust them until the reveal.
 - **Does a captain who stands down still have a stake?** Yes, for good, in every match that the crew had by then, or an organizer could stand down for a minute and undo their own defeat. That goes for someone who was appointed by mistake too. If no organizer is left neutral, an admin has to make another.
 
 ## Rules that must always hold
@@ -18,7 +19,7 @@ The brief leaves these open. Each says what the app does until the owner decides
 - A **captain** keeps their own crew's roster and seals its lineups. Nobody captains two crews.
 - A match's **referee** records its absences and winners, and declares its result. Nobody else does.
 - An **organizer** adds crews, appoints captains and referees, schedules matches and calls them off, and can mend a roster or reopen a result. Only an **admin** makes someone an organizer.
-- Nobody referees or reopens a match that they have a stake in, or after the reveal moves it, changes its referee or calls it off. Nor do they rename an athlete who could be in one of its sealed lineups. Whoever has captained either crew since the match was scheduled has a stake, and never loses it.
+- Nobody referees or reopens a match that they have a stake in, or once either crew has sealed moves it, changes its referee or calls it off. Nor do they rename an athlete who could be in one of its sealed lineups. Whoever has captained either crew since the match was scheduled has a stake, and never loses it.
 
 ### Lineups
 - Until both lineups are sealed, nobody sees a lineup but the person who sealed it: not the other captain, the referee, an organizer or an admin.

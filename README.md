@@ -24,7 +24,7 @@ Anyone can join and follow the league, unless share/joining.stet says otherwise.
 | No mutation lets anyone but a match's neutral referee mark its card, and only between the reveal and the result. A walkover goes only to the one crew that sealed, and not before the start. | rules.stet | |
 | A duel is saved between the athletes whom the referee saw, with the winner that they named. An absence changes only that athlete, and the result that's declared is the one that they saw. | refereeing.stet | That their calls are accepted is only tested. |
 | No mutation lets anyone but an organizer change a crew, or schedule, move, call off or reopen a match, or anyone but its captain or an organizer change a roster. A match's crews, duels and margin never change. | rules.stet | That an allowed call is accepted is only tested. |
-| No mutation lets someone with a stake in a match reopen it, move it or call it off after the reveal, or rename an athlete who could be in one of its sealed lineups. | rules.stet | "Could be" goes by the saved times of joining and sealing. That those are right is only tested. |
+| No mutation lets someone with a stake in a match reopen it, or change its time, place, referee, card or outcome once either crew has sealed, or rename an athlete who could be in one of its sealed lineups. | rules.stet | "Could be" goes by the saved times of joining and sealing. That those are right is only tested. |
 | No mutation takes away anyone's stake in a match, even by replacing them as captain. | `stakes_kept` in rules.stet | A captain who stood down under an earlier release, without having sealed, isn't remembered. |
 | Ratings come from the declared matches alone, each counted once, in the order of their starts. Each duel that was fought moves the points that NOTES.md gives from its loser to the winner on the card, and none from anyone else. | `State.ratings`, ratings.stet, share/points.stet | The ranking, an athlete's history and the points beside a duel are made from these by code that's only tested. |
 | Each crew has one line in the standings, which adds up its declared results and walkovers and no other match. The lines are ranked by points, duel difference and duels won. | standings.stet, `fixtures.final_score` | The form column, and the order of crews that are level, are only tested. |

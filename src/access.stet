@@ -140,11 +140,13 @@ pub fn fixture_to_referee(db: State, user: User, id: Str) -> Fixture {
 }
 
 // Returns the match if the user may move it, change its referee or call it off. An organizer who is
-// also a captain may do that until the reveal, but not once they've seen what they're up against.
+// also a captain may do that until either crew seals. From then on, they could dodge a defeat or
+// hurry a walkover.
 pub fn fixture_to_rearrange(db: State, user: User, id: Str) -> Fixture {
   check_organizer(user)
   saved = open_fixture(db, id)
-  if db.is_revealed(id, saved) { check_neutral_organizer(db, user, id, saved) }
+  has_begun = Side.all.any(side => db.seal_on(id, saved, side) is not none)
+  if has_begun { check_neutral_organizer(db, user, id, saved) }
   saved
 }
 

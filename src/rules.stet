@@ -110,9 +110,10 @@ fn State.is_refereeing(self, user_id: Str, id: Str, fixture: Fixture) -> Bool {
 }
 
 fn State.may_rearrange(self, tx: saved_state.Tx, id: Str, fixture: Fixture) -> Bool {
+  is_unsealed = @envelope(id, fixture, :home) is none and @envelope(id, fixture, :away) is none
   by_organizer(tx)
     and fixture.status == :open
-    and (not @is_revealed(id, fixture) or @is_neutral(tx.user_id, id, fixture))
+    and (is_unsealed or @is_neutral(tx.user_id, id, fixture))
 }
 
 fn cards_kept(before: State, after: State, tx: saved_state.Tx) -> Bool {

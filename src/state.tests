@@ -239,7 +239,7 @@ test "a walkover goes to the only crew that sealed, and not before the start" {
   }
 }
 
-test "only a neutral organizer rearranges a revealed match, or reopens one" {
+test "only a neutral organizer rearranges a match that a crew has sealed for, or reopens one" {
   declared = with_derby(revealed(), it => { it.status = :declared })
   expect may_edit_derby(revealed(), "olga", it => { it.status = :called_off })
   expect may_edit_derby(declared, "olga", it => { it.status = :open })
@@ -248,7 +248,7 @@ test "only a neutral organizer rearranges a revealed match, or reopens one" {
   expect not may_edit_derby(declared, "olga", it => { it.status = :called_off })
   expect not may_edit_derby(declared, "olga", it => { it.plan.venue = "Elsewhere" })
 
-  var biased = revealed()
+  var biased = each(half_sealed(), revealed())
   biased.crews.put("wolves", crew_of("Wolves", "olga"))
   expect not may_edit_derby(biased, "olga", it => { it.status = :called_off })
   expect not may_edit_derby(biased, "olga", it => { it.plan.referee_id = "cy" })
