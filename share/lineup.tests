@@ -34,3 +34,10 @@ test "strongest first is legal under any margin" (ratings: List<u16>, margin: Ma
   ordered = ratings.map(rating => Int(rating)).sorted().reversed()
   expect ratings.is_empty() or find_fault(rated(ordered), margin) is none
 }
+
+// The server checks a lineup while every other save waits, and again each time that it starts.
+test "a lineup that is longer than any request could hold is checked at once" {
+  picks = rated(List.filled(150_000, 1000))
+  expect find_fault(picks, 50) is none
+  expect find_fault(picks + [picks[149_999]], 50) == Fault.twice(150_000)
+}
