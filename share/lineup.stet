@@ -56,9 +56,23 @@ pub fn find_fault(picks: [Pick], margin: Margin) -> Fault? {
   }
 
   if picks.is_empty() { return :empty }
+  var seen = Set<Text>(), weakest: Size = 0
   for at, pick in picks {
-    if picks[..at].any(upper => upper.athlete_id == pick.athlete_id) { return :twice(at) }
-    if weaker_above(picks, at, margin) is some(weaker) { return :hidden(at, weaker) }
+    invariant every id: Text {
+      seen.has(id) == picks[..at].any(upper => upper.athlete_id == id)
+    }
+
+    invariant weakest < max(at, 1) and every i in 0..at { picks[weakest].rating <= picks[i].rating }
+    invariant at == 0 or is_legal(picks[..at], margin)
+
+    if not seen.add(pick.athlete_id) { return :twice(at) }
+
+    // Whoever may go below the weakest so far may go below all of them.
+    if at > 0 and not may_go_below(pick, picks[weakest], margin) {
+      return :hidden(at, weaker_above(picks, at, margin) else panic("the weakest is too weak"))
+    }
+
+    if pick.rating < picks[weakest].rating { weakest = at }
   }
 
   none
