@@ -44,6 +44,16 @@ test "a name is on a roster once, even after its athlete retires" {
   })
 }
 
+test "an extra space or an invisible character doesn't make a name another athlete's" {
+  play(() => {
+    ravens = add_crew("Ravens", "ann", ["Al Roy"])
+    for name in ["Al  Roy", "Al\u{a0}Roy", "Al Roy\u{200b}"] {
+      expect refusal(ravens.captain, Server.rosters.add(ravens.id, name))
+        == "Al Roy is already on this roster."
+    }
+  })
+}
+
 test "a rival captain can read a roster, but not change it" with test_tabs {
   play(() => {
     (ravens, bo) = (add_crew("Ravens", "ann", ["Ada"]), add_crew("Wolves", "bo", []).captain)
