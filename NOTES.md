@@ -6,7 +6,7 @@ The brief leaves these open. Each says what the app does until the owner decides
 - **Does the margin cover reserves?** Yes. Reserves count as below every starter, in their order, so a strong athlete can't be hidden on the bench.
 - **Which reserve is "eligible"?** One who is present, hasn't taken a higher spot, and fits this spot: they're within the margin of everyone who dueled above it and of every starter listed below it. So a weak reserve can't stand in at the top, and that duel is forfeited.
 - **What if a captain never seals?** Once the start time has passed, the referee can award a walkover to the crew that did. Until the referee does, a late lineup is still accepted.
-- **What is a newcomer rated?** 1000, whoever they are, since a captain who could choose a rating could hide anyone. So the margin only bites once there are results. The app can't tell that a "new" athlete is an old one under another name, and athletes can't move between crews.
+- **What is a newcomer rated?** 1000, whoever they are, since a captain who could choose a rating could hide anyone. So the margin only bites once there are results. The app can't tell that a "new" athlete is an old one under another name, even one that only has a look-alike letter from another alphabet, and athletes can't move between crews.
 - **Should a corrected name show in a match that's already sealed?** No, since swapping two names would change its lineup. So a misspelling stays on those matches, while the roster and the ratings have the new name.
 - **Until when may an organizer rearrange their own crew's match?** Until either crew seals, since after that they could dodge a walkover. So a league whose only organizer is a captain needs a second one, even to move a match for rain or to appoint a late referee. The alternative is to trust them until the reveal.
 - **Does a captain who stands down still have a stake?** Yes, for good, in every match that the crew had by then, or an organizer could stand down for a minute and undo their own defeat. That goes for someone who was appointed by mistake too. If no organizer is left neutral, an admin has to make another.
@@ -42,7 +42,7 @@ The brief leaves these open. Each says what the app does until the owner decides
 ## Other rules that a user would notice
 - A sealed lineup belongs to the person who sealed it. If the crew changes captain, the new one can't read it until the reveal. If the match ends in a walkover or is called off first, it stays secret.
 - A captain can correct an athlete's name only until the crew next seals a lineup. After that it takes an organizer with no stake in any match that the crew has sealed for since the athlete joined.
-- Two crews can't share a name, and nor can two athletes of one crew, retired or not. Case is ignored.
+- Two crews can't share a name, and nor can two athletes of one crew, retired or not. Case, extra spaces and invisible characters are ignored.
 - Retiring an athlete doesn't take them out of a lineup that's already sealed. The referee marks them absent.
 - A match can't be scheduled for, or moved to, a time that has passed.
 - The referee can record as soon as the lineups are revealed, even before the start time.

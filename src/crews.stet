@@ -1,11 +1,11 @@
 // The league's crews. Organizers add them and appoint their captains.
 import calls { Edit }
-import unicode
 import server/backend { Staff, Tx, User }
 import ../share/colors { Color }
 import ./access
 import ./account
 import ./people
+import ./spelling
 import ./state { Crew, Fixtures, Name, Place, State }
 
 // Enough to name a crew and link to it.
@@ -74,8 +74,8 @@ fn remember_captain(edit fixtures: Fixtures, crew_id: Str, captain_id: Str) {
 
 fn checked_crew(db: State, id: Str, details: Details) -> Crew {
   Details { name, park, color, captain_id } = details
-  if db.crews.find(it => it.name, unicode.name_key(name)) is some((other_id, _))
-      and other_id != id {
+  namesake_ids = db.crews.all_with_key(it => it.spelling, spelling.key(name)).keys()
+  if namesake_ids.any(other_id => other_id != id) {
     fail calls.invalid("Another crew has that name.", field: "name")
   }
 

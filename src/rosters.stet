@@ -1,12 +1,12 @@
 // Each crew's athletes, whom its captain adds, renames and retires.
 import calls { Edit }
-import unicode
 import server/backend { Tx, User }
 import ./access
 import ./athletes
 import ./athletes { RatedAthlete }
 import ./crews
 import ./crews { ListedCrew }
+import ./spelling
 import ./state { Athlete, Name, State }
 
 // The athletes are strongest first.
@@ -60,9 +60,9 @@ export mutation set_retired(user: User, edit db: State, id: Text, is_retired: Bo
 
 // A retired athlete keeps their name, so adding them again doesn't reset their rating.
 fn check_name_is_free(db: State, crew_id: Str, id: Str, name: Str) {
-  key = (Text(crew_id), unicode.name_key(name))
-  (other_id, other) = db.athletes.find(it => it.name, key) else return
-  if other_id == id { return }
+  key = (Text(crew_id), spelling.key(name))
+  namesakes = db.athletes.all_with_key(it => it.spelling, key).to_list()
+  (_, other) = namesakes.first_where(((other_id, _)) => other_id != id) else return
   if other.is_retired {
     fail calls.invalid("{other.name} is retired from this crew. Bring them back instead.")
   }

@@ -16,6 +16,7 @@ import ../share/sides { Side, Sides }
 import ./ratings { Ratings, Win, wins_of, wins_on }
 import ./roles { Role }
 import ./scorecard { are_fair, Scorecard }
+import ./spelling
 
 // A form shows the message that follows each `where`.
 pub type UserName = Text
@@ -28,11 +29,15 @@ pub type Place = Text
   where not it.is_blank() and it.char_count() <= 80, "Enter a place of up to 80 characters."
 
 pub data Crew { name: Name, park: Place, color: Color, captain_id: Text? }
-pub data CrewIndexes { name: store.Index<Text>, captain: store.Index<Text> }
+
+// A new name has to have a `spelling` of its own, here and on a roster. Those indexes aren't unique,
+// or the server wouldn't start on older names that read alike.
+pub data CrewIndexes { name: store.Index<Text>, spelling: store.Index<Text>, captain: store.Index<Text> }
 
 pub CrewIndexes is store.Indexes<Text, Crew> {
   fn add_keys(edit self, _id: Text, crew: Crew) {
     @name.add_unique(unicode.name_key(crew.name))
+    @spelling.add(spelling.key(crew.name))
     if crew.captain_id is some(captain_id) { @captain.add_unique(captain_id) }
   }
 }
@@ -52,12 +57,13 @@ pub data Athlete {
 // The name that a match knows them by. If that could change, so could the lineup that people see.
 pub fn Athlete.name_in(self, fixture_id: Str) -> Name { @sealed_names.get(fixture_id) else @name }
 
-pub data AthleteIndexes { crew: store.Index<Text>, name: store.Index<(Text, Text)> }
+pub data AthleteIndexes { crew: store.Index<Text>, name: store.Index<(Text, Text)>, spelling: store.Index<(Text, Text)> }
 
 pub AthleteIndexes is store.Indexes<Text, Athlete> {
   fn add_keys(edit self, _id: Text, athlete: Athlete) {
     @crew.add(athlete.crew_id)
     @name.add_unique((athlete.crew_id, unicode.name_key(athlete.name)))
+    @spelling.add((athlete.crew_id, spelling.key(athlete.name)))
   }
 }
 
