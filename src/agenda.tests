@@ -3,6 +3,7 @@ import server/scenarios { TestClient }
 import ./account { joined, signed_in }
 import ./helpers { new_fixture, play_out, set_up_derby, set_up_revealed_derby }
 import ./main { play }
+import ./people
 import ./scheduling
 
 with scenarios
@@ -30,6 +31,14 @@ test "a match needs another referee if its own is made a captain" {
     derby = set_up_derby()
     derby.wolves.appoint(derby.rex_id)
     expect jobs(derby.rex) == [:seal] and jobs(signed_in("admin")) == [:appoint_referee]
+  })
+}
+
+test "a match needs another referee if its own is disabled" {
+  play(() => {
+    (derby, admin) = (set_up_revealed_derby(), signed_in("admin"))
+    admin.send(Server.people.set_disabled(derby.rex_id, true))
+    expect jobs(admin) == [:appoint_referee]
   })
 }
 
