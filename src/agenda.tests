@@ -1,10 +1,14 @@
+import calls { Edit }
 import test_tabs { css }
 import server/scenarios { TestClient }
 import ./account { joined, signed_in }
 import ./helpers { new_fixture, play_out, set_up_derby, set_up_revealed_derby }
 import ./main { play }
 import ./people
+import ./refereeing
 import ./scheduling
+import ./state { Plan }
+import ./boards
 
 with scenarios
 
@@ -39,6 +43,37 @@ test "a match needs another referee if its own is disabled" {
     (derby, admin) = (set_up_revealed_derby(), signed_in("admin"))
     admin.send(Server.people.set_disabled(derby.rex_id, true))
     expect jobs(admin) == [:appoint_referee]
+  })
+}
+
+type Turn = disable | enable | make_captain | replace_captain | promote | sack
+
+test "organizers are asked for a referee just when the match's own can't record" (
+  turns: [Turn; 3],
+) {
+  play(() => {
+    (derby, admin) = (set_up_revealed_derby(), signed_in("admin"))
+    (rex_id, wolves) = (derby.rex_id, derby.wolves)
+    var is_disabled = false
+    for turn in turns {
+      plan = admin.send(Server.boards.show(derby.id)).plan
+      if turn is :disable | :enable { is_disabled = turn == :disable }
+      match turn {
+        :disable | :enable => admin.send(Server.people.set_disabled(rex_id, is_disabled))
+        :make_captain => if not is_disabled { wolves.appoint(rex_id) }
+        :replace_captain => wolves.appoint(none)
+        :promote => admin.send(Server.people.set_role(rex_id, :organizer))
+        :sack => _ = admin.send(Server.scheduling.replan(derby.id, Edit.of(plan, Plan {
+          ..plan,
+          referee_id: none,
+        })))
+      }
+
+      rex = if is_disabled { copy derby.rex } else { signed_in("rex") }
+      marking = Server.refereeing.set_absent(derby.id, wolves.ids[0], true)
+      can_record = rex.post_call(marking).status() == 200
+      expect jobs(admin).has(:appoint_referee) != can_record
+    }
   })
 }
 
