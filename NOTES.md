@@ -47,6 +47,7 @@ The brief leaves these open. Each says what the app does until the owner decides
 - A match can't be scheduled for, or moved to, a time that has passed.
 - The referee can record as soon as the lineups are revealed, even before the start time.
 - An absent athlete who turns up can be marked present again, and gets their spot back unless it has been decided.
+- Organizers are asked for a referee for any open match that has none, or whose own is disabled or has a stake.
 - An invitation can't be withdrawn while a crew or a match names that person. They can be disabled instead.
 - A match has 1 to 9 duels and a margin of 0 to 1,000 points, which are 5 and 50 unless its organizer says otherwise.
 - A lineup can have any number of reserves. One with too few starters forfeits the lowest duels, and a spot that both crews leave empty scores for neither.

@@ -1,6 +1,6 @@
 import calls { Edit }
 import test_tabs { css }
-import server/scenarios { TestClient }
+import server/scenarios { becomes_true, TestClient }
 import ./account { joined, signed_in }
 import ./helpers { new_fixture, play_out, set_up_derby, set_up_revealed_derby }
 import ./main { play }
@@ -38,11 +38,13 @@ test "a match needs another referee if its own is made a captain" {
   })
 }
 
-test "a match needs another referee if its own is disabled" {
+test "a match needs another referee if its own is disabled" with test_tabs {
   play(() => {
     (derby, admin) = (set_up_revealed_derby(), signed_in("admin"))
+    tab = admin.open_tab("/")
     admin.send(Server.people.set_disabled(derby.rex_id, true))
     expect jobs(admin) == [:appoint_referee]
+    expect becomes_true(15s, () => tab.is_visible("This match needs a referee"))
   })
 }
 

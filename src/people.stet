@@ -50,9 +50,11 @@ export query list(staff: Staff) -> List<Person> {
   })
 }
 
+pub fn is_active(accounts: members.Members, id: Str) -> Bool { accounts.get(id)?.disabled == false }
+
 // Refuses to appoint someone who couldn't sign in.
 pub fn check_active(tx: Tx, id: Str) {
-  if tx.members.get(id)?.disabled != false {
+  if not is_active(tx.members, id) {
     fail calls.invalid("Choose someone who has an active account.")
   }
 }
