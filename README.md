@@ -15,6 +15,7 @@ Anyone can join and follow the league, unless share/joining.stet says otherwise.
 |-|-|-|
 | A lineup is handed out only to the person who sealed it until both are sealed, and then to everyone, just as it was sealed. | `access.lineup` | |
 | Only the match page and the referee's four calls are handed a lineup. Other code can't reach an envelope, even to compare it with a guess. | main.stet, package.stet, envelopes.stet | The compiler checks this. state.stet and its two parts hold the envelopes, so a function that's added there could still compare one. |
+| Sealing saves nothing about the picks outside the envelope, and no other call can seal, even in a copy of the data. | `lineups.seal`, main.stet | It doesn't cover the log, or the replies that Stet keeps for a retry. |
 | Until the reveal, what those five send to anyone else, refusals included, is the same whatever was sealed. | secrecy.stet | It doesn't cover how long a reply takes. |
 | No mutation changes or withdraws a sealed lineup, or changes the name that its match shows for an athlete. Only its captain seals one, and nobody seals both of a match. | state.stet, rules.stet, `boards.corner` | That a newly sealed lineup shows the latest names, and the names in the rows of duels, are only tested. |
 | A captain who may seal is refused exactly when their list is empty, has someone who isn't active on their roster, uses someone twice, or has anyone below a teammate who is weaker by more than the margin. Otherwise it's sealed as they sent it. | lineups.stet, `access.side_to_seal`, share/lineup.stet | |
@@ -25,7 +26,7 @@ Anyone can join and follow the league, unless share/joining.stet says otherwise.
 | No mutation lets anyone but a match's neutral referee mark its card, and only between the reveal and the result. A walkover goes only to the one crew that sealed, and not before the start. | rules.stet | |
 | A duel is saved between the athletes whom the referee saw, with the winner that they named. An absence changes only that athlete, and the result that's declared is the one that they saw. | refereeing.stet | That their calls are accepted is only tested. |
 | No mutation lets anyone but an organizer change a crew, or schedule, move, call off or reopen a match, or anyone but its captain or an organizer change a roster. A match's crews, duels and margin never change. | rules.stet | That an allowed call is accepted is only tested. |
-| No mutation lets someone with a stake in a match reopen it, or change its time, place, referee, card or outcome once either crew has sealed, or rename an athlete who could be in one of its sealed lineups. | rules.stet | "Could be" goes by the saved times of joining and sealing. That those are right is only tested. |
+| No mutation lets someone with a stake in a match reopen it, or change its time, place, referee, card or outcome once either crew has sealed, or rename an athlete who could be in one of its sealed lineups. | rules.stet | "Could be" goes by the server's clock at joining and at sealing, so it can be wrong if that's set back by over a minute. |
 | No mutation takes away anyone's stake in a match, even by replacing them as captain. | `stakes_kept` in rules.stet | A captain who stood down under an earlier release, without having sealed, isn't remembered. |
 | Ratings come from the declared matches alone, each counted once, in the order of their starts. Each duel that was fought moves the points that NOTES.md gives from its loser to the winner on the card, and none from anyone else. | `State.ratings`, ratings.stet, share/points.stet | The ranking, an athlete's history and the points beside a duel are made from these by code that's only tested. |
 | Each crew has one line in the standings, which adds up its declared results and walkovers and no other match. The lines are ranked by points, duel difference and duels won. | standings.stet, `fixtures.final_score` | The form column, and the order of crews that are level, are only tested. |

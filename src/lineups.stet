@@ -58,6 +58,13 @@ export mutation seal(
       }
   }
 
+  // Sealing leaves no trace of the picks outside the envelope, and doesn't look in the other one.
+  claim identical(db.names, old db.names)
+    and identical(db.crews, old db.crews)
+    and identical(db.athletes, old db.athletes)
+    and identical(db.fixtures, old db.fixtures)
+  claim never uses access.lineup
+
   side = access.side_to_seal(db, user, fixture_id)
   fixture = access.fixture(db, fixture_id)
   crew_id = fixture.crew_ids.on(side)

@@ -14,6 +14,7 @@ import server/private_rows
 import server/saved_state
 import ./access
 import ./boards
+import ./lineups
 import ./people
 import ./refereeing
 import ./routes
@@ -36,6 +37,9 @@ claim never uses access.lineup except [
   refereeing.undo,
   refereeing.declare,
 ]
+
+// Nothing else can seal, even in a copy of the data, where that would reveal the other lineup.
+claim never uses state.State.add_envelope except [lineups.seal]
 
 fn main() {
   system.private_file_modes()  // so that this machine's other users can't read what it saves

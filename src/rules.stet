@@ -23,8 +23,11 @@ fn crews_kept(before: State, after: State, tx: saved_state.Tx) -> Bool {
 fn rosters_kept(before: State, after: State, tx: saved_state.Tx) -> Bool {
   after.athletes.all_changes(before.athletes, (_, old_athlete, new_athlete) => {
     athlete = new_athlete else return false
-    (old_athlete is none or old_athlete?.crew_id == athlete.crew_id)
-      and (before.is_captain(tx.user_id, athlete.crew_id) or by_organizer(tx))
+    (if old_athlete is some(was) {
+      was.crew_id == athlete.crew_id
+    } else {
+      athlete.added_at == tx.now
+    }) and (before.is_captain(tx.user_id, athlete.crew_id) or by_organizer(tx))
   })
 }
 
@@ -71,6 +74,7 @@ fn sealers_kept(before: State, after: State, tx: saved_state.Tx) -> Bool {
       and crew_id == fixture.crew_ids.on(side)
       and before.is_captain(tx.user_id, crew_id)
       and envelope?.lineup.owner == tx.user_id
+      and envelope?.sealed_at == tx.now
       and after.envelope(fixture_id, fixture, side.other())?.lineup.owner != tx.user_id
   })
 }

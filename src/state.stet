@@ -30,9 +30,13 @@ pub type Place = Text
 
 pub data Crew { name: Name, park: Place, color: Color, captain_id: Text? }
 
-// A new name has to have a `spelling` of its own, here and on a roster. Those indexes aren't unique,
-// or the server wouldn't start on older names that read alike.
-pub data CrewIndexes { name: store.Index<Text>, spelling: store.Index<Text>, captain: store.Index<Text> }
+// A new name has to have a `spelling` of its own, here and on a roster. Those indexes aren't
+// unique, or the server wouldn't start on older names that read alike.
+pub data CrewIndexes {
+  name: store.Index<Text>,
+  spelling: store.Index<Text>,
+  captain: store.Index<Text>,
+}
 
 pub CrewIndexes is store.Indexes<Text, Crew> {
   fn add_keys(edit self, _id: Text, crew: Crew) {
@@ -57,7 +61,11 @@ pub data Athlete {
 // The name that a match knows them by. If that could change, so could the lineup that people see.
 pub fn Athlete.name_in(self, fixture_id: Str) -> Name { @sealed_names.get(fixture_id) else @name }
 
-pub data AthleteIndexes { crew: store.Index<Text>, name: store.Index<(Text, Text)>, spelling: store.Index<(Text, Text)> }
+pub data AthleteIndexes {
+  crew: store.Index<Text>,
+  name: store.Index<(Text, Text)>,
+  spelling: store.Index<(Text, Text)>,
+}
 
 pub AthleteIndexes is store.Indexes<Text, Athlete> {
   fn add_keys(edit self, _id: Text, athlete: Athlete) {

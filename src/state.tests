@@ -257,3 +257,13 @@ test "only a neutral organizer rearranges a match that a crew has sealed for, or
   stood_down = with_derby(declared, it => it.past_captain_ids.push("olga"))
   expect not may_edit_derby(stood_down, "olga", it => { it.status = :open })
 }
+
+test "an athlete joins, and a lineup is sealed, at the time of the change" {
+  later = Moment.epoch() + 1h
+  newcomer = Athlete { ..athlete_of("ravens", "Abe"), added_at: later }
+  expect not is_allowed("ann", db => db.athletes.put("abe", newcomer))
+  expect not is_allowed("ann", db => {
+    force_seal(edit db, "ann", "ravens", "ada")
+    _ = db.envelopes.update(("ravens", "derby"), it => { it.sealed_at = later })
+  })
+}
