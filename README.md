@@ -16,7 +16,7 @@ Anyone can join and follow the league, unless share/joining.stet says otherwise.
 | A lineup is handed out only to the person who sealed it until both are sealed, and then to everyone, just as it was sealed. | `access.lineup` | |
 | Only the match page and the referee's four calls are handed a lineup. Other code can't reach an envelope, even to compare it with a guess. | main.stet, package.stet, envelopes.stet | The compiler checks this. state.stet and its two parts hold the envelopes, so a function that's added there could still compare one. |
 | Sealing saves nothing about the picks outside the envelope, and no other call can seal, even in a copy of the data. | `lineups.seal`, main.stet | It doesn't cover the log, or the replies that Stet keeps for a retry. |
-| Until the reveal, what those five send to anyone else, refusals included, is the same whatever was sealed. | secrecy.stet | It doesn't cover how long a reply takes. |
+| Until the reveal, what those five send to anyone else, refusals included, is the same whatever was sealed. | secrecy.stet | It doesn't cover how long a reply takes, which was about 1.5 µs more for a lineup of 12 than for one of 1. |
 | No mutation changes or withdraws a sealed lineup, or changes the name that its match shows for an athlete. Only its captain seals one, and nobody seals both of a match. | state.stet, rules.stet, `boards.corner` | That a newly sealed lineup shows the latest names, and the names in the rows of duels, are only tested. |
 | A captain who may seal is refused exactly when their list is empty, has someone who isn't active on their roster, uses someone twice, or has anyone below a teammate who is weaker by more than the margin. Otherwise it's sealed as they sent it. | lineups.stet, `access.side_to_seal`, share/lineup.stet | |
 | The work of checking a lineup's order only grows in step with its length. | `find_fault` | It goes by Stet's model of steps, and doesn't cover the rest of sealing. |
@@ -31,10 +31,10 @@ Anyone can join and follow the league, unless share/joining.stet says otherwise.
 | Ratings come from the declared matches alone, each counted once, in the order of their starts. Each duel that was fought moves the points that NOTES.md gives from its loser to the winner on the card, and none from anyone else. | `State.ratings`, ratings.stet, share/points.stet | The ranking, an athlete's history and the points beside a duel are made from these by code that's only tested. |
 | Each crew has one line in the standings, which adds up its declared results and walkovers and no other match. The lines are ranked by points, duel difference and duels won. | standings.stet, `fixtures.final_score` | The form column, and the order of crews that are level, are only tested. |
 
-The server also checks the rules in rules.stet on every change. Apart from the scorecards, nothing checks rows that an earlier release saved.
+The server also checks the rules in rules.stet on every change, apart from its two `spec` ones about stakes, which are only proved. Apart from the scorecards, nothing checks rows that an earlier release saved.
 
 ## What's only tested
-Whatever the last column leaves out, that a visitor sees nothing, that only an admin gives roles, that nobody captains two crews, accounts, the lists of matches and duties, and all of the page. `stet test --thorough --scripts` plays each person's part in a browser, with races, stale screens, lost replies and crashes. One test seals two different lineups and checks that no route sends anybody else anything different. Another plays generated seasons on the server and on a plain model, and compares the duels, ratings and standings.
+Whatever the last column leaves out, that a visitor sees nothing, that only an admin gives roles, that nobody captains two crews, that no two crews or teammates have names that read alike, accounts, the lists of matches and duties, and all of the page. `stet test --thorough --scripts` plays each person's part in a browser, with races, stale screens, lost replies and crashes. One test seals two different lineups and checks that no route sends anybody else anything different. Another plays generated seasons on the server and on a plain model, and compares the duels, ratings and standings.
 
 ## Finding your way
 - share/ has what the page and the server both use, such as the lineup check.

@@ -10,6 +10,8 @@ import ./refereeing
 
 with scenarios
 
+const needs_another = "You have a stake in this match, so another organizer has to do that."
+
 test "a match needs two crews, a time to come and a neutral referee" {
   play(() => {
     (derby, admin) = (set_up_derby(), signed_in("admin"))
@@ -119,19 +121,16 @@ test "a captain can't get out of a match once they've seen the lineups, even as 
     // Standing down as captain doesn't help, since she sealed the lineup.
     admin.send(Server.people.set_role(derby.ravens.captain_id, :organizer))
     derby.ravens.appoint(none)
-    has_stake = "You have a stake in this match, so another organizer has to do that."
     expect not ann.send(Server.boards.show(derby.id)).may_rearrange
-    expect refusal(ann, Server.scheduling.call_off(seen)) == has_stake
+    expect refusal(ann, Server.scheduling.call_off(seen)) == needs_another
     plan = ann.send(Server.boards.show(derby.id)).plan
     sacking = Server.scheduling.replan(derby.id, Edit.of(plan, Plan { ..plan, referee_id: none }))
-    expect refusal(ann, sacking) == has_stake
+    expect refusal(ann, sacking) == needs_another
     play_out(derby.rex, derby.id, [:away, :away, :away])
     expect not ann.send(Server.boards.show(derby.id)).may_reopen
-    expect refusal(ann, Server.scheduling.reopen(seen)) == has_stake
+    expect refusal(ann, Server.scheduling.reopen(seen)) == needs_another
   })
 }
-
-const needs_another = "You have a stake in this match, so another organizer has to do that."
 
 test "an organizer who lost by walkover can't stand down as captain to reopen the match" {
   play(() => {
