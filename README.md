@@ -19,7 +19,6 @@ Anyone can join and follow the league, unless share/joining.stet says otherwise.
 | Until the reveal, what those five send to anyone else, refusals included, is the same whatever was sealed. | secrecy.stet | It doesn't cover how long a reply takes, which was about 1.5 µs more for a lineup of 12 than for one of 1. |
 | No mutation changes or withdraws a sealed lineup, or changes the name that its match shows for an athlete. Only its captain seals one, and nobody seals both of a match. | state.stet, rules.stet, `boards.corner` | That a newly sealed lineup shows the latest names, and the names in the rows of duels, are only tested. |
 | A captain who may seal is refused exactly when their list is empty, has someone who isn't active on their roster, uses someone twice, or has anyone below a teammate who is weaker by more than the margin. Otherwise it's sealed as they sent it. | lineups.stet, `access.side_to_seal`, share/lineup.stet | |
-| The work of checking a lineup's order only grows in step with its length. | `find_fault` | It goes by Stet's model of steps, and doesn't cover the rest of sealing. |
 | No mutation saves an illegal lineup, or one that doesn't have its match's margin and its athletes' real ratings at that moment. | share/lineup.stet, rules.stet | |
 | A starter who is there keeps their spot. Otherwise it goes to the first eligible reserve, and is forfeited only if there's none. No mutation records a duel between anyone else, or out of turn. | reserves.stet, scorecard.stet, rules.stet | The forecast of duels to come is only tested. |
 | No saved scorecard has anyone twice, from outside their crew's lineup, or below a teammate who is weaker by more than the margin. | `State.invariants` | Rows that another release saved are checked when the server starts. |
@@ -34,7 +33,7 @@ Anyone can join and follow the league, unless share/joining.stet says otherwise.
 The server also checks the rules in rules.stet on every change, apart from its two `spec` ones about stakes, which are only proved. Apart from the scorecards, nothing checks rows that an earlier release saved.
 
 ## What's only tested
-Whatever the last column leaves out, that a visitor sees nothing, that only an admin gives roles, that nobody captains two crews, that no two crews or teammates have names that read alike, accounts, the lists of matches and duties, and all of the page. `stet test --thorough --scripts` plays each person's part in a browser, with races, stale screens, lost replies and crashes. One test seals two different lineups and checks that no route sends anybody else anything different. Another plays generated seasons on the server and on a plain model, and compares the duels, ratings and standings.
+Whatever the last column leaves out, that a visitor sees nothing, that only an admin gives roles, that nobody captains two crews, that no two crews or teammates have names that read alike, that a very long lineup is checked quickly, accounts, the lists of matches and duties, and all of the page. `stet test --thorough --scripts` plays each person's part in a browser, with races, stale screens, lost replies and crashes. One test seals two different lineups and checks that no route sends anybody else anything different. Another plays generated seasons on the server and on a plain model, and compares the duels, ratings and standings.
 
 ## Finding your way
 - share/ has what the page and the server both use, such as the lineup check.

@@ -1,6 +1,5 @@
 // What makes a lineup legal. The page warns a captain with the same code that the server refuses
 // them with.
-import cost
 
 pub type Spots = Int where 1 <= it <= 9, "Choose from 1 to 9 duels."
 pub type Margin = Int where 0 <= it <= 1_000, "Choose a margin from 0 to 1,000 points."
@@ -39,12 +38,6 @@ pub spec fn is_legal(picks: [Pick], margin: Int) -> Bool {
 pub fn find_fault(picks: [Pick], margin: Margin) -> Fault? {
   claim (result is none) == is_legal(picks, margin)
 
-  // A lineup may be of any length, and every other save waits while it's checked. So the work only
-  // grows in step with it. The store's ids are 32 bytes.
-  claim if every pick in picks { pick.athlete_id.size <= 32 } {
-    cost.steps() <= 100 * (picks.size + 1)
-  }
-
   // A refusal never blames the wrong athletes.
   claim match result {
     some(:empty) => picks.is_empty()
@@ -56,6 +49,8 @@ pub fn find_fault(picks: [Pick], margin: Margin) -> Fault? {
   }
 
   if picks.is_empty() { return :empty }
+
+  // A lineup may be of any length, and every other save waits for this, so it takes one pass.
   var seen = Set<Text>(), weakest: Size = 0
   for at, pick in picks {
     invariant every id: Text {

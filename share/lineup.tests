@@ -37,7 +37,11 @@ test "strongest first is legal under any margin" (ratings: List<u16>, margin: Ma
 
 // The server checks a lineup while every other save waits, and again each time that it starts.
 test "a lineup that is longer than any request could hold is checked at once" {
-  picks = rated(List.filled(150_000, 1000))
+  // The ratings are level or falling, and smooth or jagged.
+  (slope, tooth) = (each(0, 1), each(1, 50))
+  picks = rated(List.filled_by(150_000, i => 1000 - slope * i + i % tooth))
   expect find_fault(picks, 50) is none
+  ringer = Pick { athlete_id: "ringer", rating: 1051 }
+  expect find_fault(picks + [ringer], 50) == Fault.hidden(150_000, 0)
   expect find_fault(picks + [picks[149_999]], 50) == Fault.twice(150_000)
 }
