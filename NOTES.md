@@ -5,14 +5,7 @@ The brief leaves these open. Each says what the app does until the owner decides
 
 - **May an organizer who captains a crew use their other powers against its rival?** Yes, so only make a captain an organizer if the league trusts them. They can retire the rival's athletes, disable its captain or the referee, or bring the start forward before anyone has sealed. They can even make themselves its captain and seal a hopeless lineup, which can't be withdrawn, so a neutral organizer has to call the match off. The alternative is that nobody may be both.
 - **Should a lineup be checked again when ratings move?** No, since it can't be changed. So a captain who seals weeks ahead, or while a result is reopened, can hide an athlete whose wins aren't counted at that moment. The alternative is to allow sealing only once the crew's earlier matches are over.
-- **Does the margin cover reserves?** Yes. Reserves count as below every starter, in their order, so a strong athlete can't be hidden on the bench.
-- **Which reserve is "eligible"?** One who is present, hasn't taken a higher spot, and fits this spot: they're within the margin of everyone who dueled above it and of every starter listed below it. So a weak reserve can't stand in at the top, and that duel is forfeited. That holds even if the starters below are absent too, since they may turn up. The alternative is to count only those who are there.
-- **What if a captain never seals?** Once the start time has passed, the referee can award a walkover to the crew that did. Until the referee does, a late lineup is still accepted. If a match that was called off is reopened after its start, the walkover is due at once, unless an organizer moves it.
-- **What is a newcomer rated?** 1000, whoever they are, since a captain who could choose a rating could hide anyone. So the margin only bites once there are results. The app can't tell that a "new" athlete is an old one under another name, even one that only has a look-alike letter from another alphabet, and athletes can't move between crews.
-- **Should a corrected name show in a match that's already sealed?** No, since swapping two names would change its lineup. So a misspelling stays on those matches, while the roster and the ratings have the new name.
 - **Is there a limit on a roster?** No, so a captain who adds 50,000 athletes makes everyone's first screen load 10 MB, until they're all retired. The alternative is a cap of a few hundred.
-- **Until when may an organizer rearrange their own crew's match?** Until either crew seals, since after that they could dodge a walkover. So a league whose only organizer is a captain needs a second one, even to move a match for rain or to appoint a late referee. The alternative is to trust them until the reveal.
-- **Does a captain who stands down still have a stake?** Yes, for good, in every match that the crew had by then, or an organizer could stand down for a minute and undo their own defeat. That goes for someone who was appointed by mistake too. If no organizer is left neutral, an admin has to make another.
 
 ## Rules that must always hold
 
@@ -54,7 +47,16 @@ The brief leaves these open. Each says what the app does until the owner decides
 - An invitation can't be withdrawn while a crew or a match names that person. They can be disabled instead.
 - A match has 1 to 9 duels and a margin of 0 to 1,000 points, which are 5 and 50 unless its organizer says otherwise.
 - A lineup can have any number of reserves. One with too few starters forfeits the lowest duels, and a spot that both crews leave empty scores for neither.
-- A captain's unsealed draft stays in that browser tab, and is gone after a reload.
 - A won match earns 3 points and a draw 1. Ties go by duel difference and then by duels won, and crews that are still level share a rank. A walkover counts as winning every duel.
 - A duel moves 20 rating points between equals, and one more or fewer for each full 20 that the loser was above or below the winner, from 1 to 39.
 - Results count toward ratings in the order of their matches' start times, and then of when they were scheduled. Correcting one changes the ratings after it, but not a lineup that's already sealed.
+
+### Decided by the owner
+- The margin covers reserves. They count as below every starter, in their order, so a strong athlete can't be hidden on the bench.
+- A reserve is "eligible" if they're present, haven't taken a higher spot, and fit this spot: they're within the margin of everyone who dueled above it and of every starter listed below it. So a weak reserve can't stand in at the top, and that duel is forfeited. That holds even if the starters below are absent too, since they may turn up.
+- If a captain never seals, the referee can award a walkover to the crew that did, once the start time has passed. Until the referee does, a late lineup is still accepted. If a match that was called off is reopened after its start, the walkover is due at once, unless an organizer moves it.
+- A newcomer is rated 1000, whoever they are, so the margin only bites once there are results. The app doesn't try to recognize an athlete who returns under another name, even one that only has a look-alike letter from another alphabet, and athletes can't move between crews.
+- A corrected name doesn't show in a match that's already sealed, since swapping two names would change its lineup. The roster and the ratings have the new name.
+- An organizer with a stake in a match may rearrange it only until either crew seals. After that it takes another organizer, even to move it for rain or to appoint a late referee.
+- A captain who stands down keeps a stake, for good, in every match that the crew had by then. That goes for someone who was appointed by mistake too. If no organizer is left neutral, an admin has to make another.
+- A captain's unsealed draft stays in that browser tab, and is gone after a reload.
