@@ -79,6 +79,29 @@ fn sealers_kept(before: State, after: State, tx: saved_state.Tx) -> Bool {
   })
 }
 
+// Whether a crew has an earlier match that isn't over. Ids go in the order of scheduling.
+fn State.is_waiting(self, crew_id: Str, id: Str, fixture: Fixture) -> Bool {
+  starts_at = fixture.plan.starts_at
+  @fixtures.all_with_key(it => it.crew, crew_id).to_list().any(((other_id, other)) => {
+    other.status == :open
+      and (other.plan.starts_at < starts_at
+        or (other.plan.starts_at == starts_at and other_id < id))
+  })
+}
+
+fn turns_kept(before: State, after: State) -> Bool {
+  after.envelopes.all_changes(before.envelopes, (key, _, _) => {
+    (crew_id, id) = key
+    before.fixtures.get(id) is some(fixture) and not before.is_waiting(crew_id, id, fixture)
+  })
+    and after.fixtures.all_changes(before.fixtures, (id, old_fixture, new_fixture) => {
+      (some(was), some(fixture)) = (old_fixture, new_fixture) else return true
+      :walkover(winner) = fixture.status else return true
+      fixture.status == was.status
+        or not before.is_waiting(was.crew_ids.on(winner.other()), id, was)
+    })
+}
+
 // Lineup's own type sees to the order, but it has to take the margin and the ratings on trust.
 fn picks_kept(before: State, after: State) -> Bool {
   after.envelopes.all_changes(before.envelopes, (key, _, envelope) => {
@@ -182,6 +205,27 @@ spec fn stakes_kept(before: State, after: State) -> Bool {
     every user_id: Text {
       if before.fixtures.row(id) is some(was) and not before.is_neutral(user_id, id, was) {
         after.fixtures.row(id) is some(fixture) and not after.is_neutral(user_id, id, fixture)
+      }
+    }
+  }
+}
+
+// ## The harm of sealing early
+
+// A new lineup is checked against every earlier result of its crew: each match that starts sooner
+// is either in the ratings, or has ended in a way that moves none.
+spec fn no_result_missed(before: State, after: State) -> Bool {
+  every crew_id: Text {
+    every id: Text {
+      every earlier_id: Text {
+        if before.seal(crew_id, id) is none
+            and after.seal(crew_id, id) is not none
+            and before.fixtures.row(id) is some(fixture)
+            and before.fixtures.row(earlier_id) is some(earlier)
+            and (earlier.crew_ids.home == crew_id or earlier.crew_ids.away == crew_id)
+            and earlier.plan.starts_at < fixture.plan.starts_at {
+          earlier.status is :declared | :walkover(_) | :called_off
+        }
       }
     }
   }

@@ -224,6 +224,12 @@ pub State is saved_state.Stored {
     )
     proved require kept_sealers
 
+    kept_turns = tx.keeps_rule(
+      "a crew neither seals nor loses by walkover while it has an earlier match that isn't over",
+      turns_kept(before, after),
+    )
+    proved require kept_turns
+
     kept_picks = tx.keeps_rule(
       "a lineup has its match's terms, and its crew's active athletes at their real ratings",
       picks_kept(before, after),
@@ -252,6 +258,7 @@ pub State is saved_state.Stored {
     if not tx.skips_proof {
       proved require contests_untouched_by(tx.user_id, before, after)
       proved require stakes_kept(before, after)
+      proved require no_result_missed(before, after)
     }
   }
 

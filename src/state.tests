@@ -175,6 +175,34 @@ test "only its captain seals a crew's lineup, and nobody seals both" {
   expect not may_edit(before, "ann", db => force_seal(edit db, "ann", "wolves", "bea"))
 }
 
+// Adds a match between the Owls and another crew, which starts this long after the derby.
+fn with_match(take db: State, id: Str, crew_id: Str, delay: Duration, status: Status) -> State {
+  var other = Fixture { ..derby(), crew_ids: Sides { home: "owls", away: Text(crew_id) }, status }
+  other.plan.starts_at += delay
+  db.fixtures.insert(id, other)
+  db
+}
+
+test "a crew neither seals nor loses by walkover while it has an earlier match that isn't over" {
+  // By their ids, "a" was scheduled before the derby, and "z" after it.
+  cases: List<(Str, Str, Duration, Status, Bool)> = [
+    ("z", "wolves", -1ms, :open, false),
+    ("a", "wolves", 0ms, :open, false),
+    ("z", "wolves", 0ms, :open, true),
+    ("a", "wolves", 1ms, :open, true),
+    ("a", "ravens", -1ms, :open, true),
+    ("a", "wolves", -1ms, :declared, true),
+    ("a", "wolves", -1ms, :walkover(:home), true),
+    ("a", "wolves", -1ms, :called_off, true),
+  ]
+
+  for (id, crew_id, delay, status, is_their_turn) in cases {
+    before = with_match(half_sealed(), id, crew_id, delay, status)
+    expect may_edit(before, "bo", db => force_seal(edit db, "bo", "wolves", "bea")) == is_their_turn
+    expect may_edit_derby(before, "rex", it => { it.status = :walkover(:home) }) == is_their_turn
+  }
+}
+
 test "a lineup has its match's terms, and its crew's active athletes at their real ratings" {
   expect not is_allowed("ann", db => force_seal(edit db, "ann", "ravens", each("bea", "nobody")))
   expect not is_allowed("ann", db => force_seal(edit db, "ann", "ravens", "ada", rating: 999))
