@@ -4,7 +4,6 @@
 The brief leaves these open. Each says what the app does until the owner decides otherwise.
 
 - **May an organizer who captains a crew use their other powers against its rival?** Yes, so only make a captain an organizer if the league trusts them. They can retire the rival's athletes, disable its captain or the referee, or bring the start forward before anyone has sealed. They can even make themselves its captain and seal a hopeless lineup, which can't be withdrawn, so a neutral organizer has to call the match off. The alternative is that nobody may be both.
-- **Should a lineup be checked again when ratings move?** No, since it can't be changed. So a captain who seals weeks ahead, or while a result is reopened, can hide an athlete whose wins aren't counted at that moment. The alternative is to allow sealing only once the crew's earlier matches are over.
 - **Is there a limit on a roster?** No, so a captain who adds 50,000 athletes makes everyone's first screen load 10 MB, until they're all retired. The alternative is a cap of a few hundred.
 
 ## Rules that must always hold
@@ -21,6 +20,8 @@ The brief leaves these open. Each says what the app does until the owner decides
 - Until both lineups are sealed, nobody sees a lineup but the person who sealed it: not the other captain, the referee, an organizer or an admin.
 - Both lineups appear to everyone at the moment that the second is sealed.
 - A sealed lineup is never changed or withdrawn, and nor are the names in it. A match shows each athlete under the name that they had when their crew sealed.
+- A crew is **waiting** in a match while it has an earlier one that isn't over: declared, awarded as a walkover or called off, and not reopened since. "Earlier" goes by start time, and then by which was scheduled first. A crew that's waiting never seals, and no walkover is awarded against it. Each crew is judged alone.
+- A sealed lineup stands whatever is later scheduled, moved, reopened or corrected, and its match is revealed and refereed as usual.
 - One person never seals both lineups of a match.
 - No lineup puts an athlete below a teammate who is rated weaker by more than the match's margin.
 - No lineup uses anyone twice.
@@ -40,6 +41,7 @@ The brief leaves these open. Each says what the app does until the owner decides
 - A captain can correct an athlete's name only until the crew next seals a lineup. After that it takes an organizer with no stake in any match that the crew has sealed for since the athlete joined.
 - Two crews can't share a name, and nor can two athletes of one crew, retired or not. Case, extra spaces and invisible characters are ignored.
 - Retiring an athlete doesn't take them out of a lineup that's already sealed. The referee marks them absent.
+- A waiting crew's refusal names the earliest match that it waits for, by its crews and its start in UTC. A captain's duties ask only for a lineup that they can seal now.
 - A match can't be scheduled for, or moved to, a time that has passed.
 - The referee can record as soon as the lineups are revealed, even before the start time.
 - An absent athlete who turns up can be marked present again, and gets their spot back unless it has been decided.
@@ -54,7 +56,7 @@ The brief leaves these open. Each says what the app does until the owner decides
 ### Decided by the owner
 - The margin covers reserves. They count as below every starter, in their order, so a strong athlete can't be hidden on the bench.
 - A reserve is "eligible" if they're present, haven't taken a higher spot, and fit this spot: they're within the margin of everyone who dueled above it and of every starter listed below it. So a weak reserve can't stand in at the top, and that duel is forfeited. That holds even if the starters below are absent too, since they may turn up.
-- If a captain never seals, the referee can award a walkover to the crew that did, once the start time has passed. Until the referee does, a late lineup is still accepted. If a match that was called off is reopened after its start, the walkover is due at once, unless an organizer moves it.
+- If a captain never seals, the referee can award a walkover to the crew that did, once the start time has passed and the late crew isn't waiting. Until the referee does, a late lineup is still accepted. If a match that was called off is reopened after its start, the walkover is due at once, unless an organizer moves it.
 - A newcomer is rated 1000, whoever they are, so the margin only bites once there are results. The app doesn't try to recognize an athlete who returns under another name, even one that only has a look-alike letter from another alphabet, and athletes can't move between crews.
 - A corrected name doesn't show in a match that's already sealed, since swapping two names would change its lineup. The roster and the ratings have the new name.
 - An organizer with a stake in a match may rearrange it only until either crew seals. After that it takes another organizer, even to move it for rain or to appoint a late referee.

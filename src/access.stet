@@ -7,6 +7,7 @@ import ../share/lineup { Lineup }
 import ../share/sides { Side, Sides }
 import ./roles { Role }
 import ./state { Athlete, Crew, Fixture, Seal, State }
+import ./turns
 
 pub fn is_organizer(user: User) -> Bool { user.role >= Role.organizer.rank() }
 
@@ -235,7 +236,7 @@ pub fn side_to_seal(db: State, user: User, id: Str) -> Side {
     db.fixtures.row(id) is some(found) and may_seal(db, user.id, id, found, result)
   }
 
-  // A captain of just one side is never turned away from an open match.
+  // A captain of just one side is never turned away from an open match whose turn has come.
   claim every side: Side {
     if db.fixtures.row(id) is some(found)
         and may_seal(db, user.id, id, found, side)
@@ -257,6 +258,12 @@ pub fn side_to_seal(db: State, user: User, id: Str) -> Side {
     )
   }
 
+  if turns.awaited(db.fixtures, saved.crew_ids.on(side), id, saved) is some((_, earlier)) {
+    fail calls.invalid(
+      "You can't seal until your crew's earlier match is over: {turns.title(db, earlier)}."
+    )
+  }
+
   side
 }
 
@@ -266,4 +273,5 @@ spec fn may_seal(db: State, user_id: Str, id: Str, saved: Fixture, side: Side) -
     and db.crews.row(own_id)?.captain_id == user_id
     and db.seal(own_id, id) is none
     and db.seal(rival_id, id)?.sealer_id != user_id
+    and not turns.is_waiting(db.fixtures, own_id, id, saved)
 }

@@ -2,6 +2,7 @@ import server/access_test { Customer }
 import server/scenarios { anonymous, TestClient, wait }
 import server/two_worlds
 import ./account { joined, signed_in }
+import ./crews { crew_named }
 import ./helpers { add_crew, new_fixture, seen_by, set_up_derby }
 import ./main { play }
 import ./people { invited }
@@ -102,10 +103,20 @@ fn set_up_matches(name: Str, admin: TestClient) -> List<TestClient> {
   var wanted = new_fixture(crew, rival, referee_id)
   wanted.terms.spots = 1
   wanted.plan.starts_at = Clock.now() + 10s
-  ids = List.filled_by(4, _ => admin.send(Server.scheduling.add(wanted)))
-  for id in ids[1..] { crew.seal(id, [0, 1]) }
-  for id in ids[2..] { rival.seal(id, [0]) }
-  referee.send(Server.refereeing.record(seen_by(referee, ids[3]), :home))
+  for stage in reverse 1..=3 {
+    id = admin.send(Server.scheduling.add(wanted))
+    crew.seal(id, [0, 1])
+    if stage >= 2 { rival.seal(id, [0]) }
+    if stage == 3 {
+      referee.send(Server.refereeing.record(seen_by(referee, id), :home))
+    }
+
+    wanted.plan.starts_at -= 1s  // so that the next match doesn't wait for this one
+  }
+
+  // The rival isn't in this one, so it can still seal the last, or lose that by walkover.
+  wanted.away_id = admin.send(Server.crews.add(crew_named("{name}'s guest")))
+  _ = admin.send(Server.scheduling.add(wanted))
   wait(10s)
   _ = crew.captain.send(Server.rosters.add(crew.id, "{name}'s newcomer"))
   [crew.captain, rival.captain, referee]

@@ -11,6 +11,7 @@ import ./refereeing { Progress }
 import ./reserves
 import ./scorecard { Scorecard }
 import ./state { Fixture, Plan, State }
+import ./turns
 
 // An athlete in a lineup, at the rating that they were sealed with.
 pub data Entry { key id: Text, name: Text, rating: Int, is_absent: Bool, has_dueled: Bool }
@@ -84,7 +85,9 @@ fn referee_job(db: State, user: User, id: Str, fixture: Fixture) -> RefereeJob? 
     return :score(refereeing.progress(id, fixture.card, lineups))
   }
 
-  if refereeing.only_side_sealed(db, id, fixture) is some(side) { :walkover(side) } else { :wait }
+  winner = refereeing.only_side_sealed(db, id, fixture) else return :wait
+  loser_id = fixture.crew_ids.on(winner.other())
+  if turns.awaited(db.fixtures, loser_id, id, fixture) is none { :walkover(winner) } else { :wait }
 }
 
 fn corner(db: State, user: User, id: Str, fixture: Fixture, side: Side) -> Corner {

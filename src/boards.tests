@@ -2,16 +2,15 @@ import calls { Edit }
 import test_tabs { css }
 import server/scenarios { TestClient, becomes_true, kill, start }
 import ./account { signed_in }
-import ./helpers { new_fixture, refusal, set_up_derby, TestCrew }
+import ./helpers { refusal, schedule, set_up_derby, TestCrew }
 import ./main { play }
 import ./refereeing
 import ./rosters
-import ./scheduling
 
 with scenarios
 
 // The names in each lineup that the client is sent, or "?" if they aren't sent it.
-fn lineups_seen(client: TestClient, id: Str) -> List<Text> {
+pub fn lineups_seen(client: TestClient, id: Str) -> List<Text> {
   corners = client.send(Server.boards.show(id)).corners
   Side.all.map(
     side => corners.on(side).lineup.map(all => all.map(it => it.name).join(" ")) else "?"
@@ -48,18 +47,18 @@ test "a match keeps the names that were sealed, and only a later lineup has the 
   play(() => {
     (derby, admin) = (set_up_derby(), signed_in("admin"))
     (ravens, wolves, rex) = (derby.ravens, derby.wolves, derby.rex)
-    later_id = admin.send(Server.scheduling.add(new_fixture(ravens, wolves, derby.rex_id)))
 
     // One swap comes before the reveal, and one after it.
     ravens.seal(derby.id, [0, 1])
     swap_names(admin, ravens, "Ada", "Abe")
     wolves.seal(derby.id, [0, 1])
     swap_names(admin, wolves, "Bea", "Ben")
-    for crew in [ravens, wolves] { crew.seal(later_id, [0, 1]) }
+    other_id = schedule(ravens, wolves, derby.rex_id, 1h)
+    for crew in [ravens, wolves] { crew.seal(other_id, [0, 1]) }
     kill()
     start([])
     expect lineups_seen(rex, derby.id) == ["Ada Abe", "Bea Ben"]
-    expect lineups_seen(rex, later_id) == ["Abe Ada", "Ben Bea"]
+    expect lineups_seen(rex, other_id) == ["Abe Ada", "Ben Bea"]
 
     rex.send(Server.refereeing.set_absent(derby.id, ravens.ids[0], true))
     top = rex.send(Server.boards.show(derby.id)).duels[0].slots

@@ -52,6 +52,18 @@ pub fn new_fixture(home: TestCrew, away: TestCrew, referee_id: Text?) -> NewFixt
   }
 }
 
+// Has the admin schedule a match that starts after `delay`, and returns its id.
+pub fn schedule(home: TestCrew, away: TestCrew, referee_id: Text?, delay: Duration) -> Text {
+  var wanted = new_fixture(home, away, referee_id)
+  wanted.plan.starts_at = Clock.now() + delay
+  signed_in("admin").send(Server.scheduling.add(wanted))
+}
+
+pub fn move_to(organizer: TestClient, id: Str, starts_at: Moment) {
+  was = organizer.send(Server.boards.show(id)).plan
+  _ = organizer.send(Server.scheduling.replan(id, Edit.of(was, Plan { ..was, starts_at })))
+}
+
 // The call that seals the crew's athletes who are at these positions in `ids`.
 pub fn TestCrew.sealing(self, fixture_id: Str, order: [Int]) -> ExportCall<()> {
   Server.lineups.seal(fixture_id, order.map(at => @ids[at]))

@@ -70,6 +70,7 @@ export mutation seal(
   crew_id = fixture.crew_ids.on(side)
   lineup = checked_lineup(db, crew_id, fixture.terms, athlete_ids)
   db.add_envelope(crew_id, fixture_id, Seal { sealer_id: user.id, sealed_at: tx.now }, lineup)
+  prove db.sealed_lineup(crew_id, fixture_id) is some(kept) and identical(kept, lineup)
 }
 
 fn checked_lineup(db: State, crew_id: Str, terms: Terms, athlete_ids: [Text]) -> Lineup {

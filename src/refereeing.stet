@@ -7,6 +7,7 @@ import ../share/sides { Side, Sides }
 import ./access
 import ./scorecard { next_duel_is_fair, Scorecard }
 import ./state { Fixture, State }
+import ./turns
 
 // How far a match had got on the referee's screen. Each decision brings it back, so that a tap on
 // a screen that's behind can't give the win to another athlete, or undo the wrong duel.
@@ -120,6 +121,13 @@ export mutation award_walkover(user: User, edit db: State, edit tx: Tx, fixture_
   fixture = access.fixture_to_referee(db, user, fixture_id)
   winner = only_side_sealed(db, fixture_id, fixture)
     else fail calls.invalid("A walkover is only for when one crew has sealed and the other hasn't.")
+  loser_id = fixture.crew_ids.on(winner.other())
+  if turns.awaited(db.fixtures, loser_id, fixture_id, fixture) is some((_, earlier)) {
+    fail calls.invalid(
+      "The other crew can't seal until its earlier match is over: {turns.title(db, earlier)}."
+    )
+  }
+
   if tx.now < fixture.plan.starts_at {
     fail calls.invalid("The other captain has until the start to seal their lineup.")
   }

@@ -7,7 +7,7 @@ import ../share/sides { Side, Sides }
 import ./account { signed_in }
 import ./athletes
 import ./boards
-import ./helpers { add_crew, new_fixture, refusal, seen_by, TestCrew }
+import ./helpers { add_crew, move_to, new_fixture, refusal, seen_by, TestCrew }
 import ./main { play }
 import ./people { invited }
 import ./refereeing
@@ -92,14 +92,27 @@ fn seal(crew: TestCrew, first: Int, id: Str, choice: Choice, ratings: [Int]) -> 
 
 data League { crews: Sides<TestCrew>, ids: List<Text>, rex: TestClient, rex_id: Text }
 
-fn League.play_game(self, game: Game, starts_at: Moment, ratings: [Int]) -> Played {
+fn League.play_game(self, game: Game, starts_at: Moment, season: [Played]) -> Played {
   (admin, rex) = (signed_in("admin"), @rex)
+  ratings = histories(season).map(it => latest(it))
   var wanted = new_fixture(@crews.home, @crews.away, @rex_id)
   wanted.terms.margin = margin
   wanted.plan.starts_at = starts_at
   id = admin.send(Server.scheduling.add(wanted))
+
+  // If the crews are waiting, the match is put first while they seal, and then moved back.
+  is_held_up = season.any(it => it.game.ending == :left_open and it.game.hour <= game.hour)
+  if is_held_up {
+    for crew in [@crews.home, @crews.away] {
+      expect refusal(crew.captain, crew.sealing(id, [0])).starts_with("You can't seal until")
+    }
+
+    move_to(admin, id, Clock.now() + 1h)
+  }
+
   home_lineup = seal(@crews.home, 0, id, game.home, ratings)
   away_lineup = seal(@crews.away, crew_size, id, game.away, ratings)
+  if is_held_up { move_to(admin, id, starts_at) }
 
   var played = Played { game }, absent = List.filled(names.size, false)
   for turn in game.turns {
@@ -183,8 +196,7 @@ test "a season goes as the notes say, whoever is picked, absent or wins" (games:
     tomorrow = Clock.now() + 24h
     var season = List<Played>()
     for game in games {
-      ratings = histories(season).map(it => latest(it))
-      season.push(league.play_game(game, tomorrow + 1h * game.hour, ratings))
+      season.push(league.play_game(game, tomorrow + 1h * game.hour, season))
     }
 
     kill()

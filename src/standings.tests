@@ -4,7 +4,7 @@ import server/scenarios { wait }
 import ./account { signed_in }
 import ./athletes
 import ./boards
-import ./helpers { add_crew, new_fixture, play_out, seen_by, set_up_revealed_derby }
+import ./helpers { add_crew, new_fixture, play_out, schedule, seen_by, set_up_revealed_derby }
 import ./main { play }
 import ./refereeing
 import ./scheduling
@@ -55,14 +55,12 @@ test "the table counts results and walkovers, and no other match" with scenarios
     rex.send(Server.refereeing.award_walkover(walkover_id))
 
     // One match is under way, and another was called off partway through.
-    ids = List.filled_by(
-      2,
-      _ => admin.send(Server.scheduling.add(new_fixture(apes, ravens, derby.rex_id))),
-    )
-    for id in ids {
+    ids = [24h, 23h].map(delay => {
+      id = schedule(apes, ravens, derby.rex_id, delay)
       for crew in [apes, ravens] { crew.seal(id, [0]) }
       rex.send(Server.refereeing.record(seen_by(rex, id), :home))
-    }
+      id
+    })
 
     admin.send(Server.scheduling.call_off(Seen.of(admin.send(Server.boards.show(ids[0])).summary)))
 

@@ -1,9 +1,16 @@
 import calls { Seen }
-import server/scenarios
+import tasks
+import server/scenarios { TestClient, wait }
 import ./account { signed_in }
-import ./boards
-import ./helpers { new_fixture, play_out, refusal, set_up_derby, set_up_revealed_derby }
+import ./agenda
+import ./boards { lineups_seen }
+import ./fixtures { Summary }
+import ./helpers {
+  add_crew, move_to, new_fixture, play_out, refusal, schedule, TestCrew, set_up_derby,
+  set_up_revealed_derby,
+}
 import ./main { play }
+import ./refereeing
 import ./scheduling
 
 with scenarios
@@ -11,13 +18,37 @@ with scenarios
 const after_derby =
   "You can't seal until your crew's earlier match is over: Ravens v Wolves, 2027-03-02 09:00 UTC."
 
+fn lineups_due(crew: TestCrew) -> List<Text> {
+  duties = crew.captain.send(Server.agenda.mine()).duties
+  duties.filter(duty => duty.job == :seal).map(duty => duty.summary.id)
+}
+
+fn summary_seen(client: TestClient, id: Str) -> Seen<Summary> {
+  Seen.of(client.send(Server.boards.show(id)).summary)
+}
+
 test "a captain can't seal ahead, while everyone is still at 1000" {
   play(() => {
-    derby = set_up_derby()
-    var wanted = new_fixture(derby.wolves, derby.ravens, derby.rex_id)
-    wanted.plan.starts_at = Clock.now() + 336h
-    id = signed_in("admin").send(Server.scheduling.add(wanted))
-    expect refusal(derby.ravens.captain, derby.ravens.sealing(id, [1, 0])) == after_derby
+    (derby, admin) = (set_up_derby(), signed_in("admin"))
+    (ravens, ann, owls) = (derby.ravens, derby.ravens.captain, add_crew("Owls", "cy", ["Cat"]))
+    second = schedule(ravens, owls, derby.rex_id, 168h)
+    third = schedule(derby.wolves, ravens, derby.rex_id, 336h)
+    expect lineups_due(ravens) == [derby.id]
+    for id in [second, third] {
+      expect refusal(ann, ravens.sealing(id, [1, 0])) == after_derby
+    }
+
+    owls.seal(second, [0])
+
+    for crew in [ravens, derby.wolves] { crew.seal(derby.id, [0, 1, 2]) }
+    expect lineups_due(ravens) == []
+    play_out(derby.rex, derby.id, [:home, :away, :home])
+    expect lineups_due(ravens) == [second]
+    ravens.seal(second, [0])
+    expect refusal(ann, ravens.sealing(third, [0]))
+      .ends_with("Ravens v Owls, 2027-03-08 09:00 UTC.")
+    admin.send(Server.scheduling.call_off(summary_seen(admin, second)))
+    ravens.seal(third, [0])
   })
 }
 
@@ -31,7 +62,7 @@ test "a strong athlete can't be hidden while their result is reopened" {
     wanted.plan.starts_at = Clock.now() + 168h
     id = admin.send(Server.scheduling.add(wanted))
 
-    admin.send(Server.scheduling.reopen(Seen.of(admin.send(Server.boards.show(derby.id)).summary)))
+    admin.send(Server.scheduling.reopen(summary_seen(admin, derby.id)))
     for order in [[1, 0], [0, 1]] {
       expect refusal(ann, ravens.sealing(id, order)) == after_derby
     }
@@ -40,5 +71,57 @@ test "a strong athlete can't be hidden while their result is reopened" {
     expect refusal(ann, ravens.sealing(id, [1, 0]))
       == "Ada can't go below Abe, who is rated 40 lower. The margin is 10."
     ravens.seal(id, [0, 1])
+  })
+}
+
+test "matches that start together go by their scheduling, and a lineup outlasts a move" {
+  play(() => {
+    (derby, admin) = (set_up_derby(), signed_in("admin"))
+    (ravens, ann, bo) = (derby.ravens, derby.ravens.captain, derby.wolves.captain)
+    var wanted = new_fixture(ravens, add_crew("Owls", "cy", []), derby.rex_id)
+    wanted.plan = admin.send(Server.boards.show(derby.id)).plan
+    second = admin.send(Server.scheduling.add(wanted))
+    expect refusal(ann, ravens.sealing(second, [0])) == after_derby
+    ravens.seal(derby.id, [1, 0])
+
+    move_to(admin, derby.id, wanted.plan.starts_at + 24h)
+    expect lineups_seen(ann, derby.id) == ["Abe Ada", "?"]
+    for other in [bo, derby.rex, admin] { expect lineups_seen(other, derby.id) == ["?", "?"] }
+    ravens.seal(second, [0])
+    derby.wolves.seal(derby.id, [0, 1, 2])
+    expect lineups_seen(bo, derby.id) == ["Abe Ada", "Bea Ben Bix"]
+    play_out(derby.rex, derby.id, [:home, :home, :away])
+  })
+}
+
+test "no walkover is awarded against a crew until its wait ends" {
+  play(() => {
+    (derby, admin, owls) = (set_up_derby(), signed_in("admin"), add_crew("Owls", "cy", ["Cat"]))
+    id = schedule(derby.ravens, owls, derby.rex_id, 25h)
+    owls.seal(id, [0])
+    wait(25h + 5m)
+    awarding = Server.refereeing.award_walkover(id)
+    expect derby.rex.send(Server.boards.show(id)).referee_job is some(:wait)
+    expect refusal(derby.rex, awarding)
+      == "The other crew can't seal until its earlier match is over: Ravens v Wolves, 2027-03-02 09:00 UTC."
+
+    admin.send(Server.scheduling.call_off(summary_seen(admin, derby.id)))
+    expect derby.rex.send(Server.boards.show(id)).referee_job is some(:walkover(:away))
+    if each(true, false) { derby.ravens.seal(id, [0]) } else { derby.rex.send(awarding) }
+  })
+}
+
+test "a hidden athlete is refused even if the seal races the reopening of their result" {
+  play(() => {
+    (derby, admin) = (set_up_revealed_derby(), signed_in("admin"))
+    play_out(derby.rex, derby.id, [:home, :away, :home])
+    id = schedule(derby.wolves, derby.ravens, derby.rex_id, 168h)
+    racers = [
+      (derby.ravens.captain, derby.ravens.sealing(id, [1, 0])),
+      (admin, Server.scheduling.reopen(summary_seen(admin, derby.id))),
+    ]
+
+    replies = simulate(only: [], () => tasks.map(racers, ((who, call)) => who.post_call(call)))
+    expect replies.map(reply => reply.status()) == [400, 200]
   })
 }

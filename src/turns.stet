@@ -1,0 +1,60 @@
+// A crew seals its matches in their turn, so that each lineup is checked against the results before
+// it. The crew is *waiting* in a match while it has an earlier one that isn't over.
+import time
+import ./crews
+import ./state { Fixture, Fixtures, State }
+
+// Returns the earliest match that a crew is waiting for, with its id, or none if it isn't waiting.
+pub fn awaited(fixtures: Fixtures, crew_id: Str, id: Str, fixture: Fixture) -> (Text, Fixture)? {
+  claim (result is not none) == is_waiting(fixtures, crew_id, id, fixture)
+  claim if result is some((first_id, first)) { is_first_open(fixtures, crew_id, first_id, first) }
+
+  (next_id, next) = try first_open(fixtures, crew_id)
+  if is_earlier(next_id, next, id, fixture) { (next_id, next) } else { none }
+}
+
+// The one open match in which a crew isn't waiting.
+pub fn first_open(fixtures: Fixtures, crew_id: Str) -> (Text, Fixture)? {
+  claim if result is some((id, fixture)) {
+    is_first_open(fixtures, crew_id, id, fixture)
+  } else {
+    every id: Text {
+      if fixtures.row(id) is some(other) { not is_open_for(crew_id, other) }
+    }
+  }
+
+  own = fixtures.all_with_key(it => it.crew, crew_id).to_list()
+  own.filter(((_, it)) => it.status == :open).min_by(((id, it)) => (it.plan.starts_at, id))
+}
+
+// Ids go in the order of scheduling.
+fn is_earlier(id: Str, fixture: Fixture, other_id: Str, other: Fixture) -> Bool {
+  (start, other_start) = (fixture.plan.starts_at, other.plan.starts_at)
+  start < other_start or (start == other_start and id < other_id)
+}
+
+// Names a match in a refusal. Two crews can meet twice, so it needs the time, and the server
+// doesn't know the reader's zone.
+pub fn title(db: State, fixture: Fixture) -> Text {
+  (home, away) = (crews.tag(db, fixture.crew_ids.home), crews.tag(db, fixture.crew_ids.away))
+  (day, clock) = (time.date(fixture.plan.starts_at), time.time_of_day(fixture.plan.starts_at))
+  "{home.name} v {away.name}, {day} {clock.hour.zero_pad(2)}:{clock.minute.zero_pad(2)} UTC"
+}
+
+pub spec fn is_waiting(fixtures: Fixtures, crew_id: Str, id: Str, fixture: Fixture) -> Bool {
+  any other_id: Text {
+    fixtures.row(other_id) is some(other)
+      and is_open_for(crew_id, other)
+      and is_earlier(other_id, other, id, fixture)
+  }
+}
+
+spec fn is_first_open(fixtures: Fixtures, crew_id: Str, id: Str, fixture: Fixture) -> Bool {
+  fixtures.row(id) == fixture
+    and is_open_for(crew_id, fixture)
+    and not is_waiting(fixtures, crew_id, id, fixture)
+}
+
+spec fn is_open_for(crew_id: Str, fixture: Fixture) -> Bool {
+  fixture.status is :open and (fixture.crew_ids.home == crew_id or fixture.crew_ids.away == crew_id)
+}
