@@ -41,7 +41,7 @@ The brief leaves these open. Each says what the app does until the owner decides
 - A captain can correct an athlete's name only until the crew next seals a lineup. After that it takes an organizer with no stake in any match that the crew has sealed for since the athlete joined.
 - Two crews can't share a name, and nor can two athletes of one crew, retired or not. Case, extra spaces and invisible characters are ignored.
 - Retiring an athlete doesn't take them out of a lineup that's already sealed. The referee marks them absent.
-- A waiting crew's refusal names the earliest match that it waits for, by its crews and its start in UTC. A captain's duties ask only for a lineup that they can seal now.
+- A waiting crew's refusal names the earliest match that it waits for, by its crews and its start in UTC. The match page tells everyone when a crew that hasn't sealed is waiting, and links to that match. So does its captain's lineup page, where they can still try out an order. A captain's duties ask only for a lineup that they can seal now.
 - A match can't be scheduled for, or moved to, a time that has passed.
 - The referee can record as soon as the lineups are revealed, even before the start time.
 - An absent athlete who turns up can be marked present again, and gets their spot back unless it has been decided.

@@ -245,6 +245,19 @@ pub fn side_to_seal(db: State, user: User, id: Str) -> Side {
     }
   }
 
+  side = side_to_pick(db, user, id)
+  saved = fixture(db, id)
+  if turns.awaited(db.fixtures, saved.crew_ids.on(side), id, saved) is some((_, earlier)) {
+    fail calls.invalid(
+      "You can't seal until your crew's earlier match is over: {turns.title(db, earlier)}."
+    )
+  }
+
+  side
+}
+
+// Returns the side whose lineup the user may seal once its turn has come.
+pub fn side_to_pick(db: State, user: User, id: Str) -> Side {
   saved = open_fixture(db, id)
   side = captained_side(db, user, saved)
     else fail calls.forbidden("Only the two crews' captains can seal a lineup.")
@@ -255,12 +268,6 @@ pub fn side_to_seal(db: State, user: User, id: Str) -> Side {
   if has_sealed(db, user.id, id, saved, side.other()) {
     fail calls.forbidden(
       "You sealed the other crew's lineup, so someone else has to seal this one."
-    )
-  }
-
-  if turns.awaited(db.fixtures, saved.crew_ids.on(side), id, saved) is some((_, earlier)) {
-    fail calls.invalid(
-      "You can't seal until your crew's earlier match is over: {turns.title(db, earlier)}."
     )
   }
 

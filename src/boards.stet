@@ -19,7 +19,8 @@ pub data Entry { key id: Text, name: Text, rating: Int, is_absent: Bool, has_due
 pub data Seal { by: Text, at: Moment }
 
 // One crew's part. It has a `seal` but no `lineup` while that's a secret from the viewer.
-pub data Corner { seal: Seal?, lineup: List<Entry>? }
+// `awaited` is the earlier match that has to be over before the crew can seal.
+pub data Corner { seal: Seal?, lineup: List<Entry>?, awaited: Summary? }
 
 // Who takes a spot, or none for a forfeit. If that isn't its starter, `replaces` names them.
 pub data Slot { entry: Entry?, replaces: Text? }
@@ -36,7 +37,8 @@ pub data DuelRow {
 // What the viewer can do now, if they're the referee. A walkover also has to wait for the start.
 pub type RefereeJob = wait | walkover(Side) | score(Progress) | refused(Text)
 
-// `duels` is empty until the reveal. `side_to_seal` is the one that's waiting for the viewer.
+// `duels` is empty until the reveal. `side_to_seal` is the one that the viewer can seal now, and
+// `side_to_pick` the one that they can once its turn has come.
 pub data Board {
   summary: Summary,
   terms: Terms,
@@ -45,6 +47,7 @@ pub data Board {
   corners: Sides<Corner>,
   duels: List<DuelRow>,
   side_to_seal: Side?,
+  side_to_pick: Side?,
   referee_job: RefereeJob?,
   may_rearrange: Bool,
   may_reopen: Bool,
@@ -69,6 +72,7 @@ export query show(user: User, db: State, id: Text) -> Board {
       []
     },
     side_to_seal: some(access.side_to_seal(db, user, id)) catch _ { none },
+    side_to_pick: some(access.side_to_pick(db, user, id)) catch _ { none },
     referee_job: referee_job(db, user, id, fixture),
     may_rearrange: access.refusal(() => access.fixture_to_rearrange(db, user, id)) is none,
     may_reopen: access.refusal(() => access.fixture_to_reopen(db, user, id)) is none,
@@ -110,6 +114,7 @@ fn corner(db: State, user: User, id: Str, fixture: Fixture, side: Side) -> Corne
   Corner {
     seal,
     lineup: visible.map(it => it.picks.map(pick => entry(db, id, fixture.card, pick))),
+    awaited: fixtures.awaited_by(db, id, fixture, side),
   }
 }
 

@@ -4,6 +4,7 @@ import ../share/sides { both, leader, Side, Sides }
 import ./crews
 import ./crews { CrewTag }
 import ./state { Fixture, State }
+import ./turns
 
 pub type Stage = sealing | revealed | declared | walkover | called_off
 
@@ -37,6 +38,13 @@ pub fn summary(db: State, id: Str, fixture: Fixture) -> Summary {
     score: if stage == :revealed { fixture.card.score() } else { result },
     winner: if result is some(score) { leader(score) } else { none },
   }
+}
+
+// The earliest match that keeps a side from sealing this one, if it still has a lineup to seal.
+pub fn awaited_by(db: State, id: Str, fixture: Fixture, side: Side) -> Summary? {
+  if fixture.status != :open or db.seal_on(id, fixture, side) is not none { return none }
+  (earlier_id, earlier) = try turns.awaited(db.fixtures, fixture.crew_ids.on(side), id, fixture)
+  summary(db, earlier_id, earlier)
 }
 
 fn stage_of(db: State, id: Str, fixture: Fixture) -> Stage {

@@ -19,7 +19,8 @@ pub data Choices {
   own: List<RatedAthlete>,
   rivals: List<RatedAthlete>,
   is_rival_sealed: Bool,
-  refusal: Text?,  // why the captain can't seal a lineup now
+  awaited: Summary?,  // the earlier match that has to be over before they can seal
+  refusal: Text?,     // any other reason why they can't
 }
 
 export query choices(user: User, db: State, fixture_id: Text) -> Choices {
@@ -34,7 +35,8 @@ export query choices(user: User, db: State, fixture_id: Text) -> Choices {
     own: athletes.active_in(db, ratings, fixture.crew_ids.on(side)),
     rivals: athletes.active_in(db, ratings, fixture.crew_ids.on(side.other())),
     is_rival_sealed: db.seal_on(fixture_id, fixture, side.other()) is not none,
-    refusal: access.refusal(() => access.side_to_seal(db, user, fixture_id)),
+    awaited: fixtures.awaited_by(db, fixture_id, fixture, side),
+    refusal: access.refusal(() => access.side_to_pick(db, user, fixture_id)),
   }
 }
 

@@ -1,6 +1,7 @@
 import calls { Seen }
 import tasks
-import server/scenarios { TestClient, wait }
+import test_tabs { css }
+import server/scenarios { becomes_true, TestClient, wait }
 import ./account { signed_in }
 import ./agenda
 import ./boards { lineups_seen }
@@ -123,5 +124,52 @@ test "a hidden athlete is refused even if the seal races the reopening of their 
 
     replies = simulate(only: [], () => tasks.map(racers, ((who, call)) => who.post_call(call)))
     expect replies.map(reply => reply.status()) == [400, 200]
+  })
+}
+
+// ## Through the page
+
+const derby_link = "Ravens v Wolves · Mar 2, 2027, 9:00 AM"
+
+test "the match page tells everyone which match a crew is waiting for" with test_tabs {
+  play(() => {
+    (derby, admin, owls) = (set_up_derby(), signed_in("admin"), add_crew("Owls", "cy", ["Cat"]))
+    _ = schedule(derby.wolves, derby.ravens, none, 24h + 30m)
+    id = schedule(derby.ravens, owls, derby.rex_id, 25h)
+    owls.seal(id, [0])
+
+    // The Owls now have an earlier match too, but they've sealed.
+    _ = schedule(derby.wolves, owls, none, 24h + 45m)
+    wait(25h + 5m)
+    tab = each(derby.rex, derby.wolves.captain).open_tab("/matches/{id}")
+    expect tab.has_text(css("#envelope-home"), "Waiting for an earlier match to be over")
+    expect tab.texts(css(".envelope a")) == [derby_link] and not tab.is_visible("Award walkover")
+    tab.click(derby_link)
+    expect tab.address() == "/matches/{derby.id}"
+      and tab.count(css(".envelope a:not(.button)")) == 0
+
+    admin.send(Server.scheduling.call_off(summary_seen(admin, id)))
+    tab.visit("/matches/{id}")
+    expect tab.is_visible("No lineup was sealed") and not tab.is_visible(derby_link)
+  })
+}
+
+test "a waiting captain tries out an order, and seals it when the wait ends" with test_tabs {
+  play(() => {
+    (derby, admin) = (set_up_derby(), signed_in("admin"))
+    id = schedule(derby.wolves, derby.ravens, derby.rex_id, 168h)
+    tab = derby.ravens.captain.open_tab("/matches/{id}")
+    expect not tab.is_visible("Your lineup is due.")
+    tab.click("Try out an order")
+    expect tab.texts(css("#waiting a")) == [derby_link]
+    expect tab.attribute(css("#waiting a"), "href") == "/matches/{derby.id}"
+    tab.click("Leave out Ada")
+    expect tab.is_visible("This order is within the margin.") and tab.is_disabled("Seal lineup")
+
+    admin.send(Server.scheduling.call_off(summary_seen(admin, derby.id)))
+    expect becomes_true(15s, () => tab.count(css("#waiting")) == 0)
+    tab.click("Seal lineup")
+    tab.click("Seal it")
+    expect tab.texts(css("#envelope-away .name")) == ["Abe", "Ali", "Amy", "Art"]
   })
 }

@@ -20,7 +20,7 @@ small { display: block; color: var(--muted-foreground) }
 .contents { display: grid; justify-items: center; gap: .5rem; width: 100%; margin-top: .5rem; text-align: start }
 .footnote { max-width: none; text-align: center }
 .due { border-color: var(--ring) }
-.due .button { margin-top: .5rem }
+.button { margin-top: .5rem }
 
 /* On a phone the envelopes are stacked, and the one that needs the viewer comes first. */
 @media (max-width: 40rem) {

@@ -3,7 +3,7 @@ import icons { Icon }
 import ../../share/sides { Side }
 import ../../src/boards { Board }
 import ./lineup_list { LineupList }
-import ./match_list { when }
+import ./match_list { MatchLink, when }
 
 pub view Envelopes(board: Board) {
   <div class="two-sides">
@@ -35,6 +35,12 @@ view Envelope(board: Board, side: Side) {
     <h2>{@crew.name}</h2>
     if @corner.seal is some(seal) {
       <p>"Sealed by {seal.by}"<small>{when(seal.at)}</small></p>
+    } else if @corner.awaited is some(earlier) {
+      <p>"Waiting for an earlier match to be over"</p>
+      <MatchLink summary={earlier}/>
+      if board.side_to_pick == side {
+        <a class="button" href="/matches/{board.summary.id}/lineup">"Try out an order"</a>
+      }
     } else if board.side_to_seal == side {
       <p>"Your lineup is due."</p>
       <a class="button primary" href="/matches/{board.summary.id}/lineup">"Pick your lineup"</a>

@@ -9,7 +9,7 @@ import ../../src/athletes { RatedAthlete }
 import ../../src/lineups { Choices }
 import ./layout { Shell }
 import ./lineup_list { Place }
-import ./match_list { when }
+import ./match_list { MatchLink, when }
 
 // The athletes' ids for each match, so that a captain can go and look something up. A draft is
 // never sent or stored, since a phone gets passed around.
@@ -29,9 +29,18 @@ view LineupScreen(id: Text) at "/matches/{id}/lineup" in Shell {
     </hgroup>
     <a class="button" href="/matches/{id}">"Back to the match"</a>
   </header>
-  if @choices.refusal is some(reason) {
-    <p class="alert">{reason}</p>
-  } else if @choices.own.is_empty() {
+  if @choices.refusal is some(reason) { <p class="alert">{reason}</p> }
+  if @choices.awaited is some(earlier) {
+    <div id="waiting" class="alert">
+      <p>
+        "Your crew is waiting for " <MatchLink summary={earlier}/>
+        ". You can try out an order now, and seal once your earlier matches are over. Their results may change the ratings."
+      </p>
+    </div>
+  } else if @choices.refusal is not none {
+    return
+  }
+  if @choices.own.is_empty() {
     <p class="empty">
       "You have nobody to pick yet."
       <a href="/crews/{@choices.summary.crews.on(@choices.side).id}">
@@ -159,7 +168,7 @@ view SealBar(choices: Choices, picked: List<RatedAthlete>) {
         <p class="alert success">"This order is within the margin."</p>
       }
     </div>
-    <button class="primary" disabled={@fault is not none} on.click={await seal()}>
+    <button class="primary" disabled={@fault is not none or choices.awaited is not none} on.click={await seal()}>
       <Icon name={icons.lock}/>"Seal lineup"
     </button>
   </div>

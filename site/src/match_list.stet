@@ -37,6 +37,12 @@ view MatchCard(summary: Summary) {
   </a>
 }
 
+pub view MatchLink(summary: Summary) {
+  <a href="/matches/{summary.id}">
+    "{summary.crews.home.name} v {summary.crews.away.name} · {when(summary.starts_at)}"
+  </a>
+}
+
 pub view StageBadge(stage: Stage) {
   match stage {
     :sealing => <span class="badge">"Lineups due"</span>

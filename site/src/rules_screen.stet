@@ -10,10 +10,10 @@ view RulesScreen() at "/rules" in Shell {
       "A match is a row of pull-up duels, from the top spot down. Each captain puts their athletes in order, with reserves after the starters, and seals the lineup. Nobody else can see it, not even the referee or an organizer."
     </Rule>
     <Rule title="No hiding">
-      "Nobody may go below a teammate who is rated lower by more than the match's margin, and reserves count as below everyone. With a margin of 50, a 1050 may go below a 1000, but a 1051 may not. Nobody may be picked twice."
+      "Nobody may go below a teammate who is rated lower by more than the match's margin, and reserves count as below everyone. With a margin of 50, a 1050 may go below a 1000, but a 1051 may not. Nobody may be picked twice. So that the ratings are up to date, a crew can't seal until its earlier matches are over."
     </Rule>
     <Rule title="One reveal">
-      "Both lineups appear the moment that the second is sealed, and neither can be changed. If a crew hasn't sealed by the start, the referee can award the match to the one that has."
+      "Both lineups appear the moment that the second is sealed, and neither can be changed. If a crew hasn't sealed by the start, and isn't waiting for an earlier match, the referee can award the match to the one that has."
     </Rule>
     <Rule title="Reserves step in">
       "An absent athlete's spot goes to the first reserve who is there, hasn't taken a higher spot, and fits it: the margin still has to hold, against those above and the starters listed below. If nobody fits, the duel is forfeited."
