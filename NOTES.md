@@ -46,6 +46,7 @@ The brief leaves these open. Each says what the app does until the owner decides
 - The referee can record as soon as the lineups are revealed, even before the start time.
 - An absent athlete who turns up can be marked present again, and gets their spot back unless it has been decided.
 - Organizers are asked for a referee for any open match that has none, or whose own is disabled or has a stake.
+- An open match whose start has passed with neither lineup sealed is on the duties of each organizer who may move it or call it off, beside any other duty that they have in it. A screen that was already open shows it after the league's next change, or a reload.
 - An invitation can't be withdrawn while a crew or a match names that person. They can be disabled instead.
 - A match has 1 to 9 duels and a margin of 0 to 1,000 points, which are 5 and 50 unless its organizer says otherwise.
 - A lineup can have any number of reserves. One with too few starters forfeits the lowest duels, and a spot that both crews leave empty scores for neither.

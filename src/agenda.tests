@@ -1,10 +1,10 @@
 import calls { Edit }
 import test_tabs { css }
-import server/scenarios { becomes_true, TestClient }
+import server/scenarios { becomes_true, TestClient, wait }
 import ./account { joined, signed_in }
-import ./helpers { new_fixture, play_out, set_up_derby, set_up_revealed_derby }
+import ./helpers { move_to, new_fixture, play_out, schedule, set_up_derby, set_up_revealed_derby }
 import ./main { play }
-import ./people
+import ./people { invited }
 import ./refereeing
 import ./scheduling
 import ./state { Plan }
@@ -76,6 +76,48 @@ test "organizers are asked for a referee just when the match's own can't record"
       can_record = rex.post_call(marking).status() == 200
       expect jobs(admin).has(:appoint_referee) != can_record
     }
+  })
+}
+
+test "a forgotten match is on the organizers' duties until it's called off" with test_tabs {
+  play(() => {
+    (derby, (olga, _)) = (set_up_derby(), invited("olga", :organizer))
+    wait(24h - 1m)
+    expect jobs(olga) == []
+    wait(1m)
+    expect jobs(signed_in("admin")) == [:move_or_call_off]
+    expect jobs(derby.rex) == [:referee] and jobs(derby.ravens.captain) == [:seal]
+
+    tab = olga.open_tab("/")
+    expect tab.texts(css(".duties strong")) == ["This match started with no lineups"]
+    for label in ["Move it or call it off", "Call off", "Call it off"] { tab.click(label) }
+    tab.visit("/")
+    expect tab.count(css(".duties")) == 0
+  })
+}
+
+test "a match is no longer forgotten once it's moved, or either crew seals" {
+  play(() => {
+    (derby, admin) = (set_up_derby(), signed_in("admin"))
+    wait(25h)
+    match each(0..3) {
+      0 => derby.ravens.seal(derby.id, [0])
+      1 => derby.wolves.seal(derby.id, [0])
+      else => move_to(admin, derby.id, Clock.now() + 1h)
+    }
+
+    expect jobs(admin) == []
+  })
+}
+
+test "a forgotten match isn't hidden by another duty, and doesn't hide one" with test_tabs {
+  play(() => {
+    (derby, (olga, olga_id)) = (set_up_derby(), invited("olga", :organizer))
+    _ = schedule(derby.ravens, derby.wolves, olga_id, 1h)
+    _ = schedule(derby.ravens, derby.wolves, none, 2h)
+    wait(3h)
+    expect olga.open_tab("/").texts(css(".duties a"))
+      == ["Open the match", "Move it or call it off", "Move it or call it off", "Appoint one"]
   })
 }
 

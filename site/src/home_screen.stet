@@ -28,7 +28,7 @@ view HomeScreen() at "/" in Shell {
   </header>
   if not @mine.duties.is_empty() {
     <ul class="duties" aria-label="Waiting for you">
-      for duty in @mine.duties key duty.summary.id { <DutyRow duty={duty}/> }
+      for duty in @mine.duties key (duty.summary.id, duty.job) { <DutyRow duty={duty}/> }
     </ul>
   }
   if @lines.is_empty() {
@@ -60,6 +60,7 @@ table wording(job: Job) -> (Str, Str) {
   :seal            => ("Your lineup is due", "Pick your lineup")
   :referee         => ("You're the referee", "Open the match")
   :appoint_referee => ("This match needs a referee", "Appoint one")
+  :move_or_call_off => ("This match started with no lineups", "Move it or call it off")
 }
 
 view DutyRow(duty: Duty) {
