@@ -158,3 +158,15 @@ test "a new league says what to do, and each of its screens has something to sho
     expect tab.is_visible("There's no such match.")
   })
 }
+
+test "each link in the top bar leads to its screen" with test_tabs {
+  play(() => {
+    tab = signed_in("admin").open_tab("/account")
+    addresses = tab.texts(css("nav a")).map(label => {
+      tab.click(label)
+      tab.address()
+    })
+
+    expect addresses == ["/", "/matches", "/crews", "/athletes", "/rules", "/people"]
+  })
+}
