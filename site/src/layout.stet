@@ -59,8 +59,9 @@ pub view Shell(children: view()) in Layout {
 // `section` is the first part of the address, which the screens under it share.
 view NavLink(section: Str, label: Str, children: view()) {
   live is_current = (router.segments().first() else "") == section
+  address: Href = if section.is_empty() { "/" } else { "/{section}" }  // A hole can't be empty.
 
-  <a href="/{section}" aria-current={if @is_current { "page" }}>
+  <a href={address} aria-current={if @is_current { "page" }}>
     children(){label}
   </a>
 }
