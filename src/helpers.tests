@@ -1,6 +1,9 @@
 // The people and the set-up that the scenes share.
 import calls { Edit, ExportCall, Seen }
-import server/scenarios { TestClient }
+import server/members
+import server/rules
+import server/saved_state
+import server/scenarios { kill, main_host, start, TestClient }
 import ../share/lineup { Terms }
 import ../share/sides { Side }
 import ./account { signed_in }
@@ -9,9 +12,11 @@ import ./crews { crew_named, Details }
 import ./lineups
 import ./people { invited }
 import ./refereeing { Progress }
+import ./roles { Role }
 import ./rosters
 import ./scheduling { NewFixture }
-import ./state { Plan }
+import ./state
+import ./state { database, Plan, State }
 
 // A crew and its captain. `ids` has its athletes, in the order that they were named.
 pub data TestCrew { id: Text, captain: TestClient, captain_id: Text, ids: List<Text> }
@@ -101,4 +106,25 @@ pub fn play_out(referee: TestClient, fixture_id: Str, winners: [Side]) {
 pub fn refusal<T: Owned>(client: TestClient, call: ExportCall<T>) -> Text {
   _ = client.send(call) catch error { return error.message }
   "(It wasn't refused.)"
+}
+
+// Stops the server, saves a change that only an earlier release allowed, and starts on the result.
+pub fn save_as_earlier_release(change: saved_state.Edit<State, ()>) {
+  kill()
+  main_host().run_function(() => {
+    with saved_state.Store = database.open_in("data", state.store_options) {
+      database.change(rules.no_caller(), (db, tx) => {
+        tx.skip_proof()
+        change(edit db, edit tx)
+      })
+      database.close()
+    }
+  })
+  start([])
+}
+
+pub fn promote_as_earlier_release(captain_id: Str, role: Role = :organizer) {
+  save_as_earlier_release((_, tx) => {
+    members.set_role(edit tx, captain_id, role.rank(), members.allowed_by_app(), database)
+  })
 }

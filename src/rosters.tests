@@ -1,7 +1,9 @@
 import test_tabs { css }
 import server/scenarios { wait }
 import ./account { signed_in }
-import ./helpers { add_crew, new_fixture, refusal, set_up_derby, set_up_revealed_derby }
+import ./helpers {
+  add_crew, new_fixture, promote_as_earlier_release, refusal, set_up_derby, set_up_revealed_derby,
+}
 import ./crews { crew_named }
 import ./main { play }
 import ./people { invited }
@@ -137,7 +139,7 @@ test "a captain can't change a sealed lineup by renaming its athletes" {
     renaming = Server.rosters.rename(ravens.ids[1], Edit.of("Abe", "Abraham"))
     reason = "Your crew has sealed a lineup since Abe joined, so ask a neutral organizer to correct the name."
     expect refusal(ravens.captain, renaming) == reason
-    admin.send(Server.people.set_role(ravens.captain_id, :organizer))
+    promote_as_earlier_release(ravens.captain_id)
     expect refusal(ravens.captain, renaming) == reason
     expect admin.send(renaming) == "Abraham"
   })
@@ -147,7 +149,7 @@ test "an organizer with a stake renames nobody in either crew, even after standi
   play(() => {
     (derby, admin) = (set_up_revealed_derby(), signed_in("admin"))
     (ravens, wolves, ann) = (derby.ravens, derby.wolves, derby.ravens.captain)
-    admin.send(Server.people.set_role(ravens.captain_id, :organizer))
+    promote_as_earlier_release(ravens.captain_id)
     has_stake = "You have a stake in a match that this crew has sealed for since"
     ask = "joined, so ask a neutral organizer to correct the name."
     renaming_bea = Server.rosters.rename(wolves.ids[0], Edit.of("Bea", "Spare"))
@@ -172,8 +174,9 @@ test "an organizer with a stake renames nobody in either crew, even after standi
 
 test "a captain can't stand down to swap the names in a lineup that an earlier captain sealed" {
   play(() => {
-    (derby, (olga, olga_id)) = (set_up_revealed_derby(), invited("olga", :organizer))
+    (derby, (olga, olga_id)) = (set_up_revealed_derby(), invited("olga"))
     derby.ravens.appoint(olga_id)
+    promote_as_earlier_release(olga_id)
     derby.ravens.appoint_as(olga, none)
     expect refusal(olga, Server.rosters.rename(derby.ravens.ids[0], Edit.of("Ada", "Spare")))
       .starts_with("You have a stake in a match that this crew has sealed for")

@@ -1,7 +1,9 @@
 import test_tabs { css, open_blank_tab }
 import server/scenarios { wait }
 import ./account { sign_in_by_form, signed_in }
-import ./helpers { new_fixture, play_out, refusal, set_up_derby, set_up_revealed_derby }
+import ./helpers {
+  new_fixture, play_out, promote_as_earlier_release, refusal, set_up_derby, set_up_revealed_derby,
+}
 import ./main { play }
 import ./boards
 import ./fixtures
@@ -119,7 +121,7 @@ test "a captain can't get out of a match once they've seen the lineups, even as 
     expect refusal(ann, Server.scheduling.reopen(seen)) == "Only an organizer can do that."
 
     // Standing down as captain doesn't help, since she sealed the lineup.
-    admin.send(Server.people.set_role(derby.ravens.captain_id, :organizer))
+    promote_as_earlier_release(derby.ravens.captain_id)
     derby.ravens.appoint(none)
     expect not ann.send(Server.boards.show(derby.id)).may_rearrange
     expect refusal(ann, Server.scheduling.call_off(seen)) == needs_another
@@ -136,7 +138,7 @@ test "an organizer who lost by walkover can't stand down as captain to reopen th
   play(() => {
     (derby, admin) = (set_up_derby(), signed_in("admin"))
     ann = derby.ravens.captain
-    admin.send(Server.people.set_role(derby.ravens.captain_id, :organizer))
+    promote_as_earlier_release(derby.ravens.captain_id)
     derby.wolves.seal(derby.id, [0])
     wait(25h)
     derby.rex.send(Server.refereeing.award_walkover(derby.id))
@@ -151,7 +153,7 @@ test "an organizer can't dodge a walkover against their crew, or hurry one for i
   play(() => {
     (derby, admin) = (set_up_derby(), signed_in("admin"))
     ann = derby.ravens.captain
-    admin.send(Server.people.set_role(derby.ravens.captain_id, :organizer))
+    promote_as_earlier_release(derby.ravens.captain_id)
     expect ann.send(Server.boards.show(derby.id)).may_rearrange
 
     // Either she misses the start, or she seals first and wants the Wolves to miss it.
@@ -174,7 +176,7 @@ test "a captain who has a friend seal for them can't then referee, until the cre
   play(() => {
     (derby, admin, (cy, cy_id)) = (set_up_derby(), signed_in("admin"), invited("cy"))
     (ravens, ann, ann_id) = (derby.ravens, derby.ravens.captain, derby.ravens.captain_id)
-    admin.send(Server.people.set_role(ann_id, :organizer))
+    promote_as_earlier_release(ravens.captain_id)
     ravens.appoint_as(ann, cy_id)
     cy.send(ravens.sealing(derby.id, [0]))
     derby.wolves.seal(derby.id, [0])
