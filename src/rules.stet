@@ -20,6 +20,20 @@ fn crews_kept(before: State, after: State, tx: saved_state.Tx) -> Bool {
   after.crews.all_changes(before.crews, (_, _, crew) => by_organizer(tx) and crew is not none)
 }
 
+fn appointments_kept(before: State, after: State, tx: saved_state.Tx) -> Bool {
+  after.crews.all_changes(before.crews, (_, old_crew, new_crew) => {
+    captain_id = new_crew?.captain_id else return true
+    member = tx.members.get(captain_id) else return true
+    member.role < Role.organizer.rank() or old_crew?.captain_id == captain_id
+  })
+}
+
+fn promotions_kept(after: State, tx: saved_state.Tx) -> Bool {
+  tx.members.new_roles().all(given => {
+    given.role < Role.organizer.rank() or after.crews.find(it => it.captain, given.id) is none
+  })
+}
+
 fn rosters_kept(before: State, after: State, tx: saved_state.Tx) -> Bool {
   after.athletes.all_changes(before.athletes, (_, old_athlete, new_athlete) => {
     athlete = new_athlete else return false
@@ -73,6 +87,7 @@ fn sealers_kept(before: State, after: State, tx: saved_state.Tx) -> Bool {
     fixture.status == :open
       and crew_id == fixture.crew_ids.on(side)
       and before.is_captain(tx.user_id, crew_id)
+      and not by_organizer(tx)
       and envelope?.lineup.owner == tx.user_id
       and envelope?.sealed_at == tx.now
       and after.envelope(fixture_id, fixture, side.other())?.lineup.owner != tx.user_id

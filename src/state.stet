@@ -219,7 +219,7 @@ pub State is saved_state.Stored {
     proved require kept_seals
 
     kept_sealers = tx.keeps_rule(
-      "only its captain seals a crew's lineup, and nobody seals both",
+      "only its captain seals a crew's lineup, no organizer does, and nobody seals both",
       sealers_kept(before, after, tx),
     )
     proved require kept_sealers
@@ -254,8 +254,18 @@ pub State is saved_state.Stored {
     )
     proved require kept_outcomes
 
-    // The harm that those rules are there to prevent, and the way round them.
+    // Only a test may skip the proofs (package.stet), as it does to save an earlier release's data.
     if not tx.skips_proof {
+      kept_appointments = tx.keeps_rule(
+        "no organizer or admin becomes a captain",
+        appointments_kept(before, after, tx),
+      )
+      proved require kept_appointments
+
+      // A proof can't tell which roles a change has set, so main.stet limits what may set one.
+      tx.guard_rule("no captain becomes an organizer or an admin", promotions_kept(after, tx))
+
+      // The harm that those rules are there to prevent, and the way round them.
       proved require contests_untouched_by(tx.user_id, before, after)
       proved require stakes_kept(before, after)
       proved require no_result_missed(before, after)

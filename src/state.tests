@@ -101,6 +101,24 @@ test "only an organizer changes a crew, and none is removed" {
   expect not is_allowed("olga", db => db.crews.remove("ravens"))
 }
 
+test "nobody becomes both a captain and an organizer or admin" {
+  role = each(Role.member, Role.organizer, Role.admin)
+  var tx = saved_state.fake_tx("olga", Moment.epoch(), Role.admin.rank())
+  id = members.add_account(edit tx, "cy", members.no_password(), database).id
+  var appointed = sample_state()
+  appointed.crews.put(each("ravens", "owls"), crew_of("Owls", id))
+  members.set_role(edit tx, id, role.rank(), members.allowed_by_app(), database)
+  expect appointments_kept(sample_state(), appointed, tx) == (role == :member)
+  expect promotions_kept(appointed, tx) == (role == :member)
+  expect appointments_kept(appointed, appointed, tx) and promotions_kept(sample_state(), tx)
+}
+
+test "no organizer seals a lineup, even as its captain" {
+  var before = sample_state()
+  before.crews.put("ravens", crew_of("Ravens", "olga"))
+  expect not may_edit(before, "olga", db => force_seal(edit db, "olga", "ravens", "ada"))
+}
+
 test "only its captain or an organizer changes a roster, and no athlete leaves one" {
   id = each("ada", "new")
   expect is_allowed(each("ann", "olga"), db => db.athletes.put(id, athlete_of("ravens", "Abe")))
