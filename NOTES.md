@@ -3,7 +3,6 @@
 ## Open questions
 The brief leaves these open. Each says what the app does until the owner decides otherwise.
 
-- **May an organizer who captains a crew use their other powers against its rival?** Yes, so only make a captain an organizer if the league trusts them. They can retire the rival's athletes, disable its captain or the referee, or bring the start forward before anyone has sealed. They can even make themselves its captain and seal a hopeless lineup, which can't be withdrawn, so a neutral organizer has to call the match off. The alternative is that nobody may be both.
 - **Is there a limit on a roster?** No, so a captain who adds 50,000 athletes makes everyone's first screen load 10 MB, until they're all retired. The alternative is a cap of a few hundred.
 
 ## Rules that must always hold
@@ -14,6 +13,7 @@ The brief leaves these open. Each says what the app does until the owner decides
 - A **captain** keeps their own crew's roster and seals its lineups. Nobody captains two crews.
 - A match's **referee** records its absences and winners, and declares its result. Nobody else does.
 - An **organizer** adds crews, appoints captains and referees, schedules matches and calls them off, and can mend a roster or reopen a result. Only an **admin** makes someone an organizer.
+- Nobody becomes both a captain and an organizer or admin, by any means, and no organizer or admin seals a lineup. A former captain may become an organizer, and keeps every stake. An organizer may referee.
 - Nobody referees or reopens a match that they have a stake in, or once either crew has sealed moves it, changes its referee or calls it off. Nor do they rename an athlete who could be in one of its sealed lineups. Whoever has captained either crew since the match was scheduled has a stake, and never loses it.
 
 ### Lineups
@@ -38,6 +38,8 @@ The brief leaves these open. Each says what the app does until the owner decides
 
 ## Other rules that a user would notice
 - A sealed lineup belongs to the person who sealed it. If the crew changes captain, the new one can't read it until the reveal. If the match ends in a walkover or is called off first, it stays secret.
+- Someone whom an earlier release saved as both a captain and an organizer or admin keeps both titles, and what they've sealed stands. They can't seal until they've lost one, and the lineup page tells them so. Their crew can still be edited, and their invitation sent again, but the only new role that they can be given is member.
+- The list of possible captains leaves out organizers and admins, apart from one who already captains that crew.
 - A captain can correct an athlete's name only until the crew next seals a lineup. After that it takes an organizer with no stake in any match that the crew has sealed for since the athlete joined.
 - Two crews can't share a name, and nor can two athletes of one crew, retired or not. Case, extra spaces and invisible characters are ignored.
 - Retiring an athlete doesn't take them out of a lineup that's already sealed. The referee marks them absent.

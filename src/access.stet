@@ -140,8 +140,8 @@ pub fn fixture_to_referee(db: State, user: User, id: Str) -> Fixture {
   saved
 }
 
-// Returns the match if the user may move it, change its referee or call it off. An organizer who is
-// also a captain may do that until either crew seals. From then on, they could dodge a defeat or
+// Returns the match if the user may move it, change its referee or call it off. An organizer with a
+// stake in it may do that until either crew seals. From then on, they could dodge a defeat or
 // hurry a walkover.
 pub fn fixture_to_rearrange(db: State, user: User, id: Str) -> Fixture {
   check_organizer(user)
@@ -233,13 +233,13 @@ pub fn captained_side(db: State, user: User, saved: Fixture) -> Side? {
 // Returns the side whose lineup the user may seal now, or fails with the reason that they may not.
 pub fn side_to_seal(db: State, user: User, id: Str) -> Side {
   claim if succeeds {
-    db.fixtures.row(id) is some(found) and may_seal(db, user.id, id, found, result)
+    db.fixtures.row(id) is some(found) and may_seal(db, user, id, found, result)
   }
 
   // A captain of just one side is never turned away from an open match whose turn has come.
   claim every side: Side {
     if db.fixtures.row(id) is some(found)
-        and may_seal(db, user.id, id, found, side)
+        and may_seal(db, user, id, found, side)
         and not captains(db, user.id, found.crew_ids.on(side.other())) {
       succeeds and result == side
     }
@@ -271,14 +271,22 @@ pub fn side_to_pick(db: State, user: User, id: Str) -> Side {
     )
   }
 
+  // An earlier release let someone be both.
+  if is_organizer(user) {
+    fail calls.forbidden(
+      "You can't seal while you're both a captain and an organizer or admin. Ask an admin to make you a member, or hand the crew to another captain."
+    )
+  }
+
   side
 }
 
-spec fn may_seal(db: State, user_id: Str, id: Str, saved: Fixture, side: Side) -> Bool {
+spec fn may_seal(db: State, user: User, id: Str, saved: Fixture, side: Side) -> Bool {
   (own_id, rival_id) = (saved.crew_ids.on(side), saved.crew_ids.on(side.other()))
   saved.status is :open
-    and db.crews.row(own_id)?.captain_id == user_id
+    and db.crews.row(own_id)?.captain_id == user.id
+    and user.role < Role.organizer.rank()
     and db.seal(own_id, id) is none
-    and db.seal(rival_id, id)?.sealer_id != user_id
+    and db.seal(rival_id, id)?.sealer_id != user.id
     and not turns.is_waiting(db.fixtures, own_id, id, saved)
 }

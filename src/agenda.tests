@@ -2,7 +2,10 @@ import calls { Edit }
 import test_tabs { css }
 import server/scenarios { becomes_true, TestClient, wait }
 import ./account { joined, signed_in }
-import ./helpers { move_to, new_fixture, play_out, schedule, set_up_derby, set_up_revealed_derby }
+import ./helpers {
+  move_to, new_fixture, play_out, promote_as_earlier_release, schedule, set_up_derby,
+  set_up_revealed_derby,
+}
 import ./main { play }
 import ./people { invited }
 import ./refereeing
@@ -56,15 +59,22 @@ test "organizers are asked for a referee just when the match's own can't record"
   play(() => {
     (derby, admin) = (set_up_revealed_derby(), signed_in("admin"))
     (rex_id, wolves) = (derby.rex_id, derby.wolves)
-    var is_disabled = false
+    var is_disabled = false, is_organizer = false
     for turn in turns {
       plan = admin.send(Server.boards.show(derby.id)).plan
       if turn is :disable | :enable { is_disabled = turn == :disable }
       match turn {
         :disable | :enable => admin.send(Server.people.set_disabled(rex_id, is_disabled))
-        :make_captain => if not is_disabled { wolves.appoint(rex_id) }
+        :make_captain => if not is_disabled {
+          admin.send(Server.people.set_role(rex_id, :member))
+          wolves.appoint(rex_id)
+          if is_organizer { promote_as_earlier_release(rex_id) }
+        }
         :replace_captain => wolves.appoint(none)
-        :promote => admin.send(Server.people.set_role(rex_id, :organizer))
+        :promote => {
+          promote_as_earlier_release(rex_id)
+          is_organizer = true
+        }
         :sack => _ = admin.send(Server.scheduling.replan(derby.id, Edit.of(plan, Plan {
           ..plan,
           referee_id: none,

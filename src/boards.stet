@@ -38,7 +38,7 @@ pub data DuelRow {
 pub type RefereeJob = wait | walkover(Side) | score(Progress) | refused(Text)
 
 // `duels` is empty until the reveal. `side_to_seal` is the one that the viewer can seal now, and
-// `side_to_pick` the one that they can once its turn has come.
+// `own_side` the one that they captain.
 pub data Board {
   summary: Summary,
   terms: Terms,
@@ -47,7 +47,7 @@ pub data Board {
   corners: Sides<Corner>,
   duels: List<DuelRow>,
   side_to_seal: Side?,
-  side_to_pick: Side?,
+  own_side: Side?,
   referee_job: RefereeJob?,
   may_rearrange: Bool,
   may_reopen: Bool,
@@ -72,7 +72,7 @@ export query show(user: User, db: State, id: Text) -> Board {
       []
     },
     side_to_seal: some(access.side_to_seal(db, user, id)) catch _ { none },
-    side_to_pick: some(access.side_to_pick(db, user, id)) catch _ { none },
+    own_side: access.captained_side(db, user, fixture),
     referee_job: referee_job(db, user, id, fixture),
     may_rearrange: access.refusal(() => access.fixture_to_rearrange(db, user, id)) is none,
     may_reopen: access.refusal(() => access.fixture_to_reopen(db, user, id)) is none,

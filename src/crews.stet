@@ -37,7 +37,7 @@ export query list(_user: User, db: State) -> List<ListedCrew> {
 
 export mutation add(_staff: Staff, edit db: State, edit tx: Tx, details: Details) -> Text {
   id = tx.new_id()
-  if details.captain_id is some(captain_id) { people.check_active(tx, captain_id) }
+  if details.captain_id is some(captain_id) { people.check_may_captain(tx, captain_id) }
   db.crews.insert(id, checked_crew(db, id, details))
   id
 }
@@ -52,7 +52,7 @@ export mutation update(
   saved = access.crew(db, id)
   details = change.over(details_of(saved))
   if details.captain_id is some(captain_id) and saved.captain_id != captain_id {
-    people.check_active(tx, captain_id)
+    people.check_may_captain(tx, captain_id)
   }
 
   db.crews.put(id, checked_crew(db, id, details))

@@ -10,6 +10,7 @@ import server/compression
 import server/config
 import server/earlier_pages
 import server/http
+import server/members
 import server/private_rows
 import server/saved_state
 import ./access
@@ -40,6 +41,9 @@ claim never uses access.lineup except [
 
 // Nothing else can seal, even in a copy of the data, where that would reveal the other lineup.
 claim never uses state.State.add_envelope except [lineups.seal]
+
+// Nothing else gives a role. The first refuses a captain, and the second only adds a new account.
+claim never uses members.set_role except [people.give_role, people.add_first_admin]
 
 fn main() {
   system.private_file_modes()  // so that this machine's other users can't read what it saves

@@ -59,6 +59,31 @@ pub fn check_active(tx: Tx, id: Str) {
   }
 }
 
+// An organizer who was also a captain could rig a match.
+pub fn check_may_captain(tx: Tx, id: Str) {
+  check_active(tx, id)
+  if tx.members.get(id) is some(member) and member.role >= Role.organizer.rank() {
+    fail calls.invalid(
+      "An organizer or an admin can't be a captain. Choose a member.",
+      field: "captain_id",
+    )
+  }
+}
+
+pub fn give_role(staff: Staff, db: State, edit tx: Tx, id: Str, role: Role) {
+  claim if succeeds and role is not :member {
+    every crew_id: Text { db.crews.row(crew_id)?.captain_id != id }
+  }
+
+  if role is not :member and db.crews.find(it => it.captain, id) is some((_, crew)) {
+    fail calls.invalid(
+      "They captain {crew.name}, and a captain can't be an organizer or an admin. Replace them there first."
+    )
+  }
+
+  members.set_role(edit tx, id, role.rank(), members.as_staff(staff), database)
+}
+
 // Adds a member, and mails them a link. Until they've used it, inviting them again sends a new one.
 // Checking the mail settings needs a port, which a transaction can't use. So this returns `After`,
 // and Invitation's `save` is the transaction.
@@ -73,7 +98,7 @@ Invitation is backend.Change {
   fn save(self, staff: Staff, edit db: State, edit tx: Tx) {
     if @role is not :member { roles.check_at_least(staff.role, :admin) }
     member = password_reset.invite(edit tx, @email, members.as_staff(staff), database)
-    members.set_role(edit tx, member.id, @role.rank(), members.as_staff(staff), database)
+    if member.role != @role.rank() { give_role(staff, db, edit tx, member.id, @role) }
     db.names.put(member.id, @name)
   }
 }
@@ -95,9 +120,9 @@ fn is_appointed(db: State, id: Str) -> Bool {
     or db.fixtures.all().values().any(fixture => fixture.plan.referee_id == id)
 }
 
-export mutation set_role(staff: Staff, edit _db: State, edit tx: Tx, id: Text, role: Role) {
+export mutation set_role(staff: Staff, edit db: State, edit tx: Tx, id: Text, role: Role) {
   roles.check_at_least(staff.role, :admin)
-  members.set_role(edit tx, id, role.rank(), members.as_staff(staff), database)
+  give_role(staff, db, edit tx, id, role)
 }
 
 // For someone who has left. They're signed out and can't sign in, and their rows stay.

@@ -158,7 +158,9 @@ test "an organizer can't dodge a walkover against their crew, or hurry one for i
 
     // Either she misses the start, or she seals first and wants the Wolves to miss it.
     (sealer, delay) = each((derby.wolves, 25h), (derby.ravens, 1m))
+    admin.send(Server.people.set_role(derby.ravens.captain_id, :member))
     sealer.seal(derby.id, [0])
+    promote_as_earlier_release(derby.ravens.captain_id)
     wait(delay)
     board = ann.send(Server.boards.show(derby.id))
     calling_off = Server.scheduling.call_off(Seen.of(board.summary))

@@ -62,7 +62,8 @@ view CrewFields(edit crew: Draft<Details>) {
   </label>
   <PersonField
     label="Captain"
-    hint="They keep the roster and seal the lineups. You can appoint one later."
+    hint="They keep the roster and seal the lineups, and can't be an organizer or an admin. You can appoint one later."
     id={edit @crew.captain_id}
+    is_for_members={true}
   />
 }

@@ -38,7 +38,7 @@ view Envelope(board: Board, side: Side) {
     } else if @corner.awaited is some(earlier) {
       <p>"Waiting for an earlier match to be over"</p>
       <MatchLink summary={earlier}/>
-      if board.side_to_pick == side {
+      if board.own_side == side {
         <a class="button" href="/matches/{board.summary.id}/lineup">"Try out an order"</a>
       }
     } else if board.side_to_seal == side {
@@ -46,6 +46,9 @@ view Envelope(board: Board, side: Side) {
       <a class="button primary" href="/matches/{board.summary.id}/lineup">"Pick your lineup"</a>
     } else if board.summary.stage == :sealing {
       <p>"Waiting for their captain"</p>
+      if board.own_side == side {
+        <a class="button" href="/matches/{board.summary.id}/lineup">"Your lineup"</a>
+      }
     } else {
       <p>"No lineup was sealed"</p>
     }

@@ -14,7 +14,7 @@ view PeopleScreen() at "/people" in Shell {
   <hgroup>
     <h1>"People"</h1>
     <p>
-      "Any member can be made a crew's captain or a match's referee. Organizers run the league."
+      "Any member can be made a crew's captain or a match's referee. Organizers run the league, and can't be captains."
     </p>
   </hgroup>
   <ul class="list">

@@ -4,11 +4,11 @@ import widgets/combobox
 import ../../src/people
 
 // Lets an organizer pick an account, by typing part of its name or its address.
-pub view PersonField(label: Str, hint: Str, edit id: Draft<Text?>) {
+pub view PersonField(label: Str, hint: Str, edit id: Draft<Text?>, is_for_members: Bool = false) {
   var typed = ""
   live everyone = Server.people.list()
   live options = (@everyone else [])
-    .filter(person => not person.is_disabled or @id.value() == person.id)
+    .filter(person => (not person.is_disabled and (person.role == :member or not is_for_members)) or @id.value() == person.id)
     .map(person => combobox.Option { value: person.id, label: "{person.name} ({person.email})" })
 
   <div>
