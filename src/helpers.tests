@@ -117,9 +117,11 @@ pub fn save_as_earlier_release(change: saved_state.Edit<State, ()>) {
         tx.skip_proof()
         change(edit db, edit tx)
       })
+
       database.close()
     }
   })
+
   start([])
 }
 

@@ -5,7 +5,7 @@ import ../share/duel { Duel, Pairing, possible_winners }
 import ../share/lineup { Lineup }
 import ../share/sides { Side, Sides }
 import ./access
-import ./scorecard { next_duel_is_fair, Scorecard }
+import ./scorecard { next_duel_is_fair, Scorecard, undoing_is_fair }
 import ./state { Fixture, State }
 import ./turns
 
@@ -97,6 +97,10 @@ export mutation undo(user: User, edit db: State, seen: Seen<Progress>) {
   }
 
   var fixture = fixture_as_seen(db, user, seen)
+  proof if access.lineups(db, user, seen.value.fixture_id) is some(lineups) {
+    undoing_is_fair(fixture.card.duels, lineups, max(fixture.card.duels.size - 1, 0))
+  }
+
   if fixture.card.duels.pop() is none { fail calls.invalid("There's no duel to undo.") }
   db.fixtures.put(seen.value.fixture_id, fixture)
 }

@@ -8,6 +8,7 @@ import ../share/lineup { Lineup }
 import ../share/sides { Side }
 import ./access
 import ./boards
+import ./fixtures { awaited_by }
 import ./refereeing
 import ./refereeing { Progress }
 import ./state { Fixture, Fixtures, Seal, State }
@@ -43,9 +44,19 @@ pub fn match_page_keeps_secret(db: State, secret: Secret, user: User, id: Text) 
 
   if not secret.is_kept_from(user, db) { return proof_only(true) }
   (one, other) = (secret.sealed_in(db, secret.one), secret.sealed_in(db, secret.other))
+  proof if db.fixtures.row(id) is some(found) {
+    prove identical(awaited_by(one, id, found, :home), awaited_by(other, id, found, :home))
+    prove identical(awaited_by(one, id, found, :away), awaited_by(other, id, found, :away))
+    prove identical(sealable(one, user, id), sealable(other, user, id))
+  }
+
   first = outcome(() => boards.show(user, one, id))
   second = outcome(() => boards.show(user, other, id))
   proof_only(identical(first, second))
+}
+
+fn sealable(db: State, user: User, id: Str) -> Side? {
+  some(access.side_to_seal(db, user, id)) catch _ { none }
 }
 
 // ## The referee's calls

@@ -57,9 +57,9 @@ view HomeScreen() at "/" in Shell {
 fn first<T: Copy + Owned>(items: [T], count: Size) -> List<T> { items[..min(count, items.size)] }
 
 table wording(job: Job) -> (Str, Str) {
-  :seal            => ("Your lineup is due", "Pick your lineup")
-  :referee         => ("You're the referee", "Open the match")
-  :appoint_referee => ("This match needs a referee", "Appoint one")
+  :seal             => ("Your lineup is due", "Pick your lineup")
+  :referee          => ("You're the referee", "Open the match")
+  :appoint_referee  => ("This match needs a referee", "Appoint one")
   :move_or_call_off => ("This match started with no lineups", "Move it or call it off")
 }
 

@@ -168,7 +168,11 @@ view SealBar(choices: Choices, picked: List<RatedAthlete>) {
         <p class="alert success">"This order is within the margin."</p>
       }
     </div>
-    <button class="primary" disabled={@fault is not none or choices.awaited is not none} on.click={await seal()}>
+    <button
+      class="primary"
+      disabled={@fault is not none or choices.awaited is not none}
+      on.click={await seal()}
+    >
       <Icon name={icons.lock}/>"Seal lineup"
     </button>
   </div>

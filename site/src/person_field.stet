@@ -8,7 +8,10 @@ pub view PersonField(label: Str, hint: Str, edit id: Draft<Text?>, is_for_member
   var typed = ""
   live everyone = Server.people.list()
   live options = (@everyone else [])
-    .filter(person => (not person.is_disabled and (person.role == :member or not is_for_members)) or @id.value() == person.id)
+    .filter(
+      person => (not person.is_disabled and (person.role == :member or not is_for_members))
+        or @id.value() == person.id
+    )
     .map(person => combobox.Option { value: person.id, label: "{person.name} ({person.email})" })
 
   <div>
