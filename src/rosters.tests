@@ -182,3 +182,34 @@ test "a captain can't stand down to swap the names in a lineup that an earlier c
       .starts_with("You have a stake in a match that this crew has sealed for")
   })
 }
+
+// ## The size of a roster
+
+const is_full = "A crew can have at most 200 active athletes. Retire someone to make room."
+
+test "a crew has at most 200 active athletes" {
+  play(() => {
+    (ravens, admin) = (add_crew("Ravens", "ann", ["Ada", "Abe"]), signed_in("admin"))
+    (ann, abe_id) = (ravens.captain, ravens.ids[1])
+    ann.send(Server.rosters.set_retired(ravens.ids[0], true))
+    for number in 2..=200 { _ = ann.send(Server.rosters.add(ravens.id, "No. {number}")) }
+    adding = Server.rosters.add(ravens.id, "Axl")
+    bringing_back = Server.rosters.set_retired(ravens.ids[0], false)
+    for keeper in [copy ann, admin] {
+      expect refusal(keeper, adding) == is_full and refusal(keeper, bringing_back) == is_full
+    }
+
+    // Another crew has its own room, and someone who is already active needs none.
+    _ = add_crew("Wolves", "bo", ["Bea"])
+    ann.send(Server.rosters.set_retired(abe_id, false))
+
+    ann.send(Server.rosters.set_retired(abe_id, true))
+    if each(true, false) {
+      _ = ann.send(adding)
+      expect refusal(ann, bringing_back) == is_full
+    } else {
+      ann.send(bringing_back)
+      expect refusal(ann, adding) == is_full
+    }
+  })
+}
