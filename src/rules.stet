@@ -45,6 +45,16 @@ fn rosters_kept(before: State, after: State, tx: saved_state.Tx) -> Bool {
   })
 }
 
+// A roster that's already too large can still shrink.
+fn sizes_kept(before: State, after: State) -> Bool {
+  after.athletes.all_changes(before.athletes, (_, _, new_athlete) => {
+    athlete = new_athlete else return true
+    size = after.athletes.count_by(it => it.active, athlete.crew_id)
+    size <= max_active_athletes
+      or size <= before.athletes.count_by(it => it.active, athlete.crew_id)
+  })
+}
+
 fn athlete_names_kept(before: State, after: State, tx: saved_state.Tx) -> Bool {
   after.athletes.all_changes(before.athletes, (_, old_athlete, new_athlete) => {
     (some(was), some(athlete)) = (old_athlete, new_athlete) else return true

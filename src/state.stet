@@ -61,8 +61,12 @@ pub data Athlete {
 // The name that a match knows them by. If that could change, so could the lineup that people see.
 pub fn Athlete.name_in(self, fixture_id: Str) -> Name { @sealed_names.get(fixture_id) else @name }
 
+// Everyone's first screen loads the league's active athletes.
+pub const max_active_athletes = 200
+
 pub data AthleteIndexes {
   crew: store.Index<Text>,
+  active: store.Index<Text>,  // by crew
   name: store.Index<(Text, Text)>,
   spelling: store.Index<(Text, Text)>,
 }
@@ -70,6 +74,7 @@ pub data AthleteIndexes {
 pub AthleteIndexes is store.Indexes<Text, Athlete> {
   fn add_keys(edit self, _id: Text, athlete: Athlete) {
     @crew.add(athlete.crew_id)
+    if not athlete.is_retired { @active.add(athlete.crew_id) }
     @name.add_unique((athlete.crew_id, unicode.name_key(athlete.name)))
     @spelling.add((athlete.crew_id, spelling.key(athlete.name)))
   }
@@ -264,6 +269,9 @@ pub State is saved_state.Stored {
 
       // A proof can't tell which roles a change has set, so main.stet limits what may set one.
       tx.guard_rule("no captain becomes an organizer or an admin", promotions_kept(after, tx))
+
+      kept_sizes = tx.keeps_rule("no roster grows beyond its limit", sizes_kept(before, after))
+      proved require kept_sizes
 
       // The harm that those rules are there to prevent, and the way round them.
       proved require contests_untouched_by(tx.user_id, before, after)

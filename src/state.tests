@@ -127,6 +127,27 @@ test "only its captain or an organizer changes a roster, and no athlete leaves o
   expect not is_allowed("olga", db => db.athletes.remove("ada"))
 }
 
+// The Ravens have 203 athletes, and this many of them are active.
+fn with_active(take db: State, count: Int) -> State {
+  for number in 2..=203 {
+    db.athletes.put("{number}", Athlete {
+      ..athlete_of("ravens", "{number}"),
+      is_retired: number > count,
+    })
+  }
+
+  db
+}
+
+test "no roster grows beyond its limit" {
+  for (was, size, is_kept) in [
+    (199, 200, true), (200, 201, false), (202, 203, false), (203, 202, true),
+  ] {
+    before = with_active(sample_state(), was)
+    expect sizes_kept(before, with_active(copy before, size)) == is_kept
+  }
+}
+
 fn ada_renamed() -> Athlete {
   var athlete = athlete_of("ravens", "Ringer")
   athlete.sealed_names["derby"] = "Ada"
