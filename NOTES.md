@@ -3,7 +3,6 @@
 ## Open questions
 The brief leaves these open. Each says what the app does until the owner decides otherwise.
 
-- **Is there a limit on a roster?** No, so a captain who adds 50,000 athletes makes everyone's first screen load 10 MB, until they're all retired. The alternative is a cap of a few hundred.
 
 ## Rules that must always hold
 
@@ -11,6 +10,7 @@ The brief leaves these open. Each says what the app does until the owner decides
 - A visitor who isn't signed in sees nothing of the league.
 - Anyone who is signed in sees the crews, rosters, matches, standings and ratings, and every lineup that has been revealed.
 - A **captain** keeps their own crew's roster and seals its lineups. Nobody captains two crews.
+- No athlete is added or brought back to a crew that has 200 active ones. A saved roster that's already larger still opens, and can be picked from.
 - A match's **referee** records its absences and winners, and declares its result. Nobody else does.
 - An **organizer** adds crews, appoints captains and referees, schedules matches and calls them off, and can mend a roster or reopen a result. Only an **admin** makes someone an organizer.
 - Nobody becomes both a captain and an organizer or admin, by any means, and no organizer or admin seals a lineup. A former captain may become an organizer, and keeps every stake. An organizer may referee.

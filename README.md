@@ -8,7 +8,7 @@ Open http://127.0.0.1:8081 and sign in as that admin. Invite two captains and a 
 
 Anyone can join and follow the league, unless share/joining.stet says otherwise. Admins make people organizers, and can demote or disable each other. Organizers are trusted with every roster and appointment, but can't read a sealed lineup. Whoever can read the server's disk can.
 
-The app doesn't try to recognize an athlete who returns under another name, so they start again at 1000.
+A crew can have at most 200 active athletes. The app doesn't try to recognize an athlete who returns under another name, so they start again at 1000.
 
 ## What's proved
 `stet prove` shows these for every input, taking Stet's store and sign-in on trust. They say nothing of a call that panics, and they end at what the server sends, so none covers the page. "No mutation" includes any that's added later.

@@ -7,7 +7,7 @@ import ./athletes { RatedAthlete }
 import ./crews
 import ./crews { ListedCrew }
 import ./spelling
-import ./state { Athlete, Name, State }
+import ./state { Athlete, max_active_athletes, Name, State }
 
 // The athletes are strongest first.
 pub data Roster {
@@ -31,6 +31,7 @@ export mutation add(user: User, edit db: State, edit tx: Tx, crew_id: Text, name
   access.check_keeps_roster(db, user, crew_id)
   id = tx.new_id()
   check_name_is_free(db, crew_id, id, name)
+  check_has_room(db, crew_id)
   db.athletes.insert(id, Athlete { crew_id, name, added_at: tx.now })
   id
 }
@@ -55,7 +56,16 @@ fn renamed(athlete: Athlete, name: Name, sealed_ids: [Text]) -> Athlete {
 
 export mutation set_retired(user: User, edit db: State, id: Text, is_retired: Bool) {
   saved = access.athlete_to_edit(db, user, id)
+  if saved.is_retired and not is_retired { check_has_room(db, saved.crew_id) }
   db.athletes.put(id, Athlete { ..saved, is_retired })
+}
+
+fn check_has_room(db: State, crew_id: Str) {
+  if db.athletes.count_by(it => it.active, crew_id) >= max_active_athletes {
+    fail calls.invalid(
+      "A crew can have at most {max_active_athletes} active athletes. Retire someone to make room."
+    )
+  }
 }
 
 // A retired athlete keeps their name, so adding them again doesn't reset their rating.

@@ -1,13 +1,17 @@
+import tasks
 import test_tabs { css }
+import server/saved_state
 import server/scenarios { wait }
 import ./account { signed_in }
 import ./helpers {
-  add_crew, new_fixture, promote_as_earlier_release, refusal, set_up_derby, set_up_revealed_derby,
+  add_crew, Derby, new_fixture, promote_as_earlier_release, refusal, save_as_earlier_release,
+  set_up_derby, set_up_revealed_derby,
 }
 import ./crews { crew_named }
 import ./main { play }
 import ./people { invited }
 import ./scheduling
+import ./lineups
 
 with scenarios
 
@@ -211,5 +215,52 @@ test "a crew has at most 200 active athletes" {
       ann.send(bringing_back)
       expect refusal(ann, adding) == is_full
     }
+  })
+}
+
+// Returns the derby, with enough saved athletes to make the Ravens this many.
+fn derby_with_ravens(size: Int) -> Derby {
+  var derby = set_up_derby()
+  (crew_id, captain_id) = (copy derby.ravens.id, copy derby.ravens.captain_id)
+  ids = List.filled_by(size - derby.ravens.ids.size, number => "No. {number}")
+  save_as_earlier_release((db, tx) => {
+    saved_state.act_as(edit tx, captain_id)
+    for id in ids {
+      db.athletes.insert(id, Athlete { crew_id, name: id, added_at: tx.now })
+    }
+  })
+
+  derby.ravens.ids += ids
+  derby
+}
+
+test "when a captain and an organizer race for the last place, one of them gets it" {
+  play(() => {
+    (ravens, admin) = (derby_with_ravens(200).ravens, signed_in("admin"))
+    admin.send(Server.rosters.set_retired(ravens.ids[0], true))
+    racers = [
+      ravens.captain.new_call(Server.rosters.add(ravens.id, "Axl")),
+      admin.new_call(Server.rosters.set_retired(ravens.ids[0], false)),
+    ]
+
+    replies = simulate(only: [], () => tasks.map(racers, call => call.send()))
+    expect replies.map(reply => reply.status()).sorted() == [200, 400]
+  })
+}
+
+test "a saved roster that's too large can be picked from and mended, but not added to"
+    with test_tabs {
+  play(() => {
+    derby = derby_with_ravens(203)
+    (ravens, ann) = (derby.ravens, derby.ravens.captain)
+    _ = ann.send(Server.rosters.rename(ravens.ids[0], Edit.of("Ada", "Adah")))
+    ann.send(Server.rosters.set_retired(ravens.ids[0], true))
+    expect ann.send(Server.lineups.choices(derby.id)).own.size == 202
+    ann.send(Server.lineups.seal(derby.id, ravens.ids[1..]))
+
+    tab = ann.open_tab("/crews/{ravens.id}")
+    tab.type("New athlete", "Axl")
+    tab.click(each("Add", "Bring back Adah"))
+    expect tab.has_text(css("body"), is_full)
   })
 }
