@@ -1,8 +1,11 @@
 # Notes
 
 ## Open questions
-The brief leaves these open. Each says what the app does until the owner decides otherwise.
+The brief and the tickets leave these open. Each says what the app does until the owner decides otherwise.
 
+- **May an organizer with a stake make a crew wait?** Yes. Stakes go match by match, so a former captain who can't touch a half-sealed match can still schedule another before it, and no walkover is awarded against that crew until the new one is over. Any other organizer can call it off. The alternative is to need a neutral organizer for that too.
+- **Should a captain get time to seal once a wait ends?** No. If the start has passed, the walkover is due the moment that the earlier match is over, unless an organizer moves the later one.
+- **Is there a limit on retired athletes?** No. They aren't sent to the first screen, but a captain who adds and retires thousands makes their own crew's page that large, for whoever opens it.
 
 ## Rules that must always hold
 

@@ -1,12 +1,12 @@
 # Top Spot
 
-A league for outdoor workout crews, whose matches are rows of pull-up duels. Each captain seals a lineup in secret, and both appear once both are in. A lineup that hides a strong athlete low in the order is refused. A referee records winners and absences from their phone, reserves step in by themselves, and the standings and ratings follow. NOTES.md has the rules, and the questions that the brief left open.
+A league for outdoor workout crews, whose matches are rows of pull-up duels. Each captain seals a lineup in secret, and both appear once both are in. A lineup that hides a strong athlete low in the order is refused, and so that the ratings are up to date, a crew can't seal until its earlier matches are over. A referee records winners and absences from their phone, reserves step in by themselves, and the standings and ratings follow. NOTES.md has the rules, and the questions that the brief left open.
 
     ADMIN_EMAIL=you@example.com ADMIN_PASSWORD=a-long-password stet run --watch
 
 Open http://127.0.0.1:8081 and sign in as that admin. Invite two captains and a referee under People, add their crews under Standings, and schedule a match. `stet run` prints each mail in place of sending it. It needs Node 22.15 or later.
 
-Anyone can join and follow the league, unless share/joining.stet says otherwise. Admins make people organizers, and can demote or disable each other. Organizers are trusted with every roster and appointment, but can't read a sealed lineup. Whoever can read the server's disk can.
+Anyone can join and follow the league, unless share/joining.stet says otherwise. Admins make people organizers, and can demote or disable each other. Organizers are trusted with every roster and appointment, but can't be captains or read a sealed lineup. Whoever can read the server's disk can.
 
 A crew can have at most 200 active athletes. The app doesn't try to recognize an athlete who returns under another name, so they start again at 1000.
 
@@ -22,6 +22,9 @@ A crew can have at most 200 active athletes. The app doesn't try to recognize an
 | No mutation changes or withdraws a sealed lineup, or changes the name that its match shows for an athlete. Only its captain seals one, and nobody seals both of a match. | state.stet, rules.stet, `boards.corner` | That a newly sealed lineup shows the latest names, and the names in the rows of duels, are only tested. |
 | A captain who may seal is refused exactly when their list is empty, has someone who isn't active on their roster, uses someone twice, or has anyone below a teammate who is weaker by more than the margin. Otherwise it's sealed as they sent it. | lineups.stet, `access.side_to_seal`, share/lineup.stet | |
 | No mutation saves an illegal lineup, or one that doesn't have its match's margin and its athletes' real ratings at that moment. | share/lineup.stet, rules.stet | |
+| No mutation seals a lineup for a crew that has an earlier match that isn't over, or awards a walkover against one. A captain is never told to wait otherwise, and the match that's found for them is the earliest. | `turns_kept` and `no_result_missed` in rules.stet, turns.stet, `access.side_to_seal` | A lineup stands if an earlier match is scheduled, moved or reopened after it was sealed, so its ratings can miss that result. The words of the refusals, and what the pages and duties say of a wait, are only tested. |
+| No mutation makes an organizer or an admin a captain, or lets one seal. The one function that changes a role gives a captain none but member. | rules.stet, `people.give_role`, main.stet | That no change leaves someone newly promoted as a captain is checked on every change. That ADMIN_EMAIL doesn't promote one is only tested. Someone whom an earlier release saved as both keeps an organizer's other powers. |
+| No mutation takes a crew beyond 200 active athletes, or adds to a larger roster. | `sizes_kept` in rules.stet | That there's room until then is only tested. |
 | A starter who is there keeps their spot. Otherwise it goes to the first eligible reserve, and is forfeited only if there's none. No mutation records a duel between anyone else, or out of turn. | reserves.stet, scorecard.stet, rules.stet | The forecast of duels to come is only tested. |
 | No saved scorecard has anyone twice, from outside their crew's lineup, or below a teammate who is weaker by more than the margin. | `State.invariants` | Rows that another release saved are checked when the server starts. |
 | No mutation lets anyone but a match's neutral referee mark its card, and only between the reveal and the result. A walkover goes only to the one crew that sealed, and not before the start. | rules.stet | |
@@ -32,14 +35,14 @@ A crew can have at most 200 active athletes. The app doesn't try to recognize an
 | Ratings come from the declared matches alone, each counted once, in the order of their starts. Each duel that was fought moves the points that NOTES.md gives from its loser to the winner on the card, and none from anyone else. | `State.ratings`, ratings.stet, share/points.stet | The ranking, an athlete's history and the points beside a duel are made from these by code that's only tested. |
 | Each crew has one line in the standings, which adds up its declared results and walkovers and no other match. The lines are ranked by points, duel difference and duels won. | standings.stet, `fixtures.final_score` | The form column, and the order of crews that are level, are only tested. |
 
-The server also checks the rules in rules.stet on every change, apart from its two `spec` ones about stakes, which are only proved. Apart from the scorecards, nothing checks rows that an earlier release saved.
+The server also checks the rules in rules.stet on every change, apart from its three `spec` ones about stakes and missed results, which are only proved. Apart from the scorecards, nothing checks rows that an earlier release saved.
 
 ## What's only tested
 Whatever the last column leaves out, that a visitor sees nothing, that only an admin gives roles, that nobody captains two crews, that no two crews or teammates have names that read alike, that a very long lineup is checked quickly, accounts, the lists of matches and duties, and all of the page. `stet test --thorough --scripts` plays each person's part in a browser, with races, stale screens, lost replies and crashes. One test seals two different lineups and checks that no route sends anybody else anything different. Another plays generated seasons on the server and on a plain model, and compares the duels, ratings and standings.
 
 ## Finding your way
 - share/ has what the page and the server both use, such as the lineup check.
-- src/ is the server. Start at state.stet for the data, envelopes.stet for the sealed lineups, rules.stet for how it may change, and access.stet for who may do what. `match` is a keyword, so the code calls a match a *fixture*.
+- src/ is the server. Start at state.stet for the data, envelopes.stet for the sealed lineups, rules.stet for how it may change, turns.stet for when a crew has to wait, and access.stet for who may do what. `match` is a keyword, so the code calls a match a *fixture*.
 - site/src/ is the page, with a file for each screen. It uses Stet's look, data tables, sortable list, combobox, dialogs, toasts and icons. It leaves out tabs and menus, since no screen has enough to hide, tooltips, since a referee is on a phone, and relative times, since people need a match's exact time. Stet has no chart, so the one for ratings is plain SVG.
 
 Ratings and standings are worked out afresh for each query. With 1,000 matches played, the slowest query took about 11 ms.
