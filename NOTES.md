@@ -3,19 +3,18 @@
 ## Open questions
 The brief and the tickets leave these open. Each says what the app does until the owner decides otherwise.
 
-- **May an organizer with a stake make a crew wait?** Yes. Stakes go match by match, so a former captain who can't touch a half-sealed match can still schedule another before it, and no walkover is awarded against that crew until the new one is over. Any other organizer can call it off. The alternative is to need a neutral organizer for that too.
-- **Should a captain get time to seal once a wait ends?** No. If the start has passed, the walkover is due the moment that the earlier match is over, unless an organizer moves the later one.
-- **Is there a limit on retired athletes?** No. They aren't sent to the first screen, but a captain who adds and retires thousands makes their own crew's page that large, for whoever opens it.
+- **Does a stake in one of a season's matches reach the others?** Only for closing it. So a former captain who is now an organizer can call off or reopen a match between their crew's rivals, and so change who leads. A neutral organizer can put that right before closing, but not after. The alternative is to need an organizer with no stake in the whole season.
+- **May a season be closed with matches that were never played?** Yes, since a match that's called off is over. Crews can then be ranked on different numbers of matches, and one result is enough for a title.
 
 ## Rules that must always hold
 
 ### Who may see and do what
 - A visitor who isn't signed in sees nothing of the league.
-- Anyone who is signed in sees the crews, rosters, matches, standings and ratings, and every lineup that has been revealed.
+- Anyone who is signed in sees the crews, rosters, matches, seasons, standings and ratings, and every lineup that has been revealed.
 - A **captain** keeps their own crew's roster and seals its lineups. Nobody captains two crews.
 - No athlete is added or brought back to a crew that has 200 active ones. A saved roster that's already larger still opens, and can be picked from.
 - A match's **referee** records its absences and winners, and declares its result. Nobody else does.
-- An **organizer** adds crews, appoints captains and referees, schedules matches and calls them off, and can mend a roster or reopen a result. Only an **admin** makes someone an organizer.
+- An **organizer** adds crews, appoints captains and referees, schedules matches and calls them off, starts and ends seasons, and can mend a roster or reopen a result. Only an **admin** makes someone an organizer.
 - Nobody becomes both a captain and an organizer or admin, by any means, and no organizer or admin seals a lineup. A former captain may become an organizer, and keeps every stake. An organizer may referee.
 - Nobody referees or reopens a match that they have a stake in, or once either crew has sealed moves it, changes its referee or calls it off. Nor do they rename an athlete who could be in one of its sealed lineups. Whoever has captained either crew since the match was scheduled has a stake, and never loses it.
 
@@ -39,12 +38,22 @@ The brief and the tickets leave these open. Each says what the app does until th
 - Standings and ratings come from declared results alone. Nobody can type one in.
 - The winner of a duel gains just what the loser loses. A forfeit or a walkover moves no rating.
 
+### Seasons
+- Only one season runs at a time. All of its matches are scheduled when it starts, or none is.
+- A season has 2 to 20 crews. It schedules each pair exactly once, or exactly once at each home, and no crew twice in a round.
+- A match's season and round never change, even if it's moved. One that's scheduled singly, or was saved before seasons, is a **friendly**, and is in no season.
+- Seasons give no way around the rules on secrecy, the margin, waiting or stakes. Friendlies and season matches count alike for ratings and for waiting, and ratings carry over.
+- A season's table has only its own crews, and counts its own matches alone. "All time" counts every match.
+- A season is **cancelled** only if none of its lineups has ever been sealed. Its matches are then called off for good.
+- A season is **closed** only once all of its matches are over, by an organizer with no stake in any of them. From then on its results, table and champions never change, and nobody reopens its matches.
+- A season that's cancelled or closed stays so.
+
 ## Other rules that a user would notice
 - A sealed lineup belongs to the person who sealed it. If the crew changes captain, the new one can't read it until the reveal. If the match ends in a walkover or is called off first, it stays secret.
 - Someone whom an earlier release saved as both a captain and an organizer or admin keeps both titles, and what they've sealed stands. They can't seal until they've lost one, and the lineup page tells them so. Their crew can still be edited, and their invitation sent again, but the only new role that they can be given is member.
 - The list of possible captains leaves out organizers and admins, apart from one who already captains that crew.
 - A captain can correct an athlete's name only until the crew next seals a lineup. After that it takes an organizer with no stake in any match that the crew has sealed for since the athlete joined.
-- Two crews can't share a name, and nor can two athletes of one crew, retired or not. Case, extra spaces and invisible characters are ignored.
+- Two crews can't share a name, and nor can two athletes of one crew, retired or not, or two seasons, unless one was cancelled. Case, extra spaces and invisible characters are ignored.
 - Retiring an athlete doesn't take them out of a lineup that's already sealed. The referee marks them absent.
 - A waiting crew's refusal names the earliest match that it waits for, by its crews and its start in UTC. The match page tells everyone when a crew that hasn't sealed is waiting, and links to that match. So does its captain's lineup page, where they can still try out an order. A captain's duties ask only for a lineup that they can seal now.
 - A match can't be scheduled for, or moved to, a time that has passed.
@@ -52,12 +61,25 @@ The brief and the tickets leave these open. Each says what the app does until th
 - An absent athlete who turns up can be marked present again, and gets their spot back unless it has been decided.
 - Organizers are asked for a referee for any open match that has none, or whose own is disabled or has a stake.
 - An open match whose start has passed with neither lineup sealed is on the duties of each organizer who may move it or call it off, beside any other duty that they have in it. A screen that was already open shows it after the league's next change, or a reload.
-- An invitation can't be withdrawn while a crew or a match names that person. They can be disabled instead.
+- The first screen shows five duties. If there are more, it says how many there are, and has a button for the rest. A lineup that's due comes first, and then the soonest.
+- The referee's "wins" buttons name the athlete and their crew.
+- An invitation can't be withdrawn while a crew or a match names that person, unless the match's season was cancelled. They can be disabled instead.
 - A match has 1 to 9 duels and a margin of 0 to 1,000 points, which are 5 and 50 unless its organizer says otherwise.
 - A lineup can have any number of reserves. One with too few starters forfeits the lowest duels, and a spot that both crews leave empty scores for neither.
 - A won match earns 3 points and a draw 1. Ties go by duel difference and then by duels won, and crews that are still level share a rank. A walkover counts as winning every duel.
 - A duel moves 20 rating points between equals, and one more or fewer for each full 20 that the loser was above or below the winner, from 1 to 39.
 - Results count toward ratings in the order of their matches' start times, and then of when they were scheduled. Correcting one changes the ratings after it, but not a lineup that's already sealed.
+
+### In a season
+- There are as few rounds as possible, so with an odd number of crews, one rests in each. Meeting once, a crew's home and away matches differ by one at most. Meeting twice, the second half repeats the first with home and away swapped. The draw goes by the order in which the crews were chosen.
+- A match's venue is its home crew's park, as it was when the season started.
+- Each round has to start in the future, and later than the one before. The form offers them weekly from the first, at the same time on the organizer's clock. One that they've changed stays as it is if they then change the first.
+- Referees need active accounts. Round by round, each match gets whichever has the fewest of the season's so far, among those with no stake in it and no other match in that round, or else none. A tie goes to the one who was chosen first, and choosing someone twice counts once.
+- Standings and the first screen open on the running season, else the last one closed, else all time.
+- Cancelling and closing both ask first. A season's page tells an organizer why they can't do either.
+- A cancelled season and its matches are in no list. An old link to the season says that it was cancelled, and one to a match shows it as called off.
+- A closed season's champions are all the crews that are ranked first, or none if no match counted.
+- A closed season's table, champions and rounds show the crews' names and colors as they were at closing. A match's own page, and the other lists, have today's.
 
 ### Decided by the owner
 - The margin covers reserves. They count as below every starter, in their order, so a strong athlete can't be hidden on the bench.
@@ -68,3 +90,6 @@ The brief and the tickets leave these open. Each says what the app does until th
 - An organizer with a stake in a match may rearrange it only until either crew seals. After that it takes another organizer, even to move it for rain or to appoint a late referee.
 - A captain who stands down keeps a stake, for good, in every match that the crew had by then. That goes for someone who was appointed by mistake too. If no organizer is left neutral, an admin has to make another.
 - A captain's unsealed draft stays in that browser tab, and is gone after a reload.
+- An organizer with a stake may make a crew wait. Stakes go match by match, so a former captain who can't touch a half-sealed match can still schedule another before it, and no walkover is awarded against that crew until the new one is over. Any other organizer can call it off.
+- A captain gets no extra time to seal once a wait ends. If the start has passed, the walkover is due the moment that the earlier match is over, unless an organizer moves the later one.
+- There's no limit on retired athletes. They aren't sent to the first screen, but a captain who adds and retires thousands makes their own crew's page that large, for whoever opens it.
