@@ -155,7 +155,7 @@ test "a referee runs a match with absences and a slip, while a captain watches" 
     derby = set_up_revealed_derby()
     tab = derby.rex.open_tab("/matches/{derby.id}", browser: "rex")
     ann = derby.ravens.captain.open_tab("/matches/{derby.id}", browser: "ann")
-    expect not ann.is_visible("Ada wins") and not ann.is_visible("Mark Ada absent")
+    expect not ann.is_visible("Ada wins for Ravens") and not ann.is_visible("Mark Ada absent")
 
     for name in ["Bix", "Ben", "Amy"] { tab.click("Mark {name} absent") }
     tab.click("Not here: Ada")
@@ -164,14 +164,14 @@ test "a referee runs a match with absences and a slip, while a captain watches" 
     tab.click("Mark Amy present")
     expect tab.texts(css(".duel .home .who small")) == ["1000 · in for Ada", "1000", "1000"]
 
-    tab.click("Bea wins")
+    tab.click("Bea wins for Wolves")
     tab.click("Undo duel 1")
-    tab.click("Amy wins")
+    tab.click("Amy wins for Ravens")
     expect not tab.is_visible("Mark Amy absent") and tab.is_visible("Duel 2 of 3")
     expect tab.texts(css(".duel[aria-current] strong")) == ["Abe", "Bud"]
-    tab.click("Bud wins")
+    tab.click("Bud wins for Wolves")
     expect tab.is_visible("1 – 1") and tab.is_visible("No eligible reserve for Bix")
-    tab.click("Ali wins by forfeit")
+    tab.click("Ali wins for Ravens by forfeit")
     tab.click("Declare the result")
     tab.click("Declare it")
 
@@ -190,8 +190,8 @@ test "a spot that both crews leave empty can make a draw" with test_tabs {
     for crew in [derby.ravens, derby.wolves] { crew.seal(derby.id, [0, 1]) }
     tab = derby.rex.open_tab("/matches/{derby.id}")
     for label in [
-      "Ada wins",
-      "Ben wins",
+      "Ada wins for Ravens",
+      "Ben wins for Wolves",
       "Record a double forfeit",
       "Declare the result",
       "Declare it",
@@ -208,7 +208,7 @@ test "a win whose reply is lost decides one duel" with test_tabs {
     derby = set_up_revealed_derby()
     tab = derby.rex.open_tab("/matches/{derby.id}")
     tab.set_network(each(:lost_request(1), :lost_reply(1), :repeat(5s)))
-    tab.click("Ada wins")
+    tab.click("Ada wins for Ravens")
     wait(45s)
     expect score(derby) == (1, 0) and tab.is_visible("Duel 2 of 3")
   })
@@ -233,7 +233,7 @@ test "a tap on a screen that's behind is refused, and the screen catches up" wit
     derby = set_up_revealed_derby()
     tab = derby.rex.open_tab("/matches/{derby.id}")
     tab.set_network(:late_request(2s))
-    tab.click("Ada wins")
+    tab.click("Ada wins for Ravens")
     derby.rex.send(Server.refereeing.record(seen_by(derby.rex, derby.id), :away))
     expect becomes_true(15s, () => tab.has_text(css("body"), is_behind))
     expect becomes_true(15s, () => tab.is_visible("Duel 2 of 3")) and score(derby) == (0, 1)

@@ -101,7 +101,7 @@ view NextDuel(board: Board, duel: DuelRow, on.decide: Side?) {
               style.--crew={crew.color.shade}
               on.click={await on.decide(side)}
             >
-              "{entry.name} wins"
+              "{entry.name} wins for {crew.name}"
               if @present.size == 1 { " by forfeit" }
             </button>
             <button
