@@ -14,7 +14,7 @@ import ./turns
 pub type Job = seal | referee | appoint_referee | move_or_call_off
 pub data Duty { job: Job, summary: Summary }
 
-// `crew` is the one that they captain. The duties are soonest first.
+// `crew` is the one that they captain. A lineup that's due is the first duty, and then the soonest.
 pub data Agenda { crew: CrewTag?, duties: List<Duty> }
 
 export query mine(user: User, now: Now) -> Agenda {
@@ -34,6 +34,7 @@ fn agenda_of(user: User, now: Moment, db: State, accounts: Members) -> Agenda {
     }
   }
 
+  duties.sort_by(duty => duty.job != :seal)
   Agenda { crew: access.captained_crew_id(db, user).map(id => crews.tag(db, id)), duties }
 }
 

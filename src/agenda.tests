@@ -3,7 +3,7 @@ import test_tabs { css }
 import server/scenarios { becomes_true, TestClient, wait }
 import ./account { joined, signed_in }
 import ./helpers {
-  move_to, new_fixture, play_out, promote_as_earlier_release, schedule, set_up_derby,
+  add_crew, move_to, new_fixture, play_out, promote_as_earlier_release, schedule, set_up_derby,
   set_up_revealed_derby,
 }
 import ./main { play }
@@ -128,6 +128,28 @@ test "a forgotten match isn't hidden by another duty, and doesn't hide one" with
     wait(3h)
     expect olga.open_tab("/").texts(css(".duties a"))
       == ["Open the match", "Move it or call it off", "Move it or call it off", "Appoint one"]
+  })
+}
+
+test "the first screen shows five duties: a lineup that's due, and then the soonest"
+    with test_tabs {
+  play(() => {
+    (derby, owls) = (set_up_derby(), add_crew("Owls", "cy", []))
+    (ann, ann_id) = (derby.ravens.captain, derby.ravens.captain_id)
+    ids = [4h, 2h, 3h, 1h].map(delay => schedule(derby.wolves, owls, ann_id, delay))
+    tab = ann.open_tab("/")
+    expect tab.count(css(".duties li")) == 5 and not tab.is_visible("Show all")
+
+    last_id = schedule(derby.wolves, owls, ann_id, 5h)
+    expect ann.send(Server.agenda.mine()).duties.map(it => it.summary.id)
+      == [derby.id, ids[3], ids[1], ids[2], ids[0], last_id]
+    expect becomes_true(15s, () => tab.is_visible("6 duties are waiting for you"))
+    expect tab.texts(css(".duties a"))
+      == List<Text>.filled_by(5, i => if i == 0 { "Pick your lineup" } else { "Open the match" })
+    tab.click("Show all")
+    expect tab.count(css(".duties li")) == 6
+    tab.click("Show fewer")
+    expect tab.count(css(".duties li")) == 5
   })
 }
 

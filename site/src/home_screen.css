@@ -1,4 +1,5 @@
-.duties { display: grid; gap: .5rem; margin-bottom: 2rem; padding: 0; list-style: none }
+.agenda { display: grid; gap: .75rem; margin-bottom: 2rem }
+.duties { display: grid; gap: .5rem; margin: 0; padding: 0; list-style: none }
 .duties li {
   display: flex; flex-wrap: wrap; align-items: center; gap: .5rem 1rem; margin: 0; padding: .8rem 1rem;
   border-radius: var(--radius); background: var(--selected);

@@ -9,6 +9,7 @@ import ./layout { Shell }
 import ./match_list { MatchList, when }
 import ./names { AthleteLink, Crest, CrewLink }
 
+const duties_shown = 5
 const matches_shown = 4
 const leaders_shown = 5
 
@@ -26,11 +27,7 @@ view HomeScreen() at "/" in Shell {
       <a class="button" href="/crews/{crew.id}"><Crest crew={crew}/>"Your roster"</a>
     }
   </header>
-  if not @mine.duties.is_empty() {
-    <ul class="duties" aria-label="Waiting for you">
-      for duty in @mine.duties key (duty.summary.id, duty.job) { <DutyRow duty={duty}/> }
-    </ul>
-  }
+  if not @mine.duties.is_empty() { <Duties duties={@mine.duties}/> }
   if @lines.is_empty() {
     <NewLeague is_organizer={@is_organizer}/>
   } else {
@@ -61,6 +58,25 @@ table wording(job: Job) -> (Str, Str) {
   :referee          => ("You're the referee", "Open the match")
   :appoint_referee  => ("This match needs a referee", "Appoint one")
   :move_or_call_off => ("This match started with no lineups", "Move it or call it off")
+}
+
+view Duties(duties: List<Duty>) {
+  var is_showing_all = false
+  live shown = first(duties, if @is_showing_all { duties.size } else { duties_shown })
+
+  <div class="agenda">
+    if duties.size > duties_shown {
+      <div class="row">
+        <strong>"{duties.size.with_commas()} duties are waiting for you"</strong>
+        <button class="small end" on.click={@is_showing_all = not @is_showing_all}>
+          if @is_showing_all { "Show fewer" } else { "Show all" }
+        </button>
+      </div>
+    }
+    <ul class="duties" aria-label="Waiting for you">
+      for duty in @shown key (duty.summary.id, duty.job) { <DutyRow duty={duty}/> }
+    </ul>
+  </div>
 }
 
 view DutyRow(duty: Duty) {
