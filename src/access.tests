@@ -85,6 +85,7 @@ fn set_up_users(name: Str) -> Customer {
     staff: [copy admin, copy clerk],  // They may see every user's data.
     staff_only: [
       "/_calls/people/*", "/_calls/crews/add", "/_calls/crews/update", "/_calls/scheduling/*",
+      "/_calls/seasons/*",
     ],
     refused: [
       (anonymous(), needs_an_account),

@@ -5,6 +5,7 @@ import server/rules
 import server/saved_state
 import server/scenarios { kill, main_host, start, TestClient }
 import ../share/lineup { Terms }
+import ../share/rounds { CrewCount, Meetings, round_count }
 import ../share/sides { Side }
 import ./account { signed_in }
 import ./boards
@@ -15,6 +16,7 @@ import ./refereeing { Progress }
 import ./roles { Role }
 import ./rosters
 import ./scheduling { NewFixture }
+import ./seasons { NewSeason }
 import ./state
 import ./state { database, Plan, State }
 
@@ -62,6 +64,55 @@ pub fn schedule(home: TestCrew, away: TestCrew, referee_id: Text?, delay: Durati
   var wanted = new_fixture(home, away, referee_id)
   wanted.plan.starts_at = Clock.now() + delay
   signed_in("admin").send(Server.scheduling.add(wanted))
+}
+
+// Ann captains the Ravens, Bo the Wolves, Cy the Owls and Di the Foxes. Rex captains nobody.
+pub data FourCrews {
+  ravens: TestCrew,
+  wolves: TestCrew,
+  owls: TestCrew,
+  foxes: TestCrew,
+  rex: TestClient,
+  rex_id: Text,
+}
+
+pub fn set_up_four_crews() -> FourCrews {
+  (rex, rex_id) = invited("rex")
+  FourCrews {
+    ravens: add_crew("Ravens", "ann", ["Ada", "Abe", "Ali"]),
+    wolves: add_crew("Wolves", "bo", ["Bea", "Ben", "Bix"]),
+    owls: add_crew("Owls", "cy", ["Cat", "Cal", "Col"]),
+    foxes: add_crew("Foxes", "di", ["Dee", "Dan", "Dot"]),
+    rex,
+    rex_id,
+  }
+}
+
+pub fn FourCrews.ids(self) -> List<Text> { [@ravens.id, @wolves.id, @owls.id, @foxes.id] }
+
+// Adds crews that have no captain, and returns their ids.
+pub fn add_bare_crews(count: Int) -> List<Text> {
+  admin = signed_in("admin")
+  List.filled_by(count, i => admin.send(Server.crews.add(crew_named("Crew {i + 1}"))))
+}
+
+// Its rounds are a week apart, from tomorrow. They're over three duels, with a wide margin.
+pub fn spring_cup(crew_ids: [Text], referee_ids: [Text], meetings: Meetings = :once) -> NewSeason {
+  crews = CrewCount.of(crew_ids.size) else panic("a season can't have that many")
+  tomorrow = Clock.now() + 24h
+  starts = List.filled_by(round_count(crews, meetings), i => tomorrow + 168h * i)
+  NewSeason {
+    name: "Spring Cup",
+    crew_ids,
+    meetings,
+    terms: Terms { spots: 3, margin: 500 },
+    starts,
+    referee_ids,
+  }
+}
+
+pub fn start_season(wanted: NewSeason) -> Text {
+  signed_in("admin").send(Server.seasons.start(wanted))
 }
 
 pub fn move_to(organizer: TestClient, id: Str, starts_at: Moment) {

@@ -89,6 +89,46 @@ fn schedule_kept(before: State, after: State, tx: saved_state.Tx) -> Bool {
   })
 }
 
+fn seasons_kept(before: State, after: State, tx: saved_state.Tx) -> Bool {
+  after.seasons.all_changes(
+    before.seasons,
+    (_, old_season, _) => by_organizer(tx) and old_season is none,
+  )
+}
+
+fn rounds_kept(before: State, after: State) -> Bool {
+  after.fixtures.all_changes(before.fixtures, (_, old_fixture, new_fixture) => {
+    if old_fixture is some(was) { return new_fixture?.round == was.round }
+    round = new_fixture?.round else return true
+    after.seasons.has(round.season_id) and not before.seasons.has(round.season_id)
+  })
+}
+
+fn draws_kept(before: State, after: State) -> Bool {
+  after.seasons.all_changes(before.seasons, (id, old_season, new_season) => {
+    (none, some(season)) = (old_season, new_season) else return true
+    is_round_robin(season, after.season_fixtures(id).map(row => row.1))
+  })
+}
+
+// If there are as many matches as meetings, and none is a repeat, then none is missing.
+fn is_round_robin(season: Season, fixtures: [Fixture]) -> Bool {
+  var pairs = Set<(Text, Text)>(), turns = Set<(Text, Int)>()
+  for fixture in fixtures {
+    (home, away) = (fixture.crew_ids.home, fixture.crew_ids.away)
+    round = fixture.round else return false
+    if not season.crew_ids.has(home) or not season.crew_ids.has(away) { return false }
+    pairs.add(if season.meetings == :once and away < home { (away, home) } else { (home, away) })
+    turns.add((home, round.number))
+    turns.add((away, round.number))
+  }
+
+  crews = season.crew_ids.size
+  2 * fixtures.size == season.meetings.times * crews * (crews - 1)
+    and pairs.size == fixtures.size
+    and turns.size == 2 * fixtures.size
+}
+
 fn sealers_kept(before: State, after: State, tx: saved_state.Tx) -> Bool {
   after.envelopes.all_changes(before.envelopes, (key, _, envelope) => {
     (crew_id, fixture_id) = key

@@ -12,6 +12,7 @@ import server/saved_state
 import server/store
 import ../share/colors { Color }
 import ../share/lineup { Lineup, Terms }
+import ../share/rounds { Meetings }
 import ../share/sides { Side, Sides }
 import ./ratings { Ratings, Win, wins_of, wins_on }
 import ./roles { Role }
@@ -86,6 +87,9 @@ pub data Plan { starts_at: Moment, venue: Place, referee_id: Text? }
 // A walkover has the side that it was awarded to.
 pub type Status = open | declared | walkover(Side) | called_off
 
+// A match's place in a season. The first round is 1.
+pub data Round { season_id: Text, number: Int }
+
 // People say "match", but that's a keyword, so the code says "fixture".
 pub data Fixture {
   crew_ids: Sides<Text>,
@@ -96,19 +100,40 @@ pub data Fixture {
 
   // Whoever has stopped captaining either crew since it was scheduled. They keep their stake in it.
   past_captain_ids: List<Text> = [],
+  round: Round? = none,  // A friendly has none.
 } where crew_ids.home != crew_ids.away
 
-pub data FixtureIndexes { start: store.Index<Moment>, crew: store.Index<Text> }
+pub data FixtureIndexes {
+  start: store.Index<Moment>,
+  crew: store.Index<Text>,
+  season: store.Index<Text>,
+}
 
 pub FixtureIndexes is store.Indexes<Text, Fixture> {
   fn add_keys(edit self, _id: Text, fixture: Fixture) {
     @start.add(fixture.plan.starts_at)
     @crew.add(fixture.crew_ids.home)
     @crew.add(fixture.crew_ids.away)
+    if fixture.round is some(round) { @season.add(round.season_id) }
   }
 }
 
 pub type Fixtures = store.Table<Text, Fixture, store.InMemory, FixtureIndexes>
+
+// Its matches are the ones whose `round` names it.
+pub data Season { name: Name, crew_ids: List<Text>, meetings: Meetings }
+
+// A season that's running takes this key, so there can't be two.
+const running_key = 0
+
+pub data SeasonIndexes { spelling: store.Index<Text>, running: store.Index<Int> }
+
+pub SeasonIndexes is store.Indexes<Text, Season> {
+  fn add_keys(edit self, _id: Text, season: Season) {
+    @spelling.add_unique(spelling.key(season.name))
+    @running.add_unique(running_key)
+  }
+}
 
 pub type State {
   // By user id. Show these to others, and not email addresses.
@@ -116,6 +141,7 @@ pub type State {
   pub crews: store.Table<Text, Crew, store.InMemory, CrewIndexes> = store.Table(),
   pub athletes: store.Table<Text, Athlete, store.InMemory, AthleteIndexes> = store.Table(),
   pub fixtures: Fixtures = store.Table(),
+  pub seasons: store.Table<Text, Season, store.InMemory, SeasonIndexes> = store.Table(),
 
   // By crew and fixture. Keep this private, since `==` on a row would confirm a guess at a lineup.
   envelopes: store.Table<(Text, Text), Envelope> = store.Table(),
@@ -126,6 +152,15 @@ pub State is store.Tables
 pub fn State.athlete_name(self, id: Str, fixture_id: Str) -> Text {
   athlete = @athletes.get(id) else panic("an athlete is never removed")
   athlete.name_in(fixture_id)
+}
+
+pub fn State.running_season(self) -> (Text, Season)? {
+  @seasons.find(it => it.running, running_key)
+}
+
+// A season's matches with their ids, in the order that they were scheduled.
+pub fn State.season_fixtures(self, season_id: Str) -> List<(Text, Fixture)> {
+  @fixtures.all_with_key(it => it.season, season_id).to_list()
 }
 
 // Every match once, with its id, soonest first. Those that start together go by id.
@@ -183,7 +218,7 @@ pub State is saved_state.Stored {
   // This runs after every change. If a rule is broken, nothing is saved.
   fn rules(before: State, after: State, edit tx: saved_state.Tx) {
     // A new table won't compile until it's listed here.
-    State { names: _, crews: _, athletes: _, fixtures: _, envelopes } = after
+    State { names: _, crews: _, athletes: _, fixtures: _, seasons: _, envelopes } = after
 
     kept_names =
       tx.keeps_rule("only an organizer can set someone else's name", names_kept(before, after, tx))
@@ -218,6 +253,23 @@ pub State is saved_state.Stored {
       schedule_kept(before, after, tx),
     )
     proved require kept_schedule
+
+    kept_seasons = tx.keeps_rule(
+      "only an organizer starts a season, and its name and crews never change",
+      seasons_kept(before, after, tx),
+    )
+    proved require kept_seasons
+
+    kept_rounds = tx.keeps_rule(
+      "a match joins a season only as that starts, and never leaves its round",
+      rounds_kept(before, after),
+    )
+    proved require kept_rounds
+
+    tx.guard_rule(
+      "a season starts with a match for each meeting, and no crew twice in a round",
+      draws_kept(before, after),
+    )
 
     is_untouched = envelopes.all_old_rows(before.envelopes, _ => false)
     kept_seals = tx.keeps_rule("a sealed lineup is never changed or withdrawn", is_untouched)

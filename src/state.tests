@@ -334,3 +334,68 @@ test "an athlete joins, and a lineup is sealed, at the time of the change" {
     _ = db.envelopes.update(("ravens", "derby"), it => { it.sealed_at = later })
   })
 }
+
+// Adds the Cup, in which each of `games` is a round's number, a home crew and an away crew.
+fn add_cup(edit db: State, meetings: Meetings, games: [(Int, Str, Str)]) {
+  db.seasons.put("cup", Season { name: "Cup", crew_ids: ["ravens", "wolves", "owls"], meetings })
+  for at, (number, home, away) in games {
+    db.fixtures.put("cup-{at}", Fixture {
+      ..derby(),
+      crew_ids: Sides { home: Text(home), away: Text(away) },
+      round: Round { season_id: "cup", number },
+    })
+  }
+}
+
+fn fair_draw() -> List<(Int, Str, Str)> {
+  [(1, "ravens", "wolves"), (2, "wolves", "owls"), (3, "owls", "ravens")]
+}
+
+fn with_cup() -> State {
+  var sample = sample_state()
+  add_cup(edit sample, :once, fair_draw())
+  sample
+}
+
+fn may_edit_cup(before: State, user_id: Str, change: fn(edit Season)) -> Bool {
+  may_edit(before, user_id, db => { _ = db.seasons.update("cup", change) })
+}
+
+test "only an organizer starts a season, and its name and crews never change" {
+  expect is_allowed("olga", db => add_cup(edit db, :once, fair_draw()))
+  expect not is_allowed("ann", db => add_cup(edit db, :once, fair_draw()))
+  expect not may_edit_cup(with_cup(), "olga", it => { it.name = "Shield" })
+  expect not may_edit_cup(with_cup(), "olga", it => it.crew_ids.push("foxes"))
+  expect not may_edit(with_cup(), "olga", db => db.seasons.remove("cup"))
+}
+
+test "a match joins a season only as that starts, and never leaves its round" {
+  round = Round { season_id: each("cup", "nothing"), number: 4 }
+  expect not may_edit(with_cup(), "olga", db => db.fixtures.put("extra", Fixture {
+    ..derby(),
+    round,
+  }))
+
+  expect not may_edit_derby(with_cup(), "olga", it => { it.round = round })
+  for moved in [some(round), none] {
+    expect not may_edit(with_cup(), "olga", db => {
+      _ = db.fixtures.update("cup-0", it => { it.round = moved })
+    })
+  }
+}
+
+test "a season starts with a match for each meeting, and no crew twice in a round" {
+  two = fair_draw()[..2].map(it => it)
+  expect not is_allowed("olga", db => add_cup(edit db, :once, two))
+  wrong: List<(Int, Str, Str)> = [
+    (3, "wolves", "ravens"), (2, "owls", "ravens"), (3, "owls", "foxes"),
+  ]
+  for third in wrong {
+    expect not is_allowed("olga", db => add_cup(edit db, :once, two + [third]))
+  }
+
+  swapped = fair_draw().map(((round, home, away)) => (round + 3, away, home))
+  repeated = fair_draw().map(((round, home, away)) => (round + 3, home, away))
+  expect is_allowed("olga", db => add_cup(edit db, :twice, fair_draw() + swapped))
+  expect not is_allowed("olga", db => add_cup(edit db, :twice, fair_draw() + repeated))
+}
