@@ -6,7 +6,7 @@ import server/private_rows
 import ../share/lineup { Lineup }
 import ../share/sides { Side, Sides }
 import ./roles { Role }
-import ./state { Athlete, Crew, Fixture, Seal, State }
+import ./state { Athlete, Crew, Fixture, Seal, Season, State }
 import ./turns
 
 pub fn is_organizer(user: User) -> Bool { user.role >= Role.organizer.rank() }
@@ -185,6 +185,13 @@ fn captains(db: State, user_id: Str, crew_id: Str) -> Bool {
 
 fn has_sealed(db: State, user_id: Str, id: Str, saved: Fixture, side: Side) -> Bool {
   db.seal_on(id, saved, side)?.sealer_id == user_id
+}
+
+// ## Seasons
+
+// Everyone who is signed in may see every season.
+pub fn season(db: State, id: Str) -> Season {
+  db.seasons.get(id) else fail calls.not_found("There's no such season.")
 }
 
 // ## Lineups

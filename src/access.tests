@@ -22,6 +22,7 @@ test "each route keeps users apart" with scenarios {
     :shared("/_calls/crews/list"),
     :shared("/_calls/fixtures/*"),
     :shared("/_calls/rosters/of_crew"),
+    :shared("/_calls/season_boards/*"),
     :shared("/_calls/standings/all"),
   ])
 }

@@ -10,6 +10,8 @@ import ./refereeing
 import ./refereeing { Progress }
 import ./reserves
 import ./scorecard { Scorecard }
+import ./season_boards
+import ./season_boards { SeasonTag }
 import ./state { Fixture, Plan, State }
 import ./turns
 
@@ -37,10 +39,13 @@ pub data DuelRow {
 // What the viewer can do now, if they're the referee. A walkover also has to wait for the start.
 pub type RefereeJob = wait | walkover(Side) | score(Progress) | refused(Text)
 
+pub data RoundTag { season: SeasonTag, number: Int }
+
 // `duels` is empty until the reveal. `side_to_seal` is the one that the viewer can seal now, and
 // `own_side` the one that they captain.
 pub data Board {
   summary: Summary,
+  round: RoundTag?,  // A friendly has none.
   terms: Terms,
   plan: Plan,
   referee: Text?,
@@ -62,6 +67,10 @@ export query show(user: User, db: State, id: Text) -> Board {
   fixture = access.fixture(db, id)
   Board {
     summary: fixtures.summary(db, id, fixture),
+    round: fixture.round.map(it => RoundTag {
+      season: season_boards.tag(db, it.season_id),
+      number: it.number,
+    }),
     terms: fixture.terms,
     plan: fixture.plan,
     referee: fixture.plan.referee_id.map(referee_id => account.name_of(db, referee_id)),

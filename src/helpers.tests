@@ -1,9 +1,10 @@
 // The people and the set-up that the scenes share.
 import calls { Edit, ExportCall, Seen }
+import test_tabs { BrowserTab, css }
 import server/members
 import server/rules
 import server/saved_state
-import server/scenarios { kill, main_host, start, TestClient }
+import server/scenarios { kill, main_host, start, TestClient, wait }
 import ../share/lineup { Terms }
 import ../share/rounds { CrewCount, Meetings, round_count }
 import ../share/sides { Side }
@@ -16,6 +17,7 @@ import ./refereeing { Progress }
 import ./roles { Role }
 import ./rosters
 import ./scheduling { NewFixture }
+import ./season_boards
 import ./seasons { NewSeason }
 import ./state
 import ./state { database, Plan, State }
@@ -151,6 +153,41 @@ pub fn play_out(referee: TestClient, fixture_id: Str, winners: [Side]) {
   }
 
   referee.send(Server.refereeing.declare(seen_by(referee, fixture_id)))
+}
+
+// The ids of a season's matches, round by round.
+pub fn match_ids(season_id: Str) -> List<Text> {
+  rounds = signed_in("admin").send(Server.season_boards.show(season_id)).rounds
+  rounds.flat_map(round => round.matches.map(it => it.id))
+}
+
+// Both crews seal their three athletes, and `winner` takes that many of the duels from the top.
+pub fn FourCrews.win(self, id: Str, winner: TestCrew, loser: TestCrew, duels: Int) {
+  for crew in [winner, loser] { crew.seal(id, [0, 1, 2]) }
+  is_home = @rex.send(Server.boards.show(id)).summary.crews.home.id == winner.id
+  side = if is_home { Side.home } else { Side.away }
+  play_out(@rex, id, List.filled_by(3, spot => if spot < duels { side } else { side.other() }))
+}
+
+// The Ravens beat the Wolves 3–0 in a friendly. Then in the Spring Cup they beat them 2–1, the
+// Wolves beat the Owls by walkover, and the Owls beat the Ravens 2–1. Returns the friendly's id
+// and the season's.
+pub fn FourCrews.play_spring_cup(self) -> (Text, Text) {
+  friendly_id = schedule(@ravens, @wolves, @rex_id, 1h)
+  @win(friendly_id, @ravens, @wolves, 3)
+  season_id = start_season(spring_cup([@owls.id, @ravens.id, @wolves.id], [@rex_id]))
+  ids = match_ids(season_id)
+  @win(ids[0], @ravens, @wolves, 2)
+  @wolves.seal(ids[1], [0])
+  wait(24h * 8)
+  @rex.send(Server.refereeing.award_walkover(ids[1]))
+  @win(ids[2], @owls, @ravens, 2)
+  (friendly_id, season_id)
+}
+
+// Each line of the table that's on the screen, as its rank, its crew, its duels and its points.
+pub fn table_on(tab: BrowserTab) -> List<Text> {
+  tab.texts(css("tbody td")).chunks(9).map(cells => "{cells[0]} {cells[1]} {cells[6]} {cells[7]}")
 }
 
 // Returns the words that a call is refused with.

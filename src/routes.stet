@@ -14,6 +14,7 @@ import ./refereeing
 import ./reset
 import ./rosters
 import ./scheduling
+import ./season_boards
 import ./seasons
 import ./standings
 import ./state { database }
@@ -39,6 +40,7 @@ pub fn add(edit router: backend.Router) {
   reset.add_routes(edit router)
   rosters.add_routes(edit router)
   scheduling.add_routes(edit router)
+  season_boards.add_routes(edit router)
   seasons.add_routes(edit router)
   standings.add_routes(edit router)
   backend.add_sign_out(edit router, database)

@@ -9,6 +9,7 @@ import ./fixtures
 import ./helpers { add_bare_crews, refusal, set_up_four_crews, spring_cup, start_season }
 import ./main { play }
 import ./people { invited }
+import ./season_boards
 
 with scenarios
 
@@ -32,10 +33,16 @@ test "four crews that meet once have six matches, each at its home crew's park" 
   })
 }
 
-test "twenty crews that meet twice with no referees give an organizer 380 duties" with test_tabs {
+test "twenty crews that meet twice have 38 rounds, and with no referees make 380 duties"
+    with test_tabs {
   play(() => {
-    _ = start_season(spring_cup(add_bare_crews(20), [], :twice))
-    tab = signed_in("admin").open_tab("/")
+    (id, admin) = (start_season(spring_cup(add_bare_crews(20), [], :twice)), signed_in("admin"))
+    rounds = admin.send(Server.season_boards.show(id)).rounds
+    expect rounds.map(it => (it.number, it.matches.size)) == List.filled_by(38, i => (i + 1, 10))
+    expect rounds[19].matches.map(it => (it.crews.home, it.crews.away))
+      == rounds[0].matches.map(it => (it.crews.away, it.crews.home))
+
+    tab = admin.open_tab("/")
     expect tab.count(css(".duties li")) == 5 and tab.is_visible("380 duties are waiting for you")
   })
 }

@@ -1,4 +1,4 @@
-// The league table, worked out from the matches that count.
+// The tables for all time and for each season, worked out from the matches that count.
 import fields
 import unicode
 import server/backend { User }
@@ -7,7 +7,7 @@ import ../share/sides { Side, Sides }
 import ./crews
 import ./crews { CrewTag }
 import ./fixtures
-import ./state { by_start, State }
+import ./state { by_start, Fixture, Season, State }
 
 // `form` has the crew's latest outcomes, oldest first.
 pub data Standing {
@@ -35,13 +35,35 @@ export query all(_user: User, db: State) -> List<Standing> { league_table(db) }
 fn league_table(db: State) -> List<Standing> {
   // Each crew has one line, which adds up the matches that count.
   claim is_permutation(result.map(line => line.crew.id), db.crews.entries().map(row => row.0))
-  claim every line in result { adds_up(line, scores_of(line.crew.id, results(db))) }
+  claim every line in result {
+    adds_up(line, scores_of(line.crew.id, results(by_start(db.fixtures))))
+  }
+
   claim is_ranked(result)
 
-  counted = results(db)
   tags = db.crews.all().to_list().map(((id, _)) => crews.tag(db, id))
+  prove tags.map(tag => tag.id) == db.crews.entries().map(row => row.0)
+  tabulate(tags, results(by_start(db.fixtures)))
+}
+
+pub fn season_table(db: State, id: Str, season: Season) -> List<Standing> {
+  // Each of its crews has one line, which adds up the season's own matches alone.
+  spec own =
+    by_start(db.fixtures).filter(row => row.1.round is some(round) and round.season_id == id)
+  claim is_permutation(result.map(line => line.crew.id), season.crew_ids)
+  claim every line in result { adds_up(line, scores_of(line.crew.id, results(own))) }
+  claim is_ranked(result)
+
+  tags = season.crew_ids.map(crew_id => crews.tag(db, crew_id))
+  tabulate(tags, results(by_start(db.fixtures).filter(row => row.1.round?.season_id == id)))
+}
+
+fn tabulate(tags: [CrewTag], counted: [Result]) -> List<Standing> {
+  claim is_permutation(result.map(line => line.crew.id), tags.map(tag => tag.id))
+  claim every line in result { adds_up(line, scores_of(line.crew.id, counted)) }
+  claim is_ranked(result)
+
   spec ids = tags.map(tag => tag.id)
-  prove ids == db.crews.entries().map(row => row.0)
   by_name = tags.sorted_by(tag => unicode.name_key(tag.name))
   lines = by_name.map(tag => standing_of(tag, counted))
   prove is_permutation(by_name.map(tag => tag.id), ids)
@@ -50,9 +72,9 @@ fn league_table(db: State) -> List<Standing> {
   ranked(lines)
 }
 
-// The matches that count, oldest first.
-fn results(db: State) -> List<Result> {
-  claim result == by_start(db.fixtures).flat_map(row => {
+// The matches that count, in the order that they're given.
+fn results(rows: [(Text, Fixture)]) -> List<Result> {
+  claim result == rows.flat_map(row => {
     if fixtures.final_score(row.1) is some(score) {
       [Result { crew_ids: row.1.crew_ids, score }]
     } else {
@@ -61,7 +83,7 @@ fn results(db: State) -> List<Result> {
   })
 
   var found = List<Result>()
-  for (_, fixture) in by_start(db.fixtures) {
+  for (_, fixture) in rows {
     if fixtures.final_score(fixture) is some(score) {
       found.push(Result { crew_ids: fixture.crew_ids, score })
     }

@@ -13,6 +13,7 @@ import ./people_screen
 import ./ratings_screen
 import ./reset_screens
 import ./rules_screen
+import ./season_screen
 import ./standings_screen
 import ./sign_in { Welcome }
 

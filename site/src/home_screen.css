@@ -13,3 +13,4 @@ section > header { display: flex; align-items: baseline; justify-content: space-
 .leaders li { align-items: center }
 .rank { min-width: 1rem; font-weight: 700; color: var(--muted-foreground) }
 div.empty { gap: .75rem; border: 2px dashed var(--border); border-radius: var(--radius) }
+#leaders-of { margin: 0 }

@@ -4,7 +4,7 @@ import ../../src/account
 import ../../src/agenda { Duty, Job }
 import ../../src/athletes { Ranked }
 import ../../src/fixtures
-import ../../src/standings { Standing }
+import ../../src/season_boards { Table }
 import ./layout { Shell }
 import ./match_list { MatchList, when }
 import ./names { AthleteLink, Crest, CrewLink }
@@ -17,7 +17,7 @@ view HomeScreen() at "/" in Shell {
   live mine = await Server.agenda.mine()
   live upcoming = await Server.fixtures.upcoming()
   live results = await Server.fixtures.results(none)
-  live lines = await Server.standings.all()
+  live table = await Server.season_boards.table_for(:current)
   live ranking = await Server.athletes.ranking()
   live is_organizer = await Server.account.is_organizer()
 
@@ -28,7 +28,7 @@ view HomeScreen() at "/" in Shell {
     }
   </header>
   if not @mine.duties.is_empty() { <Duties duties={@mine.duties}/> }
-  if @lines.is_empty() {
+  if @table.lines.is_empty() {
     <NewLeague is_organizer={@is_organizer}/>
   } else {
     <div class="columns">
@@ -44,7 +44,7 @@ view HomeScreen() at "/" in Shell {
         </Group>
       </div>
       <div class="stack groups">
-        <TopCrews lines={first(@lines, leaders_shown)}/>
+        <TopCrews table={@table}/>
         <TopAthletes ranking={first(@ranking, leaders_shown)}/>
       </div>
     </div>
@@ -126,10 +126,17 @@ view Group(title: Str, more: Str, href: Href, children: view()) {
   </section>
 }
 
-view TopCrews(lines: List<Standing>) {
+view TopCrews(table: Table) {
   <Group title="Top crews" more="Full table" href="/crews">
+    <p id="leaders-of" class="muted">
+      if table.season is some(season) {
+        <a href="/seasons/{season.id}">{season.name}</a>
+      } else {
+        "All time"
+      }
+    </p>
     <ol class="list leaders">
-      for line in lines key line.crew.id {
+      for line in first(table.lines, leaders_shown) key line.crew.id {
         <li>
           <span class="rank">"{line.rank}"</span>
           <div><CrewLink crew={line.crew}/></div>

@@ -17,3 +17,4 @@
   margin: 0; padding: .9rem 0 0; border-top: 1px solid #fff2; list-style: none; font-size: .9em;
 }
 .facts li { display: flex; align-items: center; gap: .4em; margin: 0 }
+.facts a { color: inherit }

@@ -24,6 +24,16 @@ pub view Scoreboard(board: Board) {
     <div class="crew"><CrewLink crew={@crews.away}/></div>
     if verdict(board) is some(words) { <p class="verdict">{words}</p> }
     <ul class="facts">
+      <li id="competition">
+        <Icon name={icons.trophy}/>
+        if board.round is some(round) {
+          <a href="/seasons/{round.season.id}#round-{round.number}">
+            "{round.season.name}, round {round.number}"
+          </a>
+        } else {
+          "Friendly"
+        }
+      </li>
       <li><Icon name={icons.calendar}/>{when(@summary.starts_at)}</li>
       <li><Icon name={icons.map_pin}/>{@summary.venue}</li>
       <li>

@@ -1,3 +1,4 @@
+.picker select { width: auto; max-width: 100% }
 .form { display: inline-flex; gap: .2rem }
 abbr {
   display: grid; place-items: center; width: 1.4rem; height: 1.4rem; border-radius: 4px;

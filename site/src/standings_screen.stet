@@ -1,14 +1,25 @@
-// The league table, which is also the list of crews.
+// A season's table, or the one for all time, which is also the list of crews.
+import router
 import extra/data_table
 import ../../share/points { Outcome }
 import ../../src/account
+import ../../src/season_boards { Scope, SeasonTag }
 import ../../src/standings { Standing }
 import ./crew_forms { NewCrewDialog }
 import ./names { CrewLink }
 import ./layout { Shell }
 
-view StandingsScreen() at "/crews" in Shell {
-  live lines = await Server.standings.all()
+// In the address, this takes the place of a season's id.
+const all_time = "all-time"
+
+fn scope_of(season: Text?) -> Scope {
+  id = season else return :current
+  if id == all_time { :all_time } else { :season(id) }
+}
+
+view StandingsScreen(season: Text? = none) at "/crews" in Shell {
+  live table = await Server.season_boards.table_for(scope_of(season))
+  live seasons = await Server.season_boards.list()
   live is_organizer = await Server.account.is_organizer()
   var is_adding = false
 
@@ -24,11 +35,26 @@ view StandingsScreen() at "/crews" in Shell {
       <button class="primary" on.click={@is_adding = true}>"New crew"</button>
     }
   </header>
-  <StandingsTable lines={@lines}/>
+  <SeasonPicker seasons={@seasons} shown={@table.season}/>
+  <StandingsTable lines={@table.lines}/>
   if @is_adding { <NewCrewDialog on.close={@is_adding = false}/> }
 }
 
-view StandingsTable(lines: List<Standing>) {
+view SeasonPicker(seasons: List<SeasonTag>, shown: SeasonTag?) {
+  <div class="row picker">
+    <select
+      aria-label="Season"
+      value={shown?.id else all_time}
+      on.change={router.push("/crews?season={value}")}
+    >
+      for season in seasons { <option value={season.id}>{season.name}</option> }
+      <option value={all_time}>"All time"</option>
+    </select>
+    if shown is some(season) { <a href="/seasons/{season.id}">"Matches by round"</a> }
+  </div>
+}
+
+pub view StandingsTable(lines: List<Standing>) {
   live columns = [
     data_table.column("rank", "#"),
     data_table.column("crew.name", "Crew", cell_class: "wrap"),

@@ -1,0 +1,32 @@
+// One season, with its table and its matches by round.
+import ../../src/season_boards { RoundBoard }
+import ./layout { Shell }
+import ./match_list { MatchList }
+import ./names { CrewLink }
+import ./standings_screen { StandingsTable }
+
+view SeasonScreen(id: Text) at "/seasons/{id}" in Shell {
+  live board = await Server.season_boards.show(id)
+
+  <title>{@board.tag.name}</title>
+  <header>
+    <hgroup>
+      <h1>{@board.tag.name}</h1>
+      <p>"{@board.lines.size} crews · {@board.rounds.size.with_noun("round", "rounds")}"</p>
+    </hgroup>
+  </header>
+  <StandingsTable lines={@board.lines}/>
+  for round in @board.rounds { <RoundSection round={round}/> }
+}
+
+view RoundSection(round: RoundBoard) {
+  <section id="round-{round.number}">
+    <header>
+      <h2>"Round {round.number}"</h2>
+      if round.resting is some(crew) {
+        <p class="resting"><span class="muted">"Resting: "</span><CrewLink crew={crew}/></p>
+      }
+    </header>
+    <MatchList matches={round.matches} empty="This round has no matches."/>
+  </section>
+}

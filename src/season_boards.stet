@@ -1,0 +1,75 @@
+// Seasons as everyone sees them: each one's table, and its matches by round.
+import server/backend { User }
+import ../share/sides { Side }
+import ./access
+import ./crews
+import ./crews { CrewTag }
+import ./fixtures
+import ./fixtures { Summary }
+import ./standings
+import ./standings { Standing }
+import ./state { Season, State }
+
+// Enough to name a season and link to it.
+pub data SeasonTag { key id: Text, name: Text }
+
+// `current` is the season that's running, else the last one closed, else all time.
+pub type Scope = current | all_time | season(Text)
+
+// The table for all time has no season.
+pub data Table { season: SeasonTag?, lines: List<Standing> }
+
+pub data RoundBoard { key number: Int, matches: List<Summary>, resting: CrewTag? }
+
+pub data SeasonBoard { tag: SeasonTag, lines: List<Standing>, rounds: List<RoundBoard> }
+
+pub fn tag(db: State, id: Str) -> SeasonTag {
+  season = db.seasons.get(id) else panic("a season is never removed")
+  SeasonTag { id, name: season.name }
+}
+
+// The latest is first.
+export query list(_user: User, db: State) -> List<SeasonTag> {
+  listed_ids(db).map(id => tag(db, id))
+}
+
+// Ids go in the order of starting, and a season only starts once the one before has ended.
+fn listed_ids(db: State) -> List<Text> { db.seasons.all().reversed().keys() }
+
+export query table_for(user: User, db: State, scope: Scope) -> Table {
+  chosen_id: Text? = match scope {
+    :current => listed_ids(db).first()
+    :all_time => none
+    :season(id) => id
+  }
+
+  id = chosen_id else return Table { season: none, lines: standings.all(user, db) }
+  lines = standings.season_table(db, id, access.season(db, id))
+  Table { season: tag(db, id), lines }
+}
+
+export query show(_user: User, db: State, id: Text) -> SeasonBoard {
+  season = access.season(db, id)
+  SeasonBoard {
+    tag: tag(db, id),
+    lines: standings.season_table(db, id, season),
+    rounds: rounds_of(db, id, season),
+  }
+}
+
+fn rounds_of(db: State, season_id: Str, season: Season) -> List<RoundBoard> {
+  var by_number = Map<Int, List<Summary>>()
+  for (id, fixture) in db.season_fixtures(season_id) {
+    round = fixture.round else panic("it's in a season")
+    by_number.get_or_insert(round.number, []).push(fixtures.summary(db, id, fixture))
+  }
+
+  by_number.map((number, matches) => {
+    resting_id = season.crew_ids.first_where(id => not matches.any(it => is_in(id, it)))
+    RoundBoard { number, matches, resting: resting_id.map(id => crews.tag(db, id)) }
+  })
+}
+
+fn is_in(crew_id: Str, summary: Summary) -> Bool {
+  Side.all.any(side => summary.crews.on(side).id == crew_id)
+}
