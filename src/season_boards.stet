@@ -11,7 +11,7 @@ import ./standings { Standing }
 import ./state { Season, State }
 
 // Enough to name a season and link to it.
-pub data SeasonTag { key id: Text, name: Text }
+pub data SeasonTag { key id: Text, name: Text, is_running: Bool }
 
 // `current` is the season that's running, else the last one closed, else all time.
 pub type Scope = current | all_time | season(Text)
@@ -25,7 +25,7 @@ pub data SeasonBoard { tag: SeasonTag, lines: List<Standing>, rounds: List<Round
 
 pub fn tag(db: State, id: Str) -> SeasonTag {
   season = db.seasons.get(id) else panic("a season is never removed")
-  SeasonTag { id, name: season.name }
+  SeasonTag { id, name: season.name, is_running: db.running_season()?.0 == id }
 }
 
 // The latest is first.

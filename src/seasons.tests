@@ -1,7 +1,7 @@
 import tasks
-import test_tabs { css }
+import test_tabs { css, open_blank_tab }
 import server/scenarios { TestClient, wait }
-import ./account { signed_in }
+import ./account { sign_in_by_form, signed_in }
 import ./agenda
 import ./boards
 import ./boards { Board }
@@ -119,5 +119,71 @@ test "a captain referees only the other crews' matches, and organizers are asked
     duties = admin.send(Server.agenda.mine()).duties
     expect duties.map(it => it.summary.id) == ravens_ids
     expect duties.map(it => it.job) == [:appoint_referee, :appoint_referee, :appoint_referee]
+  })
+}
+
+// ## Through the page
+
+test "the form offers the rounds weekly by the organizer's clock, even as it changes"
+    with test_tabs {
+  play(() => {
+    (league, tab) = (set_up_four_crews(), open_blank_tab())
+    tab.set_time_zone("Europe/Berlin")
+    tab.visit("/crews")
+    sign_in_by_form(tab, "admin", "a-password")
+    tab.click("Start a season")
+    tab.type("Name", "Spring Cup")
+    tab.type("Round 1 starts", "2027-03-20T10:00")
+    for name in ["Ravens", "Wolves", "Owls", "Foxes"] {
+      tab.type("Crews", name[..2])
+      tab.click(name)
+    }
+
+    tab.type("Referees", "rex")
+    tab.click("rex (rex@example.com)")
+    expect tab.value("Round 2 starts") == "2027-03-27T10:00"
+    expect tab.value("Round 3 starts") == "2027-04-03T10:00"
+      and not tab.is_visible("Round 4 starts")
+    tab.click("Start the season")
+    expect tab.is_visible("4 crews · 3 rounds")
+
+    boards = open_boards(league.rex)
+    expect boards.chunks(2).map(round => Text("{round[1].plan.starts_at}"[..16]))
+      == ["2027-03-20T09:00", "2027-03-27T09:00", "2027-04-03T08:00"]
+    expect boards.all(it => it.terms == Terms {}) and boards.count(it => it.referee == "rex") == 3
+    tab.click("Standings")
+    expect not tab.is_visible("Start a season")
+  })
+}
+
+test "a round that the organizer has changed stays so, and a refusal keeps the form"
+    with test_tabs {
+  play(() => {
+    (league, tab) = (set_up_four_crews(), signed_in("admin").open_tab("/new-season"))
+    tab.type("Name", "Spring Cup")
+    tab.type("Round 1 starts", "2027-03-06T10:00")
+    tab.click("Start the season")
+    expect tab.has_text(css("form"), "Choose from 2 to 20 crews.")
+
+    for name in ["Ravens", "Wolves", "Owls"] {
+      tab.type("Crews", name[..2])
+      tab.click(name)
+    }
+
+    tab.type("Round 2 starts", "2027-03-07T09:00")
+    tab.type("Round 1 starts", "2027-03-07T11:00")
+    tab.type("Each pair meets", "Twice, home and away")
+    tab.type("Duels", "7")
+    tab.type("Margin", "15")
+    tab.click("Start the season")
+    expect tab.has_text(css("form"), "Round 2 has to start later than round 1.")
+    tab.type("Round 2 starts", "2027-03-07T15:00")
+    tab.click("Start the season")
+
+    boards = open_boards(league.rex)
+    expect boards.map(it => Text("{it.plan.starts_at}"[5..13]))
+      == ["03-07T11", "03-07T15", "03-21T11", "03-28T11", "04-04T11", "04-11T11"]
+    expect boards.all(it => it.terms == Terms { spots: 7, margin: 15 })
+    expect not league.rex.open_tab("/new-season", browser: "rex").is_visible("Start the season")
   })
 }

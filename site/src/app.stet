@@ -9,6 +9,7 @@ import ./home_screen
 import ./lineup_screen
 import ./match_screen
 import ./matches_screen
+import ./new_season_screen
 import ./people_screen
 import ./ratings_screen
 import ./reset_screens

@@ -32,7 +32,12 @@ view StandingsScreen(season: Text? = none) at "/crews" in Shell {
       </p>
     </hgroup>
     if @is_organizer {
-      <button class="primary" on.click={@is_adding = true}>"New crew"</button>
+      <div class="row">
+        if not @seasons.any(it => it.is_running) {
+          <a class="button" href="/new-season">"Start a season"</a>
+        }
+        <button class="primary" on.click={@is_adding = true}>"New crew"</button>
+      </div>
     }
   </header>
   <SeasonPicker seasons={@seasons} shown={@table.season}/>

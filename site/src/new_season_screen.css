@@ -1,0 +1,2 @@
+.season-form { max-width: 46rem }
+.several { display: grid; gap: .35rem }
