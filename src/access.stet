@@ -146,15 +146,19 @@ pub fn fixture_to_referee(db: State, user: User, id: Str) -> Fixture {
 pub fn fixture_to_rearrange(db: State, user: User, id: Str) -> Fixture {
   check_organizer(user)
   saved = open_fixture(db, id)
-  has_begun = Side.all.any(side => db.seal_on(id, saved, side) is not none)
-  if has_begun { check_neutral_organizer(db, user, id, saved) }
+  if has_begun(db, id, saved) { check_neutral_organizer(db, user, id, saved) }
   saved
+}
+
+fn has_begun(db: State, id: Str, saved: Fixture) -> Bool {
+  Side.all.any(side => db.seal_on(id, saved, side) is not none)
 }
 
 pub fn fixture_to_reopen(db: State, user: User, id: Str) -> Fixture {
   check_organizer(user)
   saved = fixture(db, id)
   if saved.status == :open { fail calls.invalid("This match is already open.") }
+  if db.season_of(saved) is some(its_season) { check_running(its_season) }
   check_neutral_organizer(db, user, id, saved)
   saved
 }
@@ -189,9 +193,30 @@ fn has_sealed(db: State, user_id: Str, id: Str, saved: Fixture, side: Side) -> B
 
 // ## Seasons
 
-// Everyone who is signed in may see every season.
+// Everyone who is signed in may see every season that wasn't cancelled.
 pub fn season(db: State, id: Str) -> Season {
-  db.seasons.get(id) else fail calls.not_found("There's no such season.")
+  saved = db.seasons.get(id) else fail calls.not_found("There's no such season.")
+  if saved.status is :cancelled { fail calls.not_found("{saved.name} was cancelled.") }
+  saved
+}
+
+fn check_running(saved: Season) {
+  match saved.status {
+    :running => {}
+    :cancelled => fail calls.invalid("{saved.name} was cancelled, and that's final.")
+  }
+}
+
+// A stake is no bar, since whoever has one may also call off each match that has no lineup.
+pub fn season_to_cancel(db: State, user: User, id: Str) -> Season {
+  check_organizer(user)
+  saved = season(db, id)
+  check_running(saved)
+  if db.season_fixtures(id).any(((fixture_id, it)) => has_begun(db, fixture_id, it)) {
+    fail calls.invalid("A lineup has been sealed in this season, so it can't be cancelled.")
+  }
+
+  saved
 }
 
 // ## Lineups

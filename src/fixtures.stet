@@ -90,7 +90,11 @@ export query upcoming(_user: User, db: State) -> List<Summary> {
 export query results(_user: User, db: State, before: Text?) -> ResultsPage {
   latest_first = db.fixtures.all_by(it => it.start).reversed()
   page = latest_first.page(before else "", page_size, (id, fixture) => {
-    if fixture.status == :open { none } else { some(summary(db, id, fixture)) }
+    if fixture.status == :open or db.is_cancelled(fixture) {
+      none
+    } else {
+      some(summary(db, id, fixture))
+    }
   })
 
   ResultsPage { items: page.items, next: page.next }
@@ -100,7 +104,9 @@ export query results(_user: User, db: State, before: Text?) -> ResultsPage {
 export query of_crew(_user: User, db: State, crew_id: Text) -> List<Summary> {
   db.fixtures
     .all_with_key(it => it.crew, crew_id)
-    .map(row => summary(db, row.key(), row.value()))
+    .to_list()
+    .filter(((_, fixture)) => not db.is_cancelled(fixture))
+    .map(((id, fixture)) => summary(db, id, fixture))
     .sorted_by(found => found.starts_at)
     .reversed()
 }

@@ -117,7 +117,9 @@ export mutation withdraw(staff: Staff, edit db: State, edit tx: Tx, id: Text) {
 
 fn is_appointed(db: State, id: Str) -> Bool {
   db.crews.count_by(it => it.captain, id) > 0
-    or db.fixtures.all().values().any(fixture => fixture.plan.referee_id == id)
+    or db.fixtures.all()
+      .values()
+      .any(fixture => fixture.plan.referee_id == id and not db.is_cancelled(fixture))
 }
 
 export mutation set_role(staff: Staff, edit db: State, edit tx: Tx, id: Text, role: Role) {

@@ -90,10 +90,39 @@ fn schedule_kept(before: State, after: State, tx: saved_state.Tx) -> Bool {
 }
 
 fn seasons_kept(before: State, after: State, tx: saved_state.Tx) -> Bool {
-  after.seasons.all_changes(
-    before.seasons,
-    (_, old_season, _) => by_organizer(tx) and old_season is none,
-  )
+  after.seasons.all_changes(before.seasons, (_, old_season, new_season) => {
+    season = new_season else return false
+    by_organizer(tx)
+      and if old_season is some(was) {
+        season.name == was.name
+          and season.crew_ids == was.crew_ids
+          and season.meetings == was.meetings
+      } else {
+        season.status is :running
+      }
+  })
+}
+
+fn endings_kept(before: State, after: State) -> Bool {
+  after.seasons.all_changes(before.seasons, (season_id, old_season, new_season) => {
+    (some(was), some(season)) = (old_season, new_season) else return true
+    was.status is :running and after.season_fixtures(season_id).all(((id, fixture)) => {
+      match season.status {
+        :running => true
+        :cancelled => fixture.status != :open and after.is_unsealed(id, fixture)
+      }
+    })
+  })
+}
+
+// Its list of past captains may still grow.
+fn past_seasons_kept(before: State, after: State) -> Bool {
+  after.fixtures.all_changes(before.fixtures, (_, old_fixture, new_fixture) => {
+    (some(was), some(fixture)) = (old_fixture, new_fixture) else return true
+    (fixture.status == was.status and fixture.card == was.card and fixture.plan == was.plan)
+      or was.status == :open
+      or before.season_of(was)?.status is none | some(:running)
+  })
 }
 
 fn rounds_kept(before: State, after: State) -> Bool {
@@ -201,11 +230,14 @@ fn State.is_refereeing(self, user_id: Str, id: Str, fixture: Fixture) -> Bool {
     and @is_neutral(user_id, id, fixture)
 }
 
+fn State.is_unsealed(self, id: Str, fixture: Fixture) -> Bool {
+  @envelope(id, fixture, :home) is none and @envelope(id, fixture, :away) is none
+}
+
 fn State.may_rearrange(self, tx: saved_state.Tx, id: Str, fixture: Fixture) -> Bool {
-  is_unsealed = @envelope(id, fixture, :home) is none and @envelope(id, fixture, :away) is none
   by_organizer(tx)
     and fixture.status == :open
-    and (is_unsealed or @is_neutral(tx.user_id, id, fixture))
+    and (@is_unsealed(id, fixture) or @is_neutral(tx.user_id, id, fixture))
 }
 
 fn cards_kept(before: State, after: State, tx: saved_state.Tx) -> Bool {

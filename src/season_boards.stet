@@ -10,8 +10,10 @@ import ./standings
 import ./standings { Standing }
 import ./state { Season, State }
 
+pub type SeasonStage = running | cancelled
+
 // Enough to name a season and link to it.
-pub data SeasonTag { key id: Text, name: Text, is_running: Bool }
+pub data SeasonTag { key id: Text, name: Text, stage: SeasonStage }
 
 // `current` is the season that's running, else the last one closed, else all time.
 pub type Scope = current | all_time | season(Text)
@@ -21,11 +23,25 @@ pub data Table { season: SeasonTag?, lines: List<Standing> }
 
 pub data RoundBoard { key number: Int, matches: List<Summary>, resting: CrewTag? }
 
-pub data SeasonBoard { tag: SeasonTag, lines: List<Standing>, rounds: List<RoundBoard> }
+// Why the viewer can't end the season in each way, or none if they can.
+pub data Endings { cancel_refusal: Text? }
+
+// Only an organizer gets `endings`, and only while it's running.
+pub data SeasonBoard {
+  tag: SeasonTag,
+  lines: List<Standing>,
+  rounds: List<RoundBoard>,
+  endings: Endings?,
+}
 
 pub fn tag(db: State, id: Str) -> SeasonTag {
   season = db.seasons.get(id) else panic("a season is never removed")
-  SeasonTag { id, name: season.name, is_running: db.running_season()?.0 == id }
+  stage: SeasonStage = match season.status {
+    :running => :running
+    :cancelled => :cancelled
+  }
+
+  SeasonTag { id, name: season.name, stage }
 }
 
 // The latest is first.
@@ -34,7 +50,13 @@ export query list(_user: User, db: State) -> List<SeasonTag> {
 }
 
 // Ids go in the order of starting, and a season only starts once the one before has ended.
-fn listed_ids(db: State) -> List<Text> { db.seasons.all().reversed().keys() }
+fn listed_ids(db: State) -> List<Text> {
+  db.seasons.all()
+    .reversed()
+    .to_list()
+    .filter(((_, it)) => it.status is not :cancelled)
+    .map(((id, _)) => id)
+}
 
 export query table_for(user: User, db: State, scope: Scope) -> Table {
   chosen_id: Text? = match scope {
@@ -48,13 +70,22 @@ export query table_for(user: User, db: State, scope: Scope) -> Table {
   Table { season: tag(db, id), lines }
 }
 
-export query show(_user: User, db: State, id: Text) -> SeasonBoard {
+export query show(user: User, db: State, id: Text) -> SeasonBoard {
   season = access.season(db, id)
   SeasonBoard {
     tag: tag(db, id),
     lines: standings.season_table(db, id, season),
     rounds: rounds_of(db, id, season),
+    endings: if season.status is :running and access.is_organizer(user) {
+      endings(db, user, id)
+    } else {
+      none
+    },
   }
+}
+
+fn endings(db: State, user: User, id: Str) -> Endings {
+  Endings { cancel_refusal: access.refusal(() => access.season_to_cancel(db, user, id)) }
 }
 
 fn rounds_of(db: State, season_id: Str, season: Season) -> List<RoundBoard> {

@@ -1,6 +1,6 @@
 // What organizers do to seasons.
 import calls
-import server/backend { Staff, Tx }
+import server/backend { Staff, Tx, User }
 import ../share/lineup { Terms }
 import ../share/rounds { CrewCount, max_crews, Meetings, round_count }
 import ../share/sides { Sides }
@@ -59,6 +59,17 @@ export mutation start(_staff: Staff, edit db: State, edit tx: Tx, wanted: NewSea
   }
 
   season_id
+}
+
+export mutation cancel(user: User, edit db: State, id: Text) {
+  saved = access.season_to_cancel(db, user, id)
+  for (fixture_id, fixture) in db.season_fixtures(id) {
+    if fixture.status == :open {
+      db.fixtures.put(fixture_id, Fixture { ..fixture, status: :called_off })
+    }
+  }
+
+  db.seasons.put(id, Season { ..saved, status: :cancelled })
 }
 
 fn checked_count(db: State, crew_ids: [Text]) -> CrewCount {

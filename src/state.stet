@@ -120,8 +120,15 @@ pub FixtureIndexes is store.Indexes<Text, Fixture> {
 
 pub type Fixtures = store.Table<Text, Fixture, store.InMemory, FixtureIndexes>
 
+pub type SeasonStatus = running | cancelled
+
 // Its matches are the ones whose `round` names it.
-pub data Season { name: Name, crew_ids: List<Text>, meetings: Meetings }
+pub data Season {
+  name: Name,
+  crew_ids: List<Text>,
+  meetings: Meetings,
+  status: SeasonStatus = :running,
+}
 
 // A season that's running takes this key, so there can't be two.
 const running_key = 0
@@ -130,8 +137,8 @@ pub data SeasonIndexes { spelling: store.Index<Text>, running: store.Index<Int> 
 
 pub SeasonIndexes is store.Indexes<Text, Season> {
   fn add_keys(edit self, _id: Text, season: Season) {
-    @spelling.add_unique(spelling.key(season.name))
-    @running.add_unique(running_key)
+    if season.status is not :cancelled { @spelling.add_unique(spelling.key(season.name)) }
+    if season.status is :running { @running.add_unique(running_key) }
   }
 }
 
@@ -156,6 +163,16 @@ pub fn State.athlete_name(self, id: Str, fixture_id: Str) -> Text {
 
 pub fn State.running_season(self) -> (Text, Season)? {
   @seasons.find(it => it.running, running_key)
+}
+
+// A friendly has none.
+pub fn State.season_of(self, fixture: Fixture) -> Season? {
+  @seasons.get((try fixture.round).season_id)
+}
+
+// Such a match is kept, as every match is, but it's in no list.
+pub fn State.is_cancelled(self, fixture: Fixture) -> Bool {
+  fixture.status == :called_off and @season_of(fixture)?.status is some(:cancelled)
 }
 
 // A season's matches with their ids, in the order that they were scheduled.
@@ -255,7 +272,7 @@ pub State is saved_state.Stored {
     proved require kept_schedule
 
     kept_seasons = tx.keeps_rule(
-      "only an organizer starts a season, and its name and crews never change",
+      "only an organizer starts or ends a season, and its name and crews never change",
       seasons_kept(before, after, tx),
     )
     proved require kept_seasons
@@ -270,6 +287,18 @@ pub State is saved_state.Stored {
       "a season starts with a match for each meeting, and no crew twice in a round",
       draws_kept(before, after),
     )
+
+    kept_endings = tx.keeps_rule(
+      "a season ends once, with no match left open, and isn't cancelled after a seal",
+      endings_kept(before, after),
+    )
+    proved require kept_endings
+
+    kept_past = tx.keeps_rule(
+      "a match that's over stays as it is once its season has ended",
+      past_seasons_kept(before, after),
+    )
+    proved require kept_past
 
     is_untouched = envelopes.all_old_rows(before.envelopes, _ => false)
     kept_seals = tx.keeps_rule("a sealed lineup is never changed or withdrawn", is_untouched)

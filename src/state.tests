@@ -361,7 +361,7 @@ fn may_edit_cup(before: State, user_id: Str, change: fn(edit Season)) -> Bool {
   may_edit(before, user_id, db => { _ = db.seasons.update("cup", change) })
 }
 
-test "only an organizer starts a season, and its name and crews never change" {
+test "only an organizer starts or ends a season, and its name and crews never change" {
   expect is_allowed("olga", db => add_cup(edit db, :once, fair_draw()))
   expect not is_allowed("ann", db => add_cup(edit db, :once, fair_draw()))
   expect not may_edit_cup(with_cup(), "olga", it => { it.name = "Shield" })
@@ -398,4 +398,39 @@ test "a season starts with a match for each meeting, and no crew twice in a roun
   repeated = fair_draw().map(((round, home, away)) => (round + 3, home, away))
   expect is_allowed("olga", db => add_cup(edit db, :twice, fair_draw() + swapped))
   expect not is_allowed("olga", db => add_cup(edit db, :twice, fair_draw() + repeated))
+}
+
+// Gives each of the Cup's matches this status.
+fn cup_matches(take db: State, status: Status) -> State {
+  for at in 0..3 {
+    _ = db.fixtures.update("cup-{at}", it => { it.status = status })
+  }
+
+  db
+}
+
+fn cup_ended(take db: State, status: SeasonStatus) -> State {
+  _ = db.seasons.update("cup", it => { it.status = status })
+  db
+}
+
+test "a season is cancelled once, with no match left open, and not after a seal" {
+  var off = cup_matches(with_cup(), :called_off)
+  expect may_edit_cup(off, "olga", it => { it.status = :cancelled })
+  expect not may_edit_cup(off, "ann", it => { it.status = :cancelled })
+  expect not may_edit_cup(with_cup(), "olga", it => { it.status = :cancelled })
+  expect not may_edit_cup(cup_ended(copy off, :cancelled), "olga", it => { it.status = :running })
+
+  envelope = half_sealed().envelopes.get(("ravens", "derby")) else panic("Ann has sealed")
+  off.envelopes.put((each("ravens", "wolves"), "cup-0"), envelope)
+  expect not may_edit_cup(off, "olga", it => { it.status = :cancelled })
+}
+
+test "a match that's over stays as it is once its season has ended" {
+  off = cup_matches(with_cup(), :called_off)
+  for (before, is_kept) in [(copy off, true), (cup_ended(copy off, :cancelled), false)] {
+    expect may_edit(before, "olga", db => {
+      _ = db.fixtures.update("cup-0", it => { it.status = :open })
+    }) == is_kept
+  }
 }

@@ -1,6 +1,6 @@
 // The top of a match's screen: who, where, when and the score.
 import icons { Icon }
-import ../../src/boards { Board }
+import ../../src/boards { Board, RoundTag }
 import ./names { CrewLink }
 import ./match_list { StageBadge, when }
 
@@ -26,13 +26,7 @@ pub view Scoreboard(board: Board) {
     <ul class="facts">
       <li id="competition">
         <Icon name={icons.trophy}/>
-        if board.round is some(round) {
-          <a href="/seasons/{round.season.id}#round-{round.number}">
-            "{round.season.name}, round {round.number}"
-          </a>
-        } else {
-          "Friendly"
-        }
+        <Competition round={board.round}/>
       </li>
       <li><Icon name={icons.calendar}/>{when(@summary.starts_at)}</li>
       <li><Icon name={icons.map_pin}/>{@summary.venue}</li>
@@ -46,6 +40,16 @@ pub view Scoreboard(board: Board) {
       </li>
     </ul>
   </div>
+}
+
+view Competition(round: RoundTag?) {
+  match round {
+    none => "Friendly"
+    some(it) if it.season.stage == :cancelled => "{it.season.name} (cancelled), round {it.number}"
+    some(it) => <a href="/seasons/{it.season.id}#round-{it.number}">
+      "{it.season.name}, round {it.number}"
+    </a>
+  }
 }
 
 fn verdict(board: Board) -> Text? {

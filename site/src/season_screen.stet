@@ -3,6 +3,7 @@ import ../../src/season_boards { RoundBoard }
 import ./layout { Shell }
 import ./match_list { MatchList }
 import ./names { CrewLink }
+import ./season_bar { SeasonBar }
 import ./standings_screen { StandingsTable }
 
 view SeasonScreen(id: Text) at "/seasons/{id}" in Shell {
@@ -16,6 +17,7 @@ view SeasonScreen(id: Text) at "/seasons/{id}" in Shell {
     </hgroup>
   </header>
   <StandingsTable lines={@board.lines}/>
+  if @board.endings is some(endings) { <SeasonBar season={@board.tag} endings={endings}/> }
   for round in @board.rounds { <RoundSection round={round}/> }
 }
 

@@ -33,7 +33,7 @@ view StandingsScreen(season: Text? = none) at "/crews" in Shell {
     </hgroup>
     if @is_organizer {
       <div class="row">
-        if not @seasons.any(it => it.is_running) {
+        if not @seasons.any(it => it.stage == :running) {
           <a class="button" href="/new-season">"Start a season"</a>
         }
         <button class="primary" on.click={@is_adding = true}>"New crew"</button>
