@@ -204,6 +204,7 @@ fn check_running(saved: Season) {
   match saved.status {
     :running => {}
     :cancelled => fail calls.invalid("{saved.name} was cancelled, and that's final.")
+    :closed(_) => fail calls.invalid("{saved.name} has been closed, and that's final.")
   }
 }
 
@@ -214,6 +215,29 @@ pub fn season_to_cancel(db: State, user: User, id: Str) -> Season {
   check_running(saved)
   if db.season_fixtures(id).any(((fixture_id, it)) => has_begun(db, fixture_id, it)) {
     fail calls.invalid("A lineup has been sealed in this season, so it can't be cancelled.")
+  }
+
+  saved
+}
+
+// Closing stops anyone from reopening a match, so it's for someone who could reopen them all.
+pub fn season_to_close(db: State, user: User, id: Str) -> Season {
+  check_organizer(user)
+  saved = season(db, id)
+  check_running(saved)
+  matches = db.season_fixtures(id)
+  if matches.any(((fixture_id, it)) => has_stake(db, user.id, fixture_id, it)) {
+    fail calls.forbidden(
+      "You have a stake in one of this season's matches, so another organizer has to close it."
+    )
+  }
+
+  open = matches.filter(((_, it)) => it.status == :open)
+  if open.first() is some((_, first)) {
+    others = if open.size == 1 { "" } else { ", and {open.size - 1} more" }
+    fail calls.invalid(
+      "It can't be closed until every match is over. Still open: {turns.title(db, first)}{others}."
+    )
   }
 
   saved

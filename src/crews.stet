@@ -6,7 +6,7 @@ import ./access
 import ./account
 import ./people
 import ./spelling
-import ./state { Crew, Fixtures, Name, Place, State }
+import ./state { Crew, Fixtures, Name, Place, Season, State }
 
 // Enough to name a crew and link to it.
 pub data CrewTag { key id: Text, name: Text, color: Color }
@@ -19,6 +19,13 @@ pub data ListedCrew { tag: CrewTag, details: Details, captain: Text? }
 pub fn tag(db: State, id: Str) -> CrewTag {
   crew = db.crews.get(id) else panic("a crew is never removed")
   CrewTag { id, name: crew.name, color: crew.color }
+}
+
+// A closed season shows its crews as they were then.
+pub fn tag_in(db: State, season: Season, id: Str) -> CrewTag {
+  :closed(badges) = season.status else return tag(db, id)
+  badge = badges.get(id) else panic("closing keeps a badge for each of the season's crews")
+  CrewTag { id, name: badge.name, color: badge.color }
 }
 
 fn details_of(crew: Crew) -> Details {

@@ -20,7 +20,7 @@ import ./scheduling { NewFixture }
 import ./season_boards
 import ./seasons { NewSeason }
 import ./state
-import ./state { database, Plan, State }
+import ./state { database, Name, Plan, State }
 
 // A crew and its captain. `ids` has its athletes, in the order that they were named.
 pub data TestCrew { id: Text, captain: TestClient, captain_id: Text, ids: List<Text> }
@@ -34,6 +34,12 @@ pub fn add_crew(name: Str, captain_name: Str, athletes: [Str]) -> TestCrew {
 
 // Has the admin hand the crew to another captain.
 pub fn TestCrew.appoint(self, captain_id: Text?) { @appoint_as(signed_in("admin"), captain_id) }
+
+pub fn TestCrew.rename(self, name: Name) {
+  admin = signed_in("admin")
+  was = admin.send(Server.rosters.of_crew(@id)).crew.details
+  _ = admin.send(Server.crews.update(@id, Edit.of(was, Details { ..was, name })))
+}
 
 pub fn TestCrew.appoint_as(self, organizer: TestClient, captain_id: Text?) {
   was = organizer.send(Server.rosters.of_crew(@id)).crew.details
@@ -159,6 +165,12 @@ pub fn play_out(referee: TestClient, fixture_id: Str, winners: [Side]) {
 pub fn match_ids(season_id: Str) -> List<Text> {
   rounds = signed_in("admin").send(Server.season_boards.show(season_id)).rounds
   rounds.flat_map(round => round.matches.map(it => it.id))
+}
+
+// The call that closes a season, with its table as it is now.
+pub fn closing(season_id: Str) -> ExportCall<()> {
+  lines = signed_in("admin").send(Server.season_boards.show(season_id)).table.lines
+  Server.seasons.close(season_id, Seen.of(lines))
 }
 
 // Both crews seal their three athletes, and `winner` takes that many of the duels from the top.

@@ -103,13 +103,14 @@ fn seasons_kept(before: State, after: State, tx: saved_state.Tx) -> Bool {
   })
 }
 
-fn endings_kept(before: State, after: State) -> Bool {
+fn endings_kept(before: State, after: State, tx: saved_state.Tx) -> Bool {
   after.seasons.all_changes(before.seasons, (season_id, old_season, new_season) => {
     (some(was), some(season)) = (old_season, new_season) else return true
     was.status is :running and after.season_fixtures(season_id).all(((id, fixture)) => {
       match season.status {
         :running => true
         :cancelled => fixture.status != :open and after.is_unsealed(id, fixture)
+        :closed(_) => fixture.status != :open and after.is_neutral(tx.user_id, id, fixture)
       }
     })
   })

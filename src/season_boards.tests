@@ -82,7 +82,7 @@ test "a friendly holds up a season's match and counts for its margin, but not in
       == "You can't seal until your crew's earlier match is over: Ravens v Wolves, 2027-03-02 09:00 UTC."
 
     league.win(friendly_id, ravens, wolves, 1)
-    lines = ann.send(Server.season_boards.show(id)).lines
+    lines = ann.send(Server.season_boards.show(id)).table.lines
     expect lines.size == 2 and lines.all(line => line == Standing { crew: line.crew, rank: 1 })
     expect refusal(ann, ravens.sealing(match_id, [1, 0])).contains("can't go below")
     ravens.seal(match_id, [0, 1])

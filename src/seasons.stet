@@ -1,5 +1,5 @@
 // What organizers do to seasons.
-import calls
+import calls { Seen }
 import server/backend { Staff, Tx, User }
 import ../share/lineup { Terms }
 import ../share/rounds { CrewCount, max_crews, Meetings, round_count }
@@ -9,7 +9,9 @@ import ./draw
 import ./people
 import ./rota { Rota }
 import ./spelling
-import ./state { Fixture, Name, Plan, Round, Season, State }
+import ./standings
+import ./standings { Standing }
+import ./state { Badge, Fixture, Name, Plan, Round, Season, State }
 
 // `starts` has one for each round.
 pub data NewSeason {
@@ -70,6 +72,22 @@ export mutation cancel(user: User, edit db: State, id: Text) {
   }
 
   db.seasons.put(id, Season { ..saved, status: :cancelled })
+}
+
+// It's final, so the table has to be the one that the organizer saw.
+export mutation close(user: User, edit db: State, id: Text, seen: Seen<List<Standing>>) {
+  saved = access.season_to_close(db, user, id)
+  seen.check_unchanged(
+    standings.season_table(db, id, saved),
+    message: "The table has changed since you saw it. Check it, and try again.",
+  )
+
+  badges = Map.of(saved.crew_ids, crew_id => {
+    crew = access.crew(db, crew_id)
+    (crew_id, Badge { name: crew.name, color: crew.color })
+  })
+
+  db.seasons.put(id, Season { ..saved, status: :closed(badges) })
 }
 
 fn checked_count(db: State, crew_ids: [Text]) -> CrewCount {

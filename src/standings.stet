@@ -54,8 +54,14 @@ pub fn season_table(db: State, id: Str, season: Season) -> List<Standing> {
   claim every line in result { adds_up(line, scores_of(line.crew.id, results(own))) }
   claim is_ranked(result)
 
-  tags = season.crew_ids.map(crew_id => crews.tag(db, crew_id))
+  tags = season.crew_ids.map(crew_id => crews.tag_in(db, season, crew_id))
   tabulate(tags, results(by_start(db.fixtures).filter(row => row.1.round?.season_id == id)))
+}
+
+// The crews that a table would crown.
+pub fn leaders(lines: [Standing]) -> List<CrewTag> {
+  if lines.all(line => line.played == 0) { return [] }
+  lines.filter(line => line.rank == 1).map(line => line.crew)
 }
 
 fn tabulate(tags: [CrewTag], counted: [Result]) -> List<Standing> {

@@ -120,7 +120,11 @@ pub FixtureIndexes is store.Indexes<Text, Fixture> {
 
 pub type Fixtures = store.Table<Text, Fixture, store.InMemory, FixtureIndexes>
 
-pub type SeasonStatus = running | cancelled
+// How a crew looked when a season closed.
+pub data Badge { name: Name, color: Color }
+
+// A closed season has its crews' badges, by id.
+pub type SeasonStatus = running | cancelled | closed(Map<Text, Badge>)
 
 // Its matches are the ones whose `round` names it.
 pub data Season {
@@ -289,8 +293,8 @@ pub State is saved_state.Stored {
     )
 
     kept_endings = tx.keeps_rule(
-      "a season ends once, with no match left open, and isn't cancelled after a seal",
-      endings_kept(before, after),
+      "a season ends once, with no match open: cancelled before any seal, or closed by a neutral",
+      endings_kept(before, after, tx),
     )
     proved require kept_endings
 

@@ -426,9 +426,24 @@ test "a season is cancelled once, with no match left open, and not after a seal"
   expect not may_edit_cup(off, "olga", it => { it.status = :cancelled })
 }
 
+test "a season is closed once, with no match left open, by an organizer with no stake in any" {
+  (closed, over) = (SeasonStatus.closed(Map()), cup_matches(with_cup(), :declared))
+  expect may_edit_cup(over, "olga", it => { it.status = closed })
+  expect not may_edit_cup(over, "rex", it => { it.status = closed })
+  for status in [SeasonStatus.running, SeasonStatus.cancelled] {
+    expect not may_edit_cup(cup_ended(copy over, closed), "olga", it => { it.status = status })
+  }
+
+  var unfinished = copy over, biased = copy over
+  _ = unfinished.fixtures.update("cup-2", it => { it.status = :open })
+  _ = biased.fixtures.update("cup-2", it => it.past_captain_ids.push("olga"))
+  expect not may_edit_cup(each(unfinished, biased), "olga", it => { it.status = closed })
+}
+
 test "a match that's over stays as it is once its season has ended" {
   off = cup_matches(with_cup(), :called_off)
-  for (before, is_kept) in [(copy off, true), (cup_ended(copy off, :cancelled), false)] {
+  ended = cup_ended(copy off, each(SeasonStatus.cancelled, SeasonStatus.closed(Map())))
+  for (before, is_kept) in [(off, true), (ended, false)] {
     expect may_edit(before, "olga", db => {
       _ = db.fixtures.update("cup-0", it => { it.status = :open })
     }) == is_kept

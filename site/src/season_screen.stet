@@ -1,5 +1,6 @@
 // One season, with its table and its matches by round.
 import ../../src/season_boards { RoundBoard }
+import ./champions { Champions }
 import ./layout { Shell }
 import ./match_list { MatchList }
 import ./names { CrewLink }
@@ -13,11 +14,14 @@ view SeasonScreen(id: Text) at "/seasons/{id}" in Shell {
   <header>
     <hgroup>
       <h1>{@board.tag.name}</h1>
-      <p>"{@board.lines.size} crews · {@board.rounds.size.with_noun("round", "rounds")}"</p>
+      <p>"{@board.table.lines.size} crews · {@board.rounds.size.with_noun("round", "rounds")}"</p>
     </hgroup>
   </header>
-  <StandingsTable lines={@board.lines}/>
-  if @board.endings is some(endings) { <SeasonBar season={@board.tag} endings={endings}/> }
+  if @board.table.champions is some(crews) { <Champions crews={crews}/> }
+  <StandingsTable lines={@board.table.lines}/>
+  if @board.endings is some(endings) {
+    <SeasonBar season={@board.tag} lines={@board.table.lines} endings={endings}/>
+  }
   for round in @board.rounds { <RoundSection round={round}/> }
 }
 

@@ -5,6 +5,7 @@ import ../../share/points { Outcome }
 import ../../src/account
 import ../../src/season_boards { Scope, SeasonTag }
 import ../../src/standings { Standing }
+import ./champions { Champions }
 import ./crew_forms { NewCrewDialog }
 import ./names { CrewLink }
 import ./layout { Shell }
@@ -41,6 +42,7 @@ view StandingsScreen(season: Text? = none) at "/crews" in Shell {
     }
   </header>
   <SeasonPicker seasons={@seasons} shown={@table.season}/>
+  if @table.champions is some(crews) { <Champions crews={crews}/> }
   <StandingsTable lines={@table.lines}/>
   if @is_adding { <NewCrewDialog on.close={@is_adding = false}/> }
 }
