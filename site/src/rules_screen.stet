@@ -21,6 +21,9 @@ view RulesScreen() at "/rules" in Shell {
     <Rule title="Crews earn points">
       "The crew that wins more duels gets {Outcome.won.points} points, and a draw gives each {Outcome.drawn.points}. A match counts once its referee has declared the result."
     </Rule>
+    <Rule title="Seasons crown champions">
+      "In a season, each pair of crews meets once or twice, and the table starts afresh. Once every match is over, a neutral organizer closes it for good, and the crews that are ranked first are champions. A friendly counts for the ratings and for all time, but in no season."
+    </Rule>
     <Rule title="Athletes earn ratings">
       "Everyone starts at {starting_rating}. Beat an equal and you take {even_stake} points from them. You take one more for each full {rating_step} that they're above you, or one fewer for each that they're below, so a 1000 who beats an 1100 takes {stake(1000, 1100)}. It's never under 1 or over {2 * even_stake - 1}, and a forfeit moves nothing."
     </Rule>
