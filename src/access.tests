@@ -1,14 +1,20 @@
+import calls { Seen }
 import server/access_test { Customer }
 import server/scenarios { anonymous, TestClient, wait }
 import server/two_worlds
 import ./account { joined, signed_in }
+import ./boards
 import ./crews { crew_named }
-import ./helpers { add_crew, new_fixture, seen_by, set_up_derby }
+import ./helpers {
+  add_crew, closing, match_ids, new_fixture, seen_by, set_up_derby, spring_cup, start_season,
+}
 import ./main { play }
 import ./people { invited }
 import ./scheduling
 import ./refereeing
 import ./rosters
+import ./season_boards
+import ./seasons { NewSeason }
 
 // This fails if a user can see or change what's another's, or use what's only for organizers. It
 // finds each export by itself, so what the league shares with everyone is listed here.
@@ -62,6 +68,28 @@ test "nobody else can tell what's in a sealed lineup, even by becoming its capta
   )  // The other captain's seal is meant to reveal it.
 }
 
+test "a season's table, rounds and refusals give nothing away about a sealed lineup"
+    with scenarios {
+  set_time_limit(5m)
+  two_worlds.run(play, worlds => {
+    (ravens, wolves) =
+      (add_crew("Ravens", "ann", ["Ada", "Abe"]), add_crew("Wolves", "bo", ["Bea"]))
+    (admin, ann) = (signed_in("admin"), ravens.captain)
+    id = admin.send(Server.seasons.start(spring_cup([ravens.id, wolves.id], [])))
+    match_id = copy match_ids(id)[0]
+    _ = worlds.secretly_either(
+      owner: ann,
+      outsiders: [copy admin, wolves.captain],
+      () => ann.post_call(ravens.sealing(match_id, [0, 1])),
+      () => ann.post_call(ravens.sealing(match_id, [1])),
+    )
+    admin.send(
+      Server.scheduling.call_off(Seen.of(admin.send(Server.boards.show(match_id)).summary))
+    )
+    admin.send(closing(id))
+  })
+}
+
 // List what a lower role may use after `except`, so that a route that's added later is refused too.
 const only_for_admins = """
   /_calls/people/* except /_calls/people/list /_calls/people/invite /_calls/people/withdraw
@@ -81,6 +109,7 @@ fn set_up_users(name: Str) -> Customer {
   ((clerk, _), (leaver, leaver_id)) =
     (invited("clerk-{name}", :organizer), invited("left-{name}", :organizer))
   people = set_up_matches(name, admin)
+  set_up_seasons(name, admin)
   Customer {
     people,
     staff: [copy admin, copy clerk],  // They may see every user's data.
@@ -122,4 +151,17 @@ fn set_up_matches(name: Str, admin: TestClient) -> List<TestClient> {
   wait(10s)
   _ = crew.captain.send(Server.rosters.add(crew.id, "{name}'s newcomer"))
   [crew.captain, rival.captain, referee]
+}
+
+// One is cancelled, and one is closed.
+fn set_up_seasons(name: Str, admin: TestClient) {
+  crew_ids =
+    ["hosts", "visitors"].map(it => admin.send(Server.crews.add(crew_named("{name}'s {it}"))))
+  wanted = NewSeason { ..spring_cup(crew_ids, []), name: "{name}'s cup" }
+  admin.send(Server.seasons.cancel(start_season(wanted)))
+  id = start_season(wanted)
+  board = admin.send(Server.boards.show(match_ids(id)[0]))
+  admin.send(Server.scheduling.call_off(Seen.of(board.summary)))
+  admin.send(closing(id))
+  _ = admin.send(Server.season_boards.table_for(:season(id)))
 }

@@ -98,6 +98,17 @@ test "a season that breaks a rule is refused, and schedules nothing" {
   })
 }
 
+test "of two seasons that are started at once, just one is scheduled" {
+  play(() => {
+    (wanted, admin) = (spring_cup(add_bare_crews(3), []), signed_in("admin"))
+    statuses = simulate(only: [], () => tasks.map_index(2, i => {
+      admin.post_call(Server.seasons.start(NewSeason { ..wanted, name: "Cup {i}" })).status()
+    }))
+
+    expect statuses.sorted() == [200, 400] and admin.send(Server.fixtures.upcoming()).size == 3
+  })
+}
+
 test "three referees get two matches each, in different rounds" {
   play(() => {
     (league, (_, sue_id), (_, tom_id)) = (set_up_four_crews(), invited("sue"), invited("tom"))
