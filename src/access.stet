@@ -183,6 +183,11 @@ pub fn has_stake(db: State, user_id: Str, id: Str, saved: Fixture) -> Bool {
   })
 }
 
+// A match that's still being scheduled has no seals or past captains.
+pub fn has_stake_in_new(db: State, user_id: Str, crew_ids: Sides<Text>) -> Bool {
+  captains(db, user_id, crew_ids.home) or captains(db, user_id, crew_ids.away)
+}
+
 fn captains(db: State, user_id: Str, crew_id: Str) -> Bool {
   db.crews.get(crew_id) is some(saved) and saved.captain_id == user_id
 }
@@ -210,6 +215,18 @@ fn check_running(saved: Season) {
 
 // A stake is no bar, since whoever has one may also call off each match that has no lineup.
 pub fn season_to_cancel(db: State, user: User, id: Str) -> Season {
+  claim succeeds
+    == (may_end(db, user, id) and every fixture_id: Text {
+      if db.fixtures.row(fixture_id) is some(found) and found.round?.season_id == id {
+        db.seal(found.crew_ids.home, fixture_id) is none
+          and db.seal(found.crew_ids.away, fixture_id) is none
+      }
+    })
+
+  claim if succeeds {
+    db.seasons.row(id) is some(found) and identical(found, result)
+  }
+
   check_organizer(user)
   saved = season(db, id)
   check_running(saved)
@@ -222,6 +239,17 @@ pub fn season_to_cancel(db: State, user: User, id: Str) -> Season {
 
 // Closing stops anyone from reopening a match, so it's for someone who could reopen them all.
 pub fn season_to_close(db: State, user: User, id: Str) -> Season {
+  claim succeeds
+    == (may_end(db, user, id) and every fixture_id: Text {
+      if db.fixtures.row(fixture_id) is some(found) and found.round?.season_id == id {
+        found.status != :open and not has_stake(db, user.id, fixture_id, found)
+      }
+    })
+
+  claim if succeeds {
+    db.seasons.row(id) is some(found) and identical(found, result)
+  }
+
   check_organizer(user)
   saved = season(db, id)
   check_running(saved)
@@ -241,6 +269,10 @@ pub fn season_to_close(db: State, user: User, id: Str) -> Season {
   }
 
   saved
+}
+
+spec fn may_end(db: State, user: User, id: Str) -> Bool {
+  user.role >= Role.organizer.rank() and db.seasons.row(id)?.status is some(:running)
 }
 
 // ## Lineups

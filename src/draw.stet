@@ -42,3 +42,38 @@ fn guest_of(crews: CrewCount, round: Int, crew: Int) -> Int? {
 fn around(circle: Int, place: Int) -> Int {
   if place < 0 { place + circle } else { place }
 }
+
+// Meeting once, two crews play in exactly one round, at just one of their homes.
+pub proof fn each_pair_meets_once(crews: CrewCount, one: Int, other: Int) {
+  require 0 <= one < other < crews
+  claim any round in 0..round_count(crews, :once) { meet(crews, round, one, other) }
+  claim every round in 0..round_count(crews, :once) {
+    not (guest_of(crews, round, one) == other and guest_of(crews, round, other) == one)
+      and every earlier in 0..round {
+        not (meet(crews, round, one, other) and meet(crews, earlier, one, other))
+      }
+  }
+
+  circle = round_count(crews, :once)
+  sum = one + other
+  round = if other == circle {
+    one
+  } else if sum % 2 == 0 {
+    sum / 2
+  } else if sum < circle {
+    (sum + circle) / 2
+  } else {
+    (sum - circle) / 2
+  }
+
+  prove 0 <= round < circle and meet(crews, round, one, other)
+}
+
+pub proof fn no_crew_plays_twice(crews: CrewCount, round: Int, crew: Int, one: Int, other: Int) {
+  require 0 <= round < round_count(crews, :once) and 0 <= crew < crews and 0 <= one < other < crews
+  claim not (meet(crews, round, crew, one) and meet(crews, round, crew, other))
+}
+
+spec fn meet(crews: CrewCount, round: Int, one: Int, other: Int) -> Bool {
+  guest_of(crews, round, one) == other or guest_of(crews, round, other) == one
+}

@@ -329,6 +329,43 @@ spec fn no_result_missed(before: State, after: State) -> Bool {
   }
 }
 
+// ## The harm of rewriting a season that has ended
+
+// A season ends with every match over. From then on it has the same row and the same matches, each
+// with the same crews, terms, time, card and outcome.
+spec fn history_kept(before: State, after: State) -> Bool {
+  every season_id: Text {
+    if before.is_finished(season_id) {
+      after.seasons.row(season_id) == before.seasons.row(season_id) and every id: Text {
+        after.record_in(season_id, id) == before.record_in(season_id, id)
+      }
+    } else if before.seasons.row(season_id)?.status is none | some(:running) {
+      after.seasons.row(season_id)?.status is none | some(:running) or after.is_finished(season_id)
+    }
+  }
+}
+
+spec fn State.is_finished(self, season_id: Str) -> Bool {
+  @seasons.row(season_id) is some(season)
+    and season.status is not :running
+    and every id: Text { @record_in(season_id, id)?.status is not some(:open) }
+}
+
+spec data Record {
+  crew_ids: Sides<Text>,
+  terms: Terms,
+  plan: Plan,
+  card: Scorecard,
+  status: Status,
+}
+
+// None unless that match is in the season.
+spec fn State.record_in(self, season_id: Str, id: Str) -> Record? {
+  it = try @fixtures.row(id)
+  if it.round?.season_id != season_id { return none }
+  Record { crew_ids: it.crew_ids, terms: it.terms, plan: it.plan, card: it.card, status: it.status }
+}
+
 // ## What's true of every saved match
 
 spec fn State.has_fair_cards(self) -> Bool {

@@ -3,15 +3,16 @@ import calls { Seen }
 import server/backend { Staff, Tx, User }
 import ../share/lineup { Terms }
 import ../share/rounds { CrewCount, max_crews, Meetings, round_count }
-import ../share/sides { Sides }
+import ../share/sides { both }
 import ./access
 import ./draw
 import ./people
 import ./rota { Rota }
+import ./scorecard { Scorecard }
 import ./spelling
 import ./standings
 import ./standings { Standing }
-import ./state { Badge, Fixture, Name, Plan, Round, Season, State }
+import ./state { Badge, Fixture, Fixtures, Name, Plan, Round, Season, State }
 
 // `starts` has one for each round.
 pub data NewSeason {
@@ -24,7 +25,7 @@ pub data NewSeason {
 }
 
 export mutation start(_staff: Staff, edit db: State, edit tx: Tx, wanted: NewSeason) -> Text {
-  NewSeason { name, crew_ids, meetings, terms, starts, referee_ids } = wanted
+  NewSeason { name, crew_ids, meetings, terms: _, starts, referee_ids } = wanted
   if db.running_season() is some((_, running)) {
     fail calls.invalid("{running.name} is still running, and only one season runs at a time.")
   }
@@ -39,39 +40,89 @@ export mutation start(_staff: Staff, edit db: State, edit tx: Tx, wanted: NewSea
 
   season_id = tx.new_id()
   db.seasons.insert(season_id, Season { name, crew_ids, meetings })
-  var referees = Rota(referee_ids)
-  for index, matches in draw.rounds(crews, meetings) {
+  add_all(edit db.fixtures, edit tx, fixtures_for(db, season_id, wanted, crews))
+  season_id
+}
+
+fn fixtures_for(db: State, season_id: Str, wanted: NewSeason, crews: CrewCount) -> List<Fixture> {
+  claim if succeeds {
+    every fixture in result { is_new_in(season_id, fixture) }
+  }
+
+  var fixtures = List<Fixture>(), referees = Rota(wanted.referee_ids)
+  for index, matches in draw.rounds(crews, wanted.meetings) {
+    invariant every fixture in fixtures { is_new_in(season_id, fixture) }
+
     for drawn in matches {
-      (id, home_id) = (tx.new_id(), crew_ids[drawn.home])
-      var fixture = Fixture {
-        crew_ids: Sides { home: home_id, away: crew_ids[drawn.away] },
-        terms,
-        plan: Plan {
-          starts_at: starts[index],
-          venue: access.crew(db, home_id).park,
-          referee_id: none,
-        },
-        round: Round { season_id, number: index + 1 },
+      invariant every fixture in fixtures { is_new_in(season_id, fixture) }
+
+      crew_ids = both(side => wanted.crew_ids[drawn.on(side)])
+      plan = Plan {
+        starts_at: wanted.starts[index],
+        venue: access.crew(db, crew_ids.home).park,
+        referee_id: referees.appoint(index, id => not access.has_stake_in_new(db, id, crew_ids)),
       }
 
-      fixture.plan.referee_id =
-        referees.appoint(index, it => not access.has_stake(db, it, id, fixture))
-      db.fixtures.insert(id, fixture)
+      round = Round { season_id, number: index + 1 }
+      fixtures.push(Fixture { crew_ids, terms: wanted.terms, plan, round })
     }
   }
 
-  season_id
+  fixtures
+}
+
+spec fn is_new_in(season_id: Str, fixture: Fixture) -> Bool {
+  fixture.round?.season_id == season_id and fixture.status == :open and fixture.card == Scorecard {}
+}
+
+fn add_all(edit fixtures: Fixtures, edit tx: Tx, added: [Fixture]) {
+  claim only_adds(old fixtures, fixtures, added)
+
+  for fixture in added {
+    invariant only_adds(old fixtures, fixtures, added)
+
+    fixtures.insert(tx.new_id(), fixture)
+  }
+}
+
+spec fn only_adds(before: Fixtures, after: Fixtures, added: [Fixture]) -> Bool {
+  every id: Text {
+    if before.row(id) is some(was) {
+      after.row(id) is some(fixture) and identical(fixture, was)
+    } else if after.row(id) is some(fixture) {
+      added.has(fixture)
+    }
+  }
 }
 
 export mutation cancel(user: User, edit db: State, id: Text) {
   saved = access.season_to_cancel(db, user, id)
-  for (fixture_id, fixture) in db.season_fixtures(id) {
-    if fixture.status == :open {
-      db.fixtures.put(fixture_id, Fixture { ..fixture, status: :called_off })
-    }
+  call_off_all(edit db.fixtures, id)
+  db.seasons.put(id, Season { ..saved, status: :cancelled })
+}
+
+fn call_off_all(edit fixtures: Fixtures, season_id: Str) {
+  claim every id: Text {
+    was = (old fixtures).row(id)
+    fixtures.row(id) == if was?.round?.season_id == season_id { called_off(was) } else { was }
   }
 
-  db.seasons.put(id, Season { ..saved, status: :cancelled })
+  ids = fixtures.all_with_key(it => it.season, season_id).keys()
+  for done, next_id in ids {
+    invariant every id: Text {
+      was = (old fixtures).row(id)
+      fixtures.row(id) == if ids[..done].has(id) { called_off(was) } else { was }
+    }
+
+    _ = fixtures.update(next_id, fixture => {
+      if fixture.status == :open { fixture.status = :called_off }
+    })
+  }
+}
+
+spec fn called_off(row: Fixture?) -> Fixture? {
+  fixture = try row
+  if fixture.status == :open { Fixture { ..fixture, status: :called_off } } else { fixture }
 }
 
 // It's final, so the table has to be the one that the organizer saw.

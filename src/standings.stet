@@ -60,6 +60,21 @@ pub fn season_table(db: State, id: Str, season: Season) -> List<Standing> {
 
 // The crews that a table would crown.
 pub fn leaders(lines: [Standing]) -> List<CrewTag> {
+  claim if is_ranked(lines) {
+    every crew: CrewTag {
+      result.has(crew)
+        == ((any line in lines { line.played != 0 }) and any line in lines {
+          line.crew == crew and every other in lines { not is_ahead(other, line) }
+        })
+    }
+  }
+
+  prove if is_ranked(lines) {
+    every line in lines {
+      (line.rank == 1) == every other in lines { not is_ahead(other, line) }
+    }
+  }
+
   if lines.all(line => line.played == 0) { return [] }
   lines.filter(line => line.rank == 1).map(line => line.crew)
 }

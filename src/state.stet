@@ -181,6 +181,16 @@ pub fn State.is_cancelled(self, fixture: Fixture) -> Bool {
 
 // A season's matches with their ids, in the order that they were scheduled.
 pub fn State.season_fixtures(self, season_id: Str) -> List<(Text, Fixture)> {
+  claim every row in result {
+    @fixtures.row(row.0) == row.1 and row.1.round?.season_id == season_id
+  }
+
+  claim every id: Text {
+    if @fixtures.row(id) is some(fixture) and fixture.round?.season_id == season_id {
+      result.has((id, fixture))
+    }
+  }
+
   @fixtures.all_with_key(it => it.season, season_id).to_list()
 }
 
@@ -362,6 +372,7 @@ pub State is saved_state.Stored {
       proved require contests_untouched_by(tx.user_id, before, after)
       proved require stakes_kept(before, after)
       proved require no_result_missed(before, after)
+      proved require history_kept(before, after)
     }
   }
 

@@ -26,6 +26,8 @@ view NewSeasonScreen() at "/new-season" in Shell {
 
   <title>"Start a season"</title>
   <h1>"Start a season"</h1>
+
+  // allow(unchecked-edit): it only adds a season, and its defaults aren't saved values.
   <form
     class="season-form"
     on.submit={
