@@ -8,15 +8,59 @@ import ../share/sides { Sides }
 
 pub fn rounds(crews: CrewCount, meetings: Meetings) -> List<List<Sides<Int>>> {
   claim result.size == round_count(crews, meetings)
+  claim every round in result { has_nobody_twice(crews, round) }
+  claim has_every_meeting(crews, meetings, result) and has_no_repeat(meetings, result)
 
-  first_half = List.filled_by(round_count(crews, :once), round => matches_in(crews, round))
+  first_half = single_rounds(crews)
   if meetings == :once { return first_half }
-  first_half + first_half.map(round => round.map(it => Sides { home: it.away, away: it.home }))
+  first_half + first_half.map(round => swapped(round))
+}
+
+fn swapped(round: [Sides<Int>]) -> List<Sides<Int>> {
+  claim result.size == round.size
+  claim every i in 0..round.size {
+    result[i] == Sides { home: round[i].away, away: round[i].home }
+  }
+
+  claim every it: Sides<Int> {
+    result.has(it) == round.has(Sides { home: it.away, away: it.home })
+  }
+
+  round.map(it => Sides { home: it.away, away: it.home })
+}
+
+fn single_rounds(crews: CrewCount) -> List<List<Sides<Int>>> {
+  claim result.size == round_count(crews, :once)
+  claim every round in result { has_nobody_twice(crews, round) }
+  claim has_every_meeting(crews, :once, result) and has_no_repeat(:once, result)
+  claim every round in result {
+    every it in round { not round.has(Sides { home: it.away, away: it.home }) }
+  }
+
+  drawn = List.filled_by(round_count(crews, :once), round => matches_in(crews, round))
+  prove every home in 0..crews {
+    every away in 0..crews {
+      home == away
+        or has_meeting(drawn[meeting_round(crews, home, away)], :once, Sides { home, away })
+    }
+  }
+
+  drawn
 }
 
 fn matches_in(crews: CrewCount, round: Int) -> List<Sides<Int>> {
+  require 0 <= round < round_count(crews, :once)
+  claim has_nobody_twice(crews, result)
+  claim every it: Sides<Int> {
+    result.has(it) == (0 <= it.home < crews and guest_of(crews, round, it.home) == it.away)
+  }
+
   var matches = List<Sides<Int>>()
   for home in 0..crews {
+    invariant has_nobody_twice(crews, matches) and every it: Sides<Int> {
+      matches.has(it) == (0 <= it.home < home and guest_of(crews, round, it.home) == it.away)
+    }
+
     if guest_of(crews, round, home) is some(away) { matches.push(Sides { home, away }) }
   }
 
@@ -43,37 +87,50 @@ fn around(circle: Int, place: Int) -> Int {
   if place < 0 { place + circle } else { place }
 }
 
-// Meeting once, two crews play in exactly one round, at just one of their homes.
-pub proof fn each_pair_meets_once(crews: CrewCount, one: Int, other: Int) {
-  require 0 <= one < other < crews
-  claim any round in 0..round_count(crews, :once) { meet(crews, round, one, other) }
-  claim every round in 0..round_count(crews, :once) {
-    not (guest_of(crews, round, one) == other and guest_of(crews, round, other) == one)
-      and every earlier in 0..round {
-        not (meet(crews, round, one, other) and meet(crews, earlier, one, other))
-      }
-  }
-
-  circle = round_count(crews, :once)
-  sum = one + other
-  round = if other == circle {
-    one
-  } else if sum % 2 == 0 {
+// Two crews meet when the one that's halfway between them would rest.
+spec fn meeting_round(crews: CrewCount, one: Int, other: Int) -> Int {
+  (circle, sum) = (round_count(crews, :once), one + other)
+  if max(one, other) == circle { return min(one, other) }
+  if sum % 2 == 0 {
     sum / 2
   } else if sum < circle {
     (sum + circle) / 2
   } else {
     (sum - circle) / 2
   }
-
-  prove 0 <= round < circle and meet(crews, round, one, other)
 }
 
-pub proof fn no_crew_plays_twice(crews: CrewCount, round: Int, crew: Int, one: Int, other: Int) {
-  require 0 <= round < round_count(crews, :once) and 0 <= crew < crews and 0 <= one < other < crews
-  claim not (meet(crews, round, crew, one) and meet(crews, round, crew, other))
+// ## What a draw has to be, in the words of NOTES.md
+
+spec fn has_nobody_twice(crews: Int, round: [Sides<Int>]) -> Bool {
+  every i in 0..round.size {
+    (home, away) = (round[i].home, round[i].away)
+    0 <= home < crews and 0 <= away < crews and home != away and every j in 0..i {
+      round[j].home != home
+        and round[j].home != away
+        and round[j].away != home
+        and round[j].away != away
+    }
+  }
 }
 
-spec fn meet(crews: CrewCount, round: Int, one: Int, other: Int) -> Bool {
-  guest_of(crews, round, one) == other or guest_of(crews, round, other) == one
+spec fn has_every_meeting(crews: Int, meetings: Meetings, drawn: [List<Sides<Int>>]) -> Bool {
+  every home in 0..crews {
+    every away in 0..crews {
+      home == away or any round in drawn { has_meeting(round, meetings, Sides { home, away }) }
+    }
+  }
+}
+
+spec fn has_no_repeat(meetings: Meetings, drawn: [List<Sides<Int>>]) -> Bool {
+  every later in 0..drawn.size {
+    every earlier in 0..later {
+      every it in drawn[later] { not has_meeting(drawn[earlier], meetings, it) }
+    }
+  }
+}
+
+// For crews that meet once, it's the same meeting at either home.
+spec fn has_meeting(round: [Sides<Int>], meetings: Meetings, it: Sides<Int>) -> Bool {
+  round.has(it) or (meetings == :once and round.has(Sides { home: it.away, away: it.home }))
 }

@@ -127,6 +127,14 @@ spec fn called_off(row: Fixture?) -> Fixture? {
 
 // It's final, so the table has to be the one that the organizer saw.
 export mutation close(user: User, edit db: State, id: Text, seen: Seen<List<Standing>>) {
+  claim if succeeds {
+    db.seasons.row(id) is some(season)
+      and season.status is :closed(kept)
+      and every crew_id in season.crew_ids {
+        kept.get(crew_id)?.name == db.crews.row(crew_id)?.name
+      }
+  }
+
   saved = access.season_to_close(db, user, id)
   seen.check_unchanged(
     standings.season_table(db, id, saved),

@@ -53,6 +53,9 @@ pub fn season_table(db: State, id: Str, season: Season) -> List<Standing> {
   claim is_permutation(result.map(line => line.crew.id), season.crew_ids)
   claim every line in result { adds_up(line, scores_of(line.crew.id, results(own))) }
   claim is_ranked(result)
+  claim if season.status is :closed(badges) {
+    every line in result { badges.get(line.crew.id)?.name == line.crew.name }
+  }
 
   tags = season.crew_ids.map(crew_id => crews.tag_in(db, season, crew_id))
   tabulate(tags, results(by_start(db.fixtures).filter(row => row.1.round?.season_id == id)))
@@ -81,7 +84,10 @@ pub fn leaders(lines: [Standing]) -> List<CrewTag> {
 
 fn tabulate(tags: [CrewTag], counted: [Result]) -> List<Standing> {
   claim is_permutation(result.map(line => line.crew.id), tags.map(tag => tag.id))
-  claim every line in result { adds_up(line, scores_of(line.crew.id, counted)) }
+  claim every line in result {
+    tags.has(line.crew) and adds_up(line, scores_of(line.crew.id, counted))
+  }
+
   claim is_ranked(result)
 
   spec ids = tags.map(tag => tag.id)
