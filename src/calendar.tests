@@ -6,17 +6,29 @@ import ../share/sides { Side }
 import ./account { signed_in }
 import ./agenda
 import ./boards
-import ./helpers { add_crew, move_to, new_fixture, play_out, TestCrew }
+import ./helpers {
+  add_crew, closing, match_ids, move_to, new_fixture, play_out, spring_cup, start_season, TestCrew,
+}
 import ./main { play }
 import ./people { invited }
 import ./scheduling
+import ./season_boards
+import ./season_boards { Table }
+import ./seasons
 
 type Few = Int where 0 <= it <= 2
 type Which = Int where 0 <= it <= 3
 type Action = seal_home | seal_away | move(Few) | end_or_reopen
 
-// The crew `host` is at home to the next one.
-data Game { id: Text, host: Int, hour: Int, sealed: List<Side> = [], is_over: Bool = false }
+// The crew `host` is at home to the next one. A game is final once its season has ended.
+data Game {
+  id: Text,
+  host: Int,
+  hour: Int,
+  sealed: List<Side> = [],
+  is_over: Bool = false,
+  is_final: Bool = false,
+}
 
 fn Game.crew_on(self, side: Side) -> Int {
   if side == :home { @host } else { (@host + 1) % 3 }
@@ -47,6 +59,32 @@ fn League.try_to_seal(edit self, which: Int, side: Side) {
   reply = crew.captain.post_call(crew.sealing(game.id, [0, 1, 2]))
   expect reply.status() == if is_due { 200 } else { 400 }
   if is_due { @games[which].sealed.push(side) }
+}
+
+fn League.act(edit self, which: Int, action: Action, tomorrow: Moment) {
+  (game, admin) = (copy @games[which], signed_in("admin"))
+  match action {
+    :seal_home => @try_to_seal(which, :home)
+    :seal_away => @try_to_seal(which, :away)
+    :move(_) if game.is_over => {}  // Only an open match can be moved.
+    :move(hour) => {
+      move_to(admin, game.id, tomorrow + 1h * hour)
+      @games[which].hour = hour
+    }
+    :end_or_reopen => {
+      board = admin.send(Server.boards.show(game.id))
+      if game.is_over {
+        reply = admin.post_call(Server.scheduling.reopen(Seen.of(board.summary)))
+        expect reply.status() == if game.is_final { 400 } else { 200 }
+      } else if game.sealed.size == 2 {
+        play_out(@rex, game.id, board.duels.filter(it => not it.is_decided).map(_ => Side.home))
+      } else {
+        admin.send(Server.scheduling.call_off(Seen.of(board.summary)))
+      }
+
+      @games[which].is_over = game.is_final or not game.is_over
+    }
+  }
 }
 
 fn League.compare(self) {
@@ -83,30 +121,84 @@ test "each crew waits as the notes say, however its matches are moved, ended or 
 
     var league = League { crews, rex, games }
     for (which, action) in steps {
-      game = copy league.games[which]
-      match action {
-        :seal_home => league.try_to_seal(which, :home)
-        :seal_away => league.try_to_seal(which, :away)
-        :move(_) if game.is_over => {}  // Only an open match can be moved.
-        :move(hour) => {
-          move_to(admin, game.id, tomorrow + 1h * hour)
-          league.games[which].hour = hour
-        }
-        :end_or_reopen => {
-          board = admin.send(Server.boards.show(game.id))
-          if game.is_over {
-            admin.send(Server.scheduling.reopen(Seen.of(board.summary)))
-          } else if game.sealed.size == 2 {
-            play_out(rex, game.id, board.duels.filter(it => not it.is_decided).map(_ => Side.home))
-          } else {
-            admin.send(Server.scheduling.call_off(Seen.of(board.summary)))
-          }
+      league.act(which, action, tomorrow)
+      league.compare()
+    }
+  })
+}
 
-          league.games[which].is_over = not game.is_over
+// ## With a season
+// The first game is a friendly, and the other three are the season's.
+
+type Step = act(Which, Action) | play_round(Few) | cancel | close
+
+// Each crew's points from these games, all of which are won at home if they're played.
+fn points_from(games: [Game]) -> List<Int> {
+  List.filled_by(
+    3,
+    crew => 3 * games.count(it => it.host == crew and it.is_over and it.sealed.size == 2),
+  )
+}
+
+fn League.points_in(self, table: Table) -> List<Int> {
+  @crews.map(crew => table.lines.filter(it => it.crew.id == crew.id).sum(it => it.points))
+}
+
+test "a season's matches wait, count and end as the notes say, beside a friendly" (
+  friendly: (Few, Few),
+  steps: [Step; 12],
+) with scenarios {
+  set_time_limit(5m)
+  play(() => {
+    crews = ["ann", "bo", "cy"].map(name => add_crew(name, name, ["One", "Two", "Three"]))
+    (admin, (rex, rex_id), tomorrow) = (signed_in("admin"), invited("rex"), Clock.now() + 24h)
+    (host, hour) = friendly
+    var single = new_fixture(crews[host], crews[(host + 1) % 3], rex_id)
+    single.plan.starts_at = tomorrow + 1h * hour
+    var games: List<Game> = [Game { id: admin.send(Server.scheduling.add(single)), host, hour }]
+    var wanted = spring_cup(crews.map(it => it.id), [rex_id])
+    wanted.starts = List.filled_by(3, round => tomorrow + 1h * round)
+    season_id = start_season(wanted)
+    for round, id in match_ids(season_id) {
+      games.push(Game { id, host: (round + 1) % 3, hour: round })
+    }
+
+    var league = League { crews, rex, games }, is_closed = false, is_cancelled = false
+    for step in steps {
+      (own, is_running) = (league.games[1..].map(it => copy it), not is_closed and not is_cancelled)
+      match step {
+        :act(which, action) => league.act(which, action, tomorrow)
+        :play_round(round) => for action in [
+          Action.seal_home,
+          Action.seal_away,
+          Action.end_or_reopen,
+        ] {
+          league.act(round + 1, action, tomorrow)
+        }
+        :cancel => {
+          may_cancel = is_running and own.all(it => it.sealed.is_empty())
+          expect (admin.post_call(Server.seasons.cancel(season_id)).status() == 200) == may_cancel
+          is_cancelled = is_cancelled or may_cancel
+        }
+        :close => if not is_cancelled {
+          may_close = is_running and own.all(it => it.is_over)
+          expect (admin.post_call(closing(season_id)).status() == 200) == may_close
+          is_closed = is_closed or may_close
         }
       }
 
+      for which in 1..4 {
+        league.games[which].is_final = is_closed or is_cancelled
+        if is_cancelled { league.games[which].is_over = true }
+      }
+
       league.compare()
+      expect league.points_in(rex.send(Server.season_boards.table_for(:all_time)))
+        == points_from(league.games)
+      table = rex.send(Server.season_boards.table_for(:current))
+      expect (table.season is none) == is_cancelled and (table.champions is not none) == is_closed
+      expect league.points_in(table)
+        == points_from(league.games[if is_cancelled { 0 } else { 1 }..])
     }
   })
 }
