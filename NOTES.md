@@ -73,7 +73,7 @@ The brief and the tickets leave these open. Each says what the app does until th
 ### In a season
 - There are as few rounds as possible, so with an odd number of crews, one rests in each. Meeting once, a crew's home and away matches differ by one at most. Meeting twice, the second half repeats the first with home and away swapped. The draw goes by the order in which the crews were chosen.
 - A match's venue is its home crew's park, as it was when the season started.
-- Each round has to start in the future, and later than the one before. The form offers them weekly from the first, at the same time on the organizer's clock. One that they've changed stays as it is if they then change the first.
+- Each round has to start in the future, and later than the one before. The form offers them weekly from the first, at the same time on the organizer's clock. One that they've changed stays as it is if they then change the first. A reload empties the form.
 - Referees need active accounts. Round by round, each match gets whichever has the fewest of the season's so far, among those with no stake in it and no other match in that round, or else none. A tie goes to the one who was chosen first, and choosing someone twice counts once.
 - Standings and the first screen open on the running season, else the last one closed, else all time.
 - Cancelling and closing both ask first. A season's page tells an organizer why they can't do either.
