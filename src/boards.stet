@@ -73,7 +73,7 @@ export query show(user: User, db: State, id: Text) -> Board {
     }),
     terms: fixture.terms,
     plan: fixture.plan,
-    referee: fixture.plan.referee_id.map(referee_id => account.name_of(db, referee_id)),
+    referee: referee_name(db, fixture),
     corners: both(side => corner(db, user, id, fixture, side)),
     duels: if access.lineups(db, user, id) is some(lineups) {
       duel_rows(db, id, fixture.card, lineups)
@@ -86,6 +86,11 @@ export query show(user: User, db: State, id: Text) -> Board {
     may_rearrange: access.refusal(() => access.fixture_to_rearrange(db, user, id)) is none,
     may_reopen: access.refusal(() => access.fixture_to_reopen(db, user, id)) is none,
   }
+}
+
+// A cancelled season's match can name someone whose invitation has since been withdrawn.
+fn referee_name(db: State, fixture: Fixture) -> Text? {
+  Text(try db.names.get(try fixture.plan.referee_id))
 }
 
 fn referee_job(db: State, user: User, id: Str, fixture: Fixture) -> RefereeJob? {

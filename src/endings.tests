@@ -97,6 +97,7 @@ test "a cancelled season no longer keeps its referee's invitation from being wit
     admin.send(Server.seasons.cancel(id))
     admin.send(Server.people.withdraw(sue_id))
     expect admin.send(Server.boards.show(match_id)).summary.stage == :called_off
+    expect admin.send(Server.boards.show(match_id)).referee is none
   })
 }
 

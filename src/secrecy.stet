@@ -44,6 +44,7 @@ pub fn match_page_keeps_secret(db: State, secret: Secret, user: User, id: Text) 
 
   if not secret.is_kept_from(user, db) { return proof_only(true) }
   (one, other) = (secret.sealed_in(db, secret.one), secret.sealed_in(db, secret.other))
+  prove identical(one.seasons, other.seasons) and identical(one.names, other.names)
   proof if db.fixtures.row(id) is some(found) {
     prove identical(awaited_by(one, id, found, :home), awaited_by(other, id, found, :home))
     prove identical(awaited_by(one, id, found, :away), awaited_by(other, id, found, :away))
