@@ -1,4 +1,4 @@
-// Plays generated seasons on the real server, and compares what it sends with a plain model. The
+// Plays generated friendlies on the real server, and compares what it sends with a plain model. The
 // model is written from NOTES.md, and uses none of the server's code. It covers what the proofs
 // stop short of: the rows of duels, the scores, the ranking and each athlete's history.
 import calls { Seen }
