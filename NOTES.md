@@ -3,8 +3,7 @@
 ## Open questions
 The brief and the tickets leave these open. Each says what the app does until the owner decides otherwise.
 
-- **Does a stake in one of a season's matches reach the others?** Only for closing it. So a former captain who is now an organizer can call off or reopen a match between their crew's rivals, and so change who leads. A neutral organizer can put that right before closing, but not after. The alternative is to need an organizer with no stake in the whole season.
-- **May a season be closed with matches that were never played?** Yes, since a match that's called off is over. Crews can then be ranked on different numbers of matches, and one result is enough for a title.
+- **Is a lineup that was never revealed a "lineup to show"?** Only to the person who sealed it, as on its match's page. So after winning by walkover, a captain's button gives the order that they sealed for it, while their rivals and any later captain get the one before. The alternative is to pass over it for them too, so that everyone has the same last lineup.
 
 ## Rules that must always hold
 
@@ -29,6 +28,8 @@ The brief and the tickets leave these open. Each says what the app does until th
 - No lineup uses anyone twice.
 - A lineup has only the crew's own active athletes, at the ratings that they had when it was sealed.
 - A match's crews, number of duels and margin never change.
+- "Use last lineup" changes only the draft, and never puts a retired athlete or another crew's in it. Sealing takes the same confirmation and checks as for any draft.
+- A last lineup is no way around secrecy. It never comes from a lineup that the viewer may not see.
 
 ### Results
 - Nothing is recorded until both lineups are revealed, and duels are decided from the top spot down.
@@ -69,6 +70,13 @@ The brief and the tickets leave these open. Each says what the app does until th
 - A won match earns 3 points and a draw 1. Ties go by duel difference and then by duels won, and crews that are still level share a rank. A walkover counts as winning every duel.
 - A duel moves 20 rating points between equals, and one more or fewer for each full 20 that the loser was above or below the winner, from 1 to 39.
 - Results count toward ratings in the order of their matches' start times, and then of when they were scheduled. Correcting one changes the ratings after it, but not a lineup that's already sealed.
+- On a phone, a table of standings has the rank, the crew, the matches played, the duels and the points.
+
+### Last lineups
+- A crew's **last lineup** comes from the latest of its matches that are earlier than this one, passing over any that has no lineup that the viewer may see. "Earlier" is as for waiting. Friendlies and every season count, whether or not the result is in, and so does a match that was called off after the reveal. It's the order that was sealed, reserves included, whoever was absent.
+- On the lineup page, "Use last lineup" replaces the draft with the crew's own, at today's names and ratings. Anyone who has retired is left out, and is named beside the button by today's name. The others move up, and this match's number of duels decides who starts. An order that now breaks the margin isn't repaired.
+- "Who you might face" marks each of today's rivals with the place that they had in their crew's last lineup, such as 2 or R1. That goes by the earlier match's number of duels, and nobody moves up for a retirement.
+- Each of the two links to the match that it comes from, or says "No earlier lineup" and has no button or marks. A waiting captain gets both.
 
 ### In a season
 - There are as few rounds as possible, so with an odd number of crews, one rests in each. Meeting once, a crew's home and away matches differ by one at most. Meeting twice, the second half repeats the first with home and away swapped. The draw goes by the order in which the crews were chosen.
@@ -93,3 +101,5 @@ The brief and the tickets leave these open. Each says what the app does until th
 - An organizer with a stake may make a crew wait. Stakes go match by match, so a former captain who can't touch a half-sealed match can still schedule another before it, and no walkover is awarded against that crew until the new one is over. Any other organizer can call it off.
 - A captain gets no extra time to seal once a wait ends. If the start has passed, the walkover is due the moment that the earlier match is over, unless an organizer moves the later one.
 - There's no limit on retired athletes. They aren't sent to the first screen, but a captain who adds and retires thousands makes their own crew's page that large, for whoever opens it.
+- A stake in one of a season's matches reaches the others only for closing it. So a former captain who is now an organizer can call off or reopen a match between their crew's rivals, and so change who leads. A neutral organizer can put that right before closing, but not after.
+- A season may be closed with matches that were never played, since one that's called off is over. Crews can then be ranked on different numbers of matches, and one result is enough for a title.
