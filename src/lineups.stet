@@ -8,6 +8,8 @@ import ./athletes
 import ./athletes { RatedAthlete }
 import ./fixtures
 import ./fixtures { Summary }
+import ./last_lineups
+import ./last_lineups { LastLineup }
 import ./ratings { rating_after }
 import ./state { Seal, State }
 
@@ -18,6 +20,8 @@ pub data Choices {
   side: Side,
   own: List<RatedAthlete>,
   rivals: List<RatedAthlete>,
+  own_last: LastLineup?,
+  rival_last: LastLineup?,
   is_rival_sealed: Bool,
   awaited: Summary?,  // the earlier match that has to be over before they can seal
   refusal: Text?,     // any other reason why they can't
@@ -27,13 +31,16 @@ export query choices(user: User, db: State, fixture_id: Text) -> Choices {
   fixture = access.fixture(db, fixture_id)
   side = access.captained_side(db, user, fixture)
     else fail calls.forbidden("Only the two crews' captains can pick a lineup.")
+  (own_id, rival_id) = (fixture.crew_ids.on(side), fixture.crew_ids.on(side.other()))
   ratings = db.ratings()
   Choices {
     summary: fixtures.summary(db, fixture_id, fixture),
     terms: fixture.terms,
     side,
-    own: athletes.active_in(db, ratings, fixture.crew_ids.on(side)),
-    rivals: athletes.active_in(db, ratings, fixture.crew_ids.on(side.other())),
+    own: athletes.active_in(db, ratings, own_id),
+    rivals: athletes.active_in(db, ratings, rival_id),
+    own_last: last_lineups.find(db, user, own_id, fixture_id, fixture),
+    rival_last: last_lineups.find(db, user, rival_id, fixture_id, fixture),
     is_rival_sealed: db.seal_on(fixture_id, fixture, side.other()) is not none,
     awaited: fixtures.awaited_by(db, fixture_id, fixture, side),
     refusal: access.refusal(() => access.side_to_pick(db, user, fixture_id)),

@@ -33,6 +33,7 @@ claim never uses private_rows.read_as except [
 // if you add one here, add it there.
 claim never uses access.lineup except [
   boards.show,
+  lineups.choices,
   refereeing.set_absent,
   refereeing.record,
   refereeing.undo,

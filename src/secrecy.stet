@@ -9,6 +9,7 @@ import ../share/sides { Side }
 import ./access
 import ./boards
 import ./fixtures { awaited_by }
+import ./lineups
 import ./refereeing
 import ./refereeing { Progress }
 import ./state { Fixture, Fixtures, Seal, State }
@@ -58,6 +59,17 @@ pub fn match_page_keeps_secret(db: State, secret: Secret, user: User, id: Text) 
 
 fn sealable(db: State, user: User, id: Str) -> Side? {
   some(access.side_to_seal(db, user, id)) catch _ { none }
+}
+
+pub fn lineup_page_keeps_secret(db: State, secret: Secret, user: User, id: Text) -> ProofOnly<Bool>
+    fails nothing {
+  claim result
+
+  if not secret.is_kept_from(user, db) { return proof_only(true) }
+  (one, other) = (secret.sealed_in(db, secret.one), secret.sealed_in(db, secret.other))
+  first = outcome(() => lineups.choices(user, one, id))
+  second = outcome(() => lineups.choices(user, other, id))
+  proof_only(identical(first, second))
 }
 
 // ## The referee's calls

@@ -27,6 +27,19 @@ pub fn first_open(fixtures: Fixtures, crew_id: Str) -> (Text, Fixture)? {
   own.filter(((_, it)) => it.status == :open).min_by(((id, it)) => (it.plan.starts_at, id))
 }
 
+// A crew's matches that are earlier than this one, over or not, with their ids. The latest is last.
+pub fn earlier_matches(
+  fixtures: Fixtures,
+  crew_id: Str,
+  id: Str,
+  fixture: Fixture,
+) -> List<(Text, Fixture)> {
+  own = fixtures.all_with_key(it => it.crew, crew_id).to_list()
+  var earlier = own.filter(((other_id, other)) => is_earlier(other_id, other, id, fixture))
+  earlier.sort_by(row => (row.1.plan.starts_at, row.0[..]))
+  earlier
+}
+
 // Ids go in the order of scheduling.
 fn is_earlier(id: Str, fixture: Fixture, other_id: Str, other: Fixture) -> Bool {
   (start, other_start) = (fixture.plan.starts_at, other.plan.starts_at)

@@ -7,3 +7,5 @@
 .seal-bar > div { flex: 1 1 16rem }
 .aside { --gap: 2rem; align-content: start }
 .aside > section { display: grid; padding-top: 1rem; border-top: 2px solid var(--foreground) }
+#last-lineup > div { flex: 1 1 16rem; min-width: 0; overflow-wrap: anywhere }
+#last-lineup p { max-width: none; margin: 0 }

@@ -6,6 +6,7 @@ import widgets/dialog
 import widgets/toasts
 import ../../share/lineup { find_fault, Margin, Pick, Terms, weaker_above }
 import ../../src/athletes { RatedAthlete }
+import ../../src/last_lineups { LastLineup }
 import ../../src/lineups { Choices }
 import ./layout { Shell }
 import ./lineup_list { Place }
@@ -82,6 +83,7 @@ view Builder(choices: Choices) {
           <Icon name={icons.arrow_down_wide_narrow}/>"Strongest first"
         </button>
       </header>
+      <OwnLastLineup last={choices.own_last} on.use={@drafts[@fixture_id] = value}/>
       <p class="muted hint">
         "Drag to reorder. Nobody, reserves included, may go below a teammate who is rated more than {choices.terms.margin} lower."
       </p>
@@ -109,6 +111,38 @@ view Builder(choices: Choices) {
       <Rivals choices={choices}/>
     </div>
   </div>
+}
+
+view OwnLastLineup(last: LastLineup?, on.use: List<Text>) {
+  <div id="last-lineup" class="row">
+    <div>
+      <Source last={last} label="Your last lineup"/>
+      if last is some(found) and not found.retired_names.is_empty() {
+        <p class="warning">{retirements(found.retired_names)}</p>
+      }
+    </div>
+    if last is some(found) {
+      <button class="small" on.click={on.use(found.active_ids)}>
+        <Icon name={icons.history}/>"Use last lineup"
+      </button>
+    }
+  </div>
+}
+
+view Source(last: LastLineup?, label: Str) {
+  <p class="muted">
+    if last is some(found) {
+      "{label}: " <MatchLink summary={found.summary}/>
+    } else {
+      "No earlier lineup"
+    }
+  </p>
+}
+
+fn retirements(names: [Text]) -> Text {
+  last = names[names.size - 1]
+  if names.size == 1 { return "{last} has retired, and is left out." }
+  "{names[..names.size - 1].join(", ")} and {last} have retired, and are left out."
 }
 
 fn picks_of(athletes: [RatedAthlete]) -> List<Pick> {
