@@ -1,4 +1,4 @@
-import calls { Edit }
+import calls { Edit, Seen }
 import test_tabs { BrowserTab, css }
 import server/scenarios { becomes_true, TestClient, wait }
 import ../share/lineup { Terms }
@@ -66,6 +66,11 @@ fn League.play_opener(self) -> Text {
   id
 }
 
+fn call_off(id: Str) {
+  admin = signed_in("admin")
+  admin.send(Server.scheduling.call_off(Seen.of(admin.send(Server.boards.show(id)).summary)))
+}
+
 fn lineup_page(captain: TestClient, id: Str) -> BrowserTab {
   captain.open_tab("/matches/{id}/lineup")
 }
@@ -79,23 +84,33 @@ fn is_own_from(tab: BrowserTab, id: Str) -> Bool {
   tab.attribute(css("#last-lineup a"), "href") == "/matches/{id}"
 }
 
+fn are_marks_from(tab: BrowserTab, id: Str) -> Bool {
+  tab.attribute(css("#rivals a"), "href") == "/matches/{id}"
+}
+
+// Each rival's name, followed by their mark if they have one.
+fn rivals_on(tab: BrowserTab) -> Text { tab.texts(css("#rivals li > :is(div, .place)")).join(" ") }
+
+const openers_marks = "Bea 2 Bud R1 Ben 3 Bix 1"
 const openers_draft = "1 Amy 1020, 2 Ada 980, 3 Abe 1020, R1 Art 1000"
 
 test "a crew's first match has no earlier lineup" with test_tabs {
   play(() => {
     league = set_up_league()
     tab = lineup_page(league.ravens.captain, league.schedule_opener())
-    expect tab.texts(css("#last-lineup p")) == ["No earlier lineup"]
-    expect not tab.is_visible("Use last lineup")
+    expect tab.texts(css(".source")) == ["No earlier lineup", "No earlier lineup"]
+    expect not tab.is_visible("Use last lineup") and rivals_on(tab) == "Bea Ben Bix Bud"
   })
 }
 
 fn League.reuse_and_seal(self, captain: TestClient, opener: Str, rematch: Str) {
   tab = lineup_page(captain, rematch)
   expect draft_on(tab) == "1 Abe 1020, 2 Amy 1020, 3 Ali 1000, R1 Art 1000, R2 Ada 980"
-  expect tab.texts(css("#last-lineup p"))
-    == ["Your last lineup: Ravens v Wolves · Mar 2, 2027, 9:00 AM"]
-  expect is_own_from(tab, opener)
+  link = "Ravens v Wolves · Mar 2, 2027, 9:00 AM"
+  expect tab.texts(css(".source"))
+    == ["Your last lineup: {link}", "Places in their last lineup: {link}"]
+  expect is_own_from(tab, opener) and are_marks_from(tab, opener)
+  expect rivals_on(tab) == openers_marks
   tab.click("Use last lineup")
   expect draft_on(tab) == openers_draft and tab.texts(css("#left-out li div")) == ["Ali"]
 
@@ -135,6 +150,7 @@ test "this match's terms apply, and an order that breaks its margin isn't repair
     tab = lineup_page(ravens.captain, rematch)
     tab.click("Use last lineup")
     expect draft_on(tab) == "1 Amy 1020, 2 Ada 980, 3 Abe 1020, 4 Art 1000"
+    expect rivals_on(tab) == openers_marks
     warning = "Abe can't go below Ada, who is rated 40 lower. The margin is 30."
     expect tab.is_visible(warning) and tab.is_disabled("Seal lineup")
     expect refusal(ravens.captain, ravens.sealing(rematch, [3, 0, 1, 4])) == warning
@@ -157,6 +173,7 @@ test "whoever has retired is left out and named, and the rest have today's names
     tab.click("Use last lineup")
     expect draft_on(tab) == "1 Amy 1020, 2 Abe 1020, 3 Arthur 1000"
     expect tab.is_visible("Ada has retired, and is left out.")
+    expect rivals_on(tab) == "Bud R1 Ben 3 Bix 1"
 
     // She was never in the draft, so coming back doesn't put her there.
     ravens.captain.send(Server.rosters.set_retired(ravens.ids[0], false))
@@ -183,8 +200,71 @@ test "a waiting captain gets the lineups as they were sealed, whoever was absent
     league.rex.send(Server.refereeing.record(seen_by(league.rex, opener), :home))
     tab = lineup_page(league.ravens.captain, league.schedule_rematch())
     expect tab.has_text(css("#waiting"), "Your crew is waiting for Ravens v Wolves")
+    expect rivals_on(tab) == "Bea 2 Ben 3 Bix 1 Bud R1"
     tab.click("Use last lineup")
     expect draft_on(tab) == "1 Amy 1000, 2 Ada 1000, 3 Abe 1000, R1 Art 1000"
     expect tab.is_disabled("Seal lineup")
+  })
+}
+
+test "each crew has its own last match, and one with no lineup is passed over" with test_tabs {
+  play(() => {
+    (league, owls) = (set_up_league(), add_crew("Owls", "cy", ["Cat", "Cal", "Col"]))
+    (opener, rematch) = (league.play_opener(), league.schedule_rematch())
+    played = league.schedule(owls, league.wolves, 48h)
+    owls.seal(played, [0, 1, 2])
+    league.wolves.seal(played, [1, 3, 0])
+    play_out(league.rex, played, [:away, :home, :away])
+    call_off(league.schedule(league.wolves, owls, 72h))
+
+    tab = lineup_page(league.ravens.captain, rematch)
+    expect rivals_on(tab) == "Bea 3 Ben 1 Bix Bud 2" and are_marks_from(tab, played)
+    tab.click("Use last lineup")
+    expect draft_on(tab) == openers_draft and is_own_from(tab, opener)
+  })
+}
+
+type Ending = left_open | called_off | walkover
+
+test "a lineup that was never revealed is a last lineup only to whoever sealed it" with test_tabs {
+  play(() => {
+    (league, owls) = (set_up_league(), add_crew("Owls", "cy", ["Cat"]))
+    (wolves, opener, rematch) = (league.wolves, league.play_opener(), league.schedule_rematch())
+    secret = league.schedule(wolves, owls, 25h)
+    wolves.seal(secret, [1, 3])
+    wait(26h)
+    match each(Ending.left_open, Ending.called_off, Ending.walkover) {
+      :left_open => {}
+      :called_off => call_off(secret)
+      :walkover => league.rex.send(Server.refereeing.award_walkover(secret))
+    }
+
+    anns = lineup_page(league.ravens.captain, rematch)
+    expect rivals_on(anns) == openers_marks and are_marks_from(anns, opener)
+
+    bos = lineup_page(wolves.captain, rematch)
+    bos.click("Use last lineup")
+    expect draft_on(bos) == "1 Ben 980, 2 Bud 1000" and is_own_from(bos, secret)
+
+    (eve, eve_id) = invited("eve")
+    wolves.appoint(eve_id)
+    eves = lineup_page(eve, rematch)
+    eves.click("Use last lineup")
+    expect draft_on(eves) == "1 Bix 980, 2 Bea 1020, 3 Ben 980, R1 Bud 1000"
+    expect is_own_from(eves, opener)
+  })
+}
+
+test "an open page follows a reveal, and leaves the draft alone" with test_tabs {
+  play(() => {
+    league = set_up_league()
+    opener = league.schedule_opener()
+    tab = lineup_page(league.ravens.captain, league.schedule_rematch())
+    tab.click("Leave out Amy")
+    league.seal_opener(opener)
+    expect becomes_true(15s, () => rivals_on(tab) == "Bea 2 Ben 3 Bix 1 Bud R1")
+    expect tab.texts(css(".pick strong")) == ["Abe", "Ada", "Ali", "Art"]
+    tab.click("Use last lineup")
+    expect tab.texts(css(".pick strong")) == ["Amy", "Ada", "Abe", "Art"]
   })
 }

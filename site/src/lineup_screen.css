@@ -7,5 +7,8 @@
 .seal-bar > div { flex: 1 1 16rem }
 .aside { --gap: 2rem; align-content: start }
 .aside > section { display: grid; padding-top: 1rem; border-top: 2px solid var(--foreground) }
-#last-lineup > div { flex: 1 1 16rem; min-width: 0; overflow-wrap: anywhere }
-#last-lineup p { max-width: none; margin: 0 }
+#last-lineup > div { flex: 1 1 16rem; min-width: 0 }
+#last-lineup p, .source { max-width: none; margin: 0; overflow-wrap: anywhere }
+#rivals .source { margin-bottom: .5rem }
+#rivals li { align-items: center; min-height: 2.6rem; padding-block: .25rem }
+#rivals .number { min-width: 2.4em; text-align: end }

@@ -130,7 +130,7 @@ view OwnLastLineup(last: LastLineup?, on.use: List<Text>) {
 }
 
 view Source(last: LastLineup?, label: Str) {
-  <p class="muted">
+  <p class="muted source">
     if last is some(found) {
       "{label}: " <MatchLink summary={found.summary}/>
     } else {
@@ -239,9 +239,16 @@ view Rivals(choices: Choices) {
         " This is their whole roster."
       </p>
     </hgroup>
+    <Source last={choices.rival_last} label="Places in their last lineup"/>
     <ul class="list">
       for athlete in choices.rivals {
-        <li><div>{athlete.name}</div><span class="number muted">"{athlete.rating}"</span></li>
+        <li>
+          <div>{athlete.name}</div>
+          if choices.rival_last is some(last) and last.sealed_ids.find(athlete.id) is some(index) {
+            <Place index={index} spots={last.spots}/>
+          }
+          <span class="number muted">"{athlete.rating}"</span>
+        </li>
       }
     </ul>
   </section>
