@@ -36,6 +36,7 @@ input[role=combobox] { width: 100% }
 .crest::before { content: attr(data-initials) / "" }
 .crew-link { display: inline-flex; vertical-align: middle; align-items: center; gap: .5em; font-weight: 600; color: inherit; text-decoration: none }
 .crew-link:hover { text-decoration: underline }
+@media (max-width: 44rem) { .crew-link { overflow-wrap: anywhere } }
 
 /* A table that stays a table on a phone. Its own sheet says which columns it then leaves out. */
 @media (max-width: 44rem) {

@@ -4,7 +4,10 @@ import server/scenarios { wait }
 import ./account { signed_in }
 import ./athletes
 import ./boards
-import ./helpers { add_crew, new_fixture, play_out, schedule, seen_by, set_up_revealed_derby }
+import ./helpers {
+  add_crew, match_ids, new_fixture, play_out, schedule, seen_by, set_up_four_crews,
+  set_up_revealed_derby, spring_cup, start_season,
+}
 import ./main { play }
 import ./refereeing
 import ./scheduling
@@ -77,5 +80,27 @@ test "the table counts results and walkovers, and no other match" with scenarios
     expect tab.texts(css("#results .badge")) == ["Called off", "Walkover", "Final"]
     expect tab.texts(css("#results .score")) == ["0", "3", "2", "1"]
     expect tab.texts(css("#results .beaten strong")) == ["Apes", "Wolves"]
+  })
+}
+
+test "a phone shows the duels that rank level crews, without scrolling sideways"
+    with scenarios, test_tabs {
+  set_time_limit(2m)
+  play(() => {
+    four = set_up_four_crews()
+    (ravens, wolves, owls) = (four.ravens, four.wolves, four.owls)
+    season_id = start_season(spring_cup([owls.id, ravens.id, wolves.id], [four.rex_id]))
+    ids = match_ids(season_id)
+    four.win(ids[0], ravens, wolves, 3)
+    four.win(ids[1], wolves, owls, 2)
+    four.win(ids[2], owls, ravens, 2)
+    owls.rename(each("Owls", "Meadowbank Calisthenics Collective North", "W".repeat(40)))
+
+    tab = four.rex.open_tab(each("/crews", "/seasons/{season_id}"))
+    tab.resize(390, 800)
+    expect tab.texts(css("tbody td:nth-child(7)")) == ["4–2", "3–3", "2–4"]
+    expect tab.texts(css("tbody td:nth-child(8)")) == ["3", "3", "3"]
+    for duels in ["4–2", "3–3", "2–4"] { expect tab.is_visible(duels) }
+    expect not tab.overflows_horizontally(css("html, .standings, .standings :has(table)"))
   })
 }

@@ -7,7 +7,7 @@ abbr {
 .outcome-won { background: var(--success-soft); color: var(--success) }
 .outcome-lost { background: var(--destructive-soft); color: var(--destructive) }
 
-/* A phone keeps the rank, the crew, the matches played and the points. */
+/* A phone keeps the rank, the crew, the matches played, the duels and the points. */
 @media (max-width: 44rem) {
-  .standings :global(tr > :is(:nth-child(n + 4):nth-child(-n + 7), :nth-child(9))) { display: none }
+  .standings :global(tr > :is(:nth-child(n + 4):nth-child(-n + 6), :nth-child(9))) { display: none }
 }
