@@ -6,8 +6,10 @@ import ./account { joined, signed_in }
 import ./boards
 import ./crews { crew_named }
 import ./helpers {
-  add_crew, closing, match_ids, new_fixture, seen_by, set_up_derby, spring_cup, start_season,
+  add_crew, closing, match_ids, new_fixture, schedule, seen_by, set_up_derby, spring_cup,
+  start_season,
 }
+import ./lineups
 import ./main { play }
 import ./people { invited }
 import ./scheduling
@@ -88,6 +90,28 @@ test "a season's table, rounds and refusals give nothing away about a sealed lin
     )
     admin.send(closing(id))
   })
+}
+
+test "a later match's lineup page gives nothing away about a sealed lineup" with scenarios {
+  set_time_limit(5m)
+  two_worlds.run(
+    play,
+    worlds => {
+      (ravens, wolves) =
+        (add_crew("Ravens", "ann", ["Ada", "Abe"]), add_crew("Wolves", "bo", ["Bea"]))
+      (ann, (cy, cy_id)) = (ravens.captain, invited("cy"))
+      (id, later_id) = (schedule(ravens, wolves, none, 24h), schedule(wolves, ravens, none, 168h))
+      _ = worlds.secretly_either(
+        owner: ann,
+        outsiders: [copy cy, wolves.captain],
+        () => ann.post_call(ravens.sealing(id, [0, 1])),
+        () => ann.post_call(ravens.sealing(id, [1])),
+      )
+      ravens.appoint(cy_id)
+      for captain in [cy, wolves.captain] { _ = captain.send(Server.lineups.choices(later_id)) }
+    },
+    except: ["POST /_calls/lineups/seal"],
+  )
 }
 
 // List what a lower role may use after `except`, so that a route that's added later is refused too.

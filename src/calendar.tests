@@ -1,5 +1,6 @@
-// Rearranges three crews' matches in generated ways, and compares who is waiting for what with a
-// plain model. The model is written from NOTES.md, and uses none of the server's code.
+// Rearranges three crews' matches in generated ways, and compares who is waiting for what, and
+// each crew's last lineup, with a plain model. The model is written from NOTES.md, and uses none of
+// the server's code.
 import calls { Seen }
 import server/scenarios { TestClient }
 import ../share/sides { Side }
@@ -9,6 +10,7 @@ import ./boards
 import ./helpers {
   add_crew, closing, match_ids, move_to, new_fixture, play_out, spring_cup, start_season, TestCrew,
 }
+import ./lineups
 import ./main { play }
 import ./people { invited }
 import ./scheduling
@@ -47,6 +49,22 @@ fn League.awaited_id(self, game: Game, side: Side) -> Text? {
   none
 }
 
+// The game that a crew's last lineup comes from, for the captain of `viewer`.
+fn League.last_game(self, game: Game, crew: Int, viewer: Int) -> Int? {
+  var last: Int? = none
+  for which in List.filled_by(@games.size, i => i).sorted_by(i => @games[i].hour) {
+    other = @games[which]
+    if other.id == game.id { break }
+    has_sealed = other.sealed.any(side => other.crew_on(side) == crew)
+    if has_sealed and (other.sealed.size == 2 or crew == viewer) { last = which }
+  }
+
+  last
+}
+
+// The order that's sealed for each game.
+const orders = [[0, 1, 2], [1, 2, 0], [2, 0, 1], [2, 1, 0]]
+
 fn Game.lacks(self, side: Side) -> Bool { not @is_over and not @sealed.has(side) }
 
 fn League.is_due(self, game: Game, side: Side) -> Bool {
@@ -56,7 +74,7 @@ fn League.is_due(self, game: Game, side: Side) -> Bool {
 fn League.try_to_seal(edit self, which: Int, side: Side) {
   game = copy @games[which]
   (crew, is_due) = (@crews[game.crew_on(side)], @is_due(game, side))
-  reply = crew.captain.post_call(crew.sealing(game.id, [0, 1, 2]))
+  reply = crew.captain.post_call(crew.sealing(game.id, orders[which]))
   expect reply.status() == if is_due { 200 } else { 400 }
   if is_due { @games[which].sealed.push(side) }
 }
@@ -97,11 +115,22 @@ fn League.compare(self) {
       is_offered = board.referee_job is some(:walkover(winner)) and winner != side
       expect is_offered == (@is_due(game, side) and game.sealed.size == 1)
       if @is_due(game, side) { due_ids[game.crew_on(side)].push(game.id) }
+      @compare_last_lineups(game, side)
     }
   }
 
   for at, crew in @crews {
     expect crew.captain.send(Server.agenda.mine()).duties.map(it => it.summary.id) == due_ids[at]
+  }
+}
+
+fn League.compare_last_lineups(self, game: Game, side: Side) {
+  (own, rival) = (game.crew_on(side), game.crew_on(side.other()))
+  choices = @crews[own].captain.send(Server.lineups.choices(game.id))
+  for (crew, sent) in [(own, choices.own_last), (rival, choices.rival_last)] {
+    last = @last_game(game, crew, own)
+    expect sent?.summary.id == last.map(which => @games[which].id)
+    expect sent?.sealed_ids == last.map(which => orders[which].map(at => @crews[crew].ids[at]))
   }
 }
 
@@ -116,6 +145,7 @@ test "each crew waits as the notes say, however its matches are moved, ended or 
     games = plans.map(((host, hour)) => {
       var wanted = new_fixture(crews[host], crews[(host + 1) % 3], rex_id)
       wanted.plan.starts_at = tomorrow + 1h * hour
+      wanted.terms.margin = 500  // so that each of `orders` is legal
       Game { id: admin.send(Server.scheduling.add(wanted)), host, hour }
     })
 
@@ -155,6 +185,7 @@ test "a season's matches wait, count and end as the notes say, beside a friendly
     (host, hour) = friendly
     var single = new_fixture(crews[host], crews[(host + 1) % 3], rex_id)
     single.plan.starts_at = tomorrow + 1h * hour
+    single.terms.margin = 500
     var games: List<Game> = [Game { id: admin.send(Server.scheduling.add(single)), host, hour }]
     var wanted = spring_cup(crews.map(it => it.id), [rex_id])
     wanted.starts = List.filled_by(3, round => tomorrow + 1h * round)
