@@ -1,6 +1,6 @@
 # Top Spot
 
-A league for outdoor workout crews, whose matches are rows of pull-up duels. Each captain seals a lineup in secret, and both appear once both are in. A lineup that hides a strong athlete low in the order is refused, and so that the ratings are up to date, a crew can't seal until its earlier matches are over. A referee records winners and absences from their phone, reserves step in by themselves, and the standings and ratings follow. A season schedules every pairing at once, has a table of its own, and crowns its champions when it's closed. NOTES.md has the rules, and the questions that the brief left open.
+A league for outdoor workout crews, whose matches are rows of pull-up duels. Each captain seals a lineup in secret, and both appear once both are in. A lineup that hides a strong athlete low in the order is refused, and so that the ratings are up to date, a crew can't seal until its earlier matches are over. A captain can start from the crew's last lineup, and sees the places that their rivals last had. A referee records winners and absences from their phone, reserves step in by themselves, and the standings and ratings follow. A season schedules every pairing at once, has a table of its own, and crowns its champions when it's closed. NOTES.md has the rules, and the questions that the brief left open.
 
     ADMIN_EMAIL=you@example.com ADMIN_PASSWORD=a-long-password stet run --watch
 
@@ -16,9 +16,10 @@ A crew can have at most 200 active athletes. The app doesn't try to recognize an
 | Rule | Where | Where the proof stops |
 |-|-|-|
 | A lineup is handed out only to the person who sealed it until both are sealed, and then to everyone, just as it was sealed. | `access.lineup` | |
-| Only the match page and the referee's four calls are handed a lineup. Other code can't reach an envelope, even to compare it with a guess. | main.stet, package.stet, envelopes.stet | The compiler checks this. state.stet and its two parts hold the envelopes, so a function that's added there could still compare one. |
+| Only the match page, the lineup page and the referee's four calls are handed a lineup. Other code can't reach an envelope, even to compare it with a guess. | main.stet, package.stet, envelopes.stet | The compiler checks this. state.stet and its two parts hold the envelopes, so a function that's added there could still compare one. |
 | Sealing saves nothing about the picks outside the envelope, and no other call can seal, even in a copy of the data. | `lineups.seal`, main.stet | It doesn't cover the log, or the replies that Stet keeps for a retry. |
-| Until the reveal, what those five send to anyone else, refusals included, is the same whatever was sealed. | secrecy.stet | It doesn't cover how long a reply takes, which was about 1.5 µs more for a lineup of 12 than for one of 1. |
+| Until the reveal, what those six send to anyone else, refusals included, is the same whatever was sealed. | secrecy.stet | It doesn't cover how long a reply takes, which was about 1.5 µs more for a lineup of 12 than for one of 1. |
+| The lineup page is sent each crew's order as it was sealed, from the latest of its earlier matches in which that was revealed or was sealed by the viewer, and none only if there's no such match. "Use last lineup" is given that order without whoever has retired, and never an athlete from a crew that the viewer doesn't captain. | `lineups.choices`, last_lineups.stet, `turns.earlier_matches` | What the button then does to the draft, the names of those who have retired, the rivals' marks and the links are only tested. |
 | No mutation changes or withdraws a sealed lineup, or changes the name that its match shows for an athlete. Only its captain seals one, and nobody seals both of a match. | state.stet, rules.stet, `boards.corner` | That a newly sealed lineup shows the latest names, and the names in the rows of duels, are only tested. |
 | A captain who may seal is refused exactly when their list is empty, has someone who isn't active on their roster, uses someone twice, or has anyone below a teammate who is weaker by more than the margin. Otherwise it's sealed as they sent it. | lineups.stet, `access.side_to_seal`, share/lineup.stet | |
 | No mutation saves an illegal lineup, or one that doesn't have its match's margin and its athletes' real ratings at that moment. | share/lineup.stet, rules.stet | |
@@ -42,11 +43,11 @@ A crew can have at most 200 active athletes. The app doesn't try to recognize an
 The server also checks the rules in rules.stet on every change, apart from its four `spec` ones about stakes, missed results and ended seasons, which are only proved. Apart from the scorecards, nothing checks rows that an earlier release saved.
 
 ## What's only tested
-Whatever the last column leaves out, that a visitor sees nothing, that only an admin gives roles, that nobody captains two crews, that no two crews or teammates have names that read alike, that a very long lineup is checked quickly, accounts, the lists of matches and duties, and all of the page. `stet test --thorough --scripts` plays each person's part in a browser, with races, stale screens, lost replies and crashes. One test seals two different lineups and checks that no route sends anybody else anything different. Others play generated matches on the server and on plain models, and compare the duels, ratings and standings, who is waiting, and when a season can end.
+Whatever the last column leaves out, that a visitor sees nothing, that only an admin gives roles, that nobody captains two crews, that no two crews or teammates have names that read alike, that a very long lineup is checked quickly, accounts, the lists of matches and duties, and all of the page. `stet test --thorough --scripts` plays each person's part in a browser, with races, stale screens, lost replies and crashes. One test seals two different lineups and checks that no route sends anybody else anything different. Others play generated matches on the server and on plain models, and compare the duels, ratings and standings, who is waiting, each crew's last lineup, and when a season can end.
 
 ## Finding your way
 - share/ has what the page and the server both use, such as the lineup check.
-- src/ is the server. Start at state.stet for the data, envelopes.stet for the sealed lineups, rules.stet for how it may change, turns.stet for when a crew has to wait, and access.stet for who may do what. seasons.stet starts and ends a season, with draw.stet for its pairings and rota.stet for its referees. `match` is a keyword, so the code calls a match a *fixture*.
+- src/ is the server. Start at state.stet for the data, envelopes.stet for the sealed lineups, rules.stet for how it may change, turns.stet for when a crew has to wait, last_lineups.stet for what it last fielded, and access.stet for who may do what. seasons.stet starts and ends a season, with draw.stet for its pairings and rota.stet for its referees. `match` is a keyword, so the code calls a match a *fixture*.
 - site/src/ is the page, with a file for each screen. It uses Stet's look, data tables, sortable list, combobox, dialogs, toasts and icons. It leaves out tabs and menus, since no screen has enough to hide and a plain select holds any number of seasons, tooltips, since a referee is on a phone, and relative times, since people need a match's exact time. Stet has no chart, so the one for ratings is plain SVG.
 
 Ratings and standings are worked out afresh for each query. With 1,000 matches played, the slowest query took about 11 ms. Finding who is waiting reads all of a crew's matches, and with 5,000 open matches between two crews, their match page took about 20 ms. The largest season, of 380 matches, took about 10 ms to start, and while they're all open, the first screen is sent about 120 KB of them, or 250 KB for an organizer who has them all as duties.

@@ -6,6 +6,7 @@ import ../share/sides { Side }
 import ./access
 import ./fixtures
 import ./fixtures { Summary }
+import ./lineups { is_active_in }
 import ./state { Fixture, State }
 import ./turns
 
@@ -19,6 +20,11 @@ pub data LastLineup {
 }
 
 pub fn find(db: State, user: User, crew_id: Str, id: Str, fixture: Fixture) -> LastLineup? {
+  claim is_last(db, user, crew_id, id, fixture, result)
+  claim if result is some(found) {
+    found.active_ids == found.sealed_ids.filter(it => is_active_in(db, crew_id, it))
+  }
+
   earlier = turns.earlier_matches(db.fixtures, crew_id, id, fixture)
   (last_id, last) = try earlier.last_where(
     ((other_id, other)) => shown(db, user, crew_id, other_id, other) is not none
@@ -41,5 +47,49 @@ fn shown(db: State, user: User, crew_id: Str, id: Str, fixture: Fixture) -> Line
 }
 
 fn is_pickable(db: State, crew_id: Str, id: Str) -> Bool {
+  claim result == is_active_in(db, crew_id, id)
+
   db.athletes.get(id) is some(athlete) and athlete.crew_id == crew_id and not athlete.is_retired
+}
+
+// ## Which lineup is the last
+
+pub spec fn is_last(
+  db: State,
+  user: User,
+  crew_id: Str,
+  id: Str,
+  fixture: Fixture,
+  sent: LastLineup?,
+) -> Bool {
+  found = sent
+    else return every other_id: Text { not is_candidate(db, user, crew_id, other_id, id, fixture) }
+
+  last_id = found.summary.id
+  is_candidate(db, user, crew_id, last_id, id, fixture)
+    and db.sealed_lineup(crew_id, last_id) is some(sealed)
+    and found.sealed_ids == sealed.picks.map(pick => pick.athlete_id)
+    and found.spots == sealed.terms.spots
+    and db.fixtures.row(last_id) is some(last)
+    and every other_id: Text {
+      if other_id != last_id and is_candidate(db, user, crew_id, other_id, id, fixture) {
+        turns.comes_before(db.fixtures, crew_id, other_id, last_id, last)
+      }
+    }
+}
+
+// Whether `other_id` is an earlier match, with a lineup of the crew's that's no secret from the
+// user.
+spec fn is_candidate(
+  db: State,
+  user: User,
+  crew_id: Str,
+  other_id: Str,
+  id: Str,
+  fixture: Fixture,
+) -> Bool {
+  turns.comes_before(db.fixtures, crew_id, other_id, id, fixture)
+    and db.fixtures.row(other_id) is some(other)
+    and db.seal(crew_id, other_id) is some(seal)
+    and (seal.sealer_id == user.id or db.revealed_lineups(other_id, other) is not none)
 }

@@ -28,6 +28,22 @@ pub data Choices {
 }
 
 export query choices(user: User, db: State, fixture_id: Text) -> Choices {
+  claim if succeeds {
+    db.fixtures.row(fixture_id) is some(found) and every side: Side {
+      sent = if side == result.side { result.own_last } else { result.rival_last }
+      last_lineups.is_last(db, user, found.crew_ids.on(side), fixture_id, found, sent)
+    }
+  }
+
+  // "Use last lineup" is never given a retired athlete, or one from a crew that isn't the user's.
+  claim if succeeds and result.own_last is some(last) {
+    every id in last.active_ids {
+      db.athletes.row(id) is some(athlete)
+        and not athlete.is_retired
+        and db.crews.row(athlete.crew_id)?.captain_id == user.id
+    }
+  }
+
   fixture = access.fixture(db, fixture_id)
   side = access.captained_side(db, user, fixture)
     else fail calls.forbidden("Only the two crews' captains can pick a lineup.")
@@ -131,7 +147,7 @@ spec fn is_acceptable(db: State, crew_id: Str, margin: Int, ids: [Text]) -> Bool
     }
 }
 
-spec fn is_active_in(db: State, crew_id: Str, id: Str) -> Bool {
+pub spec fn is_active_in(db: State, crew_id: Str, id: Str) -> Bool {
   db.athletes.row(id) is some(athlete) and athlete.crew_id == crew_id and not athlete.is_retired
 }
 

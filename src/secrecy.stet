@@ -9,6 +9,7 @@ import ../share/sides { Side }
 import ./access
 import ./boards
 import ./fixtures { awaited_by }
+import ./last_lineups { find }
 import ./lineups
 import ./refereeing
 import ./refereeing { Progress }
@@ -67,6 +68,23 @@ pub fn lineup_page_keeps_secret(db: State, secret: Secret, user: User, id: Text)
 
   if not secret.is_kept_from(user, db) { return proof_only(true) }
   (one, other) = (secret.sealed_in(db, secret.one), secret.sealed_in(db, secret.other))
+  prove every match_id: Text {
+    every side: Side {
+      identical(
+        access.lineup(one, user, match_id, side),
+        access.lineup(other, user, match_id, side),
+      )
+    }
+  }
+
+  proof if db.fixtures.row(id) is some(found) {
+    (home_id, away_id) = (found.crew_ids.home, found.crew_ids.away)
+    prove identical(find(one, user, home_id, id, found), find(other, user, home_id, id, found))
+    prove identical(find(one, user, away_id, id, found), find(other, user, away_id, id, found))
+    prove identical(awaited_by(one, id, found, :home), awaited_by(other, id, found, :home))
+    prove identical(awaited_by(one, id, found, :away), awaited_by(other, id, found, :away))
+  }
+
   first = outcome(() => lineups.choices(user, one, id))
   second = outcome(() => lineups.choices(user, other, id))
   proof_only(identical(first, second))

@@ -34,6 +34,22 @@ pub fn earlier_matches(
   id: Str,
   fixture: Fixture,
 ) -> List<(Text, Fixture)> {
+  claim every row in result {
+    fixtures.row(row.0) == row.1 and comes_before(fixtures, crew_id, row.0, id, fixture)
+  }
+
+  claim every other_id: Text {
+    if comes_before(fixtures, crew_id, other_id, id, fixture) {
+      any row in result { row.0 == other_id }
+    }
+  }
+
+  claim every later in 0..result.size {
+    every at in 0..later {
+      not is_earlier(result[later].0, result[later].1, result[at].0, result[at].1)
+    }
+  }
+
   own = fixtures.all_with_key(it => it.crew, crew_id).to_list()
   var earlier = own.filter(((other_id, other)) => is_earlier(other_id, other, id, fixture))
   earlier.sort_by(row => (row.1.plan.starts_at, row.0[..]))
@@ -60,6 +76,19 @@ pub spec fn is_waiting(fixtures: Fixtures, crew_id: Str, id: Str, fixture: Fixtu
       and is_open_for(crew_id, other)
       and is_earlier(other_id, other, id, fixture)
   }
+}
+
+// Whether `other_id` is one of the crew's matches, and is earlier than this one.
+pub spec fn comes_before(
+  fixtures: Fixtures,
+  crew_id: Str,
+  other_id: Str,
+  id: Str,
+  fixture: Fixture,
+) -> Bool {
+  fixtures.row(other_id) is some(other)
+    and (other.crew_ids.home == crew_id or other.crew_ids.away == crew_id)
+    and is_earlier(other_id, other, id, fixture)
 }
 
 spec fn is_first_open(fixtures: Fixtures, crew_id: Str, id: Str, fixture: Fixture) -> Bool {
