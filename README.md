@@ -50,7 +50,7 @@ Whatever the last column leaves out, that a visitor sees nothing, that only an a
 - src/ is the server. Start at state.stet for the data, envelopes.stet for the sealed lineups, rules.stet for how it may change, turns.stet for when a crew has to wait, last_lineups.stet for what it last fielded, and access.stet for who may do what. seasons.stet starts and ends a season, with draw.stet for its pairings and rota.stet for its referees. `match` is a keyword, so the code calls a match a *fixture*.
 - site/src/ is the page, with a file for each screen. It uses Stet's look, data tables, sortable list, combobox, dialogs, toasts and icons. It leaves out tabs and menus, since no screen has enough to hide and a plain select holds any number of seasons, tooltips, since a referee is on a phone, and relative times, since people need a match's exact time. Stet has no chart, so the one for ratings is plain SVG.
 
-Ratings and standings are worked out afresh for each query. With 1,000 matches played, the slowest query took about 11 ms. Finding who is waiting reads all of a crew's matches, and with 5,000 open matches between two crews, their match page took about 20 ms. The largest season, of 380 matches, took about 10 ms to start, and while they're all open, the first screen is sent about 120 KB of them, or 250 KB for an organizer who has them all as duties.
+Ratings and standings are worked out afresh for each query. With 1,000 matches played, the slowest query took about 11 ms. Finding who is waiting reads all of a crew's matches, and with 5,000 open matches between two crews, their match page took about 20 ms. With full rosters and 1,000 of those revealed, the lineup page, which also looks through them for last lineups, took about 40 ms. The largest season, of 380 matches, took about 10 ms to start, and while they're all open, the first screen is sent about 120 KB of them, or 250 KB for an organizer who has them all as duties.
 
 ## Putting it online
 Stet's pages are experimental. Once a season has been started, a release from before seasons won't open the data.
