@@ -11,39 +11,63 @@ Anyone can join and follow the league, unless share/joining.stet says otherwise.
 A crew can have at most 200 active athletes. The app doesn't try to recognize an athlete who returns under another name, so they start again at 1000.
 
 ## What's proved
-`stet prove` shows these for every input, taking Stet's store and sign-in on trust. They say nothing of a call that panics, and they end at what the server sends, so none covers the page. "No mutation" includes any that's added later.
+`stet prove` shows the rules below for every input, taking Stet's store and sign-in on trust. A rule that says "nobody" or "never" holds for every call that saves anything, including one that's added later. These limits apply throughout:
+
+- **The proofs end at what the server sends.** They don't cover the page, the wording of a refusal, or a call that panics.
+- **Most say what can't happen.** That an allowed call goes through is only tested, except for sealing.
+- **The margin goes by the ratings at sealing.** A lineup stands if an earlier match is then scheduled, moved or reopened, so it can break the margin at today's ratings.
+- **Data from an earlier release isn't checked,** apart from its scorecards, which are checked when the server starts.
+
+### Lineups
+| Rule | Where | Where the proof stops |
+|-|-|-|
+| Until both lineups are sealed, only the person who sealed one can see it. Then everyone can, just as it was sealed. | `access.lineup` | |
+| Only six calls can read a lineup: the match page's, the lineup page's and the referee's four. No other can even compare one with a guess. | main.stet, package.stet, envelopes.stet | The compiler checks this. A function that's added to state.stet, envelopes.stet or rules.stet could still compare one. |
+| Until the reveal, those six give anyone else the same reply or refusal, whoever was picked. | secrecy.stet | A longer lineup makes the reply slightly slower, by about 20 µs for 200 athletes. |
+| Sealing saves the picks nowhere but in the sealed lineup. No other call can seal, even in a copy of the data. | `lineups.seal`, main.stet | It doesn't cover the log, or the replies that Stet keeps for a retry. |
+| Only its captain seals a crew's lineup, and nobody seals both of a match. A sealed lineup is never changed or withdrawn, and nor are the names that its match shows. | state.stet, rules.stet, `boards.corner` | That it starts with the latest names, and the names in the rows of duels, are only tested. |
+| A lineup is refused if it's empty, has someone who isn't active on the roster, uses someone twice, or puts anyone below a teammate who is weaker by more than the margin. Any other is sealed as it was sent, if its captain may seal. | lineups.stet, `access.side_to_seal`, share/lineup.stet | |
+| A lineup is never saved unless it's legal at its match's margin and its athletes' real ratings. | share/lineup.stet, rules.stet | |
+| A crew never seals, or loses by walkover, while it's waiting for an earlier match to be over. It isn't made to wait otherwise, and the match that it waits for is the earliest. | `turns_kept` and `no_result_missed` in rules.stet, turns.stet, `access.side_to_seal` | What the pages and duties say of a wait is only tested. |
+| A crew's last lineup is the order that it sealed for its latest earlier match, among those whose lineup the viewer may see. It has none only if there's no such match. | `lineups.choices`, last_lineups.stet, `turns.earlier_matches` | The rivals' marks and the links are only tested. |
+| "Use last lineup" is given that order without whoever has retired, and never another crew's athlete. | `lineups.choices`, last_lineups.stet | What the button does to the draft, and naming those who have retired, are only tested. |
+
+### Results
+| Rule | Where | Where the proof stops |
+|-|-|-|
+| Nobody but a match's neutral referee records its duels and absences, and only between the reveal and the result. A walkover goes only to the one crew that sealed, and not before the start. | rules.stet | |
+| A starter who is there keeps their spot. Otherwise it goes to the first eligible reserve, and is forfeited only if there's none. A duel is never recorded between anyone else, or out of turn. | reserves.stet, scorecard.stet, rules.stet | The forecast of duels to come is only tested. |
+| Nobody duels twice in a match, from outside their crew's lineup, or below a teammate who is weaker by more than the margin. | `State.invariants` | |
+| A duel is saved between the athletes whom the referee saw, with the winner that they named. An absence changes only that athlete, and the result that's declared is the one that they saw. | refereeing.stet | |
+| Ratings come from declared matches alone, each counted once, in the order of their starts. Each duel that was fought moves the points that NOTES.md gives from its loser to its winner, and changes nobody else's rating. | `State.ratings`, ratings.stet, share/points.stet | The order of matches that start together isn't proved. Putting the ratings into rosters, the ranking, an athlete's history and the rows of duels is only tested. |
+| The table for all time has a line for each crew, which adds up its declared results and walkovers. A season's table does that for its own crews and matches alone. Lines are ranked by points, duel difference and duels won. | standings.stet, `fixtures.final_score` | "Last five", the order of crews that are level, and which table a screen is sent are only tested. |
+
+### Who may do what
+Someone has a *stake* in a match if they've captained either crew since it was scheduled. Anyone else is *neutral*.
 
 | Rule | Where | Where the proof stops |
 |-|-|-|
-| A lineup is handed out only to the person who sealed it until both are sealed, and then to everyone, just as it was sealed. | `access.lineup` | |
-| Only the match page, the lineup page and the referee's four calls are handed a lineup. Other code can't reach an envelope, even to compare it with a guess. | main.stet, package.stet, envelopes.stet | The compiler checks this. state.stet and its two parts hold the envelopes, so a function that's added there could still compare one. |
-| Sealing saves nothing about the picks outside the envelope, and no other call can seal, even in a copy of the data. | `lineups.seal`, main.stet | It doesn't cover the log, or the replies that Stet keeps for a retry. |
-| Until the reveal, what those six send to anyone else, refusals included, is the same whatever was sealed. | secrecy.stet | It doesn't cover how long a reply takes, which was about 1.5 µs more for a lineup of 12 than for one of 1. |
-| The lineup page is sent each crew's order as it was sealed, from the latest of its earlier matches in which that was revealed or was sealed by the viewer, and none only if there's no such match. "Use last lineup" is given that order without whoever has retired, and never an athlete from a crew that the viewer doesn't captain. | `lineups.choices`, last_lineups.stet, `turns.earlier_matches` | What the button then does to the draft, the names of those who have retired, the rivals' marks and the links are only tested. |
-| No mutation changes or withdraws a sealed lineup, or changes the name that its match shows for an athlete. Only its captain seals one, and nobody seals both of a match. | state.stet, rules.stet, `boards.corner` | That a newly sealed lineup shows the latest names, and the names in the rows of duels, are only tested. |
-| A captain who may seal is refused exactly when their list is empty, has someone who isn't active on their roster, uses someone twice, or has anyone below a teammate who is weaker by more than the margin. Otherwise it's sealed as they sent it. | lineups.stet, `access.side_to_seal`, share/lineup.stet | |
-| No mutation saves an illegal lineup, or one that doesn't have its match's margin and its athletes' real ratings at that moment. | share/lineup.stet, rules.stet | |
-| No mutation seals a lineup for a crew that has an earlier match that isn't over, or awards a walkover against one. A captain is never told to wait otherwise, and the match that's found for them is the earliest. | `turns_kept` and `no_result_missed` in rules.stet, turns.stet, `access.side_to_seal` | A lineup stands if an earlier match is scheduled, moved or reopened after it was sealed, so its ratings can miss that result. The words of the refusals, and what the pages and duties say of a wait, are only tested. |
-| No mutation makes an organizer or an admin a captain, or lets one seal. The one function that changes a role gives a captain none but member. | rules.stet, `people.give_role`, main.stet | That no change leaves someone newly promoted as a captain is checked on every change. That ADMIN_EMAIL doesn't promote one is only tested. Someone whom an earlier release saved as both keeps an organizer's other powers. |
-| No mutation takes a crew beyond 200 active athletes, or adds to a larger roster. | `sizes_kept` in rules.stet | That there's room until then is only tested. |
-| A starter who is there keeps their spot. Otherwise it goes to the first eligible reserve, and is forfeited only if there's none. No mutation records a duel between anyone else, or out of turn. | reserves.stet, scorecard.stet, rules.stet | The forecast of duels to come is only tested. |
-| No saved scorecard has anyone twice, from outside their crew's lineup, or below a teammate who is weaker by more than the margin. | `State.invariants` | Rows that another release saved are checked when the server starts. |
-| No mutation lets anyone but a match's neutral referee mark its card, and only between the reveal and the result. A walkover goes only to the one crew that sealed, and not before the start. | rules.stet | |
-| A duel is saved between the athletes whom the referee saw, with the winner that they named. An absence changes only that athlete, and the result that's declared is the one that they saw. | refereeing.stet | That their calls are accepted is only tested. |
-| No mutation lets anyone but an organizer change a crew, or schedule, move, call off or reopen a match, or anyone but its captain or an organizer change a roster. A match's crews, duels and margin never change. | rules.stet | That an allowed call is accepted is only tested. |
-| No mutation lets someone with a stake in a match reopen it, or change its time, place, referee, card or outcome once either crew has sealed, or rename an athlete who could be in one of its sealed lineups. | rules.stet | "Could be" goes by the server's clock at joining and at sealing, so it can be wrong if that's set back by over a minute. |
-| No mutation takes away anyone's stake in a match, even by replacing them as captain. | `stakes_kept` in rules.stet | A captain who stood down under an earlier release, without having sealed, isn't remembered. |
-| Ratings come from the declared matches alone, each counted once, in the order of their starts. Each duel that was fought moves the points that NOTES.md gives from its loser to the winner on the card, and none from anyone else. | `State.ratings`, ratings.stet, share/points.stet | The ranking, an athlete's history and the points beside a duel are made from these by code that's only tested. |
-| Each crew has one line in the table for all time, which adds up its declared results and walkovers and no other match. A season's table has a line for each of its own crews, and adds up its own matches alone. The lines are ranked by points, duel difference and duels won. | standings.stet, `fixtures.final_score` | The form column, the order of crews that are level, and which table a screen is sent are only tested. |
-| A season's draw has each pair exactly once, or exactly once at each home, in as few rounds as possible, and no crew twice in a round. | draw.stet, share/rounds.stet | That the saved matches have each meeting once, and no crew twice in a round, is checked on every start of a season. The balance of home and away, and the order of the second half, are tested for all 38 draws. Starts, venues and referees are only tested. |
-| No mutation lets anyone but an organizer start or end a season, changes its name or crews, adds a match to it later, or changes a match's season or round. The other rules here hold for its matches as for any. | `seasons_kept` and `rounds_kept` in rules.stet | That only one runs, and that no two share a name, are checked by the store on every change. |
-| An organizer is allowed to cancel a running season exactly when none of its lineups is sealed, and to close it exactly when its matches are all over and they have no stake in any. No mutation ends one otherwise. | `access.season_to_cancel`, `access.season_to_close`, `endings_kept` in rules.stet | Closing is also refused if the table has changed since they saw it. That, the words of the refusals, and that a cancelled season leaves the lists are only tested. |
-| Once a season has ended, no mutation changes it, or reopens, moves or rescores any of its matches. A closed table has the crews' names as they were at closing. The champions are the crews with nobody ahead of them, or none if no match counted. | `history_kept` in rules.stet, `seasons.close`, standings.stet | The table isn't saved, but worked out from those matches, so a release that changes the scoring has to keep the old one for closed seasons. That the page is sent these champions is only tested. |
+| Nobody but an organizer changes a crew, or schedules, moves, calls off or reopens a match. Nobody but its captain or an organizer changes a roster. A match's crews, duels and margin never change. | rules.stet | |
+| An organizer or admin is never made a captain, and never seals. A captain is never promoted under People. | rules.stet, `people.give_role`, main.stet | That a captain isn't promoted any other way is checked on every change, and for ADMIN_EMAIL is only tested. Someone whom an earlier release saved as both keeps an organizer's other powers. |
+| Nobody with a stake in a match reopens it. Once either crew has sealed, they don't change its time, place, referee, scorecard or result. | rules.stet | **An organizer with a stake can still sway it.** They can remove the other crew's captain to force a walkover, or unseat the referee by making them a captain (REVIEWS.md). |
+| Nobody with a stake in a match renames an athlete who had joined by the time that their crew sealed for it. | rules.stet | It goes by the server's clock, so it can be wrong if that's set back by over a minute. |
+| Nobody ever loses a stake, even by being replaced as captain. | `stakes_kept` in rules.stet | A captain who stood down under an earlier release, without having sealed, isn't remembered. |
+| A crew never grows beyond 200 active athletes, and one that's already larger never grows. | `sizes_kept` in rules.stet | |
 
-The server also checks the rules in rules.stet on every change, apart from its four `spec` ones about stakes, missed results and ended seasons, which are only proved. Apart from the scorecards, nothing checks rows that an earlier release saved.
+### Seasons
+The rules above hold for a season's matches too.
+
+| Rule | Where | Where the proof stops |
+|-|-|-|
+| A season's draw has each pair exactly once, or exactly once at each home, in as few rounds as possible, and no crew twice in a round. | draw.stet, share/rounds.stet | That the saved matches have those pairs, and no crew twice in a round, is checked whenever a season starts. Their times, venues and referees are only tested. So are the balance of home and away and the order of the second half, for all 38 possible draws. |
+| Nobody but an organizer starts or ends a season. Its name and crews never change, no match joins it later, and none changes its season or round. | `seasons_kept` and `rounds_kept` in rules.stet | That only one runs, and that no two share a name, are checked on every change. |
+| An organizer may cancel a running season exactly when none of its lineups is sealed. They may close it exactly when its matches are all over and they have no stake in any. It never ends otherwise. | `access.season_to_cancel`, `access.season_to_close`, `endings_kept` in rules.stet | Closing is also refused if the table has changed since they saw it. That's only tested, and so is that a cancelled season leaves the lists. |
+| Once a season has ended, it never changes, and its matches are never reopened, moved or rescored. A closed table has the crews' names as they were at closing. The champions are the crews with nobody ahead of them, or none if no match counted. | `history_kept` in rules.stet, `seasons.close`, standings.stet | The table is worked out afresh from those matches, so a release that changes the scoring has to keep the old one for closed seasons. That the page is sent these champions is only tested. |
+
+As a second line of defense, the server checks the rules in rules.stet on every change, apart from the four that are marked `spec`, which are only proved.
 
 ## What's only tested
-Whatever the last column leaves out, that a visitor sees nothing, that only an admin gives roles, that nobody captains two crews, that no two crews or teammates have names that read alike, that a very long lineup is checked quickly, accounts, the lists of matches and duties, and all of the page. `stet test --thorough --scripts` plays each person's part in a browser, with races, stale screens, lost replies and crashes. One test seals two different lineups and checks that no route sends anybody else anything different. Others play generated matches on the server and on plain models, and compare the duels, ratings and standings, who is waiting, each crew's last lineup, and when a season can end.
+Besides what's named above: that a visitor sees nothing, that only an admin gives roles, that nobody captains two crews, that no two crews or teammates have names that read alike, that a very long lineup is checked quickly, accounts, the lists of matches and duties, and all of the page. `stet test --thorough --scripts` plays each person's part in a browser, mostly a simulated one, with races, stale screens, lost replies and crashes. One test seals two different lineups and checks that no route sends anybody else anything different. Others play generated matches on the server and on plain models, and compare the duels, ratings and standings, who is waiting, each crew's last lineup, and when a season can end.
 
 ## Finding your way
 - share/ has what the page and the server both use, such as the lineup check.
