@@ -46,6 +46,12 @@ claim never uses state.State.add_envelope except [lineups.seal]
 // Nothing else gives a role. The first refuses a captain, and the second only adds a new account.
 claim never uses members.set_role except [people.give_role, people.add_first_admin]
 
+// Nothing else shuts a person out. The first refuses someone with a stake in their open match, and
+// the second anyone who is named as a captain or a referee.
+claim never uses members.disable except [people.set_disabled]
+claim never uses members.withdraw_invitation except [people.withdraw]
+claim never uses members.remove_account except [people.withdraw]
+
 fn main() {
   system.private_file_modes()  // so that this machine's other users can't read what it saves
   host = settings.host("HOST") else "127.0.0.1"

@@ -45,6 +45,26 @@ fn rosters_kept(before: State, after: State, tx: saved_state.Tx) -> Bool {
   })
 }
 
+fn crews_in_play_kept(before: State, after: State, tx: saved_state.Tx) -> Bool {
+  after.crews.all_changes(before.crews, (id, old_crew, new_crew) => {
+    was = old_crew else return true
+    new_crew?.captain_id == was.captain_id or before.is_neutral_toward(tx.user_id, id)
+  })
+    and after.athletes.all_changes(before.athletes, (_, _, new_athlete) => {
+      athlete = new_athlete else return true
+      before.is_captain(tx.user_id, athlete.crew_id)
+        or before.is_neutral_toward(tx.user_id, athlete.crew_id)
+    })
+}
+
+// Whether someone is neutral in each of a crew's open matches.
+fn State.is_neutral_toward(self, user_id: Str, crew_id: Str) -> Bool {
+  @fixtures
+    .all_with_key(it => it.crew, crew_id)
+    .to_list()
+    .all(((id, fixture)) => { fixture.status != :open or @is_neutral(user_id, id, fixture) })
+}
+
 // A roster that's already too large can still shrink.
 fn sizes_kept(before: State, after: State) -> Bool {
   after.athletes.all_changes(before.athletes, (_, _, new_athlete) => {
@@ -294,6 +314,48 @@ spec fn contests_untouched_by(user_id: Str, before: State, after: State) -> Bool
         and fixture.card == was.card
         and fixture.status == was.status
     }
+  }
+}
+
+// Sealed or not, an open match can be won by getting rid of the people that it needs. Whatever
+// someone with a stake does, the same captains can seal, from the same athletes unless it's that
+// captain's own doing, and whoever was neutral can still referee.
+spec fn people_untouched_by(user_id: Str, before: State, after: State) -> Bool {
+  every id: Text {
+    if before.fixtures.row(id) is some(was)
+        and before.crews.row(was.crew_ids.home) is some(home)
+        and before.crews.row(was.crew_ids.away) is some(away)
+        and was.status == :open
+        and not before.is_neutral(user_id, id, was) {
+      after.crews.row(was.crew_ids.home)?.captain_id == home.captain_id
+        and after.crews.row(was.crew_ids.away)?.captain_id == away.captain_id
+        and (home.captain_id == user_id or has_same_roster(was.crew_ids.home, before, after))
+        and (away.captain_id == user_id or has_same_roster(was.crew_ids.away, before, after))
+        and after.fixtures.row(id) is some(fixture)
+        and every other_id: Text {
+          if before.is_neutral(other_id, id, was) { after.is_neutral(other_id, id, fixture) }
+        }
+    }
+  }
+}
+
+spec fn has_same_roster(crew_id: Str, before: State, after: State) -> Bool {
+  every id: Text {
+    (was, athlete) = (before.athletes.row(id), after.athletes.row(id))
+    if was?.crew_id == crew_id or athlete?.crew_id == crew_id { identical(athlete, was) }
+  }
+}
+
+// Whether someone is a captain or the referee in an open match that the user has a stake in. A rule
+// can't see which accounts a change has disabled, so `people.set_disabled` has a claim of its own.
+pub spec fn State.is_in_contest_with(self, person_id: Str, user_id: Str) -> Bool {
+  any id: Text {
+    @fixtures.row(id) is some(fixture)
+      and fixture.status == :open
+      and not @is_neutral(user_id, id, fixture)
+      and (@is_captain(person_id, fixture.crew_ids.home)
+        or @is_captain(person_id, fixture.crew_ids.away)
+        or fixture.plan.referee_id == person_id)
   }
 }
 

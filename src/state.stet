@@ -267,6 +267,12 @@ pub State is saved_state.Stored {
     )
     proved require kept_rosters
 
+    kept_crews_in_play = tx.keeps_rule(
+      "nobody with a stake in an open match changes its captains, or a roster that isn't theirs",
+      crews_in_play_kept(before, after, tx),
+    )
+    proved require kept_crews_in_play
+
     kept_athlete_names = tx.keeps_rule(
       "nobody with a stake renames an athlete who could be in a sealed lineup",
       athlete_names_kept(before, after, tx),
@@ -370,6 +376,7 @@ pub State is saved_state.Stored {
 
       // The harm that those rules are there to prevent, and the way round them.
       proved require contests_untouched_by(tx.user_id, before, after)
+      proved require people_untouched_by(tx.user_id, before, after)
       proved require stakes_kept(before, after)
       proved require no_result_missed(before, after)
       proved require history_kept(before, after)

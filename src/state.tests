@@ -127,6 +127,23 @@ test "only its captain or an organizer changes a roster, and no athlete leaves o
   expect not is_allowed("olga", db => db.athletes.remove("ada"))
 }
 
+test "nobody with a stake in an open match changes its captains, or a roster that isn't theirs" {
+  stood_down = with_derby(sample_state(), it => it.past_captain_ids.push("olga"))
+  over = with_derby(copy stood_down, it => { it.status = :called_off })
+  (crew_id, name, id) = each(("ravens", "Ravens", "ada"), ("wolves", "Wolves", "bea"))
+  retired = Athlete { ..athlete_of(crew_id, "Axl"), is_retired: true }
+  for (before, is_kept) in [(sample_state(), true), (stood_down, false), (over, true)] {
+    expect may_edit(before, "olga", db => db.crews.put(crew_id, crew_of(name, "rex"))) == is_kept
+    expect may_edit(before, "olga", db => db.athletes.put(id, retired)) == is_kept
+    expect may_edit(before, "olga", db => db.athletes.put("new", retired)) == is_kept
+  }
+
+  var as_captain = sample_state()
+  as_captain.crews.put("ravens", crew_of("Ravens", "olga"))
+  expect may_edit(as_captain, "olga", db => db.athletes.put(id, retired)) == (crew_id == "ravens")
+  expect not may_edit(as_captain, "olga", db => db.crews.put(crew_id, crew_of(name, "rex")))
+}
+
 // The Ravens have 203 athletes, and this many of them are active.
 fn with_active(take db: State, count: Int) -> State {
   for number in 2..=203 {
