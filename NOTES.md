@@ -16,6 +16,7 @@ The brief and the tickets leave these open. Each says what the app does until th
 - An **organizer** adds crews, appoints captains and referees, schedules matches and calls them off, starts and ends seasons, and can mend a roster or reopen a result. Only an **admin** makes someone an organizer.
 - Nobody becomes both a captain and an organizer or admin, by any means, and no organizer or admin seals a lineup. A former captain may become an organizer, and keeps every stake. An organizer may referee.
 - Nobody referees or reopens a match that they have a stake in, or once either crew has sealed moves it, changes its referee or calls it off. Nor do they rename an athlete who could be in one of its sealed lineups. Whoever has captained either crew since the match was scheduled has a stake, and never loses it.
+- While a match is open, sealed or not, nobody with a stake in it changes or disables its captains, disables its referee or gives them a stake, or adds, retires, brings back or renames an athlete in either crew, unless they captain that crew. That binds admins too, and anyone saved as both a captain and an organizer.
 
 ### Lineups
 - Until both lineups are sealed, nobody sees a lineup but the person who sealed it: not the other captain, the referee, an organizer or an admin.
@@ -51,7 +52,8 @@ The brief and the tickets leave these open. Each says what the app does until th
 
 ## Other rules that a user would notice
 - A sealed lineup belongs to the person who sealed it. If the crew changes captain, the new one can't read it until the reveal. If the match ends in a walkover or is called off first, it stays secret.
-- Someone whom an earlier release saved as both a captain and an organizer or admin keeps both titles, and what they've sealed stands. They can't seal until they've lost one, and the lineup page tells them so. Their crew can still be edited, and their invitation sent again, but the only new role that they can be given is member.
+- Someone whom an earlier release saved as both a captain and an organizer or admin keeps both titles, and what they've sealed stands. They can't seal until they've lost one, and the lineup page tells them so. While the crew has an open match, it takes another organizer to replace them as captain. Their crew can still be edited, and their invitation sent again, but the only new role that they can be given is member.
+- When a stake bars a change to a captain, a roster or an account, the refusal names the earliest open match that it comes from, and says that another organizer has to do it. A crew's page says that in place of the roster's controls. The organizer can still change the crew's name, park and color, and enable an account.
 - The list of possible captains leaves out organizers and admins, apart from one who already captains that crew.
 - A captain can correct an athlete's name only until the crew next seals a lineup. After that it takes an organizer with no stake in any match that the crew has sealed for since the athlete joined.
 - Two crews can't share a name, and nor can two athletes of one crew, retired or not, or two seasons, unless one was cancelled. Case, extra spaces and invisible characters are ignored.

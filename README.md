@@ -6,7 +6,7 @@ A league for outdoor workout crews, whose matches are rows of pull-up duels. Eac
 
 Open http://127.0.0.1:8081 and sign in as that admin. Invite two captains and a referee under People, add their crews under Standings, and start a season there, or schedule a friendly under Matches. `stet run` prints each mail in place of sending it. It needs Node 22.15 or later.
 
-Anyone can join and follow the league, unless share/joining.stet says otherwise. Admins make people organizers, and can demote or disable each other. Organizers are trusted with every roster and appointment, but can't be captains or read a sealed lineup. Whoever can read the server's disk can.
+Anyone can join and follow the league, unless share/joining.stet says otherwise. Admins make people organizers, and can demote or disable each other. Organizers are trusted with every roster and appointment, apart from those in an open match that they have a stake in. They can't be captains or read a sealed lineup. Whoever can read the server's disk can.
 
 A crew can have at most 200 active athletes. The app doesn't try to recognize an athlete who returns under another name, so they start again at 1000.
 
@@ -49,7 +49,9 @@ Someone has a *stake* in a match if they've captained either crew since it was s
 |-|-|-|
 | Nobody but an organizer changes a crew, or schedules, moves, calls off or reopens a match. Nobody but its captain or an organizer changes a roster. A match's crews, duels and margin never change. | rules.stet | |
 | An organizer or admin is never made a captain, and never seals. A captain is never promoted under People. | rules.stet, `people.give_role`, main.stet | That a captain isn't promoted any other way is checked on every change, and for ADMIN_EMAIL is only tested. Someone whom an earlier release saved as both keeps an organizer's other powers. |
-| Nobody with a stake in a match reopens it. Once either crew has sealed, they don't change its time, place, referee, scorecard or result. | rules.stet | **An organizer with a stake can still sway it.** They can remove the other crew's captain to force a walkover, or unseat the referee by making them a captain (REVIEWS.md). |
+| Nobody with a stake in a match reopens it. Once either crew has sealed, they don't change its time, place, referee, scorecard or result. | rules.stet | Before the first seal, an organizer with a stake may still move it, change its referee or call it off. |
+| While a match is open, nobody with a stake in it changes either captain, gives its referee or anyone else a stake, or changes a roster in it that they don't captain. | `crews_in_play_kept` and `people_untouched_by` in rules.stet | What was changed while the match was over still stands if it's reopened. |
+| Nor do they disable either captain or the referee. | `people.set_disabled`, main.stet | That an invitation isn't withdrawn from a captain or a referee is only tested. |
 | Nobody with a stake in a match renames an athlete who had joined by the time that their crew sealed for it. | rules.stet | It goes by the server's clock, so it can be wrong if that's set back by over a minute. |
 | Nobody ever loses a stake, even by being replaced as captain. | `stakes_kept` in rules.stet | A captain who stood down under an earlier release, without having sealed, isn't remembered. |
 | A crew never grows beyond 200 active athletes, and one that's already larger never grows. | `sizes_kept` in rules.stet | |
@@ -64,7 +66,7 @@ The rules above hold for a season's matches too.
 | An organizer may cancel a running season exactly when none of its lineups is sealed. They may close it exactly when its matches are all over and they have no stake in any. It never ends otherwise. | `access.season_to_cancel`, `access.season_to_close`, `endings_kept` in rules.stet | Closing is also refused if the table has changed since they saw it. That's only tested, and so is that a cancelled season leaves the lists. |
 | Once a season has ended, it never changes, and its matches are never reopened, moved or rescored. A closed table has the crews' names as they were at closing. The champions are the crews with nobody ahead of them, or none if no match counted. | `history_kept` in rules.stet, `seasons.close`, standings.stet | The table is worked out afresh from those matches, so a release that changes the scoring has to keep the old one for closed seasons. That the page is sent these champions is only tested. |
 
-As a second line of defense, the server checks the rules in rules.stet on every change, apart from the four that are marked `spec`, which are only proved.
+As a second line of defense, the server checks the rules in rules.stet on every change, apart from those that are marked `spec`, which are only proved.
 
 ## What's only tested
 Besides what's named above: that a visitor sees nothing, that only an admin gives roles, that nobody captains two crews, that no two crews or teammates have names that read alike, that a very long lineup is checked quickly, accounts, the lists of matches and duties, and all of the page. `stet test --thorough --scripts` plays each person's part in a browser, mostly a simulated one, with races, stale screens, lost replies and crashes. One test seals two different lineups and checks that no route sends anybody else anything different. Others play generated matches on the server and on plain models, and compare the duels, ratings and standings, who is waiting, each crew's last lineup, and when a season can end.

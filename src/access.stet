@@ -37,14 +37,48 @@ pub fn captained_crew_id(db: State, user: User) -> Text? {
   db.crews.find(it => it.captain, user.id).map(((id, _)) => id)
 }
 
-pub fn may_keep_roster(db: State, user: User, crew_id: Str) -> Bool {
-  crew(db, crew_id).captain_id == user.id or is_organizer(user)
-}
-
 pub fn check_keeps_roster(db: State, user: User, crew_id: Str) {
-  if not may_keep_roster(db, user, crew_id) {
+  if crew(db, crew_id).captain_id == user.id { return }
+  if not is_organizer(user) {
     fail calls.forbidden("Only this crew's captain can change its roster.")
   }
+
+  check_neutral_toward(db, user.id, crew_id)
+}
+
+// Whoever has a stake in a crew's open match could win it by changing the captain or the roster.
+pub fn check_neutral_toward(db: State, user_id: Str, crew_id: Str) {
+  claim succeeds == every id: Text {
+    if db.fixtures.row(id) is some(found)
+        and found.status == :open
+        and (found.crew_ids.home == crew_id or found.crew_ids.away == crew_id) {
+      not has_stake(db, user_id, id, found)
+    }
+  }
+
+  check_neutral_in_open(db, user_id, db.fixtures.all_with_key(it => it.crew, crew_id).to_list())
+}
+
+// They could also win it, or hold up a defeat, by shutting out a captain or the referee.
+pub fn check_may_disable(db: State, user_id: Str, person_id: Str) {
+  claim fails == db.is_in_contest_with(person_id, user_id)
+
+  theirs = db.fixtures.all().to_list().filter(((_, it)) => {
+    it.plan.referee_id == person_id
+      or captains(db, person_id, it.crew_ids.home)
+      or captains(db, person_id, it.crew_ids.away)
+  })
+
+  prove every row in theirs { db.fixtures.row(row.0) == row.1 }
+  check_neutral_in_open(db, user_id, theirs)
+}
+
+fn check_neutral_in_open(db: State, user_id: Str, matches: [(Text, Fixture)]) {
+  at_stake = matches.filter(((id, it)) => it.status == :open and has_stake(db, user_id, id, it))
+  (_, first) = at_stake.min_by(((_, it)) => it.plan.starts_at) else return
+  fail calls.forbidden(
+    "You have a stake in {turns.title(db, first)}, so another organizer has to do that."
+  )
 }
 
 pub fn athlete_to_edit(db: State, user: User, id: Str) -> Athlete {
@@ -79,7 +113,7 @@ pub fn athlete_to_rename(db: State, user: User, id: Str) -> Athlete {
 }
 
 pub fn renamable_ids(db: State, user: User, crew_id: Str) -> List<Text> {
-  if not may_keep_roster(db, user, crew_id) { return [] }
+  if refusal(() => check_keeps_roster(db, user, crew_id)) is not none { return [] }
   seals = binding_seals(db, user, crew_id)
   roster = db.athletes.all_with_key(it => it.crew, crew_id).to_list()
   roster.filter(((_, athlete)) => is_renamable(athlete, seals)).map(((id, _)) => id)
@@ -362,7 +396,7 @@ pub fn side_to_pick(db: State, user: User, id: Str) -> Side {
   // An earlier release let someone be both.
   if is_organizer(user) {
     fail calls.forbidden(
-      "You can't seal while you're both a captain and an organizer or admin. Ask an admin to make you a member, or hand the crew to another captain."
+      "You can't seal while you're both a captain and an organizer or admin. Ask an admin to make you a member, or another organizer to replace you as captain."
     )
   }
 

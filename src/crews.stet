@@ -58,8 +58,9 @@ export mutation update(
 ) -> Details {
   saved = access.crew(db, id)
   details = change.over(details_of(saved))
-  if details.captain_id is some(captain_id) and saved.captain_id != captain_id {
-    people.check_may_captain(tx, captain_id)
+  if details.captain_id != saved.captain_id {
+    if details.captain_id is some(captain_id) { people.check_may_captain(tx, captain_id) }
+    access.check_neutral_toward(db, tx.user_id, id)
   }
 
   db.crews.put(id, checked_crew(db, id, details))

@@ -123,7 +123,7 @@ test "organizers are offered as referees and not as captains, and are told why" 
 
 // ## Someone whom an earlier release saved as both
 
-const has_both = "You can't seal while you're both a captain and an organizer or admin. Ask an admin to make you a member, or hand the crew to another captain."
+const has_both = "You can't seal while you're both a captain and an organizer or admin. Ask an admin to make you a member, or another organizer to replace you as captain."
 
 test "someone who is already both can't seal until they've lost a title" with test_tabs {
   play(() => {

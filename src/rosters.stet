@@ -9,20 +9,23 @@ import ./crews { ListedCrew }
 import ./spelling
 import ./state { Athlete, max_active_athletes, Name, State }
 
-// The athletes are strongest first.
+// The athletes are strongest first. `refusal` tells an organizer why they may not edit it.
 pub data Roster {
   crew: ListedCrew,
   athletes: List<RatedAthlete>,
   may_edit: Bool,
+  refusal: Text?,
   renamable_ids: List<Text>,
 }
 
 export query of_crew(user: User, db: State, crew_id: Text) -> Roster {
   crew = crews.listed(db, crew_id)
+  refusal = access.refusal(() => access.check_keeps_roster(db, user, crew_id))
   Roster {
     crew,
     athletes: athletes.of_crew(db, db.ratings(), crew_id),
-    may_edit: access.may_keep_roster(db, user, crew_id),
+    may_edit: refusal is none,
+    refusal: if access.is_organizer(user) { refusal } else { none },
     renamable_ids: access.renamable_ids(db, user, crew_id),
   }
 }

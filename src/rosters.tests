@@ -4,8 +4,8 @@ import server/saved_state
 import server/scenarios { wait }
 import ./account { signed_in }
 import ./helpers {
-  add_crew, Derby, new_fixture, promote_as_earlier_release, refusal, save_as_earlier_release,
-  set_up_derby, set_up_revealed_derby,
+  add_crew, Derby, new_fixture, play_out, promote_as_earlier_release, refusal,
+  save_as_earlier_release, set_up_derby, set_up_revealed_derby,
 }
 import ./crews { crew_named }
 import ./main { play }
@@ -153,6 +153,7 @@ test "an organizer with a stake renames nobody in either crew, even after standi
   play(() => {
     (derby, admin) = (set_up_revealed_derby(), signed_in("admin"))
     (ravens, wolves, ann) = (derby.ravens, derby.wolves, derby.ravens.captain)
+    play_out(derby.rex, derby.id, [:home, :home, :home])  // stakes.tests has an open match.
     promote_as_earlier_release(ravens.captain_id)
     has_stake = "You have a stake in a match that this crew has sealed for since"
     ask = "joined, so ask a neutral organizer to correct the name."
@@ -181,6 +182,7 @@ test "a captain can't stand down to swap the names in a lineup that an earlier c
     (derby, (olga, olga_id)) = (set_up_revealed_derby(), invited("olga"))
     derby.ravens.appoint(olga_id)
     promote_as_earlier_release(olga_id)
+    play_out(derby.rex, derby.id, [:home, :home, :home])
     derby.ravens.appoint_as(olga, none)
     expect refusal(olga, Server.rosters.rename(derby.ravens.ids[0], Edit.of("Ada", "Spare")))
       .starts_with("You have a stake in a match that this crew has sealed for")

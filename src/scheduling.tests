@@ -179,7 +179,7 @@ test "a captain who has a friend seal for them can't then referee, until the cre
     (derby, admin, (cy, cy_id)) = (set_up_derby(), signed_in("admin"), invited("cy"))
     (ravens, ann, ann_id) = (derby.ravens, derby.ravens.captain, derby.ravens.captain_id)
     promote_as_earlier_release(ravens.captain_id)
-    ravens.appoint_as(ann, cy_id)
+    ravens.appoint(cy_id)
     cy.send(ravens.sealing(derby.id, [0]))
     derby.wolves.seal(derby.id, [0])
     plan = ann.send(Server.boards.show(derby.id)).plan

@@ -1,6 +1,7 @@
 // What an organizer may do to the crews and the referee of an open match that they have a stake in.
 import calls { Edit, ExportCall, Seen }
 import tasks
+import test_tabs { css }
 import server/scenarios { TestClient }
 import ./account { signed_in }
 import ./boards { lineups_seen }
@@ -175,5 +176,29 @@ test "a captain's seal counts, even if an organizer with a stake races to stop i
 
     replies = simulate(only: [], () => tasks.map(racers, call => call.send()))
     expect replies.map(reply => reply.status()) == [200, 403, 403, 403]
+  })
+}
+
+test "the page tells an organizer with a stake which match binds her" with test_tabs {
+  play(() => {
+    derby = set_up_derby()
+    _ = move_up(derby)
+    tab = derby.ravens.captain.open_tab("/crews/{derby.wolves.id}")
+    note = "Does this roster need a change? {needs_another}"
+    expect tab.is_visible(note)
+    for control in ["Add", "Rename Bea", "Retire Bea"] { expect not tab.is_visible(control) }
+    tab.click("Edit crew")
+    tab.type("Captain", "")
+    tab.click("Save")
+    expect tab.has_text(css("dialog form"), needs_another)
+    tab.visit("/people")
+    tab.click("Disable bo@example.com")
+    expect tab.has_text(css("body"), needs_another)
+
+    for (name, may_edit) in [("admin", true), ("bo", true), ("eve", false)] {
+      other = signed_in(name).open_tab("/crews/{derby.wolves.id}", browser: name)
+      expect other.is_visible("Retire Bea") == may_edit
+      expect not other.has_text(css("main"), "need a change?")
+    }
   })
 }

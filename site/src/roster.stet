@@ -24,6 +24,9 @@ pub view RosterSection(roster: Roster) {
   <section>
     <h2>"Roster"</h2>
     if roster.may_edit { <NewAthleteForm crew_id={roster.crew.tag.id}/> }
+    if roster.refusal is some(reason) {
+      <p class="muted">"Does this roster need a change? {reason}"</p>
+    }
     <data_table.Table
       table={@table}
       label="Roster"
