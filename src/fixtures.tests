@@ -1,0 +1,75 @@
+import calls { Seen }
+import test_tabs { BrowserTab, css }
+import server/scenarios
+import ./account { signed_in }
+import ./boards
+import ./helpers {
+  add_bare_crews, FourCrews, match_ids, set_up_four_crews, spring_cup, start_season,
+}
+import ./main { play }
+import ./scheduling
+
+with scenarios
+
+// The Owls drop out of a season with this many crews, which meet twice, and the Ravens then beat
+// the Wolves 2–1 in round 1. Returns the ids of the Owls' matches, latest first.
+fn drop_out(four: FourCrews, crew_count: Int) -> List<Text> {
+  admin = signed_in("admin")
+  var crew_ids = [four.owls.id, four.ravens.id] + add_bare_crews(crew_count - 3)
+  crew_ids.insert((crew_count - 1) / 2 * 2, four.wolves.id)  // opposite the Ravens in the draw
+  _ = start_season(spring_cup(crew_ids, [four.rex_id], :twice))
+  dropped = admin.send(Server.fixtures.of_crew(four.owls.id))
+  for summary in dropped { admin.send(Server.scheduling.call_off(Seen.of(summary))) }
+  first = admin.send(Server.fixtures.of_crew(four.ravens.id)).last() else panic("they have matches")
+  four.win(first.id, four.ravens, four.wolves, 2)
+  dropped.map(it => it.id)
+}
+
+// The ids of the matches in a section of the screen.
+fn listed_ids(tab: BrowserTab, section: Str) -> List<Text> {
+  List.filled_by(tab.count(css("{section} .match")), i => {
+    address = tab.attribute(css("{section} li:nth-child({i + 1}) .match"), "href") else ""
+    address.replace("/matches/", "")
+  })
+}
+
+fn expect_the_result_alone(tab: BrowserTab, section: Str) {
+  expect tab.texts(css("{section} .badge")) == ["Final"]
+  expect tab.texts(css("{section} .beaten strong")) == ["Wolves"]
+  expect tab.texts(css("{section} .side:not(.beaten) > :is(strong, b)")) == ["Ravens", "2"]
+}
+
+test "called-off matches have a list of their own, and leave it when they're reopened"
+    with test_tabs {
+  play(() => {
+    (four, admin) = (set_up_four_crews(), signed_in("admin"))
+    dropped_ids = drop_out(four, 3)
+    tab = four.rex.open_tab("/")
+    expect_the_result_alone(tab, "[aria-label='Latest results']")
+    tab.click("All results")
+    expect_the_result_alone(tab, "#results")
+    expect dropped_ids.size == 4 and listed_ids(tab, "#called-off") == dropped_ids
+
+    summary = admin.send(Server.boards.show(dropped_ids[0])).summary
+    admin.send(Server.scheduling.reopen(Seen.of(summary)))
+    tab.reload()
+    expect listed_ids(tab, "#called-off") == dropped_ids[1..]
+    expect listed_ids(tab, "#upcoming").has(dropped_ids[0])
+  })
+}
+
+test "38 called-off matches don't bury the one result, and each can be reached" with test_tabs {
+  set_time_limit(2m)
+  play(() => {
+    four = set_up_four_crews()
+    dropped_ids = drop_out(four, 20)
+    tab = four.rex.open_tab("/")
+    expect_the_result_alone(tab, "[aria-label='Latest results']")
+    tab.click("All results")
+    expect_the_result_alone(tab, "#results")
+    expect dropped_ids.size == 38 and listed_ids(tab, "#called-off") == dropped_ids[..30]
+    tab.click("Older called-off matches")
+    expect listed_ids(tab, "#called-off") == dropped_ids[30..]
+    expect tab.count(css(".match")) == 8 and not tab.is_visible("Older called-off matches")
+  })
+}
