@@ -1,12 +1,13 @@
-// Rearranges three crews' matches in generated ways, and compares who is waiting for what, and
-// each crew's last lineup, with a plain model. The model is written from NOTES.md, and uses none of
-// the server's code.
+// Rearranges three crews' matches in generated ways, and compares who is waiting for what, each
+// crew's last lineup and the lists of matches with a plain model. The model is written from
+// NOTES.md, and uses none of the server's code.
 import calls { Seen }
 import server/scenarios { TestClient }
 import ../share/sides { Side }
 import ./account { signed_in }
 import ./agenda
 import ./boards
+import ./fixtures
 import ./helpers {
   add_crew, closing, match_ids, move_to, new_fixture, play_out, spring_cup, start_season, TestCrew,
 }
@@ -122,6 +123,15 @@ fn League.compare(self) {
   for at, crew in @crews {
     expect crew.captain.send(Server.agenda.mine()).duties.map(it => it.summary.id) == due_ids[at]
   }
+
+  @compare_lists()
+}
+
+// A game that's over was played if both crews had sealed, and otherwise was called off.
+fn League.compare_lists(self) {
+  over = @games.filter(it => it.is_over).sorted_by(it => it.hour).reversed()
+  expect @rex.send(Server.fixtures.results(none)).items.map(it => it.id)
+    == over.filter(it => it.sealed.size == 2).map(it => it.id)
 }
 
 fn League.compare_last_lineups(self, game: Game, side: Side) {

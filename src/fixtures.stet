@@ -88,6 +88,11 @@ export query upcoming(_user: User, db: State) -> List<Summary> {
 
 // The matches that are over, latest first.
 export query results(_user: User, db: State, before: Text?) -> ResultsPage {
+  // Nothing that doesn't count in the standings takes up a place on the page.
+  claim if succeeds {
+    every item in result.items { item.stage is :declared | :walkover }
+  }
+
   latest_first = db.fixtures.all_by(it => it.start).reversed()
   page = latest_first.page(before else "", page_size, (id, fixture) => {
     if fixture.status == :open or db.is_cancelled(fixture) {
