@@ -38,6 +38,7 @@ The brief and the tickets leave these open. Each says what the app does until th
 - Nobody duels twice in a match, or below a teammate who is weaker by more than the margin, whoever steps in.
 - A declared result doesn't change unless an organizer reopens it.
 - Standings and ratings come from declared results alone. Nobody can type one in.
+- A called-off match never pushes a result out of a list of results.
 - The winner of a duel gains just what the loser loses. A forfeit or a walkover moves no rating.
 
 ### Seasons
@@ -65,6 +66,7 @@ The brief and the tickets leave these open. Each says what the app does until th
 - Organizers are asked for a referee for any open match that has none, or whose own is disabled or has a stake.
 - An open match whose start has passed with neither lineup sealed is on the duties of each organizer who may move it or call it off, beside any other duty that they have in it. A screen that was already open shows it after the league's next change, or a reload.
 - The first screen shows five duties. If there are more, it says how many there are, and has a button for the rest. A lineup that's due comes first, and then the soonest.
+- "Latest results" and the results under Matches have only declared results and walkovers. Called-off matches have a list of their own under Matches. Each list has the latest start first, and Matches shows 30 at a time.
 - The referee's "wins" buttons name the athlete and their crew.
 - An invitation can't be withdrawn while a crew or a match names that person, unless the match's season was cancelled. They can be disabled instead.
 - A match has 1 to 9 duels and a margin of 0 to 1,000 points, which are 5 and 50 unless its organizer says otherwise.

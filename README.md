@@ -41,6 +41,7 @@ A crew can have at most 200 active athletes. The app doesn't try to recognize an
 | A duel is saved between the athletes whom the referee saw, with the winner that they named. An absence changes only that athlete, and the result that's declared is the one that they saw. | refereeing.stet | |
 | Ratings come from declared matches alone, each counted once, in the order of their starts. Each duel that was fought moves the points that NOTES.md gives from its loser to its winner, and changes nobody else's rating. | `State.ratings`, ratings.stet, share/points.stet | The order of matches that start together isn't proved. Putting the ratings into rosters, the ranking, an athlete's history and the rows of duels is only tested. |
 | The table for all time has a line for each crew, which adds up its declared results and walkovers. A season's table does that for its own crews and matches alone. Lines are ranked by points, duel difference and duels won. | standings.stet, `fixtures.final_score` | "Last five", the order of crews that are level, and which table a screen is sent are only tested. |
+| A page of results has nothing but declared results and walkovers. | `fixtures.results` | That it misses none, their order, and the list of called-off matches are only tested. |
 
 ### Who may do what
 Someone has a *stake* in a match if they've captained either crew since it was scheduled. Anyone else is *neutral*.
@@ -69,7 +70,7 @@ The rules above hold for a season's matches too.
 As a second line of defense, the server checks the rules in rules.stet on every change, apart from those that are marked `spec`, which are only proved.
 
 ## What's only tested
-Besides what's named above: that a visitor sees nothing, that only an admin gives roles, that nobody captains two crews, that no two crews or teammates have names that read alike, that a very long lineup is checked quickly, accounts, the lists of matches and duties, and all of the page. `stet test --thorough --scripts` plays each person's part in a browser, mostly a simulated one, with races, stale screens, lost replies and crashes. One test seals two different lineups and checks that no route sends anybody else anything different. Others play generated matches on the server and on plain models, and compare the duels, ratings and standings, who is waiting, each crew's last lineup, and when a season can end.
+Besides what's named above: that a visitor sees nothing, that only an admin gives roles, that nobody captains two crews, that no two crews or teammates have names that read alike, that a very long lineup is checked quickly, accounts, the lists of matches and duties, and all of the page. `stet test --thorough --scripts` plays each person's part in a browser, mostly a simulated one, with races, stale screens, lost replies and crashes. One test seals two different lineups and checks that no route sends anybody else anything different. Others play generated matches on the server and on plain models, and compare the duels, ratings and standings, who is waiting, each crew's last lineup, the lists of matches, and when a season can end.
 
 ## Finding your way
 - share/ has what the page and the server both use, such as the lineup check.

@@ -31,6 +31,7 @@ data Game {
   sealed: List<Side> = [],
   is_over: Bool = false,
   is_final: Bool = false,
+  is_cancelled: Bool = false,
 }
 
 fn Game.crew_on(self, side: Side) -> Int {
@@ -129,9 +130,11 @@ fn League.compare(self) {
 
 // A game that's over was played if both crews had sealed, and otherwise was called off.
 fn League.compare_lists(self) {
-  over = @games.filter(it => it.is_over).sorted_by(it => it.hour).reversed()
+  over = @games.filter(it => it.is_over and not it.is_cancelled).sorted_by(it => it.hour).reversed()
   expect @rex.send(Server.fixtures.results(none)).items.map(it => it.id)
     == over.filter(it => it.sealed.size == 2).map(it => it.id)
+  expect @rex.send(Server.fixtures.called_off(none)).items.map(it => it.id)
+    == over.filter(it => it.sealed.size < 2).map(it => it.id)
 }
 
 fn League.compare_last_lineups(self, game: Game, side: Side) {
@@ -230,6 +233,7 @@ test "a season's matches wait, count and end as the notes say, beside a friendly
 
       for which in 1..4 {
         league.games[which].is_final = is_closed or is_cancelled
+        league.games[which].is_cancelled = is_cancelled
         if is_cancelled { league.games[which].is_over = true }
       }
 

@@ -50,6 +50,7 @@ test "a cancelled season leaves every list, and its matches are called off for g
     expect ann.send(Server.fixtures.upcoming()).map(it => it.id) == [friendly_id]
     expect ann.send(Server.fixtures.of_crew(ravens.id)).map(it => it.id) == [friendly_id]
     expect ann.send(Server.fixtures.results(none)).items.is_empty()
+    expect ann.send(Server.fixtures.called_off(none)).items.is_empty()
     for client in [copy admin, ann, league.wolves.captain, league.rex] {
       expect client.send(Server.agenda.mine()).duties.all(it => it.summary.id == friendly_id)
     }
@@ -73,14 +74,14 @@ test "a cancelled season's name is free, and one seal stops the next from being 
     first_id = start_season(wanted)
     admin.send(Server.scheduling.call_off(summary_seen(admin, match_ids(first_id)[1])))
     admin.send(Server.seasons.cancel(first_id))
-    expect admin.send(Server.fixtures.results(none)).items.is_empty()
+    expect admin.send(Server.fixtures.called_off(none)).items.is_empty()
 
     id = start_season(wanted)
     league.wolves.seal(match_ids(id)[0], [0])
     expect refusal(admin, Server.seasons.cancel(id)) == has_a_seal
     admin.send(Server.scheduling.call_off(summary_seen(admin, match_ids(id)[0])))
     expect refusal(admin, Server.seasons.cancel(id)) == has_a_seal
-    expect admin.send(Server.fixtures.results(none)).items.size == 1
+    expect admin.send(Server.fixtures.called_off(none)).items.size == 1
     tab = admin.open_tab("/seasons/{id}")
     expect tab.is_disabled("Cancel the season") and tab.is_visible(has_a_seal)
   })

@@ -20,8 +20,8 @@ pub data Summary {
   winner: Side?,
 }
 
-// `next` is what to pass as `before` for older results, if there are any.
-pub data ResultsPage { items: List<Summary>, next: Text? }
+// The latest start is first. `next` is what to pass as `before` for older ones, if there are any.
+pub data MatchPage { items: List<Summary>, next: Text? }
 
 const page_size = 30
 
@@ -86,23 +86,26 @@ export query upcoming(_user: User, db: State) -> List<Summary> {
   found
 }
 
-// The matches that are over, latest first.
-export query results(_user: User, db: State, before: Text?) -> ResultsPage {
+export query results(_user: User, db: State, before: Text?) -> MatchPage {
   // Nothing that doesn't count in the standings takes up a place on the page.
   claim if succeeds {
     every item in result.items { item.stage is :declared | :walkover }
   }
 
+  latest_page(db, before, it => it.status is :declared | :walkover(_))
+}
+
+export query called_off(_user: User, db: State, before: Text?) -> MatchPage {
+  latest_page(db, before, it => it.status == :called_off and not db.is_cancelled(it))
+}
+
+fn latest_page(db: State, before: Text?, is_listed: fn(Fixture) -> Bool) -> MatchPage {
   latest_first = db.fixtures.all_by(it => it.start).reversed()
   page = latest_first.page(before else "", page_size, (id, fixture) => {
-    if fixture.status == :open or db.is_cancelled(fixture) {
-      none
-    } else {
-      some(summary(db, id, fixture))
-    }
+    if is_listed(fixture) { some((id, fixture)) } else { none }
   })
 
-  ResultsPage { items: page.items, next: page.next }
+  MatchPage { items: page.items.map(((id, fixture)) => summary(db, id, fixture)), next: page.next }
 }
 
 // All of one crew's matches, latest first.

@@ -206,10 +206,13 @@ test "older results go on from where the latest end" with test_tabs {
   play(() => {
     (derby, admin) = (set_up_derby(), signed_in("admin"))
     for number in 1..=32 {
-      var wanted = new_fixture(derby.ravens, derby.wolves, none)
+      var wanted = new_fixture(derby.ravens, derby.wolves, derby.rex_id)
       wanted.plan.venue = "Park {number}"
+      wanted.plan.starts_at = Clock.now() + 1h
+      wanted.terms.spots = 1
       id = admin.send(Server.scheduling.add(wanted))
-      admin.send(Server.scheduling.call_off(Seen.of(admin.send(Server.boards.show(id)).summary)))
+      for crew in [derby.ravens, derby.wolves] { crew.seal(id, [0]) }
+      play_out(derby.rex, id, [:home])
     }
 
     tab = derby.rex.open_tab("/matches")

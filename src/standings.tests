@@ -77,7 +77,8 @@ test "the table counts results and walkovers, and no other match" with scenarios
 
     tab.click("Matches")
     expect tab.texts(css("#upcoming .score")) == ["1", "0"]
-    expect tab.texts(css("#results .badge")) == ["Called off", "Walkover", "Final"]
+    expect tab.texts(css("#results .badge")) == ["Walkover", "Final"]
+    expect tab.texts(css("#called-off .badge")) == ["Called off"]
     expect tab.texts(css("#results .score")) == ["0", "3", "2", "1"]
     expect tab.texts(css("#results .beaten strong")) == ["Apes", "Wolves"]
   })
