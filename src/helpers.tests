@@ -1,8 +1,8 @@
 // The people and the set-up that the scenes share.
 import calls { Edit, ExportCall, Seen }
 import test_tabs { BrowserTab, css }
+import server/http
 import server/members
-import server/rules
 import server/saved_state
 import server/scenarios { kill, main_host, start, TestClient, wait }
 import ../share/lineup { Terms }
@@ -213,9 +213,11 @@ pub fn save_as_earlier_release(change: saved_state.Edit<State, ()>) {
   kill()
   main_host().run_function(() => {
     with saved_state.Store = database.open_in("data", state.store_options) {
-      database.change(rules.no_caller(), (db, tx) => {
-        tx.skip_proof()
-        change(edit db, edit tx)
+      http.as_staff(Role.organizer.rank(), organizer => {
+        database.change(organizer, (db, tx) => {
+          tx.skip_proof()
+          change(edit db, edit tx)
+        })
       })
 
       database.close()

@@ -1,0 +1,96 @@
+import calls { Edit }
+import test_tabs { css }
+import server/scenarios
+import ./account { signed_in }
+import ./boards { lineups_seen }
+import ./crews { crew_named }
+import ./helpers {
+  add_bare_crews, add_crew, refusal, save_as_earlier_release, schedule, spring_cup, start_season,
+}
+import ./main { play }
+import ./people { invited }
+import ./rosters
+import ./seasons { NewSeason }
+
+with scenarios
+
+const has_nothing = "That name has nothing visible in it."
+
+const has_direction =
+  "That name has an invisible character that sets the direction of text. Type it again without it."
+
+test "a roster doesn't show a name twice, or one that can't be seen" {
+  play(() => {
+    ravens = add_crew("Ravens", "ann", ["Ada", "Abe", "Ali", "Dee"])
+    ann = ravens.captain
+    for (name, reason) in [
+      ("Ada\u{2800}", "Ada is already on this roster."),
+      ("\u{202e}eeD", has_direction),
+      ("\u{2800}", has_nothing),
+      ("\u{3164}", has_nothing),
+    ] {
+      expect refusal(ann, Server.rosters.add(ravens.id, name)) == reason
+      expect refusal(ann, Server.rosters.rename(ravens.ids[2], Edit.of("Ali", name))) == reason
+    }
+
+    for name in ["Zoë", "דנה", "علي"] { _ = ann.send(Server.rosters.add(ravens.id, name)) }
+  })
+}
+
+test "nor do the lists of crews and seasons" {
+  play(() => {
+    (ravens, admin) = (add_crew("Ravens", "ann", []), signed_in("admin"))
+    expect refusal(admin, Server.crews.add(crew_named("Ravens\u{2800}")))
+      == "Another crew has that name."
+    wanted = NewSeason { ..spring_cup(add_bare_crews(2), []), name: "\u{202e}puC" }
+    expect refusal(admin, Server.seasons.start(wanted)) == has_direction
+    for name in ["Zoë", "דנה", "علي"] {
+      ravens.rename(name)
+      admin.send(Server.seasons.cancel(start_season(NewSeason { ..wanted, name })))
+    }
+  })
+}
+
+test "each form says why a name is refused" with test_tabs {
+  play(() => {
+    ravens = add_crew("Ravens", "ann", ["Ada"])
+    tab = signed_in("admin").open_tab("/crews/{ravens.id}")
+    tab.type("New athlete", "\u{2800}")
+    tab.click("Add")
+    expect tab.is_visible(has_nothing)
+    tab.click(each("Rename Ada", "Edit crew"))
+    tab.type("Name", "\u{202e}eeD")
+    tab.click("Save")
+    expect tab.has_text(css("dialog"), has_direction)
+  })
+}
+
+test "names that an earlier release saved stay, and block no other change" with test_tabs {
+  play(() => {
+    (ravens, twins) = (add_crew("Ravens", "ann", ["Ada", "Dee"]), add_crew("Twins", "bo", ["Bea"]))
+    (admin, ann, dee_id) = (signed_in("admin"), ravens.captain, copy ravens.ids[1])
+    (name, twin) = each(("Ravens", "Ravens\u{2800}"), ("Iron Bar", "Iron  Bar"))
+    (ravens_id, twins_id) = (copy ravens.id, copy twins.id)
+    save_as_earlier_release((db, _) => {
+      _ = db.crews.update(ravens_id, it => { it.name = name })
+      _ = db.crews.update(twins_id, it => { it.name = twin })
+      _ = db.athletes.update(dee_id, it => { it.name = "\u{202e}eeD" })
+    })
+
+    _ = ann.send(Server.rosters.rename(dee_id, Edit.of("\u{202e}eeD", "\u{202e}eeD")))
+    for is_retired in [true, false] { ann.send(Server.rosters.set_retired(dee_id, is_retired)) }
+    id = schedule(ravens, twins, none, 24h)
+    ravens.seal(id, [1, 0])
+    expect lineups_seen(ann, id) == ["\u{202e}eeD Ada", "?"]
+
+    ravens.appoint(invited("cy").1)
+    _ = invited("di")
+    tab = admin.open_tab("/crews/{twins.id}")
+    tab.click("Edit crew")
+    tab.type("Captain", "di@")
+    tab.click("di (di@example.com)")
+    tab.click("Save")
+    expect admin.send(Server.crews.list()).map(it => "{it.tag.name}: {it.captain else ""}").sorted()
+      == ["{name}: cy", "{twin}: di"].sorted()
+  })
+}
