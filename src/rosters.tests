@@ -68,6 +68,7 @@ table Gap        | typed: Str {
   tab            | "\t"
   line_break     | "\r\n"
   no_break       | "\u{a0}"
+  blank_cell     | "\u{2800}"
   thin           | "\u{2009}"
   around_nothing | " \u{200b} "
 }

@@ -20,6 +20,45 @@ fn crews_kept(before: State, after: State, tx: saved_state.Tx) -> Bool {
   after.crews.all_changes(before.crews, (_, _, crew) => by_organizer(tx) and crew is not none)
 }
 
+// These two look only at a name that's new or changed, so a saved one blocks no other change.
+fn spellings_kept(before: State, after: State) -> Bool {
+  after.crews.all_new_values(before.crews, it => it.name, name => spelling.flaw(name) is none)
+    and after.athletes.all_new_values(
+      before.athletes,
+      it => it.name,
+      name => spelling.flaw(name) is none,
+    )
+    and after.seasons.all_new_values(
+      before.seasons,
+      it => it.name,
+      name => spelling.flaw(name) is none,
+    )
+}
+
+fn namesakes_kept(before: State, after: State) -> Bool {
+  after.crews.all_new_values(
+    before.crews,
+    it => it.name,
+    name => {
+      after.crews.count_by(it => it.spelling, spelling.key(name)) <= 1
+    },
+  )
+    and after.athletes.all_new_values(
+      before.athletes,
+      it => (it.crew_id, it.name),
+      ((crew_id, name)) => {
+        after.athletes.count_by(it => it.spelling, (crew_id, spelling.key(name))) <= 1
+      },
+    )
+    and after.seasons.all_new_values(
+      before.seasons,
+      it => it.name,
+      name => {
+        after.seasons.count_by(it => it.spelling, spelling.key(name)) <= 1
+      },
+    )
+}
+
 fn appointments_kept(before: State, after: State, tx: saved_state.Tx) -> Bool {
   after.crews.all_changes(before.crews, (_, old_crew, new_crew) => {
     captain_id = new_crew?.captain_id else return true

@@ -11,6 +11,22 @@ pub fn key(name: Str) -> Text {
   unicode.name_key(unicode.words(shown).join(" "))
 }
 
+// Says why a reader couldn't trust what they see of a name, or returns none if they could.
+pub fn flaw(name: Str) -> Text? {
+  for letter in name.chars {
+    if sets_direction(letter) {
+      return "That name has an invisible character that sets the direction of text. Type it again without it."
+    }
+  }
+
+  if key(name).is_empty() { "That name has nothing visible in it." } else { none }
+}
+
+// Unicode's Bidi_Control. Hebrew and Arabic run from right to left without these.
+fn sets_direction(letter: Char) -> Bool {
+  letter is '\u{61c}' | '\u{200e}' | '\u{200f}' | '\u{202a}'..='\u{202e}' | '\u{2066}'..='\u{2069}'
+}
+
 fn is_invisible(letter: Char) -> Bool {
   is_control = unicode.category(letter) is :control and not letter.is_space()
   is_control or unicode.is_default_ignorable(letter)

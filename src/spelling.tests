@@ -1,5 +1,6 @@
 import calls { Edit }
 import test_tabs { css }
+import unicode
 import server/scenarios
 import ./account { signed_in }
 import ./boards { lineups_seen }
@@ -48,6 +49,73 @@ test "nor do the lists of crews and seasons" {
       ravens.rename(name)
       admin.send(Server.seasons.cancel(start_season(NewSeason { ..wanted, name })))
     }
+  })
+}
+
+// Every character that Unicode gives this property.
+fn chars_with(property: Str) -> List<Char> {
+  ranges = unicode.property_ranges(property) else panic("there's no such property")
+  var found = List<Char>()
+  for range in ranges.chunks(2) {
+    for code in range[0]..=range[1] { found.push(Char(code)) }
+  }
+
+  found
+}
+
+test "every invisible character is ignored or refused, and every blank one is a space" {
+  controls = chars_with("Bidi_Control")
+  expect controls.size == 12 and controls.all(it => flaw("A{it}da") == has_direction)
+  for letter in chars_with("Default_Ignorable_Code_Point").filter(it => not controls.has(it)) {
+    expect key("A{letter}da") == "ada" and flaw("A{letter}da") is none
+    expect flaw("{letter}") == has_nothing
+  }
+
+  for letter in chars_with("White_Space") + ['\u{2800}'] {
+    expect key("{letter}Al{letter} Roy{letter}") == "al roy" and flaw("{letter}") == has_nothing
+  }
+}
+
+table Piece  | typed: Str {
+  latin      | "Zoë"
+  hebrew     | "דנה"
+  arabic     | "علي"
+  no_break   | "\u{a0}"
+  blank_cell | "\u{2800}"
+  filler     | "\u{3164}"
+  joiner     | "\u{200d}"
+  mark       | "\u{200e}"
+  override   | "\u{202e}"
+  isolate    | "\u{2067}"
+}
+
+test "each call that takes a name accepts it just if it can be read" (pieces: [Piece; 2]) {
+  play(() => {
+    (crew, admin) = (add_crew("Ravens", "ann", ["Ada"]), signed_in("admin"))
+    (name, was) = (pieces.map(it => it.typed).join(""), crew_named("Ravens", crew.captain_id))
+    wanted = NewSeason { ..spring_cup(add_bare_crews(2), []), name }
+    refusals: List<Text> = if each(true, false) {
+      [
+        refusal(admin, Server.rosters.add(crew.id, name)),
+        refusal(admin, Server.crews.add(crew_named(name))),
+        refusal(admin, Server.seasons.start(wanted)),
+      ]
+    } else {
+      [
+        refusal(admin, Server.rosters.rename(crew.ids[0], Edit.of("Ada", name))),
+        refusal(admin, Server.crews.update(crew.id, Edit.of(was, crew_named(name)))),
+      ]
+    }
+
+    expected = if pieces.any(it => it is :mark | :override | :isolate) {
+      has_direction
+    } else if pieces.any(it => it is :latin | :hebrew | :arabic) {
+      "(It wasn't refused.)"
+    } else {
+      has_nothing
+    }
+
+    for found in refusals { expect found == expected }
   })
 }
 

@@ -374,6 +374,14 @@ pub State is saved_state.Stored {
       kept_sizes = tx.keeps_rule("no roster grows beyond its limit", sizes_kept(before, after))
       proved require kept_sizes
 
+      kept_spellings = tx.keeps_rule(
+        "a new name has something visible, and nothing that sets the direction of text",
+        spellings_kept(before, after),
+      )
+      proved require kept_spellings
+
+      tx.guard_rule("a new name doesn't read like another", namesakes_kept(before, after))
+
       // The harm that those rules are there to prevent, and the way round them.
       proved require contests_untouched_by(tx.user_id, before, after)
       proved require people_untouched_by(tx.user_id, before, after)

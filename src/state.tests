@@ -101,6 +101,33 @@ test "only an organizer changes a crew, and none is removed" {
   expect not is_allowed("olga", db => db.crews.remove("ravens"))
 }
 
+// Gives the Wolves, Abe of the Ravens or a new season this name.
+fn with_name(take db: State, which: Int, name: Name) -> State {
+  match which {
+    0 => db.crews.put("wolves", crew_of(name, "bo"))
+    1 => db.athletes.put("abe", athlete_of("ravens", name))
+    else =>
+      db.seasons.put("next", Season { name, crew_ids: [], meetings: :once, status: :closed(Map()) })
+  }
+
+  db
+}
+
+test "a new name can be read, and reads like no other" {
+  (which, taken) = each((0, "Ravens"), (1, "Ada"), (2, "Cup"))
+  for (name, is_legible, is_free) in [
+    ("Bea", true, true),
+    ("\u{202e}aeB", false, true),
+    ("\u{3164}", false, true),
+    ("{taken}\u{2800}", true, false),
+  ] {
+    after = with_name(with_cup(), which, name)
+    expect spellings_kept(with_cup(), after) == is_legible
+    expect namesakes_kept(with_cup(), after) == is_free
+    expect spellings_kept(after, after) and namesakes_kept(after, after)
+  }
+}
+
 test "nobody becomes both a captain and an organizer or admin" {
   role = each(Role.member, Role.organizer, Role.admin)
   var tx = saved_state.fake_tx("olga", Moment.epoch(), Role.admin.rank())
