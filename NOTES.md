@@ -57,7 +57,8 @@ The brief and the tickets leave these open. Each says what the app does until th
 - When a stake bars a change to a captain, a roster or an account, the refusal names the earliest open match that it comes from, and says that another organizer has to do it. A crew's page says that in place of the roster's controls. The organizer can still change the crew's name, park and color, and enable an account.
 - The list of possible captains leaves out organizers and admins, apart from one who already captains that crew.
 - A captain can correct an athlete's name only until the crew next seals a lineup. After that it takes an organizer with no stake in any match that the crew has sealed for since the athlete joined.
-- Two crews can't share a name, and nor can two athletes of one crew, retired or not, or two seasons, unless one was cancelled. Case, extra spaces and invisible characters are ignored.
+- Two crews can't share a name, and nor can two athletes of one crew, retired or not, or two seasons, unless one was cancelled. Case, extra spaces and invisible characters are ignored, and a blank Braille cell (U+2800) counts as a space.
+- A new or changed name for an athlete, a crew or a season is refused, with the reason, if it has nothing visible, or has an invisible character that sets the direction of text. That includes the marks, such as U+200F. A name that's already saved stays, and blocks no other change.
 - Retiring an athlete doesn't take them out of a lineup that's already sealed. The referee marks them absent.
 - A waiting crew's refusal names the earliest match that it waits for, by its crews and its start in UTC. The match page tells everyone when a crew that hasn't sealed is waiting, and links to that match. So does its captain's lineup page, where they can still try out an order. A captain's duties ask only for a lineup that they can seal now.
 - A match can't be scheduled for, or moved to, a time that has passed.

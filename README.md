@@ -8,7 +8,7 @@ Open http://127.0.0.1:8081 and sign in as that admin. Invite two captains and a 
 
 Anyone can join and follow the league, unless share/joining.stet says otherwise. Admins make people organizers, and can demote or disable each other. Organizers are trusted with every roster and appointment, apart from those in an open match that they have a stake in. They can't be captains or read a sealed lineup. Whoever can read the server's disk can.
 
-A crew can have at most 200 active athletes. The app doesn't try to recognize an athlete who returns under another name, so they start again at 1000.
+A crew can have at most 200 active athletes. The app doesn't try to recognize an athlete who returns under another name, so they start again at 1000. Names that differ only in case, spacing or invisible characters count as the same. Other look-alikes aren't caught, such as "Ada" with a Cyrillic А, so a roster can still seem to show a name twice. So can one whose names were saved by an earlier release.
 
 ## What's proved
 `stet prove` shows the rules below for every input, taking Stet's store and sign-in on trust. A rule that says "nobody" or "never" holds for every call that saves anything, including one that's added later. These limits apply throughout:
@@ -55,6 +55,7 @@ Someone has a *stake* in a match if they've captained either crew since it was s
 | Nor do they disable either captain or the referee. | `people.set_disabled`, main.stet | That an invitation isn't withdrawn from a captain or a referee is only tested. |
 | Nobody with a stake in a match renames an athlete who had joined by the time that their crew sealed for it. | rules.stet | It goes by the server's clock, so it can be wrong if that's set back by over a minute. |
 | Nobody ever loses a stake, even by being replaced as captain. | `stakes_kept` in rules.stet | A captain who stood down under an earlier release, without having sealed, isn't remembered. |
+| Nobody gives an athlete, a crew or a season a name that has nothing visible, or has a character that sets the direction of text. | `spellings_kept` in rules.stet | Which characters those are is only tested, against Unicode's tables. That a new name reads like no other is checked on every change. |
 | A crew never grows beyond 200 active athletes, and one that's already larger never grows. | `sizes_kept` in rules.stet | |
 
 ### Seasons
@@ -70,7 +71,7 @@ The rules above hold for a season's matches too.
 As a second line of defense, the server checks the rules in rules.stet on every change, apart from those that are marked `spec`, which are only proved.
 
 ## What's only tested
-Besides what's named above: that a visitor sees nothing, that only an admin gives roles, that nobody captains two crews, that no two crews or teammates have names that read alike, that a very long lineup is checked quickly, accounts, the lists of matches and duties, and all of the page. `stet test --thorough --scripts` plays each person's part in a browser, mostly a simulated one, with races, stale screens, lost replies and crashes. One test seals two different lineups and checks that no route sends anybody else anything different. Others play generated matches on the server and on plain models, and compare the duels, ratings and standings, who is waiting, each crew's last lineup, the lists of matches, and when a season can end.
+Besides what's named above: that a visitor sees nothing, that only an admin gives roles, that nobody captains two crews, which names read alike, that a very long lineup is checked quickly, accounts, the lists of matches and duties, and all of the page. `stet test --thorough --scripts` plays each person's part in a browser, mostly a simulated one, with races, stale screens, lost replies and crashes. One test seals two different lineups and checks that no route sends anybody else anything different. Others play generated matches on the server and on plain models, and compare the duels, ratings and standings, who is waiting, each crew's last lineup, the lists of matches, and when a season can end.
 
 ## Finding your way
 - share/ has what the page and the server both use, such as the lineup check.

@@ -78,7 +78,7 @@ table Unseen      | typed: Str {
   zero_width      | "\u{200b}"
   joiner          | "\u{200d}"
   soft_hyphen     | "\u{ad}"
-  left_to_right   | "\u{200e}"
+  word_joiner     | "\u{2060}"
   variation       | "\u{fe0f}"
   grapheme_joiner | "\u{34f}"
   null            | "\u{0}"

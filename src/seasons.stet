@@ -30,7 +30,8 @@ export mutation start(_staff: Staff, edit db: State, edit tx: Tx, wanted: NewSea
     fail calls.invalid("{running.name} is still running, and only one season runs at a time.")
   }
 
-  if db.seasons.find(it => it.spelling, spelling.key(name)) is not none {
+  if spelling.flaw(name) is some(reason) { fail calls.invalid(reason, field: "name") }
+  if db.seasons.count_by(it => it.spelling, spelling.key(name)) > 0 {
     fail calls.invalid("Another season has that name.", field: "name")
   }
 

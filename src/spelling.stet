@@ -1,11 +1,16 @@
 // Tells names apart as a reader would, since a page doesn't show every character.
 import unicode
 
+// Unicode counts this Braille pattern as a symbol, but it's drawn as a space.
+const blank_cell: Char = '\u{2800}'
+
 // Two names have the same key if they differ only in case, spacing or invisible characters.
 pub fn key(name: Str) -> Text {
   var shown = ""
   for letter in name.chars {
-    if not is_invisible(letter) { shown.push_char(letter) }
+    if not is_invisible(letter) {
+      shown.push_char(if letter == blank_cell { ' ' } else { letter })
+    }
   }
 
   unicode.name_key(unicode.words(shown).join(" "))

@@ -1,4 +1,4 @@
-import calls { Edit }
+import calls { Edit, Seen }
 import test_tabs { css }
 import unicode
 import server/scenarios
@@ -6,12 +6,16 @@ import ./account { signed_in }
 import ./boards { lineups_seen }
 import ./crews { crew_named }
 import ./helpers {
-  add_bare_crews, add_crew, refusal, save_as_earlier_release, schedule, spring_cup, start_season,
+  add_bare_crews, add_crew, closing, match_ids, refusal, save_as_earlier_release, schedule,
+  spring_cup, start_season,
 }
 import ./main { play }
 import ./people { invited }
 import ./rosters
+import ./scheduling
+import ./season_boards
 import ./seasons { NewSeason }
+import ./state { Fixture, Round, Season }
 
 with scenarios
 
@@ -160,5 +164,28 @@ test "names that an earlier release saved stay, and block no other change" with 
     tab.click("Save")
     expect admin.send(Server.crews.list()).map(it => "{it.tag.name}: {it.captain else ""}").sorted()
       == ["{name}: cy", "{twin}: di"].sorted()
+  })
+}
+
+test "two saved seasons whose names read alike both open, and the later can end" {
+  play(() => {
+    (admin, wanted) = (signed_in("admin"), spring_cup(add_bare_crews(2), []))
+    first_id = start_season(wanted)
+    summary = admin.send(Server.boards.show(match_ids(first_id)[0])).summary
+    admin.send(Server.scheduling.call_off(Seen.of(summary)))
+    admin.send(closing(first_id))
+    (crew_ids, match_id) = (copy wanted.crew_ids, copy summary.id)
+    save_as_earlier_release((db, tx) => {
+      (id, played) = (tx.new_id(), db.fixtures.get(match_id) else panic("it was saved"))
+      db.seasons.insert(id, Season { name: "Spring Cup\u{2800}", crew_ids, meetings: :once })
+      round = Round { season_id: id, number: 1 }
+      db.fixtures.insert(tx.new_id(), Fixture { ..played, status: :open, round })
+    })
+
+    listed = admin.send(Server.season_boards.list())
+    expect listed.map(it => it.name) == ["Spring Cup\u{2800}", "Spring Cup"]
+    admin.send(Server.seasons.cancel(listed[0].id))
+    expect refusal(admin, Server.seasons.start(NewSeason { ..wanted, name: "Spring\u{2800}Cup" }))
+      == "Another season has that name."
   })
 }

@@ -31,8 +31,8 @@ pub type Place = Text
 
 pub data Crew { name: Name, park: Place, color: Color, captain_id: Text? }
 
-// A new name has to have a `spelling` of its own, here and on a roster. Those indexes aren't
-// unique, or the server wouldn't start on older names that read alike.
+// A new name has to have a `spelling` of its own, here, on a roster and among the seasons. Those
+// indexes aren't unique, or the server wouldn't start on older names that read alike.
 pub data CrewIndexes {
   name: store.Index<Text>,
   spelling: store.Index<Text>,
@@ -141,7 +141,7 @@ pub data SeasonIndexes { spelling: store.Index<Text>, running: store.Index<Int> 
 
 pub SeasonIndexes is store.Indexes<Text, Season> {
   fn add_keys(edit self, _id: Text, season: Season) {
-    if season.status is not :cancelled { @spelling.add_unique(spelling.key(season.name)) }
+    if season.status is not :cancelled { @spelling.add(spelling.key(season.name)) }
     if season.status is :running { @running.add_unique(running_key) }
   }
 }
