@@ -1,5 +1,5 @@
 import calls { Seen }
-import test_tabs { css }
+import test_tabs { BoundingBox, BrowserTab, css }
 import server/scenarios { wait }
 import ./account { signed_in }
 import ./athletes
@@ -103,5 +103,47 @@ test "a phone shows the duels that rank level crews, without scrolling sideways"
     expect tab.texts(css("tbody td:nth-child(8)")) == ["3", "3", "3"]
     for duels in ["4–2", "3–3", "2–4"] { expect tab.is_visible(duels) }
     expect not tab.overflows_horizontally(css("html, .standings, .standings :has(table)"))
+  })
+}
+
+fn box_of(tab: BrowserTab, name: Str) -> BoundingBox {
+  tab.bounding_box(css(".standings .crew-link", text: name))
+}
+
+// No name is shorter than one line, and one that has been split takes two.
+fn is_on_one_line(tab: BrowserTab, name: Str) -> Bool { box_of(tab, name).height < 32.0 }
+
+fn expect_five_columns(tab: BrowserTab) {
+  for heading in ["#", "Crew", "Played", "Duels", "Points"] { expect tab.is_visible(heading) }
+  expect not tab.overflows_horizontally(css("html, .standings, .standings :has(table)"))
+}
+
+test "a narrow phone breaks a crew's name only between words" with scenarios, test_tabs {
+  set_time_limit(2m)
+  play(() => {
+    four = set_up_four_crews()
+    (_, season_id) = four.play_spring_cup()
+    (collective, longest_word) = ("Northside Calisthenics Collective", "Calisthenics")
+    for (crew, name) in [
+      (four.wolves, "Bartendaz"),
+      (four.owls, collective),
+      (four.foxes, longest_word),
+    ] {
+      crew.rename(name)
+    }
+
+    tab = four.rex.open_tab("/")
+    for width in [390, 360, 320] {
+      tab.resize(width, 800)
+      tab.visit("/crews?season=all-time")
+      expect is_on_one_line(tab, longest_word)
+      needed = box_of(tab, longest_word).width
+      for address in ["/crews", "/seasons/{season_id}"] {
+        tab.visit(address)
+        expect is_on_one_line(tab, "Ravens") and is_on_one_line(tab, "Bartendaz")
+        expect box_of(tab, collective).width >= needed
+        expect_five_columns(tab)
+      }
+    }
   })
 }
