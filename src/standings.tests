@@ -5,8 +5,8 @@ import ./account { signed_in }
 import ./athletes
 import ./boards
 import ./helpers {
-  add_crew, match_ids, new_fixture, play_out, schedule, seen_by, set_up_four_crews,
-  set_up_revealed_derby, spring_cup, start_season,
+  add_bare_crews, add_crew, closing, match_ids, new_fixture, play_out, schedule, seen_by,
+  set_up_four_crews, set_up_revealed_derby, spring_cup, start_season,
 }
 import ./main { play }
 import ./refereeing
@@ -143,6 +143,71 @@ test "a narrow phone breaks a crew's name only between words" with scenarios, te
         expect is_on_one_line(tab, "Ravens") and is_on_one_line(tab, "Bartendaz")
         expect box_of(tab, collective).width >= needed
         expect_five_columns(tab)
+      }
+    }
+  })
+}
+
+test "a word of twelve letters fits at every width, beside large figures and however it's sorted"
+    with scenarios, test_tabs {
+  set_time_limit(3m)
+  play(() => {
+    (four, admin, _) = (set_up_four_crews(), signed_in("admin"), add_bare_crews(16))
+    for _ in 0..12 {
+      for winner in [four.ravens, four.wolves] {
+        var wanted = new_fixture(four.ravens, four.wolves, four.rex_id)
+        wanted.terms.spots = 9
+        wanted.plan.starts_at = Clock.now() + 1s
+        id = admin.send(Server.scheduling.add(wanted))
+        winner.seal(id, [0])
+        wait(1s)
+        four.rex.send(Server.refereeing.award_walkover(id))
+      }
+    }
+
+    // The last is too long to fit, and mustn't squeeze the others.
+    words = ["Calisthenics", "Meadowlarks", "Bartendaz"]
+    for at, crew in [four.ravens, four.wolves, four.owls] { crew.rename(words[at]) }
+    four.foxes.rename("W".repeat(40))
+    tab = four.rex.open_tab("/crews")
+    for heading in ["#", "Duels", "Points"] {
+      tab.click(heading)
+      for width in 320..=700 by 10 {
+        tab.resize(width, 800)
+        for word in words { expect is_on_one_line(tab, word) }
+        expect tab.is_visible("108–108")
+        expect_five_columns(tab)
+      }
+    }
+  })
+}
+
+test "a crew's name isn't split in its heading, on a scoreboard or as champions"
+    with scenarios, test_tabs {
+  set_time_limit(2m)
+  play(() => {
+    four = set_up_four_crews()
+    (played_id, season_id) = four.play_spring_cup()
+    open_id = schedule(four.wolves, four.ravens, none, 24h)
+    four.wolves.rename("Calisthenics")
+    signed_in("admin").send(closing(season_id))
+
+    // On a wide screen, each is one line high.
+    tab = four.rex.open_tab("/")
+    for (address, target) in [
+      ("/crews/{four.wolves.id}", "h1"),
+      ("/matches/{played_id}", ".scoreboard .crew-link"),
+      ("/matches/{open_id}", ".scoreboard .crew-link"),
+      ("/seasons/{season_id}", ".champions .crew-link"),
+    ] {
+      tab.visit(address)
+      name = css(target, text: "Calisthenics")
+      tab.resize(600, 800)
+      one_line = tab.bounding_box(name).height
+      for width in 320..=400 by 10 {
+        tab.resize(width, 800)
+        expect tab.bounding_box(name).height <= one_line
+        expect not tab.overflows_horizontally(css("html"))
       }
     }
   })
