@@ -75,7 +75,7 @@ The brief and the tickets leave these open. Each says what the app does until th
 - A won match earns 3 points and a draw 1. Ties go by duel difference and then by duels won, and crews that are still level share a rank. A walkover counts as winning every duel.
 - A duel moves 20 rating points between equals, and one more or fewer for each full 20 that the loser was above or below the winner, from 1 to 39.
 - Results count toward ratings in the order of their matches' start times, and then of when they were scheduled. Correcting one changes the ratings after it, but not a lineup that's already sealed.
-- On a phone, a table of standings has the rank, the crew, the matches played, the duels and the points.
+- On a phone, a table of standings has the rank, the crew, the matches played, the duels and the points. From 320 pixels up, it doesn't scroll sideways, and a name breaks only between words, unless one is too long to fit. Under 360 pixels it leaves out the crests.
 
 ### Last lineups
 - A crew's **last lineup** comes from the latest of its matches that are earlier than this one, passing over any that has no lineup that the viewer may see. "Earlier" is as for waiting. Friendlies and every season count, whether or not the result is in, and so does a match that was called off after the reveal. It's the order that was sealed, reserves included, whoever was absent.

@@ -67,5 +67,6 @@ fieldset[name=code] { display: contents }
 
 .crew-heading { display: flex; align-items: center; gap: 1rem }
 .crew-heading > .crest { font-size: 1.5rem }
+.crew-heading h1 { font-size: min(2.25rem, 9vw) }
 .name-link { font-weight: 600; color: inherit; text-decoration: none }
 .name-link:hover { text-decoration: underline }

@@ -4,5 +4,5 @@
 p, li { margin: 0 }
 ul {
   display: flex; flex-wrap: wrap; justify-content: center; gap: .5rem 2rem; margin: 0; padding: 0; list-style: none;
-  font-family: var(--font-heading); font-size: 1.7rem; text-transform: uppercase; overflow-wrap: anywhere;
+  font-family: var(--font-heading); font-size: min(1.7rem, 7vw); text-transform: uppercase; overflow-wrap: anywhere;
 }

@@ -18,3 +18,9 @@
 }
 .facts li { display: flex; align-items: center; gap: .4em; margin: 0 }
 .facts a { color: inherit }
+
+/* On a narrow phone, the score goes below the names so that their words fit. */
+@media (max-width: 24rem) {
+  .scoreboard { grid-template-columns: repeat(2, minmax(0, 1fr)); grid-auto-flow: dense }
+  .middle { grid-column: 1 / -1 }
+}

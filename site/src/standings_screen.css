@@ -11,3 +11,11 @@ abbr {
 @media (max-width: 44rem) {
   .standings :global(tr > :is(:nth-child(n + 4):nth-child(-n + 6), :nth-child(9))) { display: none }
 }
+
+/* To leave room for whole words, the arrows go above their headings, and then the crests go. */
+@media (max-width: 28rem) {
+  .standings :global(th button) { flex-direction: column-reverse; gap: 0; height: auto; padding-bottom: .3rem }
+}
+@media (width < 22.5rem) {
+  .standings :global(.crest) { display: none }
+}
