@@ -73,3 +73,27 @@ test "38 called-off matches don't bury the one result, and each can be reached" 
     expect tab.count(css(".match")) == 8 and not tab.is_visible("Older called-off matches")
   })
 }
+
+test "a match says that lineups are due only while a crew may seal" with test_tabs {
+  play(() => {
+    four = set_up_four_crews()
+    season_id = start_season(spring_cup(four.ids(), [four.rex_id]))
+    (ids, tab) = (match_ids(season_id), four.rex.open_tab("/seasons/{season_id}"))
+    (due, later, badges) = ("Lineups due", "Scheduled", css(".match .badge"))
+    expect tab.texts(badges) == [due, due, later, later, later, later]
+    tab.visit("/matches/{ids[2]}")
+    expect tab.texts(css(".scoreboard .badge")) == [later]
+    expect tab.is_visible("Both lineups appear here the moment that the second one is sealed.")
+
+    // In round 2, the Wolves meet the Foxes and the Owls meet the Ravens.
+    four.win(ids[0], four.wolves, four.owls, 2)
+    tab.visit("/matches")
+    expect tab.texts(badges) == [due, due, due, later, later, "Final"]
+    four.wolves.seal(ids[2], [0])
+    tab.visit("/seasons/{season_id}")
+    expect tab.texts(badges) == ["Final", due, later, due, later, later]
+    four.win(ids[1], four.ravens, four.foxes, 2)
+    tab.reload()
+    expect tab.texts(badges) == ["Final", "Final", due, due, later, later]
+  })
+}
