@@ -111,6 +111,7 @@ fn League.compare(self) {
   var due_ids = List.filled(3, List<Text>())
   for game in @games {
     board = @rex.send(Server.boards.show(game.id))
+    expect board.summary.is_lineup_due == Side.all.any(side => @is_due(game, side))
     for side in Side.all {
       expect board.corners.on(side).awaited?.id
         == if game.lacks(side) { @awaited_id(game, side) } else { none }

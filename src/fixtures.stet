@@ -15,6 +15,7 @@ pub data Summary {
   starts_at: Moment,
   venue: Text,
   stage: Stage,
+  is_lineup_due: Bool,
   is_sealed: Sides<Bool>,
   score: Sides<Int>?,
   winner: Side?,
@@ -34,6 +35,7 @@ pub fn summary(db: State, id: Str, fixture: Fixture) -> Summary {
     starts_at: fixture.plan.starts_at,
     venue: fixture.plan.venue,
     stage,
+    is_lineup_due: is_lineup_due(db, id, fixture),
     is_sealed: both(side => db.seal_on(id, fixture, side) is not none),
     score: if stage == :revealed { fixture.card.score() } else { result },
     winner: if result is some(score) { leader(score) } else { none },
@@ -45,6 +47,15 @@ pub fn awaited_by(db: State, id: Str, fixture: Fixture, side: Side) -> Summary? 
   if fixture.status != :open or db.seal_on(id, fixture, side) is not none { return none }
   (earlier_id, earlier) = try turns.awaited(db.fixtures, fixture.crew_ids.on(side), id, fixture)
   summary(db, earlier_id, earlier)
+}
+
+fn is_lineup_due(db: State, id: Str, fixture: Fixture) -> Bool {
+  claim result == (fixture.status == :open and any side: Side {
+    crew_id = fixture.crew_ids.on(side)
+    db.seal(crew_id, id) is none and not turns.is_waiting(db.fixtures, crew_id, id, fixture)
+  })
+
+  stage_of(db, id, fixture) == :sealing
 }
 
 fn stage_of(db: State, id: Str, fixture: Fixture) -> Stage {

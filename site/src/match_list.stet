@@ -2,7 +2,7 @@
 import icons { Icon }
 import locale
 import ../../share/sides { Side }
-import ../../src/fixtures { Stage, Summary }
+import ../../src/fixtures { Summary }
 import ./names { Crest }
 
 pub view MatchList(matches: List<Summary>, empty: Str) {
@@ -19,7 +19,7 @@ view MatchCard(summary: Summary) {
   <a class="card match" href="/matches/{summary.id}">
     <div class="about">
       <span>{when(summary.starts_at)}</span>
-      <StageBadge stage={summary.stage}/>
+      <StageBadge summary={summary}/>
     </div>
     for side in Side.all key side {
       crew = summary.crews.on(side)
@@ -43,9 +43,10 @@ pub view MatchLink(summary: Summary) {
   </a>
 }
 
-pub view StageBadge(stage: Stage) {
-  match stage {
-    :sealing => <span class="badge">"Lineups due"</span>
+pub view StageBadge(summary: Summary) {
+  match summary.stage {
+    :sealing if summary.is_lineup_due => <span class="badge">"Lineups due"</span>
+    :sealing => <span class="badge">"Scheduled"</span>
     :revealed => <span class="badge primary">"Revealed"</span>
     :declared => <span class="badge success">"Final"</span>
     :walkover => <span class="badge warning">"Walkover"</span>

@@ -16,7 +16,7 @@ pub view Scoreboard(board: Board) {
     <h1 class="sr-only">"{@crews.home.name} v {@crews.away.name}"</h1>
     <div class="crew"><CrewLink crew={@crews.home}/></div>
     <div class="middle">
-      <StageBadge stage={@summary.stage}/>
+      <StageBadge summary={@summary}/>
       <p class="score" role="status">
         if @summary.score is some(score) { "{score.home} – {score.away}" } else { "vs" }
       </p>
