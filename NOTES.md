@@ -61,6 +61,7 @@ The brief and the tickets leave these open. Each says what the app does until th
 - A new or changed name for an athlete, a crew or a season is refused, with the reason, if it has nothing visible, or has an invisible character that sets the direction of text. That includes the marks, such as U+200F. A name that's already saved stays, and blocks no other change.
 - Retiring an athlete doesn't take them out of a lineup that's already sealed. The referee marks them absent.
 - A waiting crew's refusal names the earliest match that it waits for, by its crews and its start in UTC. The match page tells everyone when a crew that hasn't sealed is waiting, and links to that match. So does its captain's lineup page, where they can still try out an order. A captain's duties ask only for a lineup that they can seal now.
+- An open match that isn't revealed says "Lineups due" if a crew that hasn't sealed isn't waiting, and otherwise "Scheduled".
 - A match can't be scheduled for, or moved to, a time that has passed.
 - The referee can record as soon as the lineups are revealed, even before the start time.
 - An absent athlete who turns up can be marked present again, and gets their spot back unless it has been decided.

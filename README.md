@@ -29,6 +29,7 @@ A crew can have at most 200 active athletes. The app doesn't try to recognize an
 | A lineup is refused if it's empty, has someone who isn't active on the roster, uses someone twice, or puts anyone below a teammate who is weaker by more than the margin. Any other is sealed as it was sent, if its captain may seal. | lineups.stet, `access.side_to_seal`, share/lineup.stet | |
 | A lineup is never saved unless it's legal at its match's margin and its athletes' real ratings. | share/lineup.stet, rules.stet | |
 | A crew never seals, or loses by walkover, while it's waiting for an earlier match to be over. It isn't made to wait otherwise, and the match that it waits for is the earliest. | `turns_kept` and `no_result_missed` in rules.stet, turns.stet, `access.side_to_seal` | What the pages and duties say of a wait is only tested. |
+| A match is marked as having a lineup due exactly when it's open, and a crew that hasn't sealed isn't waiting. | `fixtures.is_lineup_due` | Turning that into the badge is only tested. |
 | A crew's last lineup is the order that it sealed for its latest earlier match, among those whose lineup the viewer may see. It has none only if there's no such match. | `lineups.choices`, last_lineups.stet, `turns.earlier_matches` | The rivals' marks and the links are only tested. |
 | "Use last lineup" is given that order without whoever has retired, and never another crew's athlete. | `lineups.choices`, last_lineups.stet | What the button does to the draft, and naming those who have retired, are only tested. |
 

@@ -6,7 +6,7 @@ import ./access
 import ./account
 import ./people
 import ./spelling
-import ./state { Crew, Fixtures, Name, Place, Season, State }
+import ./state { Crew, Fixture, Fixtures, Name, Place, Season, State }
 
 // Enough to name a crew and link to it.
 pub data CrewTag { key id: Text, name: Text, color: Color }
@@ -73,14 +73,39 @@ export mutation update(
 
 // Otherwise an organizer could stand down for a minute, and judge their own crew's matches.
 fn remember_captain(edit fixtures: Fixtures, crew_id: Str, captain_id: Str) {
-  for id in fixtures.all_with_key(it => it.crew, crew_id).keys() {
-    _ = fixtures.update(id, fixture => {
+  claim every id: Text {
+    was = (old fixtures).row(id)
+    is_theirs = was?.crew_ids.home == crew_id or was?.crew_ids.away == crew_id
+    remembers(was, fixtures.row(id), if is_theirs { captain_id } else { none })
+  }
+
+  ids = fixtures.all_with_key(it => it.crew, crew_id).keys()
+  for done, next_id in ids {
+    invariant every id: Text {
+      was = (old fixtures).row(id)
+      remembers(was, fixtures.row(id), if ids[..done].has(id) { captain_id } else { none })
+    }
+
+    _ = fixtures.update(next_id, fixture => {
       if not fixture.past_captain_ids.has(captain_id) { fixture.past_captain_ids.push(captain_id) }
     })
   }
 }
 
+// Whether all that has changed is that `added_id`, if there is one, is now a past captain.
+spec fn remembers(before: Fixture?, after: Fixture?, added_id: Str?) -> Bool {
+  (some(was), some(fixture)) = (before, after) else return before is none and after is none
+  identical(fixture, Fixture { ..was, past_captain_ids: fixture.past_captain_ids })
+    and every id: Text {
+      fixture.past_captain_ids.has(id) == (was.past_captain_ids.has(id) or added_id == id)
+    }
+}
+
 fn checked_crew(db: State, id: Str, details: Details) -> Crew {
+  claim if succeeds {
+    db.crews.row(id)?.name == result.name or spelling.flaw(result.name) is none
+  }
+
   Details { name, park, color, captain_id } = details
   if db.crews.get(id)?.name != name { check_new_name(db, id, name) }
   if captain_id is some(user_id)

@@ -3,7 +3,7 @@ import server/backend { User }
 import ../share/sides { both, leader, Side, Sides }
 import ./crews
 import ./crews { CrewTag }
-import ./state { Fixture, State }
+import ./state { Fixture, Fixtures, State }
 import ./turns
 
 pub type Stage = sealing | revealed | declared | walkover | called_off
@@ -29,14 +29,15 @@ const page_size = 30
 pub fn summary(db: State, id: Str, fixture: Fixture) -> Summary {
   stage = stage_of(db, id, fixture)
   result = final_score(fixture)
+  is_sealed = both(side => db.seal_on(id, fixture, side) is not none)
   Summary {
     id,
     crews: both(side => crews.tag(db, fixture.crew_ids.on(side))),
     starts_at: fixture.plan.starts_at,
     venue: fixture.plan.venue,
     stage,
-    is_lineup_due: is_lineup_due(db, id, fixture),
-    is_sealed: both(side => db.seal_on(id, fixture, side) is not none),
+    is_lineup_due: is_lineup_due(db.fixtures, id, fixture, is_sealed),
+    is_sealed,
     score: if stage == :revealed { fixture.card.score() } else { result },
     winner: if result is some(score) { leader(score) } else { none },
   }
@@ -49,13 +50,15 @@ pub fn awaited_by(db: State, id: Str, fixture: Fixture, side: Side) -> Summary? 
   summary(db, earlier_id, earlier)
 }
 
-fn is_lineup_due(db: State, id: Str, fixture: Fixture) -> Bool {
-  claim result == (fixture.status == :open and any side: Side {
-    crew_id = fixture.crew_ids.on(side)
-    db.seal(crew_id, id) is none and not turns.is_waiting(db.fixtures, crew_id, id, fixture)
-  })
+fn is_lineup_due(all: Fixtures, id: Str, fixture: Fixture, is_sealed: Sides<Bool>) -> Bool {
+  claim result
+    == (fixture.status == :open and any side: Side {
+      not is_sealed.on(side) and not turns.is_waiting(all, fixture.crew_ids.on(side), id, fixture)
+    })
 
-  stage_of(db, id, fixture) == :sealing
+  fixture.status == :open and Side.all.any(side => {
+    not is_sealed.on(side) and turns.has_turn(all, fixture.crew_ids.on(side), id, fixture)
+  })
 }
 
 fn stage_of(db: State, id: Str, fixture: Fixture) -> Stage {

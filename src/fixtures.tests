@@ -4,9 +4,10 @@ import server/scenarios
 import ./account { signed_in }
 import ./boards
 import ./helpers {
-  add_bare_crews, FourCrews, match_ids, set_up_four_crews, spring_cup, start_season,
+  add_bare_crews, FourCrews, match_ids, play_out, set_up_four_crews, spring_cup, start_season,
 }
 import ./main { play }
+import ./people { invited }
 import ./scheduling
 
 with scenarios
@@ -76,8 +77,8 @@ test "38 called-off matches don't bury the one result, and each can be reached" 
 
 test "a match says that lineups are due only while a crew may seal" with test_tabs {
   play(() => {
-    four = set_up_four_crews()
-    season_id = start_season(spring_cup(four.ids(), [four.rex_id]))
+    (four, (sue, sue_id)) = (set_up_four_crews(), invited("sue"))
+    season_id = start_season(spring_cup(four.ids(), [four.rex_id, sue_id]))
     (ids, tab) = (match_ids(season_id), four.rex.open_tab("/seasons/{season_id}"))
     (due, later, badges) = ("Lineups due", "Scheduled", css(".match .badge"))
     expect tab.texts(badges) == [due, due, later, later, later, later]
@@ -92,7 +93,8 @@ test "a match says that lineups are due only while a crew may seal" with test_ta
     four.wolves.seal(ids[2], [0])
     tab.visit("/seasons/{season_id}")
     expect tab.texts(badges) == ["Final", due, later, due, later, later]
-    four.win(ids[1], four.ravens, four.foxes, 2)
+    for crew in [four.ravens, four.foxes] { crew.seal(ids[1], [0, 1, 2]) }
+    play_out(sue, ids[1], [:home, :home, :home])
     tab.reload()
     expect tab.texts(badges) == ["Final", "Final", due, due, later, later]
   })

@@ -48,7 +48,10 @@ export mutation replan(
 export mutation call_off(user: User, edit db: State, seen: Seen<Summary>) {
   id = seen.value.id
   saved = access.fixture_to_rearrange(db, user, id)
-  seen.check_unchanged(fixtures.summary(db, id, saved))
+
+  // A wait that has begun or ended makes no difference, and calling off another match can end one.
+  current = fixtures.summary(db, id, saved)
+  seen.check_unchanged(Summary { ..current, is_lineup_due: seen.value.is_lineup_due })
   db.fixtures.put(id, Fixture { ..saved, status: :called_off })
 }
 

@@ -202,6 +202,16 @@ test "a match isn't called off from a screen that missed the reveal" {
   })
 }
 
+test "a match is called off from a screen that missed only the end of a wait" {
+  play(() => {
+    (derby, admin) = (set_up_derby(), signed_in("admin"))
+    _ = admin.send(Server.scheduling.add(new_fixture(derby.wolves, derby.ravens, none)))
+    both = admin.send(Server.fixtures.upcoming())
+    expect both.map(it => it.is_lineup_due) == [true, false]
+    for summary in both { admin.send(Server.scheduling.call_off(Seen.of(summary))) }
+  })
+}
+
 test "older results go on from where the latest end" with test_tabs {
   play(() => {
     (derby, admin) = (set_up_derby(), signed_in("admin"))

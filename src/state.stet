@@ -107,6 +107,7 @@ pub data FixtureIndexes {
   start: store.Index<Moment>,
   crew: store.Index<Text>,
   season: store.Index<Text>,
+  turn: store.Index<(Text, Moment)>,  // the open ones, by crew and start
 }
 
 pub FixtureIndexes is store.Indexes<Text, Fixture> {
@@ -115,6 +116,10 @@ pub FixtureIndexes is store.Indexes<Text, Fixture> {
     @crew.add(fixture.crew_ids.home)
     @crew.add(fixture.crew_ids.away)
     if fixture.round is some(round) { @season.add(round.season_id) }
+    if fixture.status == :open {
+      @turn.add((fixture.crew_ids.home, fixture.plan.starts_at))
+      @turn.add((fixture.crew_ids.away, fixture.plan.starts_at))
+    }
   }
 }
 

@@ -13,6 +13,18 @@ pub fn awaited(fixtures: Fixtures, crew_id: Str, id: Str, fixture: Fixture) -> (
   if is_earlier(next_id, next, id, fixture) { (next_id, next) } else { none }
 }
 
+// Whether a crew isn't waiting. A list asks this of every match, so unlike `awaited` it stops at
+// the crew's first row for all but one of them.
+pub fn has_turn(fixtures: Fixtures, crew_id: Str, id: Str, fixture: Fixture) -> Bool {
+  claim result == (not is_waiting(fixtures, crew_id, id, fixture))
+
+  for row in fixtures.all_by(it => it.turn).under(crew_id) {
+    if is_earlier(row.key(), row.value(), id, fixture) { return false }
+  }
+
+  true
+}
+
 // The one open match in which a crew isn't waiting.
 pub fn first_open(fixtures: Fixtures, crew_id: Str) -> (Text, Fixture)? {
   claim if result is some((id, fixture)) {
@@ -24,7 +36,12 @@ pub fn first_open(fixtures: Fixtures, crew_id: Str) -> (Text, Fixture)? {
   }
 
   own = fixtures.all_with_key(it => it.crew, crew_id).to_list()
-  own.filter(((_, it)) => it.status == :open).min_by(((id, it)) => (it.plan.starts_at, id))
+  open = own.filter(((_, it)) => it.status == :open)
+  prove every id: Text {
+    if fixtures.row(id) is some(other) and is_open_for(crew_id, other) { open.has((id, other)) }
+  }
+
+  open.min_by(((id, it)) => (it.plan.starts_at, id))
 }
 
 // A crew's matches that are earlier than this one, over or not, with their ids. The latest is last.
