@@ -1,9 +1,9 @@
 # Notes
 
 ## Open questions
-The brief and the tickets leave these open. Each says what the app does until the owner decides otherwise.
+The brief and the tickets leave this open. It says what the app does until the owner decides otherwise.
 
-- **Is a lineup that was never revealed a "lineup to show"?** Only to the person who sealed it, as on its match's page. So after winning by walkover, a captain's button gives the order that they sealed for it, while their rivals and any later captain get the one before. The alternative is to pass over it for them too, so that everyone has the same last lineup.
+- **Should a stake also bar calling off a match before anyone has sealed?** It doesn't, as you decided. But a match that's called off is no longer open, so an organizer with a stake can call it off and then change its captains, rosters or referee's account. Only a neutral organizer can reopen it, and isn't told what has changed.
 
 ## Rules that must always hold
 
@@ -109,3 +109,7 @@ The brief and the tickets leave these open. Each says what the app does until th
 - There's no limit on retired athletes. They aren't sent to the first screen, but a captain who adds and retires thousands makes their own crew's page that large, for whoever opens it.
 - A stake in one of a season's matches reaches the others only for closing it. So a former captain who is now an organizer can call off or reopen a match between their crew's rivals, and so change who leads. A neutral organizer can put that right before closing, but not after.
 - A season may be closed with matches that were never played, since one that's called off is over. Crews can then be ranked on different numbers of matches, and one result is enough for a title.
+- A lineup that was never revealed is a last lineup only for its sealer. So after winning by walkover, a captain's button gives the order that they sealed for it, while their rivals and any later captain get the one before.
+- A sealed lineup gets no warning when ratings later move.
+- A reply's timing may hint at a sealed lineup's length, and a server's clock that's set back may let a captain rename an athlete who could be in one. README.md gives both limits.
+- Two organizers who change the same referee or captain at once may be shown an account's id in place of a name.
