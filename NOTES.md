@@ -16,7 +16,7 @@ The brief and the tickets leave this open. It says what the app does until the o
 - An **organizer** adds crews, appoints captains and referees, schedules matches and calls them off, starts and ends seasons, and can mend a roster or reopen a result. Only an **admin** makes someone an organizer.
 - Nobody becomes both a captain and an organizer or admin, by any means, and no organizer or admin seals a lineup. A former captain may become an organizer, and keeps every stake. An organizer may referee.
 - Nobody referees or reopens a match that they have a stake in, or once either crew has sealed moves it, changes its referee or calls it off. Nor do they rename an athlete who could be in one of its sealed lineups. Whoever has captained either crew since the match was scheduled has a stake, and never loses it.
-- While a match is open, sealed or not, nobody with a stake in it changes or disables its captains, disables its referee or gives them a stake, or adds, retires, brings back or renames an athlete in either crew, unless they captain that crew. That binds admins too, and anyone saved as both a captain and an organizer.
+- While a match is open, sealed or not, nobody with a stake in it changes or disables its captains, or disables its referee or gives them a stake. Nor do they add, retire, bring back or rename an athlete of either crew, unless they captain that crew. That binds admins too, and anyone saved as both a captain and an organizer.
 
 ### Lineups
 - Until both lineups are sealed, nobody sees a lineup but the person who sealed it: not the other captain, the referee, an organizer or an admin.
@@ -50,6 +50,9 @@ The brief and the tickets leave this open. It says what the app does until the o
 - A season is **cancelled** only if none of its lineups has ever been sealed. Its matches are then called off for good.
 - A season is **closed** only once all of its matches are over, by an organizer with no stake in any of them. From then on its results, table and champions never change, and nobody reopens its matches.
 - A season that's cancelled or closed stays so.
+
+### Saved data
+- Everything that an earlier release saved still opens, with the same names, standings and ratings.
 
 ## Other rules that a user would notice
 - A sealed lineup belongs to the person who sealed it. If the crew changes captain, the new one can't read it until the reveal. If the match ends in a walkover or is called off first, it stays secret.

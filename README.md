@@ -29,7 +29,7 @@ A crew can have at most 200 active athletes. The app doesn't try to recognize an
 | A lineup is refused if it's empty, has someone who isn't active on the roster, uses someone twice, or puts anyone below a teammate who is weaker by more than the margin. Any other is sealed as it was sent, if its captain may seal. | lineups.stet, `access.side_to_seal`, share/lineup.stet | |
 | A lineup is never saved unless it's legal at its match's margin and its athletes' real ratings. | share/lineup.stet, rules.stet | |
 | A crew never seals, or loses by walkover, while it's waiting for an earlier match to be over. It isn't made to wait otherwise, and the match that it waits for is the earliest. | `turns_kept` and `no_result_missed` in rules.stet, turns.stet, `access.side_to_seal` | What the pages and duties say of a wait is only tested. |
-| A match is marked as having a lineup due exactly when it's open, and a crew that hasn't sealed isn't waiting. | `fixtures.is_lineup_due` | Turning that into the badge is only tested. |
+| A match is marked as having a lineup due exactly when it's open, and a crew that hasn't sealed isn't waiting. | `fixtures.is_lineup_due` | Telling it which crews have sealed, and turning its answer into the badge, are only tested. |
 | A crew's last lineup is the order that it sealed for its latest earlier match, among those whose lineup the viewer may see. It has none only if there's no such match. | `lineups.choices`, last_lineups.stet, `turns.earlier_matches` | The rivals' marks and the links are only tested. |
 | "Use last lineup" is given that order without whoever has retired, and never another crew's athlete. | `lineups.choices`, last_lineups.stet | What the button does to the draft, and naming those who have retired, are only tested. |
 
@@ -65,7 +65,7 @@ The rules above hold for a season's matches too.
 | Rule | Where | Where the proof stops |
 |-|-|-|
 | A season's draw has each pair exactly once, or exactly once at each home, in as few rounds as possible, and no crew twice in a round. | draw.stet, share/rounds.stet | That the saved matches have those pairs, and no crew twice in a round, is checked whenever a season starts. Their times, venues and referees are only tested. So are the balance of home and away and the order of the second half, for all 38 possible draws. |
-| Nobody but an organizer starts or ends a season. Its name and crews never change, no match joins it later, and none changes its season or round. | `seasons_kept` and `rounds_kept` in rules.stet | That only one runs, and that no two share a name, are checked on every change. |
+| Nobody but an organizer starts or ends a season. Its name and crews never change, no match joins it later, and none changes its season or round. | `seasons_kept` and `rounds_kept` in rules.stet | That only one runs, and that a new one doesn't take another's name, are checked on every change. |
 | An organizer may cancel a running season exactly when none of its lineups is sealed. They may close it exactly when its matches are all over and they have no stake in any. It never ends otherwise. | `access.season_to_cancel`, `access.season_to_close`, `endings_kept` in rules.stet | Closing is also refused if the table has changed since they saw it. That's only tested, and so is that a cancelled season leaves the lists. |
 | Once a season has ended, it never changes, and its matches are never reopened, moved or rescored. A closed table has the crews' names as they were at closing. The champions are the crews with nobody ahead of them, or none if no match counted. | `history_kept` in rules.stet, `seasons.close`, standings.stet | The table is worked out afresh from those matches, so a release that changes the scoring has to keep the old one for closed seasons. That the page is sent these champions is only tested. |
 
@@ -79,7 +79,7 @@ Besides what's named above: that a visitor sees nothing, that only an admin give
 - src/ is the server. Start at state.stet for the data, envelopes.stet for the sealed lineups, rules.stet for how it may change, turns.stet for when a crew has to wait, last_lineups.stet for what it last fielded, and access.stet for who may do what. seasons.stet starts and ends a season, with draw.stet for its pairings and rota.stet for its referees. `match` is a keyword, so the code calls a match a *fixture*.
 - site/src/ is the page, with a file for each screen. It uses Stet's look, data tables, sortable list, combobox, dialogs, toasts and icons. It leaves out tabs and menus, since no screen has enough to hide and a plain select holds any number of seasons, tooltips, since a referee is on a phone, and relative times, since people need a match's exact time. Stet has no chart, so the one for ratings is plain SVG.
 
-Ratings and standings are worked out afresh for each query. With 1,000 matches played, the slowest query took about 11 ms. Finding who is waiting reads all of a crew's matches, and with 5,000 open matches between two crews, their match page took about 20 ms. With full rosters and 1,000 of those revealed, the lineup page, which also looks through them for last lineups, took about 40 ms. The largest season, of 380 matches, took about 10 ms to start, and while they're all open, the first screen is sent about 120 KB of them, or 250 KB for an organizer who has them all as duties.
+Ratings and standings are worked out afresh for each query. With 1,000 matches played, the slowest query took about 11 ms. Finding who is waiting reads all of a crew's matches, and with 5,000 open matches between two crews, their match page took about 20 ms, the list of them all 25 ms, and an organizer's change to a roster 10 ms. With full rosters and 1,000 of those revealed, the lineup page, which also looks through them for last lineups, took about 40 ms. The largest season, of 380 matches, took about 10 ms to start, and while they're all open, the first screen is sent about 130 KB of them, or 260 KB for an organizer who has them all as duties.
 
 ## Putting it online
 Stet's pages are experimental. Once a season has been started, a release from before seasons won't open the data.

@@ -39,23 +39,18 @@ fn namesakes_kept(before: State, after: State) -> Bool {
   after.crews.all_new_values(
     before.crews,
     it => it.name,
-    name => {
-      after.crews.count_by(it => it.spelling, spelling.key(name)) <= 1
-    },
+    name => after.crews.count_by(it => it.spelling, spelling.key(name)) <= 1,
   )
     and after.athletes.all_new_values(
       before.athletes,
       it => (it.crew_id, it.name),
-      ((crew_id, name)) => {
-        after.athletes.count_by(it => it.spelling, (crew_id, spelling.key(name))) <= 1
-      },
+      ((crew_id, name)) => after.athletes.count_by(it => it.spelling, (crew_id, spelling.key(name)))
+        <= 1,
     )
     and after.seasons.all_new_values(
       before.seasons,
       it => it.name,
-      name => {
-        after.seasons.count_by(it => it.spelling, spelling.key(name)) <= 1
-      },
+      name => after.seasons.count_by(it => it.spelling, spelling.key(name)) <= 1,
     )
 }
 
@@ -101,7 +96,7 @@ fn State.is_neutral_toward(self, user_id: Str, crew_id: Str) -> Bool {
   @fixtures
     .all_with_key(it => it.crew, crew_id)
     .to_list()
-    .all(((id, fixture)) => { fixture.status != :open or @is_neutral(user_id, id, fixture) })
+    .all(((id, fixture)) => fixture.status != :open or @is_neutral(user_id, id, fixture))
 }
 
 // A roster that's already too large can still shrink.
