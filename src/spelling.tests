@@ -15,7 +15,7 @@ import ./rosters
 import ./scheduling
 import ./season_boards
 import ./seasons { NewSeason }
-import ./state { Fixture, Round, Season }
+import ./state { Fixture, Name, Round, Season }
 
 with scenarios
 
@@ -94,9 +94,24 @@ table Piece  | typed: Str {
 }
 
 test "each call that takes a name accepts it just if it can be read" (pieces: [Piece; 2]) {
+  expected = if pieces.any(it => it is :mark | :override | :isolate) {
+    has_direction
+  } else if pieces.any(it => it is :latin | :hebrew | :arabic) {
+    "(It wasn't refused.)"
+  } else {
+    has_nothing
+  }
+
+  // A name that's only white space can't be sent at all. The next test types one.
+  typed = pieces.map(it => it.typed).join("")
+  name = Name.of(typed) else {
+    expect expected == has_nothing
+    return
+  }
+
   play(() => {
     (crew, admin) = (add_crew("Ravens", "ann", ["Ada"]), signed_in("admin"))
-    (name, was) = (pieces.map(it => it.typed).join(""), crew_named("Ravens", crew.captain_id))
+    was = crew_named("Ravens", crew.captain_id)
     wanted = NewSeason { ..spring_cup(add_bare_crews(2), []), name }
     refusals: List<Text> = if each(true, false) {
       [
@@ -111,14 +126,6 @@ test "each call that takes a name accepts it just if it can be read" (pieces: [P
       ]
     }
 
-    expected = if pieces.any(it => it is :mark | :override | :isolate) {
-      has_direction
-    } else if pieces.any(it => it is :latin | :hebrew | :arabic) {
-      "(It wasn't refused.)"
-    } else {
-      has_nothing
-    }
-
     for found in refusals { expect found == expected }
   })
 }
@@ -127,9 +134,15 @@ test "each form says why a name is refused" with test_tabs {
   play(() => {
     ravens = add_crew("Ravens", "ann", ["Ada"])
     tab = signed_in("admin").open_tab("/crews/{ravens.id}")
-    tab.type("New athlete", "\u{2800}")
-    tab.click("Add")
-    expect tab.is_visible(has_nothing)
+    for (name, reason) in [
+      ("\u{200d}\u{a0}", "Enter a name of up to 40 characters."),
+      ("\u{2800}", has_nothing),
+    ] {
+      tab.type("New athlete", name)
+      tab.click("Add")
+      expect tab.is_visible(reason)
+    }
+
     tab.click(each("Rename Ada", "Edit crew"))
     tab.type("Name", "\u{202e}eeD")
     tab.click("Save")
