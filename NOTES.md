@@ -1,9 +1,7 @@
 # Notes
 
 ## Open questions
-The brief and the tickets leave this open. It says what the app does until the owner decides otherwise.
-
-- **Should a stake also bar calling off a match before anyone has sealed?** It doesn't, as you decided. But a match that's called off is no longer open, so an organizer with a stake can call it off and then change its captains, rosters or referee's account. Only a neutral organizer can reopen it, and isn't told what has changed.
+There are none.
 
 ## Rules that must always hold
 
@@ -16,7 +14,7 @@ The brief and the tickets leave this open. It says what the app does until the o
 - An **organizer** adds crews, appoints captains and referees, schedules matches and calls them off, starts and ends seasons, and can mend a roster or reopen a result. Only an **admin** makes someone an organizer.
 - Nobody becomes both a captain and an organizer or admin, by any means, and no organizer or admin seals a lineup. A former captain may become an organizer, and keeps every stake. An organizer may referee.
 - Nobody referees or reopens a match that they have a stake in, or once either crew has sealed moves it, changes its referee or calls it off. Nor do they rename an athlete who could be in one of its sealed lineups. Whoever has captained either crew since the match was scheduled has a stake, and never loses it.
-- While a match is open, sealed or not, nobody with a stake in it changes or disables its captains, or disables its referee or gives them a stake. Nor do they add, retire, bring back or rename an athlete of either crew, unless they captain that crew. That binds admins too, and anyone saved as both a captain and an organizer.
+- While a match is open, sealed or not, nobody with a stake in it changes or disables its captains, or disables its referee or gives them a stake. Nor do they add, retire, bring back or rename an athlete of either crew, unless they captain that crew. That binds admins too, and anyone saved as both a captain and an organizer. Before anyone has sealed, an organizer with a stake may call the match off. It then no longer binds them, and only a neutral organizer can reopen it.
 
 ### Lineups
 - Until both lineups are sealed, nobody sees a lineup but the person who sealed it: not the other captain, the referee, an organizer or an admin.
