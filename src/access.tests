@@ -1,13 +1,11 @@
-import calls { Seen }
 import server/access_test { Customer }
 import server/scenarios { anonymous, TestClient, wait }
 import server/two_worlds
 import ./account { joined, signed_in }
-import ./boards
 import ./crews { crew_named }
 import ./helpers {
-  add_crew, closing, match_ids, new_fixture, schedule, seen_by, set_up_derby, spring_cup,
-  start_season,
+  add_crew, calling_off, closing, match_ids, new_fixture, schedule, seen_by, set_up_derby,
+  spring_cup, start_season,
 }
 import ./lineups
 import ./main { play }
@@ -85,9 +83,7 @@ test "a season's table, rounds and refusals give nothing away about a sealed lin
       () => ann.post_call(ravens.sealing(match_id, [0, 1])),
       () => ann.post_call(ravens.sealing(match_id, [1])),
     )
-    admin.send(
-      Server.scheduling.call_off(Seen.of(admin.send(Server.boards.show(match_id)).summary))
-    )
+    admin.send(calling_off(match_id))
     admin.send(closing(id))
   })
 }
@@ -184,8 +180,7 @@ fn set_up_seasons(name: Str, admin: TestClient) {
   wanted = NewSeason { ..spring_cup(crew_ids, []), name: "{name}'s cup" }
   admin.send(Server.seasons.cancel(start_season(wanted)))
   id = start_season(wanted)
-  board = admin.send(Server.boards.show(match_ids(id)[0]))
-  admin.send(Server.scheduling.call_off(Seen.of(board.summary)))
+  admin.send(calling_off(match_ids(id)[0]))
   admin.send(closing(id))
   _ = admin.send(Server.season_boards.table_for(:season(id)))
 }

@@ -1,9 +1,9 @@
-import calls { Seen }
 import test_tabs { css }
 import server/scenarios { wait }
 import ./account { signed_in }
-import ./boards
-import ./helpers { Derby, new_fixture, play_out, refusal, seen_by, set_up_revealed_derby }
+import ./helpers {
+  Derby, new_fixture, play_out, refusal, reopening, seen_by, set_up_revealed_derby,
+}
 import ./main { play }
 import ./refereeing
 import ./rosters
@@ -116,7 +116,7 @@ test "correcting an old result corrects the ratings that came after it" {
     play_rematch(derby, id)
     (admin, rex) = (signed_in("admin"), derby.rex)
     ada = Server.athletes.profile(derby.ravens.ids[0])
-    admin.send(Server.scheduling.reopen(Seen.of(admin.send(Server.boards.show(derby.id)).summary)))
+    admin.send(reopening(derby.id))
     expect rex.send(ada).duels.map(duel => duel.rating) == [980]
 
     for _ in 0..3 { rex.send(Server.refereeing.undo(seen_by(rex, derby.id))) }

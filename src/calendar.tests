@@ -1,7 +1,6 @@
 // Rearranges three crews' matches in generated ways, and compares who is waiting for what, each
 // crew's last lineup and the lists of matches with a plain model. The model is written from
 // NOTES.md, and uses none of the server's code.
-import calls { Seen }
 import server/scenarios { TestClient }
 import ../share/sides { Side }
 import ./account { signed_in }
@@ -9,7 +8,8 @@ import ./agenda
 import ./boards
 import ./fixtures
 import ./helpers {
-  add_crew, closing, match_ids, move_to, new_fixture, play_out, spring_cup, start_season, TestCrew,
+  add_crew, calling_off, closing, match_ids, move_to, new_fixture, play_out, reopening, spring_cup,
+  start_season, TestCrew,
 }
 import ./lineups
 import ./main { play }
@@ -92,14 +92,14 @@ fn League.act(edit self, which: Int, action: Action, tomorrow: Moment) {
       @games[which].hour = hour
     }
     :end_or_reopen => {
-      board = admin.send(Server.boards.show(game.id))
       if game.is_over {
-        reply = admin.post_call(Server.scheduling.reopen(Seen.of(board.summary)))
+        reply = admin.post_call(reopening(game.id))
         expect reply.status() == if game.is_final { 400 } else { 200 }
       } else if game.sealed.size == 2 {
-        play_out(@rex, game.id, board.duels.filter(it => not it.is_decided).map(_ => Side.home))
+        duels = admin.send(Server.boards.show(game.id)).duels
+        play_out(@rex, game.id, duels.filter(it => not it.is_decided).map(_ => Side.home))
       } else {
-        admin.send(Server.scheduling.call_off(Seen.of(board.summary)))
+        admin.send(calling_off(game.id))
       }
 
       @games[which].is_over = game.is_final or not game.is_over

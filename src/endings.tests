@@ -1,21 +1,19 @@
 // Cancelling a season, and closing one.
-import calls { Seen }
 import tasks
 import test_tabs { css }
-import server/scenarios { kill, start, TestClient }
+import server/scenarios { kill, start }
 import ./account { signed_in }
 import ./agenda
 import ./athletes
 import ./boards
 import ./fixtures
 import ./helpers {
-  closing, match_ids, play_out, refusal, seen_by, schedule, set_up_four_crews, spring_cup,
-  start_season, table_on,
+  calling_off, closing, match_ids, play_out, refusal, reopening, schedule, seen_by,
+  set_up_four_crews, spring_cup, start_season, table_on,
 }
 import ./main { play }
 import ./people { id_of }
 import ./refereeing
-import ./scheduling
 import ./season_boards
 import ./seasons
 import ./seasons { NewSeason }
@@ -23,10 +21,6 @@ import ./seasons { NewSeason }
 with scenarios
 
 const has_a_seal = "A lineup has been sealed in this season, so it can't be cancelled."
-
-fn summary_seen(client: TestClient, id: Str) -> Seen<fixtures.Summary> {
-  Seen.of(client.send(Server.boards.show(id)).summary)
-}
 
 // ## Cancelling
 
@@ -56,8 +50,7 @@ test "a cancelled season leaves every list, and its matches are called off for g
     }
 
     expect refusal(ann, ravens.sealing(match_id, [0])) == "This match has been called off."
-    expect refusal(admin, Server.scheduling.reopen(summary_seen(admin, match_id)))
-      == "Spring Cup was cancelled, and that's final."
+    expect refusal(admin, reopening(match_id)) == "Spring Cup was cancelled, and that's final."
     tab.visit("/matches/{match_id}")
     expect tab.is_visible("Spring Cup (cancelled), round 1") and not tab.is_visible("Reopen")
     tab.visit("/seasons/{id}")
@@ -72,14 +65,14 @@ test "a cancelled season's name is free, and one seal stops the next from being 
     (league, admin) = (set_up_four_crews(), signed_in("admin"))
     wanted = spring_cup([league.ravens.id, league.wolves.id], [], :twice)
     first_id = start_season(wanted)
-    admin.send(Server.scheduling.call_off(summary_seen(admin, match_ids(first_id)[1])))
+    admin.send(calling_off(match_ids(first_id)[1]))
     admin.send(Server.seasons.cancel(first_id))
     expect admin.send(Server.fixtures.called_off(none)).items.is_empty()
 
     id = start_season(wanted)
     league.wolves.seal(match_ids(id)[0], [0])
     expect refusal(admin, Server.seasons.cancel(id)) == has_a_seal
-    admin.send(Server.scheduling.call_off(summary_seen(admin, match_ids(id)[0])))
+    admin.send(calling_off(match_ids(id)[0]))
     expect refusal(admin, Server.seasons.cancel(id)) == has_a_seal
     expect admin.send(Server.fixtures.called_off(none)).items.size == 1
     tab = admin.open_tab("/seasons/{id}")
@@ -126,7 +119,7 @@ test "a season is closed once its matches are over, by an organizer with no stak
     (league, admin) = (set_up_four_crews(), signed_in("admin"))
     (ann, (_, id)) = (league.ravens.captain, league.play_spring_cup())
     owls_win_id = copy match_ids(id)[2]
-    admin.send(Server.scheduling.reopen(summary_seen(admin, owls_win_id)))
+    admin.send(reopening(owls_win_id))
     reason = "It can't be closed until every match is over. Still open: Owls v Ravens, 2027-03-16 09:00 UTC."
     expect refusal(admin, closing(id)) == reason
     tab = admin.open_tab("/seasons/{id}")
@@ -158,7 +151,7 @@ test "a closed season stays as it was, whatever is renamed, reopened or started"
     admin.send(closing(id))
     at_closing = admin.send(Server.season_boards.show(id))
     for match_id in match_ids(id) {
-      expect refusal(admin, Server.scheduling.reopen(summary_seen(admin, match_id))) == is_closed
+      expect refusal(admin, reopening(match_id)) == is_closed
       expect not admin.send(Server.boards.show(match_id)).may_reopen
     }
 
@@ -177,7 +170,7 @@ test "a closed season stays as it was, whatever is renamed, reopened or started"
     expect table_on(tab) == ["1 Foxes 0–0 0", "1 Hounds 0–0 0", "1 Owls 0–0 0", "1 Ravens 0–0 0"]
     expect admin.send(Server.athletes.ranking()) == ranking
 
-    admin.send(Server.scheduling.reopen(summary_seen(admin, friendly_id)))
+    admin.send(reopening(friendly_id))
     admin.send(Server.seasons.cancel(next_id))
     kill()
     start([])
@@ -214,10 +207,7 @@ test "if no match counted, there's no champion" with test_tabs {
     (league, admin) = (set_up_four_crews(), signed_in("admin"))
     id = start_season(spring_cup(league.ids(), []))
     expect refusal(admin, closing(id)).ends_with("2027-03-02 09:00 UTC, and 5 more.")
-    for match_id in match_ids(id) {
-      admin.send(Server.scheduling.call_off(summary_seen(admin, match_id)))
-    }
-
+    for match_id in match_ids(id) { admin.send(calling_off(match_id)) }
     admin.send(closing(id))
     expect league.rex.open_tab("/seasons/{id}")
       .is_visible("No match counted, so there's no champion.")
@@ -229,7 +219,7 @@ test "a season isn't closed from a screen that missed a corrected result" {
     (league, admin) = (set_up_four_crews(), signed_in("admin"))
     (_, id) = league.play_spring_cup()
     (stale, match_id) = (closing(id), copy match_ids(id)[2])
-    admin.send(Server.scheduling.reopen(summary_seen(admin, match_id)))
+    admin.send(reopening(match_id))
     league.rex.send(Server.refereeing.undo(seen_by(league.rex, match_id)))
     play_out(league.rex, match_id, [:home])
     expect refusal(admin, stale)
@@ -241,7 +231,7 @@ test "if a match is reopened as its season is closed, just one of them succeeds"
   play(() => {
     (league, admin) = (set_up_four_crews(), signed_in("admin"))
     (_, id) = league.play_spring_cup()
-    racing = [closing(id), Server.scheduling.reopen(summary_seen(admin, match_ids(id)[0]))]
+    racing = [closing(id), reopening(match_ids(id)[0])]
     statuses =
       simulate(only: [], () => tasks.map_index(2, i => admin.post_call(racing[i]).status()))
     expect statuses.sorted() == [200, 400]

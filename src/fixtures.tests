@@ -1,14 +1,12 @@
-import calls { Seen }
 import test_tabs { BrowserTab, css }
 import server/scenarios
 import ./account { signed_in }
-import ./boards
 import ./helpers {
-  add_bare_crews, FourCrews, match_ids, play_out, set_up_four_crews, spring_cup, start_season,
+  add_bare_crews, calling_off, FourCrews, match_ids, play_out, reopening, set_up_four_crews,
+  spring_cup, start_season,
 }
 import ./main { play }
 import ./people { invited }
-import ./scheduling
 
 with scenarios
 
@@ -19,11 +17,11 @@ fn drop_out(four: FourCrews, crew_count: Int) -> List<Text> {
   var crew_ids = [four.owls.id, four.ravens.id] + add_bare_crews(crew_count - 3)
   crew_ids.insert((crew_count - 1) / 2 * 2, four.wolves.id)  // opposite the Ravens in the draw
   _ = start_season(spring_cup(crew_ids, [four.rex_id], :twice))
-  dropped = admin.send(Server.fixtures.of_crew(four.owls.id))
-  for summary in dropped { admin.send(Server.scheduling.call_off(Seen.of(summary))) }
+  dropped_ids = admin.send(Server.fixtures.of_crew(four.owls.id)).map(it => it.id)
+  for id in dropped_ids { admin.send(calling_off(id)) }
   first = admin.send(Server.fixtures.of_crew(four.ravens.id)).last() else panic("they have matches")
   four.win(first.id, four.ravens, four.wolves, 2)
-  dropped.map(it => it.id)
+  dropped_ids
 }
 
 // The ids of the matches in a section of the screen.
@@ -51,8 +49,7 @@ test "called-off matches have a list of their own, and leave it when they're reo
     expect_the_result_alone(tab, "#results")
     expect dropped_ids.size == 4 and listed_ids(tab, "#called-off") == dropped_ids
 
-    summary = admin.send(Server.boards.show(dropped_ids[0])).summary
-    admin.send(Server.scheduling.reopen(Seen.of(summary)))
+    admin.send(reopening(dropped_ids[0]))
     tab.reload()
     expect listed_ids(tab, "#called-off") == dropped_ids[1..]
     expect listed_ids(tab, "#upcoming").has(dropped_ids[0])

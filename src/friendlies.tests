@@ -1,13 +1,12 @@
 // Plays generated friendlies on the real server, and compares what it sends with a plain model. The
 // model is written from NOTES.md, and uses none of the server's code. It covers what the proofs
 // stop short of: the rows of duels, the scores, the ranking and each athlete's history.
-import calls { Seen }
 import server/scenarios { kill, start, TestClient }
 import ../share/sides { Side, Sides }
 import ./account { signed_in }
 import ./athletes
 import ./boards
-import ./helpers { add_crew, move_to, new_fixture, refusal, seen_by, TestCrew }
+import ./helpers { add_crew, calling_off, move_to, new_fixture, refusal, seen_by, TestCrew }
 import ./main { play }
 import ./people { invited }
 import ./refereeing
@@ -146,7 +145,7 @@ fn League.play_game(self, game: Game, starts_at: Moment, season: [Played]) -> Pl
   expect board.summary.score == Sides { home: played.score(:home), away: played.score(:away) }
   match game.ending {
     :declared => rex.send(Server.refereeing.declare(seen_by(rex, id)))
-    :called_off => admin.send(Server.scheduling.call_off(Seen.of(board.summary)))
+    :called_off => admin.send(calling_off(id))
     :left_open => {}
   }
 

@@ -11,6 +11,7 @@ import ../share/sides { Side }
 import ./account { signed_in }
 import ./boards
 import ./crews { crew_named, Details }
+import ./fixtures { Summary }
 import ./lineups
 import ./people { invited }
 import ./refereeing { Progress }
@@ -126,6 +127,14 @@ pub fn start_season(wanted: NewSeason) -> Text {
 pub fn move_to(organizer: TestClient, id: Str, starts_at: Moment) {
   was = organizer.send(Server.boards.show(id)).plan
   _ = organizer.send(Server.scheduling.replan(id, Edit.of(was, Plan { ..was, starts_at })))
+}
+
+// The calls that call off a match and reopen it, from a screen that shows it as it is now.
+pub fn calling_off(id: Str) -> ExportCall<()> { Server.scheduling.call_off(summary_seen(id)) }
+pub fn reopening(id: Str) -> ExportCall<()> { Server.scheduling.reopen(summary_seen(id)) }
+
+fn summary_seen(id: Str) -> Seen<Summary> {
+  Seen.of(signed_in("admin").send(Server.boards.show(id)).summary)
 }
 
 // The call that seals the crew's athletes who are at these positions in `ids`.

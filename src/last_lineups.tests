@@ -1,12 +1,12 @@
-import calls { Edit, Seen }
+import calls { Edit }
 import test_tabs { BrowserTab, css }
 import server/scenarios { becomes_true, TestClient, wait }
 import ../share/lineup { Terms }
 import ./account { signed_in }
 import ./boards { lineups_seen }
 import ./helpers {
-  add_crew, closing, match_ids, new_fixture, play_out, refusal, seen_by, spring_cup, start_season,
-  TestCrew,
+  add_crew, calling_off, closing, match_ids, new_fixture, play_out, refusal, schedule, seen_by,
+  spring_cup, start_season, TestCrew,
 }
 import ./main { play }
 import ./people { invited }
@@ -64,11 +64,6 @@ fn League.play_opener(self) -> Text {
   @seal_opener(id)
   play_out(@rex, id, [:home, :away, :home])
   id
-}
-
-fn call_off(id: Str) {
-  admin = signed_in("admin")
-  admin.send(Server.scheduling.call_off(Seen.of(admin.send(Server.boards.show(id)).summary)))
 }
 
 fn lineup_page(captain: TestClient, id: Str) -> BrowserTab {
@@ -215,7 +210,7 @@ test "each crew has its own last match, and one with no lineup is passed over" w
     owls.seal(played, [0, 1, 2])
     league.wolves.seal(played, [1, 3, 0])
     play_out(league.rex, played, [:away, :home, :away])
-    call_off(league.schedule(league.wolves, owls, 72h))
+    signed_in("admin").send(calling_off(league.schedule(league.wolves, owls, 72h)))
 
     tab = lineup_page(league.ravens.captain, rematch)
     expect rivals_on(tab) == "Bea 3 Ben 1 Bix Bud 2" and are_marks_from(tab, played)
@@ -235,7 +230,7 @@ test "a lineup that was never revealed is a last lineup only to whoever sealed i
     wait(26h)
     match each(Ending.left_open, Ending.called_off, Ending.walkover) {
       :left_open => {}
-      :called_off => call_off(secret)
+      :called_off => signed_in("admin").send(calling_off(secret))
       :walkover => league.rex.send(Server.refereeing.award_walkover(secret))
     }
 

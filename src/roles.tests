@@ -1,4 +1,4 @@
-import calls { Edit, Seen }
+import calls { Edit }
 import tasks
 import test_tabs { css }
 import server/scenarios { start }
@@ -6,7 +6,7 @@ import ./account { signed_in }
 import ./agenda
 import ./boards { lineups_seen }
 import ./crews { crew_named }
-import ./helpers { promote_as_earlier_release, refusal, schedule, set_up_derby }
+import ./helpers { calling_off, promote_as_earlier_release, refusal, set_up_derby }
 import ./main { play }
 import ./people { id_of, invited }
 import ./scheduling
@@ -85,13 +85,12 @@ test "a former captain may become an organizer, and keeps her stake" {
     derby.ravens.appoint(invited("cy").1)
     admin.send(Server.people.set_role(ann_id, :organizer))
 
-    board = ann.send(Server.boards.show(derby.id))
-    was = board.plan
+    was = ann.send(Server.boards.show(derby.id)).plan
     moved = Edit.of(was, Plan { ..was, starts_at: was.starts_at + 1h })
     refereed = Edit.of(was, Plan { ..was, referee_id: ann_id })
     needs_another = "You have a stake in this match, so another organizer has to do that."
     expect refusal(ann, Server.scheduling.replan(derby.id, moved)) == needs_another
-    expect refusal(ann, Server.scheduling.call_off(Seen.of(board.summary))) == needs_another
+    expect refusal(ann, calling_off(derby.id)) == needs_another
     expect refusal(admin, Server.scheduling.replan(derby.id, refereed))
       == "A captain can't referee their own crew's match."
     for crew in ann.send(Server.crews.list()) {

@@ -2,7 +2,8 @@ import test_tabs { css, open_blank_tab }
 import server/scenarios { wait }
 import ./account { sign_in_by_form, signed_in }
 import ./helpers {
-  new_fixture, play_out, promote_as_earlier_release, refusal, set_up_derby, set_up_revealed_derby,
+  calling_off, new_fixture, play_out, promote_as_earlier_release, refusal, reopening, set_up_derby,
+  set_up_revealed_derby,
 }
 import ./main { play }
 import ./boards
@@ -116,21 +117,20 @@ test "a captain can't get out of a match once they've seen the lineups, even as 
   play(() => {
     (derby, admin) = (set_up_revealed_derby(), signed_in("admin"))
     ann = derby.ravens.captain
-    seen = Seen.of(ann.send(Server.boards.show(derby.id)).summary)
-    expect refusal(ann, Server.scheduling.call_off(seen)) == "Only an organizer can do that."
-    expect refusal(ann, Server.scheduling.reopen(seen)) == "Only an organizer can do that."
+    expect refusal(ann, calling_off(derby.id)) == "Only an organizer can do that."
+    expect refusal(ann, reopening(derby.id)) == "Only an organizer can do that."
 
     // Standing down as captain doesn't help, since she sealed the lineup.
     promote_as_earlier_release(derby.ravens.captain_id)
     derby.ravens.appoint(none)
     expect not ann.send(Server.boards.show(derby.id)).may_rearrange
-    expect refusal(ann, Server.scheduling.call_off(seen)) == needs_another
+    expect refusal(ann, calling_off(derby.id)) == needs_another
     plan = ann.send(Server.boards.show(derby.id)).plan
     sacking = Server.scheduling.replan(derby.id, Edit.of(plan, Plan { ..plan, referee_id: none }))
     expect refusal(ann, sacking) == needs_another
     play_out(derby.rex, derby.id, [:away, :away, :away])
     expect not ann.send(Server.boards.show(derby.id)).may_reopen
-    expect refusal(ann, Server.scheduling.reopen(seen)) == needs_another
+    expect refusal(ann, reopening(derby.id)) == needs_another
   })
 }
 
@@ -143,9 +143,8 @@ test "an organizer who lost by walkover can't stand down as captain to reopen th
     wait(25h)
     derby.rex.send(Server.refereeing.award_walkover(derby.id))
     derby.ravens.appoint_as(ann, none)
-    reopening = Server.scheduling.reopen(Seen.of(ann.send(Server.boards.show(derby.id)).summary))
-    expect refusal(ann, reopening) == needs_another
-    admin.send(reopening)
+    expect refusal(ann, reopening(derby.id)) == needs_another
+    admin.send(reopening(derby.id))
   })
 }
 
@@ -163,14 +162,13 @@ test "an organizer can't dodge a walkover against their crew, or hurry one for i
     promote_as_earlier_release(derby.ravens.captain_id)
     wait(delay)
     board = ann.send(Server.boards.show(derby.id))
-    calling_off = Server.scheduling.call_off(Seen.of(board.summary))
-    expect refusal(ann, calling_off) == needs_another and not board.may_rearrange
+    expect refusal(ann, calling_off(derby.id)) == needs_another and not board.may_rearrange
     was = board.plan
     for plan in [Plan { ..was, starts_at: Clock.now() + 5s }, Plan { ..was, referee_id: none }] {
       expect refusal(ann, Server.scheduling.replan(derby.id, Edit.of(was, plan))) == needs_another
     }
 
-    admin.send(calling_off)
+    admin.send(calling_off(derby.id))
   })
 }
 
@@ -196,9 +194,9 @@ test "a captain who has a friend seal for them can't then referee, until the cre
 test "a match isn't called off from a screen that missed the reveal" {
   play(() => {
     (derby, admin) = (set_up_derby(), signed_in("admin"))
-    seen = Seen.of(admin.send(Server.boards.show(derby.id)).summary)
+    stale = calling_off(derby.id)
     for crew in [derby.ravens, derby.wolves] { crew.seal(derby.id, [0]) }
-    expect admin.send(Server.scheduling.call_off(seen)) fails e and e.code == "changed_elsewhere"
+    expect admin.send(stale) fails e and e.code == "changed_elsewhere"
   })
 }
 
@@ -208,7 +206,8 @@ test "a match is called off from a screen that missed only the end of a wait" {
     _ = admin.send(Server.scheduling.add(new_fixture(derby.wolves, derby.ravens, none)))
     both = admin.send(Server.fixtures.upcoming())
     expect both.map(it => it.is_lineup_due) == [true, false]
-    for summary in both { admin.send(Server.scheduling.call_off(Seen.of(summary))) }
+    from_one_screen = both.map(it => calling_off(it.id))
+    for call in from_one_screen { admin.send(call) }
   })
 }
 

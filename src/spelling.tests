@@ -1,4 +1,4 @@
-import calls { Edit, Seen }
+import calls { Edit }
 import test_tabs { css }
 import unicode
 import server/scenarios
@@ -6,13 +6,12 @@ import ./account { signed_in }
 import ./boards { lineups_seen }
 import ./crews { crew_named }
 import ./helpers {
-  add_bare_crews, add_crew, closing, match_ids, refusal, save_as_earlier_release, schedule,
-  spring_cup, start_season,
+  add_bare_crews, add_crew, calling_off, closing, match_ids, refusal, save_as_earlier_release,
+  schedule, spring_cup, start_season,
 }
 import ./main { play }
 import ./people { invited }
 import ./rosters
-import ./scheduling
 import ./season_boards
 import ./seasons { NewSeason }
 import ./state { Fixture, Name, Round, Season }
@@ -184,10 +183,9 @@ test "two saved seasons whose names read alike both open, and the later can end"
   play(() => {
     (admin, wanted) = (signed_in("admin"), spring_cup(add_bare_crews(2), []))
     first_id = start_season(wanted)
-    summary = admin.send(Server.boards.show(match_ids(first_id)[0])).summary
-    admin.send(Server.scheduling.call_off(Seen.of(summary)))
+    (crew_ids, match_id) = (copy wanted.crew_ids, copy match_ids(first_id)[0])
+    admin.send(calling_off(match_id))
     admin.send(closing(first_id))
-    (crew_ids, match_id) = (copy wanted.crew_ids, copy summary.id)
     save_as_earlier_release((db, tx) => {
       (id, played) = (tx.new_id(), db.fixtures.get(match_id) else panic("it was saved"))
       db.seasons.insert(id, Season { name: "Spring Cup\u{2800}", crew_ids, meetings: :once })

@@ -1,5 +1,5 @@
 // What an organizer may do to the crews and the referee of an open match that they have a stake in.
-import calls { Edit, ExportCall, Seen }
+import calls { Edit, ExportCall }
 import tasks
 import test_tabs { css }
 import server/scenarios { TestClient }
@@ -7,15 +7,14 @@ import ./account { signed_in }
 import ./boards { lineups_seen }
 import ./crews { Details }
 import ./helpers {
-  add_crew, Derby, play_out, promote_as_earlier_release, refusal, schedule, seen_by, set_up_derby,
-  set_up_revealed_derby, TestCrew,
+  add_crew, calling_off, Derby, play_out, promote_as_earlier_release, refusal, reopening, schedule,
+  seen_by, set_up_derby, set_up_revealed_derby, TestCrew,
 }
 import ./main { play }
 import ./people { invited }
 import ./refereeing
 import ./roles { Role }
 import ./rosters
-import ./scheduling
 
 with scenarios
 
@@ -151,12 +150,9 @@ test "a refusal names the earliest match that binds her, which may have been reo
     retiring = Server.rosters.set_retired(wolves.ids[0], true)
     expect refusal(ann, retiring).contains("Wolves v Ravens, 2027-03-01 11:00 UTC")
 
-    for id in [sooner_id, derby.id] {
-      admin.send(Server.scheduling.call_off(Seen.of(admin.send(Server.boards.show(id)).summary)))
-    }
-
+    for id in [sooner_id, derby.id] { admin.send(calling_off(id)) }
     ann.send(retiring)
-    admin.send(Server.scheduling.reopen(Seen.of(admin.send(Server.boards.show(derby.id)).summary)))
+    admin.send(reopening(derby.id))
     expect refusal(ann, Server.rosters.set_retired(wolves.ids[0], false)) == needs_another
   })
 }

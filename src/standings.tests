@@ -1,12 +1,10 @@
-import calls { Seen }
 import test_tabs { BoundingBox, BrowserTab, css }
 import server/scenarios { wait }
 import ./account { signed_in }
 import ./athletes
-import ./boards
 import ./helpers {
-  add_bare_crews, add_crew, closing, match_ids, new_fixture, play_out, schedule, seen_by,
-  set_up_four_crews, set_up_revealed_derby, spring_cup, start_season,
+  add_bare_crews, add_crew, calling_off, closing, match_ids, new_fixture, play_out, schedule,
+  seen_by, set_up_four_crews, set_up_revealed_derby, spring_cup, start_season,
 }
 import ./main { play }
 import ./refereeing
@@ -65,7 +63,7 @@ test "the table counts results and walkovers, and no other match" with scenarios
       id
     })
 
-    admin.send(Server.scheduling.call_off(Seen.of(admin.send(Server.boards.show(ids[0])).summary)))
+    admin.send(calling_off(ids[0]))
 
     tab = rex.open_tab("/crews")
     rows = tab.texts(css("tbody td")).chunks(9).map(cells => cells[..8].join(" "))

@@ -1,14 +1,12 @@
-import calls { Seen }
 import tasks
 import test_tabs { css }
-import server/scenarios { becomes_true, TestClient, wait }
+import server/scenarios { becomes_true, wait }
 import ./account { signed_in }
 import ./agenda
 import ./boards { lineups_seen }
-import ./fixtures { Summary }
 import ./helpers {
-  add_crew, move_to, new_fixture, play_out, refusal, schedule, TestCrew, set_up_derby,
-  set_up_revealed_derby,
+  add_crew, calling_off, move_to, new_fixture, play_out, refusal, reopening, schedule, set_up_derby,
+  set_up_revealed_derby, TestCrew,
 }
 import ./main { play }
 import ./refereeing
@@ -22,10 +20,6 @@ const after_derby =
 fn lineups_due(crew: TestCrew) -> List<Text> {
   duties = crew.captain.send(Server.agenda.mine()).duties
   duties.filter(duty => duty.job == :seal).map(duty => duty.summary.id)
-}
-
-fn summary_seen(client: TestClient, id: Str) -> Seen<Summary> {
-  Seen.of(client.send(Server.boards.show(id)).summary)
 }
 
 test "a captain can't seal ahead, while everyone is still at 1000" {
@@ -48,7 +42,7 @@ test "a captain can't seal ahead, while everyone is still at 1000" {
     ravens.seal(second, [0])
     expect refusal(ann, ravens.sealing(third, [0]))
       .ends_with("Ravens v Owls, 2027-03-08 09:00 UTC.")
-    admin.send(Server.scheduling.call_off(summary_seen(admin, second)))
+    admin.send(calling_off(second))
     ravens.seal(third, [0])
   })
 }
@@ -63,7 +57,7 @@ test "a strong athlete can't be hidden while their result is reopened" {
     wanted.plan.starts_at = Clock.now() + 168h
     id = admin.send(Server.scheduling.add(wanted))
 
-    admin.send(Server.scheduling.reopen(summary_seen(admin, derby.id)))
+    admin.send(reopening(derby.id))
     for order in [[1, 0], [0, 1]] {
       expect refusal(ann, ravens.sealing(id, order)) == after_derby
     }
@@ -106,7 +100,7 @@ test "no walkover is awarded against a crew until its wait ends" {
     expect refusal(derby.rex, awarding)
       == "The other crew can't seal until its earlier match is over: Ravens v Wolves, 2027-03-02 09:00 UTC."
 
-    admin.send(Server.scheduling.call_off(summary_seen(admin, derby.id)))
+    admin.send(calling_off(derby.id))
     expect derby.rex.send(Server.boards.show(id)).referee_job is some(:walkover(:away))
     if each(true, false) { derby.ravens.seal(id, [0]) } else { derby.rex.send(awarding) }
   })
@@ -119,7 +113,7 @@ test "a hidden athlete is refused even if the seal races the reopening of their 
     id = schedule(derby.wolves, derby.ravens, derby.rex_id, 168h)
     racers = [
       (derby.ravens.captain, derby.ravens.sealing(id, [1, 0])),
-      (admin, Server.scheduling.reopen(summary_seen(admin, derby.id))),
+      (admin, reopening(derby.id)),
     ]
 
     replies = simulate(only: [], () => tasks.map(racers, ((who, call)) => who.post_call(call)))
@@ -148,7 +142,7 @@ test "the match page tells everyone which match a crew is waiting for" with test
     expect tab.address() == "/matches/{derby.id}"
       and tab.count(css(".envelope a:not(.button)")) == 0
 
-    admin.send(Server.scheduling.call_off(summary_seen(admin, id)))
+    admin.send(calling_off(id))
     tab.visit("/matches/{id}")
     expect tab.is_visible("No lineup was sealed") and not tab.is_visible(derby_link)
   })
@@ -166,7 +160,7 @@ test "a waiting captain tries out an order, and seals it when the wait ends" wit
     tab.click("Leave out Ada")
     expect tab.is_visible("This order is within the margin.") and tab.is_disabled("Seal lineup")
 
-    admin.send(Server.scheduling.call_off(summary_seen(admin, derby.id)))
+    admin.send(calling_off(derby.id))
     expect becomes_true(15s, () => tab.count(css("#waiting")) == 0)
     tab.click("Seal lineup")
     tab.click("Seal it")
