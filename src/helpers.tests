@@ -33,18 +33,25 @@ pub fn add_crew(name: Str, captain_name: Str, athletes: [Str]) -> TestCrew {
   TestCrew { id, captain, captain_id, ids }
 }
 
-// Has the admin hand the crew to another captain.
-pub fn TestCrew.appoint(self, captain_id: Text?) { @appoint_as(signed_in("admin"), captain_id) }
-
-pub fn TestCrew.rename(self, name: Name) {
-  admin = signed_in("admin")
-  was = admin.send(Server.rosters.of_crew(@id)).crew.details
-  _ = admin.send(Server.crews.update(@id, Edit.of(was, Details { ..was, name })))
+// The call that makes this change to the crew, from a form that shows it as it is now.
+pub fn TestCrew.editing(self, change: fn(edit Details)) -> ExportCall<Details> {
+  was = signed_in("admin").send(Server.rosters.of_crew(@id)).crew.details
+  var details = copy was
+  change(edit details)
+  Server.crews.update(@id, Edit.of(was, details))
 }
 
-pub fn TestCrew.appoint_as(self, organizer: TestClient, captain_id: Text?) {
-  was = organizer.send(Server.rosters.of_crew(@id)).crew.details
-  _ = organizer.send(Server.crews.update(@id, Edit.of(was, Details { ..was, captain_id })))
+pub fn TestCrew.appointing(self, captain_id: Text?) -> ExportCall<Details> {
+  @editing(it => { it.captain_id = captain_id })
+}
+
+// The admin does these two.
+pub fn TestCrew.appoint(self, captain_id: Text?) {
+  _ = signed_in("admin").send(@appointing(captain_id))
+}
+
+pub fn TestCrew.rename(self, name: Name) {
+  _ = signed_in("admin").send(@editing(it => { it.name = name }))
 }
 
 // The Ravens, captained by Ann, are at home to Bo's Wolves in a day's time. It's over three duels,

@@ -22,10 +22,8 @@ const cannot_promote =
 test "neither an organizer nor an admin is appointed captain" {
   play(() => {
     (derby, (olga, olga_id)) = (set_up_derby(), invited("olga", :organizer))
-    was = crew_named("Wolves", derby.wolves.captain_id)
     for id in [olga_id, id_of(olga, "admin")] {
-      takeover = Server.crews.update(derby.wolves.id, Edit.of(was, crew_named("Wolves", id)))
-      expect refusal(olga, takeover) == cannot_captain
+      expect refusal(olga, derby.wolves.appointing(id)) == cannot_captain
       expect refusal(olga, Server.crews.add(crew_named("Owls", id))) == cannot_captain
     }
   })
@@ -93,9 +91,8 @@ test "a former captain may become an organizer, and keeps her stake" {
     expect refusal(ann, calling_off(derby.id)) == needs_another
     expect refusal(admin, Server.scheduling.replan(derby.id, refereed))
       == "A captain can't referee their own crew's match."
-    for crew in ann.send(Server.crews.list()) {
-      takeover = Edit.of(crew.details, crew_named(crew.tag.name, ann_id))
-      expect refusal(ann, Server.crews.update(crew.tag.id, takeover)) == cannot_captain
+    for crew in [derby.ravens, derby.wolves] {
+      expect refusal(ann, crew.appointing(ann_id)) == cannot_captain
     }
   })
 }
@@ -150,8 +147,7 @@ test "someone who is already both keeps what they sealed, and their crew can be 
     ravens.seal(derby.id, [1, 0])
     promote_as_earlier_release(ann_id)
     expect refusal(admin, Server.people.set_role(ann_id, :admin)) == cannot_promote
-    renaming = Edit.of(crew_named("Ravens", ann_id), crew_named("Crows", ann_id))
-    _ = admin.send(Server.crews.update(ravens.id, renaming))
+    _ = admin.send(ravens.editing(it => { it = crew_named("Crows", ann_id) }))
     derby.wolves.seal(derby.id, [0])
     expect lineups_seen(derby.rex, derby.id) == ["Abe Ada", "Bea"]
   })

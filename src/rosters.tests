@@ -184,7 +184,7 @@ test "a captain can't stand down to swap the names in a lineup that an earlier c
     derby.ravens.appoint(olga_id)
     promote_as_earlier_release(olga_id)
     play_out(derby.rex, derby.id, [:home, :home, :home])
-    derby.ravens.appoint_as(olga, none)
+    _ = olga.send(derby.ravens.appointing(none))
     expect refusal(olga, Server.rosters.rename(derby.ravens.ids[0], Edit.of("Ada", "Spare")))
       .starts_with("You have a stake in a match that this crew has sealed for")
   })

@@ -142,7 +142,7 @@ test "an organizer who lost by walkover can't stand down as captain to reopen th
     derby.wolves.seal(derby.id, [0])
     wait(25h)
     derby.rex.send(Server.refereeing.award_walkover(derby.id))
-    derby.ravens.appoint_as(ann, none)
+    _ = ann.send(derby.ravens.appointing(none))
     expect refusal(ann, reopening(derby.id)) == needs_another
     admin.send(reopening(derby.id))
   })

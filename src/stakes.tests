@@ -1,14 +1,13 @@
 // What an organizer may do to the crews and the referee of an open match that they have a stake in.
-import calls { Edit, ExportCall }
+import calls { Edit }
 import tasks
 import test_tabs { css }
 import server/scenarios { TestClient }
 import ./account { signed_in }
 import ./boards { lineups_seen }
-import ./crews { Details }
 import ./helpers {
   add_crew, calling_off, Derby, play_out, promote_as_earlier_release, refusal, reopening, schedule,
-  seen_by, set_up_derby, set_up_revealed_derby, TestCrew,
+  seen_by, set_up_derby, set_up_revealed_derby,
 }
 import ./main { play }
 import ./people { invited }
@@ -29,15 +28,6 @@ fn move_up(derby: Derby, role: Role = :organizer) -> (TestClient, Text) {
   (eve, eve_id)
 }
 
-fn details_of(crew: TestCrew) -> Details {
-  signed_in("admin").send(Server.rosters.of_crew(crew.id)).crew.details
-}
-
-fn appointing(crew: TestCrew, captain_id: Text?) -> ExportCall<Details> {
-  was = details_of(crew)
-  Server.crews.update(crew.id, Edit.of(was, Details { ..was, captain_id }))
-}
-
 fn rosters_of(derby: Derby) -> List<rosters.Roster> {
   [derby.ravens.id, derby.wolves.id].map(id => signed_in("admin").send(Server.rosters.of_crew(id)))
 }
@@ -53,8 +43,8 @@ test "an organizer or admin with a stake can't force a walkover, before or after
     (rosters_before, people_before) = (rosters_of(derby), admin.send(Server.people.list()))
 
     for crew in [ravens, wolves] {
-      expect refusal(ann, appointing(crew, none)) == needs_another
-      expect refusal(ann, appointing(crew, cy_id)) == needs_another
+      expect refusal(ann, crew.appointing(none)) == needs_another
+      expect refusal(ann, crew.appointing(cy_id)) == needs_another
       expect refusal(ann, Server.rosters.add(crew.id, "Axl")) == needs_another
       expect refusal(ann, Server.rosters.set_retired(crew.ids[0], true)) == needs_another
     }
@@ -84,14 +74,14 @@ test "an organizer can't unseat the referee of a match that her old crew is losi
       rex.send(Server.refereeing.record(seen_by(rex, derby.id), :away))
     }
 
-    expect refusal(ann, appointing(derby.ravens, derby.rex_id)) == needs_another
+    expect refusal(ann, derby.ravens.appointing(derby.rex_id)) == needs_another
     expect refusal(ann, Server.people.set_disabled(derby.rex_id, true)) == needs_another
     play_out(rex, derby.id, [])
     score = rex.send(Server.boards.show(derby.id)).summary.score
     expect score?.home == 0 and score?.away == 3
 
     // The match is over.
-    wolves.appoint_as(ann, invited("cy").1)
+    _ = ann.send(wolves.appointing(invited("cy").1))
     ann.send(Server.rosters.set_retired(wolves.ids[0], true))
     ann.send(Server.people.set_disabled(derby.rex_id, true))
   })
@@ -108,10 +98,9 @@ test "a stake takes no other power away, and binds nobody else" {
     _ = eve.send(Server.rosters.add(ravens.id, "Axl"))
     wolves.captain.send(Server.rosters.set_retired(wolves.ids[2], true))
 
-    was = details_of(wolves)
-    _ = ann.send(Server.crews.update(wolves.id, Edit.of(was, Details { ..was, color: :blue })))
+    _ = ann.send(wolves.editing(it => { it.color = :blue }))
     for id in [owls.captain_id, sue_id] { ann.send(Server.people.set_disabled(id, true)) }
-    owls.appoint_as(ann, invited("di").1)
+    _ = ann.send(owls.appointing(invited("di").1))
     _ = ann.send(Server.rosters.add(owls.id, "Cal"))
     _ = ann.send(Server.rosters.rename(owls.ids[0], Edit.of("Cat", "Kat")))
     ann.send(Server.rosters.set_retired(owls.ids[0], true))
@@ -128,7 +117,7 @@ test "someone who is saved as both keeps their own roster, and is bound in all t
     derby = set_up_derby()
     (ravens, wolves, ann) = (derby.ravens, derby.wolves, derby.ravens.captain)
     promote_as_earlier_release(ravens.captain_id, role: each(Role.organizer, Role.admin))
-    for crew in [ravens, wolves] { expect refusal(ann, appointing(crew, none)) == needs_another }
+    for crew in [ravens, wolves] { expect refusal(ann, crew.appointing(none)) == needs_another }
     expect refusal(ann, Server.rosters.set_retired(wolves.ids[0], true)) == needs_another
     for id in [wolves.captain_id, derby.rex_id] {
       expect refusal(ann, Server.people.set_disabled(id, true)) == needs_another
@@ -165,7 +154,7 @@ test "a captain's seal counts, even if an organizer with a stake races to stop i
     _ = move_up(derby)
     racers = [
       wolves.captain.new_call(wolves.sealing(derby.id, [0])),
-      ann.new_call(appointing(wolves, none)),
+      ann.new_call(wolves.appointing(none)),
       ann.new_call(Server.people.set_disabled(wolves.captain_id, true)),
       ann.new_call(Server.rosters.set_retired(wolves.ids[0], true)),
     ]
