@@ -1,13 +1,10 @@
 import test_tabs { css }
 import server/scenarios { wait }
 import ./account { signed_in }
-import ./helpers {
-  Derby, new_fixture, play_out, refusal, reopening, seen_by, set_up_revealed_derby,
-}
+import ./helpers { Derby, play_out, refusal, reopening, schedule, seen_by, set_up_revealed_derby }
 import ./main { play }
 import ./refereeing
 import ./rosters
-import ./scheduling
 
 with scenarios
 
@@ -17,8 +14,7 @@ fn set_up_rematch() -> (Derby, Text) {
   derby = set_up_revealed_derby()
   play_out(derby.rex, derby.id, [:home, :away, :home])
   wait(48h)
-  rematch = new_fixture(derby.wolves, derby.ravens, derby.rex_id)
-  (derby, signed_in("admin").send(Server.scheduling.add(rematch)))
+  (derby, schedule(derby.wolves, derby.ravens, derby.rex_id, 24h))
 }
 
 // Bea upsets Ada for 22 points, and Ali beats Ben, an equal, for 20. Amy and Bud don't duel.
@@ -99,9 +95,7 @@ test "the ratings, a roster and an athlete's history follow the results" with te
 test "results count in the order of their starts, and not of their scheduling or declaring" {
   play(() => {
     derby = set_up_revealed_derby()
-    var wanted = new_fixture(derby.ravens, derby.wolves, derby.rex_id)
-    wanted.plan.starts_at = Clock.now() + 1h
-    sooner_id = signed_in("admin").send(Server.scheduling.add(wanted))
+    sooner_id = schedule(derby.ravens, derby.wolves, derby.rex_id, 1h)
     for crew in [derby.ravens, derby.wolves] { crew.seal(sooner_id, [0, 1, 2]) }
     play_out(derby.rex, derby.id, [:home, :home, :home])
     play_out(derby.rex, sooner_id, [:away, :home, :home])

@@ -54,30 +54,40 @@ pub fn TestCrew.rename(self, name: Name) {
   _ = signed_in("admin").send(@editing(it => { it.name = name }))
 }
 
-// The Ravens, captained by Ann, are at home to Bo's Wolves in a day's time. It's over three duels,
-// with a margin of 30, and Rex is the referee.
+pub fn add_ravens() -> TestCrew {
+  add_crew("Ravens", "ann", ["Ada", "Abe", "Ali", "Amy", "Art"])
+}
+
+pub fn add_wolves() -> TestCrew { add_crew("Wolves", "bo", ["Bea", "Ben", "Bix", "Bud"]) }
+
+const usual_terms = Terms { spots: 3, margin: 30 }
+
+// The Ravens, captained by Ann, are at home to Bo's Wolves in a day's time, and Rex is the referee.
 pub data Derby { id: Text, ravens: TestCrew, wolves: TestCrew, rex: TestClient, rex_id: Text }
 
-pub fn set_up_derby() -> Derby {
-  ravens = add_crew("Ravens", "ann", ["Ada", "Abe", "Ali", "Amy", "Art"])
-  wolves = add_crew("Wolves", "bo", ["Bea", "Ben", "Bix", "Bud"])
-  (rex, rex_id) = invited("rex")
-  id = signed_in("admin").send(Server.scheduling.add(new_fixture(ravens, wolves, rex_id)))
-  Derby { id, ravens, wolves, rex, rex_id }
+pub fn set_up_derby(terms: Terms = usual_terms) -> Derby {
+  (ravens, wolves, (rex, rex_id)) = (add_ravens(), add_wolves(), invited("rex"))
+  Derby { id: schedule(ravens, wolves, rex_id, 24h, terms: terms), ravens, wolves, rex, rex_id }
 }
 
 pub fn new_fixture(home: TestCrew, away: TestCrew, referee_id: Text?) -> NewFixture {
   NewFixture {
     home_id: home.id,
     away_id: away.id,
-    terms: Terms { spots: 3, margin: 30 },
+    terms: usual_terms,
     plan: Plan { starts_at: Clock.now() + 24h, venue: "The Meadows", referee_id },
   }
 }
 
 // Has the admin schedule a match that starts after `delay`, and returns its id.
-pub fn schedule(home: TestCrew, away: TestCrew, referee_id: Text?, delay: Duration) -> Text {
-  var wanted = new_fixture(home, away, referee_id)
+pub fn schedule(
+  home: TestCrew,
+  away: TestCrew,
+  referee_id: Text?,
+  delay: Duration,
+  terms: Terms = usual_terms,
+) -> Text {
+  var wanted = NewFixture { ..new_fixture(home, away, referee_id), terms }
   wanted.plan.starts_at = Clock.now() + delay
   signed_in("admin").send(Server.scheduling.add(wanted))
 }

@@ -5,65 +5,41 @@ import ../share/lineup { Terms }
 import ./account { signed_in }
 import ./boards { lineups_seen }
 import ./helpers {
-  add_crew, calling_off, closing, match_ids, new_fixture, play_out, refusal, schedule, seen_by,
-  spring_cup, start_season, TestCrew,
+  add_crew, add_ravens, add_wolves, calling_off, closing, Derby, match_ids, play_out, refusal,
+  schedule, seen_by, set_up_derby, spring_cup, start_season,
 }
 import ./main { play }
 import ./people { invited }
 import ./refereeing
 import ./rosters
-import ./scheduling
 import ./seasons { NewSeason }
 
 with scenarios
 
-const usual_terms = Terms { spots: 3, margin: 50 }
-
-// Ann captains the Ravens, and Bo the Wolves.
-data League { ravens: TestCrew, wolves: TestCrew, rex: TestClient, rex_id: Text }
-
-fn set_up_league() -> League {
-  (rex, rex_id) = invited("rex")
-  League {
-    ravens: add_crew("Ravens", "ann", ["Ada", "Abe", "Ali", "Amy", "Art"]),
-    wolves: add_crew("Wolves", "bo", ["Bea", "Ben", "Bix", "Bud"]),
-    rex,
-    rex_id,
-  }
-}
-
-fn League.schedule(
-  self,
-  home: TestCrew,
-  away: TestCrew,
-  delay: Duration,
-  terms: Terms = usual_terms,
-) -> Text {
-  var wanted = new_fixture(home, away, @rex_id)
-  wanted.terms = terms
-  wanted.plan.starts_at = Clock.now() + delay
-  signed_in("admin").send(Server.scheduling.add(wanted))
-}
-
-fn League.schedule_opener(self) -> Text { @schedule(@ravens, @wolves, 24h) }
+// The derby is the opener, and these tests look at the lineup page of a rematch.
+const wide_terms = Terms { spots: 3, margin: 50 }
 
 // The crews swap ends, so a lineup that was looked up by its side would be the wrong one.
-fn League.schedule_rematch(self, terms: Terms = usual_terms) -> Text {
-  @schedule(@wolves, @ravens, 168h, terms: terms)
+fn schedule_rematch(derby: Derby, terms: Terms = wide_terms) -> Text {
+  schedule(derby.wolves, derby.ravens, derby.rex_id, 168h, terms: terms)
 }
 
 // The lineups are Amy, Ada, Abe and Art, and Bix, Bea, Ben and Bud.
-fn League.seal_opener(self, id: Str) {
-  @ravens.seal(id, [3, 0, 1, 4])
-  @wolves.seal(id, [2, 0, 1, 3])
+fn seal_opener(derby: Derby) {
+  derby.ravens.seal(derby.id, [3, 0, 1, 4])
+  derby.wolves.seal(derby.id, [2, 0, 1, 3])
 }
 
-// Amy, Bea and Abe win. Returns the match's id.
-fn League.play_opener(self) -> Text {
-  id = @schedule_opener()
-  @seal_opener(id)
-  play_out(@rex, id, [:home, :away, :home])
-  id
+// Amy, Bea and Abe win.
+fn play_opener(derby: Derby) {
+  seal_opener(derby)
+  play_out(derby.rex, derby.id, [:home, :away, :home])
+}
+
+fn set_up_played_derby() -> Derby {
+  derby = set_up_derby(terms: wide_terms)
+  play_opener(derby)
+  derby
 }
 
 fn lineup_page(captain: TestClient, id: Str) -> BrowserTab {
@@ -91,20 +67,21 @@ const openers_draft = "1 Amy 1020, 2 Ada 980, 3 Abe 1020, R1 Art 1000"
 
 test "a crew's first match has no earlier lineup" with test_tabs {
   play(() => {
-    league = set_up_league()
-    tab = lineup_page(league.ravens.captain, league.schedule_opener())
+    derby = set_up_derby(terms: wide_terms)
+    tab = lineup_page(derby.ravens.captain, derby.id)
     expect tab.texts(css(".source")) == ["No earlier lineup", "No earlier lineup"]
     expect not tab.is_visible("Use last lineup") and rivals_on(tab) == "Bea Ben Bix Bud"
   })
 }
 
-fn League.reuse_and_seal(self, captain: TestClient, opener: Str, rematch: Str) {
+fn reuse_and_seal(derby: Derby, captain: TestClient) {
+  rematch = schedule_rematch(derby)
   tab = lineup_page(captain, rematch)
   expect draft_on(tab) == "1 Abe 1020, 2 Amy 1020, 3 Ali 1000, R1 Art 1000, R2 Ada 980"
   link = "Ravens v Wolves · Mar 2, 2027, 9:00 AM"
   expect tab.texts(css(".source"))
     == ["Your last lineup: {link}", "Places in their last lineup: {link}"]
-  expect is_own_from(tab, opener) and are_marks_from(tab, opener)
+  expect is_own_from(tab, derby.id) and are_marks_from(tab, derby.id)
   expect rivals_on(tab) == openers_marks
   tab.click("Use last lineup")
   expect draft_on(tab) == openers_draft and tab.texts(css("#left-out li div")) == ["Ali"]
@@ -118,30 +95,30 @@ fn League.reuse_and_seal(self, captain: TestClient, opener: Str, rematch: Str) {
 test "the button brings back the last order, which is sealed only once it's confirmed"
     with test_tabs {
   play(() => {
-    league = set_up_league()
-    league.reuse_and_seal(league.ravens.captain, league.play_opener(), league.schedule_rematch())
+    derby = set_up_played_derby()
+    reuse_and_seal(derby, derby.ravens.captain)
   })
 }
 
 test "a last lineup outlasts its season and its captain" with test_tabs {
   play(() => {
-    (league, (eve, eve_id)) = (set_up_league(), invited("eve"))
-    cup = spring_cup([league.wolves.id, league.ravens.id], [league.rex_id])  // Ravens at home
-    season_id = start_season(NewSeason { ..cup, terms: usual_terms })
-    opener = copy match_ids(season_id)[0]
-    league.seal_opener(opener)
-    play_out(league.rex, opener, [:home, :away, :home])
+    (ravens, wolves) = (add_ravens(), add_wolves())
+    ((rex, rex_id), (eve, eve_id)) = (invited("rex"), invited("eve"))
+    cup = spring_cup([wolves.id, ravens.id], [rex_id])  // Ravens at home
+    season_id = start_season(NewSeason { ..cup, terms: wide_terms })
+    derby = Derby { id: match_ids(season_id)[0], ravens, wolves, rex, rex_id }
+    play_opener(derby)
     signed_in("admin").send(closing(season_id))
-    league.ravens.appoint(eve_id)
-    league.reuse_and_seal(eve, opener, league.schedule_rematch())
+    derby.ravens.appoint(eve_id)
+    reuse_and_seal(derby, eve)
   })
 }
 
 test "this match's terms apply, and an order that breaks its margin isn't repaired" with test_tabs {
   play(() => {
-    league = set_up_league()
-    (ravens, _) = (league.ravens, league.play_opener())
-    rematch = league.schedule_rematch(terms: Terms { spots: 4, margin: 30 })
+    derby = set_up_played_derby()
+    ravens = derby.ravens
+    rematch = schedule_rematch(derby, terms: Terms { spots: 4, margin: 30 })
     tab = lineup_page(ravens.captain, rematch)
     tab.click("Use last lineup")
     expect draft_on(tab) == "1 Amy 1020, 2 Ada 980, 3 Abe 1020, 4 Art 1000"
@@ -157,14 +134,14 @@ test "this match's terms apply, and an order that breaks its margin isn't repair
 
 test "whoever has retired is left out and named, and the rest have today's names" with test_tabs {
   play(() => {
-    league = set_up_league()
-    (ravens, wolves, _) = (league.ravens, league.wolves, league.play_opener())
+    derby = set_up_played_derby()
+    (ravens, wolves) = (derby.ravens, derby.wolves)
     for crew in [ravens, wolves] {
       crew.captain.send(Server.rosters.set_retired(crew.ids[0], true))
     }
 
     _ = signed_in("admin").send(Server.rosters.rename(ravens.ids[4], Edit.of("Art", "Arthur")))
-    tab = lineup_page(ravens.captain, league.schedule_rematch())
+    tab = lineup_page(ravens.captain, schedule_rematch(derby))
     tab.click("Use last lineup")
     expect draft_on(tab) == "1 Amy 1020, 2 Abe 1020, 3 Arthur 1000"
     expect tab.is_visible("Ada has retired, and is left out.")
@@ -188,12 +165,11 @@ test "whoever has retired is left out and named, and the rest have today's names
 
 test "a waiting captain gets the lineups as they were sealed, whoever was absent" with test_tabs {
   play(() => {
-    league = set_up_league()
-    opener = league.schedule_opener()
-    league.seal_opener(opener)
-    league.rex.send(Server.refereeing.set_absent(opener, league.wolves.ids[2], true))
-    league.rex.send(Server.refereeing.record(seen_by(league.rex, opener), :home))
-    tab = lineup_page(league.ravens.captain, league.schedule_rematch())
+    derby = set_up_derby(terms: wide_terms)
+    seal_opener(derby)
+    derby.rex.send(Server.refereeing.set_absent(derby.id, derby.wolves.ids[2], true))
+    derby.rex.send(Server.refereeing.record(seen_by(derby.rex, derby.id), :home))
+    tab = lineup_page(derby.ravens.captain, schedule_rematch(derby))
     expect tab.has_text(css("#waiting"), "Your crew is waiting for Ravens v Wolves")
     expect rivals_on(tab) == "Bea 2 Ben 3 Bix 1 Bud R1"
     tab.click("Use last lineup")
@@ -204,18 +180,18 @@ test "a waiting captain gets the lineups as they were sealed, whoever was absent
 
 test "each crew has its own last match, and one with no lineup is passed over" with test_tabs {
   play(() => {
-    (league, owls) = (set_up_league(), add_crew("Owls", "cy", ["Cat", "Cal", "Col"]))
-    (opener, rematch) = (league.play_opener(), league.schedule_rematch())
-    played = league.schedule(owls, league.wolves, 48h)
+    (derby, owls) = (set_up_played_derby(), add_crew("Owls", "cy", ["Cat", "Cal", "Col"]))
+    rematch = schedule_rematch(derby)
+    played = schedule(owls, derby.wolves, derby.rex_id, 48h, terms: wide_terms)
     owls.seal(played, [0, 1, 2])
-    league.wolves.seal(played, [1, 3, 0])
-    play_out(league.rex, played, [:away, :home, :away])
-    signed_in("admin").send(calling_off(league.schedule(league.wolves, owls, 72h)))
+    derby.wolves.seal(played, [1, 3, 0])
+    play_out(derby.rex, played, [:away, :home, :away])
+    signed_in("admin").send(calling_off(schedule(derby.wolves, owls, derby.rex_id, 72h)))
 
-    tab = lineup_page(league.ravens.captain, rematch)
+    tab = lineup_page(derby.ravens.captain, rematch)
     expect rivals_on(tab) == "Bea 3 Ben 1 Bix Bud 2" and are_marks_from(tab, played)
     tab.click("Use last lineup")
-    expect draft_on(tab) == openers_draft and is_own_from(tab, opener)
+    expect draft_on(tab) == openers_draft and is_own_from(tab, derby.id)
   })
 }
 
@@ -223,19 +199,19 @@ type Ending = left_open | called_off | walkover
 
 test "a lineup that was never revealed is a last lineup only to whoever sealed it" with test_tabs {
   play(() => {
-    (league, owls) = (set_up_league(), add_crew("Owls", "cy", ["Cat"]))
-    (wolves, opener, rematch) = (league.wolves, league.play_opener(), league.schedule_rematch())
-    secret = league.schedule(wolves, owls, 25h)
+    (derby, owls) = (set_up_played_derby(), add_crew("Owls", "cy", ["Cat"]))
+    (wolves, rematch) = (derby.wolves, schedule_rematch(derby))
+    secret = schedule(wolves, owls, derby.rex_id, 25h, terms: wide_terms)
     wolves.seal(secret, [1, 3])
     wait(26h)
     match each(Ending.left_open, Ending.called_off, Ending.walkover) {
       :left_open => {}
       :called_off => signed_in("admin").send(calling_off(secret))
-      :walkover => league.rex.send(Server.refereeing.award_walkover(secret))
+      :walkover => derby.rex.send(Server.refereeing.award_walkover(secret))
     }
 
-    anns = lineup_page(league.ravens.captain, rematch)
-    expect rivals_on(anns) == openers_marks and are_marks_from(anns, opener)
+    anns = lineup_page(derby.ravens.captain, rematch)
+    expect rivals_on(anns) == openers_marks and are_marks_from(anns, derby.id)
 
     bos = lineup_page(wolves.captain, rematch)
     bos.click("Use last lineup")
@@ -246,17 +222,16 @@ test "a lineup that was never revealed is a last lineup only to whoever sealed i
     eves = lineup_page(eve, rematch)
     eves.click("Use last lineup")
     expect draft_on(eves) == "1 Bix 980, 2 Bea 1020, 3 Ben 980, R1 Bud 1000"
-    expect is_own_from(eves, opener)
+    expect is_own_from(eves, derby.id)
   })
 }
 
 test "an open page follows a reveal, and leaves the draft alone" with test_tabs {
   play(() => {
-    league = set_up_league()
-    opener = league.schedule_opener()
-    tab = lineup_page(league.ravens.captain, league.schedule_rematch())
+    derby = set_up_derby(terms: wide_terms)
+    tab = lineup_page(derby.ravens.captain, schedule_rematch(derby))
     tab.click("Leave out Amy")
-    league.seal_opener(opener)
+    seal_opener(derby)
     expect becomes_true(15s, () => rivals_on(tab) == "Bea 2 Ben 3 Bix 1 Bud R1")
     expect tab.texts(css(".pick strong")) == ["Abe", "Ada", "Ali", "Art"]
     tab.click("Use last lineup")

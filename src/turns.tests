@@ -1,6 +1,7 @@
 import tasks
 import test_tabs { css }
 import server/scenarios { becomes_true, wait }
+import ../share/lineup { Terms }
 import ./account { signed_in }
 import ./agenda
 import ./boards { lineups_seen }
@@ -52,10 +53,7 @@ test "a strong athlete can't be hidden while their result is reopened" {
     (derby, admin) = (set_up_revealed_derby(), signed_in("admin"))
     (ravens, ann) = (derby.ravens, derby.ravens.captain)
     play_out(derby.rex, derby.id, [:home, :away, :home])
-    var wanted = new_fixture(derby.wolves, ravens, derby.rex_id)
-    wanted.terms.margin = 10
-    wanted.plan.starts_at = Clock.now() + 168h
-    id = admin.send(Server.scheduling.add(wanted))
+    id = schedule(derby.wolves, ravens, derby.rex_id, 168h, terms: Terms { spots: 3, margin: 10 })
 
     admin.send(reopening(derby.id))
     for order in [[1, 0], [0, 1]] {
