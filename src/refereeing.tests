@@ -102,16 +102,6 @@ test "a duel is recorded once, even if the server crashes or its disk fails" {
   })
 }
 
-test "a referee who is made a captain can't go on" {
-  play(() => {
-    derby = set_up_revealed_derby()
-    seen = seen_by(derby.rex, derby.id)
-    derby.wolves.appoint(derby.rex_id)
-    expect refusal(derby.rex, Server.refereeing.record(seen, :away))
-      == "You have a stake in this match. Ask an organizer for another referee."
-  })
-}
-
 test "a walkover waits for the start, and then shuts out the late captain" {
   play(() => {
     derby = set_up_derby()

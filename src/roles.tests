@@ -1,4 +1,3 @@
-import calls { Edit }
 import tasks
 import test_tabs { css }
 import server/scenarios { start }
@@ -6,15 +5,14 @@ import ./account { signed_in }
 import ./agenda
 import ./boards { lineups_seen }
 import ./crews { crew_named }
-import ./helpers { calling_off, promote_as_earlier_release, refusal, set_up_derby }
+import ./helpers { promote_as_earlier_release, refusal, set_up_derby }
 import ./main { play }
 import ./people { id_of, invited }
 import ./scheduling
-import ./state { Plan }
 
 with scenarios
 
-const cannot_captain = "An organizer or an admin can't be a captain. Choose a member."
+pub const cannot_captain = "An organizer or an admin can't be a captain. Choose a member."
 
 const cannot_promote =
   "They captain Ravens, and a captain can't be an organizer or an admin. Replace them there first."
@@ -72,28 +70,6 @@ test "when an appointment races a promotion, just one of them counts" {
 
     replies = simulate(only: [], () => tasks.map(racers, call => call.send()))
     expect replies.map(reply => reply.status()).sorted() == [200, 400]
-  })
-}
-
-test "a former captain may become an organizer, and keeps her stake" {
-  play(() => {
-    (derby, admin) = (set_up_derby(), signed_in("admin"))
-    (ann, ann_id) = (derby.ravens.captain, derby.ravens.captain_id)
-    derby.wolves.seal(derby.id, [0])
-    derby.ravens.appoint(invited("cy").1)
-    admin.send(Server.people.set_role(ann_id, :organizer))
-
-    was = ann.send(Server.boards.show(derby.id)).plan
-    moved = Edit.of(was, Plan { ..was, starts_at: was.starts_at + 1h })
-    refereed = Edit.of(was, Plan { ..was, referee_id: ann_id })
-    needs_another = "You have a stake in this match, so another organizer has to do that."
-    expect refusal(ann, Server.scheduling.replan(derby.id, moved)) == needs_another
-    expect refusal(ann, calling_off(derby.id)) == needs_another
-    expect refusal(admin, Server.scheduling.replan(derby.id, refereed))
-      == "A captain can't referee their own crew's match."
-    for crew in [derby.ravens, derby.wolves] {
-      expect refusal(ann, crew.appointing(ann_id)) == cannot_captain
-    }
   })
 }
 

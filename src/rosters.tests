@@ -3,10 +3,7 @@ import test_tabs { css }
 import server/saved_state
 import server/scenarios { wait }
 import ./account { signed_in }
-import ./helpers {
-  add_crew, Derby, new_fixture, play_out, promote_as_earlier_release, refusal,
-  save_as_earlier_release, set_up_derby, set_up_revealed_derby,
-}
+import ./helpers { add_crew, Derby, refusal, save_as_earlier_release, set_up_derby }
 import ./crews { crew_named }
 import ./main { play }
 import ./people { invited }
@@ -127,66 +124,6 @@ test "a rival captain can read a roster, but not change it" with test_tabs {
     expect refusal(bo, Server.rosters.add(ravens.id, "Mole")) == reason
     expect refusal(bo, Server.rosters.rename(ravens.ids[0], Edit.of("Ada", "Mole"))) == reason
     expect refusal(bo, Server.rosters.set_retired(ravens.ids[0], true)) == reason
-  })
-}
-
-test "a captain can't change a sealed lineup by renaming its athletes" {
-  play(() => {
-    derby = set_up_derby()
-    (ravens, admin) = (derby.ravens, signed_in("admin"))
-    ravens.seal(derby.id, [0])
-    wait(1m)
-    newcomer_id = ravens.captain.send(Server.rosters.add(ravens.id, "Axl"))
-    expect ravens.captain.send(Server.rosters.of_crew(ravens.id)).renamable_ids == [newcomer_id]
-    _ = ravens.captain.send(Server.rosters.rename(newcomer_id, Edit.of("Axl", "Axel")))
-
-    // Abe wasn't picked, and the refusal mustn't show that.
-    renaming = Server.rosters.rename(ravens.ids[1], Edit.of("Abe", "Abraham"))
-    reason = "Your crew has sealed a lineup since Abe joined, so ask a neutral organizer to correct the name."
-    expect refusal(ravens.captain, renaming) == reason
-    promote_as_earlier_release(ravens.captain_id)
-    expect refusal(ravens.captain, renaming) == reason
-    expect admin.send(renaming) == "Abraham"
-  })
-}
-
-test "an organizer with a stake renames nobody in either crew, even after standing down" {
-  play(() => {
-    (derby, admin) = (set_up_revealed_derby(), signed_in("admin"))
-    (ravens, wolves, ann) = (derby.ravens, derby.wolves, derby.ravens.captain)
-    play_out(derby.rex, derby.id, [:home, :home, :home])  // stakes.tests has an open match.
-    promote_as_earlier_release(ravens.captain_id)
-    has_stake = "You have a stake in a match that this crew has sealed for since"
-    ask = "joined, so ask a neutral organizer to correct the name."
-    renaming_bea = Server.rosters.rename(wolves.ids[0], Edit.of("Bea", "Spare"))
-    expect refusal(ann, renaming_bea) == "{has_stake} Bea {ask}"
-
-    ravens.appoint(none)
-    expect refusal(ann, renaming_bea) == "{has_stake} Bea {ask}"
-    expect refusal(ann, Server.rosters.rename(ravens.ids[0], Edit.of("Ada", "Spare")))
-      == "{has_stake} Ada {ask}"
-    for crew in [ravens, wolves] {
-      expect ann.send(Server.rosters.of_crew(crew.id)).renamable_ids.is_empty()
-      expect admin.send(Server.rosters.of_crew(crew.id)).renamable_ids.sorted() == crew.ids.sorted()
-      expect derby.rex.send(Server.rosters.of_crew(crew.id)).renamable_ids.is_empty()
-    }
-
-    // She has no stake in what the Apes have sealed.
-    apes = add_crew("Apes", "cy", ["Cat"])
-    apes.seal(admin.send(Server.scheduling.add(new_fixture(apes, wolves, none))), [0])
-    expect ann.send(Server.rosters.rename(apes.ids[0], Edit.of("Cat", "Kat"))) == "Kat"
-  })
-}
-
-test "a captain can't stand down to swap the names in a lineup that an earlier captain sealed" {
-  play(() => {
-    (derby, (olga, olga_id)) = (set_up_revealed_derby(), invited("olga"))
-    derby.ravens.appoint(olga_id)
-    promote_as_earlier_release(olga_id)
-    play_out(derby.rex, derby.id, [:home, :home, :home])
-    _ = olga.send(derby.ravens.appointing(none))
-    expect refusal(olga, Server.rosters.rename(derby.ravens.ids[0], Edit.of("Ada", "Spare")))
-      .starts_with("You have a stake in a match that this crew has sealed for")
   })
 }
 

@@ -1,10 +1,7 @@
 import test_tabs { css, open_blank_tab }
 import server/scenarios { wait }
 import ./account { sign_in_by_form, signed_in }
-import ./helpers {
-  calling_off, new_fixture, play_out, promote_as_earlier_release, refusal, reopening, set_up_derby,
-  set_up_revealed_derby,
-}
+import ./helpers { calling_off, new_fixture, play_out, refusal, set_up_derby }
 import ./main { play }
 import ./boards
 import ./fixtures
@@ -12,8 +9,6 @@ import ./people { invited }
 import ./refereeing
 
 with scenarios
-
-const needs_another = "You have a stake in this match, so another organizer has to do that."
 
 test "a match needs two crews, a time to come and a neutral referee" {
   play(() => {
@@ -110,84 +105,6 @@ test "an organizer moves a match, calls it off and reopens it, and its secret ke
     tab.click("Reopen")
     tab.click("Reopen it")
     derby.wolves.seal(derby.id, [0])
-  })
-}
-
-test "a captain can't get out of a match once they've seen the lineups, even as an organizer" {
-  play(() => {
-    (derby, admin) = (set_up_revealed_derby(), signed_in("admin"))
-    ann = derby.ravens.captain
-    expect refusal(ann, calling_off(derby.id)) == "Only an organizer can do that."
-    expect refusal(ann, reopening(derby.id)) == "Only an organizer can do that."
-
-    // Standing down as captain doesn't help, since she sealed the lineup.
-    promote_as_earlier_release(derby.ravens.captain_id)
-    derby.ravens.appoint(none)
-    expect not ann.send(Server.boards.show(derby.id)).may_rearrange
-    expect refusal(ann, calling_off(derby.id)) == needs_another
-    plan = ann.send(Server.boards.show(derby.id)).plan
-    sacking = Server.scheduling.replan(derby.id, Edit.of(plan, Plan { ..plan, referee_id: none }))
-    expect refusal(ann, sacking) == needs_another
-    play_out(derby.rex, derby.id, [:away, :away, :away])
-    expect not ann.send(Server.boards.show(derby.id)).may_reopen
-    expect refusal(ann, reopening(derby.id)) == needs_another
-  })
-}
-
-test "an organizer who lost by walkover can't stand down as captain to reopen the match" {
-  play(() => {
-    (derby, admin) = (set_up_derby(), signed_in("admin"))
-    ann = derby.ravens.captain
-    promote_as_earlier_release(derby.ravens.captain_id)
-    derby.wolves.seal(derby.id, [0])
-    wait(25h)
-    derby.rex.send(Server.refereeing.award_walkover(derby.id))
-    _ = ann.send(derby.ravens.appointing(none))
-    expect refusal(ann, reopening(derby.id)) == needs_another
-    admin.send(reopening(derby.id))
-  })
-}
-
-test "an organizer can't dodge a walkover against their crew, or hurry one for it" {
-  play(() => {
-    (derby, admin) = (set_up_derby(), signed_in("admin"))
-    ann = derby.ravens.captain
-    promote_as_earlier_release(derby.ravens.captain_id)
-    expect ann.send(Server.boards.show(derby.id)).may_rearrange
-
-    // Either she misses the start, or she seals first and wants the Wolves to miss it.
-    (sealer, delay) = each((derby.wolves, 25h), (derby.ravens, 1m))
-    admin.send(Server.people.set_role(derby.ravens.captain_id, :member))
-    sealer.seal(derby.id, [0])
-    promote_as_earlier_release(derby.ravens.captain_id)
-    wait(delay)
-    board = ann.send(Server.boards.show(derby.id))
-    expect refusal(ann, calling_off(derby.id)) == needs_another and not board.may_rearrange
-    was = board.plan
-    for plan in [Plan { ..was, starts_at: Clock.now() + 5s }, Plan { ..was, referee_id: none }] {
-      expect refusal(ann, Server.scheduling.replan(derby.id, Edit.of(was, plan))) == needs_another
-    }
-
-    admin.send(calling_off(derby.id))
-  })
-}
-
-test "a captain who has a friend seal for them can't then referee, until the crew's next match" {
-  play(() => {
-    (derby, admin, (cy, cy_id)) = (set_up_derby(), signed_in("admin"), invited("cy"))
-    (ravens, ann, ann_id) = (derby.ravens, derby.ravens.captain, derby.ravens.captain_id)
-    promote_as_earlier_release(ravens.captain_id)
-    ravens.appoint(cy_id)
-    cy.send(ravens.sealing(derby.id, [0]))
-    derby.wolves.seal(derby.id, [0])
-    plan = ann.send(Server.boards.show(derby.id)).plan
-    takeover =
-      Server.scheduling.replan(derby.id, Edit.of(plan, Plan { ..plan, referee_id: ann_id }))
-    expect refusal(ann, takeover) == needs_another
-    expect refusal(admin, takeover) == "A captain can't referee their own crew's match."
-
-    next_id = admin.send(Server.scheduling.add(new_fixture(derby.wolves, ravens, ann_id)))
-    expect ann.send(Server.boards.show(next_id)).referee_job is some(:wait)
   })
 }
 
