@@ -4,7 +4,6 @@ import server/saved_state
 import server/scenarios { wait }
 import ./account { signed_in }
 import ./helpers { add_crew, Derby, refusal, save_as_earlier_release, set_up_derby }
-import ./crews { crew_named }
 import ./main { play }
 import ./people { invited }
 import ./scheduling
@@ -45,72 +44,6 @@ test "a name is on a roster once, even after its athlete retires" {
     expect refusal(ann, Server.rosters.add(ravens.id, "Ada"))
       == "Ada is retired from this crew. Bring them back instead."
     _ = add_crew("Wolves", "bo", ["Ada"])
-  })
-}
-
-test "an extra space or an invisible character doesn't make a name another athlete's" {
-  play(() => {
-    ravens = add_crew("Ravens", "ann", ["Al Roy"])
-    for name in ["Al  Roy", "Al\u{a0}Roy", "Al Roy\u{200b}"] {
-      expect refusal(ravens.captain, Server.rosters.add(ravens.id, name))
-        == "Al Roy is already on this roster."
-    }
-  })
-}
-
-// Ways to type a name that a reader can't tell from the plain one, apart from its case.
-table Gap        | typed: Str {
-  plain          | " "
-  double         | "  "
-  tab            | "\t"
-  line_break     | "\r\n"
-  no_break       | "\u{a0}"
-  blank_cell     | "\u{2800}"
-  thin           | "\u{2009}"
-  around_nothing | " \u{200b} "
-}
-
-table Unseen      | typed: Str {
-  nothing         | ""
-  zero_width      | "\u{200b}"
-  joiner          | "\u{200d}"
-  soft_hyphen     | "\u{ad}"
-  word_joiner     | "\u{2060}"
-  variation       | "\u{fe0f}"
-  grapheme_joiner | "\u{34f}"
-  null            | "\u{0}"
-}
-
-data Typing { unseen: [Unseen; 3], gap: Gap, is_padded: Bool, is_lower: Bool, is_composed: Bool }
-
-fn Typing.zoe_roy(self) -> Text {
-  [a, b, c] = @unseen
-  padding = if @is_padded { @gap.typed } else { "" }
-  z = if @is_lower { "z" } else { "Z" }
-  e = if @is_composed { "\u{eb}{b.typed}" } else { "e{b.typed}\u{308}" }
-  "{a.typed}{padding}{z}o{e}{@gap.typed}Roy{padding}{c.typed}"
-}
-
-test "no two crews or teammates read alike, however their names are typed" (
-  first: Typing,
-  second: Typing,
-) {
-  play(() => {
-    (taken, again, admin) = (first.zoe_roy(), second.zoe_roy(), signed_in("admin"))
-    crew_id = admin.send(Server.crews.add(crew_named(taken)))
-    _ = admin.send(Server.rosters.add(crew_id, taken))
-
-    // A name that reads differently is still free.
-    other = crew_named("ZoëRoy")
-    other_crew_id = admin.send(Server.crews.add(other))
-    other_id = admin.send(Server.rosters.add(crew_id, "Zoe Roy"))
-
-    (on_roster, in_league) = ("{taken} is already on this roster.", "Another crew has that name.")
-    expect refusal(admin, Server.rosters.add(crew_id, again)) == on_roster
-    expect refusal(admin, Server.rosters.rename(other_id, Edit.of("Zoe Roy", again))) == on_roster
-    expect refusal(admin, Server.crews.add(crew_named(again))) == in_league
-    expect refusal(admin, Server.crews.update(other_crew_id, Edit.of(other, crew_named(again))))
-      == in_league
   })
 }
 

@@ -23,6 +23,74 @@ const has_nothing = "That name has nothing visible in it."
 const has_direction =
   "That name has an invisible character that sets the direction of text. Type it again without it."
 
+// ## Names that read alike
+
+test "an extra space or an invisible character doesn't make a name another athlete's" {
+  play(() => {
+    ravens = add_crew("Ravens", "ann", ["Al Roy"])
+    for name in ["Al  Roy", "Al\u{a0}Roy", "Al Roy\u{200b}"] {
+      expect refusal(ravens.captain, Server.rosters.add(ravens.id, name))
+        == "Al Roy is already on this roster."
+    }
+  })
+}
+
+// Ways to type a name that a reader can't tell from the plain one, apart from its case.
+table Gap        | typed: Str {
+  plain          | " "
+  double         | "  "
+  tab            | "\t"
+  line_break     | "\r\n"
+  no_break       | "\u{a0}"
+  blank_cell     | "\u{2800}"
+  thin           | "\u{2009}"
+  around_nothing | " \u{200b} "
+}
+
+table Unseen      | typed: Str {
+  nothing         | ""
+  zero_width      | "\u{200b}"
+  joiner          | "\u{200d}"
+  soft_hyphen     | "\u{ad}"
+  word_joiner     | "\u{2060}"
+  variation       | "\u{fe0f}"
+  grapheme_joiner | "\u{34f}"
+  null            | "\u{0}"
+}
+
+data Typing { unseen: [Unseen; 3], gap: Gap, is_padded: Bool, is_lower: Bool, is_composed: Bool }
+
+fn Typing.zoe_roy(self) -> Text {
+  [a, b, c] = @unseen
+  padding = if @is_padded { @gap.typed } else { "" }
+  z = if @is_lower { "z" } else { "Z" }
+  e = if @is_composed { "\u{eb}{b.typed}" } else { "e{b.typed}\u{308}" }
+  "{a.typed}{padding}{z}o{e}{@gap.typed}Roy{padding}{c.typed}"
+}
+
+test "no two crews or teammates read alike, however their names are typed" (
+  first: Typing,
+  second: Typing,
+) {
+  play(() => {
+    (taken, again, admin) = (first.zoe_roy(), second.zoe_roy(), signed_in("admin"))
+    crew_id = admin.send(Server.crews.add(crew_named(taken)))
+    _ = admin.send(Server.rosters.add(crew_id, taken))
+
+    // A name that reads differently is still free.
+    other = crew_named("ZoëRoy")
+    other_crew_id = admin.send(Server.crews.add(other))
+    other_id = admin.send(Server.rosters.add(crew_id, "Zoe Roy"))
+
+    (on_roster, in_league) = ("{taken} is already on this roster.", "Another crew has that name.")
+    expect refusal(admin, Server.rosters.add(crew_id, again)) == on_roster
+    expect refusal(admin, Server.rosters.rename(other_id, Edit.of("Zoe Roy", again))) == on_roster
+    expect refusal(admin, Server.crews.add(crew_named(again))) == in_league
+    expect refusal(admin, Server.crews.update(other_crew_id, Edit.of(other, crew_named(again))))
+      == in_league
+  })
+}
+
 test "a roster doesn't show a name twice, or one that can't be seen" {
   play(() => {
     ravens = add_crew("Ravens", "ann", ["Ada", "Abe", "Ali", "Dee"])
@@ -54,6 +122,8 @@ test "nor do the lists of crews and seasons" {
     }
   })
 }
+
+// ## Names that can't be read
 
 // Every character that Unicode gives this property.
 fn chars_with(property: Str) -> List<Char> {
@@ -148,6 +218,8 @@ test "each form says why a name is refused" with test_tabs {
     expect tab.has_text(css("dialog"), has_direction)
   })
 }
+
+// ## Names that are already saved
 
 test "names that an earlier release saved stay, and block no other change" with test_tabs {
   play(() => {
