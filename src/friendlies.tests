@@ -34,9 +34,9 @@ data Game { hour: Few, home: Choice, away: Choice, turns: [Turn; 3], ending: End
 data Played { game: Game, home: List<Int?> = [], away: List<Int?> = [], winners: List<Side?> = [] }
 
 // Returns each athlete's rating after each of their duels, beginning with 1000.
-fn histories(season: [Played]) -> List<List<Int>> {
+fn histories(so_far: [Played]) -> List<List<Int>> {
   var all = List.filled(names.size, List.filled(1, 1000))
-  for played in season.sorted_by(it => it.game.hour) {
+  for played in so_far.sorted_by(it => it.game.hour) {
     if played.game.ending != :declared { continue }
     for spot in 0..spots {
       (some(home), some(away)) = (played.home[spot], played.away[spot]) else continue
@@ -91,16 +91,16 @@ fn seal(crew: TestCrew, first: Int, id: Str, choice: Choice, ratings: [Int]) -> 
 
 data League { crews: Sides<TestCrew>, ids: List<Text>, rex: TestClient, rex_id: Text }
 
-fn League.play_game(self, game: Game, starts_at: Moment, season: [Played]) -> Played {
+fn League.play_game(self, game: Game, starts_at: Moment, so_far: [Played]) -> Played {
   (admin, rex) = (signed_in("admin"), @rex)
-  ratings = histories(season).map(it => latest(it))
+  ratings = histories(so_far).map(it => latest(it))
   var wanted = new_fixture(@crews.home, @crews.away, @rex_id)
   wanted.terms.margin = margin
   wanted.plan.starts_at = starts_at
   id = admin.send(Server.scheduling.add(wanted))
 
   // If the crews are waiting, the match is put first while they seal, and then moved back.
-  is_held_up = season.any(it => it.game.ending == :left_open and it.game.hour <= game.hour)
+  is_held_up = so_far.any(it => it.game.ending == :left_open and it.game.hour <= game.hour)
   if is_held_up {
     for crew in [@crews.home, @crews.away] {
       expect refusal(crew.captain, crew.sealing(id, [0])).starts_with("You can't seal until")
@@ -156,8 +156,8 @@ fn name_of(who: Int?) -> Text? { Text(names[try who]) }
 
 fn Played.score(self, side: Side) -> Int { @winners.count(winner => winner == side) }
 
-fn League.compare_tables(self, season: [Played]) {
-  expected = histories(season)
+fn League.compare_tables(self, so_far: [Played]) {
+  expected = histories(so_far)
   ranking = @rex.send(Server.athletes.ranking())
   expect ranking.map(it => it.athlete.rating) == expected.map(it => latest(it)).sorted().reversed()
   for who, history in expected {
@@ -171,7 +171,7 @@ fn League.compare_tables(self, season: [Played]) {
   }
 
   lines = @rex.send(Server.standings.all())
-  declared = season.filter(it => it.game.ending == :declared).sorted_by(it => it.game.hour)
+  declared = so_far.filter(it => it.game.ending == :declared).sorted_by(it => it.game.hour)
   for (side, rival) in [(Side.home, Side.away), (Side.away, Side.home)] {
     line = lines.first_where(it => it.crew.id == @crews.on(side).id) else panic("it has a line")
     form = declared.map(it => {
@@ -184,7 +184,7 @@ fn League.compare_tables(self, season: [Played]) {
   }
 }
 
-test "a season goes as the notes say, whoever is picked, absent or wins" (games: [Game; 4])
+test "friendlies go as the rules say, whoever is picked, absent or wins" (games: [Game; 4])
     with scenarios {
   set_time_limit(5m)
   play(() => {
@@ -193,13 +193,13 @@ test "a season goes as the notes say, whoever is picked, absent or wins" (games:
     (rex, rex_id) = invited("rex")
     league = League { ids: home.ids + away.ids, crews: Sides { home, away }, rex, rex_id }
     tomorrow = Clock.now() + 24h
-    var season = List<Played>()
+    var so_far = List<Played>()
     for game in games {
-      season.push(league.play_game(game, tomorrow + 1h * game.hour, season))
+      so_far.push(league.play_game(game, tomorrow + 1h * game.hour, so_far))
     }
 
     kill()
     start([])
-    league.compare_tables(season)
+    league.compare_tables(so_far)
   })
 }
