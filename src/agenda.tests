@@ -100,6 +100,7 @@ test "a forgotten match is on the organizers' duties until it's called off" with
 
     tab = olga.open_tab("/")
     expect tab.texts(css(".duties strong")) == ["This match started with no lineups"]
+    expect tab.texts(css(".duties small")) == ["Ravens v Wolves · Mar 2, 2027, 9:00 AM"]
     for label in ["Move it or call it off", "Call off", "Call it off"] { tab.click(label) }
     tab.visit("/")
     expect tab.count(css(".duties")) == 0

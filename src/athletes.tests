@@ -1,7 +1,10 @@
-import test_tabs { css }
-import server/scenarios { wait }
+import test_tabs { BrowserTab, css }
+import server/scenarios { becomes_true, wait }
 import ./account { signed_in }
-import ./helpers { Derby, play_out, refusal, reopening, schedule, seen_by, set_up_revealed_derby }
+import ./boards
+import ./helpers {
+  Derby, play_out, refusal, reopening, schedule, seen_by, set_up_revealed_derby, set_up_small_derby,
+}
 import ./main { play }
 import ./refereeing
 import ./rosters
@@ -117,5 +120,41 @@ test "correcting an old result corrects the ratings that came after it" {
     play_out(rex, derby.id, [:away, :away, :home])
     expect rex.send(ada).duels.map(duel => duel.rating) == [980, 962]
     expect rex.send(ada).athlete.rating == 962
+  })
+}
+
+fn names_ranked(tab: BrowserTab) -> List<Text> { tab.texts(css("tbody .name-link")) }
+
+test "an athlete who retires after the seal still duels and is rated, but isn't ranked"
+    with test_tabs {
+  play(() => {
+    derby = set_up_small_derby()
+    (ravens, ada_id) = (derby.ravens, derby.ravens.ids[0])
+    ravens.seal(derby.id, [0, 1, 2])
+    ravens.captain.send(Server.rosters.set_retired(ada_id, true))
+    derby.wolves.seal(derby.id, [0, 1, 2])
+    expect derby.rex.send(Server.boards.show(derby.id)).duels[0].slots.home.entry?.name == "Ada"
+    play_out(derby.rex, derby.id, [:home, :home, :home])
+
+    tab = derby.rex.open_tab("/athletes/{ada_id}")
+    expect tab.is_visible("Retired") and tab.texts(css(".stats dd"))[0] == "1020"
+    tab.click("Ratings")
+    expect names_ranked(tab) == ["Abe", "Ali", "Bea", "Ben", "Bix"]
+  })
+}
+
+test "a search of the ratings looks at names and crews, and not at figures" with test_tabs {
+  play(() => {
+    tab = set_up_small_derby().rex.open_tab("/athletes")
+    cases: List<(Str, List<Text>)> = [
+      ("bi", ["Bix"]),
+      ("wolves", ["Bea", "Ben", "Bix"]),
+      ("1000", []),
+    ]
+
+    for (typed, found) in cases {
+      tab.type(css("input[type=search]"), typed)
+      expect becomes_true(2s, () => names_ranked(tab) == found)
+    }
   })
 }

@@ -2,8 +2,8 @@ import test_tabs { BrowserTab, css }
 import server/scenarios
 import ./account { signed_in }
 import ./helpers {
-  add_bare_crews, calling_off, FourCrews, match_ids, play_out, reopening, set_up_four_crews,
-  spring_cup, start_season,
+  add_bare_crews, add_ravens, add_wolves, calling_off, FourCrews, match_ids, play_out, reopening,
+  schedule, set_up_four_crews, spring_cup, start_season,
 }
 import ./main { play }
 import ./people { invited }
@@ -69,6 +69,24 @@ test "38 called-off matches don't bury the one result, and each can be reached" 
     tab.click("Older called-off matches")
     expect listed_ids(tab, "#called-off") == dropped_ids[30..]
     expect tab.count(css(".match")) == 8 and not tab.is_visible("Older called-off matches")
+  })
+}
+
+fn expect_lists(tab: BrowserTab, headings: [Text], cards: Int) {
+  expect tab.texts(css("main h2")) == headings and tab.count(css(".match")) == cards
+}
+
+test "an older page of called-off matches is shown by itself, and leads back" with test_tabs {
+  play(() => {
+    (ravens, wolves, admin) = (add_ravens(), add_wolves(), signed_in("admin"))
+    for _ in 0..31 { admin.send(calling_off(schedule(ravens, wolves, none, 24h))) }
+    tab = ravens.captain.open_tab("/matches")
+    expect_lists(tab, ["Coming up", "Results", "Called off"], 30)
+    expect not tab.is_visible("Latest called-off matches")
+    tab.click("Older called-off matches")
+    expect_lists(tab, ["Called off"], 1)
+    tab.click("Latest called-off matches")
+    expect_lists(tab, ["Coming up", "Results", "Called off"], 30)
   })
 }
 

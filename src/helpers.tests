@@ -66,7 +66,17 @@ const usual_terms = Terms { spots: 3, margin: 30 }
 pub data Derby { id: Text, ravens: TestCrew, wolves: TestCrew, rex: TestClient, rex_id: Text }
 
 pub fn set_up_derby(terms: Terms = usual_terms) -> Derby {
-  (ravens, wolves, (rex, rex_id)) = (add_ravens(), add_wolves(), invited("rex"))
+  derby_between(add_ravens(), add_wolves(), terms)
+}
+
+// The crews have just Ada, Abe and Ali, and Bea, Ben and Bix.
+pub fn set_up_small_derby() -> Derby {
+  ravens = add_crew("Ravens", "ann", ["Ada", "Abe", "Ali"])
+  derby_between(ravens, add_crew("Wolves", "bo", ["Bea", "Ben", "Bix"]), usual_terms)
+}
+
+fn derby_between(ravens: TestCrew, wolves: TestCrew, terms: Terms) -> Derby {
+  (rex, rex_id) = invited("rex")
   Derby { id: schedule(ravens, wolves, rex_id, 24h, terms: terms), ravens, wolves, rex, rex_id }
 }
 

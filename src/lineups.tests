@@ -3,7 +3,9 @@ import test_tabs { css }
 import server/scenarios { becomes_true, wait }
 import ./account { signed_in }
 import ./fixtures { Stage }
-import ./helpers { Derby, refusal, set_up_derby }
+import ./helpers {
+  add_crew, add_wolves, Derby, refusal, schedule, set_up_derby, set_up_small_derby,
+}
 import ./main { play }
 import ./rosters
 
@@ -95,6 +97,28 @@ test "a captain reorders the suggestion, swaps a reserve, and seals what they se
     expect tab.texts(css("#envelope-home .name")) == ["Ali", "Ada", "Art", "Abe"]
     tab.visit("/matches/{derby.id}/lineup")
     expect tab.is_visible(already_sealed) and not tab.is_visible("Seal lineup")
+  })
+}
+
+test "a draft is gone after a reload" with test_tabs {
+  play(() => {
+    derby = set_up_small_derby()
+    tab = derby.ravens.captain.open_tab("/matches/{derby.id}/lineup")
+    tab.click("Leave out Abe")
+    expect tab.texts(css(".pick strong")) == ["Ada", "Ali"]
+    tab.reload()
+    expect tab.texts(css(".pick strong")) == ["Abe", "Ada", "Ali"]
+  })
+}
+
+test "a captain who has no athletes is sent to their roster" with test_tabs {
+  play(() => {
+    owls = add_crew("Owls", "cy", [])
+    tab = owls.captain.open_tab("/matches/{schedule(add_wolves(), owls, none, 24h)}/lineup")
+    expect tab.has_text(css("main"), "You have nobody to pick yet.")
+    expect not tab.is_visible("Seal lineup")
+    tab.click("Add athletes to your roster")
+    expect tab.address() == "/crews/{owls.id}"
   })
 }
 

@@ -2,8 +2,11 @@ import tasks
 import test_tabs { BrowserTab, css }
 import server/scenarios { becomes_true, wait }
 import ./account { signed_in }
-import ./boards
-import ./helpers { Derby, play_out, refusal, seen_by, set_up_derby, set_up_revealed_derby }
+import ./boards { lineups_seen }
+import ./helpers {
+  calling_off, Derby, play_out, refusal, reopening, seen_by, set_up_derby, set_up_revealed_derby,
+  set_up_small_derby,
+}
 import ./main { play }
 
 with scenarios
@@ -115,6 +118,29 @@ test "a walkover waits for the start, and then shuts out the late captain" {
     expect score(derby) == (0, 3)
     expect refusal(derby.ravens.captain, derby.ravens.sealing(derby.id, [0])) == is_declared
     expect derby.rex.send(Server.boards.show(derby.id)).corners.away.lineup is none
+  })
+}
+
+test "a match that's reopened after its start can be awarded at once, and keeps its secret" {
+  play(() => {
+    (derby, admin) = (set_up_small_derby(), signed_in("admin"))
+    awarding = Server.refereeing.award_walkover(derby.id)
+    derby.wolves.seal(derby.id, [0, 1, 2])
+    admin.send(calling_off(derby.id))
+    wait(25h)
+    expect refusal(derby.rex, awarding) == "This match has been called off."
+    admin.send(reopening(derby.id))
+    derby.rex.send(awarding)
+    expect score(derby) == (0, 3) and lineups_seen(derby.rex, derby.id) == ["?", "?"]
+  })
+}
+
+test "there's no walkover if neither crew has sealed, or both have" {
+  play(() => {
+    derby = if each(true, false) { set_up_derby() } else { set_up_revealed_derby() }
+    wait(25h)
+    expect refusal(derby.rex, Server.refereeing.award_walkover(derby.id))
+      == "A walkover is only for when one crew has sealed and the other hasn't."
   })
 }
 

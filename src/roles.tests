@@ -5,10 +5,9 @@ import ./account { signed_in }
 import ./agenda
 import ./boards { lineups_seen }
 import ./crews { crew_named }
-import ./helpers { promote_as_earlier_release, refusal, set_up_derby }
+import ./helpers { promote_as_earlier_release, refusal, schedule, set_up_derby }
 import ./main { play }
 import ./people { id_of, invited }
-import ./scheduling
 
 with scenarios
 
@@ -113,6 +112,18 @@ test "someone who is already both can't seal until they've lost a title" with te
 
     admin.send(Server.people.set_role(ravens.captain_id, :member))
     ravens.seal(derby.id, [0])
+  })
+}
+
+test "someone who is already both can still try out an order while their crew waits"
+    with test_tabs {
+  play(() => {
+    derby = set_up_derby()
+    id = schedule(derby.wolves, derby.ravens, none, 168h)
+    promote_as_earlier_release(derby.ravens.captain_id)
+    tab = derby.ravens.captain.open_tab("/matches/{id}/lineup")
+    expect tab.is_visible(has_both) and tab.count(css("#waiting")) == 1
+    expect tab.is_visible("Leave out Ada") and tab.is_disabled("Seal lineup")
   })
 }
 

@@ -5,8 +5,6 @@ import server/scenarios { wait }
 import ./account { signed_in }
 import ./helpers { add_crew, Derby, refusal, save_as_earlier_release, set_up_derby }
 import ./main { play }
-import ./people { invited }
-import ./scheduling
 import ./lineups
 
 with scenarios

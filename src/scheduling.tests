@@ -3,10 +3,7 @@ import server/scenarios { wait }
 import ./account { sign_in_by_form, signed_in }
 import ./helpers { calling_off, new_fixture, play_out, refusal, set_up_derby }
 import ./main { play }
-import ./boards
 import ./fixtures
-import ./people { invited }
-import ./refereeing
 
 with scenarios
 
@@ -146,5 +143,8 @@ test "older results go on from where the latest end" with test_tabs {
     expect tab.texts(venues) == List.filled_by(30, i => "Park {32 - i}")
     tab.click("Older results")
     expect tab.texts(venues) == ["Park 2", "Park 1"] and not tab.is_visible("Older results")
+    expect tab.texts(css("main h2")) == ["Results"]
+    tab.click("Latest results")
+    expect tab.texts(css("main h2")) == ["Coming up", "Results", "Called off"]
   })
 }

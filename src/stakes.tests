@@ -6,8 +6,9 @@ import server/scenarios { TestClient, wait }
 import ./account { signed_in }
 import ./boards { lineups_seen }
 import ./helpers {
-  add_crew, calling_off, Derby, new_fixture, play_out, promote_as_earlier_release, refusal,
-  reopening, schedule, seen_by, set_up_derby, set_up_revealed_derby,
+  add_crew, calling_off, closing, Derby, match_ids, new_fixture, play_out,
+  promote_as_earlier_release, refusal, reopening, schedule, seen_by, set_up_derby,
+  set_up_four_crews, set_up_revealed_derby, set_up_small_derby, spring_cup, start_season, TestCrew,
 }
 import ./main { play }
 import ./people { invited }
@@ -25,10 +26,10 @@ const stake_in_derby =
   "You have a stake in Ravens v Wolves, 2027-03-02 09:00 UTC, so another organizer has to do that."
 
 // Eve replaces Ann as the Ravens' captain, and Ann is given this role. Returns Eve and her id.
-fn move_up(derby: Derby, role: Role = :organizer) -> (TestClient, Text) {
+fn move_up(ravens: TestCrew, role: Role = :organizer) -> (TestClient, Text) {
   (eve, eve_id) = invited("eve")
-  derby.ravens.appoint(eve_id)
-  signed_in("admin").send(Server.people.set_role(derby.ravens.captain_id, role))
+  ravens.appoint(eve_id)
+  signed_in("admin").send(Server.people.set_role(ravens.captain_id, role))
   (eve, eve_id)
 }
 
@@ -143,6 +144,25 @@ test "a referee who is made a captain can't go on" {
   })
 }
 
+test "a stake in one of a season's matches reaches the others only for closing it" {
+  play(() => {
+    (four, admin) = (set_up_four_crews(), signed_in("admin"))
+    season_id = start_season(spring_cup([four.ravens.id, four.wolves.id, four.owls.id], []))
+    (ids, ann) = (match_ids(season_id), four.ravens.captain)
+    crews = admin.send(Server.boards.show(ids[0])).summary.crews
+    expect [crews.home.name, crews.away.name].sorted() == ["Owls", "Wolves"]
+    four.wolves.seal(ids[0], [0, 1, 2])
+    _ = move_up(four.ravens)
+    ann.send(calling_off(ids[0]))
+    ann.send(reopening(ids[0]))
+
+    for id in ids { admin.send(calling_off(id)) }
+    expect refusal(ann, closing(season_id))
+      == "You have a stake in one of this season's matches, so another organizer has to close it."
+    admin.send(closing(season_id))
+  })
+}
+
 // ## The captains, rosters and referee of an open match
 
 fn rosters_of(derby: Derby) -> List<rosters.Roster> {
@@ -156,7 +176,7 @@ test "an organizer or admin with a stake can't force a walkover, before or after
     wolves.captain.send(Server.rosters.set_retired(wolves.ids[3], true))
     is_sealed = each(true, false)
     if is_sealed { ravens.seal(derby.id, [0, 1, 2]) }
-    (eve, eve_id) = move_up(derby, role: each(Role.organizer, Role.admin))
+    (eve, eve_id) = move_up(derby.ravens, role: each(Role.organizer, Role.admin))
     (rosters_before, people_before) = (rosters_of(derby), admin.send(Server.people.list()))
 
     for crew in [ravens, wolves] {
@@ -186,7 +206,7 @@ test "an organizer can't unseat the referee of a match that her old crew is losi
   play(() => {
     derby = set_up_revealed_derby()
     (wolves, ann, rex) = (derby.wolves, derby.ravens.captain, derby.rex)
-    _ = move_up(derby)
+    _ = move_up(derby.ravens)
     for _ in 0..3 {
       rex.send(Server.refereeing.record(seen_by(rex, derby.id), :away))
     }
@@ -211,7 +231,7 @@ test "a stake takes no other power away, and binds nobody else" {
     (_, sue_id) = invited("sue")
     _ = schedule(wolves, owls, sue_id, 48h)
     ravens.seal(derby.id, [0, 1, 2])
-    (eve, _) = move_up(derby)
+    (eve, _) = move_up(derby.ravens)
     _ = eve.send(Server.rosters.add(ravens.id, "Axl"))
     wolves.captain.send(Server.rosters.set_retired(wolves.ids[2], true))
 
@@ -251,7 +271,7 @@ test "a refusal names the earliest match that binds her, which may have been reo
     (derby, admin) = (set_up_derby(), signed_in("admin"))
     (ravens, wolves, ann) = (derby.ravens, derby.wolves, derby.ravens.captain)
     sooner_id = schedule(wolves, ravens, none, 2h)
-    _ = move_up(derby)
+    _ = move_up(derby.ravens)
     _ = schedule(ravens, wolves, none, 1h)  // She had stood down by then.
     retiring = Server.rosters.set_retired(wolves.ids[0], true)
     expect refusal(ann, retiring).contains("Wolves v Ravens, 2027-03-01 11:00 UTC")
@@ -263,12 +283,30 @@ test "a refusal names the earliest match that binds her, which may have been reo
   })
 }
 
+test "she may call a match off before any seal, and is free of it until someone else reopens it" {
+  play(() => {
+    (derby, admin, (cy, cy_id)) = (set_up_small_derby(), signed_in("admin"), invited("cy"))
+    (wolves, ann) = (derby.wolves, derby.ravens.captain)
+    _ = move_up(derby.ravens)
+    ann.send(calling_off(derby.id))
+    _ = ann.send(wolves.appointing(cy_id))
+    ann.send(Server.rosters.set_retired(wolves.ids[0], true))
+    expect refusal(ann, reopening(derby.id)) == stake_in_this
+
+    admin.send(reopening(derby.id))
+    expect refusal(admin, reopening(derby.id)) == "This match is already open."
+    expect refusal(ann, Server.rosters.set_retired(wolves.ids[0], false)) == stake_in_derby
+    cy.send(wolves.sealing(derby.id, [1, 2]))
+    expect lineups_seen(cy, derby.id) == ["?", "Ben Bix"]
+  })
+}
+
 test "a captain's seal counts, even if an organizer with a stake races to stop it" {
   play(() => {
     derby = set_up_derby()
     (wolves, ann) = (derby.wolves, derby.ravens.captain)
     derby.ravens.seal(derby.id, [0])
-    _ = move_up(derby)
+    _ = move_up(derby.ravens)
     racers = [
       wolves.captain.new_call(wolves.sealing(derby.id, [0])),
       ann.new_call(wolves.appointing(none)),
@@ -284,7 +322,7 @@ test "a captain's seal counts, even if an organizer with a stake races to stop i
 test "the page tells an organizer with a stake which match binds her" with test_tabs {
   play(() => {
     derby = set_up_derby()
-    _ = move_up(derby)
+    _ = move_up(derby.ravens)
     tab = derby.ravens.captain.open_tab("/crews/{derby.wolves.id}")
     note = "Does this roster need a change? {stake_in_derby}"
     expect tab.is_visible(note)
