@@ -55,8 +55,8 @@ Someone has a *stake* in a match if they've captained either crew since it was s
 | While a match is open, nobody with a stake in it changes either captain, gives its referee or anyone else a stake, or changes a roster in it that they don't captain. | `crews_in_play_kept` and `people_untouched_by` in rules.stet | What was changed while the match was over still stands if it's reopened. |
 | Nor do they disable either captain or the referee. | `people.set_disabled`, main.stet | That an invitation isn't withdrawn from a captain or a referee is only tested. |
 | Nobody with a stake in a match renames an athlete who had joined by the time that their crew sealed for it. | rules.stet | It goes by the server's clock, so it can be wrong if that's set back by over a minute. |
-| Nobody ever loses a stake, even by being replaced as captain. | `stakes_kept` in rules.stet | A captain who stood down under an earlier release, without having sealed, isn't remembered. |
-| Nobody gives an athlete, a crew or a season a name that has nothing visible, or has a character that sets the direction of text. | `spellings_kept` in rules.stet | Which characters those are is only tested, against Unicode's tables. That a new name reads like no other is checked on every change. |
+| Nobody ever loses a stake, even by being replaced as captain. | `no_stake_lost` in rules.stet | A captain who stood down under an earlier release, without having sealed, isn't remembered. |
+| Nobody gives an athlete, a crew or a season a name that has nothing visible, or has a character that sets the direction of text. | `legible_spelling_kept` in rules.stet | Which characters those are is only tested, against Unicode's tables. That a new name reads like no other is checked on every change. |
 | A crew never grows beyond 200 active athletes, and one that's already larger never grows. | `sizes_kept` in rules.stet | |
 
 ### Seasons
@@ -67,7 +67,7 @@ The rules above hold for a season's matches too.
 | A season's draw has each pair exactly once, or exactly once at each home, in as few rounds as possible, and no crew twice in a round. | draw.stet, share/rounds.stet | That the saved matches have those pairs, and no crew twice in a round, is checked whenever a season starts. Their times, venues and referees are only tested. So are the balance of home and away and the order of the second half, for all 38 possible draws. |
 | Nobody but an organizer starts or ends a season. Its name and crews never change, no match joins it later, and none changes its season or round. | `seasons_kept` and `rounds_kept` in rules.stet | That only one runs, and that a new one doesn't take another's name, are checked on every change. |
 | An organizer may cancel a running season exactly when none of its lineups is sealed. They may close it exactly when its matches are all over and they have no stake in any. It never ends otherwise. | `access.season_to_cancel`, `access.season_to_close`, `endings_kept` in rules.stet | Closing is also refused if the table has changed since they saw it. That's only tested, and so is that a cancelled season leaves the lists. |
-| Once a season has ended, it never changes, and its matches are never reopened, moved or rescored. A closed table has the crews' names as they were at closing. The champions are the crews with nobody ahead of them, or none if no match counted. | `history_kept` in rules.stet, `seasons.close`, standings.stet | The table is worked out afresh from those matches, so a release that changes the scoring has to keep the old one for closed seasons. That the page is sent these champions is only tested. |
+| Once a season has ended, it never changes, and its matches are never reopened, moved or rescored. A closed table has the crews' names as they were at closing. The champions are the crews with nobody ahead of them, or none if no match counted. | `no_season_rewritten` in rules.stet, `seasons.close`, standings.stet | The table is worked out afresh from those matches, so a release that changes the scoring has to keep the old one for closed seasons. That the page is sent these champions is only tested. |
 
 As a second line of defense, the server checks the rules in rules.stet on every change, apart from those that are marked `spec`, which are only proved.
 

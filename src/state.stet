@@ -1,7 +1,8 @@
 // What the server saves. Rows are held in memory, and each change is synced to a log on disk before
-// the reply is sent. rules.stet spells out what every change has to obey, and envelopes.stet keeps
-// the sealed lineups.
+// the reply is sent. rules.stet spells out what every change has to obey, harms.stet what that
+// prevents, and envelopes.stet keeps the sealed lineups.
 part envelopes
+part harms
 part rules
 
 import unicode
@@ -256,8 +257,10 @@ pub State is saved_state.Stored {
     // A new table won't compile until it's listed here.
     State { names: _, crews: _, athletes: _, fixtures: _, seasons: _, envelopes } = after
 
-    kept_names =
-      tx.keeps_rule("only an organizer can set someone else's name", names_kept(before, after, tx))
+    kept_names = tx.keeps_rule(
+      "only an organizer can set someone else's name",
+      user_names_kept(before, after, tx),
+    )
     proved require kept_names
 
     kept_crews = tx.keeps_rule(
@@ -280,13 +283,13 @@ pub State is saved_state.Stored {
 
     kept_athlete_names = tx.keeps_rule(
       "nobody with a stake renames an athlete who could be in a sealed lineup",
-      athlete_names_kept(before, after, tx),
+      neutral_renaming_kept(before, after, tx),
     )
     proved require kept_athlete_names
 
     kept_sealed_names = tx.keeps_rule(
       "a match keeps the names that its athletes had when their crew sealed",
-      sealed_names_kept(before, after),
+      names_at_sealing_kept(before, after),
     )
     proved require kept_sealed_names
 
@@ -321,7 +324,7 @@ pub State is saved_state.Stored {
 
     kept_past = tx.keeps_rule(
       "a match that's over stays as it is once its season has ended",
-      past_seasons_kept(before, after),
+      ended_seasons_matches_kept(before, after),
     )
     proved require kept_past
 
@@ -381,18 +384,18 @@ pub State is saved_state.Stored {
 
       kept_spellings = tx.keeps_rule(
         "a new name has something visible, and nothing that sets the direction of text",
-        spellings_kept(before, after),
+        legible_spelling_kept(before, after),
       )
       proved require kept_spellings
 
-      tx.guard_rule("a new name doesn't read like another", namesakes_kept(before, after))
+      tx.guard_rule("a new name doesn't read like another", unique_spelling_kept(before, after))
 
       // The harm that those rules are there to prevent, and the way round them.
       proved require contests_untouched_by(tx.user_id, before, after)
       proved require people_untouched_by(tx.user_id, before, after)
-      proved require stakes_kept(before, after)
+      proved require no_stake_lost(before, after)
       proved require no_result_missed(before, after)
-      proved require history_kept(before, after)
+      proved require no_season_rewritten(before, after)
     }
   }
 

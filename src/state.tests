@@ -122,9 +122,9 @@ test "a new name can be read, and reads like no other" {
     ("{taken}\u{2800}", true, false),
   ] {
     after = with_name(with_cup(), which, name)
-    expect spellings_kept(with_cup(), after) == is_legible
-    expect namesakes_kept(with_cup(), after) == is_free
-    expect spellings_kept(after, after) and namesakes_kept(after, after)
+    expect legible_spelling_kept(with_cup(), after) == is_legible
+    expect unique_spelling_kept(with_cup(), after) == is_free
+    expect legible_spelling_kept(after, after) and unique_spelling_kept(after, after)
   }
 }
 
