@@ -255,142 +255,17 @@ pub State is saved_state.Stored {
   // This runs after every change. If a rule is broken, nothing is saved.
   fn rules(before: State, after: State, edit tx: saved_state.Tx) {
     // A new table won't compile until it's listed here.
-    State { names: _, crews: _, athletes: _, fixtures: _, seasons: _, envelopes } = after
+    State { names: _, crews: _, athletes: _, fixtures: _, seasons: _, envelopes: _ } = after
 
-    kept_names = tx.keeps_rule(
-      "only an organizer can set someone else's name",
-      user_names_kept(before, after, tx),
-    )
-    proved require kept_names
+    check_crew_rules(before, after, edit tx)
+    check_roster_rules(before, after, edit tx)
+    check_spelling_rules(before, after, edit tx)
+    check_season_rules(before, after, edit tx)
+    check_lineup_rules(before, after, edit tx)
+    check_match_rules(before, after, edit tx)
 
-    kept_crews = tx.keeps_rule(
-      "only an organizer changes a crew, and none is removed",
-      crews_kept(before, after, tx),
-    )
-    proved require kept_crews
-
-    kept_rosters = tx.keeps_rule(
-      "only its captain or an organizer changes a roster, and no athlete leaves one",
-      rosters_kept(before, after, tx),
-    )
-    proved require kept_rosters
-
-    kept_crews_in_play = tx.keeps_rule(
-      "nobody with a stake in an open match changes its captains, or a roster that isn't theirs",
-      crews_in_play_kept(before, after, tx),
-    )
-    proved require kept_crews_in_play
-
-    kept_athlete_names = tx.keeps_rule(
-      "nobody with a stake renames an athlete who could be in a sealed lineup",
-      neutral_renaming_kept(before, after, tx),
-    )
-    proved require kept_athlete_names
-
-    kept_sealed_names = tx.keeps_rule(
-      "a match keeps the names that its athletes had when their crew sealed",
-      names_at_sealing_kept(before, after),
-    )
-    proved require kept_sealed_names
-
-    kept_schedule = tx.keeps_rule(
-      "only an organizer schedules a match, and its crews and terms never change",
-      schedule_kept(before, after, tx),
-    )
-    proved require kept_schedule
-
-    kept_seasons = tx.keeps_rule(
-      "only an organizer starts or ends a season, and its name and crews never change",
-      seasons_kept(before, after, tx),
-    )
-    proved require kept_seasons
-
-    kept_rounds = tx.keeps_rule(
-      "a match joins a season only as that starts, and never leaves its round",
-      rounds_kept(before, after),
-    )
-    proved require kept_rounds
-
-    tx.guard_rule(
-      "a season starts with a match for each meeting, and no crew twice in a round",
-      draws_kept(before, after),
-    )
-
-    kept_endings = tx.keeps_rule(
-      "a season ends once, with no match open: cancelled before any seal, or closed by a neutral",
-      endings_kept(before, after, tx),
-    )
-    proved require kept_endings
-
-    kept_past = tx.keeps_rule(
-      "a match that's over stays as it is once its season has ended",
-      ended_seasons_matches_kept(before, after),
-    )
-    proved require kept_past
-
-    is_untouched = envelopes.all_old_rows(before.envelopes, _ => false)
-    kept_seals = tx.keeps_rule("a sealed lineup is never changed or withdrawn", is_untouched)
-    proved require kept_seals
-
-    kept_sealers = tx.keeps_rule(
-      "only its captain seals a crew's lineup, no organizer does, and nobody seals both",
-      sealers_kept(before, after, tx),
-    )
-    proved require kept_sealers
-
-    kept_turns = tx.keeps_rule(
-      "a crew neither seals nor loses by walkover while it has an earlier match that isn't over",
-      turns_kept(before, after),
-    )
-    proved require kept_turns
-
-    kept_picks = tx.keeps_rule(
-      "a lineup has its match's terms, and its crew's active athletes at their real ratings",
-      picks_kept(before, after),
-    )
-    proved require kept_picks
-
-    kept_cards = tx.keeps_rule(
-      "only a neutral referee marks the card, between the reveal and the result",
-      cards_kept(before, after, tx),
-    )
-    proved require kept_cards
-
-    kept_duels = tx.keeps_rule(
-      "duels are decided from the top down, between the athletes whose turn it is",
-      duels_kept(before, after),
-    )
-    proved require kept_duels
-
-    kept_outcomes = tx.keeps_rule(
-      "a match only ends or reopens by the word of someone neutral whose job that is",
-      outcomes_kept(before, after, tx),
-    )
-    proved require kept_outcomes
-
-    // Only a test may skip the proofs (package.stet), as it does to save an earlier release's data.
+    // The harm that those rules are there to prevent, and the way round them.
     if not tx.skips_proof {
-      kept_appointments = tx.keeps_rule(
-        "no organizer or admin becomes a captain",
-        appointments_kept(before, after, tx),
-      )
-      proved require kept_appointments
-
-      // A proof can't tell which roles a change has set, so main.stet limits what may set one.
-      tx.guard_rule("no captain becomes an organizer or an admin", promotions_kept(after, tx))
-
-      kept_sizes = tx.keeps_rule("no roster grows beyond its limit", sizes_kept(before, after))
-      proved require kept_sizes
-
-      kept_spellings = tx.keeps_rule(
-        "a new name has something visible, and nothing that sets the direction of text",
-        legible_spelling_kept(before, after),
-      )
-      proved require kept_spellings
-
-      tx.guard_rule("a new name doesn't read like another", unique_spelling_kept(before, after))
-
-      // The harm that those rules are there to prevent, and the way round them.
       proved require contests_untouched_by(tx.user_id, before, after)
       proved require people_untouched_by(tx.user_id, before, after)
       proved require no_stake_lost(before, after)
