@@ -6,6 +6,8 @@ import server/private_rows
 import ../share/lineup { Lineup }
 import ../share/sides { Side, Sides }
 import ./roles { Role }
+import ./stakes
+import ./stakes { captains, has_sealed, has_stake }
 import ./state { Athlete, Crew, Fixture, Seal, Season, State }
 import ./turns
 
@@ -20,6 +22,14 @@ fn check_organizer(user: User) {
 pub fn refusal<T: Owned>(check: fn() -> T fails calls.CallError) -> Text? {
   _ = check() catch error { return error.message }
   none
+}
+
+// ## Accounts
+
+// Whoever has a stake in an open match could win it, or hold up a defeat, by shutting out a captain
+// or the referee.
+pub fn check_may_disable(db: State, user_id: Str, person_id: Str) {
+  stakes.check_neutral_in_persons_open_matches(db, user_id, person_id)
 }
 
 // ## Crews and rosters
@@ -43,42 +53,13 @@ pub fn check_keeps_roster(db: State, user: User, crew_id: Str) {
     fail calls.forbidden("Only this crew's captain can change its roster.")
   }
 
-  check_neutral_toward(db, user.id, crew_id)
+  stakes.check_neutral_in_crews_open_matches(db, user.id, crew_id)
 }
 
-// Whoever has a stake in a crew's open match could win it by changing the captain or the roster.
-pub fn check_neutral_toward(db: State, user_id: Str, crew_id: Str) {
-  claim succeeds == every id: Text {
-    if db.fixtures.row(id) is some(found)
-        and found.status == :open
-        and (found.crew_ids.home == crew_id or found.crew_ids.away == crew_id) {
-      not has_stake(db, user_id, id, found)
-    }
-  }
-
-  check_neutral_in_open(db, user_id, db.fixtures.all_with_key(it => it.crew, crew_id).to_list())
-}
-
-// They could also win it, or hold up a defeat, by shutting out a captain or the referee.
-pub fn check_may_disable(db: State, user_id: Str, person_id: Str) {
-  claim fails == db.is_in_contest_with(person_id, user_id)
-
-  theirs = db.fixtures.all().to_list().filter(((_, it)) => {
-    it.plan.referee_id == person_id
-      or captains(db, person_id, it.crew_ids.home)
-      or captains(db, person_id, it.crew_ids.away)
-  })
-
-  prove every row in theirs { db.fixtures.row(row.0) == row.1 }
-  check_neutral_in_open(db, user_id, theirs)
-}
-
-fn check_neutral_in_open(db: State, user_id: Str, matches: [(Text, Fixture)]) {
-  at_stake = matches.filter(((id, it)) => it.status == :open and has_stake(db, user_id, id, it))
-  (_, first) = at_stake.min_by(((_, it)) => it.plan.starts_at) else return
-  fail calls.forbidden(
-    "You have a stake in {turns.title(db, first)}, so another organizer has to do that."
-  )
+// Whoever has a stake in a crew's open match could win it by changing the captain, as by changing
+// the roster.
+pub fn check_may_change_captain(db: State, user_id: Str, crew_id: Str) {
+  stakes.check_neutral_in_crews_open_matches(db, user_id, crew_id)
 }
 
 pub fn athlete_to_edit(db: State, user: User, id: Str) -> Athlete {
@@ -94,13 +75,13 @@ pub fn athlete_to_rename(db: State, user: User, id: Str) -> Athlete {
   claim if succeeds {
     every fixture_id: Text {
       if db.seal(result.crew_id, fixture_id) is some(seal) and seal.sealed_at >= result.added_at {
-        not is_bound(db, user.id, result.crew_id, fixture_id)
+        not stakes.has_stake_in_lineup(db, user.id, result.crew_id, fixture_id)
       }
     }
   }
 
   saved = athlete_to_edit(db, user, id)
-  if is_renamable(saved, binding_seals(db, user, saved.crew_id)) { return saved }
+  if is_renamable(saved, stakes.seals_at_stake(db, user.id, saved.crew_id)) { return saved }
   whose = if captains(db, user.id, saved.crew_id) {
     "Your crew has sealed a lineup"
   } else {
@@ -114,30 +95,13 @@ pub fn athlete_to_rename(db: State, user: User, id: Str) -> Athlete {
 
 pub fn renamable_ids(db: State, user: User, crew_id: Str) -> List<Text> {
   if refusal(() => check_keeps_roster(db, user, crew_id)) is not none { return [] }
-  seals = binding_seals(db, user, crew_id)
+  seals = stakes.seals_at_stake(db, user.id, crew_id)
   roster = db.athletes.all_with_key(it => it.crew, crew_id).to_list()
   roster.filter(((_, athlete)) => is_renamable(athlete, seals)).map(((id, _)) => id)
 }
 
 fn is_renamable(saved: Athlete, seals: [Seal]) -> Bool {
   seals.all(seal => seal.sealed_at < saved.added_at)
-}
-
-// The crew's seals that stop this user from renaming whoever had joined by then.
-fn binding_seals(db: State, user: User, crew_id: Str) -> List<Seal> {
-  claim every id: Text {
-    if db.seal(crew_id, id) is some(seal) and is_bound(db, user.id, crew_id, id) {
-      result.has(seal)
-    }
-  }
-
-  bound_ids = db.sealed_fixture_ids(crew_id).filter(id => is_bound(db, user.id, crew_id, id))
-  bound_ids.map(id => db.seal(crew_id, id) else panic("the crew has sealed for it"))
-}
-
-fn is_bound(db: State, user_id: Str, crew_id: Str, fixture_id: Str) -> Bool {
-  saved = db.fixtures.get(fixture_id) else return true
-  captains(db, user_id, crew_id) or has_stake(db, user_id, fixture_id, saved)
 }
 
 // ## Matches
@@ -180,7 +144,7 @@ pub fn fixture_to_referee(db: State, user: User, id: Str) -> Fixture {
 pub fn fixture_to_rearrange(db: State, user: User, id: Str) -> Fixture {
   check_organizer(user)
   saved = open_fixture(db, id)
-  if has_begun(db, id, saved) { check_neutral_organizer(db, user, id, saved) }
+  if has_begun(db, id, saved) { stakes.check_neutral_in_match(db, user.id, id, saved) }
   saved
 }
 
@@ -193,41 +157,8 @@ pub fn fixture_to_reopen(db: State, user: User, id: Str) -> Fixture {
   saved = fixture(db, id)
   if saved.status == :open { fail calls.invalid("This match is already open.") }
   if db.season_of(saved) is some(its_season) { check_running(its_season) }
-  check_neutral_organizer(db, user, id, saved)
+  stakes.check_neutral_in_match(db, user.id, id, saved)
   saved
-}
-
-fn check_neutral_organizer(db: State, user: User, id: Str, saved: Fixture) {
-  if has_stake(db, user.id, id, saved) {
-    fail calls.forbidden("You have a stake in this match, so another organizer has to do that.")
-  }
-}
-
-// Whether someone is or has been on either side of a match, and so can't be trusted to judge it.
-pub fn has_stake(db: State, user_id: Str, id: Str, saved: Fixture) -> Bool {
-  claim result
-    == (captains(db, user_id, saved.crew_ids.home)
-      or captains(db, user_id, saved.crew_ids.away)
-      or saved.past_captain_ids.has(user_id)
-      or db.seal(saved.crew_ids.home, id)?.sealer_id == user_id
-      or db.seal(saved.crew_ids.away, id)?.sealer_id == user_id)
-
-  saved.past_captain_ids.has(user_id) or Side.all.any(side => {
-    captains(db, user_id, saved.crew_ids.on(side)) or has_sealed(db, user_id, id, saved, side)
-  })
-}
-
-// A match that's still being scheduled has no seals or past captains.
-pub fn has_stake_in_new(db: State, user_id: Str, crew_ids: Sides<Text>) -> Bool {
-  captains(db, user_id, crew_ids.home) or captains(db, user_id, crew_ids.away)
-}
-
-fn captains(db: State, user_id: Str, crew_id: Str) -> Bool {
-  db.crews.get(crew_id) is some(saved) and saved.captain_id == user_id
-}
-
-fn has_sealed(db: State, user_id: Str, id: Str, saved: Fixture, side: Side) -> Bool {
-  db.seal_on(id, saved, side)?.sealer_id == user_id
 }
 
 // ## Seasons

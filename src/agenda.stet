@@ -8,6 +8,7 @@ import ./crews { CrewTag }
 import ./fixtures
 import ./fixtures { Summary }
 import ./people
+import ./stakes
 import ./state { database, Fixture, State }
 import ./turns
 
@@ -70,5 +71,5 @@ fn is_forgotten(db: State, now: Moment, id: Str, fixture: Fixture) -> Bool {
 
 fn needs_referee(db: State, accounts: Members, id: Str, fixture: Fixture) -> Bool {
   referee_id = fixture.plan.referee_id else return true
-  not people.is_active(accounts, referee_id) or access.has_stake(db, referee_id, id, fixture)
+  not people.is_active(accounts, referee_id) or stakes.has_stake(db, referee_id, id, fixture)
 }

@@ -60,7 +60,7 @@ export mutation update(
   details = change.over(details_of(saved))
   if details.captain_id != saved.captain_id {
     if details.captain_id is some(captain_id) { people.check_may_captain(tx, captain_id) }
-    access.check_neutral_toward(db, tx.user_id, id)
+    access.check_may_change_captain(db, tx.user_id, id)
   }
 
   db.crews.put(id, checked_crew(db, id, details))

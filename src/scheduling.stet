@@ -7,6 +7,7 @@ import ./access
 import ./fixtures
 import ./fixtures { Summary }
 import ./people
+import ./stakes
 import ./state { Fixture, Plan, State }
 
 pub data NewFixture { home_id: Text, away_id: Text, terms: Terms, plan: Plan }
@@ -71,7 +72,7 @@ fn check_start(tx: Tx, starts_at: Moment) {
 fn check_referee(db: State, tx: Tx, id: Str, fixture: Fixture) {
   referee_id = fixture.plan.referee_id else return
   people.check_active(tx, referee_id)
-  if access.has_stake(db, referee_id, id, fixture) {
+  if stakes.has_stake(db, referee_id, id, fixture) {
     fail calls.invalid("A captain can't referee their own crew's match.")
   }
 }

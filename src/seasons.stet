@@ -10,6 +10,7 @@ import ./people
 import ./rota { Rota }
 import ./scorecard { Scorecard }
 import ./spelling
+import ./stakes
 import ./standings
 import ./standings { Standing }
 import ./state { Badge, Fixture, Fixtures, Name, Plan, Round, Season, State }
@@ -61,7 +62,7 @@ fn fixtures_for(db: State, season_id: Str, wanted: NewSeason, crews: CrewCount) 
       plan = Plan {
         starts_at: wanted.starts[index],
         venue: access.crew(db, crew_ids.home).park,
-        referee_id: referees.appoint(index, id => not access.has_stake_in_new(db, id, crew_ids)),
+        referee_id: referees.appoint(index, id => not stakes.would_have_stake(db, id, crew_ids)),
       }
 
       round = Round { season_id, number: index + 1 }
