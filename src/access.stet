@@ -1,7 +1,9 @@
 // Who may see and do what. Queries and mutations get their rows from these functions, and don't
-// test the user themselves.
+// test the user themselves. Stet tests two things besides: an export that takes `Staff` refuses
+// anyone below an organizer, and server/members says whose account each rank may change.
 import calls
-import server/backend { User }
+import server/backend { Staff, User }
+import server/members { Member }
 import server/private_rows
 import ../share/lineup { Lineup }
 import ../share/sides { Side, Sides }
@@ -12,6 +14,7 @@ import ./state { Athlete, Crew, Fixture, Seal, Season, State }
 import ./turns
 
 pub fn is_organizer(user: User) -> Bool { user.role >= Role.organizer.rank() }
+pub fn is_admin(user: User) -> Bool { user.role >= Role.admin.rank() }
 
 fn check_organizer(user: User) {
   if not is_organizer(user) { fail calls.forbidden("Only an organizer can do that.") }
@@ -25,6 +28,16 @@ pub fn refusal<T: Owned>(check: fn() -> T fails calls.CallError) -> Text? {
 }
 
 // ## Accounts
+
+pub fn check_may_give_roles(staff: Staff) {
+  if not is_admin(User.of_staff(staff)) { fail calls.forbidden("You aren't allowed to do that.") }
+}
+
+// Whether to offer an account's buttons. This follows what server/members allows.
+pub fn may_change_account(staff: Staff, member: Member) -> Bool {
+  member.role < staff.role
+    or (member.role == staff.role and is_admin(User.of_staff(staff)) and member.id != staff.id)
+}
 
 // Whoever has a stake in an open match could win it, or hold up a defeat, by shutting out a captain
 // or the referee.

@@ -46,8 +46,7 @@ export query list(staff: Staff) -> List<Person> {
     role: roles.with_rank(member.role),
     is_invited: member.invited,
     is_disabled: member.disabled,
-    may_change: member.role < staff.role
-      or (member.role == staff.role and staff.role >= Role.admin.rank() and member.id != staff.id),
+    may_change: access.may_change_account(staff, member),
   })
 }
 
@@ -97,7 +96,7 @@ data Invitation { name: UserName, email: Text, role: Role }
 
 Invitation is backend.Change {
   fn save(self, staff: Staff, edit db: State, edit tx: Tx) {
-    if @role is not :member { roles.check_at_least(staff.role, :admin) }
+    if @role is not :member { access.check_may_give_roles(staff) }
     member = password_reset.invite(edit tx, @email, members.as_staff(staff), database)
     if member.role != @role.rank() { give_role(staff, db, edit tx, member.id, @role) }
     db.names.put(member.id, @name)
@@ -124,7 +123,7 @@ fn is_appointed(db: State, id: Str) -> Bool {
 }
 
 export mutation set_role(staff: Staff, edit db: State, edit tx: Tx, id: Text, role: Role) {
-  roles.check_at_least(staff.role, :admin)
+  access.check_may_give_roles(staff)
   give_role(staff, db, edit tx, id, role)
 }
 

@@ -53,6 +53,20 @@ test "an organizer can't give a role, or change their equals or an admin" with s
   })
 }
 
+test "each rank is offered just the accounts that it may change" with scenarios {
+  play(() => {
+    ((ann, _), (bo, _)) = (invited("ann", :admin), invited("bo", :organizer))
+    (_, (_, di_id)) = (invited("cy", :organizer), invited("di"))
+    for (staff, offered) in [(copy ann, "Admin bo cy di"), (copy bo, "di")] {
+      listed = staff.send(Server.people.list()).filter(it => it.may_change)
+      expect listed.map(it => it.name).sorted().join(" ") == offered
+    }
+
+    expect ann.send(Server.account.is_admin()) and not bo.send(Server.account.is_admin())
+    expect refusal(bo, Server.people.set_role(di_id, :member)) == "You aren't allowed to do that."
+  })
+}
+
 test "an admin can disable another, even the first, but not themselves" with scenarios {
   play(() => {
     ((ann, ann_id), first) = (invited("ann", :admin), signed_in("admin"))
