@@ -7,6 +7,7 @@ import server/members { Member }
 import server/private_rows
 import ../share/lineup { Lineup }
 import ../share/sides { Side, Sides }
+import ./fixtures
 import ./roles { Role }
 import ./stakes
 import ./stakes { captains, has_sealed, has_stake }
@@ -157,12 +158,8 @@ pub fn fixture_to_referee(db: State, user: User, id: Str) -> Fixture {
 pub fn fixture_to_rearrange(db: State, user: User, id: Str) -> Fixture {
   check_organizer(user)
   saved = open_fixture(db, id)
-  if has_begun(db, id, saved) { stakes.check_neutral_in_match(db, user.id, id, saved) }
+  if db.has_begun(id, saved) { stakes.check_neutral_in_match(db, user.id, id, saved) }
   saved
-}
-
-fn has_begun(db: State, id: Str, saved: Fixture) -> Bool {
-  Side.all.any(side => db.seal_on(id, saved, side) is not none)
 }
 
 pub fn fixture_to_reopen(db: State, user: User, id: Str) -> Fixture {
@@ -208,7 +205,7 @@ pub fn season_to_cancel(db: State, user: User, id: Str) -> Season {
   check_organizer(user)
   saved = season(db, id)
   check_running(saved)
-  if db.season_fixtures(id).any(((fixture_id, it)) => has_begun(db, fixture_id, it)) {
+  if db.season_fixtures(id).any(((fixture_id, it)) => db.has_begun(fixture_id, it)) {
     fail calls.invalid("A lineup has been sealed in this season, so it can't be cancelled.")
   }
 
@@ -242,7 +239,7 @@ pub fn season_to_close(db: State, user: User, id: Str) -> Season {
   if open.first() is some((_, first)) {
     others = if open.size == 1 { "" } else { ", and {open.size - 1} more" }
     fail calls.invalid(
-      "It can't be closed until every match is over. Still open: {turns.title(db, first)}{others}."
+      "It can't be closed until every match is over. Still open: {fixtures.title(db, first)}{others}."
     )
   }
 
@@ -315,7 +312,7 @@ pub fn side_to_seal(db: State, user: User, id: Str) -> Side {
   saved = fixture(db, id)
   if turns.awaited(db.fixtures, saved.crew_ids.on(side), id, saved) is some((_, earlier)) {
     fail calls.invalid(
-      "You can't seal until your crew's earlier match is over: {turns.title(db, earlier)}."
+      "You can't seal until your crew's earlier match is over: {fixtures.title(db, earlier)}."
     )
   }
 

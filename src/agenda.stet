@@ -1,7 +1,6 @@
 // What the league is waiting for from one person.
 import server/backend { Now, User }
 import server/members { Members }
-import ../share/sides { Side }
 import ./access
 import ./crews
 import ./crews { CrewTag }
@@ -66,7 +65,7 @@ fn official_jobs(
 
 // With no lineup in, the referee can't end it, and it holds up both crews' later matches.
 fn is_forgotten(db: State, now: Moment, id: Str, fixture: Fixture) -> Bool {
-  now >= fixture.plan.starts_at and Side.all.all(side => db.seal_on(id, fixture, side) is none)
+  now >= fixture.plan.starts_at and not db.has_begun(id, fixture)
 }
 
 fn needs_referee(db: State, accounts: Members, id: Str, fixture: Fixture) -> Bool {

@@ -13,7 +13,6 @@ import ./scorecard { Scorecard }
 import ./season_boards
 import ./season_boards { SeasonTag }
 import ./state { Fixture, Plan, State }
-import ./turns
 
 // An athlete in a lineup, at the rating that they were sealed with.
 pub data Entry { key id: Text, name: Text, rating: Int, is_absent: Bool, has_dueled: Bool }
@@ -103,9 +102,8 @@ fn referee_job(db: State, user: User, id: Str, fixture: Fixture) -> RefereeJob? 
     return :score(refereeing.progress(id, fixture.card, lineups))
   }
 
-  winner = refereeing.only_side_sealed(db, id, fixture) else return :wait
-  loser_id = fixture.crew_ids.on(winner.other())
-  if turns.awaited(db.fixtures, loser_id, id, fixture) is none { :walkover(winner) } else { :wait }
+  winner = refereeing.walkover_winner(db, id, fixture) catch _ { return :wait }
+  :walkover(winner)
 }
 
 fn corner(db: State, user: User, id: Str, fixture: Fixture, side: Side) -> Corner {

@@ -34,6 +34,11 @@ pub fn State.seal_on(self, fixture_id: Str, fixture: Fixture, side: Side) -> Sea
   @seal(fixture.crew_ids.on(side), fixture_id)
 }
 
+// A match has *begun* once either crew has sealed.
+pub fn State.has_begun(self, fixture_id: Str, fixture: Fixture) -> Bool {
+  Side.all.any(side => @seal_on(fixture_id, fixture, side) is not none)
+}
+
 // Revealing isn't a step that anyone takes. It's just what it means for both lineups to be sealed.
 pub fn State.is_revealed(self, fixture_id: Str, fixture: Fixture) -> Bool {
   claim result

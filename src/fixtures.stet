@@ -1,4 +1,5 @@
 // The lists of matches, and the outline of each. Everyone gets the same ones.
+import time
 import server/backend { User }
 import ../share/sides { both, leader, Side, Sides }
 import ./crews
@@ -41,6 +42,14 @@ pub fn summary(db: State, id: Str, fixture: Fixture) -> Summary {
     score: if stage == :revealed { fixture.card.score() } else { result },
     winner: if result is some(score) { leader(score) } else { none },
   }
+}
+
+// Names a match in a refusal. Two crews can meet twice, so it needs the time, and the server
+// doesn't know the reader's zone.
+pub fn title(db: State, fixture: Fixture) -> Text {
+  (home, away) = (crews.tag(db, fixture.crew_ids.home), crews.tag(db, fixture.crew_ids.away))
+  (day, clock) = (time.date(fixture.plan.starts_at), time.time_of_day(fixture.plan.starts_at))
+  "{home.name} v {away.name}, {day} {clock.hour.zero_pad(2)}:{clock.minute.zero_pad(2)} UTC"
 }
 
 // The earliest match that keeps a side from sealing this one, if it still has a lineup to seal.

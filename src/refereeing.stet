@@ -5,6 +5,7 @@ import ../share/duel { Duel, Pairing, possible_winners }
 import ../share/lineup { Lineup }
 import ../share/sides { Side, Sides }
 import ./access
+import ./fixtures
 import ./scorecard { next_duel_is_fair, Scorecard, undoing_is_fair }
 import ./state { Fixture, State }
 import ./turns
@@ -123,15 +124,7 @@ export mutation declare(user: User, edit db: State, seen: Seen<Progress>) {
 
 export mutation award_walkover(user: User, edit db: State, edit tx: Tx, fixture_id: Text) {
   fixture = access.fixture_to_referee(db, user, fixture_id)
-  winner = only_side_sealed(db, fixture_id, fixture)
-    else fail calls.invalid("A walkover is only for when one crew has sealed and the other hasn't.")
-  loser_id = fixture.crew_ids.on(winner.other())
-  if turns.awaited(db.fixtures, loser_id, fixture_id, fixture) is some((_, earlier)) {
-    fail calls.invalid(
-      "The other crew can't seal until its earlier match is over: {turns.title(db, earlier)}."
-    )
-  }
-
+  winner = walkover_winner(db, fixture_id, fixture)
   if tx.now < fixture.plan.starts_at {
     fail calls.invalid("The other captain has until the start to seal their lineup.")
   }
@@ -139,7 +132,22 @@ export mutation award_walkover(user: User, edit db: State, edit tx: Tx, fixture_
   db.fixtures.put(fixture_id, Fixture { ..fixture, status: :walkover(winner) })
 }
 
-pub fn only_side_sealed(db: State, id: Str, fixture: Fixture) -> Side? {
+// Returns the side that a walkover would go to once the start has passed, or fails with the reason
+// that there can't be one.
+pub fn walkover_winner(db: State, id: Str, fixture: Fixture) -> Side {
+  winner = only_side_sealed(db, id, fixture)
+    else fail calls.invalid("A walkover is only for when one crew has sealed and the other hasn't.")
+  loser_id = fixture.crew_ids.on(winner.other())
+  if turns.awaited(db.fixtures, loser_id, id, fixture) is some((_, earlier)) {
+    fail calls.invalid(
+      "The other crew can't seal until its earlier match is over: {fixtures.title(db, earlier)}."
+    )
+  }
+
+  winner
+}
+
+fn only_side_sealed(db: State, id: Str, fixture: Fixture) -> Side? {
   match (db.seal_on(id, fixture, :home), db.seal_on(id, fixture, :away)) {
     (some(_), none) => :home
     (none, some(_)) => :away

@@ -3,8 +3,8 @@
 // from.
 import calls
 import ../share/sides { Side, Sides }
+import ./fixtures
 import ./state { Fixture, Seal, State }
-import ./turns
 
 // ## Who has a stake
 
@@ -77,7 +77,7 @@ fn refuse_for_earliest_open(db: State, user_id: Str, matches: [(Text, Fixture)])
   at_stake = matches.filter(((id, it)) => it.status == :open and has_stake(db, user_id, id, it))
   (_, first) = at_stake.min_by(((_, it)) => it.plan.starts_at) else return
   fail calls.forbidden(
-    "You have a stake in {turns.title(db, first)}, so another organizer has to do that."
+    "You have a stake in {fixtures.title(db, first)}, so another organizer has to do that."
   )
 }
 

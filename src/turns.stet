@@ -1,8 +1,6 @@
 // A crew seals its matches in their turn, so that each lineup is checked against the results before
 // it. The crew is *waiting* in a match while it has an earlier one that isn't over.
-import time
-import ./crews
-import ./state { Fixture, Fixtures, State }
+import ./state { Fixture, Fixtures }
 
 // Returns the earliest match that a crew is waiting for, with its id, or none if it isn't waiting.
 pub fn awaited(fixtures: Fixtures, crew_id: Str, id: Str, fixture: Fixture) -> (Text, Fixture)? {
@@ -77,14 +75,6 @@ pub fn earlier_matches(
 fn is_earlier(id: Str, fixture: Fixture, other_id: Str, other: Fixture) -> Bool {
   (start, other_start) = (fixture.plan.starts_at, other.plan.starts_at)
   start < other_start or (start == other_start and id < other_id)
-}
-
-// Names a match in a refusal. Two crews can meet twice, so it needs the time, and the server
-// doesn't know the reader's zone.
-pub fn title(db: State, fixture: Fixture) -> Text {
-  (home, away) = (crews.tag(db, fixture.crew_ids.home), crews.tag(db, fixture.crew_ids.away))
-  (day, clock) = (time.date(fixture.plan.starts_at), time.time_of_day(fixture.plan.starts_at))
-  "{home.name} v {away.name}, {day} {clock.hour.zero_pad(2)}:{clock.minute.zero_pad(2)} UTC"
 }
 
 pub spec fn is_waiting(fixtures: Fixtures, crew_id: Str, id: Str, fixture: Fixture) -> Bool {
