@@ -38,7 +38,7 @@ fn agenda_of(user: User, now: Moment, db: State, accounts: Members) -> Agenda {
   Agenda { crew: access.captained_crew_id(db, user).map(id => crews.tag(db, id)), duties }
 }
 
-// Only the crew's first open match is tried, since each try reads all of its matches.
+// The crew is waiting in all of its open matches but the first.
 fn id_to_seal(db: State, user: User) -> Text? {
   (id, _) = try turns.first_open(db.fixtures, try access.captained_crew_id(db, user))
   if access.refusal(() => access.side_to_seal(db, user, id)) is none { id } else { none }

@@ -108,7 +108,7 @@ pub data FixtureIndexes {
   start: store.Index<Moment>,
   crew: store.Index<Text>,
   season: store.Index<Text>,
-  turn: store.Index<(Text, Moment)>,  // the open ones, by crew and start
+  turn: store.Index<(Text, Moment)>,  // the open ones, by crew and start, for turns.stet
 }
 
 pub FixtureIndexes is store.Indexes<Text, Fixture> {

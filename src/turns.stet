@@ -2,17 +2,8 @@
 // it. The crew is *waiting* in a match while it has an earlier one that isn't over.
 import ./state { Fixture, Fixtures }
 
-// Returns the earliest match that a crew is waiting for, with its id, or none if it isn't waiting.
-pub fn awaited(fixtures: Fixtures, crew_id: Str, id: Str, fixture: Fixture) -> (Text, Fixture)? {
-  claim (result is not none) == is_waiting(fixtures, crew_id, id, fixture)
-  claim if result is some((first_id, first)) { is_first_open(fixtures, crew_id, first_id, first) }
-
-  (next_id, next) = try first_open(fixtures, crew_id)
-  if is_earlier(next_id, next, id, fixture) { (next_id, next) } else { none }
-}
-
-// Whether a crew isn't waiting. A list asks this of every match, so unlike `awaited` it stops at
-// the crew's first row for all but one of them.
+// Whether a crew isn't waiting, which only this decides. A list asks it of every match, and for all
+// but one of them it stops at the first row.
 pub fn has_turn(fixtures: Fixtures, crew_id: Str, id: Str, fixture: Fixture) -> Bool {
   claim result == (not is_waiting(fixtures, crew_id, id, fixture))
 
@@ -23,7 +14,15 @@ pub fn has_turn(fixtures: Fixtures, crew_id: Str, id: Str, fixture: Fixture) -> 
   true
 }
 
-// The one open match in which a crew isn't waiting.
+// Returns the earliest match that a crew is waiting for, with its id, or none if it isn't waiting.
+pub fn awaited(fixtures: Fixtures, crew_id: Str, id: Str, fixture: Fixture) -> (Text, Fixture)? {
+  claim (result is not none) == is_waiting(fixtures, crew_id, id, fixture)
+  claim if result is some((first_id, first)) { is_first_open(fixtures, crew_id, first_id, first) }
+
+  if has_turn(fixtures, crew_id, id, fixture) { none } else { first_open(fixtures, crew_id) }
+}
+
+// The one open match in which a crew has its turn.
 pub fn first_open(fixtures: Fixtures, crew_id: Str) -> (Text, Fixture)? {
   claim if result is some((id, fixture)) {
     is_first_open(fixtures, crew_id, id, fixture)
@@ -33,10 +32,12 @@ pub fn first_open(fixtures: Fixtures, crew_id: Str) -> (Text, Fixture)? {
     }
   }
 
-  own = fixtures.all_with_key(it => it.crew, crew_id).to_list()
-  open = own.filter(((_, it)) => it.status == :open)
+  // It's the first row, but a proof can't tell that the index puts those that start together by id.
+  open = fixtures.all_by(it => it.turn).under(crew_id).to_list()
   prove every id: Text {
-    if fixtures.row(id) is some(other) and is_open_for(crew_id, other) { open.has((id, other)) }
+    if fixtures.row(id) is some(other) and is_open_for(crew_id, other) {
+      open.map(row => row.0).has(id)
+    }
   }
 
   open.min_by(((id, it)) => (it.plan.starts_at, id))
