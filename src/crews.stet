@@ -107,7 +107,10 @@ fn checked_crew(db: State, id: Str, details: Details) -> Crew {
   }
 
   Details { name, park, color, captain_id } = details
-  if db.crews.get(id)?.name != name { check_new_name(db, id, name) }
+  if db.crews.get(id)?.name != name {
+    spelling.check_new(name, key => clash(db, id, key), field: "name")
+  }
+
   if captain_id is some(user_id)
       and db.crews.find(it => it.captain, user_id) is some((other_id, other))
       and other_id != id {
@@ -117,10 +120,7 @@ fn checked_crew(db: State, id: Str, details: Details) -> Crew {
   Crew { name, park, color, captain_id }
 }
 
-fn check_new_name(db: State, id: Str, name: Str) {
-  if spelling.flaw(name) is some(reason) { fail calls.invalid(reason, field: "name") }
-  namesake_ids = db.crews.all_with_key(it => it.spelling, spelling.key(name)).keys()
-  if namesake_ids.any(other_id => other_id != id) {
-    fail calls.invalid("Another crew has that name.", field: "name")
-  }
+fn clash(db: State, id: Str, key: Str) -> Text? {
+  namesake_ids = db.crews.all_with_key(it => it.spelling, key).keys()
+  if namesake_ids.any(other_id => other_id != id) { "Another crew has that name." } else { none }
 }

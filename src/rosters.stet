@@ -33,7 +33,7 @@ export query of_crew(user: User, db: State, crew_id: Text) -> Roster {
 export mutation add(user: User, edit db: State, edit tx: Tx, crew_id: Text, name: Name) -> Text {
   access.check_keeps_roster(db, user, crew_id)
   id = tx.new_id()
-  check_new_name(db, crew_id, id, name)
+  spelling.check_new(name, key => clash(db, crew_id, id, key))
   check_has_room(db, crew_id)
   db.athletes.insert(id, Athlete { crew_id, name, added_at: tx.now })
   id
@@ -42,7 +42,10 @@ export mutation add(user: User, edit db: State, edit tx: Tx, crew_id: Text, name
 export mutation rename(user: User, edit db: State, id: Text, change: Edit<Name>) -> Name {
   saved = access.athlete_to_rename(db, user, id)
   name = change.over(saved.name)
-  if name != saved.name { check_new_name(db, saved.crew_id, id, name) }
+  if name != saved.name {
+    spelling.check_new(name, key => clash(db, saved.crew_id, id, key))
+  }
+
   db.athletes.put(id, renamed(saved, name, db.sealed_fixture_ids(saved.crew_id)))
   name
 }
@@ -72,14 +75,12 @@ fn check_has_room(db: State, crew_id: Str) {
 }
 
 // A retired athlete keeps their name, so adding them again doesn't reset their rating.
-fn check_new_name(db: State, crew_id: Str, id: Str, name: Str) {
-  if spelling.flaw(name) is some(reason) { fail calls.invalid(reason) }
-  key = (Text(crew_id), spelling.key(name))
-  namesakes = db.athletes.all_with_key(it => it.spelling, key).to_list()
-  (_, other) = namesakes.first_where(((other_id, _)) => other_id != id) else return
+fn clash(db: State, crew_id: Str, id: Str, key: Text) -> Text? {
+  namesakes = db.athletes.all_with_key(it => it.spelling, (Text(crew_id), key)).to_list()
+  (_, other) = try namesakes.first_where(((other_id, _)) => other_id != id)
   if other.is_retired {
-    fail calls.invalid("{other.name} is retired from this crew. Bring them back instead.")
+    "{other.name} is retired from this crew. Bring them back instead."
+  } else {
+    "{other.name} is already on this roster."
   }
-
-  fail calls.invalid("{other.name} is already on this roster.")
 }

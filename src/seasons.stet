@@ -31,11 +31,7 @@ export mutation start(_staff: Staff, edit db: State, edit tx: Tx, wanted: NewSea
     fail calls.invalid("{running.name} is still running, and only one season runs at a time.")
   }
 
-  if spelling.flaw(name) is some(reason) { fail calls.invalid(reason, field: "name") }
-  if db.seasons.count_by(it => it.spelling, spelling.key(name)) > 0 {
-    fail calls.invalid("Another season has that name.", field: "name")
-  }
-
+  spelling.check_new(name, key => clash(db, key), field: "name")
   crews = checked_count(db, crew_ids)
   check_starts(tx, starts, round_count(crews, meetings))
   for referee_id in referee_ids { people.check_active(tx, referee_id) }
@@ -149,6 +145,11 @@ export mutation close(user: User, edit db: State, id: Text, seen: Seen<List<Stan
   })
 
   db.seasons.put(id, Season { ..saved, status: :closed(badges) })
+}
+
+fn clash(db: State, key: Str) -> Text? {
+  is_taken = db.seasons.count_by(it => it.spelling, key) > 0
+  if is_taken { "Another season has that name." } else { none }
 }
 
 fn checked_count(db: State, crew_ids: [Text]) -> CrewCount {

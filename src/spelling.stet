@@ -1,8 +1,17 @@
 // Tells names apart as a reader would, since a page doesn't show every character.
+import calls
 import unicode
 
 // Unicode counts this Braille pattern as a symbol, but it's drawn as a space.
 const blank_cell: Char = '\u{2800}'
+
+// Refuses a new or changed name that can't be read, or that reads like another. `clash` is given
+// the name's key, and if that's taken returns the words to refuse it with. They go at the form's
+// `field`.
+pub fn check_new(name: Str, clash: fn(Text) -> Text?, field: Str? = none) {
+  reason = flaw(name) else clash(key(name)) else return
+  fail calls.invalid(reason, field: field)
+}
 
 // Two names have the same key if they differ only in case, spacing or invisible characters.
 pub fn key(name: Str) -> Text {

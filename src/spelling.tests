@@ -123,6 +123,18 @@ test "nor do the lists of crews and seasons" {
   })
 }
 
+// The first has an iota that's written under its alpha. This is why the athletes' index `name`
+// stays.
+test "names that are equal but for case are refused, even if their keys differ" {
+  (taken, again) = ("α\u{345}\u{200b}\u{301}", "αι\u{200b}\u{301}")
+  expect key(taken) != key(again)
+  play(() => {
+    crew = add_crew(taken, "ann", [taken])
+    expect crew.captain.post_call(Server.rosters.add(crew.id, again)).status() == 409
+    expect signed_in("admin").post_call(Server.crews.add(crew_named(again))).status() == 409
+  })
+}
+
 // ## Names that can't be read
 
 // Every character that Unicode gives this property.

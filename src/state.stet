@@ -32,12 +32,14 @@ pub type Place = Text
 
 pub data Crew { name: Name, park: Place, color: Color, captain_id: Text? }
 
-// A new name has to have a `spelling` of its own, here, on a roster and among the seasons. Those
-// indexes aren't unique, or the server wouldn't start on older names that read alike.
 pub data CrewIndexes {
+  // This is unique, but ignores only case and outer spaces. The list of crews is in its order.
   name: store.Index<Text>,
+
+  // This finds the names that a new one reads like. It can't be unique, here, for athletes or for
+  // seasons, or the server wouldn't start on older names that read alike.
   spelling: store.Index<Text>,
-  captain: store.Index<Text>,
+  captain: store.Index<Text>,  // unique
 }
 
 pub CrewIndexes is store.Indexes<Text, Crew> {
@@ -69,8 +71,11 @@ pub const max_active_athletes = 200
 pub data AthleteIndexes {
   crew: store.Index<Text>,
   active: store.Index<Text>,  // by crew
+
+  // Nothing reads this, but it's unique within a crew. It refuses a rare pair of names that
+  // `spelling` tells apart (see spelling.tests), on which an earlier release wouldn't start.
   name: store.Index<(Text, Text)>,
-  spelling: store.Index<(Text, Text)>,
+  spelling: store.Index<(Text, Text)>,  // by crew, and not unique
 }
 
 pub AthleteIndexes is store.Indexes<Text, Athlete> {
