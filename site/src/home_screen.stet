@@ -6,7 +6,7 @@ import ../../src/athletes { Ranked }
 import ../../src/fixtures
 import ../../src/season_boards { Table }
 import ./layout { Shell }
-import ./match_list { MatchList, when }
+import ./match_list { match_title, MatchList }
 import ./names { AthleteLink, Crest, CrewLink }
 
 const duties_shown = 5
@@ -92,9 +92,7 @@ view DutyRow(duty: Duty) {
     <Icon name={if duty.job == :seal { icons.mail } else { icons.flag }}/>
     <div>
       <strong>{heading}</strong>
-      <small>
-        "{summary.crews.home.name} v {summary.crews.away.name} · {when(summary.starts_at)}"
-      </small>
+      <small>{match_title(summary)}</small>
     </div>
     <a class="button" class.primary={duty.job == :seal} href={address}>{button}</a>
   </li>

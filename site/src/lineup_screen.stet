@@ -22,6 +22,9 @@ view LineupScreen(id: Text) at "/matches/{id}/lineup" in Shell {
   live choices = await Server.lineups.choices(id)
   live rival = @choices.summary.crews.on(@choices.side.other())
 
+  // While their crew is waiting, a captain may try out an order whatever else stops them sealing.
+  live may_draft = @choices.refusal is none or @choices.awaited is not none
+
   <title>"Your lineup"</title>
   <header>
     <hgroup>
@@ -38,18 +41,18 @@ view LineupScreen(id: Text) at "/matches/{id}/lineup" in Shell {
         ". You can try out an order now, and seal once your earlier matches are over. Their results may change the ratings."
       </p>
     </div>
-  } else if @choices.refusal is not none {
-    return
   }
-  if @choices.own.is_empty() {
-    <p class="empty">
-      "You have nobody to pick yet."
-      <a href="/crews/{@choices.summary.crews.on(@choices.side).id}">
-        "Add athletes to your roster"
-      </a>
-    </p>
-  } else {
-    <Builder choices={@choices}/>
+  if @may_draft {
+    if @choices.own.is_empty() {
+      <p class="empty">
+        "You have nobody to pick yet."
+        <a href="/crews/{@choices.summary.crews.on(@choices.side).id}">
+          "Add athletes to your roster"
+        </a>
+      </p>
+    } else {
+      <Builder choices={@choices}/>
+    }
   }
 }
 

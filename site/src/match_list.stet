@@ -38,9 +38,11 @@ view MatchCard(summary: Summary) {
 }
 
 pub view MatchLink(summary: Summary) {
-  <a href="/matches/{summary.id}">
-    "{summary.crews.home.name} v {summary.crews.away.name} · {when(summary.starts_at)}"
-  </a>
+  <a href="/matches/{summary.id}">{match_title(summary)}</a>
+}
+
+pub fn match_title(summary: Summary) -> Text {
+  "{summary.crews.home.name} v {summary.crews.away.name} · {when(summary.starts_at)}"
 }
 
 pub view StageBadge(summary: Summary) {
