@@ -4,7 +4,7 @@ import ./account { signed_in }
 import ./athletes
 import ./helpers {
   add_bare_crews, add_crew, calling_off, closing, match_ids, new_fixture, play_out, schedule,
-  seen_by, set_up_four_crews, set_up_revealed_derby, spring_cup, start_season,
+  seen_by, set_up_derby, set_up_four_crews, set_up_revealed_derby, spring_cup, start_season,
 }
 import ./main { play }
 import ./refereeing
@@ -101,6 +101,36 @@ test "a phone shows the duels that rank level crews, without scrolling sideways"
     expect tab.texts(css("tbody td:nth-child(8)")) == ["3", "3", "3"]
     for duels in ["4–2", "3–3", "2–4"] { expect tab.is_visible(duels) }
     expect not tab.overflows_horizontally(css("html, .standings, .standings :has(table)"))
+  })
+}
+
+// The style sheets hide these by position, so this fails if a column is added or moved without
+// them.
+test "on a phone, each table leaves out just the columns that it should" with scenarios, test_tabs {
+  play(() => {
+    derby = set_up_derby()
+    (ann, roster) = (derby.ravens.captain, "/crews/{derby.ravens.id}")
+    tables: List<(Text, Str, Str)> = [
+      (
+        "/crews",
+        "# Crew Played Won Drawn Lost Duels Points Last five",
+        "# Crew Played Duels Points",
+      ),
+      ("/athletes", "# Athlete Crew Won Lost Rating", "# Athlete Rating"),
+      (roster, "Athlete Rating Won Lost Actions", "Athlete Rating Actions"),
+    ]
+
+    tab = ann.open_tab("/")
+    for (address, on_desktop, on_phone) in tables {
+      tab.visit(address)
+      for (width, headings) in [(1200, on_desktop), (390, on_phone)] {
+        tab.resize(width, 800)
+        expect tab.texts(css("thead th"))
+            .filter(it => tab.is_visible(css("th", text: it)))
+            .join(" ")
+          == headings
+      }
+    }
   })
 }
 

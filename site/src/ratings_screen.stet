@@ -6,6 +6,8 @@ import ./names { AthleteLink, Crest, CrewLink }
 
 view RatingsScreen() at "/athletes" in Shell {
   live ranking = await Server.athletes.ranking()
+
+  // On a phone, ratings_screen.css hides some of these by position, so change the two together.
   live columns = [
     data_table.column("rank", "#", searchable: false),
     data_table.column("athlete.name", "Athlete", cell_class: "wrap"),

@@ -12,6 +12,8 @@ pub view RosterSection(roster: Roster) {
   var renaming_id: Text? = none
   live active = roster.athletes.filter(athlete => not athlete.is_retired)
   live retired = roster.athletes.filter(athlete => athlete.is_retired)
+
+  // On a phone, roster.css hides some of these by position, so change the two together.
   live columns = [
     data_table.column("name", "Athlete", cell_class: "wrap"),
     data_table.column("rating", "Rating"),

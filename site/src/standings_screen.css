@@ -7,7 +7,8 @@ abbr {
 .outcome-won { background: var(--success-soft); color: var(--success) }
 .outcome-lost { background: var(--destructive-soft); color: var(--destructive) }
 
-/* A phone keeps the rank, the crew, the matches played, the duels and the points. */
+/* A phone leaves out Won, Drawn, Lost and Last five. A column's header takes no class, so these go
+   by their positions in `columns`. */
 @media (max-width: 44rem) {
   .standings :global(tr > :is(:nth-child(n + 4):nth-child(-n + 6), :nth-child(9))) { display: none }
 }

@@ -62,6 +62,7 @@ view SeasonPicker(seasons: List<SeasonTag>, shown: SeasonTag?) {
 }
 
 pub view StandingsTable(lines: List<Standing>) {
+  // On a phone, standings_screen.css hides some of these by position, so change the two together.
   live columns = [
     data_table.column("rank", "#"),
     data_table.column("crew.name", "Crew", cell_class: "wrap"),
