@@ -56,7 +56,7 @@ Everything else is only tested, by `stet test --thorough --scripts`. That includ
 The tests play each person's part in a browser, with races, stale screens, lost replies and crashes. Some play generated matches on both the server and a plain model, and compare them. Others seal two different lineups, and check that nobody else is sent anything different.
 
 ## Putting it online
-Run `stet release --verify --target x86_64-linux-gnu` and then `stet deploy docker`, which adds a Dockerfile and out/backup. Ship everything in out/, and give it these settings:
+Run `stet release --verify --target x86_64-linux-gnu` and then `stet deploy docker`, which adds a Dockerfile and out/backup. Both use tools that some copies of Stet leave out. Ship everything in out/, and give it these settings:
 - HOST=0.0.0.0 serves other machines, and PORT is 8080 by default. HOSTS lists the names that people call it by, such as league.example.com, separated by commas. The server refuses any other, apart from an address or a local name such as localhost.
 - STET_BEHIND_PROXY=https says that a proxy in front of it handles TLS. With no proxy, as on a local network, set it to `none`. Passwords and cookies then travel unencrypted.
 - DATA is the folder that it saves in, which has to be on a disk that lasts. After the first start, set DATA_THERE=1, so that it won't start empty if that disk is missing. Back it up with `out/backup --from FOLDER --to NEW_FOLDER`, and never with cp.
